@@ -1,0 +1,24 @@
+// Short ways to write tables in tests.
+
+import ./tables { Entry, Item, Loot, Table }
+
+pub fn gives(name: Str, weight: u32 = 1) -> Entry { Entry { target: :item(name), weight } }
+pub fn leads_to(name: Str, weight: u32 = 1) -> Entry { Entry { target: :table(name), weight } }
+pub fn blank(weight: u32 = 1) -> Entry { Entry { target: :nothing, weight } }
+
+pub fn for_levels(low: Int?, high: Int?, entry: Entry) -> Entry {
+  Entry { ..entry, min_level: low, max_level: high }
+}
+
+pub fn catalog() -> List<Item> {
+  [
+    Item { name: "coin" },
+    Item { name: "gem" },
+    Item { name: "sword", is_unique: true },
+    Item { name: "crown", is_unique: true },
+  ]
+}
+
+pub fn load(tables: [(Str, List<Entry>)]) -> Loot {
+  Loot.new(catalog(), tables.map(((name, entries)) => Table { name, entries }))
+}

@@ -1,0 +1,120 @@
+// The loot tables as designers write them, and the checks that they pass when they're loaded.
+
+import graph
+
+// A unique item never drops for a player who has it, whichever entry offers it.
+pub data Item { name: Text, is_unique: Bool = false }
+
+// What an entry gives. Items and tables have separate names, so both may be called "gold".
+pub type Target = nothing | item(Text) | table(Text)
+
+pub data Entry {
+  target: Target,
+  // The entry's share of its table. An entry of weight 0 is never chosen by chance.
+  weight: u32,
+  // The lowest and highest levels that the entry is for. None means that there's no limit.
+  min_level: Int? = none,
+  max_level: Int? = none,
+}
+
+pub data Table { name: Text, entries: List<Entry> }
+
+// Identifies an entry by its table's name and its position there, counting from 0.
+pub data Step { table: Text, entry: Size }
+
+pub type BadTables =
+  | duplicate_item(Text)
+  | duplicate_table(Text)
+  | bad_entry(Step, BadEntry)
+  // Each of these tables leads to the next, and the last leads to the first.
+  | cycle(List<Text>)
+
+pub type BadEntry = unknown_item(Text) | unknown_table(Text) | no_levels
+
+BadTables is Shown {
+  fn text(self) -> Text {
+    match self {
+      :duplicate_item(name) => "there are two items called '{name}'"
+      :duplicate_table(name) => "there are two tables called '{name}'"
+      :bad_entry(step, reason) => "entry {step.entry} of table '{step.table}': {reason}"
+      :cycle(names) => "these tables lead back to themselves: {names.join(", ")}"
+    }
+  }
+}
+
+BadEntry is Shown {
+  fn text(self) -> Text {
+    match self {
+      :unknown_item(name) => "there's no item called '{name}'"
+      :unknown_table(name) => "there's no table called '{name}'"
+      :no_levels => "its lowest level is above its highest"
+    }
+  }
+}
+
+// A game's items and tables, once they've been checked. It never changes.
+pub type Loot {
+  pub readonly items: List<Item>,
+  // Each table comes before all of those that it leads to, so one pass can follow every path.
+  pub readonly tables: List<Table>,
+  pub readonly item_positions: Map<Text, Size>,
+  pub readonly table_positions: Map<Text, Size>,
+}
+
+// Checks a game's items and tables, which may be in any order.
+export fn Loot.new(items: [Item], tables: [Table]) -> Loot fails BadTables {
+  item_positions = positions_of(items.map(item => item.name)) catch twice {
+    fail :duplicate_item(twice.name)
+  }
+
+  given_positions = positions_of(tables.map(each => each.name)) catch twice {
+    fail :duplicate_table(twice.name)
+  }
+
+  for each in tables {
+    for at, entry in each.entries {
+      if entry.fault(item_positions, given_positions) is some(reason) {
+        fail :bad_entry(Step { table: each.name, entry: at }, reason)
+      }
+    }
+  }
+
+  ordered = outermost_first(tables, given_positions)
+  var table_positions = Map<Text, Size>()
+  for at, each in ordered { table_positions[each.name] = at }
+  Loot { items, tables: ordered, item_positions, table_positions }
+}
+
+type Duplicate { name: Text }
+
+fn positions_of(names: [Text]) -> Map<Text, Size> {
+  var positions = Map<Text, Size>()
+  for at, name in names {
+    if positions.has(name) { fail Duplicate { name } }
+    positions[name] = at
+  }
+
+  positions
+}
+
+fn Entry.fault(self, items: Map<Text, Size>, tables: Map<Text, Size>) -> BadEntry? {
+  if @target is :item(name) and not items.has(name) { return :unknown_item(name) }
+  if @target is :table(name) and not tables.has(name) { return :unknown_table(name) }
+  if @min_level is some(low) and @max_level is some(high) and low > high { return :no_levels }
+  none
+}
+
+// A cycle is refused even if no one level could go round it, so that one order suits every player.
+fn outermost_first(tables: [Table], positions: Map<Text, Size>) -> List<Table> fails BadTables {
+  links = graph.Graph.of(tables, (edit links, each) => {
+    for entry in each.entries {
+      if entry.target is :table(name) { links.add(positions[name]) }
+    }
+  })
+
+  innermost_first = links.reverse_toposort() catch cycle {
+    fail :cycle(cycle.nodes.map(at => tables[at].name))
+  }
+
+  innermost_first.reversed().map(at => tables[at])
+}
