@@ -17,6 +17,13 @@ pub data Entry {
   max_level: Int? = none,
 }
 
+// Returns whether a player of this level may ever be sent through the entry.
+pub fn Entry.is_open(self, level: Int) -> Bool {
+  if @min_level is some(low) and level < low { return false }
+  if @max_level is some(high) and level > high { return false }
+  @weight > 0
+}
+
 pub data Table { name: Text, entries: List<Entry> }
 
 // Identifies an entry by its table's name and its position there, counting from 0.
