@@ -1,4 +1,40 @@
 // Rolls nested loot tables. The library keeps no state about players: each call is given all that
 // it needs.
 
-import ./tables
+import random
+
+import ./tables { Loot }
+import ./visits { Draw, Visit }
+
+pub data Player {
+  level: Int,
+  // The items that the player has. Only the unique ones matter.
+  owned: Set<Text> = Set(),
+}
+
+// What a call of `roll` gave.
+pub data Haul {
+  // The draws of each roll, in order.
+  rolls: List<List<Draw>>,
+}
+
+pub data UnknownTable { name: Text }
+
+UnknownTable is Shown {
+  fn text(self) -> Text { "there's no table called '{@name}'" }
+}
+
+// Rolls a table `count` times. The same arguments always give the same haul, so pass a new seed to
+// each call. A unique item that drops counts as owned for the rest of the call.
+export fn roll(loot: Loot, table: Str, player: Player, seed: u64, count: Size = 1) -> Haul
+    fails UnknownTable {
+  var visit = begin_visit(loot, table, player), rng = random.new(seed)
+  var rolls = List<List<Draw>>()
+  for _ in 0..count { rolls.push([visit.draw(edit rng)]) }
+  Haul { rolls }
+}
+
+fn begin_visit(loot: Loot, table: Str, player: Player) -> Visit fails UnknownTable {
+  root = loot.table_positions.get(table) else fail UnknownTable { name: table }
+  Visit.new(loot, root, player.level, player.owned)
+}

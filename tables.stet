@@ -92,6 +92,11 @@ export fn Loot.new(items: [Item], tables: [Table]) -> Loot fails BadTables {
   Loot { items, tables: ordered, item_positions, table_positions }
 }
 
+// Returns false for a name that isn't an item's, since a player may own things that never drop.
+pub fn Loot.is_unique(self, item: Str) -> Bool {
+  @item_positions.get(item) is some(at) and @items[at].is_unique
+}
+
 type Duplicate { name: Text }
 
 fn positions_of(names: [Text]) -> Map<Text, Size> {

@@ -1,0 +1,109 @@
+// What one table offers one player, and how a draw chooses from that. Draws and their odds both
+// take their weights from here.
+
+import random
+
+import ./routes { Routes }
+import ./tables { Entry, Loot, Step, Target }
+
+// One trip down through the tables.
+pub data Draw {
+  // None if the player got nothing.
+  item: Text?,
+  // The entries that were taken, beginning in the table that was rolled. It's empty if that table
+  // had nothing left for the player.
+  path: List<Step>,
+}
+
+// One player's visit to one table, which may last for several rolls.
+pub type Visit {
+  pub readonly loot: read Loot,
+  pub readonly routes: Routes,
+  // What the player came with, and the unique items that have dropped since.
+  pub readonly owned: Set<Text>,
+  // Whether each table that's reached has an entry that chance could choose.
+  is_stocked: List<Bool>,
+}
+
+pub fn Visit.new(loot: Loot, root: Size, level: Int, owned: Set<Text>) -> Visit {
+  routes = Routes.new(loot, root, level)
+  var visit = Visit { loot, routes, owned, is_stocked: List.filled(loot.tables.size, false) }
+  visit.take_stock()
+  visit
+}
+
+// Inner tables go first, since an entry's weight depends on the table that it leads to.
+fn Visit.take_stock(edit self) {
+  for _, at in reverse @routes.reached {
+    is_stocked = @loot.tables[at].entries.any(entry => @weight(entry) > 0)
+    @is_stocked[at] = is_stocked
+  }
+}
+
+// Returns whether the entry is for this player, and still has something to give them.
+pub fn Visit.offers(self, entry: Entry) -> Bool {
+  entry.is_open(@routes.level) and match entry.target {
+    :nothing => true
+    :item(name) => not (@owned.has(name) and @loot.is_unique(name))
+    :table(name) => @is_stocked[@loot.table_positions[name]]
+  }
+}
+
+// Returns the entry's weight for this player, which is 0 if it isn't offered.
+pub fn Visit.weight(self, entry: Entry) -> u32 {
+  if @offers(entry) { entry.weight } else { 0 }
+}
+
+pub fn Visit.weights(self, at: Size) -> List<Int> {
+  @loot.tables[at].entries.map(entry => Int(@weight(entry)))
+}
+
+// Draws from the table that's rolled.
+pub fn Visit.draw(edit self, edit rng: random.Rng) -> Draw {
+  var path = List<Step>()
+  item = @descend(:table(@loot.tables[@routes.root].name), edit path, edit rng)
+  if item is some(name) { @collect(name) }
+  Draw { item, path }
+}
+
+// Follows chance down from `start` to an item or to nothing, and adds each step to `path`.
+fn Visit.descend(self, start: Target, edit path: List<Step>, edit rng: random.Rng) -> Text? {
+  var target = copy start
+  loop {
+    match target {
+      :nothing => return none
+      :item(name) => return name
+      :table(name) => {
+        at = @loot.table_positions[name]
+        weights = @weights(at)
+        total = weights.sum()
+        if total == 0 { return none }
+
+        entry = holder_of(rng.below(total), weights)
+        path.push(Step { table: name, entry })
+        target = @loot.tables[at].entries[entry].target
+      }
+    }
+  }
+}
+
+// Each entry holds as many tickets as its weight, numbered in order from 0. Returns the position of
+// the one that holds this ticket.
+fn holder_of(ticket: Int, weights: [Int]) -> Size {
+  require 0 <= ticket < weights.sum()
+
+  var at = 0, left = ticket
+  while left >= weights[at] {
+    left -= weights[at]
+    at += 1
+  }
+
+  at
+}
+
+// A unique item is gone as soon as it drops, and that may leave some tables with nothing to give.
+fn Visit.collect(edit self, item: Str) {
+  if not @loot.is_unique(item) { return }
+  @owned.add(item)
+  @take_stock()
+}
