@@ -1,6 +1,6 @@
 // Short ways to write tables in tests.
 
-import ./tables { Entry, Item, Loot, Table }
+import ./tables { Entry, Guarantee, Item, Loot, Table }
 
 pub fn gives(name: Str, weight: u32 = 1) -> Entry { Entry { target: :item(name), weight } }
 pub fn leads_to(name: Str, weight: u32 = 1) -> Entry { Entry { target: :table(name), weight } }
@@ -8,6 +8,10 @@ pub fn blank(weight: u32 = 1) -> Entry { Entry { target: :nothing, weight } }
 
 pub fn for_levels(low: Int?, high: Int?, entry: Entry) -> Entry {
   Entry { ..entry, min_level: low, max_level: high }
+}
+
+pub fn promised(counter: Str, within: u32, entry: Entry) -> Entry {
+  Entry { ..entry, guarantee: Guarantee { counter, within } }
 }
 
 pub fn catalog() -> List<Item> {

@@ -3,6 +3,7 @@
 
 import random
 
+import ./guarantees { Counters }
 import ./tables { Loot }
 import ./visits { Draw, Visit }
 
@@ -10,12 +11,15 @@ pub data Player {
   level: Int,
   // The items that the player has. Only the unique ones matter.
   owned: Set<Text> = Set(),
+  counters: Counters = Map(),
 }
 
 // What a call of `roll` gave.
 pub data Haul {
-  // The draws of each roll, in order.
+  // The draws of each roll, in order. A roll has one, unless several guarantees fall due on it.
   rolls: List<List<Draw>>,
+  // All of the player's counters, to save in place of the old ones.
+  counters: Counters,
 }
 
 pub data UnknownTable { name: Text }
@@ -29,9 +33,12 @@ UnknownTable is Shown {
 export fn roll(loot: Loot, table: Str, player: Player, seed: u64, count: Size = 1) -> Haul
     fails UnknownTable {
   var visit = begin_visit(loot, table, player), rng = random.new(seed)
-  var rolls = List<List<Draw>>()
-  for _ in 0..count { rolls.push([visit.draw(edit rng)]) }
-  Haul { rolls }
+  var rolls = List<List<Draw>>(), counters = copy player.counters
+  for _ in 0..count {
+    rolls.push(guarantees.roll_once(edit visit, edit counters, edit rng))
+  }
+
+  Haul { rolls, counters }
 }
 
 fn begin_visit(loot: Loot, table: Str, player: Player) -> Visit fails UnknownTable {

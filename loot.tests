@@ -1,4 +1,4 @@
-import ./helpers { blank, for_levels, gives, leads_to, load }
+import ./helpers { blank, for_levels, gives, leads_to, load, promised }
 import ./tables { Step }
 
 fn newcomer() -> Player { Player { level: 1 } }
@@ -59,4 +59,87 @@ test "a seed always gives the same drops" {
   // A separate implementation of xoshiro256** gives the tickets 4, 1, 5, 5, 5, 5, 0 and 0.
   expect drops(roll(loot, "rat", newcomer(), 7, 8)).join(" ") == "- coin - - - - coin coin"
   expect roll(loot, "rat", newcomer(), 7, 50) != roll(loot, "rat", newcomer(), 8, 50)
+}
+
+fn after_misses(counters: [(Text, u32)]) -> Player {
+  Player { level: 1, counters: Map.of_pairs(counters) }
+}
+
+test "a guarantee is kept on its promised roll, and then starts again" (seed: u64) {
+  loot = load([("rat", [blank(), promised("gem", 3, gives("gem", 0))])])
+  haul = roll(loot, "rat", newcomer(), seed, 7)
+  expect drops(haul).join(" ") == "- - gem - - gem -"
+  expect haul.counters == Map.of_pairs([("gem", u32(1))])
+}
+
+test "a guarantee in a rare table counts every roll, and forces the way there" (seed: u64) {
+  loot = load([
+    ("boss", [blank(u32.max_value()), leads_to("chest")]),
+    ("chest", [leads_to("rare"), blank(u32.max_value())]),
+    ("rare", [gives("coin"), promised("sword", 50, gives("sword", 0))]),
+  ])
+  expect roll(loot, "boss", after_misses([("sword", 48)]), seed).counters["sword"] == 49
+
+  haul = roll(loot, "boss", after_misses([("sword", each(49, 50, u32.max_value()))]), seed, 60)
+  path = [("boss", 1), ("chest", 0), ("rare", 1)].map(((table, entry)) => Step { table, entry })
+  expect haul.rolls[0] == [Draw { item: "sword", path, guarantee: "sword" }]
+  expect drops(haul).count(item => item == "sword") == 1 and haul.counters["sword"] == 0
+}
+
+test "guarantees that fall due together all come on that roll" (seed: u64) {
+  entries = [blank(), promised("a", 2, gives("gem", 0)), promised("b", 4, gives("crown", 0))]
+  haul = roll(load([("rat", entries)]), "rat", newcomer(), seed, 4)
+  expect haul.rolls.map(draws => draws.size) == [1, 1, 1, 2]
+  expect drops(haul).join(" ") == "- gem - gem crown"
+}
+
+test "a lucky drop ends the dry spell, even from another entry" (seed: u64) {
+  loot = load([("rat", [gives("gem"), promised("gem", 9, gives("gem", 0))])])
+  expect roll(loot, "rat", after_misses([("gem", 5)]), seed).counters["gem"] == 0
+}
+
+test "a counter waits while the player isn't eligible" (seed: u64) {
+  loot = load([
+    ("rat", [gives("gem"), for_levels(2, none, leads_to("rare")), leads_to("rare", 0)]),
+    ("rare", [promised("gem", 3, gives("gem"))]),
+    ("boss", [blank(), promised("sword", 3, gives("sword"))]),
+    ("bat", [blank(), for_levels(none, 0, promised("coin", 3, gives("coin")))]),
+  ])
+  counters = after_misses([("gem", 2), ("sword", 2), ("coin", 2), ("retired", 7)]).counters
+  player = Player { level: 1, owned: Set.of(["sword"]), counters }
+  haul = roll(loot, each("rat", "boss", "bat"), player, seed)
+  expect haul.counters == counters and haul.rolls[0][0].guarantee is none
+}
+
+test "entries that share a counter count one miss, and give one drop" (seed: u64) {
+  entries = [blank(), promised("gem", 9, gives("gem", 0)), promised("gem", 3, gives("gem", 0))]
+  loot = load([("rat", entries)])
+  expect drops(roll(loot, "rat", newcomer(), seed, 3)) == ["-", "-", "gem"]
+  expect drops(roll(loot, "rat", after_misses([("gem", 8)]), seed)) == ["gem"]
+}
+
+fn hoard() -> Loot {
+  load([
+    ("boss", [blank(), promised("rare", 2, leads_to("rare", 0))]),
+    ("rare", [gives("crown"), promised("sword", 100, gives("sword"))]),
+  ])
+}
+
+test "a guarantee on a table gives a draw from it, while it has anything left" (seed: u64) {
+  got = drops(roll(hoard(), "boss", newcomer(), seed, 6))
+  expect got.join(" ") is "- sword - crown - -" | "- crown - sword - -"
+}
+
+test "one draw keeps the promises of an item and of the table that it's in" (seed: u64) {
+  haul = roll(hoard(), "boss", after_misses([("rare", 1), ("sword", 99)]), seed)
+  expect drops(haul) == ["sword"] and haul.counters.values() == [0, 0]
+}
+
+test "a table that an earlier draw of the roll emptied isn't drawn from" (seed: u64) {
+  loot = load([
+    ("boss", [promised("sword", 1, gives("sword")), promised("rare", 1, leads_to("rare"))]),
+    ("rare", [gives("sword")]),
+  ])
+  haul = roll(loot, "boss", after_misses([("rare", u32.max_value())]), seed)
+  expect drops(haul) == ["sword"] and haul.counters["rare"] == u32.max_value()
 }

@@ -8,20 +8,31 @@ pub data Item { name: Text, is_unique: Bool = false }
 // What an entry gives. Items and tables have separate names, so both may be called "gold".
 pub type Target = nothing | item(Text) | table(Text)
 
+// A promise that an entry's target arrives within some number of rolls. Every roll that could reach
+// the entry counts, from whichever table it begins.
+pub data Guarantee {
+  // The name under which a player's misses are kept. Entries with the same target may share one.
+  counter: Text,
+  // The promised roll. With 10, the tenth is certain after nine misses.
+  within: u32,
+}
+
 pub data Entry {
   target: Target,
-  // The entry's share of its table. An entry of weight 0 is never chosen by chance.
+  // The entry's share of its table. An entry of weight 0 is never chosen by chance, so only
+  // a guarantee of its own can give it.
   weight: u32,
   // The lowest and highest levels that the entry is for. None means that there's no limit.
   min_level: Int? = none,
   max_level: Int? = none,
+  guarantee: Guarantee? = none,
 }
 
 // Returns whether a player of this level may ever be sent through the entry.
 pub fn Entry.is_open(self, level: Int) -> Bool {
   if @min_level is some(low) and level < low { return false }
   if @max_level is some(high) and level > high { return false }
-  @weight > 0
+  @weight > 0 or @guarantee is not none
 }
 
 pub data Table { name: Text, entries: List<Entry> }
@@ -36,7 +47,14 @@ pub type BadTables =
   // Each of these tables leads to the next, and the last leads to the first.
   | cycle(List<Text>)
 
-pub type BadEntry = unknown_item(Text) | unknown_table(Text) | no_levels
+pub type BadEntry =
+  | unknown_item(Text)
+  | unknown_table(Text)
+  | no_levels
+  | guarantees_nothing
+  | within_no_rolls
+  // An entry with another target uses this counter, and would end this one's dry spell.
+  | counter_taken(Text)
 
 BadTables is Shown {
   fn text(self) -> Text {
@@ -55,6 +73,9 @@ BadEntry is Shown {
       :unknown_item(name) => "there's no item called '{name}'"
       :unknown_table(name) => "there's no table called '{name}'"
       :no_levels => "its lowest level is above its highest"
+      :guarantees_nothing => "it has a guarantee, but gives nothing"
+      :within_no_rolls => "it's guaranteed within 0 rolls"
+      :counter_taken(name) => "the counter '{name}' already counts misses of something else"
     }
   }
 }
@@ -86,6 +107,7 @@ export fn Loot.new(items: [Item], tables: [Table]) -> Loot fails BadTables {
     }
   }
 
+  check_counters(tables)
   ordered = outermost_first(tables, given_positions)
   var table_positions = Map<Text, Size>()
   for at, each in ordered { table_positions[each.name] = at }
@@ -113,7 +135,21 @@ fn Entry.fault(self, items: Map<Text, Size>, tables: Map<Text, Size>) -> BadEntr
   if @target is :item(name) and not items.has(name) { return :unknown_item(name) }
   if @target is :table(name) and not tables.has(name) { return :unknown_table(name) }
   if @min_level is some(low) and @max_level is some(high) and low > high { return :no_levels }
-  none
+  guarantee = try @guarantee
+  if @target is :nothing { return :guarantees_nothing }
+  if guarantee.within == 0 { :within_no_rolls } else { none }
+}
+
+fn check_counters(tables: [Table]) fails BadTables {
+  var targets = Map<Text, Target>()
+  for each in tables {
+    for at, entry in each.entries {
+      guarantee = entry.guarantee else continue
+      if targets.get_or_insert(guarantee.counter, entry.target) != entry.target {
+        fail :bad_entry(Step { table: each.name, entry: at }, :counter_taken(guarantee.counter))
+      }
+    }
+  }
 }
 
 // A cycle is refused even if no one level could go round it, so that one order suits every player.

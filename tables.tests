@@ -1,4 +1,4 @@
-import ./helpers { blank, for_levels, gives, leads_to, load }
+import ./helpers { blank, for_levels, gives, leads_to, load, promised }
 
 test "each table is put before those that it leads to" {
   loot = load([
@@ -37,6 +37,15 @@ test "a misspelled name is refused, with the entry that has it" {
 test "an entry has to be for at least one level" {
   expect load([("rat", [for_levels(5, 5, blank())])]).tables.size == 1
   expect load([("rat", [for_levels(6, 5, blank())])]) fails :bad_entry(_, :no_levels)
+}
+
+test "a guarantee that couldn't be kept is refused" {
+  expect load([("rat", [promised("a", 3, blank())])]) fails :bad_entry(_, :guarantees_nothing)
+  expect load([("rat", [promised("a", 0, gives("gem"))])]) fails :bad_entry(_, :within_no_rolls)
+  expect load([
+    ("rat", [promised("a", 3, gives("gem"))]),
+    ("bat", [promised("a", 3, gives("coin"))]),
+  ]) fails :bad_entry(Step { table: "bat", entry: 0 }, :counter_taken("a"))
 }
 
 test "tables that lead back to themselves are refused" {

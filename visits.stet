@@ -3,7 +3,7 @@
 
 import random
 
-import ./routes { Routes }
+import ./routes { Place, Routes }
 import ./tables { Entry, Loot, Step, Target }
 
 // One trip down through the tables.
@@ -13,6 +13,8 @@ pub data Draw {
   // The entries that were taken, beginning in the table that was rolled. It's empty if that table
   // had nothing left for the player.
   path: List<Step>,
+  // The counter of the guarantee that forced this draw, if one did.
+  guarantee: Text? = none,
 }
 
 // One player's visit to one table, which may last for several rolls.
@@ -42,7 +44,11 @@ fn Visit.take_stock(edit self) {
 
 // Returns whether the entry is for this player, and still has something to give them.
 pub fn Visit.offers(self, entry: Entry) -> Bool {
-  entry.is_open(@routes.level) and match entry.target {
+  entry.is_open(@routes.level) and @can_give(entry.target)
+}
+
+pub fn Visit.can_give(self, target: Target) -> Bool {
+  match target {
     :nothing => true
     :item(name) => not (@owned.has(name) and @loot.is_unique(name))
     :table(name) => @is_stocked[@loot.table_positions[name]]
@@ -64,6 +70,15 @@ pub fn Visit.draw(edit self, edit rng: random.Rng) -> Draw {
   item = @descend(:table(@loot.tables[@routes.root].name), edit path, edit rng)
   if item is some(name) { @collect(name) }
   Draw { item, path }
+}
+
+// Goes straight to the entry at `place`, and leaves what's below it to chance.
+pub fn Visit.draw_through(edit self, place: Place, edit rng: random.Rng) -> Draw {
+  entry = @loot.tables[place.table].entries[place.entry]
+  var path = @routes.path_to(@loot, place)
+  item = @descend(entry.target, edit path, edit rng)
+  if item is some(name) { @collect(name) }
+  Draw { item, path, guarantee: entry.guarantee?.counter }
 }
 
 // Follows chance down from `start` to an item or to nothing, and adds each step to `path`.
