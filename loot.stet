@@ -4,6 +4,7 @@
 import random
 
 import ./guarantees { Counters }
+import ./odds { Outcome, outcomes_from }
 import ./tables { Loot }
 import ./visits { Draw, Visit }
 
@@ -20,6 +21,15 @@ pub data Haul {
   rolls: List<List<Draw>>,
   // All of the player's counters, to save in place of the old ones.
   counters: Counters,
+}
+
+// What a player's next draw may give.
+pub data Odds {
+  // Each item that it may give, in the order in which they were loaded, and then getting nothing if
+  // that's possible.
+  outcomes: List<Outcome>,
+  // The counters of the guarantees that the next roll has to keep. The first one decides the draw.
+  due: List<Text>,
 }
 
 pub data UnknownTable { name: Text }
@@ -39,6 +49,17 @@ export fn roll(loot: Loot, table: Str, player: Player, seed: u64, count: Size = 
   }
 
   Haul { rolls, counters }
+}
+
+// Returns the exact odds of the first draw that `roll` would make for this player.
+export fn next_odds(loot: Loot, table: Str, player: Player) -> Odds fails UnknownTable {
+  visit = begin_visit(loot, table, player)
+  due = guarantees.eligible(visit).filter(promise => promise.is_due(player.counters))
+  start = due.first()?.target else :table(table)
+  Odds {
+    outcomes: outcomes_from(visit, start),
+    due: Set.of(due.map(promise => promise.guarantee.counter)).keys(),
+  }
 }
 
 fn begin_visit(loot: Loot, table: Str, player: Player) -> Visit fails UnknownTable {

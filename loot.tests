@@ -1,5 +1,5 @@
-import ./helpers { blank, for_levels, gives, leads_to, load, promised }
-import ./tables { Step }
+import ./helpers { blank, catalog, for_levels, gives, leads_to, load, promised }
+import ./tables { Step, Table }
 
 fn newcomer() -> Player { Player { level: 1 } }
 
@@ -23,6 +23,7 @@ test "getting nothing has a path too, unless the table had no entry to take" {
 
 test "an unknown table is refused" {
   expect roll(load([]), "bat", newcomer(), 1) fails UnknownTable { name: "bat" }
+  expect next_odds(load([]), "bat", newcomer()) fails UnknownTable { name: "bat" }
 }
 
 test "both ends of a range of levels are included" (seed: u64) {
@@ -142,4 +143,54 @@ test "a table that an earlier draw of the roll emptied isn't drawn from" (seed: 
   ])
   haul = roll(loot, "boss", after_misses([("rare", u32.max_value())]), seed)
   expect drops(haul) == ["sword"] and haul.counters["rare"] == u32.max_value()
+}
+
+fn odds_text(loot: Loot, table: Str, player: Player) -> Text {
+  outcomes = next_odds(loot, table, player).outcomes
+  outcomes.map(outcome => "{outcome.item else "-"} {outcome.chance}").join(", ")
+}
+
+fn dungeon() -> Loot {
+  load([
+    ("boss", [gives("coin", 5), leads_to("chest", 3), blank(2)]),
+    ("chest", [gives("coin", 2), gives("gem"), for_levels(10, none, leads_to("rare"))]),
+    ("rare", [gives("sword"), gives("crown", 2)]),
+    ("empty", []),
+  ])
+}
+
+test "the odds add up every path to an item" {
+  expect odds_text(dungeon(), "boss", newcomer()) == "coin 7/10, gem 1/10, - 1/5"
+  expect odds_text(dungeon(), "boss", Player { level: 10 })
+    == "coin 13/20, gem 3/40, sword 1/40, crown 1/20, - 1/5"
+}
+
+test "the odds leave out what the player can't get" {
+  knight = Player { level: 10, owned: Set.of(["sword"]) }
+  expect odds_text(dungeon(), "boss", knight) == "coin 13/20, gem 3/40, crown 3/40, - 1/5"
+
+  king = Player { level: 10, owned: Set.of(["sword", "crown"]) }
+  expect odds_text(dungeon(), "boss", king) == "coin 7/10, gem 1/10, - 1/5"
+  expect odds_text(dungeon(), each("rare", "empty"), king) == "- 1/1"
+}
+
+test "a guarantee that's due decides the odds" {
+  expect odds_text(hoard(), "boss", after_misses([("sword", 98)])) == "- 1/1"
+  expect odds_text(hoard(), "boss", after_misses([("rare", 1)])) == "sword 1/2, crown 1/2"
+
+  both = after_misses([("rare", 1), ("sword", 99)])
+  expect odds_text(hoard(), "boss", both) == "sword 1/1"
+  expect next_odds(hoard(), "boss", both).due == ["sword", "rare"]
+}
+
+test "the odds stay exact through 200 tables that have 2^200 paths" {
+  var floors = List.filled_by(200, depth => {
+    below = leads_to("{depth + 1}")
+    Table { name: "{depth}", entries: [below, below, blank(18)] }
+  })
+
+  floors.push(Table { name: "200", entries: [gives("gem")] })
+  loot = Loot.new(catalog(), floors)
+  power = "1" + "0".repeat(200)
+  expect odds_text(loot, "0", newcomer()) == "gem 1/{power}, - {"9".repeat(200)}/{power}"
 }
