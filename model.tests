@@ -1,0 +1,212 @@
+// Compares the library with a slow, plain model on random games. The model follows every path
+// through the tables as the designer wrote them, and calls none of the library's code.
+
+import random
+
+import ./helpers { catalog }
+import ./loot { Player, next_odds, roll }
+import ./tables { Entry, Guarantee, Loot, Table, Target }
+import ./visits { Draw }
+
+type Model { tables: List<Table>, player: Player }
+
+fn Model.entries(self, table: Str) -> List<Entry> {
+  @tables.filter(each => each.name == table)[0].entries
+}
+
+fn is_unique(item: Str) -> Bool { item is "sword" | "crown" }
+
+fn Model.has_left(self, target: Target) -> Bool {
+  match target {
+    :nothing => true
+    :item(name) => not is_unique(name) or not @player.owned.has(name)
+    :table(name) => not @choices(name).is_empty()
+  }
+}
+
+fn Model.is_for_player(self, entry: Entry) -> Bool {
+  level = @player.level
+  is_in_use = entry.weight != 0 or entry.guarantee is not none
+  is_in_use and (entry.min_level else level) <= level <= (entry.max_level else level)
+}
+
+fn Model.choices(self, table: Str) -> List<Entry> {
+  @entries(table)
+    .filter(entry => entry.weight != 0 and @is_for_player(entry) and @has_left(entry.target))
+}
+
+// Returns each guarantee that a roll of this table counts for, once for each path to it.
+fn Model.guarantees(self, table: Str) -> List<(Guarantee, Target)> {
+  var found = List<(Guarantee, Target)>()
+  for entry in @entries(table).filter(entry => @is_for_player(entry)) {
+    if entry.guarantee is some(guarantee) and @has_left(entry.target) {
+      found.push((guarantee, entry.target))
+    }
+
+    if entry.target is :table(inner) { found.append(@guarantees(inner)) }
+  }
+
+  found
+}
+
+fn Model.due(self, table: Str) -> List<(Guarantee, Target)> {
+  @guarantees(table).filter(((guarantee, _)) => {
+    (@player.counters.get(guarantee.counter) else 0) >= guarantee.within - 1
+  })
+}
+
+// A table's weights add up to 12 at most, and there are four tables, so this many tickets can be
+// shared out exactly. 27,720 is the least common multiple of 1 to 12.
+const all_tickets = 27_720 * 27_720 * 27_720 * 27_720
+
+fn Model.deal(self, tickets: Int, target: Target, edit held: Map<Text, Int>) {
+  match target {
+    :item(name) => held.get_or_insert(name, 0) += tickets
+    :table(name) if @has_left(target) => {
+      total = @choices(name).sum(entry => Int(entry.weight))
+      for entry in @choices(name) {
+        @deal(tickets / total * entry.weight, entry.target, edit held)
+      }
+    }
+    else => held.get_or_insert("-", 0) += tickets
+  }
+}
+
+fn Model.check_odds(self, loot: Loot, table: Str) {
+  odds = next_odds(loot, table, @player)
+  due = Map.of(@due(table), ((guarantee, target)) => (guarantee.counter, target))
+  expect odds.due.sorted() == due.keys().sorted()
+
+  var held = Map<Text, Int>()
+  @deal(
+    all_tickets,
+    if odds.due.first() is some(first) { due[first] } else { :table(table) },
+    edit held,
+  )
+  expect odds.outcomes.size == held.size and held.values().sum() == all_tickets
+  for outcome in odds.outcomes {
+    tickets = held[outcome.item else "-"]
+    common = tickets.gcd(all_tickets)
+    expect "{outcome.chance}" == "{tickets / common}/{all_tickets / common}"
+  }
+}
+
+// Checks that the player could have come down this path, and returns all that they came to.
+fn Model.check_draw(edit self, table: Str, draw: Draw) -> List<Target> {
+  var at: Target = :table(table), arrivals = List<Target>(), is_forced = draw.guarantee is not none
+  for step in draw.path {
+    expect at == :table(step.table)
+    entry = @entries(step.table)[step.entry]
+    expect if is_forced { @is_for_player(entry) } else { @choices(step.table).has(entry) }
+    if entry.guarantee?.counter == draw.guarantee { is_forced = false }
+    at = entry.target
+    arrivals.push(at)
+  }
+
+  expect not is_forced
+  if draw.item is some(name) {
+    expect at == :item(name) and @has_left(at)
+    @player.owned.add(name)
+  } else {
+    expect at == :nothing or (draw.path.is_empty() and not @has_left(at))
+  }
+
+  arrivals
+}
+
+fn Model.check_roll(edit self, table: Str, draws: [Draw]) {
+  (counting, due) = (@guarantees(table), @due(table))
+  if due.is_empty() { expect draws.size == 1 and draws[0].guarantee is none }
+
+  var arrivals = List<Target>()
+  for draw in draws {
+    // No draw is a gift: each keeps a promise that's due and not yet kept.
+    expect due.is_empty() or due.any(((guarantee, target)) => {
+      guarantee.counter == draw.guarantee and not arrivals.has(target)
+    })
+
+    arrivals.append(@check_draw(table, draw))
+  }
+
+  for (_, target) in due { expect arrivals.has(target) or not @has_left(target) }
+  for name, target in Map.of(counting, ((guarantee, target)) => (guarantee.counter, target)) {
+    edit misses = @player.counters.get_or_insert(name, 0)
+    misses = if arrivals.has(target) { 0 } else { misses + 1 }
+  }
+}
+
+// Returns four tables in any order, each of which may lead to those with higher numbers.
+fn random_tables(edit rng: random.Rng) -> List<Table> {
+  var tables = List<Table>()
+  for number in 0..4 {
+    var entries = List<Entry>()
+    for _ in 0..rng.between(if number == 0 { 2 } else { 0 }, 4) {
+      entries.push(random_entry(number, edit rng))
+    }
+
+    tables.push(Table { name: "{number}", entries })
+  }
+
+  rng.shuffle(edit tables)
+  tables
+}
+
+fn random_entry(table: Int, edit rng: random.Rng) -> Entry {
+  var entry = Entry { target: :nothing, weight: u32(rng.below(4)) }
+  if rng.below(4) == 0 { entry.min_level = rng.between(1, 2) }
+  if rng.below(4) == 0 { entry.max_level = rng.between(2, 3) }
+  if rng.below(6) == 0 { return entry }
+
+  is_link = table < 3 and rng.below(2) == 0
+  name = if is_link { "{rng.between(table + 1, 3)}" } else { catalog()[rng.below(4)].name }
+  entry.target = if is_link { :table(name) } else { :item(name) }
+  if rng.below(3) == 0 {
+    entry.guarantee = Guarantee { counter: "{name}.{rng.below(2)}", within: u32(rng.between(1, 6)) }
+  }
+
+  entry
+}
+
+test "rolls and odds agree with the model, as a player levels, gains and loses items" (seed: u64) {
+  var rng = random.new(seed)
+  for _ in 0..5 {
+    var model = Model { tables: random_tables(edit rng), player: Player { level: 0 } }
+    loot = Loot.new(catalog(), model.tables)
+    for _ in 0..12 {
+      model.player.level = rng.below(5)
+      if rng.below(4) == 0 { model.player.owned = Set() }
+      table = if rng.below(4) == 0 { "1" } else { "0" }
+      model.check_odds(loot, table)
+
+      count = rng.below(5)
+      haul = roll(loot, table, model.player, rng.next(), count)
+      for draws in haul.rolls { model.check_roll(table, draws) }
+      expect haul.rolls.size == count and haul.counters == model.player.counters
+    }
+  }
+}
+
+test "first draws come as often as the odds say, even with consecutive seeds" {
+  trials = 2000
+  for game in 0..40 {
+    var rng = random.new(game), player = Player { level: 2 }
+    loot = Loot.new(catalog(), random_tables(edit rng))
+    player.counters = roll(loot, "0", player, rng.next(), game % 4).counters
+
+    var seen = Map<Text, Int>()
+    for seed in 0..trials {
+      seen.increment(roll(loot, "0", player, u64(seed)).rolls[0][0].item else "-")
+    }
+
+    for outcome in next_odds(loot, "0", player).outcomes {
+      top = outcome.chance.numerator.to_u64() else panic("four small tables")
+      bottom = outcome.chance.denominator.to_u64() else panic("four small tables")
+      chance = F64(top) / F64(bottom)
+      deviation = (F64(trials) * chance * (1.0 - chance)).sqrt()
+      count = seen.swap_remove(outcome.item else "-") else 0
+      expect (F64(count) - F64(trials) * chance).abs() <= 4.0 * deviation
+    }
+
+    expect seen.is_empty()
+  }
+}
