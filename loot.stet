@@ -1,11 +1,13 @@
 // Rolls nested loot tables. The library keeps no state about players: each call is given all that
 // it needs.
 
+import big
 import random
 
+import ./fractions { Fraction }
 import ./guarantees { Counters }
 import ./odds { Outcome, outcomes_from }
-import ./tables { Loot }
+import ./tables { BadTables, Loot }
 import ./visits { Draw, Visit }
 
 pub data Player {
@@ -65,4 +67,18 @@ export fn next_odds(loot: Loot, table: Str, player: Player) -> Odds fails Unknow
 fn begin_visit(loot: Loot, table: Str, player: Player) -> Visit fails UnknownTable {
   root = loot.table_positions.get(table) else fail UnknownTable { name: table }
   Visit.new(loot, root, player.level, player.owned)
+}
+
+// C can't print a Stet value, so these give it the words and the digits.
+
+export fn describe_bad_tables(problem: BadTables) -> Text { "{problem}" }
+export fn describe_unknown_table(problem: UnknownTable) -> Text { "{problem}" }
+export fn digits(number: big.Nat) -> Text { number.decimal() }
+
+// Returns the float that's nearest to a chance, for showing it as a percentage.
+export fn approximate(chance: Fraction) -> F64 {
+  require chance.numerator.compare(chance.denominator) <= 0, "a chance is at most one"
+
+  chance.numerator.to_integer().divide_to_float(chance.denominator.to_integer())
+    else panic("a fraction that's at most one is finite")
 }

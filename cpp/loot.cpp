@@ -1,0 +1,187 @@
+// Copies values between C++ and the library's generated C interface.
+#include "loot.hpp"
+
+#include <new>
+
+#include "loot.h"
+
+namespace loot {
+namespace {
+
+// Owns all that the library allocates in the calls that are made with it. A call that stops loses
+// its whole heap, so each roll has its own, apart from the one that holds the tables.
+class Heap {
+ public:
+  Heap() = default;
+  Heap(const Heap &) = delete;
+  Heap &operator=(const Heap &) = delete;
+  ~Heap() { loot_free_heap(&heap_); }
+
+  // Calls one of the loot_try_ functions, and throws if the call stops.
+  template <class Result, class Function, class... Arguments>
+  Result call(Function function, Arguments... arguments) {
+    Result result;
+    loot_TryStatus status = function(&heap_, arguments..., &result);
+    if (status == loot_OUT_OF_MEMORY) throw std::bad_alloc();
+    if (status != loot_RETURNED) throw std::runtime_error(loot_stopped());
+    return result;
+  }
+
+ private:
+  loot_Heap heap_{};
+};
+
+// What goes in points at the caller's strings. A capacity of 0 tells the library that it's a loan.
+
+loot_Str lend_str(const std::string &text) { return {text.data(), text.size()}; }
+loot_Text lend(const std::string &text) { return {text.data(), text.size(), 0}; }
+loot_IntOrNone lend(std::optional<int64_t> level) { return {level.has_value(), level.value_or(0)}; }
+
+loot_Entry lend(const Entry &entry) {
+  loot_Entry lent{};
+  switch (entry.kind) {
+    case Entry::Kind::nothing:
+      lent.target.kind = loot_Target_nothing;
+      break;
+    case Entry::Kind::item:
+      lent.target.kind = loot_Target_item;
+      lent.target.item = lend(entry.name);
+      break;
+    case Entry::Kind::table:
+      lent.target.kind = loot_Target_table;
+      lent.target.table = lend(entry.name);
+      break;
+  }
+  lent.weight = entry.weight;
+  lent.min_level = lend(entry.min_level);
+  lent.max_level = lend(entry.max_level);
+  if (entry.guarantee) lent.guarantee = {true, {lend(entry.guarantee->counter), entry.guarantee->within}};
+  return lent;
+}
+
+loot_Player build_player(Heap &heap, const Player &player) {
+  std::vector<loot_Text> owned;
+  for (const std::string &name : player.owned) owned.push_back(lend(name));
+  std::vector<loot_TextU32Tuple> counters;
+  for (const auto &[name, misses] : player.counters) counters.push_back({lend(name), misses});
+
+  return {
+      player.level,
+      heap.call<loot_SetText>(loot_try_SetText_of, loot_TextList{owned.data(), owned.size(), 0}),
+      heap.call<loot_MapTextU32>(loot_try_MapTextU32_of, loot_TextU32TupleList{counters.data(), counters.size(), 0}),
+  };
+}
+
+// What comes out is copied, since its heap is freed when the call ends.
+
+std::string copy_text(const loot_Text &text) { return {text.data, text.size}; }
+
+std::optional<std::string> copy_optional(const loot_TextOrNone &text) {
+  if (!text.is_some) return std::nullopt;
+  return copy_text(text.value);
+}
+
+template <class List, class Copy>
+auto copy_list(const List &list, Copy copy) {
+  std::vector<decltype(copy(*list.data))> copied;
+  copied.reserve(list.size);
+  for (size_t i = 0; i < list.size; i++) copied.push_back(copy(list.data[i]));
+  return copied;
+}
+
+Step copy_step(const loot_Step &step) { return {copy_text(step.table), static_cast<size_t>(step.entry)}; }
+
+Draw copy_draw(const loot_Draw &draw) {
+  return {copy_optional(draw.item), copy_list(draw.path, copy_step), copy_optional(draw.guarantee)};
+}
+
+Chance copy_chance(Heap &heap, const loot_Fraction &chance) {
+  return {
+      copy_text(heap.call<loot_Text>(loot_try_digits, &chance.numerator)),
+      copy_text(heap.call<loot_Text>(loot_try_digits, &chance.denominator)),
+      heap.call<double>(loot_try_approximate, &chance),
+  };
+}
+
+std::invalid_argument refusal(Heap &heap, const loot_BadTables &problem) {
+  return std::invalid_argument(copy_text(heap.call<loot_Text>(loot_try_describe_bad_tables, &problem)));
+}
+
+std::invalid_argument refusal(Heap &heap, const loot_UnknownTable &problem) {
+  return std::invalid_argument(copy_text(heap.call<loot_Text>(loot_try_describe_unknown_table, &problem)));
+}
+
+}  // namespace
+
+Entry Entry::from_level(int64_t level) const {
+  Entry changed = *this;
+  changed.min_level = level;
+  return changed;
+}
+
+Entry Entry::up_to_level(int64_t level) const {
+  Entry changed = *this;
+  changed.max_level = level;
+  return changed;
+}
+
+Entry Entry::guaranteed(std::string counter, uint32_t within) const {
+  Entry changed = *this;
+  changed.guarantee = Guarantee{std::move(counter), within};
+  return changed;
+}
+
+// The C types are hidden from other shared objects, and so a type that holds one has to be.
+struct __attribute__((visibility("hidden"))) Loot::State {
+  Heap heap;
+  loot_Loot loot;
+};
+
+Loot::Loot(const std::vector<Item> &items, const std::vector<Table> &tables) {
+  std::vector<loot_Item> lent_items;
+  for (const Item &item : items) lent_items.push_back({lend(item.name), item.is_unique});
+
+  std::vector<std::vector<loot_Entry>> entries(tables.size());
+  std::vector<loot_Table> lent_tables;
+  for (size_t i = 0; i < tables.size(); i++) {
+    for (const Entry &entry : tables[i].entries) entries[i].push_back(lend(entry));
+    lent_tables.push_back({lend(tables[i].name), {entries[i].data(), entries[i].size(), 0}});
+  }
+
+  auto state = std::make_shared<State>();
+  auto loaded = state->heap.call<loot_LootOrBadTables>(loot_try_Loot_new,
+                                                       loot_ItemSlice{lent_items.data(), lent_items.size()},
+                                                       loot_TableSlice{lent_tables.data(), lent_tables.size()});
+  if (loaded.kind == loot_LootOrBadTables_failed) throw refusal(state->heap, loaded.failed);
+  state->loot = loaded.ok;
+  state_ = std::move(state);
+}
+
+Haul Loot::roll(const std::string &table, const Player &player, uint64_t seed, uint32_t count) const {
+  Heap heap;
+  loot_Player built = build_player(heap, player);
+  auto result = heap.call<loot_HaulOrUnknownTable>(loot_try_roll, &state_->loot, lend_str(table), &built, seed, count);
+  if (result.kind == loot_HaulOrUnknownTable_failed) throw refusal(heap, result.failed);
+
+  Haul haul;
+  haul.rolls = copy_list(result.ok.rolls, [](const loot_DrawList &draws) { return copy_list(draws, copy_draw); });
+  for (size_t i = 0; i < result.ok.counters.size; i++) {
+    const loot_MapTextU32_Entry &counter = result.ok.counters.data[i];
+    haul.counters.emplace(copy_text(counter.key), counter.value);
+  }
+  return haul;
+}
+
+Odds Loot::next_odds(const std::string &table, const Player &player) const {
+  Heap heap;
+  loot_Player built = build_player(heap, player);
+  auto result = heap.call<loot_OddsOrUnknownTable>(loot_try_next_odds, &state_->loot, lend_str(table), &built);
+  if (result.kind == loot_OddsOrUnknownTable_failed) throw refusal(heap, result.failed);
+
+  auto copy_outcome = [&](const loot_Outcome &outcome) {
+    return Outcome{copy_optional(outcome.item), copy_chance(heap, outcome.chance)};
+  };
+  return {copy_list(result.ok.outcomes, copy_outcome), copy_list(result.ok.due, copy_text)};
+}
+
+}  // namespace loot

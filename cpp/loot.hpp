@@ -1,0 +1,115 @@
+// The loot library for C++17, in ordinary C++ values. The rules are all in the Stet code.
+#pragma once
+
+#include <cstdint>
+#include <map>
+#include <memory>
+#include <optional>
+#include <set>
+#include <stdexcept>
+#include <string>
+#include <utility>
+#include <vector>
+
+namespace loot {
+
+// A unique item never drops for a player who has it, whichever entry offers it.
+struct Item {
+  std::string name;
+  bool is_unique = false;
+};
+
+struct Guarantee {
+  std::string counter;  // The name under which a player's misses are kept.
+  uint32_t within;      // With 10, the tenth roll is certain after nine misses.
+};
+
+// Make one with item(), table() or nothing().
+struct Entry {
+  enum class Kind { nothing, item, table };
+
+  Kind kind;
+  std::string name;
+  uint32_t weight;
+  std::optional<int64_t> min_level = {}, max_level = {};
+  std::optional<Guarantee> guarantee = {};
+
+  // Each of these returns a changed copy. Both ends of a range of levels are included.
+  [[nodiscard]] Entry from_level(int64_t level) const;
+  [[nodiscard]] Entry up_to_level(int64_t level) const;
+  [[nodiscard]] Entry guaranteed(std::string counter, uint32_t within) const;
+};
+
+inline Entry item(std::string name, uint32_t weight) { return {Entry::Kind::item, std::move(name), weight}; }
+inline Entry table(std::string name, uint32_t weight) { return {Entry::Kind::table, std::move(name), weight}; }
+inline Entry nothing(uint32_t weight) { return {Entry::Kind::nothing, "", weight}; }
+
+struct Table {
+  std::string name;
+  std::vector<Entry> entries;
+};
+
+// The number of misses in a row, by the name of a guarantee's counter. One that's absent is 0.
+using Counters = std::map<std::string, uint32_t>;
+
+struct Player {
+  int64_t level;
+  std::set<std::string> owned = {};  // Only the unique items matter.
+  Counters counters = {};
+};
+
+// An entry that a draw took, by its position in its table, counting from 0.
+struct Step {
+  std::string table;
+  size_t entry;
+};
+
+struct Draw {
+  std::optional<std::string> item;       // Empty if the player got nothing.
+  std::vector<Step> path;                // It begins in the table that was rolled.
+  std::optional<std::string> guarantee;  // The counter of the guarantee that forced this draw.
+};
+
+struct Haul {
+  // The draws of each roll. A roll has one, unless several guarantees fall due on it.
+  std::vector<std::vector<Draw>> rolls;
+  Counters counters;  // All of the player's counters, to save in place of the old ones.
+};
+
+// A fraction in lowest terms. Its parts are decimal digits, since they can outgrow any integer type.
+struct Chance {
+  std::string numerator, denominator;
+  double approximate;
+};
+
+struct Outcome {
+  std::optional<std::string> item;  // Empty for getting nothing.
+  Chance chance;
+};
+
+struct Odds {
+  std::vector<Outcome> outcomes;  // Those that are possible, in the items' order, with nothing last.
+  std::vector<std::string> due;   // The guarantees that are due. The first one decides the draw.
+};
+
+// A game's items and tables. It never changes, so copies are cheap and threads may share it.
+//
+// Bad tables and unknown names throw std::invalid_argument. A call that the library has to stop, as
+// it does for text that isn't UTF-8, throws std::runtime_error, and a lack of memory std::bad_alloc.
+// The Loot can still be used afterward.
+class Loot {
+ public:
+  Loot(const std::vector<Item> &items, const std::vector<Table> &tables);
+
+  // The same arguments always give the same haul, so pass a new seed to each call.
+  [[nodiscard]] Haul roll(const std::string &table, const Player &player, uint64_t seed, uint32_t count = 1) const;
+
+  // Returns the exact odds of the first draw that roll() would make.
+  [[nodiscard]] Odds next_odds(const std::string &table, const Player &player) const;
+
+ private:
+  struct State;
+  std::shared_ptr<const State> state_;
+};
+
+}  // namespace loot

@@ -1,0 +1,122 @@
+// Tests the built library as a game would call it.
+#include <future>
+
+#include "check.hpp"
+#include "loot.hpp"
+
+using namespace loot;
+
+namespace {
+
+// The definitions are gone when this returns, so the library has to have kept its own copy.
+Loot dungeon() {
+  return Loot({{"coin"}, {"gem"}, {"épée", true}},
+              {
+                  {"rare", {item("gem", 2), item("épée", 1).guaranteed("sword", 20)}},
+                  {"boss", {item("coin", 6).up_to_level(30), table("rare", 1).from_level(10), nothing(3)}},
+                  {"rat", {nothing(1), item("coin", 0).guaranteed("a", 2), item("gem", 0).guaranteed("b", 2)}},
+              });
+}
+
+std::string text(const Odds &odds) {
+  std::string text;
+  for (const auto &[item, chance] : odds.outcomes) {
+    text += item.value_or("-") + " " + chance.numerator + "/" + chance.denominator + "; ";
+  }
+  return text;
+}
+
+std::string text(const Haul &haul) {
+  std::string text;
+  for (const auto &draws : haul.rolls) {
+    for (const Draw &draw : draws) {
+      for (const Step &step : draw.path) text += step.table + std::to_string(step.entry) + " ";
+      text += draw.item.value_or("-") + (draw.guarantee ? "!" + *draw.guarantee : "") + ",";
+    }
+    text += ";";
+  }
+  return text;
+}
+
+template <class Error, class Call>
+std::string message_of(Call call) {
+  try {
+    call();
+  } catch (const Error &error) {
+    return error.what();
+  }
+  return "";
+}
+
+void odds_follow_the_player(const Loot &loot) {
+  CHECK(text(loot.next_odds("boss", {9})) == "coin 2/3; - 1/3; ");
+  CHECK(text(loot.next_odds("boss", {10})) == "coin 3/5; gem 1/15; épée 1/30; - 3/10; ");
+  CHECK(text(loot.next_odds("boss", {31, {"épée"}})) == "gem 1/4; - 3/4; ");
+  CHECK(loot.next_odds("boss", {9}).outcomes[0].chance.approximate == 2.0 / 3.0);
+
+  Odds due = loot.next_odds("boss", {10, {}, {{"sword", 19}}});
+  CHECK(text(due) == "épée 1/1; " && due.due == std::vector<std::string>{"sword"});
+}
+
+void a_haul_has_drops_paths_and_counters(const Loot &loot) {
+  Haul forced = loot.roll("boss", {10, {}, {{"sword", 19}, {"retired", UINT32_MAX}}}, UINT64_MAX);
+  CHECK(text(forced) == "boss1 rare1 épée!sword,;");
+  CHECK(forced.counters == Counters{{"sword", 0}, {"retired", UINT32_MAX}});
+
+  Haul three = loot.roll("rat", {1}, 0, 3);
+  CHECK(text(three) == "rat0 -,;rat1 coin!a,rat2 gem!b,;rat0 -,;");
+  CHECK(three.counters == Counters{{"a", 1}, {"b", 1}});
+  CHECK(loot.roll("rat", {1}, 0, 0).rolls.empty());
+}
+
+void every_player_gets_one_sword_in_time(const Loot &loot) {
+  for (uint64_t career = 0; career < 300; career++) {
+    Player player{10};
+    for (int kill = 1; kill <= 40; kill++) {
+      Haul haul = loot.roll("boss", player, career * 100 + kill);
+      player.counters = haul.counters;
+      if (haul.rolls[0][0].item == "épée") CHECK(player.owned.insert("épée").second);
+      CHECK(kill < 20 || player.owned.count("épée"));
+    }
+  }
+}
+
+void mistakes_throw_and_lose_nothing(const Loot &loot) {
+  using std::invalid_argument;
+  CHECK(message_of<invalid_argument>([] { Loot({}, {{"rat", {item("con", 1)}}}); }) ==
+        "entry 0 of table 'rat': there's no item called 'con'");
+  CHECK(message_of<invalid_argument>([] { Loot({}, {{"a", {table("b", 1)}}, {"b", {table("a", 1)}}}); }) ==
+        "these tables lead back to themselves: a, b");
+  CHECK(message_of<invalid_argument>([&] { (void)loot.roll("bat", {1}, 0); }) == "there's no table called 'bat'");
+  CHECK(message_of<invalid_argument>([] { (void)Loot({}, {}).next_odds("", {1}); }) == "there's no table called ''");
+
+  CHECK(message_of<std::runtime_error>([] { Loot({{"\xff"}}, {}); }) != "");
+  CHECK(message_of<std::runtime_error>([&] { (void)loot.roll("\xff", {1}, 0); }) != "");
+  CHECK(message_of<std::runtime_error>([&] { (void)loot.roll("rat", {1, {"\xff"}}, 0); }) != "");
+  CHECK(text(loot.roll("rat", {1}, 0)) == "rat0 -,;");
+}
+
+void threads_share_the_tables(const Loot &loot) {
+  auto play = [&] {
+    std::string all;
+    for (uint64_t seed = 0; seed < 500; seed++) {
+      all += text(loot.roll("boss", {10}, seed, 25)) + text(loot.next_odds("boss", {int64_t(seed % 40)}));
+    }
+    return all;
+  };
+  std::string alone = play();
+  std::vector<std::future<std::string>> threads;
+  for (int i = 0; i < 4; i++) threads.push_back(std::async(std::launch::async, play));
+  for (auto &thread : threads) CHECK(thread.get() == alone);
+}
+
+}  // namespace
+
+int main() {
+  Loot loot = dungeon();
+  odds_follow_the_player(loot);
+  a_haul_has_drops_paths_and_counters(loot);
+  every_player_gets_one_sword_in_time(loot);
+  mistakes_throw_and_lose_nothing(loot);
+  threads_share_the_tables(loot);
+}
