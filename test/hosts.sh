@@ -13,3 +13,6 @@ build() { $cxx "cpp/$1.cpp" $out/loot.o $out/loot_rt.o $out/loot_try.o $out/libl
 
 build tests
 $out/tests
+
+build demo
+$out/demo | diff cpp/demo.txt -
