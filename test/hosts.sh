@@ -16,3 +16,6 @@ $out/tests
 
 build demo
 $out/demo | diff cpp/demo.txt -
+
+build large
+$out/large
