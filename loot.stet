@@ -8,7 +8,7 @@ import ./fractions { Fraction }
 import ./guarantees { Counters }
 import ./odds { Outcome, outcomes_from }
 import ./tables { BadTables, Loot }
-import ./visits { Draw, Visit }
+import ./visits { Draw, Visit, copies, times_given }
 
 pub data Player {
   level: Int,
@@ -40,13 +40,36 @@ UnknownTable is Shown {
   fn text(self) -> Text { "there's no table called '{@name}'" }
 }
 
+pub spec fn total_given(rolls: [List<Draw>], item: Str) -> Int {
+  rolls.sum(draws => times_given(draws, item))
+}
+
 // Rolls a table `count` times. The same arguments always give the same haul, so pass a new seed to
 // each call. A unique item that drops counts as owned for the rest of the call.
 export fn roll(loot: Loot, table: Str, player: Player, seed: u64, count: Size = 1) -> Haul
     fails UnknownTable {
+  claim if succeeds { result.rolls.size == count }
+  claim fails == not loot.table_positions.has(table)
+
+  // A unique item drops once at most, and never for a player who has it.
+  claim if succeeds {
+    every item: Text {
+      if loot.is_unique(item) {
+        copies(player.owned, item) + total_given(result.rolls, item) <= 1
+      }
+    }
+  }
+
   var visit = begin_visit(loot, table, player), rng = random.new(seed)
   var rolls = List<List<Draw>>(), counters = copy player.counters
-  for _ in 0..count {
+  for done in 0..count {
+    invariant rolls.size == done and identical(visit.loot, loot)
+    invariant every item: Text {
+      if loot.is_unique(item) {
+        copies(visit.owned, item) == copies(player.owned, item) + total_given(rolls, item)
+      }
+    }
+
     rolls.push(guarantees.roll_once(edit visit, edit counters, edit rng))
   }
 

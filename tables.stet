@@ -87,10 +87,15 @@ pub type Loot {
   pub readonly tables: List<Table>,
   pub readonly item_positions: Map<Text, Size>,
   pub readonly table_positions: Map<Text, Size>,
+  unique_items: Set<Text>,
 }
 
 // Checks a game's items and tables, which may be in any order.
 export fn Loot.new(items: [Item], tables: [Table]) -> Loot fails BadTables {
+  claim if succeeds {
+    every item in items { result.is_unique(item.name) == item.is_unique }
+  }
+
   item_positions = positions_of(items.map(item => item.name)) catch twice {
     fail :duplicate_item(twice.name)
   }
@@ -111,19 +116,24 @@ export fn Loot.new(items: [Item], tables: [Table]) -> Loot fails BadTables {
   ordered = outermost_first(tables, given_positions)
   var table_positions = Map<Text, Size>()
   for at, each in ordered { table_positions[each.name] = at }
-  Loot { items, tables: ordered, item_positions, table_positions }
+  unique_items = Set.of(items.filter(item => item.is_unique).map(item => item.name))
+  Loot { items, tables: ordered, item_positions, table_positions, unique_items }
 }
 
 // Returns false for a name that isn't an item's, since a player may own things that never drop.
-pub fn Loot.is_unique(self, item: Str) -> Bool {
-  @item_positions.get(item) is some(at) and @items[at].is_unique
-}
+pub fn Loot.is_unique(self, item: Str) -> Bool { @unique_items.has(item) }
 
 type Duplicate { name: Text }
 
 fn positions_of(names: [Text]) -> Map<Text, Size> {
+  claim if succeeds {
+    every at in 0..names.size { result.get(names[at]) == at }
+  }
+
   var positions = Map<Text, Size>()
   for at, name in names {
+    invariant every done in 0..at { positions.get(names[done]) == done }
+
     if positions.has(name) { fail Duplicate { name } }
     positions[name] = at
   }

@@ -17,6 +17,13 @@ pub data Draw {
   guarantee: Text? = none,
 }
 
+pub spec fn times_given(draws: [Draw], item: Str) -> Int { draws.count(draw => draw.item == item) }
+
+// A player has either one of a unique item or none.
+pub spec fn copies(owned: Set<Text>, item: Str) -> Int {
+  if owned.has(item) { 1 } else { 0 }
+}
+
 // One player's visit to one table, which may last for several rolls.
 pub type Visit {
   pub readonly loot: read Loot,
@@ -28,6 +35,8 @@ pub type Visit {
 }
 
 pub fn Visit.new(loot: Loot, root: Size, level: Int, owned: Set<Text>) -> Visit {
+  claim identical(result.loot, loot) and identical(result.owned, owned)
+
   routes = Routes.new(loot, root, level)
   var visit = Visit { loot, routes, owned, is_stocked: List.filled(loot.tables.size, false) }
   visit.take_stock()
@@ -64,8 +73,20 @@ pub fn Visit.weights(self, at: Size) -> List<Int> {
   @loot.tables[at].entries.map(entry => Int(@weight(entry)))
 }
 
+// A draw adds its item to what's owned if that's unique, and so it can't have been owned before.
+pub spec fn is_collected(draw: Draw, before: Visit, after: Visit) -> Bool {
+  identical(after.loot, before.loot)
+    and identical(after.routes, before.routes)
+    and every item: Text {
+      gained = if before.loot.is_unique(item) and draw.item == item { 1 } else { 0 }
+      copies(after.owned, item) == copies(before.owned, item) + gained
+    }
+}
+
 // Draws from the table that's rolled.
 pub fn Visit.draw(edit self, edit rng: random.Rng) -> Draw {
+  claim is_collected(result, old self, self)
+
   var path = List<Step>()
   item = @descend(:table(@loot.tables[@routes.root].name), edit path, edit rng)
   if item is some(name) { @collect(name) }
@@ -74,6 +95,9 @@ pub fn Visit.draw(edit self, edit rng: random.Rng) -> Draw {
 
 // Goes straight to the entry at `place`, and leaves what's below it to chance.
 pub fn Visit.draw_through(edit self, place: Place, edit rng: random.Rng) -> Draw {
+  proved require @can_give(@loot.tables[place.table].entries[place.entry].target)
+  claim is_collected(result, old self, self)
+
   entry = @loot.tables[place.table].entries[place.entry]
   var path = @routes.path_to(@loot, place)
   item = @descend(entry.target, edit path, edit rng)
@@ -83,8 +107,12 @@ pub fn Visit.draw_through(edit self, place: Place, edit rng: random.Rng) -> Draw
 
 // Follows chance down from `start` to an item or to nothing, and adds each step to `path`.
 fn Visit.descend(self, start: Target, edit path: List<Step>, edit rng: random.Rng) -> Text? {
+  claim if result is some(name) { start == :item(name) or @can_give(:item(name)) }
+
   var target = copy start
   loop {
+    invariant target == start or @can_give(target)
+
     match target {
       :nothing => return none
       :item(name) => return name
@@ -106,9 +134,12 @@ fn Visit.descend(self, start: Target, edit path: List<Step>, edit rng: random.Rn
 // the one that holds this ticket.
 fn holder_of(ticket: Int, weights: [Int]) -> Size {
   require 0 <= ticket < weights.sum()
+  claim result < weights.size and 0 <= ticket - weights[..result].sum() < weights[result]
 
   var at = 0, left = ticket
   while left >= weights[at] {
+    invariant at <= weights.size and 0 <= left == ticket - weights[..at].sum()
+
     left -= weights[at]
     at += 1
   }
