@@ -1,9 +1,31 @@
 // Works out which tables a roll can lead to at one level, and a way to each.
 
-import ./tables { Loot, Step }
+import ./tables { Entry, Loot, Step }
 
 // An entry, by its table's position in `Loot.tables` and its own position in that table.
 pub data Place { table: Size, entry: Size }
+
+// An entry is in use if it has a weight or a guarantee, and its range of levels includes both ends.
+pub spec fn is_for_level(entry: Entry, level: Int) -> Bool {
+  is_in_use = entry.weight != 0 or entry.guarantee is not none
+  is_in_use and (entry.min_level else level) <= level <= (entry.max_level else level)
+}
+
+// Whether some chain of entries for this level leads from the table `root` to the table `at`.
+pub spec fn can_reach(loot: Loot, root: Int, level: Int, at: Int) -> Bool {
+  decreases at
+
+  if not 0 <= at < loot.tables.size { return false }
+  at == root or any outer in 0..at {
+    can_reach(loot, root, level, outer) and has_link(loot, level, outer, at)
+  }
+}
+
+pub spec fn has_link(loot: Loot, level: Int, outer: Int, inner: Int) -> Bool {
+  any entry in loot.tables[outer].entries {
+    is_for_level(entry, level) and entry.target is :table(name) and name == loot.tables[inner].name
+  }
+}
 
 pub type Routes {
   // The table that's rolled.
@@ -15,14 +37,47 @@ pub type Routes {
   ways_in: List<Place?>,
 }
 
+pub spec fn Routes.are_complete(self, loot: Loot) -> Bool {
+  every at in 0..loot.tables.size {
+    if can_reach(loot, @root, @level, at) { @reached.has(at) }
+  }
+}
+
 pub fn Routes.new(loot: Loot, root: Size, level: Int) -> Routes {
   require root < loot.tables.size
+  claim result.root == root and result.level == level
+  claim result.are_complete(loot)
 
   var reached = List<Size>(), ways_in = List<Place?>.filled(loot.tables.size, none)
   for at in root..loot.tables.size {
+    invariant ways_in.size == loot.tables.size
+    invariant every outer in 0..at {
+      if can_reach(loot, root, level, outer) { reached.has(outer) }
+    }
+
+    invariant every outer in 0..at {
+      every inner in 0..loot.tables.size {
+        if can_reach(loot, root, level, outer) and has_link(loot, level, outer, inner) {
+          ways_in[inner] is not none
+        }
+      }
+    }
+
     if at != root and ways_in[at] is none { continue }
     reached.push(at)
+    spec before = ways_in
     for position, entry in loot.tables[at].entries {
+      invariant ways_in.size == loot.tables.size
+      invariant every known in 0..ways_in.size {
+        if before[known] is not none { ways_in[known] is not none }
+      }
+
+      invariant every earlier in loot.tables[at].entries[..position] {
+        if earlier.target is :table(name) and is_for_level(earlier, level) {
+          loot.table_positions.get(name) is some(inner) and ways_in[inner] is not none
+        }
+      }
+
       if entry.target is :table(name) and entry.is_open(level) {
         inner = loot.table_positions[name]
         if ways_in[inner] is none { ways_in[inner] = Place { table: at, entry: position } }

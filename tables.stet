@@ -88,10 +88,34 @@ pub type Loot {
   pub readonly item_positions: Map<Text, Size>,
   pub readonly table_positions: Map<Text, Size>,
   unique_items: Set<Text>,
+  // What each counter counts the misses of.
+  pub readonly counter_targets: Map<Text, Target>,
+}
+  where every at, each in tables {
+    every entry in each.entries {
+      if entry.target is :table(name) { table_positions.get(name) is some(inner) and inner > at }
+    }
+  }
+  claim every at, each in @tables { @table_positions.get(each.name) == at }
+  claim every name, at in @table_positions { at < @tables.size and @tables[at].name == name }
+  claim every each in @tables {
+    every entry in each.entries { entry.is_counted_in(@counter_targets) }
+  }
+
+pub spec fn Entry.is_counted_in(self, counter_targets: Map<Text, Target>) -> Bool {
+  if @guarantee is some(guarantee) { counter_targets.get(guarantee.counter) == @target }
 }
 
 // Checks a game's items and tables, which may be in any order.
 export fn Loot.new(items: [Item], tables: [Table]) -> Loot fails BadTables {
+  claim if succeeds {
+    every each in tables { result.tables.has(each) }
+  }
+
+  claim if succeeds {
+    every each in result.tables { tables.has(each) }
+  }
+
   claim if succeeds {
     every item in items { result.is_unique(item.name) == item.is_unique }
   }
@@ -112,12 +136,14 @@ export fn Loot.new(items: [Item], tables: [Table]) -> Loot fails BadTables {
     }
   }
 
-  check_counters(tables)
+  counter_targets = targets_of_counters(tables)
   ordered = outermost_first(tables, given_positions)
-  var table_positions = Map<Text, Size>()
-  for at, each in ordered { table_positions[each.name] = at }
+  table_positions = positions_of(ordered.map(each => each.name)) catch _ {
+    panic("sorting repeats no table")
+  }
+
   unique_items = Set.of(items.filter(item => item.is_unique).map(item => item.name))
-  Loot { items, tables: ordered, item_positions, table_positions, unique_items }
+  Loot { items, tables: ordered, item_positions, table_positions, unique_items, counter_targets }
 }
 
 // Returns false for a name that isn't an item's, since a player may own things that never drop.
@@ -130,9 +156,14 @@ fn positions_of(names: [Text]) -> Map<Text, Size> {
     every at in 0..names.size { result.get(names[at]) == at }
   }
 
+  claim if succeeds {
+    every name, at in result { at < names.size and names[at] == name }
+  }
+
   var positions = Map<Text, Size>()
   for at, name in names {
     invariant every done in 0..at { positions.get(names[done]) == done }
+    invariant every known, position in positions { position < at and names[position] == known }
 
     if positions.has(name) { fail Duplicate { name } }
     positions[name] = at
@@ -150,20 +181,46 @@ fn Entry.fault(self, items: Map<Text, Size>, tables: Map<Text, Size>) -> BadEntr
   if guarantee.within == 0 { :within_no_rolls } else { none }
 }
 
-fn check_counters(tables: [Table]) fails BadTables {
+fn targets_of_counters(tables: [Table]) -> Map<Text, Target> fails BadTables {
+  claim if succeeds {
+    every each in tables {
+      every entry in each.entries { entry.is_counted_in(result) }
+    }
+  }
+
   var targets = Map<Text, Target>()
-  for each in tables {
+  for done, each in tables {
+    invariant every earlier in tables[..done] {
+      every entry in earlier.entries { entry.is_counted_in(targets) }
+    }
+
     for at, entry in each.entries {
+      invariant every earlier in tables[..done] {
+        every other in earlier.entries { other.is_counted_in(targets) }
+      }
+
+      invariant every other in each.entries[..at] { other.is_counted_in(targets) }
+
       guarantee = entry.guarantee else continue
       if targets.get_or_insert(guarantee.counter, entry.target) != entry.target {
         fail :bad_entry(Step { table: each.name, entry: at }, :counter_taken(guarantee.counter))
       }
     }
   }
+
+  targets
 }
 
 // A cycle is refused even if no one level could go round it, so that one order suits every player.
 fn outermost_first(tables: [Table], positions: Map<Text, Size>) -> List<Table> fails BadTables {
+  claim if succeeds {
+    every each in result { tables.has(each) }
+  }
+
+  claim if succeeds {
+    every each in tables { result.has(each) }
+  }
+
   links = graph.Graph.of(tables, (edit links, each) => {
     for entry in each.entries {
       if entry.target is :table(name) { links.add(positions[name]) }
