@@ -5,9 +5,10 @@ import big
 import random
 
 import ./fractions { Fraction }
-import ./guarantees { Counters }
+import ./guarantees { Counters, misses, promises_item }
 import ./odds { Outcome, outcomes_from }
-import ./tables { BadTables, Loot }
+import ./routes { can_reach }
+import ./tables { BadTables, Entry, Guarantee, Loot }
 import ./visits { Draw, Visit, copies, times_given }
 
 pub data Player {
@@ -44,6 +45,24 @@ pub spec fn total_given(rolls: [List<Draw>], item: Str) -> Int {
   rolls.sum(draws => times_given(draws, item))
 }
 
+// Whether a roll of `table` counts toward an item that `entry`, in the table `at`, guarantees.
+pub spec fn is_eligible(loot: Loot, table: Str, player: Player, at: Int, entry: Entry) -> Bool {
+  loot.table_positions.get(table) is some(root)
+    and can_reach(loot, root, player.level, at)
+    and promises_item(entry, loot, player.level, player.owned)
+}
+
+// How many rolls in a row have missed the item, if `before` had when these began. A unique item's
+// dry spell ends for good.
+pub spec fn dry_spell(loot: Loot, item: Str, before: Int, rolls: [List<Draw>]) -> Int {
+  last = rolls.last() else return before
+  if times_given(last, item) > 0 { return 0 }
+  if loot.is_unique(item) and total_given(rolls, item) > 0 { return 0 }
+  dry_spell(loot, item, before, rolls[..rolls.size - 1]) + 1
+}
+
+spec fn is_in_time(dry: Int, guarantee: Guarantee) -> Bool { dry == 0 or dry < guarantee.within }
+
 // Rolls a table `count` times. The same arguments always give the same haul, so pass a new seed to
 // each call. A unique item that drops counts as owned for the rest of the call.
 export fn roll(loot: Loot, table: Str, player: Player, seed: u64, count: Size = 1) -> Haul
@@ -60,10 +79,57 @@ export fn roll(loot: Loot, table: Str, player: Player, seed: u64, count: Size = 
     }
   }
 
+  // A guaranteed item is never late, and its counter is the length of the dry spell.
+  claim if succeeds {
+    every at, each in loot.tables {
+      every entry in each.entries {
+        if is_eligible(loot, table, player, at, entry)
+            and entry.guarantee is some(guarantee)
+            and entry.target is :item(item) {
+          before = misses(player.counters, guarantee.counter)
+          misses(result.counters, guarantee.counter) == dry_spell(loot, item, before, result.rolls)
+            and every done in 1..=count {
+              is_in_time(dry_spell(loot, item, before, result.rolls[..done]), guarantee)
+            }
+        }
+      }
+    }
+  }
+
+  // Whatever is rolled, a player loses no misses until the item drops.
+  claim if succeeds {
+    every counter, target in loot.counter_targets {
+      if target is :item(item) and total_given(result.rolls, item) == 0 {
+        misses(result.counters, counter) >= misses(player.counters, counter)
+      }
+    }
+  }
+
   var visit = begin_visit(loot, table, player), rng = random.new(seed)
   var rolls = List<List<Draw>>(), counters = copy player.counters
+  spec routes = visit.routes
   for done in 0..count {
-    invariant rolls.size == done and identical(visit.loot, loot)
+    invariant rolls.size == done and identical(visit.loot, loot) and identical(visit.routes, routes)
+    invariant every counter, target in loot.counter_targets {
+      if target is :item(item) and total_given(rolls, item) == 0 {
+        misses(counters, counter) >= misses(player.counters, counter)
+      }
+    }
+
+    invariant every at, each in loot.tables {
+      every entry in each.entries {
+        if is_eligible(loot, table, player, at, entry)
+            and entry.guarantee is some(guarantee)
+            and entry.target is :item(item) {
+          before = misses(player.counters, guarantee.counter)
+          misses(counters, guarantee.counter) == dry_spell(loot, item, before, rolls)
+            and every k in 1..=done {
+              is_in_time(dry_spell(loot, item, before, rolls[..k]), guarantee)
+            }
+        }
+      }
+    }
+
     invariant every item: Text {
       if loot.is_unique(item) {
         copies(visit.owned, item) == copies(player.owned, item) + total_given(rolls, item)

@@ -47,6 +47,7 @@ pub fn Routes.new(loot: Loot, root: Size, level: Int) -> Routes {
   require root < loot.tables.size
   claim result.root == root and result.level == level
   claim result.are_complete(loot)
+  claim every at in result.reached { at < loot.tables.size }
 
   var reached = List<Size>(), ways_in = List<Place?>.filled(loot.tables.size, none)
   for at in root..loot.tables.size {

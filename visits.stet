@@ -33,9 +33,13 @@ pub type Visit {
   // Whether each table that's reached has an entry that chance could choose.
   is_stocked: List<Bool>,
 }
+  claim every at in @routes.reached { at < @loot.tables.size }
 
 pub fn Visit.new(loot: Loot, root: Size, level: Int, owned: Set<Text>) -> Visit {
   claim identical(result.loot, loot) and identical(result.owned, owned)
+  claim result.routes.root == root
+    and result.routes.level == level
+    and result.routes.are_complete(loot)
 
   routes = Routes.new(loot, root, level)
   var visit = Visit { loot, routes, owned, is_stocked: List.filled(loot.tables.size, false) }
@@ -93,25 +97,32 @@ pub fn Visit.draw(edit self, edit rng: random.Rng) -> Draw {
   Draw { item, path }
 }
 
+fn Visit.entry_at(self, place: Place) -> read Entry {
+  @loot.tables[place.table].entries[place.entry]
+}
+
 // Goes straight to the entry at `place`, and leaves what's below it to chance.
 pub fn Visit.draw_through(edit self, place: Place, edit rng: random.Rng) -> Draw {
-  proved require @can_give(@loot.tables[place.table].entries[place.entry].target)
+  proved require @can_give(@entry_at(place).target)
+  claim if @entry_at(place).target is :item(name) { result.item == name }
   claim is_collected(result, old self, self)
 
-  entry = @loot.tables[place.table].entries[place.entry]
+  entry = @entry_at(place)
   var path = @routes.path_to(@loot, place)
   item = @descend(entry.target, edit path, edit rng)
-  if item is some(name) { @collect(name) }
-  Draw { item, path, guarantee: entry.guarantee?.counter }
+  draw = Draw { item, path, guarantee: entry.guarantee?.counter }
+  if draw.item is some(name) { @collect(name) }
+  draw
 }
 
 // Follows chance down from `start` to an item or to nothing, and adds each step to `path`.
 fn Visit.descend(self, start: Target, edit path: List<Step>, edit rng: random.Rng) -> Text? {
   claim if result is some(name) { start == :item(name) or @can_give(:item(name)) }
+  claim if start is :item(name) { result == name }
 
   var target = copy start
   loop {
-    invariant target == start or @can_give(target)
+    invariant target == start or (start is :table(_) and @can_give(target))
 
     match target {
       :nothing => return none
