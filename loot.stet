@@ -46,10 +46,17 @@ pub spec fn total_given(rolls: [List<Draw>], item: Str) -> Int {
 }
 
 // Whether a roll of `table` counts toward an item that `entry`, in the table `at`, guarantees.
-pub spec fn is_eligible(loot: Loot, table: Str, player: Player, at: Int, entry: Entry) -> Bool {
+pub spec fn is_eligible(
+  loot: Loot,
+  table: Str,
+  level: Int,
+  owned: Set<Text>,
+  at: Int,
+  entry: Entry,
+) -> Bool {
   loot.table_positions.get(table) is some(root)
-    and can_reach(loot, root, player.level, at)
-    and promises_item(entry, loot, player.level, player.owned)
+    and can_reach(loot, root, level, at)
+    and promises_item(entry, loot, level, owned)
 }
 
 // How many rolls in a row have missed the item, if `before` had when these began. A unique item's
@@ -83,7 +90,7 @@ export fn roll(loot: Loot, table: Str, player: Player, seed: u64, count: Size = 
   claim if succeeds {
     every at, each in loot.tables {
       every entry in each.entries {
-        if is_eligible(loot, table, player, at, entry)
+        if is_eligible(loot, table, player.level, player.owned, at, entry)
             and entry.guarantee is some(guarantee)
             and entry.target is :item(item) {
           before = misses(player.counters, guarantee.counter)
@@ -118,7 +125,7 @@ export fn roll(loot: Loot, table: Str, player: Player, seed: u64, count: Size = 
 
     invariant every at, each in loot.tables {
       every entry in each.entries {
-        if is_eligible(loot, table, player, at, entry)
+        if is_eligible(loot, table, player.level, player.owned, at, entry)
             and entry.guarantee is some(guarantee)
             and entry.target is :item(item) {
           before = misses(player.counters, guarantee.counter)
