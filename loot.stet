@@ -6,7 +6,7 @@ import random
 
 import ./fractions { Fraction }
 import ./guarantees { Counters, misses, promises_item }
-import ./odds { Outcome, outcomes_from }
+import ./odds { Outcome, outcomes_from, total_chance }
 import ./routes { can_reach }
 import ./tables { BadTables, Entry, Guarantee, Loot }
 import ./visits { Draw, Visit, copies, times_given }
@@ -151,6 +151,11 @@ export fn roll(loot: Loot, table: Str, player: Player, seed: u64, count: Size = 
 
 // Returns the exact odds of the first draw that `roll` would make for this player.
 export fn next_odds(loot: Loot, table: Str, player: Player) -> Odds fails UnknownTable {
+  claim fails == not loot.table_positions.has(table)
+
+  // The chances, with that of getting nothing, add up to exactly one.
+  claim if succeeds { total_chance(result.outcomes).equals(1, 1) }
+
   visit = begin_visit(loot, table, player)
   due = guarantees.eligible(visit).filter(promise => promise.is_due(player.counters))
   start = due.first()?.target else :table(table)

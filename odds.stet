@@ -1,27 +1,49 @@
 // Works out the exact odds of a draw. It begins with a chance of one, and each table passes its
 // chance on to its entries, so the work grows with the number of entries and not of paths.
 
-import ./fractions { Fraction }
+import ./chances { Chances, Share }
+import ./fractions { Fraction, Ratio, add_over }
 import ./tables { Loot, Target }
 import ./visits { Visit }
 
 // One way for a draw to end. No item means that the player gets nothing.
 pub data Outcome { item: Text?, chance: Fraction }
 
+// Adds the outcomes' chances, as it's done on paper.
+pub spec fn total_chance(outcomes: [Outcome]) -> Ratio {
+  last = outcomes.last() else return Ratio { top: 0, bottom: 1 }
+  total_chance(outcomes[..outcomes.size - 1]).plus(last.chance.ratio())
+}
+
 // Returns the outcomes that are possible for a draw that has come to `start`. The items are in the
 // order in which they were loaded, and getting nothing comes last.
 pub fn outcomes_from(visit: Visit, start: Target) -> List<Outcome> {
+  claim total_chance(result).equals(1, 1)
+
   loot = visit.loot
-  var chances = List.filled(slot_of(loot, :nothing) + 1, Fraction(0, 1))
-  chances[slot_of(loot, start)] = Fraction(1, 1)
-  for at in visit.routes.reached {
-    if not chances[at].numerator.is_zero() { pass_on(edit chances, at, shares_of(visit, at)) }
+  var chances = Chances.new(slot_of(loot, :nothing) + 1, slot_of(loot, start))
+  for at in 0..loot.tables.size {
+    invariant chances.slots.size == loot.tables.size + loot.items.size + 1
+    invariant every done in 0..at { chances.tickets.held[done] == 0 }
+
+    if not chances.is_empty_at(at) { chances.pass_on(at, shares_of(visit, at)) }
   }
 
   var outcomes = List<Outcome>()
-  for at, chance in chances[loot.tables.size..] {
-    if chance.numerator.is_zero() { continue }
-    outcomes.push(Outcome { item: loot.items.get(at)?.name, chance })
+  spec tickets = chances.tickets
+  for at in loot.tables.size..chances.slots.size {
+    invariant total_chance(outcomes).equals(tickets.held[..at].sum(), tickets.total)
+
+    if chances.is_empty_at(at) { continue }
+    chance = chances.slots[at]
+    proof add_over(
+      total_chance(outcomes),
+      chance.ratio(),
+      tickets.held[..at].sum(),
+      tickets.held[at],
+      tickets.total,
+    )
+    outcomes.push(Outcome { item: loot.items.get(at - loot.tables.size)?.name, chance })
   }
 
   outcomes
@@ -36,13 +58,15 @@ fn slot_of(loot: Loot, target: Target) -> Size {
   }
 }
 
-// The part of a table's chance that goes to one slot.
-type Share { slot: Size, weight: u32 }
-
 // A table that has no entry for the player gives nothing.
 fn shares_of(visit: Visit, at: Size) -> List<Share> {
+  require at < visit.loot.tables.size
+  claim result.size > 0 and every share in result { share.slot > at and share.weight > 0 }
+
   var shares = List<Share>()
   for entry in visit.loot.tables[at].entries {
+    invariant every share in shares { share.slot > at and share.weight > 0 }
+
     weight = visit.weight(entry)
     if weight > 0 {
       shares.push(Share { slot: slot_of(visit.loot, entry.target), weight })
@@ -54,14 +78,4 @@ fn shares_of(visit: Visit, at: Size) -> List<Share> {
   }
 
   shares
-}
-
-// Empties the slot `from`, and divides its chance among the shares.
-fn pass_on(edit chances: List<Fraction>, from: Size, shares: [Share]) {
-  total = shares.sum(share => Int(share.weight))
-  chance = replace(edit chances[from], Fraction(0, 1))
-  for share in shares {
-    portion = chance.times(Fraction(share.weight, u64(total)))
-    chances[share.slot] = chances[share.slot].plus(portion)
-  }
 }
