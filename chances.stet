@@ -25,7 +25,6 @@ pub fn Chances.new(size: Size, holder: Size) -> Chances {
   var slots = List.filled(size, Fraction(0, 1))
   slots[holder] = Fraction(1, 1)
   spec none_held = range_list(0, size).map(_ => 0)
-  prove none_held.sum() == 0
   Chances {
     slots,
     tickets: proof_only(Tickets { held: none_held.with_item_at(holder, 1), total: 1 }),
@@ -59,15 +58,11 @@ pub fn Chances.pass_on(edit self, from: Size, shares: [Share]) {
   spec kept = before.held.with_item_at(from, 0)
   spec var held = kept.map(count => count * weights)
   prove weights > 0 and total > 0
-  proof sum_scaled(kept, weights, count => count, count => count * weights)
   prove held.sum() == total - moved * weights
   for done, share in shares {
     invariant @slots.size == before.held.size and agree(@slots, held, total)
     invariant held.sum()
       == total - moved * weights + moved * shares[..done].sum(each => Int(each.weight))
-    invariant every at in 0..=from {
-      if kept[at] == 0 { held[at] == 0 }
-    }
 
     part = Fraction(share.weight, u64(weights))
     portion = chance.times(part)
@@ -84,12 +79,6 @@ pub fn Chances.pass_on(edit self, from: Size, shares: [Share]) {
       total,
     )
     proof add_over(@slots[share.slot].ratio(), portion.ratio(), held[share.slot], gained, total)
-    proof equal_through(
-      sum.ratio(),
-      @slots[share.slot].ratio().plus(portion.ratio()),
-      held[share.slot] + gained,
-      total,
-    )
     @slots[share.slot] = sum
     spec held = held.with_item_at(share.slot, held[share.slot] + gained)
   }

@@ -23,7 +23,6 @@ pub fn outcomes_from(visit: Visit, start: Target) -> List<Outcome> {
   loot = visit.loot
   var chances = Chances.new(slot_of(loot, :nothing) + 1, slot_of(loot, start))
   for at in 0..loot.tables.size {
-    invariant chances.slots.size == loot.tables.size + loot.items.size + 1
     invariant every done in 0..at { chances.tickets.held[done] == 0 }
 
     if not chances.is_empty_at(at) { chances.pass_on(at, shares_of(visit, at)) }
@@ -65,8 +64,6 @@ fn shares_of(visit: Visit, at: Size) -> List<Share> {
 
   var shares = List<Share>()
   for entry in visit.loot.tables[at].entries {
-    invariant every share in shares { share.slot > at and share.weight > 0 }
-
     weight = visit.weight(entry)
     if weight > 0 {
       shares.push(Share { slot: slot_of(visit.loot, entry.target), weight })

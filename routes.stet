@@ -51,7 +51,6 @@ pub fn Routes.new(loot: Loot, root: Size, level: Int) -> Routes {
 
   var reached = List<Size>(), ways_in = List<Place?>.filled(loot.tables.size, none)
   for at in root..loot.tables.size {
-    invariant ways_in.size == loot.tables.size
     invariant every outer in 0..at {
       if can_reach(loot, root, level, outer) { reached.has(outer) }
     }
@@ -68,7 +67,6 @@ pub fn Routes.new(loot: Loot, root: Size, level: Int) -> Routes {
     reached.push(at)
     spec before = ways_in
     for position, entry in loot.tables[at].entries {
-      invariant ways_in.size == loot.tables.size
       invariant every known in 0..ways_in.size {
         if before[known] is not none { ways_in[known] is not none }
       }

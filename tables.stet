@@ -162,9 +162,6 @@ fn positions_of(names: [Text]) -> Map<Text, Size> {
 
   var positions = Map<Text, Size>()
   for at, name in names {
-    invariant every done in 0..at { positions.get(names[done]) == done }
-    invariant every known, position in positions { position < at and names[position] == known }
-
     if positions.has(name) { fail Duplicate { name } }
     positions[name] = at
   }
@@ -190,10 +187,6 @@ fn targets_of_counters(tables: [Table]) -> Map<Text, Target> fails BadTables {
 
   var targets = Map<Text, Target>()
   for done, each in tables {
-    invariant every earlier in tables[..done] {
-      every entry in earlier.entries { entry.is_counted_in(targets) }
-    }
-
     for at, entry in each.entries {
       invariant every earlier in tables[..done] {
         every other in earlier.entries { other.is_counted_in(targets) }

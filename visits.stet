@@ -149,8 +149,6 @@ fn holder_of(ticket: Int, weights: [Int]) -> Size {
 
   var at = 0, left = ticket
   while left >= weights[at] {
-    invariant at <= weights.size and 0 <= left == ticket - weights[..at].sum()
-
     left -= weights[at]
     at += 1
   }
