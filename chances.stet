@@ -1,6 +1,6 @@
 // A chance of one, divided among some slots. It can be moved between them, but never made or lost.
 
-import ./fractions { Fraction, Ratio, add_over, equal_through, multiply_over }
+import ./fractions { Fraction, add_over, equal_through, multiply_over }
 
 // The proof counts each slot's chance in tickets, out of one total. That total grows far too fast
 // to be worked out, so the code keeps a fraction for each slot.
@@ -69,15 +69,7 @@ pub fn Chances.pass_on(edit self, from: Size, shares: [Share]) {
     sum = @slots[share.slot].plus(portion)
     spec gained = moved * share.weight
     proof multiply_over(chance.ratio(), part.ratio(), moved, before.total, share.weight, weights)
-    proof equal_through(
-      portion.ratio(),
-      Ratio {
-        top: chance.ratio().top * part.ratio().top,
-        bottom: chance.ratio().bottom * part.ratio().bottom,
-      },
-      gained,
-      total,
-    )
+    proof equal_through(portion.ratio(), chance.ratio().times(part.ratio()), gained, total)
     proof add_over(@slots[share.slot].ratio(), portion.ratio(), held[share.slot], gained, total)
     @slots[share.slot] = sum
     spec held = held.with_item_at(share.slot, held[share.slot] + gained)

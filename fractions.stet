@@ -20,6 +20,10 @@ pub spec fn Ratio.equals(self, top: Int, bottom: Int) -> Bool {
   @bottom > 0 and bottom > 0 and @top * bottom == top * @bottom
 }
 
+pub spec fn Ratio.times(self, other: Ratio) -> Ratio {
+  Ratio { top: @top * other.top, bottom: @bottom * other.bottom }
+}
+
 pub spec fn Ratio.plus(self, other: Ratio) -> Ratio {
   Ratio { top: @top * other.bottom + other.top * @bottom, bottom: @bottom * other.bottom }
 }
@@ -46,8 +50,8 @@ pub fn Fraction.plus(self, other: Fraction) -> Fraction {
 }
 
 pub fn Fraction.times(self, other: Fraction) -> Fraction {
-  claim result.ratio()
-    .equals(@ratio().top * other.ratio().top, @ratio().bottom * other.ratio().bottom)
+  spec exact = @ratio().times(other.ratio())
+  claim result.ratio().equals(exact.top, exact.bottom)
 
   left = cancel(@numerator, other.denominator)
   right = cancel(other.numerator, @denominator)
@@ -88,10 +92,7 @@ pub proof fn multiply_over(
   b_bottom: Int,
 ) {
   require a.equals(a_top, a_bottom), b.equals(b_top, b_bottom)
-  claim Ratio { top: a.top * b.top, bottom: a.bottom * b.bottom }.equals(
-    a_top * b_top,
-    a_bottom * b_bottom,
-  )
+  claim a.times(b).equals(a_top * b_top, a_bottom * b_bottom)
 }
 
 pub proof fn equal_through(a: Ratio, b: Ratio, top: Int, bottom: Int) {

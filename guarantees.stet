@@ -119,16 +119,17 @@ pub fn roll_once(edit visit: Visit, edit counters: Counters, edit rng: random.Rn
     }
   }
 
-  // Only the item itself takes a counter back, and it stands still for a player who has a unique
-  // one.
+  // Only the item itself takes a counter back.
   claim every counter, target in visit.loot.counter_targets {
-    if target is :item(item) {
-      (if times_given(result, item) == 0 {
-        misses(counters, counter) >= misses(old counters, counter)
-      })
-        and (if visit.loot.is_unique(item) and (old visit.owned).has(item) {
-          misses(counters, counter) == misses(old counters, counter)
-        })
+    if target is :item(item) and times_given(result, item) == 0 {
+      misses(counters, counter) >= misses(old counters, counter)
+    }
+  }
+
+  // A unique item's counter stands still for a player who has it.
+  claim every counter, target in visit.loot.counter_targets {
+    if target is :item(item) and visit.loot.is_unique(item) and (old visit.owned).has(item) {
+      misses(counters, counter) == misses(old counters, counter)
     }
   }
 
@@ -177,19 +178,18 @@ spec fn are_counted(
   arrived: Set<Target>,
   after: Counters,
 ) -> Bool {
-  (every promise in promises {
-    name = promise.guarantee.counter
-    misses(after, name)
-      == if arrived.has(promise.target) {
-        0
-      } else {
-        min(misses(before, name) + 1, u32.max_value())
-      }
-  })
-    and every name: Text {
-      misses(after, name) == misses(before, name)
-        or any promise in promises { promise.guarantee.counter == name }
-    }
+  are_updated = every promise in promises {
+    one_more = min(misses(before, promise.guarantee.counter) + 1, u32.max_value())
+    misses(after, promise.guarantee.counter)
+      == if arrived.has(promise.target) { 0 } else { one_more }
+  }
+
+  are_others_kept = every name: Text {
+    misses(after, name) == misses(before, name)
+      or any promise in promises { promise.guarantee.counter == name }
+  }
+
+  are_updated and are_others_kept
 }
 
 // Returns the counters after a roll. Each is worked out from `before`, so that one which several

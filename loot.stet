@@ -5,11 +5,11 @@ import big
 import random
 
 import ./fractions { Fraction }
-import ./guarantees { Counters, misses, promises_item }
+import ./guarantees { Counters }
 import ./odds { Outcome, outcomes_from, total_chance }
-import ./routes { can_reach }
-import ./tables { BadTables, Entry, Guarantee, Loot }
-import ./visits { Draw, Visit, copies, times_given }
+import ./rules { has_no_second_copy, keeps_guarantees, loses_no_misses, total_given }
+import ./tables { BadTables, Loot }
+import ./visits { Draw, Visit, copies }
 
 pub data Player {
   level: Int,
@@ -41,35 +41,6 @@ UnknownTable is Shown {
   fn text(self) -> Text { "there's no table called '{@name}'" }
 }
 
-pub spec fn total_given(rolls: [List<Draw>], item: Str) -> Int {
-  rolls.sum(draws => times_given(draws, item))
-}
-
-// Whether a roll of `table` counts toward an item that `entry`, in the table `at`, guarantees.
-pub spec fn is_eligible(
-  loot: Loot,
-  table: Str,
-  level: Int,
-  owned: Set<Text>,
-  at: Int,
-  entry: Entry,
-) -> Bool {
-  loot.table_positions.get(table) is some(root)
-    and can_reach(loot, root, level, at)
-    and promises_item(entry, loot, level, owned)
-}
-
-// How many rolls in a row have missed the item, if `before` had when these began. A unique item's
-// dry spell ends for good.
-pub spec fn dry_spell(loot: Loot, item: Str, before: Int, rolls: [List<Draw>]) -> Int {
-  last = rolls.last() else return before
-  if times_given(last, item) > 0 { return 0 }
-  if loot.is_unique(item) and total_given(rolls, item) > 0 { return 0 }
-  dry_spell(loot, item, before, rolls[..rolls.size - 1]) + 1
-}
-
-spec fn is_in_time(dry: Int, guarantee: Guarantee) -> Bool { dry == 0 or dry < guarantee.within }
-
 // Rolls a table `count` times. The same arguments always give the same haul, so pass a new seed to
 // each call. A unique item that drops counts as owned for the rest of the call.
 export fn roll(loot: Loot, table: Str, player: Player, seed: u64, count: Size = 1) -> Haul
@@ -78,38 +49,16 @@ export fn roll(loot: Loot, table: Str, player: Player, seed: u64, count: Size = 
   claim fails == not loot.table_positions.has(table)
 
   // A unique item drops once at most, and never for a player who has it.
-  claim if succeeds {
-    every item: Text {
-      if loot.is_unique(item) {
-        copies(player.owned, item) + total_given(result.rolls, item) <= 1
-      }
-    }
-  }
+  claim if succeeds { has_no_second_copy(loot, player.owned, result.rolls) }
 
   // A guaranteed item is never late, and its counter is the length of the dry spell.
   claim if succeeds {
-    every at, each in loot.tables {
-      every entry in each.entries {
-        if is_eligible(loot, table, player.level, player.owned, at, entry)
-            and entry.guarantee is some(guarantee)
-            and entry.target is :item(item) {
-          before = misses(player.counters, guarantee.counter)
-          misses(result.counters, guarantee.counter) == dry_spell(loot, item, before, result.rolls)
-            and every done in 1..=count {
-              is_in_time(dry_spell(loot, item, before, result.rolls[..done]), guarantee)
-            }
-        }
-      }
-    }
+    keeps_guarantees(loot, table, player, result.rolls, result.counters)
   }
 
   // Whatever is rolled, a player loses no misses until the item drops.
   claim if succeeds {
-    every counter, target in loot.counter_targets {
-      if target is :item(item) and total_given(result.rolls, item) == 0 {
-        misses(result.counters, counter) >= misses(player.counters, counter)
-      }
-    }
+    loses_no_misses(loot, player.counters, result.rolls, result.counters)
   }
 
   var visit = begin_visit(loot, table, player), rng = random.new(seed)
@@ -117,26 +66,8 @@ export fn roll(loot: Loot, table: Str, player: Player, seed: u64, count: Size = 
   spec routes = visit.routes
   for done in 0..count {
     invariant rolls.size == done and identical(visit.loot, loot) and identical(visit.routes, routes)
-    invariant every counter, target in loot.counter_targets {
-      if target is :item(item) and total_given(rolls, item) == 0 {
-        misses(counters, counter) >= misses(player.counters, counter)
-      }
-    }
-
-    invariant every at, each in loot.tables {
-      every entry in each.entries {
-        if is_eligible(loot, table, player.level, player.owned, at, entry)
-            and entry.guarantee is some(guarantee)
-            and entry.target is :item(item) {
-          before = misses(player.counters, guarantee.counter)
-          misses(counters, guarantee.counter) == dry_spell(loot, item, before, rolls)
-            and every k in 1..=done {
-              is_in_time(dry_spell(loot, item, before, rolls[..k]), guarantee)
-            }
-        }
-      }
-    }
-
+    invariant keeps_guarantees(loot, table, player, rolls, counters)
+    invariant loses_no_misses(loot, player.counters, rolls, counters)
     invariant every item: Text {
       if loot.is_unique(item) {
         copies(visit.owned, item) == copies(player.owned, item) + total_given(rolls, item)

@@ -1,7 +1,8 @@
 // A law about a whole game, which no one call can state. This file is only here for its proof.
 
 import ./guarantees { Counters, misses }
-import ./loot { Player, UnknownTable, is_eligible, roll }
+import ./loot { Player, UnknownTable, roll }
+import ./rules { is_eligible }
 import ./tables { Entry, Loot }
 
 // One roll in a game. Anything may happen to the player's level and inventory between two of them.
@@ -11,7 +12,7 @@ pub data Kill { table: Text, level: Int, owned: Set<Text>, seed: u64 }
 pub fn ever_drops(loot: Loot, kills: [Kill], saved: Counters, item: Str) -> Bool
     fails UnknownTable {
   // It does if the player is eligible on as many kills as any entry promises, whatever else they
-  // kill in between.
+  // kill in between. (Loading refuses a promise of 0 rolls, which `max` stands in for.)
   claim if succeeds {
     every at, each in loot.tables {
       every entry in each.entries {
