@@ -1,2 +1,59 @@
 # Loot with bad luck protection
-A library that rolls nested loot tables for a game in C++, with unique items and guaranteed drops, and works out the exact odds of a player's next draw.
+A library that rolls nested loot tables for a game in C++, with unique items and guaranteed drops, and works out the exact odds of a player's next draw. It keeps nothing about players. You pass a seed, a level, an inventory and the counters, and get back the drops, the path to each, and the counters to save.
+
+## Build it
+The rules are written in Stet, and cpp/loot.hpp is the C++17 interface. This builds the library and plays the demo:
+```sh
+stet release loot.stet --lib c -o out
+(cd out && cc -O2 -c loot_rt.c loot_try.c)
+c++ -std=c++17 -O2 -Icpp -Iout cpp/demo.cpp cpp/loot.cpp out/loot_rt.o out/loot_try.o out/libloot.a -pthread -o out/demo
+out/demo
+```
+Put your own files in place of cpp/demo.cpp. `sh test/hosts.sh` runs the C++ tests.
+
+## Use it
+```cpp
+#include <iostream>
+#include "loot.hpp"
+
+int main() {
+  using loot::item, loot::nothing, loot::table;
+  loot::Loot dungeon(
+      {{"gold"}, {"ruby"}, {"Sunblade", /* is_unique */ true}},
+      {{"dragon", {item("gold", 7), table("rare", 1).from_level(10), nothing(2)}},
+       {"rare", {item("ruby", 4), item("Sunblade", 1).guaranteed("sunblade", 30)}}});
+
+  loot::Player hero{/* level */ 12};
+  for (const auto &[name, chance] : dungeon.next_odds("dragon", hero).outcomes) {
+    // gold 7/10, ruby 2/25, Sunblade 1/50, nothing 1/5
+    std::cout << name.value_or("nothing") << " " << chance.numerator << "/" << chance.denominator << "\n";
+  }
+
+  hero.counters["sunblade"] = 29;  // From a saved game: 29 misses, so this roll is the promised one.
+  loot::Haul haul = dungeon.roll("dragon", hero, /* a new seed each time */ 2027);
+  hero.counters = haul.counters;
+  for (const loot::Draw &draw : haul.rolls[0]) {
+    if (draw.item) hero.owned.insert(*draw.item);
+    for (const loot::Step &step : draw.path) std::cout << step.table << " > ";
+    std::cout << draw.item.value_or("nothing") << "\n";  // dragon > rare > Sunblade
+  }
+}
+```
+- **A draw** goes down through the tables by weight, and ends in one item or in nothing. It leaves out entries for other levels, unique items that the player has, and tables with nothing left to give. A weight of 0 switches an entry off, unless it has a guarantee.
+- **A roll** is one draw. If guarantees are due, it's a draw for each of them instead. A fourth argument makes several rolls in one call.
+- **A guarantee** names its counter and its promised roll. A roll counts if the player is *eligible*: entries for their level lead from the rolled table to this one, and it isn't for a unique item that they have. On an entry that leads to a table, it promises a draw from that table.
+- **Odds** are for the first draw of the next roll. They're fractions in lowest terms, given as digits because they outgrow 64 bits, with the nearest `double` beside each.
+- **Mistakes** throw `std::invalid_argument`, with a message for the designer: an unknown or repeated name, tables that lead back to themselves, an empty range of levels, or a guarantee that can't be kept. Names are UTF-8.
+
+Threads may share a `Loot`. Leave 1 MB of stack for a call of `next_odds`. A call of one roll on 10 tables takes about 5 µs, and the odds of 20,000 items in 2,000 tables take about 70 ms. NOTES.md has the finer rules.
+
+## What's proved
+For any tables that load, any player and any seed:
+- **A guaranteed item is never late.** For an eligible player it drops no later than its promised roll, however deep it is and whatever else is due. That holds within a call, and across a game of single rolls that passes the counters on, whatever is rolled in between.
+- **A unique item never drops for a player who has it,** nor twice in one call.
+- **The odds add up to exactly one,** counting the chance of nothing.
+
+Those cover the calls that return. Indexes and sums are checked at run time, and so are two answers from Stet's own libraries that the proofs rely on: the order of the tables, on loading, and that a common divisor leaves no remainder, on every call for odds. If such a check failed, the call would throw.
+
+## What's only tested
+A plain model that follows every path is compared with the library on random games. It tests that each outcome's chance is right and in lowest terms, that paths are true and keep to the player's level, that no guarantee comes early, and guarantees on tables. A statistical test compares draws with their odds. Examples test what loading refuses, that a seed repeats its drops, and all of the C++ code, with several threads and very large tables.
