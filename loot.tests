@@ -131,6 +131,18 @@ test "a guarantee on a table gives a draw from it, while it has anything left" (
   expect got.join(" ") is "- sword - crown - -" | "- crown - sword - -"
 }
 
+test "a guarantee on a table that could never give anything loads, and waits" (seed: u64) {
+  loot = load([
+    ("boss", [gives("coin"), promised("rare", 1, leads_to(each("empty", "switched off")))]),
+    ("empty", []),
+    ("switched off", [gives("gem", 0)]),
+  ])
+  player = after_misses([("rare", 5)])
+  haul = roll(loot, "boss", player, seed, 2)
+  expect drops(haul) == ["coin", "coin"] and haul.counters == player.counters
+  expect next_odds(loot, "boss", player).due.is_empty()
+}
+
 test "one draw keeps the promises of an item and of the table that it's in" (seed: u64) {
   haul = roll(hoard(), "boss", after_misses([("rare", 1), ("sword", 99)]), seed)
   expect drops(haul) == ["sword"] and haul.counters.values() == [0, 0]

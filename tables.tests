@@ -39,7 +39,7 @@ test "an entry has to be for at least one level" {
   expect load([("rat", [for_levels(6, 5, blank())])]) fails :bad_entry(_, :no_levels)
 }
 
-test "a guarantee that couldn't be kept is refused" {
+test "a guarantee on nothing, within 0 rolls or on another target's counter is refused" {
   expect load([("rat", [promised("a", 3, blank())])]) fails :bad_entry(_, :guarantees_nothing)
   expect load([("rat", [promised("a", 0, gives("gem"))])]) fails :bad_entry(_, :within_no_rolls)
   expect load([
