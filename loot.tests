@@ -206,3 +206,13 @@ test "the odds stay exact through 200 tables that have 2^200 paths" {
   power = "1" + "0".repeat(200)
   expect odds_text(loot, "0", newcomer()) == "gem 1/{power}, - {"9".repeat(200)}/{power}"
 }
+
+test "three entries of the largest weight each have a third of the chance" {
+  most = u32.max_value()
+  loot = load([("rat", [gives("coin", most), gives("gem", most), blank(most)])])
+  expect odds_text(loot, "rat", newcomer()) == "coin 1/3, gem 1/3, - 1/3"
+
+  // These are the entries that the tickets of a separate implementation of xoshiro256** fall in.
+  haul = roll(loot, "rat", newcomer(), u64.max_value(), 24)
+  expect haul.rolls.map(draws => "{draws[0].path[0].entry}").join("") == "121212121100110202110121"
+}

@@ -4,7 +4,7 @@
 import random
 
 import ./helpers { catalog }
-import ./loot { Player, next_odds, roll }
+import ./loot { Player, approximate, next_odds, roll }
 import ./tables { Entry, Guarantee, Loot, Table, Target }
 import ./visits { Draw }
 
@@ -186,27 +186,43 @@ test "rolls and odds agree with the model, as a player levels, gains and loses i
   }
 }
 
-test "first draws come as often as the odds say, even with consecutive seeds" {
+// Expects the first draws of 2,000 consecutive seeds to be within four standard deviations of the
+// odds.
+fn check_draws_against_odds(loot: Loot, player: Player) {
   trials = 2000
+  var seen = Map<Text, Int>()
+  for seed in 0..trials {
+    seen.increment(roll(loot, "0", player, u64(seed)).rolls[0][0].item else "-")
+  }
+
+  for outcome in next_odds(loot, "0", player).outcomes {
+    chance = approximate(outcome.chance)
+    deviation = (F64(trials) * chance * (1.0 - chance)).sqrt()
+    count = seen.swap_remove(outcome.item else "-") else 0
+    expect (F64(count) - F64(trials) * chance).abs() <= 4.0 * deviation
+  }
+
+  expect seen.is_empty()
+}
+
+test "first draws come as often as the odds say, even with consecutive seeds" {
   for game in 0..40 {
     var rng = random.new(game), player = Player { level: 2 }
     loot = Loot.new(catalog(), random_tables(edit rng))
     player.counters = roll(loot, "0", player, rng.next(), game % 4).counters
+    check_draws_against_odds(loot, player)
+  }
+}
 
-    var seen = Map<Text, Int>()
-    for seed in 0..trials {
-      seen.increment(roll(loot, "0", player, u64(seed)).rolls[0][0].item else "-")
+test "they also do when a table's weights add up to more than 32 bits" {
+  for game in 0..15 {
+    var rng = random.new(game), tables = random_tables(edit rng)
+    for edit table in tables {
+      for edit entry in table.entries {
+        if entry.weight > 0 { entry.weight = u32(rng.between(1 << 30, u32.max_value())) }
+      }
     }
 
-    for outcome in next_odds(loot, "0", player).outcomes {
-      top = outcome.chance.numerator.to_u64() else panic("four small tables")
-      bottom = outcome.chance.denominator.to_u64() else panic("four small tables")
-      chance = F64(top) / F64(bottom)
-      deviation = (F64(trials) * chance * (1.0 - chance)).sqrt()
-      count = seen.swap_remove(outcome.item else "-") else 0
-      expect (F64(count) - F64(trials) * chance).abs() <= 4.0 * deviation
-    }
-
-    expect seen.is_empty()
+    check_draws_against_odds(Loot.new(catalog(), tables), Player { level: 2 })
   }
 }
