@@ -1,0 +1,137 @@
+// Tests that every value crosses between C++ and the library unchanged. Each number is tried at
+// both ends of its type and around each power of two, where the answer shows a difference of one.
+#include <limits>
+
+#include "check.hpp"
+#include "loot.hpp"
+
+using namespace loot;
+using std::string, std::to_string;
+
+namespace {
+
+template <class Number>
+std::set<Number> edges() {
+  using limits = std::numeric_limits<Number>;
+  std::set<Number> all = {limits::min(), limits::min() + 1, limits::max() - 1, limits::max()};
+  for (int bit = 0; bit < limits::digits; bit++) {
+    Number power = Number(1) << bit;
+    all.insert({power - 1, power, power + 1});
+    if constexpr (limits::is_signed) all.insert({1 - power, -power, -1 - power});
+  }
+  return all;
+}
+
+Loot one_table(const std::vector<Entry> &entries) { return Loot({{"coin"}, {"gem"}}, {{"rat", entries}}); }
+
+void weights() {
+  for (uint32_t weight : edges<uint32_t>()) {
+    for (const Entry &entry : {item("gem", weight), table("chest", weight), nothing(weight)}) {
+      Loot loot({{"coin"}, {"gem"}}, {{"rat", {item("coin", 1), entry}}, {"chest", {item("gem", 1)}}});
+      Odds odds = loot.next_odds("rat", {1});
+      uint64_t total = uint64_t(weight) + 1;
+      CHECK(odds.outcomes[0].chance.denominator == to_string(total));
+      CHECK(odds.outcomes[0].chance.approximate == 1 / double(total));
+      if (weight > 0) CHECK(odds.outcomes[1].chance.numerator == to_string(weight));
+    }
+  }
+}
+
+void levels() {
+  for (int64_t limit : edges<int64_t>()) {
+    Loot loot({{"gem"}}, {{"from", {item("gem", 1).from_level(limit)}}, {"up to", {item("gem", 1).up_to_level(limit)}}});
+    for (int64_t level : edges<int64_t>()) {
+      for (const auto &[name, is_open] : {std::pair{"from", level >= limit}, {"up to", level <= limit}}) {
+        CHECK(loot.roll(name, {level}, 0).rolls[0][0].item.has_value() == is_open);
+        CHECK(loot.next_odds(name, {level}).outcomes[0].item.has_value() == is_open);
+      }
+    }
+  }
+}
+
+void promises_and_counters() {
+  for (uint32_t within : edges<uint32_t>()) {
+    if (within == 0) continue;
+    Loot loot = one_table({nothing(1), item("gem", 0).guaranteed("gem", within)});
+    for (uint32_t misses : edges<uint32_t>()) {
+      Player player{1, {}, {{"gem", misses}, {"retired", misses}}};
+      bool is_due = misses >= within - 1;
+      Haul haul = loot.roll("rat", player, 0);
+      CHECK(haul.rolls[0][0].item.has_value() == is_due);
+      CHECK(haul.counters == Counters{{"gem", is_due ? 0 : misses + 1}, {"retired", misses}});
+      CHECK(loot.next_odds("rat", player).due.size() == (is_due ? 1 : 0));
+    }
+  }
+}
+
+void seeds() {
+  Loot loot = one_table({item("coin", UINT32_MAX), item("gem", UINT32_MAX), nothing(UINT32_MAX)});
+  auto entries_taken = [&](uint64_t seed) {
+    string taken;
+    for (const auto &draws : loot.roll("rat", {1}, seed, 24).rolls) taken += to_string(draws[0].path[0].entry);
+    return taken;
+  };
+  CHECK(entries_taken(UINT64_MAX) == "121212121100110202110121");  // The same as in loot.tests.
+
+  std::set<string> different;
+  for (uint64_t seed : edges<uint64_t>()) CHECK(different.insert(entries_taken(seed)).second);
+}
+
+// These two take memory in proportion, so they only go past 16 bits.
+void counts_and_positions() {
+  const uint32_t many = 70'000;
+  CHECK(one_table({nothing(1)}).roll("rat", {1}, 0, many).rolls.size() == many);
+
+  std::vector<Entry> entries(many, nothing(0));
+  entries.push_back(item("gem", 1));
+  CHECK(one_table(entries).roll("rat", {1}, 0).rolls[0][0].path[0].entry == many);
+}
+
+// An empty name isn't a missing one, and a name doesn't end at a zero byte.
+void names() {
+  for (const string &name : {string(), string("a\0b", 3), string("épée 🗡"), string(70'000, 'x')}) {
+    Loot loot({{name, true}}, {{"boss", {table(name, 1)}}, {name, {item(name, 1).guaranteed(name, 9)}}});
+    Player due{1, {}, {{name, 8}}};
+    Haul haul = loot.roll("boss", due, 0);
+    const Draw &draw = haul.rolls[0][0];
+    CHECK(draw.item == name && draw.guarantee == name && draw.path[1].table == name);
+    CHECK(haul.counters == Counters{{name, 0}});
+
+    Odds odds = loot.next_odds(name, due);
+    CHECK(odds.outcomes[0].item == name && odds.due == std::vector<string>{name});
+    CHECK(!loot.roll(name, {1, {name}}, 0).rolls[0][0].item);
+  }
+}
+
+// Every member of a collection crosses, and not just the first few.
+void collections() {
+  std::vector<Item> items;
+  std::vector<Entry> entries;
+  Player collector{1}, unlucky{1};
+  std::vector<string> names;
+  for (int i = 0; i < 300; i++) {
+    const string &name = names.emplace_back(to_string(i));
+    items.push_back({name, true});
+    entries.push_back(item(name, 1).guaranteed(name, 9));
+    collector.owned.insert(name);
+    unlucky.counters[name] = 8;
+  }
+  Loot loot(items, {{"boss", entries}});
+  CHECK(!loot.roll("boss", collector, 0).rolls[0][0].item);
+  CHECK(loot.next_odds("boss", unlucky).due == names);
+
+  Haul haul = loot.roll("boss", unlucky, 0);
+  CHECK(haul.rolls[0].size() == names.size() && haul.counters.size() == names.size());
+}
+
+}  // namespace
+
+int main() {
+  weights();
+  levels();
+  promises_and_counters();
+  seeds();
+  counts_and_positions();
+  names();
+  collections();
+}
