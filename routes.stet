@@ -37,20 +37,52 @@ pub type Routes {
   ways_in: List<Place?>,
 }
 
-pub spec fn Routes.are_complete(self, loot: Loot) -> Bool {
-  every at in 0..loot.tables.size {
+// Whether these are just the tables that can be reached, in order.
+pub spec fn Routes.are_right(self, loot: Loot) -> Bool {
+  are_complete = every at in 0..loot.tables.size {
     if can_reach(loot, @root, @level, at) { @reached.has(at) }
+  }
+
+  are_sound = every at in @reached { at < loot.tables.size and can_reach(loot, @root, @level, at) }
+  @root < loot.tables.size and are_complete and are_sound and @reached.is_sorted()
+}
+
+// Whether each of these is an entry for this level, which can be reached and leads to its table.
+spec fn are_ways_in(loot: Loot, root: Int, level: Int, ways_in: [Place?]) -> Bool {
+  ways_in.size == loot.tables.size and every inner, way in ways_in {
+    if way is some(place) {
+      root <= place.table < inner
+        and can_reach(loot, root, level, place.table)
+        and loot.tables[place.table].entries.get(place.entry) is some(entry)
+        and is_for_level(entry, level)
+        and entry.target == :table(loot.tables[inner].name)
+    }
+  }
+}
+
+// What can be reached leads only to what can be reached.
+pub proof fn reaches_on(loot: Loot, root: Int, level: Int, at: Int) {
+  claim if can_reach(loot, root, level, at) {
+    every entry in loot.tables[at].entries {
+      if is_for_level(entry, level) and entry.target is :table(name) {
+        loot.table_positions.get(name) is some(inner)
+          and inner > at
+          and can_reach(loot, root, level, inner)
+      }
+    }
   }
 }
 
 pub fn Routes.new(loot: Loot, root: Size, level: Int) -> Routes {
   require root < loot.tables.size
   claim result.root == root and result.level == level
-  claim result.are_complete(loot)
-  claim every at in result.reached { at < loot.tables.size }
+  claim result.are_right(loot)
 
   var reached = List<Size>(), ways_in = List<Place?>.filled(loot.tables.size, none)
   for at in root..loot.tables.size {
+    invariant reached.is_sorted()
+    invariant every outer in reached { outer < at and can_reach(loot, root, level, outer) }
+    invariant are_ways_in(loot, root, level, ways_in)
     invariant every outer in 0..at {
       if can_reach(loot, root, level, outer) { reached.has(outer) }
     }
@@ -67,6 +99,7 @@ pub fn Routes.new(loot: Loot, root: Size, level: Int) -> Routes {
     reached.push(at)
     spec before = ways_in
     for position, entry in loot.tables[at].entries {
+      invariant are_ways_in(loot, root, level, ways_in)
       invariant every known in 0..ways_in.size {
         if before[known] is not none { ways_in[known] is not none }
       }

@@ -3,7 +3,8 @@
 
 import random
 
-import ./routes { Place, Routes }
+import ./routes { Place, Routes, can_reach, reaches_on }
+import ./situations { Situation }
 import ./tables { Entry, Loot, Step, Target }
 
 // One trip down through the tables.
@@ -33,25 +34,62 @@ pub type Visit {
   // Whether each table that's reached has an entry that chance could choose.
   is_stocked: List<Bool>,
 }
-  claim every at in @routes.reached { at < @loot.tables.size }
+  claim @routes.are_right(@loot)
+  claim is_stock_right(@loot, @routes, @owned, @is_stocked, @routes.reached)
+
+spec fn situation_of(loot: Loot, routes: Routes, owned: Set<Text>) -> Situation {
+  Situation { loot, level: routes.level, owned: owned.keys() }
+}
+
+pub spec fn Visit.situation(self) -> Situation { situation_of(@loot, @routes, @owned) }
+
+spec fn is_stock_right(
+  loot: Loot,
+  routes: Routes,
+  owned: Set<Text>,
+  is_stocked: [Bool],
+  tables: [Size],
+) -> Bool {
+  is_stocked.size == loot.tables.size and every at in tables {
+    at < loot.tables.size
+      and is_stocked[at] == situation_of(loot, routes, owned).has_left(:table(loot.tables[at].name))
+  }
+}
 
 pub fn Visit.new(loot: Loot, root: Size, level: Int, owned: Set<Text>) -> Visit {
   claim identical(result.loot, loot) and identical(result.owned, owned)
-  claim result.routes.root == root
-    and result.routes.level == level
-    and result.routes.are_complete(loot)
+  claim result.routes.root == root and result.routes.level == level
 
   routes = Routes.new(loot, root, level)
-  var visit = Visit { loot, routes, owned, is_stocked: List.filled(loot.tables.size, false) }
-  visit.take_stock()
-  visit
+  var is_stocked = List.filled(loot.tables.size, false)
+  take_stock(loot, routes, owned, edit is_stocked)
+  Visit { loot, routes, owned, is_stocked }
 }
 
 // Inner tables go first, since an entry's weight depends on the table that it leads to.
-fn Visit.take_stock(edit self) {
-  for _, at in reverse @routes.reached {
-    is_stocked = @loot.tables[at].entries.any(entry => @weight(entry) > 0)
-    @is_stocked[at] = is_stocked
+fn take_stock(loot: Loot, routes: Routes, owned: Set<Text>, edit is_stocked: List<Bool>) {
+  proved require routes.are_right(loot) and is_stocked.size == loot.tables.size
+  claim is_stock_right(loot, routes, owned, is_stocked, routes.reached)
+
+  for left, at in reverse routes.reached {
+    invariant is_stock_right(loot, routes, owned, is_stocked, routes.reached[left..])
+
+    proof reaches_on(loot, routes.root, routes.level, at)
+    has_choice = loot.tables[at].entries.any(entry => {
+      entry.weight > 0
+        and entry.is_open(routes.level)
+        and is_in_stock(entry.target, loot, owned, is_stocked)
+    })
+
+    is_stocked[at] = has_choice
+  }
+}
+
+fn is_in_stock(target: Target, loot: Loot, owned: Set<Text>, is_stocked: [Bool]) -> Bool {
+  match target {
+    :nothing => true
+    :item(name) => not (owned.has(name) and loot.is_unique(name))
+    :table(name) => is_stocked[loot.table_positions[name]]
   }
 }
 
@@ -60,12 +98,18 @@ pub fn Visit.offers(self, entry: Entry) -> Bool {
   entry.is_open(@routes.level) and @can_give(entry.target)
 }
 
-pub fn Visit.can_give(self, target: Target) -> Bool {
-  match target {
-    :nothing => true
-    :item(name) => not (@owned.has(name) and @loot.is_unique(name))
-    :table(name) => @is_stocked[@loot.table_positions[name]]
+// Whether a draw could come to this target, as far as levels go. Stock is only kept for those.
+pub spec fn Visit.reaches(self, target: Target) -> Bool {
+  if target is :table(name) {
+    @loot.table_positions.get(name) is some(at)
+      and can_reach(@loot, @routes.root, @routes.level, at)
   }
+}
+
+pub fn Visit.can_give(self, target: Target) -> Bool {
+  claim if @reaches(target) { result == @situation().has_left(target) }
+
+  is_in_stock(target, @loot, @owned, @is_stocked)
 }
 
 // Returns the entry's weight for this player, which is 0 if it isn't offered.
@@ -74,6 +118,11 @@ pub fn Visit.weight(self, entry: Entry) -> u32 {
 }
 
 pub fn Visit.weights(self, at: Size) -> List<Int> {
+  claim if can_reach(@loot, @routes.root, @routes.level, at) {
+    result == @loot.tables[at].entries.map(entry => @situation().weight(entry))
+  }
+
+  proof reaches_on(@loot, @routes.root, @routes.level, at)
   @loot.tables[at].entries.map(entry => Int(@weight(entry)))
 }
 
@@ -160,5 +209,5 @@ fn holder_of(ticket: Int, weights: [Int]) -> Size {
 fn Visit.collect(edit self, item: Str) {
   if not @loot.is_unique(item) { return }
   @owned.add(item)
-  @take_stock()
+  take_stock(@loot, @routes, @owned, edit @is_stocked)
 }

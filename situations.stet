@@ -1,0 +1,39 @@
+// Says, for claims, what the tables have for one player. It keeps no cache, and shares no code with
+// the library that it judges.
+
+import ./routes { is_for_level }
+import ./tables { Entry, Loot, Target }
+
+// All that decides a draw's chances.
+pub spec data Situation { loot: Loot, level: Int, owned: List<Text> }
+
+// A table's position in `Loot.tables`. Any other target comes after all of the tables.
+pub spec fn position_of(loot: Loot, target: Target) -> Int {
+  if target is :table(name) and loot.table_positions.get(name) is some(at) { return at }
+  loot.tables.size
+}
+
+// The entries of a table. Any other target has none.
+pub spec fn entries_of(loot: Loot, target: Target) -> [Entry] {
+  claim every entry in result { position_of(loot, target) < position_of(loot, entry.target) }
+
+  if loot.tables.get(position_of(loot, target)) is some(table) { table.entries } else { [] }
+}
+
+// Whether the player can still have an item, or chance can still choose something from a table.
+pub spec fn Situation.has_left(self, target: Target) -> Bool {
+  decreases @loot.tables.size - position_of(@loot, target)
+
+  match target {
+    :nothing => true
+    :item(name) => not (@loot.is_unique(name) and @owned.has(name))
+    :table(_) => any entry in entries_of(@loot, target) {
+      entry.weight > 0 and is_for_level(entry, @level) and @has_left(entry.target)
+    }
+  }
+}
+
+// An entry's weight for this player.
+pub spec fn Situation.weight(self, entry: Entry) -> Int {
+  if is_for_level(entry, @level) and @has_left(entry.target) { entry.weight } else { 0 }
+}
