@@ -2,7 +2,7 @@
 
 import random
 
-import ./routes { Place, is_for_level }
+import ./routes { Place, is_for_level, reaches_on }
 import ./tables { Entry, Guarantee, Loot, Target }
 import ./visits { Draw, Visit, copies, times_given }
 
@@ -36,7 +36,7 @@ pub spec fn promises_item(entry: Entry, loot: Loot, level: Int, owned: Set<Text>
 // Returns the guarantees that the player is eligible for, in the order in which they're kept.
 // Inner tables go first, since the way to one may keep the promise of an entry that leads there.
 pub fn eligible(visit: Visit) -> List<Promise> {
-  claim every promise in result { promise.is_in(visit.loot) and visit.can_give(promise.target) }
+  claim every promise in result { promise.is_in(visit.loot) and visit.can_take(promise.place) }
   claim every at in visit.routes.reached {
     every entry in visit.loot.tables[at].entries {
       if promises_item(entry, visit.loot, visit.routes.level, visit.owned) {
@@ -48,7 +48,7 @@ pub fn eligible(visit: Visit) -> List<Promise> {
   var promises = List<Promise>()
   for left, at in reverse visit.routes.reached {
     invariant every promise in promises {
-      promise.is_in(visit.loot) and visit.can_give(promise.target)
+      promise.is_in(visit.loot) and visit.can_take(promise.place)
     }
 
     invariant every done in visit.routes.reached[left..] {
@@ -59,10 +59,11 @@ pub fn eligible(visit: Visit) -> List<Promise> {
       }
     }
 
+    proof reaches_on(visit.loot, visit.routes.root, visit.routes.level, at)
     spec before = promises
     for position, entry in visit.loot.tables[at].entries {
       invariant every promise in promises {
-        promise.is_in(visit.loot) and visit.can_give(promise.target)
+        promise.is_in(visit.loot) and visit.can_take(promise.place)
       }
 
       invariant before.is_prefix_of(promises)
@@ -102,6 +103,7 @@ pub spec fn are_collected(draws: [Draw], before: Visit, after: Visit) -> Bool {
 // Makes one roll. That's a draw for each promise that's due, or else one ordinary draw.
 pub fn roll_once(edit visit: Visit, edit counters: Counters, edit rng: random.Rng) -> List<Draw> {
   claim are_collected(result, old visit, visit)
+  claim every draw in result { draw.is_true(visit.loot, visit.routes.level, visit.root()) }
 
   // A guaranteed item either drops, or is missed one more time and still isn't late.
   claim every at in visit.routes.reached {
@@ -137,10 +139,13 @@ pub fn roll_once(edit visit: Visit, edit counters: Counters, edit rng: random.Rn
   var draws = List<Draw>(), arrived = Set<Target>()
   for done, promise in promises {
     invariant are_collected(draws, old visit, visit)
+    invariant every draw in draws { draw.is_true(visit.loot, visit.routes.level, visit.root()) }
     invariant every item: Text { arrived.has(:item(item)) == (times_given(draws, item) > 0) }
     invariant every earlier in promises[..done] {
       if earlier.is_due(counters) and earlier.target is :item(_) { arrived.has(earlier.target) }
     }
+
+    proof reaches_on(visit.loot, visit.routes.root, visit.routes.level, promise.place.table)
 
     // An earlier draw may have kept this promise, or taken the last item from its table.
     if promise.is_due(counters)

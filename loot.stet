@@ -7,7 +7,9 @@ import random
 import ./fractions { Fraction }
 import ./guarantees { Counters }
 import ./odds { Outcome, outcomes_from, total_chance }
-import ./rules { has_no_second_copy, keeps_guarantees, loses_no_misses, total_given }
+import ./rules {
+  has_no_second_copy, has_true_paths, keeps_guarantees, loses_no_misses, total_given,
+}
 import ./tables { BadTables, Loot }
 import ./visits { Draw, Visit, copies }
 
@@ -51,6 +53,9 @@ export fn roll(loot: Loot, table: Str, player: Player, seed: u64, count: Size = 
   // A unique item drops once at most, and never for a player who has it.
   claim if succeeds { has_no_second_copy(loot, player.owned, result.rolls) }
 
+  // Each path is true, and keeps to the player's level.
+  claim if succeeds { has_true_paths(loot, table, player.level, result.rolls) }
+
   // A guaranteed item is never late, and its counter is the length of the dry spell.
   claim if succeeds {
     keeps_guarantees(loot, table, player, result.rolls, result.counters)
@@ -66,6 +71,7 @@ export fn roll(loot: Loot, table: Str, player: Player, seed: u64, count: Size = 
   spec routes = visit.routes
   for done in 0..count {
     invariant rolls.size == done and identical(visit.loot, loot) and identical(visit.routes, routes)
+    invariant has_true_paths(loot, table, player.level, rolls)
     invariant keeps_guarantees(loot, table, player, rolls, counters)
     invariant loses_no_misses(loot, player.counters, rolls, counters)
     invariant every item: Text {

@@ -1,6 +1,6 @@
 // Works out which tables a roll can lead to at one level, and a way to each.
 
-import ./tables { Entry, Loot, Step }
+import ./tables { Entry, Loot, Step, Target }
 
 // An entry, by its table's position in `Loot.tables` and its own position in that table.
 pub data Place { table: Size, entry: Size }
@@ -27,6 +27,24 @@ pub spec fn has_link(loot: Loot, level: Int, outer: Int, inner: Int) -> Bool {
   }
 }
 
+pub spec fn entry_of(loot: Loot, step: Step) -> Entry? {
+  loot.tables[try loot.table_positions.get(step.table)].entries.get(step.entry)
+}
+
+// Where a path that ends at `end` has come to after some of its steps.
+spec fn stop_after(path: [Step], steps: Int, end: Target) -> Target {
+  if path.get(steps) is some(step) { :table(step.table) } else { end }
+}
+
+// Whether each step is an entry for this level, and together they lead from `start` to `end`.
+pub spec fn is_path(loot: Loot, level: Int, start: Target, path: [Step], end: Target) -> Bool {
+  stop_after(path, 0, end) == start and every at, step in path {
+    entry_of(loot, step) is some(entry)
+      and is_for_level(entry, level)
+      and entry.target == stop_after(path, at + 1, end)
+  }
+}
+
 pub type Routes {
   // The table that's rolled.
   pub readonly root: Size,
@@ -44,7 +62,9 @@ pub spec fn Routes.are_right(self, loot: Loot) -> Bool {
   }
 
   are_sound = every at in @reached { at < loot.tables.size and can_reach(loot, @root, @level, at) }
-  @root < loot.tables.size and are_complete and are_sound and @reached.is_sorted()
+  have_ways_in = are_ways_in(loot, @root, @level, @ways_in)
+    and every at in @reached { at == @root or @ways_in.get(at) is some(some(_)) }
+  @root < loot.tables.size and are_complete and are_sound and @reached.is_sorted() and have_ways_in
 }
 
 // Whether each of these is an entry for this level, which can be reached and leads to its table.
@@ -83,6 +103,7 @@ pub fn Routes.new(loot: Loot, root: Size, level: Int) -> Routes {
     invariant reached.is_sorted()
     invariant every outer in reached { outer < at and can_reach(loot, root, level, outer) }
     invariant are_ways_in(loot, root, level, ways_in)
+    invariant every outer in reached { outer == root or ways_in[outer] is not none }
     invariant every outer in 0..at {
       if can_reach(loot, root, level, outer) { reached.has(outer) }
     }
@@ -120,13 +141,38 @@ pub fn Routes.new(loot: Loot, root: Size, level: Int) -> Routes {
   Routes { root, level, reached, ways_in }
 }
 
-// Returns a path from the root whose last step is `goal`, which has to be in a table that's
-// reached.
+// Returns a path from the root whose last step is `goal`.
 pub fn Routes.path_to(self, loot: Loot, goal: Place) -> List<Step> {
+  proved require @are_right(loot) and can_reach(loot, @root, @level, goal.table)
+  proved require loot.tables[goal.table].entries.get(goal.entry) is some(entry)
+    and is_for_level(entry, @level)
+  spec start = Target.table(loot.tables[@root].name)
+  spec end = loot.tables[goal.table].entries[goal.entry].target
+  claim is_path(loot, @level, start, result, end)
+  claim result.last() == Step { table: loot.tables[goal.table].name, entry: goal.entry }
+
   var path = List<Step>(), next: Place? = goal
+  spec var top = end
   while next is some(place) {
+    invariant is_path(loot, @level, top, path.reversed(), end)
+    invariant if path.is_empty() {
+      next == goal
+    } else {
+      path[0] == Step { table: loot.tables[goal.table].name, entry: goal.entry }
+    }
+
+    invariant if next is some(way) {
+      can_reach(loot, @root, @level, way.table)
+        and loot.tables[way.table].entries.get(way.entry) is some(entry)
+        and is_for_level(entry, @level)
+        and entry.target == top
+    } else {
+      top == start
+    }
+
     path.push(Step { table: loot.tables[place.table].name, entry: place.entry })
     next = @ways_in[place.table]
+    spec top = Target.table(loot.tables[place.table].name)
   }
 
   path.reverse()

@@ -39,6 +39,13 @@ pub spec fn has_no_second_copy(loot: Loot, owned: Set<Text>, rolls: [List<Draw>]
   }
 }
 
+// Each path leads from the table that was rolled to the drop, by entries for the player's level.
+pub spec fn has_true_paths(loot: Loot, table: Text, level: Int, rolls: [List<Draw>]) -> Bool {
+  every draws in rolls {
+    every draw in draws { draw.is_true(loot, level, :table(table)) }
+  }
+}
+
 // For each item that the player is eligible to be guaranteed, every roll leaves the dry spell
 // shorter than the promise, and `after` has its length.
 pub spec fn keeps_guarantees(

@@ -3,7 +3,7 @@
 
 import random
 
-import ./routes { Place, Routes, can_reach, reaches_on }
+import ./routes { Place, Routes, can_reach, entry_of, is_for_level, is_path, reaches_on }
 import ./situations { Situation }
 import ./tables { Entry, Loot, Step, Target }
 
@@ -16,6 +16,25 @@ pub data Draw {
   path: List<Step>,
   // The counter of the guarantee that forced this draw, if one did.
   guarantee: Text? = none,
+}
+
+// What a draw came to, given the item that it gave.
+pub spec fn ending(item: Text?) -> Target {
+  if item is some(name) { :item(name) } else { :nothing }
+}
+
+// Whether the path leads from `table` to what the draw gave, by entries for this level, and passes
+// the guarantee that the draw names. A draw that has no path gives nothing.
+pub spec fn Draw.is_true(self, loot: Loot, level: Int, table: Target) -> Bool {
+  passes_guarantee = @guarantee is none
+    or any step in @path { entry_of(loot, step)?.guarantee?.counter == @guarantee }
+
+  passes_guarantee
+    and if @path.is_empty() {
+      @item is none
+    } else {
+      is_path(loot, level, table, @path, ending(@item))
+    }
 }
 
 pub spec fn times_given(draws: [Draw], item: Str) -> Int { draws.count(draw => draw.item == item) }
@@ -42,6 +61,9 @@ spec fn situation_of(loot: Loot, routes: Routes, owned: Set<Text>) -> Situation 
 }
 
 pub spec fn Visit.situation(self) -> Situation { situation_of(@loot, @routes, @owned) }
+
+// The table that's rolled.
+pub spec fn Visit.root(self) -> Target { :table(@loot.tables[@routes.root].name) }
 
 spec fn is_stock_right(
   loot: Loot,
@@ -139,6 +161,7 @@ pub spec fn is_collected(draw: Draw, before: Visit, after: Visit) -> Bool {
 // Draws from the table that's rolled.
 pub fn Visit.draw(edit self, edit rng: random.Rng) -> Draw {
   claim is_collected(result, old self, self)
+  claim result.is_true(@loot, @routes.level, @root()) and result.guarantee is none
 
   var path = List<Step>()
   item = @descend(:table(@loot.tables[@routes.root].name), edit path, edit rng)
@@ -150,12 +173,22 @@ fn Visit.entry_at(self, place: Place) -> read Entry {
   @loot.tables[place.table].entries[place.entry]
 }
 
+// Whether there's an entry at `place` that the player can reach, with something left for them.
+pub spec fn Visit.can_take(self, place: Place) -> Bool {
+  can_reach(@loot, @routes.root, @routes.level, place.table)
+    and @loot.tables[place.table].entries.get(place.entry) is some(entry)
+    and is_for_level(entry, @routes.level)
+    and @situation().has_left(entry.target)
+}
+
 // Goes straight to the entry at `place`, and leaves what's below it to chance.
 pub fn Visit.draw_through(edit self, place: Place, edit rng: random.Rng) -> Draw {
-  proved require @can_give(@entry_at(place).target)
+  proved require @can_take(place)
+  claim result.is_true(@loot, @routes.level, @root())
   claim if @entry_at(place).target is :item(name) { result.item == name }
   claim is_collected(result, old self, self)
 
+  proof reaches_on(@loot, @routes.root, @routes.level, place.table)
   entry = @entry_at(place)
   var path = @routes.path_to(@loot, place)
   item = @descend(entry.target, edit path, edit rng)
@@ -166,20 +199,32 @@ pub fn Visit.draw_through(edit self, place: Place, edit rng: random.Rng) -> Draw
 
 // Follows chance down from `start` to an item or to nothing, and adds each step to `path`.
 fn Visit.descend(self, start: Target, edit path: List<Step>, edit rng: random.Rng) -> Text? {
-  claim if result is some(name) { start == :item(name) or @can_give(:item(name)) }
+  proved require @reaches(start) and is_path(@loot, @routes.level, @root(), path, start)
+  claim if result is some(name) { start == :item(name) or @situation().has_left(:item(name)) }
   claim if start is :item(name) { result == name }
+  claim (old path).is_prefix_of(path)
+  claim if start is :table(_) and not @situation().has_left(start) {
+    result is none and path == old path
+  } else {
+    is_path(@loot, @routes.level, @root(), path, ending(result))
+  }
 
   var target = copy start
   loop {
-    invariant target == start or (start is :table(_) and @can_give(target))
+    invariant (target == start and path == old path)
+      or (start is :table(_) and @situation().has_left(start) and @situation().has_left(target))
+    invariant @reaches(target) and (old path).is_prefix_of(path)
+    invariant is_path(@loot, @routes.level, @root(), path, target)
 
     match target {
       :nothing => return none
       :item(name) => return name
       :table(name) => {
         at = @loot.table_positions[name]
+        proof reaches_on(@loot, @routes.root, @routes.level, at)
         weights = @weights(at)
         total = weights.sum()
+        prove (total > 0) == @situation().has_left(target)
         if total == 0 { return none }
 
         entry = holder_of(rng.below(total), weights)
