@@ -3,7 +3,11 @@
 import random
 
 import ./routes { Place, is_for_level, reaches_on }
+import ./situations { stays_empty }
 import ./tables { Entry, Guarantee, Loot, Target }
+import ./turns {
+  Standing, collects, counts_misses, has_arrived, is_fair_roll, is_never_early, is_on_time, is_owed,
+}
 import ./visits { Draw, Visit, copies, times_given }
 
 // The number of misses in a row, by the name of a guarantee's counter. One that's absent is 0.
@@ -11,19 +15,6 @@ pub type Counters = Map<Text, u32>
 
 // A guarantee that applies to a roll, with the entry that has it.
 pub data Promise { place: Place, target: Target, guarantee: Guarantee }
-
-spec fn Promise.is_in(self, loot: Loot) -> Bool {
-  @place.table < loot.tables.size
-    and @place.entry < loot.tables[@place.table].entries.size
-    and loot.tables[@place.table].entries[@place.entry].target == @target
-    and loot.counter_targets.get(@guarantee.counter) == @target
-}
-
-spec fn is_listed(entry: Entry, promises: [Promise]) -> Bool {
-  any promise in promises {
-    promise.target == entry.target and promise.guarantee == entry.guarantee
-  }
-}
 
 // Whether the entry guarantees an item that the player can have at their level.
 pub spec fn promises_item(entry: Entry, loot: Loot, level: Int, owned: Set<Text>) -> Bool {
@@ -33,44 +24,32 @@ pub spec fn promises_item(entry: Entry, loot: Loot, level: Int, owned: Set<Text>
     and not (loot.is_unique(item) and owned.has(item))
 }
 
+spec fn owes(visit: Visit, promise: Promise) -> Bool {
+  is_owed(promise, visit.situation(), visit.routes.root)
+}
+
+pub spec fn standing_of(visit: Visit, counters: Counters) -> Standing {
+  Standing { root: visit.routes.root, situation: visit.situation(), counters }
+}
+
 // Returns the guarantees that the player is eligible for, in the order in which they're kept.
 // Inner tables go first, since the way to one may keep the promise of an entry that leads there.
 pub fn eligible(visit: Visit) -> List<Promise> {
-  claim every promise in result { promise.is_in(visit.loot) and visit.can_take(promise.place) }
-  claim every at in visit.routes.reached {
-    every entry in visit.loot.tables[at].entries {
-      if promises_item(entry, visit.loot, visit.routes.level, visit.owned) {
-        is_listed(entry, result)
-      }
-    }
-  }
+  claim every promise: Promise { result.has(promise) == owes(visit, promise) }
 
   var promises = List<Promise>()
   for left, at in reverse visit.routes.reached {
-    invariant every promise in promises {
-      promise.is_in(visit.loot) and visit.can_take(promise.place)
-    }
-
-    invariant every done in visit.routes.reached[left..] {
-      every entry in visit.loot.tables[done].entries {
-        if promises_item(entry, visit.loot, visit.routes.level, visit.owned) {
-          is_listed(entry, promises)
-        }
-      }
+    invariant every promise: Promise {
+      promises.has(promise)
+        == (owes(visit, promise) and visit.routes.reached[left..].has(promise.place.table))
     }
 
     proof reaches_on(visit.loot, visit.routes.root, visit.routes.level, at)
     spec before = promises
     for position, entry in visit.loot.tables[at].entries {
-      invariant every promise in promises {
-        promise.is_in(visit.loot) and visit.can_take(promise.place)
-      }
-
-      invariant before.is_prefix_of(promises)
-      invariant every earlier in visit.loot.tables[at].entries[..position] {
-        if promises_item(earlier, visit.loot, visit.routes.level, visit.owned) {
-          is_listed(earlier, promises)
-        }
+      invariant every promise: Promise {
+        is_done = promise.place.table == at and promise.place.entry < position
+        promises.has(promise) == (before.has(promise) or (owes(visit, promise) and is_done))
       }
 
       if entry.guarantee is some(guarantee) and visit.offers(entry) {
@@ -83,7 +62,11 @@ pub fn eligible(visit: Visit) -> List<Promise> {
   promises
 }
 
-pub fn misses(counters: Counters, counter: Str) -> u32 { counters.get(counter) else 0 }
+pub fn misses(counters: Counters, counter: Str) -> u32 {
+  claim result == if counters.has(counter) { counters[counter] } else { 0 }
+
+  counters.get(counter) else 0
+}
 
 // Returns whether the next roll is the promised one. A counter can be past that, if the promise was
 // shortened since the game was saved.
@@ -104,71 +87,71 @@ pub spec fn are_collected(draws: [Draw], before: Visit, after: Visit) -> Bool {
 pub fn roll_once(edit visit: Visit, edit counters: Counters, edit rng: random.Rng) -> List<Draw> {
   claim are_collected(result, old visit, visit)
   claim every draw in result { draw.is_true(visit.loot, visit.routes.level, visit.root()) }
-
-  // A guaranteed item either drops, or is missed one more time and still isn't late.
-  claim every at in visit.routes.reached {
-    every entry in visit.loot.tables[at].entries {
-      if promises_item(entry, visit.loot, visit.routes.level, old visit.owned)
-          and entry.guarantee is some(guarantee)
-          and entry.target is :item(item) {
-        now = misses(counters, guarantee.counter)
-        if times_given(result, item) > 0 {
-          now == 0
-        } else {
-          now == misses(old counters, guarantee.counter) + 1 and now < guarantee.within
-        }
-      }
-    }
-  }
-
-  // Only the item itself takes a counter back.
-  claim every counter, target in visit.loot.counter_targets {
-    if target is :item(item) and times_given(result, item) == 0 {
-      misses(counters, counter) >= misses(old counters, counter)
-    }
-  }
-
-  // A unique item's counter stands still for a player who has it.
-  claim every counter, target in visit.loot.counter_targets {
-    if target is :item(item) and visit.loot.is_unique(item) and (old visit.owned).has(item) {
-      misses(counters, counter) == misses(old counters, counter)
-    }
-  }
+  spec before = standing_of(old visit, old counters)
+  claim is_fair_roll(before, result, standing_of(visit, counters))
 
   promises = eligible(visit)
+  prove every promise in promises { before.counts(promise) }
   var draws = List<Draw>(), arrived = Set<Target>()
   for done, promise in promises {
     invariant are_collected(draws, old visit, visit)
     invariant every draw in draws { draw.is_true(visit.loot, visit.routes.level, visit.root()) }
-    invariant every item: Text { arrived.has(:item(item)) == (times_given(draws, item) > 0) }
+    invariant every target: Target { arrived.has(target) == has_arrived(draws, target) }
+    invariant every at, draw in draws { before.is_forced(draws[..at], draw) }
+    invariant draws.is_empty() or any due: Promise { before.is_due(due) }
+    invariant if draws.is_empty() {
+      identical(visit, old visit)
+        and every earlier in promises[..done] { not before.is_due(earlier) }
+    }
+
     invariant every earlier in promises[..done] {
-      if earlier.is_due(counters) and earlier.target is :item(_) { arrived.has(earlier.target) }
+      if before.is_due(earlier) {
+        arrived.has(earlier.target) or not visit.situation().has_left(earlier.target)
+      }
     }
 
     proof reaches_on(visit.loot, visit.routes.root, visit.routes.level, promise.place.table)
+    prove before.counts(promise)
 
     // An earlier draw may have kept this promise, or taken the last item from its table.
     if promise.is_due(counters)
         and not arrived.has(promise.target)
         and visit.can_give(promise.target) {
-      record(visit.draw_through(promise.place, edit rng), edit draws, edit arrived)
+      spec was = visit.situation()
+      spec earlier = draws
+      draw = visit.draw_through(promise.place, edit rng)
+      prove before.is_forced(earlier, draw)
+      prove every target: Target {
+        if visit.situation().has_left(target) { was.has_left(target) }
+      } by {
+        stays_empty(was, visit.situation(), target)
+      }
+
+      record(draw, edit draws, edit arrived)
     }
   }
 
   if draws.is_empty() { record(visit.draw(edit rng), edit draws, edit arrived) }
   counters = counted(counters, promises, arrived)
+  prove counts_misses(before, draws, standing_of(visit, counters))
+  prove is_on_time(before, draws, standing_of(visit, counters))
+  prove is_never_early(before, draws)
+  prove collects(before, draws, standing_of(visit, counters))
   draws
 }
 
 // An item arrives when it drops, and a table when a draw chooses from it.
 fn record(take draw: Draw, edit draws: List<Draw>, edit arrived: Set<Target>) {
   claim draws == old draws + [old draw]
-  claim every item: Text {
-    arrived.has(:item(item)) == ((old arrived).has(:item(item)) or (old draw).item == item)
+  claim every target: Target {
+    arrived.has(target) == ((old arrived).has(target) or (old draw).brings(target))
   }
 
-  for step in draw.path {
-    invariant every item: Text { arrived.has(:item(item)) == (old arrived).has(:item(item)) }
+  for done, step in draw.path {
+    invariant every target: Target {
+      is_passed = any earlier in draw.path[..done] { target == :table(earlier.table) }
+      arrived.has(target) == ((old arrived).has(target) or is_passed)
+    }
 
     arrived.add(:table(step.table))
   }

@@ -5,13 +5,14 @@ import big
 import random
 
 import ./fractions { Fraction }
-import ./guarantees { Counters }
+import ./guarantees { Counters, standing_of }
 import ./odds { Outcome, outcomes_from, total_chance }
 import ./rules {
-  has_no_second_copy, has_true_paths, keeps_guarantees, loses_no_misses, total_given,
+  History, are_fair, goes_on, has_collected, has_no_second_copy, has_true_paths, keeps_guarantees,
+  loses_no_misses, standing_at,
 }
 import ./tables { BadTables, Loot }
-import ./visits { Draw, Visit, copies }
+import ./visits { Draw, Visit }
 
 pub data Player {
   level: Int,
@@ -66,21 +67,35 @@ export fn roll(loot: Loot, table: Str, player: Player, seed: u64, count: Size = 
     loses_no_misses(loot, player.counters, result.rolls, result.counters)
   }
 
+  // Each guarantee, on an item or on a table, is kept when it's due and never sooner.
+  spec first = standing_at(loot, table, player)
+  claim if succeeds { are_fair(first, result.rolls, result.counters) }
+
   var visit = begin_visit(loot, table, player), rng = random.new(seed)
   var rolls = List<List<Draw>>(), counters = copy player.counters
   spec routes = visit.routes
+  spec var history = History { standings: [first] }
   for done in 0..count {
+    invariant history.is_of(first, rolls, counters)
+    invariant identical(history.standings[done], standing_of(visit, counters))
     invariant rolls.size == done and identical(visit.loot, loot) and identical(visit.routes, routes)
     invariant has_true_paths(loot, table, player.level, rolls)
     invariant keeps_guarantees(loot, table, player, rolls, counters)
     invariant loses_no_misses(loot, player.counters, rolls, counters)
-    invariant every item: Text {
-      if loot.is_unique(item) {
-        copies(visit.owned, item) == copies(player.owned, item) + total_given(rolls, item)
-      }
-    }
+    invariant has_collected(first, rolls, standing_of(visit, counters))
 
-    rolls.push(guarantees.roll_once(edit visit, edit counters, edit rng))
+    draws = guarantees.roll_once(edit visit, edit counters, edit rng)
+    proof goes_on(
+      loot,
+      table,
+      player,
+      rolls,
+      history.standings[done],
+      draws,
+      standing_of(visit, counters),
+    )
+    spec history = History { standings: history.standings + [standing_of(visit, counters)] }
+    rolls.push(draws)
   }
 
   Haul { rolls, counters }

@@ -3,7 +3,9 @@
 import ./guarantees { Counters, misses, promises_item }
 import ./loot { Player }
 import ./routes { can_reach }
+import ./situations { Situation, position_of }
 import ./tables { Entry, Loot }
+import ./turns { Standing, is_fair_roll, keeps_item_promises }
 import ./visits { Draw, copies, times_given }
 
 pub spec fn total_given(rolls: [List<Draw>], item: Str) -> Int {
@@ -80,5 +82,65 @@ pub spec fn loses_no_misses(
     if target is :item(item) and total_given(rolls, item) == 0 {
       misses(after, counter) >= misses(before, counter)
     }
+  }
+}
+
+// Where a player stood before a call's first roll, and after each one.
+pub spec data History { standings: List<Standing> }
+
+pub spec fn History.is_of(self, first: Standing, rolls: [List<Draw>], last: Counters) -> Bool {
+  @standings.size == rolls.size + 1
+    and identical(@standings[0], first)
+    and identical(@standings[rolls.size].counters, last)
+    and every at, draws in rolls { is_fair_roll(@standings[at], draws, @standings[at + 1]) }
+}
+
+pub spec fn standing_at(loot: Loot, table: Str, player: Player) -> Standing {
+  Standing {
+    root: position_of(loot, :table(table)),
+    situation: Situation { loot, level: player.level, owned: player.owned },
+    counters: player.counters,
+  }
+}
+
+// Whether each roll is fair to the player as the last one left them, and they end with `counters`.
+pub spec fn are_fair(first: Standing, rolls: [List<Draw>], counters: Counters) -> Bool {
+  any history: History { history.is_of(first, rolls, counters) }
+}
+
+// Whether `now` is the player who began as `first`, with the unique items of these rolls.
+pub spec fn has_collected(first: Standing, rolls: [List<Draw>], now: Standing) -> Bool {
+  (was, situation) = (first.situation, now.situation)
+  now.root == first.root
+    and identical(situation.loot, was.loot)
+    and situation.level == was.level
+    and every item: Text {
+      if was.loot.is_unique(item) {
+        copies(situation.owned, item) == copies(was.owned, item) + total_given(rolls, item)
+      }
+    }
+}
+
+// One more fair roll keeps the rules about guaranteed items.
+pub proof fn goes_on(
+  loot: Loot,
+  table: Str,
+  player: Player,
+  rolls: [List<Draw>],
+  before: Standing,
+  draws: List<Draw>,
+  after: Standing,
+) {
+  require has_collected(standing_at(loot, table, player), rolls, before)
+  require is_fair_roll(before, draws, after)
+  require keeps_guarantees(loot, table, player, rolls, before.counters)
+  require loses_no_misses(loot, player.counters, rolls, before.counters)
+  claim keeps_guarantees(loot, table, player, rolls + [draws], after.counters)
+  claim loses_no_misses(loot, player.counters, rolls + [draws], after.counters)
+
+  keeps_item_promises(before, draws, after)
+  prove every done in 0..=rolls.size { (rolls + [draws])[..done] == rolls[..done] }
+  prove every item: Text {
+    total_given(rolls + [draws], item) == total_given(rolls, item) + times_given(draws, item)
   }
 }

@@ -5,7 +5,7 @@ import ./routes { is_for_level }
 import ./tables { Entry, Loot, Target }
 
 // All that decides a draw's chances.
-pub spec data Situation { loot: Loot, level: Int, owned: List<Text> }
+pub spec data Situation { loot: Loot, level: Int, owned: Set<Text> }
 
 // A table's position in `Loot.tables`. Any other target comes after all of the tables.
 pub spec fn position_of(loot: Loot, target: Target) -> Int {
@@ -36,4 +36,21 @@ pub spec fn Situation.has_left(self, target: Target) -> Bool {
 // An entry's weight for this player.
 pub spec fn Situation.weight(self, entry: Entry) -> Int {
   if is_for_level(entry, @level) and @has_left(entry.target) { entry.weight } else { 0 }
+}
+
+// Gaining items never restocks a table.
+pub proof fn stays_empty(before: Situation, after: Situation, target: Target) {
+  require identical(after.loot, before.loot), after.level == before.level
+  require every item: Text {
+    if before.owned.has(item) { after.owned.has(item) }
+  }
+
+  claim if after.has_left(target) { before.has_left(target) }
+  decreases before.loot.tables.size - position_of(before.loot, target)
+
+  prove every entry in entries_of(before.loot, target) {
+    if after.has_left(entry.target) { before.has_left(entry.target) }
+  } by {
+    stays_empty(before, after, entry.target)
+  }
 }

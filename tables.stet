@@ -99,11 +99,19 @@ pub type Loot {
   claim every at, each in @tables { @table_positions.get(each.name) == at }
   claim every name, at in @table_positions { at < @tables.size and @tables[at].name == name }
   claim every each in @tables {
-    every entry in each.entries { entry.is_counted_in(@counter_targets) }
+    every entry in each.entries {
+      entry.is_counted_in(@counter_targets) and entry.is_sound(@item_positions)
+    }
   }
 
 pub spec fn Entry.is_counted_in(self, counter_targets: Map<Text, Target>) -> Bool {
   if @guarantee is some(guarantee) { counter_targets.get(guarantee.counter) == @target }
+}
+
+// Whether the entry's item is known, and any guarantee promises something.
+pub spec fn Entry.is_sound(self, item_positions: Map<Text, Size>) -> Bool {
+  is_known = if @target is :item(name) { item_positions.has(name) }
+  is_known and (@guarantee is none or @target is not :nothing)
 }
 
 // Checks a game's items and tables, which may be in any order.
@@ -128,8 +136,14 @@ export fn Loot.new(items: [Item], tables: [Table]) -> Loot fails BadTables {
     fail :duplicate_table(twice.name)
   }
 
-  for each in tables {
+  for done, each in tables {
+    invariant every earlier in tables[..done] {
+      every other in earlier.entries { other.is_sound(item_positions) }
+    }
+
     for at, entry in each.entries {
+      invariant every other in each.entries[..at] { other.is_sound(item_positions) }
+
       if entry.fault(item_positions, given_positions) is some(reason) {
         fail :bad_entry(Step { table: each.name, entry: at }, reason)
       }

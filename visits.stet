@@ -37,6 +37,15 @@ pub spec fn Draw.is_true(self, loot: Loot, level: Int, table: Target) -> Bool {
     }
 }
 
+// An item arrives when it drops, and a table when a draw chooses from it.
+pub spec fn Draw.brings(self, target: Target) -> Bool {
+  match target {
+    :nothing => false
+    :item(name) => @item == name
+    :table(name) => any step in @path { step.table == name }
+  }
+}
+
 pub spec fn times_given(draws: [Draw], item: Str) -> Int { draws.count(draw => draw.item == item) }
 
 // A player has either one of a unique item or none.
@@ -57,7 +66,7 @@ pub type Visit {
   claim is_stock_right(@loot, @routes, @owned, @is_stocked, @routes.reached)
 
 spec fn situation_of(loot: Loot, routes: Routes, owned: Set<Text>) -> Situation {
-  Situation { loot, level: routes.level, owned: owned.keys() }
+  Situation { loot, level: routes.level, owned }
 }
 
 pub spec fn Visit.situation(self) -> Situation { situation_of(@loot, @routes, @owned) }
@@ -185,7 +194,9 @@ pub spec fn Visit.can_take(self, place: Place) -> Bool {
 pub fn Visit.draw_through(edit self, place: Place, edit rng: random.Rng) -> Draw {
   proved require @can_take(place)
   claim result.is_true(@loot, @routes.level, @root())
-  claim if @entry_at(place).target is :item(name) { result.item == name }
+  spec goal = (old @loot).tables[place.table].entries[place.entry]
+  claim result.guarantee == goal.guarantee?.counter
+  claim goal.target is :nothing or result.brings(goal.target)
   claim is_collected(result, old self, self)
 
   proof reaches_on(@loot, @routes.root, @routes.level, place.table)

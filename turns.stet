@@ -1,0 +1,166 @@
+// Says, for claims, what one roll has to do about guarantees, whether on items or on tables.
+
+import ./guarantees { Counters, Promise, misses, promises_item }
+import ./routes { Place, can_reach, is_for_level }
+import ./situations { Situation }
+import ./tables { Target }
+import ./visits { Draw, times_given }
+
+// A player who's about to roll the table at the position `root`.
+pub spec data Standing { root: Int, situation: Situation, counters: Counters }
+
+// Whether this is the guarantee of an entry that the player can reach, with something left for
+// them.
+pub spec fn is_owed(promise: Promise, situation: Situation, root: Int) -> Bool {
+  claim if result {
+    situation.loot.counter_targets.get(promise.guarantee.counter) == promise.target
+  }
+
+  can_reach(situation.loot, root, situation.level, promise.place.table)
+    and situation.loot.tables[promise.place.table].entries.get(promise.place.entry) is some(entry)
+    and entry.guarantee == promise.guarantee
+    and entry.target == promise.target
+    and is_for_level(entry, situation.level)
+    and situation.has_left(entry.target)
+}
+
+// Whether the roll counts toward the promise.
+pub spec fn Standing.counts(self, promise: Promise) -> Bool { is_owed(promise, @situation, @root) }
+
+// Whether the roll is the promised one, or later.
+pub spec fn Standing.is_due(self, promise: Promise) -> Bool {
+  @counts(promise) and promise.guarantee.within <= misses(@counters, promise.guarantee.counter) + 1
+}
+
+pub spec fn has_arrived(draws: [Draw], target: Target) -> Bool {
+  any draw in draws { draw.brings(target) }
+}
+
+// A roll that counts either ends a dry spell or adds one miss to it. No other counter changes.
+pub spec fn counts_misses(before: Standing, draws: [Draw], after: Standing) -> Bool {
+  are_updated = every promise: Promise {
+    if before.counts(promise) {
+      one_more = min(misses(before.counters, promise.guarantee.counter) + 1, u32.max_value())
+      misses(after.counters, promise.guarantee.counter)
+        == if has_arrived(draws, promise.target) { 0 } else { one_more }
+    }
+  }
+
+  are_others_kept = every counter: Text {
+    misses(after.counters, counter) == misses(before.counters, counter) or any promise: Promise {
+      before.counts(promise) and promise.guarantee.counter == counter
+    }
+  }
+
+  are_updated and are_others_kept
+}
+
+// What's due arrives, unless it's a table from which this very roll took the last item.
+pub spec fn is_on_time(before: Standing, draws: [Draw], after: Standing) -> Bool {
+  every promise: Promise {
+    if before.is_due(promise) {
+      has_arrived(draws, promise.target) or not after.situation.has_left(promise.target)
+    }
+  }
+}
+
+// Whether the draw keeps a promise that's due, and that the earlier draws of its roll didn't keep.
+pub spec fn Standing.is_forced(self, earlier: [Draw], draw: Draw) -> Bool {
+  any promise: Promise {
+    @is_due(promise)
+      and draw.guarantee == promise.guarantee.counter
+      and draw.brings(promise.target)
+      and not has_arrived(earlier, promise.target)
+  }
+}
+
+// A roll is one ordinary draw if nothing's due. Otherwise it has no draw that it doesn't owe.
+pub spec fn is_never_early(before: Standing, draws: [Draw]) -> Bool {
+  if any promise: Promise { before.is_due(promise) } {
+    every at, draw in draws { before.is_forced(draws[..at], draw) }
+  } else {
+    draws.size == 1 and draws[0].guarantee is none
+  }
+}
+
+// The player gains the unique items that drop, and nothing else about them changes.
+pub spec fn collects(before: Standing, draws: [Draw], after: Standing) -> Bool {
+  (was, now) = (before.situation, after.situation)
+  after.root == before.root
+    and identical(now.loot, was.loot)
+    and now.level == was.level
+    and every item: Text {
+      is_gained = was.loot.is_unique(item) and times_given(draws, item) > 0
+      now.owned.has(item) == (was.owned.has(item) or is_gained)
+    }
+}
+
+pub spec fn is_fair_roll(before: Standing, draws: [Draw], after: Standing) -> Bool {
+  opaque
+
+  collects(before, draws, after)
+    and counts_misses(before, draws, after)
+    and is_on_time(before, draws, after)
+    and is_never_early(before, draws)
+}
+
+// What a fair roll means for guarantees on items.
+pub proof fn keeps_item_promises(before: Standing, draws: [Draw], after: Standing) {
+  require is_fair_roll(before, draws, after)
+
+  spec loot = before.situation.loot
+  spec level = before.situation.level
+  spec owned = before.situation.owned
+
+  // A guaranteed item either drops, or is missed one more time and still isn't late.
+  claim every at, each in loot.tables {
+    every entry in each.entries {
+      if can_reach(loot, before.root, level, at)
+          and promises_item(entry, loot, level, owned)
+          and entry.guarantee is some(guarantee)
+          and entry.target is :item(item) {
+        now = misses(after.counters, guarantee.counter)
+        if times_given(draws, item) > 0 {
+          now == 0
+        } else {
+          now == misses(before.counters, guarantee.counter) + 1 and now < guarantee.within
+        }
+      }
+    }
+  }
+
+  // Only the item itself takes a counter back.
+  claim every counter, target in loot.counter_targets {
+    if target is :item(item) and times_given(draws, item) == 0 {
+      misses(after.counters, counter) >= misses(before.counters, counter)
+    }
+  }
+
+  // A unique item's counter stands still for a player who has it.
+  claim every counter, target in loot.counter_targets {
+    if target is :item(item) and loot.is_unique(item) and owned.has(item) {
+      misses(after.counters, counter) == misses(before.counters, counter)
+    }
+  }
+
+  prove collects(before, draws, after)
+  prove counts_misses(before, draws, after)
+  prove is_on_time(before, draws, after)
+  prove every item: Text {
+    has_arrived(draws, :item(item)) == (times_given(draws, item) > 0)
+  }
+
+  prove every at, each in loot.tables {
+    every position, entry in each.entries {
+      if can_reach(loot, before.root, level, at)
+          and promises_item(entry, loot, level, owned)
+          and entry.guarantee is some(guarantee) {
+        before.counts(Promise {
+          place: Place { table: at, entry: position },
+          target: entry.target,
+          guarantee,
+        })
+      }
+    }
+  }
+}
