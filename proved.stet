@@ -1,12 +1,18 @@
-// A law about a whole game, which no one call can state. This file is only here for its proof.
+// Laws about several calls, which no one call can state. This file is only here for its proofs.
 
-import ./guarantees { Counters, misses }
+import ./guarantees { Counters, Promise, misses }
 import ./loot { Player, UnknownTable, roll }
-import ./rules { is_eligible }
+import ./rules { is_eligible, one_fair_roll, standing_at }
+import ./situations { Situation, position_of }
 import ./tables { Entry, Loot }
+import ./turns { has_arrived, is_owed }
 
 // One roll in a game. Anything may happen to the player's level and inventory between two of them.
 pub data Kill { table: Text, level: Int, owned: Set<Text>, seed: u64 }
+
+fn Kill.player(self, counters: Counters) -> Player {
+  Player { level: @level, owned: @owned, counters }
+}
 
 // Plays a game that saves its counters after each kill, and returns whether `item` ever drops.
 pub fn ever_drops(loot: Loot, kills: [Kill], saved: Counters, item: Str) -> Bool
@@ -34,8 +40,7 @@ pub fn ever_drops(loot: Loot, kills: [Kill], saved: Counters, item: Str) -> Bool
       }
     }
 
-    haul =
-      roll(loot, kill.table, Player { level: kill.level, owned: kill.owned, counters }, kill.seed)
+    haul = roll(loot, kill.table, kill.player(counters), kill.seed)
     if haul.rolls[0].any(draw => draw.item == item) { return true }
     counters = haul.counters
   }
@@ -45,4 +50,96 @@ pub fn ever_drops(loot: Loot, kills: [Kill], saved: Counters, item: Str) -> Bool
 
 spec fn eligible_kills(loot: Loot, kills: [Kill], at: Int, entry: Entry) -> Int {
   kills.count(kill => is_eligible(loot, kill.table, kill.level, kill.owned, at, entry))
+}
+
+spec fn Kill.counts(self, loot: Loot, owned: Set<Text>, promise: Promise) -> Bool {
+  is_owed(promise, Situation { loot, level: @level, owned }, position_of(loot, :table(@table)))
+}
+
+// Plays a game in the same way, and returns whether any draw chooses from `table`.
+pub fn ever_draws_from(loot: Loot, kills: [Kill], saved: Counters, table: Str) -> Bool
+    fails UnknownTable {
+  // One does by the promised kill, if the table has something that the player can't use up.
+  claim if succeeds {
+    every promise: Promise {
+      is_promised = sure_kills(loot, kills, promise) >= max(promise.guarantee.within, 1)
+      if promise.target == :table(table) and is_promised { result }
+    }
+  }
+
+  var counters = copy saved
+  for done, kill in kills {
+    invariant every promise: Promise {
+      if promise.target == :table(table) {
+        missed = sure_kills(loot, kills[..done], promise)
+        missed <= misses(counters, promise.guarantee.counter)
+          and missed < max(promise.guarantee.within, 1)
+      }
+    }
+
+    haul = roll(loot, kill.table, kill.player(counters), kill.seed)
+    proof one_fair_roll(
+      standing_at(loot, kill.table, kill.player(counters)),
+      haul.rolls,
+      haul.counters,
+    )
+    if haul.rolls[0].any(draw => draw.path.any(step => step.table == table)) { return true }
+    prove not has_arrived(haul.rolls[0], :table(table))
+    counters = haul.counters
+  }
+
+  false
+}
+
+// The kills that would count toward the promise whatever the player owned.
+spec fn sure_kills(loot: Loot, kills: [Kill], promise: Promise) -> Int {
+  kills.count(kill => is_sure(loot, kill, promise))
+}
+
+spec fn is_sure(loot: Loot, kill: Kill, promise: Promise) -> Bool {
+  every owned: Set<Text> { kill.counts(loot, owned, promise) }
+}
+
+// Plays a game in the same way, and returns whether a guarantee with this counter forces a draw.
+pub fn is_ever_forced(loot: Loot, kills: [Kill], saved: Counters, counter: Str) -> Bool
+    fails UnknownTable {
+  // None does until the player has earned it. Only the kills that they're eligible on count.
+  claim if succeeds and result {
+    earned = misses(saved, counter) + counted_kills(loot, kills, counter)
+    any each in loot.tables {
+      any entry in each.entries {
+        entry.guarantee is some(guarantee)
+          and guarantee.counter == counter
+          and guarantee.within <= earned
+      }
+    }
+  }
+
+  var counters = copy saved
+  for done, kill in kills {
+    invariant misses(counters, counter)
+      <= misses(saved, counter) + counted_kills(loot, kills[..done], counter)
+
+    haul = roll(loot, kill.table, kill.player(counters), kill.seed)
+    proof one_fair_roll(
+      standing_at(loot, kill.table, kill.player(counters)),
+      haul.rolls,
+      haul.counters,
+    )
+    prove counted_kills(loot, kills[..done + 1], counter) <= counted_kills(loot, kills, counter)
+    if haul.rolls[0].any(draw => draw.guarantee == counter) { return true }
+    counters = haul.counters
+  }
+
+  false
+}
+
+spec fn counted_kills(loot: Loot, kills: [Kill], counter: Str) -> Int {
+  kills.count(kill => is_counted(loot, kill, counter))
+}
+
+spec fn is_counted(loot: Loot, kill: Kill, counter: Str) -> Bool {
+  any promise: Promise {
+    promise.guarantee.counter == counter and kill.counts(loot, kill.owned, promise)
+  }
 }

@@ -5,7 +5,9 @@ import ./loot { Player }
 import ./routes { can_reach }
 import ./situations { Situation, position_of }
 import ./tables { Entry, Loot }
-import ./turns { Standing, is_fair_roll, keeps_item_promises }
+import ./turns {
+  Standing, collects, counts_misses, is_fair_roll, is_never_early, is_on_time, keeps_item_promises,
+}
 import ./visits { Draw, copies, times_given }
 
 pub spec fn total_given(rolls: [List<Draw>], item: Str) -> Int {
@@ -106,6 +108,19 @@ pub spec fn standing_at(loot: Loot, table: Str, player: Player) -> Standing {
 // Whether each roll is fair to the player as the last one left them, and they end with `counters`.
 pub spec fn are_fair(first: Standing, rolls: [List<Draw>], counters: Counters) -> Bool {
   any history: History { history.is_of(first, rolls, counters) }
+}
+
+// What that means for a call of one roll.
+pub proof fn one_fair_roll(first: Standing, rolls: [List<Draw>], counters: Counters) {
+  require are_fair(first, rolls, counters), rolls.size == 1
+  claim any after: Standing {
+    identical(after.counters, counters)
+      and collects(first, rolls[0], after)
+      and counts_misses(first, rolls[0], after)
+      and is_on_time(first, rolls[0], after)
+  }
+
+  claim is_never_early(first, rolls[0])
 }
 
 // Whether `now` is the player who began as `first`, with the unique items of these rolls.
