@@ -6,7 +6,8 @@ import ./routes { Place, is_for_level, reaches_on }
 import ./situations { stays_empty }
 import ./tables { Entry, Guarantee, Loot, Target }
 import ./turns {
-  Standing, collects, counts_misses, has_arrived, is_fair_roll, is_never_early, is_on_time, is_owed,
+  Standing, collects, counts_misses, goes_before, has_arrived, is_fair_roll, is_never_early,
+  is_on_time, is_owed,
 }
 import ./visits { Draw, Visit, copies, times_given }
 
@@ -32,13 +33,21 @@ pub spec fn standing_of(visit: Visit, counters: Counters) -> Standing {
   Standing { root: visit.routes.root, situation: visit.situation(), counters }
 }
 
+pub spec fn are_in_order(promises: [Promise]) -> Bool {
+  every later, promise in promises {
+    every earlier in 0..later { goes_before(promises[earlier].place, promise.place) }
+  }
+}
+
 // Returns the guarantees that the player is eligible for, in the order in which they're kept.
 // Inner tables go first, since the way to one may keep the promise of an entry that leads there.
 pub fn eligible(visit: Visit) -> List<Promise> {
   claim every promise: Promise { result.has(promise) == owes(visit, promise) }
+  claim are_in_order(result)
 
   var promises = List<Promise>()
   for left, at in reverse visit.routes.reached {
+    invariant are_in_order(promises)
     invariant every promise: Promise {
       promises.has(promise)
         == (owes(visit, promise) and visit.routes.reached[left..].has(promise.place.table))
@@ -46,7 +55,13 @@ pub fn eligible(visit: Visit) -> List<Promise> {
 
     proof reaches_on(visit.loot, visit.routes.root, visit.routes.level, at)
     spec before = promises
+    prove every promise in before { promise.place.table > at }
     for position, entry in visit.loot.tables[at].entries {
+      invariant are_in_order(promises)
+      invariant every promise in promises {
+        goes_before(promise.place, Place { table: at, entry: position })
+      }
+
       invariant every promise: Promise {
         is_done = promise.place.table == at and promise.place.entry < position
         promises.has(promise) == (before.has(promise) or (owes(visit, promise) and is_done))
@@ -60,6 +75,16 @@ pub fn eligible(visit: Visit) -> List<Promise> {
   }
 
   promises
+}
+
+// The first of those that's due decides the first draw.
+pub proof fn first_in_order(standing: Standing, promises: [Promise], at: Int) {
+  require are_in_order(promises),
+    every promise: Promise { promises.has(promise) == standing.counts(promise) }
+  require 0 <= at < promises.size, standing.is_due(promises[at])
+  require every earlier in promises[..at] { not standing.is_due(earlier) }
+  claim standing.is_first_due(promises[at].guarantee.counter)
+  claim standing.start(promises[at].guarantee.counter) == promises[at].target
 }
 
 pub fn misses(counters: Counters, counter: Str) -> u32 {
@@ -89,6 +114,7 @@ pub fn roll_once(edit visit: Visit, edit counters: Counters, edit rng: random.Rn
   claim every draw in result { draw.is_true(visit.loot, visit.routes.level, visit.root()) }
   spec before = standing_of(old visit, old counters)
   claim is_fair_roll(before, result, standing_of(visit, counters))
+  claim result.first() is some(draw) and before.draws_first(old rng, draw)
 
   promises = eligible(visit)
   prove every promise in promises { before.counts(promise) }
@@ -99,6 +125,12 @@ pub fn roll_once(edit visit: Visit, edit counters: Counters, edit rng: random.Rn
     invariant every target: Target { arrived.has(target) == has_arrived(draws, target) }
     invariant every at, draw in draws { before.is_forced(draws[..at], draw) }
     invariant draws.is_empty() or any due: Promise { before.is_due(due) }
+    invariant if draws.first() is some(draw) {
+      before.draws_first(old rng, draw)
+    } else {
+      identical(rng, old rng)
+    }
+
     invariant if draws.is_empty() {
       identical(visit, old visit)
         and every earlier in promises[..done] { not before.is_due(earlier) }
@@ -121,6 +153,10 @@ pub fn roll_once(edit visit: Visit, edit counters: Counters, edit rng: random.Rn
       spec earlier = draws
       draw = visit.draw_through(promise.place, edit rng)
       prove before.is_forced(earlier, draw)
+      prove if earlier.is_empty() { before.draws_first(old rng, draw) } by {
+        first_in_order(before, promises, done)
+      }
+
       prove every target: Target {
         if visit.situation().has_left(target) { was.has_left(target) }
       } by {
@@ -132,6 +168,7 @@ pub fn roll_once(edit visit: Visit, edit counters: Counters, edit rng: random.Rn
   }
 
   if draws.is_empty() { record(visit.draw(edit rng), edit draws, edit arrived) }
+  prove before.draws_first(old rng, draws[0])
   counters = counted(counters, promises, arrived)
   prove counts_misses(before, draws, standing_of(visit, counters))
   prove is_on_time(before, draws, standing_of(visit, counters))

@@ -71,11 +71,22 @@ export fn roll(loot: Loot, table: Str, player: Player, seed: u64, count: Size = 
   spec first = standing_at(loot, table, player)
   claim if succeeds { are_fair(first, result.rolls, result.counters) }
 
+  // The first draw is the one that the seed's tickets lead to.
+  claim if succeeds and count > 0 {
+    result.rolls[0].first() is some(draw) and first.draws_first(random.new(seed), draw)
+  }
+
   var visit = begin_visit(loot, table, player), rng = random.new(seed)
   var rolls = List<List<Draw>>(), counters = copy player.counters
   spec routes = visit.routes
   spec var history = History { standings: [first] }
   for done in 0..count {
+    invariant if rolls.first() is some(earliest) {
+      earliest.first() is some(draw) and first.draws_first(random.new(seed), draw)
+    } else {
+      identical(rng, random.new(seed))
+    }
+
     invariant history.is_of(first, rolls, counters)
     invariant identical(history.standings[done], standing_of(visit, counters))
     invariant rolls.size == done and identical(visit.loot, loot) and identical(visit.routes, routes)

@@ -55,6 +55,12 @@ pub type Routes {
   ways_in: List<Place?>,
 }
 
+spec fn is_rising(tables: [Size]) -> Bool {
+  every later, at in tables {
+    every earlier in 0..later { tables[earlier] < at }
+  }
+}
+
 // Whether these are just the tables that can be reached, in order.
 pub spec fn Routes.are_right(self, loot: Loot) -> Bool {
   are_complete = every at in 0..loot.tables.size {
@@ -64,7 +70,7 @@ pub spec fn Routes.are_right(self, loot: Loot) -> Bool {
   are_sound = every at in @reached { at < loot.tables.size and can_reach(loot, @root, @level, at) }
   have_ways_in = are_ways_in(loot, @root, @level, @ways_in)
     and every at in @reached { at == @root or @ways_in.get(at) is some(some(_)) }
-  @root < loot.tables.size and are_complete and are_sound and @reached.is_sorted() and have_ways_in
+  @root < loot.tables.size and are_complete and are_sound and is_rising(@reached) and have_ways_in
 }
 
 // Whether each of these is an entry for this level, which can be reached and leads to its table.
@@ -100,7 +106,7 @@ pub fn Routes.new(loot: Loot, root: Size, level: Int) -> Routes {
 
   var reached = List<Size>(), ways_in = List<Place?>.filled(loot.tables.size, none)
   for at in root..loot.tables.size {
-    invariant reached.is_sorted()
+    invariant is_rising(reached)
     invariant every outer in reached { outer < at and can_reach(loot, root, level, outer) }
     invariant are_ways_in(loot, root, level, ways_in)
     invariant every outer in reached { outer == root or ways_in[outer] is not none }

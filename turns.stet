@@ -1,6 +1,9 @@
 // Says, for claims, what one roll has to do about guarantees, whether on items or on tables.
 
+import random
+
 import ./guarantees { Counters, Promise, misses, promises_item }
+import ./lottery { drawn }
 import ./routes { Place, can_reach, is_for_level }
 import ./situations { Situation }
 import ./tables { Target }
@@ -81,6 +84,38 @@ pub spec fn is_never_early(before: Standing, draws: [Draw]) -> Bool {
   } else {
     draws.size == 1 and draws[0].guarantee is none
   }
+}
+
+// Inner tables' promises are kept first, and one table's in the order in which they're listed.
+pub spec fn goes_before(a: Place, b: Place) -> Bool {
+  a.table > b.table or (a.table == b.table and a.entry < b.entry)
+}
+
+// Whether this is the counter of the guarantee that decides the first draw, or none if none is due.
+pub spec fn Standing.is_first_due(self, counter: Text?) -> Bool {
+  if counter is none {
+    return every promise: Promise { not @is_due(promise) }
+  }
+
+  any first: Promise {
+    @is_due(first) and first.guarantee.counter == counter and every other: Promise {
+      if @is_due(other) { not goes_before(other.place, first.place) }
+    }
+  }
+}
+
+// Where chance takes over, in a draw that's forced by the guarantee with this counter, or by none.
+pub spec fn Standing.start(self, counter: Text?) -> Target {
+  loot = @situation.loot
+  if counter is some(name) { return loot.counter_targets.get(name) else :nothing }
+  if loot.tables.get(@root) is some(table) { :table(table.name) } else { :nothing }
+}
+
+// Whether this is the draw that a roll begins with, when the generator is `rng`.
+pub spec fn Standing.draws_first(self, rng: random.Rng, draw: Draw) -> Bool {
+  opaque
+
+  @is_first_due(draw.guarantee) and draw.item == drawn(@situation, @start(draw.guarantee), rng)
 }
 
 // The player gains the unique items that drop, and nothing else about them changes.

@@ -3,8 +3,9 @@
 
 import random
 
+import ./lottery { drawn, holds_ticket, pick, prize, total_weight }
 import ./routes { Place, Routes, can_reach, entry_of, is_for_level, is_path, reaches_on }
-import ./situations { Situation }
+import ./situations { Situation, entries_of }
 import ./tables { Entry, Loot, Step, Target }
 
 // One trip down through the tables.
@@ -171,6 +172,7 @@ pub spec fn is_collected(draw: Draw, before: Visit, after: Visit) -> Bool {
 pub fn Visit.draw(edit self, edit rng: random.Rng) -> Draw {
   claim is_collected(result, old self, self)
   claim result.is_true(@loot, @routes.level, @root()) and result.guarantee is none
+  claim result.item == drawn((old self).situation(), @root(), old rng)
 
   var path = List<Step>()
   item = @descend(:table(@loot.tables[@routes.root].name), edit path, edit rng)
@@ -195,6 +197,7 @@ pub fn Visit.draw_through(edit self, place: Place, edit rng: random.Rng) -> Draw
   proved require @can_take(place)
   claim result.is_true(@loot, @routes.level, @root())
   spec goal = (old @loot).tables[place.table].entries[place.entry]
+  claim result.item == drawn((old self).situation(), goal.target, old rng)
   claim result.guarantee == goal.guarantee?.counter
   claim goal.target is :nothing or result.brings(goal.target)
   claim is_collected(result, old self, self)
@@ -212,7 +215,7 @@ pub fn Visit.draw_through(edit self, place: Place, edit rng: random.Rng) -> Draw
 fn Visit.descend(self, start: Target, edit path: List<Step>, edit rng: random.Rng) -> Text? {
   proved require @reaches(start) and is_path(@loot, @routes.level, @root(), path, start)
   claim if result is some(name) { start == :item(name) or @situation().has_left(:item(name)) }
-  claim if start is :item(name) { result == name }
+  claim result == drawn(@situation(), start, old rng)
   claim (old path).is_prefix_of(path)
   claim if start is :table(_) and not @situation().has_left(start) {
     result is none and path == old path
@@ -224,6 +227,7 @@ fn Visit.descend(self, start: Target, edit path: List<Step>, edit rng: random.Rn
   loop {
     invariant (target == start and path == old path)
       or (start is :table(_) and @situation().has_left(start) and @situation().has_left(target))
+    invariant drawn(@situation(), target, rng) == drawn(@situation(), start, old rng)
     invariant @reaches(target) and (old path).is_prefix_of(path)
     invariant is_path(@loot, @routes.level, @root(), path, target)
 
@@ -238,7 +242,14 @@ fn Visit.descend(self, start: Target, edit path: List<Step>, edit rng: random.Rn
         prove (total > 0) == @situation().has_left(target)
         if total == 0 { return none }
 
-        entry = holder_of(rng.below(total), weights)
+        spec entries = entries_of(@loot, target)
+        prove total == total_weight(@situation(), entries)
+        spec picked = pick(rng, total)
+        ticket = rng.below(total)
+        prove ticket == picked.ticket and identical(rng, picked.rng)
+        entry = holder_of(ticket, weights)
+        prove weights[..entry].sum() == total_weight(@situation(), entries[..entry])
+        proof holds_ticket(@situation(), entries, entry, ticket)
         path.push(Step { table: name, entry })
         target = @loot.tables[at].entries[entry].target
       }
