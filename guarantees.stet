@@ -77,8 +77,32 @@ pub fn eligible(visit: Visit) -> List<Promise> {
   promises
 }
 
+// Returns the guarantees that the next roll has to keep, in order.
+pub fn due(visit: Visit, counters: Counters) -> List<Promise> {
+  spec standing = standing_of(visit, counters)
+  claim every promise: Promise { result.has(promise) == standing.is_due(promise) }
+  claim standing.is_first_due(result.first()?.guarantee.counter)
+  claim if result.first() is some(first) {
+    standing.start(first.guarantee.counter) == first.target and visit.reaches(first.target)
+  }
+
+  promises = eligible(visit)
+  kept = promises.filter(promise => promise.is_due(counters))
+  spec at = promises.find_where(promise => promise.is_due(counters)) else 0
+  prove if not kept.is_empty() {
+    kept[0] == promises[at]
+      and standing.is_first_due(kept[0].guarantee.counter)
+      and visit.reaches(kept[0].target)
+  } by {
+    first_in_order(standing, promises, at)
+    reaches_on(visit.loot, visit.routes.root, visit.routes.level, promises[at].place.table)
+  }
+
+  kept
+}
+
 // The first of those that's due decides the first draw.
-pub proof fn first_in_order(standing: Standing, promises: [Promise], at: Int) {
+proof fn first_in_order(standing: Standing, promises: [Promise], at: Int) {
   require are_in_order(promises),
     every promise: Promise { promises.has(promise) == standing.counts(promise) }
   require 0 <= at < promises.size, standing.is_due(promises[at])
@@ -124,7 +148,7 @@ pub fn roll_once(edit visit: Visit, edit counters: Counters, edit rng: random.Rn
     invariant every draw in draws { draw.is_true(visit.loot, visit.routes.level, visit.root()) }
     invariant every target: Target { arrived.has(target) == has_arrived(draws, target) }
     invariant every at, draw in draws { before.is_forced(draws[..at], draw) }
-    invariant draws.is_empty() or any due: Promise { before.is_due(due) }
+    invariant draws.is_empty() or any kept: Promise { before.is_due(kept) }
     invariant if draws.first() is some(draw) {
       before.draws_first(old rng, draw)
     } else {

@@ -5,8 +5,8 @@ import big
 import random
 
 import ./fractions { Fraction }
-import ./guarantees { Counters, standing_of }
-import ./odds { Outcome, outcomes_from, total_chance }
+import ./guarantees { Counters, Promise, standing_of }
+import ./odds { Outcome, are_exact, outcomes_from, total_chance }
 import ./rules {
   History, are_fair, goes_on, has_collected, has_no_second_copy, has_true_paths, keeps_guarantees,
   loses_no_misses, standing_at,
@@ -119,13 +119,33 @@ export fn next_odds(loot: Loot, table: Str, player: Player) -> Odds fails Unknow
   // The chances, with that of getting nothing, add up to exactly one.
   claim if succeeds { total_chance(result.outcomes).equals(1, 1) }
 
-  visit = begin_visit(loot, table, player)
-  due = guarantees.eligible(visit).filter(promise => promise.is_due(player.counters))
-  start = due.first()?.target else :table(table)
-  Odds {
-    outcomes: outcomes_from(visit, start),
-    due: Set.of(due.map(promise => promise.guarantee.counter)).keys(),
+  // Each is the share of the tickets that lead to it, from where the first draw of a roll starts.
+  spec standing = standing_at(loot, table, player)
+  claim if succeeds {
+    every counter: Text {
+      result.due.has(counter) == any promise: Promise {
+        standing.is_due(promise) and promise.guarantee.counter == counter
+      }
+    }
   }
+
+  claim if succeeds { standing.is_first_due(result.due.first()) }
+  claim if succeeds {
+    are_exact(result.outcomes, standing.situation, standing.start(result.due.first()))
+  }
+
+  visit = begin_visit(loot, table, player)
+  due = guarantees.due(visit, player.counters)
+  prove identical(standing, standing_of(visit, player.counters))
+  start = due.first()?.target else :table(table)
+  counters = Set.of(due.map(promise => promise.guarantee.counter)).keys()
+  prove every promise in due { standing.is_due(promise) }
+  prove every counter: Text {
+    counters.has(counter) == any promise in due { promise.guarantee.counter == counter }
+  }
+
+  prove counters.first() == due.first()?.guarantee.counter
+  Odds { outcomes: outcomes_from(visit, start), due: counters }
 }
 
 fn begin_visit(loot: Loot, table: Str, player: Player) -> Visit fails UnknownTable {

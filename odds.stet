@@ -1,10 +1,14 @@
 // Works out the exact odds of a draw. It begins with a chance of one, and each table passes its
 // chance on to its entries, so the work grows with the number of entries and not of paths.
 
-import ./chances { Chances, Share }
-import ./fractions { Fraction, Ratio, add_over }
+import ./chances { Chances, Share, Tickets, Worth, worth_of_one }
+import ./fractions { Fraction, Ratio, add_over, equal_through }
+import ./lottery { total_weight }
+import ./routes { can_reach, reaches_on }
+import ./situations { Situation }
 import ./tables { Loot, Target }
-import ./visits { Visit }
+import ./visits { Visit, ending }
+import ./ways { all_ways, is_mean, is_settled, ways_to, weighted_ways }
 
 // One way for a draw to end. No item means that the player gets nothing.
 pub data Outcome { item: Text?, chance: Fraction }
@@ -15,23 +19,38 @@ pub spec fn total_chance(outcomes: [Outcome]) -> Ratio {
   total_chance(outcomes[..outcomes.size - 1]).plus(last.chance.ratio())
 }
 
+pub spec fn Outcome.is_exact(self, situation: Situation, start: Target) -> Bool {
+  ways = ways_to(situation, @item, start, 0)
+  ways != 0 and @chance.ratio().equals(ways, all_ways(situation, 0))
+}
+
+// Whether these are just the outcomes that are possible from `start`, each with its true chance.
+pub spec fn are_exact(outcomes: [Outcome], situation: Situation, start: Target) -> Bool {
+  are_right = every outcome in outcomes { outcome.is_exact(situation, start) }
+  are_right and every item: Text? {
+    ways_to(situation, item, start, 0) == 0 or any outcome in outcomes { outcome.item == item }
+  }
+}
+
 // Returns the outcomes that are possible for a draw that has come to `start`. The items are in the
 // order in which they were loaded, and getting nothing comes last.
 pub fn outcomes_from(visit: Visit, start: Target) -> List<Outcome> {
+  proved require visit.reaches(start)
   claim total_chance(result).equals(1, 1)
+  claim are_exact(result, visit.situation(), start)
 
+  chances = settle(visit, start)
   loot = visit.loot
-  var chances = Chances.new(slot_of(loot, :nothing) + 1, slot_of(loot, start))
-  for at in 0..loot.tables.size {
-    invariant every done in 0..at { chances.tickets.held[done] == 0 }
-
-    if not chances.is_empty_at(at) { chances.pass_on(at, shares_of(visit, at)) }
-  }
-
   var outcomes = List<Outcome>()
   spec tickets = chances.tickets
+  spec situation = visit.situation()
   for at in loot.tables.size..chances.slots.size {
     invariant total_chance(outcomes).equals(tickets.held[..at].sum(), tickets.total)
+    invariant every outcome in outcomes { outcome.is_exact(situation, start) }
+    invariant every done in loot.tables.size..at {
+      tickets.held[done] == 0
+        or any outcome in outcomes { ending(outcome.item) == target_in(loot, done) }
+    }
 
     if chances.is_empty_at(at) { continue }
     chance = chances.slots[at]
@@ -42,14 +61,59 @@ pub fn outcomes_from(visit: Visit, start: Target) -> List<Outcome> {
       tickets.held[at],
       tickets.total,
     )
-    outcomes.push(Outcome { item: loot.items.get(at - loot.tables.size)?.name, chance })
+    outcome = Outcome { item: loot.items.get(at - loot.tables.size)?.name, chance }
+    prove ending(outcome.item) == target_in(loot, at)
+    proof reads_off(situation, start, tickets, outcome.item)
+    prove slot_for(loot, ending(outcome.item)) == at
+    proof equal_through(
+      chance.ratio(),
+      Ratio { top: tickets.held[at], bottom: tickets.total },
+      ways_to(situation, outcome.item, start, 0),
+      all_ways(situation, 0),
+    )
+    prove outcome.is_exact(situation, start)
+    outcomes.push(outcome)
+  }
+
+  prove every item: Text? {
+    ways_to(situation, item, start, 0) == 0 or any outcome in outcomes { outcome.item == item }
+  } by {
+    reads_off(situation, start, tickets, item)
   }
 
   outcomes
 }
 
+// Has each table pass its chance on, until only the items and nothing have any.
+fn settle(visit: Visit, start: Target) -> Chances {
+  proved require visit.reaches(start)
+  claim is_final(visit.situation(), start, result.tickets)
+
+  loot = visit.loot
+  spec situation = visit.situation()
+  var chances = Chances.new(slot_of(loot, :nothing) + 1, slot_of(loot, start))
+  for at in 0..loot.tables.size {
+    invariant chances.slots.size == slot_count(loot)
+      and chances.tickets.first_holder == slot_for(loot, start)
+    invariant every done in 0..at { chances.tickets.held[done] == 0 }
+    invariant every slot in 0..loot.tables.size {
+      chances.tickets.held[slot] == 0
+        or can_reach(loot, visit.routes.root, visit.routes.level, slot)
+    }
+
+    invariant every item: Text? { chances.tickets.keep(worth_for(situation, item)) }
+
+    if not chances.is_empty_at(at) { chances.pass_on(at, shares_of(visit, at)) }
+  }
+
+  chances
+}
+
 // The list of chances has a slot for each table, then one for each item, and then one for nothing.
 fn slot_of(loot: Loot, target: Target) -> Size {
+  claim result == slot_for(loot, target) and result < slot_count(loot)
+  claim target_in(loot, result) == target
+
   match target {
     :table(name) => loot.table_positions[name]
     :item(name) => loot.tables.size + loot.item_positions[name]
@@ -60,14 +124,42 @@ fn slot_of(loot: Loot, target: Target) -> Size {
 // A table that has no entry for the player gives nothing.
 fn shares_of(visit: Visit, at: Size) -> List<Share> {
   require at < visit.loot.tables.size
+  proved require can_reach(visit.loot, visit.routes.root, visit.routes.level, at)
+  spec situation = visit.situation()
   claim result.size > 0 and every share in result { share.slot > at and share.weight > 0 }
+  claim every share in result { visit.reaches(target_in(visit.loot, share.slot)) }
+  claim every item: Text? { worth_for(situation, item).is_even(at, result) }
 
+  spec entries = visit.loot.tables[at].entries
+  proof reaches_on(visit.loot, visit.routes.root, visit.routes.level, at)
   var shares = List<Share>()
-  for entry in visit.loot.tables[at].entries {
+  for done, entry in visit.loot.tables[at].entries {
+    invariant every share in shares {
+      share.slot > at and share.weight > 0 and visit.reaches(target_in(visit.loot, share.slot))
+    }
+
+    invariant shares.sum(share => Int(share.weight)) == total_weight(situation, entries[..done])
+    invariant every item: Text? {
+      worth_for(situation, item).of_shares(shares)
+        == weighted_ways(situation, item, entries[..done], 0)
+    }
+
     weight = visit.weight(entry)
+    prove weight == situation.weight(entry)
     if weight > 0 {
       shares.push(Share { slot: slot_of(visit.loot, entry.target), weight })
     }
+  }
+
+  spec table = target_in(visit.loot, at)
+  prove every item: Text? {
+    worth = worth_for(situation, item)
+    worth.is_even(at, shares)
+      and if total_weight(situation, entries) == 0 {
+        worth.of(at) == ways_to(situation, item, :nothing, 0)
+      }
+  } by {
+    is_mean(situation, item, table, 0)
   }
 
   if shares.is_empty() {
@@ -75,4 +167,67 @@ fn shares_of(visit: Visit, at: Size) -> List<Share> {
   }
 
   shares
+}
+
+spec fn slot_count(loot: Loot) -> Int { loot.tables.size + loot.items.size + 1 }
+
+spec fn target_in(loot: Loot, slot: Int) -> Target {
+  if loot.tables.get(slot) is some(table) { return :table(table.name) }
+  if loot.items.get(slot - loot.tables.size) is some(item) { :item(item.name) } else { :nothing }
+}
+
+// It's -1 for a name that wasn't loaded.
+spec fn slot_for(loot: Loot, target: Target) -> Int {
+  match target {
+    :table(name) => if loot.table_positions.get(name) is some(at) { at } else { -1 }
+    :item(name) => if loot.item_positions.get(name) is some(at) {
+      loot.tables.size + at
+    } else {
+      -1
+    }
+    :nothing => loot.tables.size + loot.items.size
+  }
+}
+
+// The proof values each slot by its ways to lead to one outcome. Passing a table's chance on to its
+// entries doesn't change the mean of that, and in the end only the outcome's own slot adds to it.
+spec fn worth_for(situation: Situation, item: Text?) -> Worth {
+  opaque
+
+  claim every slot in 0..slot_count(situation.loot) {
+    result.of(slot) == ways_to(situation, item, target_in(situation.loot, slot), 0)
+  }
+
+  slots = range_list(0, slot_count(situation.loot))
+  Worth {
+    of_slots: slots.map(slot => ways_to(situation, item, target_in(situation.loot, slot), 0)),
+  }
+}
+
+spec fn is_final(situation: Situation, start: Target, tickets: Tickets) -> Bool {
+  are_tables_empty = tickets.held.size == slot_count(situation.loot)
+    and every at in 0..situation.loot.tables.size { tickets.held[at] == 0 }
+  began_at_start = 0 <= tickets.first_holder < tickets.held.size
+    and target_in(situation.loot, tickets.first_holder) == start
+  began_at_start
+    and are_tables_empty
+    and every item: Text? { tickets.keep(worth_for(situation, item)) }
+}
+
+// In the end, an outcome's share of the tickets is its share of the ways.
+proof fn reads_off(situation: Situation, start: Target, tickets: Tickets, item: Text?) {
+  require is_final(situation, start, tickets)
+
+  spec slot = slot_for(situation.loot, ending(item))
+  claim (tickets.held.get(slot) else 0) * all_ways(situation, 0)
+    == ways_to(situation, item, start, 0) * tickets.total
+
+  worth = worth_for(situation, item)
+  prove every at in situation.loot.tables.size..tickets.held.size {
+    worth.of(at) == if at == slot { all_ways(situation, 0) } else { 0 }
+  } by {
+    is_settled(situation, item, target_in(situation.loot, at), 0)
+  }
+
+  worth_of_one(worth, tickets.held, slot)
 }

@@ -96,6 +96,8 @@ pub type Loot {
       if entry.target is :table(name) { table_positions.get(name) is some(inner) and inner > at }
     }
   }
+  claim every at, item in @items { @item_positions.get(item.name) == at }
+  claim every name, at in @item_positions { at < @items.size and @items[at].name == name }
   claim every at, each in @tables { @table_positions.get(each.name) == at }
   claim every name, at in @table_positions { at < @tables.size and @tables[at].name == name }
   claim every each in @tables {
@@ -116,6 +118,7 @@ pub spec fn Entry.is_sound(self, item_positions: Map<Text, Size>) -> Bool {
 
 // Checks a game's items and tables, which may be in any order.
 export fn Loot.new(items: [Item], tables: [Table]) -> Loot fails BadTables {
+  claim if succeeds { result.items == items }
   claim if succeeds {
     every each in tables { result.tables.has(each) }
   }
