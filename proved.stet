@@ -1,11 +1,61 @@
 // Laws about several calls, which no one call can state. This file is only here for its proofs.
 
+import random
+
 import ./guarantees { Counters, Promise, misses }
-import ./loot { Player, UnknownTable, roll }
+import ./loot { Player, UnknownTable, next_odds, roll }
+import ./lottery { drawn }
+import ./odds { are_exact }
 import ./rules { is_eligible, one_fair_roll, standing_at }
 import ./situations { Situation, position_of }
 import ./tables { Entry, Loot }
 import ./turns { has_arrived, is_owed }
+import ./ways { was_possible }
+
+// The odds that I'm shown are the odds that I get.
+pub proof fn odds_are_of_the_next_draw(
+  loot: Loot,
+  table: Str,
+  player: Player,
+  seed: u64,
+  count: Size,
+) {
+  require count > 0
+
+  spec standing = standing_at(loot, table, player)
+
+  // Both calls start from one place. The draw follows its tickets from there, and the odds count
+  // all the tickets that it might have had.
+  claim if next_odds(loot, table, player) returns odds
+      and roll(loot, table, player, seed, count) returns haul {
+    start = standing.start(odds.due.first())
+    draw = haul.rolls[0][0]
+    draw.guarantee == odds.due.first()
+      and draw.item == drawn(standing.situation, start, random.new(seed))
+      and are_exact(odds.outcomes, standing.situation, start)
+  }
+
+  // No item drops that the odds didn't show.
+  claim if next_odds(loot, table, player) returns odds
+      and roll(loot, table, player, seed, count) returns haul {
+    if haul.rolls[0][0].item is some(item) {
+      any outcome in odds.outcomes { outcome.item == item }
+    }
+  }
+
+  if roll(loot, table, player, seed, count) returns haul {
+    draw = haul.rolls[0][0]
+    if draw.item is not none {
+      was_possible(
+        standing.situation,
+        draw.item,
+        standing.start(draw.guarantee),
+        random.new(seed),
+        0,
+      )
+    }
+  }
+}
 
 // One roll in a game. Anything may happen to the player's level and inventory between two of them.
 pub data Kill { table: Text, level: Int, owned: Set<Text>, seed: u64 }

@@ -2,7 +2,9 @@
 // that a ticket is picked for every table in advance. Each way of doing that is equally likely, and
 // the chance of an outcome is the share of those ways that lead to it.
 
-import ./lottery { prize, total_weight }
+import random
+
+import ./lottery { drawn, pick, prize, total_weight }
 import ./situations { Situation, entries_of, position_of }
 import ./tables { Entry, Target }
 import ./visits { ending }
@@ -26,6 +28,7 @@ pub spec fn all_ways(situation: Situation, from: Int) -> Int {
 
 // How many of those lead from `target` to `item`, or for none, to getting nothing.
 pub spec fn ways_to(situation: Situation, item: Text?, target: Target, from: Int) -> Int {
+  claim result >= 0
   decreases situation.loot.tables.size - from
 
   if from >= situation.loot.tables.size {
@@ -81,6 +84,33 @@ pub proof fn is_mean(situation: Situation, item: Text?, table: Target, from: Int
     counts_tickets(situation, item, entries, from + 1)
     prove tickets_at(situation, from) == max(total, 1)
     prove if total == 0 { prize(situation, entries, 0) is :nothing }
+  }
+}
+
+// An item that a draw gives has some way that leads to it.
+pub proof fn was_possible(
+  situation: Situation,
+  item: Text?,
+  target: Target,
+  rng: random.Rng,
+  from: Int,
+) {
+  require item is not none, drawn(situation, target, rng) == item
+  require 0 <= from <= position_of(situation.loot, target)
+  claim ways_to(situation, item, target, from) > 0
+  decreases situation.loot.tables.size - from
+
+  if from < position_of(situation.loot, target) {
+    was_possible(situation, item, target, rng, from + 1)
+  } else if from < situation.loot.tables.size {
+    entries = entries_of(situation.loot, target)
+    picked = pick(rng, total_weight(situation, entries))
+    was_possible(situation, item, prize(situation, entries, picked.ticket), picked.rng, from + 1)
+    sum_without(
+      range_list(0, tickets_at(situation, from)),
+      picked.ticket,
+      ticket => ways_to(situation, item, prize(situation, entries, ticket), from + 1),
+    )
   }
 }
 
