@@ -6,8 +6,8 @@ import ./routes { Place, is_for_level, reaches_on }
 import ./situations { stays_empty }
 import ./tables { Entry, Guarantee, Loot, Target }
 import ./turns {
-  Standing, collects, counts_misses, goes_before, has_arrived, is_fair_roll, is_never_early,
-  is_on_time, is_owed,
+  Standing, collects, counts_misses, goes_before, has_arrived, hides_no_path, is_fair_roll,
+  is_never_early, is_on_time, is_owed,
 }
 import ./visits { Draw, Visit, copies, times_given }
 
@@ -148,6 +148,7 @@ pub fn roll_once(edit visit: Visit, edit counters: Counters, edit rng: random.Rn
     invariant every draw in draws { draw.is_true(visit.loot, visit.routes.level, visit.root()) }
     invariant every target: Target { arrived.has(target) == has_arrived(draws, target) }
     invariant every at, draw in draws { before.is_forced(draws[..at], draw) }
+    invariant every draw in draws { not draw.path.is_empty() }
     invariant draws.is_empty() or any kept: Promise { before.is_due(kept) }
     invariant if draws.first() is some(draw) {
       before.draws_first(old rng, draw)
@@ -197,6 +198,7 @@ pub fn roll_once(edit visit: Visit, edit counters: Counters, edit rng: random.Rn
   prove counts_misses(before, draws, standing_of(visit, counters))
   prove is_on_time(before, draws, standing_of(visit, counters))
   prove is_never_early(before, draws)
+  prove hides_no_path(before, draws)
   prove collects(before, draws, standing_of(visit, counters))
   draws
 }

@@ -62,6 +62,14 @@ test "a seed always gives the same drops" {
   expect roll(loot, "rat", newcomer(), 7, 50) != roll(loot, "rat", newcomer(), 8, 50)
 }
 
+test "a path names the entry that was taken, even if another gives the same" {
+  loot = load([("rat", [gives("coin", 3), gives("coin", 2), gives("coin")])])
+
+  // The tickets are the same as above.
+  taken = roll(loot, "rat", newcomer(), 7, 8).rolls.map(draws => "{draws[0].path[0].entry}")
+  expect taken.join(" ") == "1 0 2 2 2 2 0 0"
+}
+
 fn after_misses(counters: [(Text, u32)]) -> Player {
   Player { level: 1, counters: Map.of_pairs(counters) }
 }

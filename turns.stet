@@ -130,6 +130,13 @@ pub spec fn collects(before: Standing, draws: [Draw], after: Standing) -> Bool {
     }
 }
 
+// A draw has no path only if the table that's rolled has nothing for the player.
+pub spec fn hides_no_path(before: Standing, draws: [Draw]) -> Bool {
+  every draw in draws {
+    not draw.path.is_empty() or not before.situation.has_left(before.start(none))
+  }
+}
+
 pub spec fn is_fair_roll(before: Standing, draws: [Draw], after: Standing) -> Bool {
   opaque
 
@@ -137,6 +144,7 @@ pub spec fn is_fair_roll(before: Standing, draws: [Draw], after: Standing) -> Bo
     and counts_misses(before, draws, after)
     and is_on_time(before, draws, after)
     and is_never_early(before, draws)
+    and hides_no_path(before, draws)
 }
 
 // What a fair roll means for guarantees on items.

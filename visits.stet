@@ -172,6 +172,7 @@ pub spec fn is_collected(draw: Draw, before: Visit, after: Visit) -> Bool {
 pub fn Visit.draw(edit self, edit rng: random.Rng) -> Draw {
   claim is_collected(result, old self, self)
   claim result.is_true(@loot, @routes.level, @root()) and result.guarantee is none
+  claim result.path.is_empty() == not (old self).situation().has_left(@root())
   claim result.item == drawn((old self).situation(), @root(), old rng)
 
   var path = List<Step>()
