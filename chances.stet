@@ -52,11 +52,6 @@ pub fn Chances.new(size: Size, holder: Size) -> Chances {
   var slots = List.filled(size, Fraction(0, 1))
   slots[holder] = Fraction(1, 1)
   spec none_held = range_list(0, size).map(_ => 0)
-  prove every worth: Worth {
-    worth.of_all(none_held.with_item_at(holder, 1)) == worth.of(holder)
-  } by {
-    worth_of_one(worth, none_held.with_item_at(holder, 1), holder)
-  }
 
   Chances {
     slots,

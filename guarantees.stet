@@ -47,7 +47,6 @@ pub fn eligible(visit: Visit) -> List<Promise> {
 
   var promises = List<Promise>()
   for left, at in reverse visit.routes.reached {
-    invariant are_in_order(promises)
     invariant every promise: Promise {
       promises.has(promise)
         == (owes(visit, promise) and visit.routes.reached[left..].has(promise.place.table))
@@ -55,12 +54,8 @@ pub fn eligible(visit: Visit) -> List<Promise> {
 
     proof reaches_on(visit.loot, visit.routes.root, visit.routes.level, at)
     spec before = promises
-    prove every promise in before { promise.place.table > at }
     for position, entry in visit.loot.tables[at].entries {
       invariant are_in_order(promises)
-      invariant every promise in promises {
-        goes_before(promise.place, Place { table: at, entry: position })
-      }
 
       invariant every promise: Promise {
         is_done = promise.place.table == at and promise.place.entry < position

@@ -106,10 +106,8 @@ pub fn Routes.new(loot: Loot, root: Size, level: Int) -> Routes {
 
   var reached = List<Size>(), ways_in = List<Place?>.filled(loot.tables.size, none)
   for at in root..loot.tables.size {
-    invariant is_rising(reached)
+    // Nothing is listed that can't be reached. The other two say that nothing is overlooked.
     invariant every outer in reached { outer < at and can_reach(loot, root, level, outer) }
-    invariant are_ways_in(loot, root, level, ways_in)
-    invariant every outer in reached { outer == root or ways_in[outer] is not none }
     invariant every outer in 0..at {
       if can_reach(loot, root, level, outer) { reached.has(outer) }
     }

@@ -82,7 +82,6 @@ pub proof fn is_mean(situation: Situation, item: Text?, table: Target, from: Int
     is_mean(situation, item, table, from + 1)
   } else {
     counts_tickets(situation, item, entries, from + 1)
-    prove tickets_at(situation, from) == max(total, 1)
     prove if total == 0 { prize(situation, entries, 0) is :nothing }
   }
 }
@@ -138,7 +137,6 @@ proof fn counts_tickets(situation: Situation, item: Text?, entries: [Entry], fro
     held = total_weight(situation, earlier)
     each = ways_to(situation, item, last.target, from)
     counts_tickets(situation, item, earlier, from)
-    prove total == held + situation.weight(last)
     sum_same(
       range_list(0, held),
       ticket => ways_to(situation, item, prize(situation, entries, ticket), from),
