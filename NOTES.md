@@ -13,7 +13,8 @@ SPEC.md is silent on these. Each says what was decided.
 3. The odds of my next draw, including getting nothing, add up to exactly one.
 4. The odds that I'm shown are the odds that I get.
 5. I never get something that's meant for another level, and the path says truly where my drop came from.
-6. The same seed, tables and player always give the same drops.
+6. A guarantee never forces a draw before its promised roll. One on a table is kept on that roll too, if the table still has something for me.
+7. The same seed, tables and player always give the same drops.
 
 ## Other rules
 - A counter goes back to 0 when its target arrives on an eligible roll, by any entry. A roll that isn't eligible leaves it alone, even if it gives the same item.

@@ -50,10 +50,24 @@ Threads may share a `Loot`. Leave 1 MB of stack for a call of `next_odds`. A cal
 ## What's proved
 For any tables that load, any player and any seed:
 - **A guaranteed item is never late.** For an eligible player it drops no later than its promised roll, however deep it is and whatever else is due. That holds within a call, and across a game of single rolls that passes the counters on, whatever is rolled in between.
+- **A guarantee on a table is kept.** Its promised roll draws from that table, unless another draw of the same roll takes the last thing in it. Across a game, that's proved for a table with something that the player can't use up.
+- **No guarantee comes early.** A draw is only forced by a guarantee that's due, and that its roll hasn't yet kept. With none due, a roll is one ordinary draw. An eligible roll resets a counter or adds one miss to it, up to 2^32 - 1, and no other counter changes.
 - **A unique item never drops for a player who has it,** nor twice in one call.
+- **A path is true, and keeps to the player's level.** It leads from the rolled table to the drop, by entries that are in use at that level, and through the guarantee that the draw names. It's only empty if the rolled table has nothing for the player.
+- **The odds that you're shown are the odds of the next draw.** In each table, an entry holds as many tickets as its weight for this player, and the generator picks one from all of them. A call's first draw gives what those tickets lead to. Each chance is exactly the share of the possible picks that lead to its outcome, and the odds list just the outcomes that have a share. The draw and the odds agree on which guarantee goes first.
 - **The odds add up to exactly one,** counting the chance of nothing.
 
-Those cover the calls that return. Indexes and sums are checked at run time, and so are two answers from Stet's own libraries that the proofs rely on: the order of the tables, on loading, and that a common divisor leaves no remainder, on every call for odds. If such a check failed, the call would throw.
+The claims are on `roll` and `next_odds` in loot.stet, and those about several calls are in proved.stet.
+
+### Where the proofs stop
+- They cover the calls that return. Indexes and sums are checked at run time, and so are two answers from Stet's own libraries that the proofs rely on: the order of the tables, on loading, and that a common divisor leaves no remainder, on every call for odds. If such a check failed, the call would throw.
+- The odds suppose that the generator picks tickets evenly and independently, from a seed that's new. That isn't proved.
+- They end at the Stet functions. None of the C++ is proved, nor the digits and the `double` that it gets for a fraction.
 
 ## What's only tested
-A plain model that follows every path is compared with the library on random games. It tests that each outcome's chance is right and in lowest terms, that paths are true and keep to the player's level, that no guarantee comes early, and guarantees on tables. A statistical test compares draws with their odds. Examples test what loading refuses, that a seed repeats its drops, and all of the C++ code, with several threads and very large tables.
+- **The generator.** Statistical tests compare draws with their odds, at tiny weights and at those that add up to more than 32 bits. Examples check a seed's drops against a separate implementation, which also shows that each draw of a call gets new tickets.
+- **Some finer rules:** that fractions are in lowest terms, the order of the outcomes and of a roll's later guaranteed draws, and that a path names the right one of two entries that give the same thing.
+- **What loading accepts and refuses,** and its messages.
+- **The C++ code.** Weights, levels, promises, counters and seeds are tried at both ends of their types and around each power of two, and counts of rolls and positions of entries past 16 bits. Other tests use odd names, several threads and very large tables.
+
+A plain model that follows every path is also compared with the library on random games. It shares no code with the claims, so it would notice a rule that they state wrongly.

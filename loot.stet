@@ -119,7 +119,7 @@ export fn next_odds(loot: Loot, table: Str, player: Player) -> Odds fails Unknow
   // The chances, with that of getting nothing, add up to exactly one.
   claim if succeeds { total_chance(result.outcomes).equals(1, 1) }
 
-  // Each is the share of the tickets that lead to it, from where the first draw of a roll starts.
+  // It lists just the guarantees that are due, beginning with the one that decides the draw.
   spec standing = standing_at(loot, table, player)
   claim if succeeds {
     every counter: Text {
@@ -130,6 +130,8 @@ export fn next_odds(loot: Loot, table: Str, player: Player) -> Odds fails Unknow
   }
 
   claim if succeeds { standing.is_first_due(result.due.first()) }
+
+  // Each chance is the share of the tickets that lead to its outcome, from where that draw starts.
   claim if succeeds {
     are_exact(result.outcomes, standing.situation, standing.start(result.due.first()))
   }
