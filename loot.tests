@@ -1,5 +1,5 @@
 import ./helpers { blank, catalog, for_levels, gives, leads_to, load, promised }
-import ./tables { Step, Table }
+import ./tables { Entry, Step, Table }
 
 fn newcomer() -> Player { Player { level: 1 } }
 
@@ -223,4 +223,24 @@ test "three entries of the largest weight each have a third of the chance" {
   // These are the entries that the tickets of a separate implementation of xoshiro256** fall in.
   haul = roll(loot, "rat", newcomer(), u64.max_value(), 24)
   expect haul.rolls.map(draws => "{draws[0].path[0].entry}").join("") == "121212121100110202110121"
+}
+
+// A gem can be reached through the chest or through the vault, and both have a guaranteed item too.
+fn crossroads() -> List<(Str, List<Entry>)> {
+  [
+    ("boss", [blank(1000), leads_to("chest"), promised("vault", 10, leads_to("vault"))]),
+    ("chest", [promised("sword", 50, gives("sword")), leads_to("gems")]),
+    ("vault", [promised("crown", 50, gives("crown")), leads_to("gems")]),
+    ("gems", [promised("gem", 5, gives("gem"))]),
+  ]
+}
+
+test "a tie isn't decided by the order of the tables, or by one that the roll can't reach" {
+  loot = load(crossroads())
+  other = load(each(crossroads().reversed(), [("rat", [leads_to("vault")])] + crossroads()))
+  expect drops(roll(other, "boss", newcomer(), 1, 20))
+    == drops(roll(loot, "boss", newcomer(), 1, 20))
+
+  tied = after_misses([("sword", 49), ("crown", 49)])
+  expect odds_text(other, "boss", tied) == odds_text(loot, "boss", tied)
 }
