@@ -186,6 +186,29 @@ test "rolls and odds agree with the model, as a player levels, gains and loses i
   }
 }
 
+test "rolls and odds depend only on the tables below the rolled one, in any order" (seed: u64) {
+  var rng = random.new(seed)
+  for _ in 0..20 {
+    var tables = random_tables(edit rng), player = Player { level: 2 }
+    loot = Loot.new(catalog(), tables)
+
+    // Nothing leads to these, whose names sort before and after the others.
+    for name in ["!", "rat"] {
+      tables.push(Table { name, entries: List.filled_by(3, _ => random_entry(0, edit rng)) })
+    }
+
+    rng.shuffle(edit tables)
+    other = Loot.new(catalog(), tables)
+    for _ in 0..6 {
+      expect next_odds(other, "0", player) == next_odds(loot, "0", player)
+      next_seed = rng.next()
+      haul = roll(loot, "0", player, next_seed)
+      expect roll(other, "0", player, next_seed) == haul
+      player.counters = haul.counters
+    }
+  }
+}
+
 // Expects the first draws of 2,000 consecutive seeds to be within four standard deviations of the
 // odds.
 fn check_draws_against_odds(loot: Loot, player: Player) {
