@@ -14,14 +14,15 @@ SPEC.md is silent on these. Each says what was decided.
 4. The odds that I'm shown are the odds that I get.
 5. I never get something that's meant for another level, and the path says truly where my drop came from.
 6. A guarantee never forces a draw before its promised roll. One on a table is kept on that roll too, if the table still has something for me.
-7. The same seed, tables and player always give the same drops.
+7. The same seed, tables and player always give the same drops, in whatever order the tables are listed. A table that the rolled one doesn't lead to makes no difference.
 
 ## Other rules
 - A counter goes back to 0 when its target arrives on an eligible roll, by any entry. A roll that isn't eligible leaves it alone, even if it gives the same item.
 - A counter that's at or past its promise, as after a patch that shortens one, is due on the next eligible roll. Counters that the tables don't name are passed back unchanged.
 - Entries with the same target may share a counter, even across tables. A roll then counts one miss, and the shortest promise that it's eligible for applies.
-- A guaranteed draw replaces the roll's ordinary draw. It takes one fixed path to its entry, and leaves what's below that to chance.
-- When several guarantees are due, an inner table's go before those of the tables that lead to it, and one table's go in the order listed. One that an earlier draw of the roll has kept gets no draw of its own.
+- The tables' order is by the longest chain of tables below each, at any level or weight, longest first, and then by name.
+- A guaranteed draw replaces the roll's ordinary draw. It takes one fixed path to its entry, and leaves what's below that to chance. That path enters each table by the first entry that it can, in the tables' order.
+- When several guarantees are due, they go in the reverse of the tables' order, so an inner table's are first. One table's go in the order listed. One that an earlier draw of the roll has kept gets no draw of its own.
 - A guarantee on a table is kept by any draw that chooses from that table, even if it chooses nothing. It waits while chance has no entry there for the player. If an earlier draw of the roll takes the last one, the roll counts as a miss.
 - An entry of weight 0 is switched off, along with the guarantees below it, unless it has a guarantee of its own. Then only guarantees send a draw through it.
 - Rolling a table that has no entry for the player gives nothing, with an empty path.

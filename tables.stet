@@ -241,5 +241,13 @@ fn outermost_first(tables: [Table], positions: Map<Text, Size>) -> List<Table> f
     fail :cycle(cycle.nodes.map(at => tables[at].name))
   }
 
-  innermost_first.reversed().map(at => tables[at])
+  // A table's height is the length of the longest chain of tables below it.
+  var heights = List.filled(tables.size, 0)
+  for at in innermost_first {
+    for inner in links.successors(at) { heights[at] = max(heights[at], heights[inner] + 1) }
+  }
+
+  // This order breaks ties between guarantees and between paths. So it mustn't depend on how the
+  // tables were listed, or on any that a roll can't reach.
+  innermost_first.sorted_by(at => (-heights[at], tables[at].name[..])).map(at => tables[at])
 }

@@ -10,6 +10,11 @@ test "each table is put before those that it leads to" {
   expect loot.table_positions["rare"] == 2
 }
 
+test "tables are in order of the longest chain below them, and then of their names" {
+  loot = load([("b", []), ("z", [leads_to("b")]), ("a", []), ("y", [leads_to("a", 0)])])
+  expect loot.tables.map(each => each.name) == ["y", "z", "a", "b"]
+}
+
 test "a game may have no tables, and a table no entries" {
   expect load([]).tables.is_empty()
   expect load([("empty", [])]).tables.size == 1
