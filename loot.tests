@@ -151,6 +151,22 @@ test "a guarantee on a table that could never give anything loads, and waits" (s
   expect next_odds(loot, "boss", player).due.is_empty()
 }
 
+test "a guarantee on a table waits while the table has only blanks for the player" (seed: u64) {
+  loot = load([
+    ("boss", [gives("coin"), promised("rare", 2, leads_to(each("rare", "chest"), 0))]),
+    ("chest", [leads_to("rare")]),
+    ("rare", [for_levels(10, none, gives("sword", 9)), blank()]),
+  ])
+  var player = each(Player { level: 9 }, Player { level: 10, owned: Set.of(["sword"]) })
+  player.counters["rare"] = 1
+  expect odds_text(loot, "boss", player) == "coin 1/1"
+
+  haul = roll(loot, "boss", player, seed, 3)
+  expect drops(haul) == ["coin", "coin", "coin"] and haul.counters == player.counters
+  expect odds_text(loot, "boss", Player { level: 10, counters: haul.counters })
+    == "sword 9/10, - 1/10"
+}
+
 test "one draw keeps the promises of an item and of the table that it's in" (seed: u64) {
   haul = roll(hoard(), "boss", after_misses([("rare", 1), ("sword", 99)]), seed)
   expect drops(haul) == ["sword"] and haul.counters.values() == [0, 0]
