@@ -131,6 +131,11 @@ export fn next_odds(loot: Loot, table: Str, player: Player) -> Odds fails Unknow
 
   claim if succeeds { standing.is_first_due(result.due.first()) }
 
+  // A guarantee never trades the player's draw for one that's certain to give nothing.
+  claim if succeeds and not result.due.is_empty() {
+    any outcome in result.outcomes { outcome.item is not none }
+  }
+
   // Each chance is the share of the tickets that lead to its outcome, from where that draw starts.
   claim if succeeds {
     are_exact(result.outcomes, standing.situation, standing.start(result.due.first()))

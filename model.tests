@@ -91,6 +91,12 @@ fn Model.check_odds(self, loot: Loot, table: Str) {
   }
 }
 
+fn Model.may_give_item(self, target: Target) -> Bool {
+  var held = Map<Text, Int>()
+  @deal(all_tickets, target, edit held)
+  held.keys() != ["-"]
+}
+
 // Checks that the player could have come down this path, and returns all that they came to.
 fn Model.check_draw(edit self, table: Str, draw: Draw) -> List<Target> {
   var at: Target = :table(table), arrivals = List<Target>(), is_forced = draw.guarantee is not none
@@ -120,9 +126,9 @@ fn Model.check_roll(edit self, table: Str, draws: [Draw]) {
 
   var arrivals = List<Target>()
   for draw in draws {
-    // No draw is a gift: each keeps a promise that's due and not yet kept.
+    // No draw is a gift: each keeps a promise that's due and not yet kept. Nor is it wasted.
     expect due.is_empty() or due.any(((guarantee, target)) => {
-      guarantee.counter == draw.guarantee and not arrivals.has(target)
+      guarantee.counter == draw.guarantee and not arrivals.has(target) and @may_give_item(target)
     })
 
     arrivals.append(@check_draw(table, draw))
