@@ -13,7 +13,7 @@ SPEC.md is silent on these. Each says what was decided.
 3. The odds of my next draw, including getting nothing, add up to exactly one.
 4. The odds that I'm shown are the odds that I get.
 5. I never get something that's meant for another level, and the path says truly where my drop came from.
-6. A guarantee never forces a draw before its promised roll. One on a table is kept on that roll too, if the table still has something for me.
+6. A guarantee never forces a draw before its promised roll. One on a table is kept on that roll too, if the table still has an item for me. None forces a draw that's certain to give me nothing.
 7. The same seed, tables and player always give the same drops, in whatever order the tables are listed. A table that the rolled one doesn't lead to makes no difference.
 
 ## Other rules
@@ -23,7 +23,8 @@ SPEC.md is silent on these. Each says what was decided.
 - The tables' order is by the longest chain of tables below each, at any level or weight, longest first, and then by name.
 - A guaranteed draw replaces the roll's ordinary draw. It takes one fixed path to its entry, and leaves what's below that to chance. That path enters each table by the first entry that it can, in the tables' order.
 - When several guarantees are due, they go in the reverse of the tables' order, so an inner table's are first. One table's go in the order listed. One that an earlier draw of the roll has kept gets no draw of its own.
-- A guarantee on a table is kept by any draw that chooses from that table, even if it chooses nothing. It waits while chance has no entry there for the player. If an earlier draw of the roll takes the last one, the roll counts as a miss.
+- A guarantee on a table is kept by any draw that chooses from that table, even if it chooses nothing. It waits while chance can't lead from there to an item for the player. If an earlier draw of the roll takes the last one, the roll counts as a miss.
+- A table that has only `nothing` left for the player keeps its share of an ordinary draw.
 - An entry of weight 0 is switched off, along with the guarantees below it, unless it has a guarantee of its own. Then only guarantees send a draw through it.
 - Rolling a table that has no entry for the player gives nothing, with an empty path.
 - Tables that lead back to themselves are refused even if weights or levels would keep a player from going round.

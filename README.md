@@ -39,18 +39,19 @@ int main() {
   }
 }
 ```
-- **A draw** goes down through the tables by weight, and ends in one item or in nothing. It leaves out entries for other levels, unique items that the player has, and tables with nothing left to give. A weight of 0 switches an entry off, unless it has a guarantee.
+- **A draw** goes down through the tables by weight, and ends in one item or in nothing. It leaves out entries for other levels, unique items that the player has, and tables with no entry left. A weight of 0 switches an entry off, unless it has a guarantee.
 - **A roll** is one draw. If guarantees are due, it's a draw for each of them instead. A fourth argument makes several rolls in one call.
-- **A guarantee** names its counter and its promised roll. A roll counts if the player is *eligible*: entries for their level lead from the rolled table to this one, and it isn't for a unique item that they have. On an entry that leads to a table, it promises a draw from that table.
+- **A guarantee** names its counter and its promised roll. A roll counts if the player is *eligible*: entries for their level lead from the rolled table to this one, and it isn't for a unique item that they have. On an entry that leads to a table, it promises a draw from that table, and counts only while such a draw could give the player an item.
 - **Odds** are for the first draw of the next roll. They're fractions in lowest terms, given as digits because they outgrow 64 bits, with the nearest `double` beside each.
-- **Mistakes** throw `std::invalid_argument`, with a message for the designer: an unknown or repeated name, tables that lead back to themselves, an empty range of levels, a guarantee on `nothing` or within 0 rolls, or one counter for two different targets. No other guarantee is refused. One on a table that has nothing to give loads and waits, even if the table has no entries at all. Names are UTF-8, and other text throws `std::runtime_error`.
+- **Mistakes** throw `std::invalid_argument`, with a message for the designer: an unknown or repeated name, tables that lead back to themselves, an empty range of levels, a guarantee on `nothing` or within 0 rolls, or one counter for two different targets. No other guarantee is refused. One on a table that has no item to give loads and waits, even if the table has only `nothing`, or no entries at all. Names are UTF-8, and other text throws `std::runtime_error`.
 
 Threads may share a `Loot`. Leave 1 MB of stack for a call of `next_odds`. A call of one roll on 10 tables takes about 5 µs, and the odds of 20,000 items in 2,000 tables take about 70 ms. NOTES.md has the finer rules.
 
 ## What's proved
 For any tables that load, any player and any seed:
 - **A guaranteed item is never late.** For an eligible player it drops no later than its promised roll, however deep it is and whatever else is due. That holds within a call, and across a game of single rolls that passes the counters on, whatever is rolled in between.
-- **A guarantee on a table is kept.** Its promised roll draws from that table, unless another draw of the same roll takes the last thing in it. Across a game, that's proved for a table with something that the player can't use up.
+- **A guarantee on a table is kept.** Its promised roll draws from that table, unless another draw of the same roll takes the last item in it. Across a game, that's proved for a table with an item that the player can't use up.
+- **A guarantee never forces a draw that's certain to give nothing.**
 - **No guarantee comes early.** A draw is only forced by a guarantee that's due, and that its roll hasn't yet kept. With none due, a roll is one ordinary draw. An eligible roll resets a counter or adds one miss to it, up to 2^32 - 1, and no other counter changes.
 - **A unique item never drops for a player who has it,** nor twice in one call.
 - **A path is true, and keeps to the player's level.** It leads from the rolled table to the drop, by entries that are in use at that level, and through the guarantee that the draw names. It's only empty if the rolled table has nothing for the player.

@@ -62,7 +62,9 @@ pub fn eligible(visit: Visit) -> List<Promise> {
         promises.has(promise) == (before.has(promise) or (owes(visit, promise) and is_done))
       }
 
-      if entry.guarantee is some(guarantee) and visit.offers(entry) {
+      if entry.guarantee is some(guarantee)
+          and entry.is_open(visit.routes.level)
+          and visit.has_item(entry.target) {
         place = Place { table: at, entry: position }
         promises.push(Promise { place, target: entry.target, guarantee })
       }
@@ -158,7 +160,7 @@ pub fn roll_once(edit visit: Visit, edit counters: Counters, edit rng: random.Rn
 
     invariant every earlier in promises[..done] {
       if before.is_due(earlier) {
-        arrived.has(earlier.target) or not visit.situation().has_left(earlier.target)
+        arrived.has(earlier.target) or not visit.situation().has_item(earlier.target)
       }
     }
 
@@ -168,7 +170,7 @@ pub fn roll_once(edit visit: Visit, edit counters: Counters, edit rng: random.Rn
     // An earlier draw may have kept this promise, or taken the last item from its table.
     if promise.is_due(counters)
         and not arrived.has(promise.target)
-        and visit.can_give(promise.target) {
+        and visit.has_item(promise.target) {
       spec was = visit.situation()
       spec earlier = draws
       draw = visit.draw_through(promise.place, edit rng)
@@ -178,7 +180,7 @@ pub fn roll_once(edit visit: Visit, edit counters: Counters, edit rng: random.Rn
       }
 
       prove every target: Target {
-        if visit.situation().has_left(target) { was.has_left(target) }
+        if visit.situation().has_item(target) { was.has_item(target) }
       } by {
         stays_empty(was, visit.situation(), target)
       }

@@ -175,7 +175,7 @@ test "one draw keeps the promises of an item and of the table that it's in" (see
 test "a table that an earlier draw of the roll emptied isn't drawn from" (seed: u64) {
   loot = load([
     ("boss", [promised("sword", 1, gives("sword")), promised("rare", 1, leads_to("rare"))]),
-    ("rare", [gives("sword")]),
+    ("rare", [gives("sword"), blank(each(0, 1))]),
   ])
   haul = roll(loot, "boss", after_misses([("rare", u32.max_value())]), seed)
   expect drops(haul) == ["sword"] and haul.counters["rare"] == u32.max_value()

@@ -39,7 +39,7 @@ fn Model.choices(self, table: Str) -> List<Entry> {
 fn Model.guarantees(self, table: Str) -> List<(Guarantee, Target)> {
   var found = List<(Guarantee, Target)>()
   for entry in @entries(table).filter(entry => @is_for_player(entry)) {
-    if entry.guarantee is some(guarantee) and @has_left(entry.target) {
+    if entry.guarantee is some(guarantee) and @may_give_item(entry.target) {
       found.push((guarantee, entry.target))
     }
 
@@ -94,7 +94,7 @@ fn Model.check_odds(self, loot: Loot, table: Str) {
 fn Model.may_give_item(self, target: Target) -> Bool {
   var held = Map<Text, Int>()
   @deal(all_tickets, target, edit held)
-  held.keys() != ["-"]
+  @has_left(target) and held.keys() != ["-"]
 }
 
 // Checks that the player could have come down this path, and returns all that they came to.
@@ -134,7 +134,7 @@ fn Model.check_roll(edit self, table: Str, draws: [Draw]) {
     arrivals.append(@check_draw(table, draw))
   }
 
-  for (_, target) in due { expect arrivals.has(target) or not @has_left(target) }
+  for (_, target) in due { expect arrivals.has(target) or not @may_give_item(target) }
   for name, target in Map.of(counting, ((guarantee, target)) => (guarantee.counter, target)) {
     edit misses = @player.counters.get_or_insert(name, 0)
     misses = if arrivals.has(target) { 0 } else { misses + 1 }

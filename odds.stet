@@ -8,7 +8,7 @@ import ./routes { can_reach, reaches_on }
 import ./situations { Situation }
 import ./tables { Loot, Target }
 import ./visits { Visit, ending }
-import ./ways { all_ways, is_mean, is_settled, ways_to, weighted_ways }
+import ./ways { all_ways, is_mean, is_settled, may_give_item, ways_to, weighted_ways }
 
 // One way for a draw to end. No item means that the player gets nothing.
 pub data Outcome { item: Text?, chance: Fraction }
@@ -38,6 +38,9 @@ pub fn outcomes_from(visit: Visit, start: Target) -> List<Outcome> {
   proved require visit.reaches(start)
   claim total_chance(result).equals(1, 1)
   claim are_exact(result, visit.situation(), start)
+  claim if visit.situation().has_item(start) {
+    any outcome in result { outcome.item is not none }
+  }
 
   chances = settle(visit, start)
   loot = visit.loot
@@ -81,6 +84,7 @@ pub fn outcomes_from(visit: Visit, start: Target) -> List<Outcome> {
     reads_off(situation, start, tickets, item)
   }
 
+  proof may_give_item(situation, start)
   outcomes
 }
 

@@ -109,7 +109,7 @@ spec fn Kill.counts(self, loot: Loot, owned: Set<Text>, promise: Promise) -> Boo
 // Plays a game in the same way, and returns whether any draw chooses from `table`.
 pub fn ever_draws_from(loot: Loot, kills: [Kill], saved: Counters, table: Str) -> Bool
     fails UnknownTable {
-  // One does by the promised kill, if the table has something that the player can't use up.
+  // One does by the promised kill, if the table has an item that the player can't use up.
   claim if succeeds {
     every promise: Promise {
       is_promised = sure_kills(loot, kills, promise) >= max(promise.guarantee.within, 1)

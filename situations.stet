@@ -33,6 +33,21 @@ pub spec fn Situation.has_left(self, target: Target) -> Bool {
   }
 }
 
+// Whether chance can lead from the target to an item that the player can have. A table that has
+// only blanks left can still be chosen, but it has no item.
+pub spec fn Situation.has_item(self, target: Target) -> Bool {
+  claim if result { @has_left(target) }
+  decreases @loot.tables.size - position_of(@loot, target)
+
+  match target {
+    :nothing => false
+    :item(_) => @has_left(target)
+    :table(_) => any entry in entries_of(@loot, target) {
+      entry.weight > 0 and is_for_level(entry, @level) and @has_item(entry.target)
+    }
+  }
+}
+
 // An entry's weight for this player.
 pub spec fn Situation.weight(self, entry: Entry) -> Int {
   if is_for_level(entry, @level) and @has_left(entry.target) { entry.weight } else { 0 }
@@ -45,11 +60,11 @@ pub proof fn stays_empty(before: Situation, after: Situation, target: Target) {
     if before.owned.has(item) { after.owned.has(item) }
   }
 
-  claim if after.has_left(target) { before.has_left(target) }
+  claim if after.has_item(target) { before.has_item(target) }
   decreases before.loot.tables.size - position_of(before.loot, target)
 
   prove every entry in entries_of(before.loot, target) {
-    if after.has_left(entry.target) { before.has_left(entry.target) }
+    if after.has_item(entry.target) { before.has_item(entry.target) }
   } by {
     stays_empty(before, after, entry.target)
   }

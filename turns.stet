@@ -12,8 +12,7 @@ import ./visits { Draw, times_given }
 // A player who's about to roll the table at the position `root`.
 pub spec data Standing { root: Int, situation: Situation, counters: Counters }
 
-// Whether this is the guarantee of an entry that the player can reach, with something left for
-// them.
+// Whether this is the guarantee of an entry that the player can reach, with an item left for them.
 pub spec fn is_owed(promise: Promise, situation: Situation, root: Int) -> Bool {
   claim if result {
     situation.loot.counter_targets.get(promise.guarantee.counter) == promise.target
@@ -24,7 +23,7 @@ pub spec fn is_owed(promise: Promise, situation: Situation, root: Int) -> Bool {
     and entry.guarantee == promise.guarantee
     and entry.target == promise.target
     and is_for_level(entry, situation.level)
-    and situation.has_left(entry.target)
+    and situation.has_item(entry.target)
 }
 
 // Whether the roll counts toward the promise.
@@ -62,7 +61,7 @@ pub spec fn counts_misses(before: Standing, draws: [Draw], after: Standing) -> B
 pub spec fn is_on_time(before: Standing, draws: [Draw], after: Standing) -> Bool {
   every promise: Promise {
     if before.is_due(promise) {
-      has_arrived(draws, promise.target) or not after.situation.has_left(promise.target)
+      has_arrived(draws, promise.target) or not after.situation.has_item(promise.target)
     }
   }
 }

@@ -54,17 +54,26 @@ pub spec fn copies(owned: Set<Text>, item: Str) -> Int {
   if owned.has(item) { 1 } else { 0 }
 }
 
+// What chance could still give a player from a target. A draw leaves out one that's empty, and a
+// guarantee waits unless it has items.
+type Stock = empty | only_blanks | items
+
+spec fn true_stock(situation: Situation, target: Target) -> Stock {
+  if situation.has_item(target) { return :items }
+  if situation.has_left(target) { :only_blanks } else { :empty }
+}
+
 // One player's visit to one table, which may last for several rolls.
 pub type Visit {
   pub readonly loot: read Loot,
   pub readonly routes: Routes,
   // What the player came with, and the unique items that have dropped since.
   pub readonly owned: Set<Text>,
-  // Whether each table that's reached has an entry that chance could choose.
-  is_stocked: List<Bool>,
+  // What's left in each table that's reached.
+  stock: List<Stock>,
 }
   claim @routes.are_right(@loot)
-  claim is_stock_right(@loot, @routes, @owned, @is_stocked, @routes.reached)
+  claim is_stock_right(@loot, @routes, @owned, @stock, @routes.reached)
 
 spec fn situation_of(loot: Loot, routes: Routes, owned: Set<Text>) -> Situation {
   Situation { loot, level: routes.level, owned }
@@ -79,12 +88,12 @@ spec fn is_stock_right(
   loot: Loot,
   routes: Routes,
   owned: Set<Text>,
-  is_stocked: [Bool],
+  stock: [Stock],
   tables: [Size],
 ) -> Bool {
-  is_stocked.size == loot.tables.size and every at in tables {
+  stock.size == loot.tables.size and every at in tables {
     at < loot.tables.size
-      and is_stocked[at] == situation_of(loot, routes, owned).has_left(:table(loot.tables[at].name))
+      and stock[at] == true_stock(situation_of(loot, routes, owned), :table(loot.tables[at].name))
   }
 }
 
@@ -93,40 +102,51 @@ pub fn Visit.new(loot: Loot, root: Size, level: Int, owned: Set<Text>) -> Visit 
   claim result.routes.root == root and result.routes.level == level
 
   routes = Routes.new(loot, root, level)
-  var is_stocked = List.filled(loot.tables.size, false)
-  take_stock(loot, routes, owned, edit is_stocked)
-  Visit { loot, routes, owned, is_stocked }
+  var stock = List.filled(loot.tables.size, Stock.empty)
+  take_stock(loot, routes, owned, edit stock)
+  Visit { loot, routes, owned, stock }
 }
 
 // Inner tables go first, since an entry's weight depends on the table that it leads to.
-fn take_stock(loot: Loot, routes: Routes, owned: Set<Text>, edit is_stocked: List<Bool>) {
-  proved require routes.are_right(loot) and is_stocked.size == loot.tables.size
-  claim is_stock_right(loot, routes, owned, is_stocked, routes.reached)
+fn take_stock(loot: Loot, routes: Routes, owned: Set<Text>, edit stock: List<Stock>) {
+  proved require routes.are_right(loot) and stock.size == loot.tables.size
+  claim is_stock_right(loot, routes, owned, stock, routes.reached)
 
   for left, at in reverse routes.reached {
-    invariant is_stock_right(loot, routes, owned, is_stocked, routes.reached[left..])
+    invariant is_stock_right(loot, routes, owned, stock, routes.reached[left..])
 
     proof reaches_on(loot, routes.root, routes.level, at)
-    has_choice = loot.tables[at].entries.any(entry => {
-      entry.weight > 0
-        and entry.is_open(routes.level)
-        and is_in_stock(entry.target, loot, owned, is_stocked)
-    })
+    var best = Stock.empty
+    spec situation = situation_of(loot, routes, owned)
+    for done, entry in loot.tables[at].entries {
+      invariant every earlier in loot.tables[at].entries[..done] {
+        situation.weight(earlier) == 0 or not situation.has_item(earlier.target)
+      }
 
-    is_stocked[at] = has_choice
+      invariant best is not :items
+      invariant (best is :only_blanks)
+        == any earlier in loot.tables[at].entries[..done] { situation.weight(earlier) > 0 }
+
+      if entry.weight == 0 or not entry.is_open(routes.level) { continue }
+      found = stock_of(entry.target, loot, owned, stock)
+      if found is not :empty { best = found }
+      if best is :items { break }
+    }
+
+    stock[at] = best
   }
 }
 
-fn is_in_stock(target: Target, loot: Loot, owned: Set<Text>, is_stocked: [Bool]) -> Bool {
+fn stock_of(target: Target, loot: Loot, owned: Set<Text>, stock: [Stock]) -> Stock {
   match target {
-    :nothing => true
-    :item(name) => not (owned.has(name) and loot.is_unique(name))
-    :table(name) => is_stocked[loot.table_positions[name]]
+    :nothing => :only_blanks
+    :item(name) => if owned.has(name) and loot.is_unique(name) { :empty } else { :items }
+    :table(name) => stock[loot.table_positions[name]]
   }
 }
 
-// Returns whether the entry is for this player, and still has something to give them.
-pub fn Visit.offers(self, entry: Entry) -> Bool {
+// Returns whether the entry is for this player, and still leads to an item or to a blank.
+fn Visit.offers(self, entry: Entry) -> Bool {
   entry.is_open(@routes.level) and @can_give(entry.target)
 }
 
@@ -138,10 +158,17 @@ pub spec fn Visit.reaches(self, target: Target) -> Bool {
   }
 }
 
-pub fn Visit.can_give(self, target: Target) -> Bool {
+fn Visit.can_give(self, target: Target) -> Bool {
   claim if @reaches(target) { result == @situation().has_left(target) }
 
-  is_in_stock(target, @loot, @owned, @is_stocked)
+  stock_of(target, @loot, @owned, @stock) is not :empty
+}
+
+// Returns whether a draw that has come to this target may end in an item.
+pub fn Visit.has_item(self, target: Target) -> Bool {
+  claim if @reaches(target) { result == @situation().has_item(target) }
+
+  stock_of(target, @loot, @owned, @stock) is :items
 }
 
 // Returns the entry's weight for this player, which is 0 if it isn't offered.
@@ -185,12 +212,12 @@ fn Visit.entry_at(self, place: Place) -> read Entry {
   @loot.tables[place.table].entries[place.entry]
 }
 
-// Whether there's an entry at `place` that the player can reach, with something left for them.
+// Whether there's an entry at `place` that the player can reach, with an item left for them.
 pub spec fn Visit.can_take(self, place: Place) -> Bool {
   can_reach(@loot, @routes.root, @routes.level, place.table)
     and @loot.tables[place.table].entries.get(place.entry) is some(entry)
     and is_for_level(entry, @routes.level)
-    and @situation().has_left(entry.target)
+    and @situation().has_item(entry.target)
 }
 
 // Goes straight to the entry at `place`, and leaves what's below it to chance.
@@ -200,7 +227,7 @@ pub fn Visit.draw_through(edit self, place: Place, edit rng: random.Rng) -> Draw
   spec goal = (old @loot).tables[place.table].entries[place.entry]
   claim result.item == drawn((old self).situation(), goal.target, old rng)
   claim result.guarantee == goal.guarantee?.counter
-  claim goal.target is :nothing or result.brings(goal.target)
+  claim result.brings(goal.target)
   claim is_collected(result, old self, self)
 
   proof reaches_on(@loot, @routes.root, @routes.level, place.table)
@@ -277,5 +304,5 @@ fn holder_of(ticket: Int, weights: [Int]) -> Size {
 fn Visit.collect(edit self, item: Str) {
   if not @loot.is_unique(item) { return }
   @owned.add(item)
-  take_stock(@loot, @routes, @owned, edit @is_stocked)
+  take_stock(@loot, @routes, @owned, edit @stock)
 }
