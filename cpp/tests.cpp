@@ -96,6 +96,15 @@ void mistakes_throw_and_lose_nothing(const Loot &loot) {
   CHECK(text(loot.roll("rat", {1}, 0)) == "rat0 -,;");
 }
 
+void a_loot_still_works_after_a_move() {
+  Loot first = dungeon(), second = std::move(first), third({}, {});
+  third = std::move(second);
+  for (const Loot *loot : {&first, &second, &third}) {
+    CHECK(text(loot->roll("rat", {1}, 0)) == "rat0 -,;");
+    CHECK(text(loot->next_odds("rat", {1})) == "- 1/1; ");
+  }
+}
+
 void threads_share_the_tables(const Loot &loot) {
   auto play = [&] {
     std::string all;
@@ -118,5 +127,6 @@ int main() {
   a_haul_has_drops_paths_and_counters(loot);
   every_player_gets_one_sword_in_time(loot);
   mistakes_throw_and_lose_nothing(loot);
+  a_loot_still_works_after_a_move();
   threads_share_the_tables(loot);
 }
