@@ -101,6 +101,10 @@ class Loot {
  public:
   Loot(const std::vector<Item> &items, const std::vector<Table> &tables);
 
+  // Declaring these makes a move a copy too, so that no Loot is ever left without its tables.
+  Loot(const Loot &) = default;
+  Loot &operator=(const Loot &) = default;
+
   // The same arguments always give the same haul, so pass a new seed to each call.
   [[nodiscard]] Haul roll(const std::string &table, const Player &player, uint64_t seed, uint32_t count = 1) const;
 
