@@ -96,6 +96,12 @@ void mistakes_throw_and_lose_nothing(const Loot &loot) {
   CHECK(text(loot.roll("rat", {1}, 0)) == "rat0 -,;");
 }
 
+void a_negative_or_fractional_weight_is_refused() {
+  using std::invalid_argument;
+  CHECK(message_of<invalid_argument>([] { item("gem", -1); }) == "-1 isn't a whole number from 0 to 4294967295");
+  CHECK(message_of<invalid_argument>([] { item("gem", 0.5); }) == "0.5 isn't a whole number from 0 to 4294967295");
+}
+
 void a_loot_still_works_after_a_move() {
   Loot first = dungeon(), second = std::move(first), third({}, {});
   third = std::move(second);
@@ -127,6 +133,7 @@ int main() {
   a_haul_has_drops_paths_and_counters(loot);
   every_player_gets_one_sword_in_time(loot);
   mistakes_throw_and_lose_nothing(loot);
+  a_negative_or_fractional_weight_is_refused();
   a_loot_still_works_after_a_move();
   threads_share_the_tables(loot);
 }
