@@ -1,5 +1,6 @@
 // Tests that every value crosses between C++ and the library unchanged. Each number is tried at
 // both ends of its type and around each power of two, where the answer shows a difference of one.
+#include <cmath>
 #include <limits>
 
 #include "check.hpp"
@@ -87,6 +88,49 @@ void counts_and_positions() {
   CHECK(one_table(entries).roll("rat", {1}, 0).rolls[0][0].path[0].entry == many);
 }
 
+template <class Call>
+bool is_refused(Call call) {
+  try {
+    (void)call();
+  } catch (const std::invalid_argument &) {
+    return true;
+  }
+  return false;
+}
+
+// Each parameter takes the number exactly if its type can hold that, and otherwise refuses it.
+template <class Number>
+void exact_or_refused(Number number, bool fits_u32, bool fits_i64) {
+  auto expect = [&](bool fits, auto call) { CHECK(fits ? Number(call()) == number : is_refused(call)); };
+  expect(fits_u32, [&] { return item("gem", number).weight; });
+  expect(fits_u32, [&] { return table("rat", number).weight; });
+  expect(fits_u32, [&] { return nothing(number).weight; });
+  expect(fits_u32, [&] { return item("gem", 1).guaranteed("gem", number).guarantee->within; });
+  expect(fits_i64, [&] { return *nothing(1).from_level(number).min_level; });
+  expect(fits_i64, [&] { return *nothing(1).up_to_level(number).max_level; });
+
+  // A large count that fits would take too much memory.
+  if (!fits_u32 || number < 100) {
+    expect(fits_u32, [&] { return one_table({}).roll("rat", {1}, 0, number).rolls.size(); });
+  }
+}
+
+void numbers_of_other_types() {
+  for (int32_t number : edges<int32_t>()) exact_or_refused(number, number >= 0, true);
+  for (int64_t number : edges<int64_t>()) exact_or_refused(number, number >= 0 && number <= UINT32_MAX, true);
+  for (uint64_t number : edges<uint64_t>()) exact_or_refused(number, number <= UINT32_MAX, number <= INT64_MAX);
+  for (int bit = -3; bit < 70; bit++) {
+    exact_or_refused(std::ldexp(1.0f, bit), bit >= 0 && bit < 32, bit >= 0 && bit < 63);
+    exact_or_refused(std::ldexp(-1.0, bit), false, bit >= 0 && bit <= 63);
+  }
+  for (double number : {0.0, -0.0, 4294967295.0}) exact_or_refused(number, true, true);
+  for (double number : {2.5, 4294967295.5, HUGE_VAL, -HUGE_VAL, std::nan("")}) exact_or_refused(number, false, false);
+
+  enum Rarity { unset = -1, common = 70 };
+  exact_or_refused(unset, false, true);
+  exact_or_refused(common, true, true);
+}
+
 // An empty name isn't a missing one, and a name doesn't end at a zero byte.
 void names() {
   for (const string &name : {string(), string("a\0b", 3), string("épée 🗡"), string(70'000, 'x')}) {
@@ -132,6 +176,7 @@ int main() {
   promises_and_counters();
   seeds();
   counts_and_positions();
+  numbers_of_other_types();
   names();
   collections();
 }
