@@ -43,7 +43,7 @@ int main() {
 - **A roll** is one draw. If guarantees are due, it's a draw for each of them instead. A fourth argument makes several rolls in one call.
 - **A guarantee** names its counter and its promised roll. A roll counts if the player is *eligible*: entries for their level lead from the rolled table to this one, and it isn't for a unique item that they have. On an entry that leads to a table, it promises a draw from that table, and counts only while such a draw could give the player an item.
 - **Odds** are for the first draw of the next roll. They're fractions in lowest terms, given as digits because they outgrow 64 bits, with the nearest `double` beside each.
-- **Mistakes** throw `std::invalid_argument`, with a message for the designer: an unknown or repeated name, tables that lead back to themselves, an empty range of levels, a guarantee on `nothing` or within 0 rolls, or one counter for two different targets. No other guarantee is refused. One on a table that has no item to give loads and waits, even if the table has only `nothing`, or no entries at all. Names are UTF-8, and other text throws `std::runtime_error`.
+- **Mistakes** throw `std::invalid_argument`, with a message for the designer: an unknown or repeated name, tables that lead back to themselves, an empty range of levels, a weight, promise, level limit or count of rolls that isn't a whole number in its type's range, a guarantee on `nothing` or within 0 rolls, or one counter for two different targets. No other guarantee is refused. One on a table that has no item to give loads and waits, even if the table has only `nothing`, or no entries at all. Names are UTF-8, and other text throws `std::runtime_error`.
 
 Threads may share a `Loot`. Leave 1 MB of stack for a call of `next_odds`. A call of one roll on 10 tables takes about 5 µs, and the odds of 20,000 items in 2,000 tables take about 70 ms. NOTES.md has the finer rules.
 

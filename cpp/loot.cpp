@@ -113,19 +113,19 @@ std::invalid_argument refusal(Heap &heap, const loot_UnknownTable &problem) {
 
 }  // namespace
 
-Entry Entry::from_level(int64_t level) const {
+Entry Entry::from_level(Whole<int64_t> level) const {
   Entry changed = *this;
   changed.min_level = level;
   return changed;
 }
 
-Entry Entry::up_to_level(int64_t level) const {
+Entry Entry::up_to_level(Whole<int64_t> level) const {
   Entry changed = *this;
   changed.max_level = level;
   return changed;
 }
 
-Entry Entry::guaranteed(std::string counter, uint32_t within) const {
+Entry Entry::guaranteed(std::string counter, Whole<uint32_t> within) const {
   Entry changed = *this;
   changed.guarantee = Guarantee{std::move(counter), within};
   return changed;
@@ -157,7 +157,7 @@ Loot::Loot(const std::vector<Item> &items, const std::vector<Table> &tables) {
   state_ = std::move(state);
 }
 
-Haul Loot::roll(const std::string &table, const Player &player, uint64_t seed, uint32_t count) const {
+Haul Loot::roll(const std::string &table, const Player &player, uint64_t seed, Whole<uint32_t> count) const {
   Heap heap;
   loot_Player built = build_player(heap, player);
   auto result = heap.call<loot_HaulOrUnknownTable>(loot_try_roll, &state_->loot, lend_str(table), &built, seed, count);

@@ -1,17 +1,59 @@
 // The loot library for C++17, in ordinary C++ values. The rules are all in the Stet code.
 #pragma once
 
+#include <cmath>
 #include <cstdint>
+#include <limits>
 #include <map>
 #include <memory>
 #include <optional>
 #include <set>
+#include <sstream>
 #include <stdexcept>
 #include <string>
+#include <type_traits>
 #include <utility>
 #include <vector>
 
 namespace loot {
+
+// A parameter that takes any number which an Integer holds exactly, and throws std::invalid_argument
+// for the rest. Left to itself, C++ would turn a weight of -1 into four billion, and 0.5 into 0.
+template <class Integer>
+class Whole {
+ public:
+  template <class Number>
+  Whole(Number given) {
+    auto number = +given;  // This makes an enum a plain number.
+    if (!fits(number)) {
+      std::ostringstream message;
+      message.precision(std::numeric_limits<decltype(number)>::max_digits10);
+      message << number << " isn't a whole number from " << Limits::min() << " to " << Limits::max();
+      throw std::invalid_argument(message.str());
+    }
+    value_ = static_cast<Integer>(number);
+  }
+
+  operator Integer() const { return value_; }
+
+ private:
+  using Limits = std::numeric_limits<Integer>;
+
+  template <class Number>
+  static bool fits(Number number) {
+    if constexpr (std::is_floating_point_v<Number>) {
+      // The largest Integer may round up as a float, so this uses the power of two after it.
+      bool is_in_range = number >= Number(Limits::min()) && number < std::ldexp(Number(1), Limits::digits);
+      return is_in_range && number == std::trunc(number);
+    } else if (number < Number(0)) {
+      return intmax_t(number) >= intmax_t(Limits::min());
+    } else {
+      return uintmax_t(number) <= uintmax_t(Limits::max());
+    }
+  }
+
+  Integer value_;
+};
 
 // A unique item never drops for a player who has it, whichever entry offers it.
 struct Item {
@@ -35,14 +77,14 @@ struct Entry {
   std::optional<Guarantee> guarantee = {};
 
   // Each of these returns a changed copy. Both ends of a range of levels are included.
-  [[nodiscard]] Entry from_level(int64_t level) const;
-  [[nodiscard]] Entry up_to_level(int64_t level) const;
-  [[nodiscard]] Entry guaranteed(std::string counter, uint32_t within) const;
+  [[nodiscard]] Entry from_level(Whole<int64_t> level) const;
+  [[nodiscard]] Entry up_to_level(Whole<int64_t> level) const;
+  [[nodiscard]] Entry guaranteed(std::string counter, Whole<uint32_t> within) const;
 };
 
-inline Entry item(std::string name, uint32_t weight) { return {Entry::Kind::item, std::move(name), weight}; }
-inline Entry table(std::string name, uint32_t weight) { return {Entry::Kind::table, std::move(name), weight}; }
-inline Entry nothing(uint32_t weight) { return {Entry::Kind::nothing, "", weight}; }
+inline Entry item(std::string name, Whole<uint32_t> weight) { return {Entry::Kind::item, std::move(name), weight}; }
+inline Entry table(std::string name, Whole<uint32_t> weight) { return {Entry::Kind::table, std::move(name), weight}; }
+inline Entry nothing(Whole<uint32_t> weight) { return {Entry::Kind::nothing, "", weight}; }
 
 struct Table {
   std::string name;
@@ -106,7 +148,8 @@ class Loot {
   Loot &operator=(const Loot &) = default;
 
   // The same arguments always give the same haul, so pass a new seed to each call.
-  [[nodiscard]] Haul roll(const std::string &table, const Player &player, uint64_t seed, uint32_t count = 1) const;
+  [[nodiscard]] Haul roll(const std::string &table, const Player &player, uint64_t seed,
+                          Whole<uint32_t> count = 1) const;
 
   // Returns the exact odds of the first draw that roll() would make.
   [[nodiscard]] Odds next_odds(const std::string &table, const Player &player) const;
