@@ -5,7 +5,7 @@ import random
 
 import ./helpers { catalog }
 import ./loot { Player, approximate, next_odds, roll }
-import ./tables { Entry, Guarantee, Loot, Table, Target }
+import ./tables { Entry, Guarantee, Loot, Step, Table, Target }
 import ./visits { Draw }
 
 type Model { tables: List<Table>, player: Player }
@@ -35,15 +35,42 @@ fn Model.choices(self, table: Str) -> List<Entry> {
     .filter(entry => entry.weight != 0 and @is_for_player(entry) and @has_left(entry.target))
 }
 
-// Returns each guarantee that a roll of this table counts for, once for each path to it.
+fn Model.height(self, target: Target) -> Int {
+  :table(name) = target else return 0
+  (@entries(name).map(entry => @height(entry.target)).max() else 0) + 1
+}
+
+// Returns the tables that a roll of this one can come to, in the order that NOTES.md gives.
+fn Model.reached(self, table: Str) -> List<Text> {
+  var found = Set<Text>()
+  found.add(table)
+  for entry in @entries(table) {
+    if entry.target is :table(inner) and @is_for_player(entry) { found.extend(@reached(inner)) }
+  }
+
+  found.keys().sorted().sorted_by(name => -@height(:table(name)))
+}
+
+// Returns the entry by which a guaranteed draw from `table` comes to `inner`.
+fn Model.way_in(self, table: Str, inner: Target) -> Step? {
+  for outer in @reached(table) {
+    entry =
+      @entries(outer).find_where(way => way.target == inner and @is_for_player(way)) else continue
+    return Step { table: outer, entry }
+  }
+
+  none
+}
+
+// Returns each guarantee that a roll of this table counts for, in the order in which they're kept.
 fn Model.guarantees(self, table: Str) -> List<(Guarantee, Target)> {
   var found = List<(Guarantee, Target)>()
-  for entry in @entries(table).filter(entry => @is_for_player(entry)) {
-    if entry.guarantee is some(guarantee) and @may_give_item(entry.target) {
+  for entry in @reached(table).reversed().flat_map(name => @entries(name)) {
+    if entry.guarantee is some(guarantee)
+        and @is_for_player(entry)
+        and @may_give_item(entry.target) {
       found.push((guarantee, entry.target))
     }
-
-    if entry.target is :table(inner) { found.append(@guarantees(inner)) }
   }
 
   found
@@ -75,7 +102,7 @@ fn Model.deal(self, tickets: Int, target: Target, edit held: Map<Text, Int>) {
 fn Model.check_odds(self, loot: Loot, table: Str) {
   odds = next_odds(loot, table, @player)
   due = Map.of(@due(table), ((guarantee, target)) => (guarantee.counter, target))
-  expect odds.due.sorted() == due.keys().sorted()
+  expect odds.due == due.keys()
 
   var held = Map<Text, Int>()
   @deal(
@@ -84,6 +111,9 @@ fn Model.check_odds(self, loot: Loot, table: Str) {
     edit held,
   )
   expect odds.outcomes.size == held.size and held.values().sum() == all_tickets
+  in_order = catalog().map(item => item.name) + ["-"]
+  shown: List<Text> = odds.outcomes.map(outcome => outcome.item else "-")
+  expect shown == in_order.filter(name => held.has(name))
   for outcome in odds.outcomes {
     tickets = held[outcome.item else "-"]
     common = tickets.gcd(all_tickets)
@@ -97,14 +127,26 @@ fn Model.may_give_item(self, target: Target) -> Bool {
   @has_left(target) and held.keys() != ["-"]
 }
 
-// Checks that the player could have come down this path, and returns all that they came to.
-fn Model.check_draw(edit self, table: Str, draw: Draw) -> List<Target> {
+// Puts all of a table's tickets in a hat, and returns the position of the entry whose is picked.
+fn Model.pick(self, table: Str, edit rng: random.Rng) -> Int {
+  var hat = List<Int>()
+  for at, entry in @entries(table) {
+    if @choices(table).has(entry) { hat.grow_by(entry.weight, at) }
+  }
+
+  hat[rng.below(hat.size)]
+}
+
+// Checks that the player had to come down this path, and returns all that they came to.
+fn Model.check_draw(edit self, table: Str, draw: Draw, edit rng: random.Rng) -> List<Target> {
   var at: Target = :table(table), arrivals = List<Target>(), is_forced = draw.guarantee is not none
   for step in draw.path {
     expect at == :table(step.table)
     entry = @entries(step.table)[step.entry]
     expect if is_forced { @is_for_player(entry) } else { @choices(step.table).has(entry) }
+    if not is_forced { expect step.entry == @pick(step.table, edit rng) }
     if entry.guarantee?.counter == draw.guarantee { is_forced = false }
+    if is_forced { expect @way_in(table, entry.target) == step }
     at = entry.target
     arrivals.push(at)
   }
@@ -120,21 +162,25 @@ fn Model.check_draw(edit self, table: Str, draw: Draw) -> List<Target> {
   arrivals
 }
 
-fn Model.check_roll(edit self, table: Str, draws: [Draw]) {
+fn Model.check_roll(edit self, table: Str, draws: [Draw], edit rng: random.Rng) {
   (counting, due) = (@guarantees(table), @due(table))
-  if due.is_empty() { expect draws.size == 1 and draws[0].guarantee is none }
 
-  var arrivals = List<Target>()
-  for draw in draws {
-    // No draw is a gift: each keeps a promise that's due and not yet kept. Nor is it wasted.
-    expect due.is_empty() or due.any(((guarantee, target)) => {
-      guarantee.counter == draw.guarantee and not arrivals.has(target) and @may_give_item(target)
-    })
-
-    arrivals.append(@check_draw(table, draw))
+  // Each promise that's due gets a draw, in order, unless it's been kept or has no item left.
+  var arrivals = List<Target>(), made = 0
+  for (guarantee, target) in due {
+    if arrivals.has(target) or not @may_give_item(target) { continue }
+    expect draws.get(made)?.guarantee == guarantee.counter
+    arrivals.append(@check_draw(table, draws[made], edit rng))
+    expect arrivals.has(target)
+    made += 1
   }
 
-  for (_, target) in due { expect arrivals.has(target) or not @may_give_item(target) }
+  expect draws.size == max(made, 1)
+  if due.is_empty() {
+    expect draws[0].guarantee is none
+    arrivals = @check_draw(table, draws[0], edit rng)
+  }
+
   for name, target in Map.of(counting, ((guarantee, target)) => (guarantee.counter, target)) {
     edit misses = @player.counters.get_or_insert(name, 0)
     misses = if arrivals.has(target) { 0 } else { misses + 1 }
@@ -185,8 +231,10 @@ test "rolls and odds agree with the model, as a player levels, gains and loses i
       model.check_odds(loot, table)
 
       count = rng.below(5)
-      haul = roll(loot, table, model.player, rng.next(), count)
-      for draws in haul.rolls { model.check_roll(table, draws) }
+      next_seed = rng.next()
+      haul = roll(loot, table, model.player, next_seed, count)
+      var tickets = random.new(next_seed)
+      for draws in haul.rolls { model.check_roll(table, draws, edit tickets) }
       expect haul.rolls.size == count and haul.counters == model.player.counters
     }
   }
