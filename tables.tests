@@ -1,4 +1,6 @@
-import ./helpers { blank, for_levels, gives, leads_to, load, promised }
+import random
+
+import ./helpers { blank, catalog, for_levels, gives, leads_to, load, promised }
 
 test "each table is put before those that it leads to" {
   loot = load([
@@ -65,4 +67,69 @@ test "tables that lead back to themselves are refused" {
 test "a refusal says what's wrong, and where" {
   problem = BadTables.bad_entry(Step { table: "rat", entry: 1 }, :unknown_item("con"))
   expect "{problem}" == "entry 1 of table 'rat': there's no item called 'con'"
+}
+
+// Returns an entry for the table with this number, which now and then has a mistake.
+fn careless_entry(table: Int, edit rng: random.Rng) -> Entry {
+  weight = u32(rng.below(2))
+  var entry = match rng.below(20) {
+    0 => gives("0", weight)
+    1..=2 => leads_to("{rng.below(5)}", weight)
+    3..=5 => blank(weight)
+    6..=11 if table < 3 => leads_to("{rng.between(table + 1, 3)}", weight)
+    else => gives(catalog()[rng.below(4)].name, weight)
+  }
+
+  if rng.below(3) == 0 { entry.min_level = rng.between(-1, 1) }
+  if rng.below(3) == 0 { entry.max_level = rng.between(-1, 1) }
+  if rng.below(4) == 0 { entry = promised("{rng.below(4)}", u32(rng.below(8)), entry) }
+  entry
+}
+
+// Whether some chain of this many tables begins at the target.
+fn has_chain(tables: [Table], target: Target, length: Int) -> Bool {
+  length == 0 or tables.any(each => {
+    target == :table(each.name)
+      and each.entries.any(entry => has_chain(tables, entry.target, length - 1))
+  })
+}
+
+fn has_mistake(items: [Item], tables: [Table]) -> Bool {
+  known = items.map(item => Target.item(item.name)) + tables.map(each => Target.table(each.name))
+  if Set.of(known).size < known.size { return true }
+
+  entries = tables.flat_map(each => each.entries)
+  for entry in entries {
+    if entry.target is not :nothing and not known.has(entry.target) { return true }
+    if has_chain(tables, entry.target, tables.size + 1) { return true }
+    if (entry.min_level else -1) > (entry.max_level else 1) { return true }
+
+    guarantee = entry.guarantee else continue
+    if entry.target is :nothing or guarantee.within == 0 { return true }
+    sharing = entries.filter(other => other.guarantee?.counter == guarantee.counter)
+    if sharing.any(other => other.target != entry.target) { return true }
+  }
+
+  false
+}
+
+test "a game is refused for the mistakes that README.md lists, and for no others" (seed: u64) {
+  var rng = random.new(seed)
+  for _ in 0..20 {
+    var items = catalog(), tables = List<Table>()
+    for number in 0..4 {
+      entries = List.filled_by(rng.below(4), _ => careless_entry(number, edit rng))
+      tables.push(Table { name: "{number}", entries })
+    }
+
+    if rng.below(20) == 0 { items.push(catalog()[rng.below(4)]) }
+    if rng.below(20) == 0 { tables.push(Table { name: "{rng.below(5)}", entries: [] }) }
+    rng.shuffle(edit tables)
+
+    if has_mistake(items, tables) {
+      expect Loot.new(items, tables) fails _
+    } else {
+      expect Loot.new(items, tables).tables.size == tables.size
+    }
+  }
 }
