@@ -52,7 +52,6 @@ pub fn eligible(visit: Visit) -> List<Promise> {
         == (owes(visit, promise) and visit.routes.reached[left..].has(promise.place.table))
     }
 
-    proof reaches_on(visit.loot, visit.routes.root, visit.routes.level, at)
     spec before = promises
     for position, entry in visit.loot.tables[at].entries {
       invariant are_in_order(promises)
@@ -144,6 +143,8 @@ pub fn roll_once(edit visit: Visit, edit counters: Counters, edit rng: random.Rn
     invariant are_collected(draws, old visit, visit)
     invariant every draw in draws { draw.is_true(visit.loot, visit.routes.level, visit.root()) }
     invariant every target: Target { arrived.has(target) == has_arrived(draws, target) }
+
+    // Each draw so far was owed, which is why no guarantee comes early.
     invariant every at, draw in draws { before.is_forced(draws[..at], draw) }
     invariant every draw in draws { not draw.path.is_empty() }
     invariant draws.is_empty() or any kept: Promise { before.is_due(kept) }
@@ -192,6 +193,8 @@ pub fn roll_once(edit visit: Visit, edit counters: Counters, edit rng: random.Rn
   if draws.is_empty() { record(visit.draw(edit rng), edit draws, edit arrived) }
   prove before.draws_first(old rng, draws[0])
   counters = counted(counters, promises, arrived)
+
+  // These are the five parts of a fair roll.
   prove counts_misses(before, draws, standing_of(visit, counters))
   prove is_on_time(before, draws, standing_of(visit, counters))
   prove is_never_early(before, draws)
