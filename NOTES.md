@@ -5,7 +5,9 @@ SPEC.md is silent on these. Each says what was decided.
 
 - **What if two guarantees fall due on one roll?** One item can't keep both promises, so that roll makes a draw for each of them. The odds are for its first draw, and list every guarantee that's due.
 - **Which rolls count toward a guarantee in a nested table?** Every roll that could have reached its entry, and not only those that happened to enter its table. Otherwise a rare table would make the promise worthless.
-- **Where does the chance of an entry go when the player can't have it?** To the other entries of its table, in proportion to their weights. The same goes for an entry that leads to a table with nothing left for the player.
+- **Where does the chance of an entry go when the player can't have it?** To the other entries of its table, in proportion to their weights. The same goes for an entry that leads to a table with no entry left for the player.
+- **Is a table's guarantee kept by a draw that's forced through it, on the way to another guarantee?** Yes, and that can keep a player from the table's other items. Take a vault of weight 0 that's guaranteed within 10 rolls, with a ruby of weight 99 and a gem of weight 1 that's guaranteed within 5. In 1,000 rolls it gives 200 gems and no ruby. The alternative is that only a choice by chance keeps it, which would give more rolls with several drops.
+- **May a guaranteed draw from a table give nothing?** Yes, if the table has a `nothing` entry beside its items, and the counter then starts again. The alternative is to leave such entries out of a guaranteed draw.
 
 ## Rules that must always hold
 1. A guaranteed item comes no later than the roll that I was promised, as long as I'm eligible, however deep its table is and whatever else is due.

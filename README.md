@@ -45,20 +45,20 @@ int main() {
 - **Odds** are for the first draw of the next roll. They're fractions in lowest terms, given as digits because they outgrow 64 bits, with the nearest `double` beside each.
 - **Mistakes** throw `std::invalid_argument`, with a message for the designer: an unknown or repeated name, tables that lead back to themselves, an empty range of levels, a weight, promise, level limit or count of rolls that isn't a whole number in its type's range, a guarantee on `nothing` or within 0 rolls, or one counter for two different targets. No other guarantee is refused. One on a table that has no item to give loads and waits, even if the table has only `nothing`, or no entries at all. Names are UTF-8, and other text throws `std::runtime_error`.
 
-Threads may share a `Loot`. Leave 1 MB of stack for a call of `next_odds`. A call of one roll on 10 tables takes about 5 µs, and the odds of 20,000 items in 2,000 tables take about 70 ms. NOTES.md has the finer rules.
+Threads may share a `Loot`. Leave 1 MB of stack for a call of `next_odds`. A call of one roll on 10 tables takes about 5 µs, and the odds of 20,000 items in 2,000 tables take about 70 ms. Each draw may take a pass over all that the rolled table leads to, and each roll copies the counters. So one roll on which 2,000 unique items fall due takes about 60 ms, and one with 20,000 takes seconds. NOTES.md has the finer rules.
 
 ## What's proved
 For any tables that load, any player and any seed:
 - **A guaranteed item is never late.** For an eligible player it drops no later than its promised roll, however deep it is and whatever else is due. That holds within a call, and across a game of single rolls that passes the counters on, whatever is rolled in between.
 - **A guarantee on a table is kept.** Its promised roll draws from that table, unless another draw of the same roll takes the last item in it. Across a game, that's proved for a table with an item that the player can't use up.
-- **A guarantee never forces a draw that's certain to give nothing.**
+- **A guarantee never forces a draw that's certain to give nothing.** When one is due, the odds show some item. A roll's later draws are only forced where an item is still left.
 - **No guarantee comes early.** A draw is only forced by a guarantee that's due, and that its roll hasn't yet kept. With none due, a roll is one ordinary draw. An eligible roll resets a counter or adds one miss to it, up to 2^32 - 1, and no other counter changes.
 - **A unique item never drops for a player who has it,** nor twice in one call.
 - **A path is true, and keeps to the player's level.** It leads from the rolled table to the drop, by entries that are in use at that level, and through the guarantee that the draw names. It's only empty if the rolled table has nothing for the player.
 - **The odds that you're shown are the odds of the next draw.** In each table, an entry holds as many tickets as its weight for this player, and the generator picks one from all of them. A call's first draw gives what those tickets lead to. Each chance is exactly the share of the possible picks that lead to its outcome, and the odds list just the outcomes that have a share. The draw and the odds agree on which guarantee goes first.
 - **The odds add up to exactly one,** counting the chance of nothing.
 
-The claims are on `roll` and `next_odds` in loot.stet, and those about several calls are in proved.stet.
+The claims are on `roll` and `next_odds` in loot.stet, and on `draw_through` in visits.stet, which makes each forced draw. Those about several calls are in proved.stet.
 
 ### Where the proofs stop
 - They cover the calls that return. Indexes and sums are checked at run time, and so are two answers from Stet's own libraries that the proofs rely on: the order of the tables, on loading, and that a common divisor leaves no remainder, on every call for odds. If such a check failed, the call would throw.
@@ -66,9 +66,11 @@ The claims are on `roll` and `next_odds` in loot.stet, and those about several c
 - They end at the Stet functions. None of the C++ is proved, nor the digits and the `double` that it gets for a fraction.
 
 ## What's only tested
-- **The generator.** Statistical tests compare draws with their odds, at tiny weights and at those that add up to more than 32 bits. Examples check a seed's drops against a separate implementation, which also shows that each draw of a call gets new tickets.
-- **Some finer rules:** that fractions are in lowest terms, the order of the outcomes and of a roll's later guaranteed draws, and that a path names the right one of two entries that give the same thing.
+- **The generator.** Statistical tests compare draws with their odds, at tiny weights and at those that add up to more than 32 bits. Examples check a seed's drops against a separate implementation.
+- **That each draw of a call gets new tickets.** The model below follows every one.
+- **That the order in which tables are listed makes no difference,** and nor does a table that the rolled one doesn't lead to.
+- **Some finer rules:** that fractions are in lowest terms, the order of the outcomes and of a roll's later guaranteed draws, which of two tables' guarantees goes first, which way a guaranteed draw takes, and that a path names the right one of two entries that give the same thing.
 - **What loading accepts and refuses,** and its messages.
-- **The C++ code.** Weights, levels, promises, counters and seeds are tried at both ends of their types and around each power of two, and counts of rolls and positions of entries past 16 bits. Other tests use odd names, several threads and very large tables.
+- **The C++ code.** Weights, levels, promises, counters and seeds are tried at both ends of their types and around each power of two, and counts of rolls and positions of entries past 16 bits. Other tests use numbers that don't fit, odd names, several threads and very large tables.
 
 A plain model that follows every path is also compared with the library on random games. It shares no code with the claims, so it would notice a rule that they state wrongly.

@@ -19,8 +19,8 @@ pub data Guarantee {
 
 pub data Entry {
   target: Target,
-  // The entry's share of its table. An entry of weight 0 is never chosen by chance, so only
-  // a guarantee of its own can give it.
+  // The entry's share of its table. An entry of weight 0 is never chosen by chance, and is switched
+  // off unless it has a guarantee. Then those below it can also send a draw through it.
   weight: u32,
   // The lowest and highest levels that the entry is for. None means that there's no limit.
   min_level: Int? = none,
