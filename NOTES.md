@@ -3,10 +3,6 @@
 ## Open questions
 SPEC.md is silent on these. Each says what was decided.
 
-- **What if two guarantees fall due on one roll?** One item can't keep both promises, so that roll makes a draw for each of them. The odds are for its first draw, and list every guarantee that's due.
-- **Which rolls count toward a guarantee in a nested table?** Every roll that could have reached its entry, and not only those that happened to enter its table. Otherwise a rare table would make the promise worthless.
-- **Where does the chance of an entry go when the player can't have it?** To the other entries of its table, in proportion to their weights. The same goes for an entry that leads to a table with no entry left for the player.
-- **Is a table's guarantee kept by a draw that's forced through it, on the way to another guarantee?** Yes, and that can keep a player from the table's other items. Take a vault of weight 0 that's guaranteed within 10 rolls, with a ruby of weight 99 and a gem of weight 1 that's guaranteed within 5. In 1,000 rolls it gives 200 gems and no ruby. The alternative is that only a choice by chance keeps it, which would give more rolls with several drops.
 - **May a guaranteed draw from a table give nothing?** Yes, if the table has a `nothing` entry beside its items, and the counter then starts again. The alternative is to leave such entries out of a guaranteed draw.
 
 ## Rules that must always hold
@@ -19,6 +15,10 @@ SPEC.md is silent on these. Each says what was decided.
 7. The same seed, tables and player always give the same drops, in whatever order the tables are listed. A table that the rolled one doesn't lead to makes no difference.
 
 ## Other rules
+- Guarantees that fall due on one roll each get a draw. The odds are for the first draw, and list every guarantee that's due.
+- Every roll that could have reached a guarantee in a nested table counts toward it, and not only those that happened to enter its table.
+- The chance of an entry that the player can't have goes to the other entries of its table, in proportion to their weights. The same goes for an entry that leads to a table with no entry left for the player.
+- A draw that's forced through a table, on its way to another guarantee, keeps that table's guarantee. The promise is "this or better".
 - A counter goes back to 0 when its target arrives on an eligible roll, by any entry. A roll that isn't eligible leaves it alone, even if it gives the same item.
 - A counter that's at or past its promise, as after a patch that shortens one, is due on the next eligible roll. Counters that the tables don't name are passed back unchanged.
 - Entries with the same target may share a counter, even across tables. A roll then counts one miss, and the shortest promise that it's eligible for applies.

@@ -42,6 +42,7 @@ int main() {
 - **A draw** goes down through the tables by weight, and ends in one item or in nothing. It leaves out entries for other levels, unique items that the player has, and tables with no entry left. A weight of 0 switches an entry off, unless it has a guarantee.
 - **A roll** is one draw. If guarantees are due, it's a draw for each of them instead. A fourth argument makes several rolls in one call.
 - **A guarantee** names its counter and its promised roll. A roll counts if the player is *eligible*: entries for their level lead from the rolled table to this one, and it isn't for a unique item that they have. On an entry that leads to a table, it promises a draw from that table, and counts only while such a draw could give the player an item.
+- **A shorter guarantee inside a table can crowd out the table's other items.** A draw that's forced through a table keeps that table's guarantee too, since the promise is "this or better". Take a vault of weight 0 that's guaranteed within 10 rolls, with a ruby of weight 99 and a gem of weight 1 that's guaranteed within 5. In 1,000 rolls it gives 200 gems and no ruby.
 - **Odds** are for the first draw of the next roll. They're fractions in lowest terms, given as digits because they outgrow 64 bits, with the nearest `double` beside each.
 - **Mistakes** throw `std::invalid_argument`, with a message for the designer: an unknown or repeated name, tables that lead back to themselves, an empty range of levels, a weight, promise, level limit or count of rolls that isn't a whole number in its type's range, a guarantee on `nothing` or within 0 rolls, or one counter for two different targets. No other guarantee is refused. One on a table that has no item to give loads and waits, even if the table has only `nothing`, or no entries at all. Names are UTF-8, and other text throws `std::runtime_error`.
 

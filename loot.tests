@@ -1,5 +1,5 @@
 import ./helpers { blank, catalog, for_levels, gives, leads_to, load, promised }
-import ./tables { Entry, Step, Table }
+import ./tables { Entry, Item, Step, Table }
 
 fn newcomer() -> Player { Player { level: 1 } }
 
@@ -259,4 +259,21 @@ test "a tie isn't decided by the order of the tables, or by one that the roll ca
 
   tied = after_misses([("sword", 49), ("crown", 49)])
   expect odds_text(other, "boss", tied) == odds_text(loot, "boss", tied)
+}
+
+// Loads tables of treasure, of which only the Crown is unique.
+fn treasure(tables: [(Str, List<Entry>)]) -> Loot {
+  items =
+    ["gold", "ruby", "opal", "gem", "Crown"].map(name => Item { name, is_unique: name == "Crown" })
+  Loot.new(items, tables.map(((name, entries)) => Table { name, entries }))
+}
+
+test "a shorter guarantee inside a table can crowd out its other items" (seed: u64) {
+  loot = treasure([
+    ("boss", [gives("gold"), promised("vault", 10, leads_to("vault", 0))]),
+    ("vault", [gives("ruby", 99), promised("gem", 5, gives("gem"))]),
+  ])
+  got = drops(roll(loot, "boss", newcomer(), seed, 1000))
+  expect got.size == 1000
+  expect got.count(item => item == "gold") == 800 and got.count(item => item == "gem") == 200
 }
