@@ -277,3 +277,16 @@ test "a shorter guarantee inside a table can crowd out its other items" (seed: u
   expect got.size == 1000
   expect got.count(item => item == "gold") == 800 and got.count(item => item == "gem") == 200
 }
+
+test "a seed keeps its drops where no blank is in or below a guaranteed table" {
+  loot = treasure([
+    ("boss", [gives("gold", 4), blank(4), promised("rare", 3, leads_to("rare"))]),
+    ("rare", [gives("ruby", 2), leads_to("legend"), promised("gems", 7, leads_to("gems"))]),
+    ("legend", [gives("Crown")]),
+    ("gems", [gives("opal"), gives("gem")]),
+  ])
+
+  // Games rely on these, which an earlier version of the library gave.
+  expect drops(roll(loot, "boss", newcomer(), 7, 20)).join(" ")
+    == "- gold gem opal gold gold ruby - - gem - - ruby - gold ruby opal - - ruby"
+}
