@@ -290,3 +290,55 @@ test "a seed keeps its drops where no blank is in or below a guaranteed table" {
   expect drops(roll(loot, "boss", newcomer(), 7, 20)).join(" ")
     == "- gold gem opal gold gold ruby - - gem - - ruby - gold ruby opal - - ruby"
 }
+
+// A boss whose table "rare" is guaranteed within 10 rolls.
+fn boss() -> List<Entry> { [gives("gold", 9), promised("rare", 10, leads_to("rare"))] }
+
+fn ruby_or_blank() -> List<Entry> { [gives("ruby"), blank(3)] }
+
+fn with_crown(player: Player) -> Player { Player { ..player, owned: Set.of(["Crown"]) } }
+
+test "a guaranteed draw leaves out its table's blanks" (seed: u64) {
+  loot = treasure([("boss", boss()), ("rare", ruby_or_blank())])
+  player = after_misses([("rare", 9)])
+  haul = roll(loot, "boss", player, each(0, seed))
+  path = [Step { table: "boss", entry: 1 }, Step { table: "rare", entry: 0 }]
+  expect haul.rolls == [[Draw { item: "ruby", path, guarantee: "rare" }]]
+  expect haul.counters["rare"] == 0
+  expect odds_text(loot, "boss", player) == "ruby 1/1"
+  expect next_odds(loot, "boss", player).due == ["rare"]
+}
+
+test "it also leaves out inner tables' blanks, and the tables that have no item left" {
+  loot = treasure([
+    ("boss", boss()),
+    ("rare", [gives("ruby", 3), leads_to("legend"), blank(4)]),
+    ("legend", [gives("Crown"), blank(9)]),
+  ])
+  due = after_misses([("rare", 9)])
+  expect odds_text(loot, "boss", due) == "ruby 3/4, Crown 1/4"
+  expect odds_text(loot, "boss", with_crown(due)) == "ruby 1/1"
+  expect odds_text(loot, "boss", with_crown(after_misses([("rare", 0)])))
+    == "gold 9/10, ruby 3/80, - 1/16"
+}
+
+test "a table's last item is certain when it's due, and then the guarantee waits" (seed: u64) {
+  loot = treasure([("boss", boss()), ("rare", [gives("Crown"), blank(3)])])
+  due = after_misses([("rare", 9)])
+  expect odds_text(loot, "boss", due) == "Crown 1/1"
+
+  king = with_crown(due)
+  expect next_odds(loot, "boss", king).due.is_empty()
+  expect odds_text(loot, "boss", king) == "gold 9/10, - 1/10"
+  expect roll(loot, "boss", king, seed, 50).counters["rare"] == 9
+}
+
+test "two tables that fall due together each give an item" (seed: u64) {
+  loot = treasure([
+    ("boss", boss() + [promised("gems", 10, leads_to("gems"))]),
+    ("rare", ruby_or_blank()),
+    ("gems", [gives("opal"), blank()]),
+  ])
+  haul = roll(loot, "boss", after_misses([("rare", 9), ("gems", 9)]), seed)
+  expect drops(haul) == ["ruby", "opal"] and haul.counters.values() == [0, 0]
+}
