@@ -8,8 +8,8 @@ import ./fractions { Fraction }
 import ./guarantees { Counters, Promise, standing_of }
 import ./odds { Outcome, are_exact, outcomes_from, total_chance }
 import ./rules {
-  History, are_fair, goes_on, has_collected, has_no_second_copy, has_true_paths, keeps_guarantees,
-  loses_no_misses, standing_at,
+  History, are_fair, forces_only_items, goes_on, has_collected, has_no_second_copy, has_true_paths,
+  keeps_guarantees, loses_no_misses, standing_at,
 }
 import ./tables { BadTables, Loot }
 import ./visits { Draw, Visit }
@@ -61,6 +61,9 @@ export fn roll(loot: Loot, table: Str, player: Player, seed: u64, count: Size = 
   claim if succeeds {
     keeps_guarantees(loot, table, player, result.rolls, result.counters)
   }
+
+  // A guaranteed draw never gives nothing.
+  claim if succeeds { forces_only_items(result.rolls) }
 
   // Whatever is rolled, a player loses no misses until the item drops.
   claim if succeeds {
@@ -131,9 +134,9 @@ export fn next_odds(loot: Loot, table: Str, player: Player) -> Odds fails Unknow
 
   claim if succeeds { standing.is_first_due(result.due.first()) }
 
-  // A guarantee never trades the player's draw for one that's certain to give nothing.
+  // A guarantee never trades the player's draw for one that may give nothing.
   claim if succeeds and not result.due.is_empty() {
-    any outcome in result.outcomes { outcome.item is not none }
+    every outcome in result.outcomes { outcome.item is not none }
   }
 
   // Each chance is the share of the tickets that lead to its outcome, from where that draw starts.

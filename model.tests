@@ -30,9 +30,11 @@ fn Model.is_for_player(self, entry: Entry) -> Bool {
   is_in_use and (entry.min_level else level) <= level <= (entry.max_level else level)
 }
 
-fn Model.choices(self, table: Str) -> List<Entry> {
+// A guaranteed draw leaves out blanks, and the tables that have no item for the player.
+fn Model.choices(self, table: Str, is_guaranteed: Bool = false) -> List<Entry> {
   @entries(table)
     .filter(entry => entry.weight != 0 and @is_for_player(entry) and @has_left(entry.target))
+    .filter(entry => not is_guaranteed or @may_give_item(entry.target))
 }
 
 fn Model.height(self, target: Target) -> Int {
@@ -86,13 +88,14 @@ fn Model.due(self, table: Str) -> List<(Guarantee, Target)> {
 // shared out exactly. 27,720 is the least common multiple of 1 to 12.
 const all_tickets = 27_720 * 27_720 * 27_720 * 27_720
 
-fn Model.deal(self, tickets: Int, target: Target, edit held: Map<Text, Int>) {
+fn Model.deal(self, tickets: Int, target: Target, is_guaranteed: Bool, edit held: Map<Text, Int>) {
   match target {
     :item(name) => held.get_or_insert(name, 0) += tickets
     :table(name) if @has_left(target) => {
-      total = @choices(name).sum(entry => Int(entry.weight))
-      for entry in @choices(name) {
-        @deal(tickets / total * entry.weight, entry.target, edit held)
+      choices = @choices(name, is_guaranteed)
+      total = choices.sum(entry => Int(entry.weight))
+      for entry in choices {
+        @deal(tickets / total * entry.weight, entry.target, is_guaranteed, edit held)
       }
     }
     else => held.get_or_insert("-", 0) += tickets
@@ -105,11 +108,8 @@ fn Model.check_odds(self, loot: Loot, table: Str) {
   expect odds.due == due.keys()
 
   var held = Map<Text, Int>()
-  @deal(
-    all_tickets,
-    if odds.due.first() is some(first) { due[first] } else { :table(table) },
-    edit held,
-  )
+  start: Target = if odds.due.first() is some(first) { due[first] } else { :table(table) }
+  @deal(all_tickets, start, not due.is_empty(), edit held)
   expect odds.outcomes.size == held.size and held.values().sum() == all_tickets
   in_order = catalog().map(item => item.name) + ["-"]
   shown: List<Text> = odds.outcomes.map(outcome => outcome.item else "-")
@@ -123,15 +123,16 @@ fn Model.check_odds(self, loot: Loot, table: Str) {
 
 fn Model.may_give_item(self, target: Target) -> Bool {
   var held = Map<Text, Int>()
-  @deal(all_tickets, target, edit held)
+  @deal(all_tickets, target, false, edit held)
   @has_left(target) and held.keys() != ["-"]
 }
 
 // Puts all of a table's tickets in a hat, and returns the position of the entry whose is picked.
-fn Model.pick(self, table: Str, edit rng: random.Rng) -> Int {
+fn Model.pick(self, table: Str, is_guaranteed: Bool, edit rng: random.Rng) -> Int {
+  choices = @choices(table, is_guaranteed)
   var hat = List<Int>()
   for at, entry in @entries(table) {
-    if @choices(table).has(entry) { hat.grow_by(entry.weight, at) }
+    if choices.has(entry) { hat.grow_by(entry.weight, at) }
   }
 
   hat[rng.below(hat.size)]
@@ -139,12 +140,16 @@ fn Model.pick(self, table: Str, edit rng: random.Rng) -> Int {
 
 // Checks that the player had to come down this path, and returns all that they came to.
 fn Model.check_draw(edit self, table: Str, draw: Draw, edit rng: random.Rng) -> List<Target> {
-  var at: Target = :table(table), arrivals = List<Target>(), is_forced = draw.guarantee is not none
+  is_guaranteed = draw.guarantee is not none
+  var at: Target = :table(table), arrivals = List<Target>(), is_forced = is_guaranteed
   for step in draw.path {
     expect at == :table(step.table)
     entry = @entries(step.table)[step.entry]
     expect if is_forced { @is_for_player(entry) } else { @choices(step.table).has(entry) }
-    if not is_forced { expect step.entry == @pick(step.table, edit rng) }
+    if not is_forced {
+      expect step.entry == @pick(step.table, is_guaranteed, edit rng)
+    }
+
     if entry.guarantee?.counter == draw.guarantee { is_forced = false }
     if is_forced { expect @way_in(table, entry.target) == step }
     at = entry.target
@@ -156,6 +161,7 @@ fn Model.check_draw(edit self, table: Str, draw: Draw, edit rng: random.Rng) -> 
     expect at == :item(name) and @has_left(at)
     @player.owned.add(name)
   } else {
+    expect not is_guaranteed
     expect at == :nothing or (draw.path.is_empty() and not @has_left(at))
   }
 

@@ -50,6 +50,12 @@ pub spec fn has_true_paths(loot: Loot, table: Text, level: Int, rolls: [List<Dra
   }
 }
 
+pub spec fn forces_only_items(rolls: [List<Draw>]) -> Bool {
+  every draws in rolls {
+    every draw in draws { draw.guarantee is none or draw.item is not none }
+  }
+}
+
 // For each item that the player is eligible to be guaranteed, every roll leaves the dry spell
 // shorter than the promise, and `after` has its length.
 pub spec fn keeps_guarantees(
