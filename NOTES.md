@@ -1,17 +1,15 @@
 # Notes
 
 ## Open questions
-SPEC.md is silent on these. Each says what was decided.
-
-- **May a guaranteed draw from a table give nothing?** Yes, if the table has a `nothing` entry beside its items, and the counter then starts again. The alternative is to leave such entries out of a guaranteed draw.
+There are none.
 
 ## Rules that must always hold
 1. A guaranteed item comes no later than the roll that I was promised, as long as I'm eligible, however deep its table is and whatever else is due.
 2. I never get a unique item that I already have, even twice in one call.
 3. The odds of my next draw, including getting nothing, add up to exactly one.
-4. The odds that I'm shown are the odds that I get.
+4. The odds that I'm shown are the odds that I get, on a guaranteed draw too.
 5. I never get something that's meant for another level, and the path says truly where my drop came from.
-6. A guarantee never forces a draw before its promised roll. One on a table is kept on that roll too, if the table still has an item for me. None forces a draw that's certain to give me nothing.
+6. A guarantee never forces a draw before its promised roll. One on a table is kept on that roll too, if the table still has an item for me. A guaranteed draw never gives me nothing.
 7. The same seed, tables and player always give the same drops, in whatever order the tables are listed. A table that the rolled one doesn't lead to makes no difference.
 
 ## Other rules
@@ -23,7 +21,7 @@ SPEC.md is silent on these. Each says what was decided.
 - A counter that's at or past its promise, as after a patch that shortens one, is due on the next eligible roll. Counters that the tables don't name are passed back unchanged.
 - Entries with the same target may share a counter, even across tables. A roll then counts one miss, and the shortest promise that it's eligible for applies.
 - The tables' order is by the longest chain of tables below each, at any level or weight, longest first, and then by name.
-- A guaranteed draw replaces the roll's ordinary draw. It takes one fixed path to its entry, and leaves what's below that to chance. That path enters each table by the first entry that it can, in the tables' order.
+- A guaranteed draw replaces the roll's ordinary draw. It takes one fixed path to its entry, and leaves it to chance which item below that drops. That path enters each table by the first entry that it can, in the tables' order.
 - When several guarantees are due, they go in the reverse of the tables' order, so an inner table's are first. One table's go in the order listed. One that an earlier draw of the roll has kept gets no draw of its own.
 - A guarantee on a table is kept by any draw that chooses from that table, even if it chooses nothing. It waits while chance can't lead from there to an item for the player. If an earlier draw of the roll takes the last one, the roll counts as a miss.
 - A table that has only `nothing` left for the player keeps its share of an ordinary draw.

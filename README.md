@@ -42,6 +42,8 @@ int main() {
 - **A draw** goes down through the tables by weight, and ends in one item or in nothing. It leaves out entries for other levels, unique items that the player has, and tables with no entry left. A weight of 0 switches an entry off, unless it has a guarantee.
 - **A roll** is one draw. If guarantees are due, it's a draw for each of them instead. A fourth argument makes several rolls in one call.
 - **A guarantee** names its counter and its promised roll. A roll counts if the player is *eligible*: entries for their level lead from the rolled table to this one, and it isn't for a unique item that they have. On an entry that leads to a table, it promises a draw from that table, and counts only while such a draw could give the player an item.
+- **A guaranteed draw** always gives an item. In the guaranteed table, and in each table that it comes to below that, it leaves out `nothing` entries and tables that have no item for the player. The other entries of that table share the chance in proportion to their weights.
+- **An item among blanks in an inner table becomes likelier on a guaranteed draw** than its neighbors outside. Take a rare table of a ruby (3), a legend table (1) and nothing (4), where the legend table is a crown (1) and nothing (9). An ordinary draw gives one crown for every 30 rubies, and a guaranteed draw one for every 3.
 - **A shorter guarantee inside a table can crowd out the table's other items.** A draw that's forced through a table keeps that table's guarantee too, since the promise is "this or better". Take a vault of weight 0 that's guaranteed within 10 rolls, with a ruby of weight 99 and a gem of weight 1 that's guaranteed within 5. In 1,000 rolls it gives 200 gems and no ruby.
 - **Odds** are for the first draw of the next roll. They're fractions in lowest terms, given as digits because they outgrow 64 bits, with the nearest `double` beside each.
 - **Mistakes** throw `std::invalid_argument`, with a message for the designer: an unknown or repeated name, tables that lead back to themselves, an empty range of levels, a weight, promise, level limit or count of rolls that isn't a whole number in its type's range, a guarantee on `nothing` or within 0 rolls, or one counter for two different targets. No other guarantee is refused. One on a table that has no item to give loads and waits, even if the table has only `nothing`, or no entries at all. Names are UTF-8, and other text throws `std::runtime_error`.
@@ -52,11 +54,11 @@ Threads may share a `Loot`. Leave 1 MB of stack for a call of `next_odds`. A cal
 For any tables that load, any player and any seed:
 - **A guaranteed item is never late.** For an eligible player it drops no later than its promised roll, however deep it is and whatever else is due. That holds within a call, and across a game of single rolls that passes the counters on, whatever is rolled in between.
 - **A guarantee on a table is kept.** Its promised roll draws from that table, unless another draw of the same roll takes the last item in it. Across a game, that's proved for a table with an item that the player can't use up.
-- **A guarantee never forces a draw that's certain to give nothing.** When one is due, the odds show some item. A roll's later draws are only forced where an item is still left.
+- **A guaranteed draw never gives nothing,** wherever it comes in its roll. When a guarantee is due, the odds don't list nothing.
 - **No guarantee comes early.** A draw is only forced by a guarantee that's due, and that its roll hasn't yet kept. With none due, a roll is one ordinary draw. An eligible roll resets a counter or adds one miss to it, up to 2^32 - 1, and no other counter changes.
 - **A unique item never drops for a player who has it,** nor twice in one call.
 - **A path is true, and keeps to the player's level.** It leads from the rolled table to the drop, by entries that are in use at that level, and through the guarantee that the draw names. It's only empty if the rolled table has nothing for the player.
-- **The odds that you're shown are the odds of the next draw.** In each table, an entry holds as many tickets as its weight for this player, and the generator picks one from all of them. A call's first draw gives what those tickets lead to. Each chance is exactly the share of the possible picks that lead to its outcome, and the odds list just the outcomes that have a share. The draw and the odds agree on which guarantee goes first.
+- **The odds that you're shown are the odds of the next draw.** In each table, an entry holds as many tickets as its weight for this player, or none if the draw leaves it out, and the generator picks one from all of them. A call's first draw gives what those tickets lead to. Each chance is exactly the share of the possible picks that lead to its outcome, and the odds list just the outcomes that have a share. The draw and the odds agree on which guarantee goes first.
 - **The odds add up to exactly one,** counting the chance of nothing.
 
 The claims are on `roll` and `next_odds` in loot.stet, and on `draw_through` in visits.stet, which makes each forced draw. Those about several calls are in proved.stet.

@@ -132,6 +132,7 @@ pub spec fn are_collected(draws: [Draw], before: Visit, after: Visit) -> Bool {
 pub fn roll_once(edit visit: Visit, edit counters: Counters, edit rng: random.Rng) -> List<Draw> {
   claim are_collected(result, old visit, visit)
   claim every draw in result { draw.is_true(visit.loot, visit.routes.level, visit.root()) }
+  claim every draw in result { draw.guarantee is none or draw.item is not none }
   spec before = standing_of(old visit, old counters)
   claim is_fair_roll(before, result, standing_of(visit, counters))
   claim result.first() is some(draw) and before.draws_first(old rng, draw)
@@ -146,7 +147,7 @@ pub fn roll_once(edit visit: Visit, edit counters: Counters, edit rng: random.Rn
 
     // Each draw so far was owed, which is why no guarantee comes early.
     invariant every at, draw in draws { before.is_forced(draws[..at], draw) }
-    invariant every draw in draws { not draw.path.is_empty() }
+    invariant every draw in draws { draw.item is not none }
     invariant draws.is_empty() or any kept: Promise { before.is_due(kept) }
     invariant if draws.first() is some(draw) {
       before.draws_first(old rng, draw)

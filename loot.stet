@@ -12,7 +12,7 @@ import ./rules {
   keeps_guarantees, loses_no_misses, standing_at,
 }
 import ./tables { BadTables, Loot }
-import ./visits { Draw, Visit }
+import ./visits { Draw, DrawKind, Visit }
 
 pub data Player {
   level: Int,
@@ -94,6 +94,7 @@ export fn roll(loot: Loot, table: Str, player: Player, seed: u64, count: Size = 
     invariant identical(history.standings[done], standing_of(visit, counters))
     invariant rolls.size == done and identical(visit.loot, loot) and identical(visit.routes, routes)
     invariant has_true_paths(loot, table, player.level, rolls)
+    invariant forces_only_items(rolls)
     invariant keeps_guarantees(loot, table, player, rolls, counters)
     invariant loses_no_misses(loot, player.counters, rolls, counters)
     invariant has_collected(first, rolls, standing_of(visit, counters))
@@ -141,13 +142,15 @@ export fn next_odds(loot: Loot, table: Str, player: Player) -> Odds fails Unknow
 
   // Each chance is the share of the tickets that lead to its outcome, from where that draw starts.
   claim if succeeds {
-    are_exact(result.outcomes, standing.situation, standing.start(result.due.first()))
+    first = result.due.first()
+    are_exact(result.outcomes, standing.situation_for(first), standing.start(first))
   }
 
   visit = begin_visit(loot, table, player)
   due = guarantees.due(visit, player.counters)
   prove identical(standing, standing_of(visit, player.counters))
   start = due.first()?.target else :table(table)
+  kind: DrawKind = if due.is_empty() { :ordinary } else { :guaranteed }
   counters = Set.of(due.map(promise => promise.guarantee.counter)).keys()
   prove every promise in due { standing.is_due(promise) }
   prove every counter: Text {
@@ -155,7 +158,7 @@ export fn next_odds(loot: Loot, table: Str, player: Player) -> Odds fails Unknow
   }
 
   prove counters.first() == due.first()?.guarantee.counter
-  Odds { outcomes: outcomes_from(visit, start), due: counters }
+  Odds { outcomes: outcomes_from(visit, start, kind), due: counters }
 }
 
 fn begin_visit(loot: Loot, table: Str, player: Player) -> Visit fails UnknownTable {

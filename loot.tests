@@ -163,8 +163,7 @@ test "a guarantee on a table waits while the table has only blanks for the playe
 
   haul = roll(loot, "boss", player, seed, 3)
   expect drops(haul) == ["coin", "coin", "coin"] and haul.counters == player.counters
-  expect odds_text(loot, "boss", Player { level: 10, counters: haul.counters })
-    == "sword 9/10, - 1/10"
+  expect odds_text(loot, "boss", Player { level: 10, counters: haul.counters }) == "sword 1/1"
 }
 
 test "one draw keeps the promises of an item and of the table that it's in" (seed: u64) {

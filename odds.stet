@@ -5,10 +5,10 @@ import ./chances { Chances, Share, Tickets, Worth, worth_of_one }
 import ./fractions { Fraction, Ratio, add_over, equal_through }
 import ./lottery { total_weight }
 import ./routes { can_reach, reaches_on }
-import ./situations { Situation }
+import ./situations { Situation, has_same_items }
 import ./tables { Loot, Target }
-import ./visits { Visit, ending }
-import ./ways { all_ways, is_mean, is_settled, may_give_item, ways_to, weighted_ways }
+import ./visits { DrawKind, Visit, ending }
+import ./ways { all_ways, is_mean, is_settled, never_gives_nothing, ways_to, weighted_ways }
 
 // One way for a draw to end. No item means that the player gets nothing.
 pub data Outcome { item: Text?, chance: Fraction }
@@ -34,19 +34,19 @@ pub spec fn are_exact(outcomes: [Outcome], situation: Situation, start: Target) 
 
 // Returns the outcomes that are possible for a draw that has come to `start`. The items are in the
 // order in which they were loaded, and getting nothing comes last.
-pub fn outcomes_from(visit: Visit, start: Target) -> List<Outcome> {
+pub fn outcomes_from(visit: Visit, start: Target, kind: DrawKind) -> List<Outcome> {
   proved require visit.reaches(start)
   claim total_chance(result).equals(1, 1)
-  claim are_exact(result, visit.situation(), start)
-  claim if visit.situation().has_item(start) {
-    any outcome in result { outcome.item is not none }
+  claim are_exact(result, visit.situation().for_draw(kind), start)
+  claim if kind is :guaranteed and visit.situation().has_item(start) {
+    every outcome in result { outcome.item is not none }
   }
 
-  chances = settle(visit, start)
+  chances = settle(visit, start, kind)
   loot = visit.loot
   var outcomes = List<Outcome>()
   spec tickets = chances.tickets
-  spec situation = visit.situation()
+  spec situation = visit.situation().for_draw(kind)
   for at in loot.tables.size..chances.slots.size {
     invariant total_chance(outcomes).equals(tickets.held[..at].sum(), tickets.total)
     invariant every outcome in outcomes { outcome.is_exact(situation, start) }
@@ -84,17 +84,18 @@ pub fn outcomes_from(visit: Visit, start: Target) -> List<Outcome> {
     reads_off(situation, start, tickets, item)
   }
 
-  proof may_give_item(situation, start)
+  proof has_same_items(visit.situation(), kind, start)
+  proof never_gives_nothing(situation, start)
   outcomes
 }
 
 // Has each table pass its chance on, until only the items and nothing have any.
-fn settle(visit: Visit, start: Target) -> Chances {
+fn settle(visit: Visit, start: Target, kind: DrawKind) -> Chances {
   proved require visit.reaches(start)
-  claim is_final(visit.situation(), start, result.tickets)
+  claim is_final(visit.situation().for_draw(kind), start, result.tickets)
 
   loot = visit.loot
-  spec situation = visit.situation()
+  spec situation = visit.situation().for_draw(kind)
   var chances = Chances.new(slot_of(loot, :nothing) + 1, slot_of(loot, start))
   for at in 0..loot.tables.size {
     invariant chances.slots.size == slot_count(loot)
@@ -107,7 +108,7 @@ fn settle(visit: Visit, start: Target) -> Chances {
 
     invariant every item: Text? { chances.tickets.keep(worth_for(situation, item)) }
 
-    if not chances.is_empty_at(at) { chances.pass_on(at, shares_of(visit, at)) }
+    if not chances.is_empty_at(at) { chances.pass_on(at, shares_of(visit, at, kind)) }
   }
 
   chances
@@ -126,10 +127,10 @@ fn slot_of(loot: Loot, target: Target) -> Size {
 }
 
 // A table that has no entry for the player gives nothing.
-fn shares_of(visit: Visit, at: Size) -> List<Share> {
+fn shares_of(visit: Visit, at: Size, kind: DrawKind) -> List<Share> {
   require at < visit.loot.tables.size
   proved require can_reach(visit.loot, visit.routes.root, visit.routes.level, at)
-  spec situation = visit.situation()
+  spec situation = visit.situation().for_draw(kind)
   claim result.size > 0 and every share in result { share.slot > at and share.weight > 0 }
   claim every share in result { visit.reaches(target_in(visit.loot, share.slot)) }
   claim every item: Text? { worth_for(situation, item).is_even(at, result) }
@@ -148,7 +149,7 @@ fn shares_of(visit: Visit, at: Size) -> List<Share> {
         == weighted_ways(situation, item, entries[..done], 0)
     }
 
-    weight = visit.weight(entry)
+    weight = visit.weight(entry, kind)
     prove weight == situation.weight(entry)
     if weight > 0 {
       shares.push(Share { slot: slot_of(visit.loot, entry.target), weight })

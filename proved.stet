@@ -29,10 +29,11 @@ pub proof fn odds_are_of_the_next_draw(
   claim if next_odds(loot, table, player) returns odds
       and roll(loot, table, player, seed, count) returns haul {
     start = standing.start(odds.due.first())
+    situation = standing.situation_for(odds.due.first())
     draw = haul.rolls[0][0]
     draw.guarantee == odds.due.first()
-      and draw.item == drawn(standing.situation, start, random.new(seed))
-      and are_exact(odds.outcomes, standing.situation, start)
+      and draw.item == drawn(situation, start, random.new(seed))
+      and are_exact(odds.outcomes, situation, start)
   }
 
   // No item drops that the odds didn't show.
@@ -47,7 +48,7 @@ pub proof fn odds_are_of_the_next_draw(
     draw = haul.rolls[0][0]
     if draw.item is not none {
       was_possible(
-        standing.situation,
+        standing.situation_for(draw.guarantee),
         draw.item,
         standing.start(draw.guarantee),
         random.new(seed),
@@ -177,7 +178,17 @@ pub fn is_ever_forced(loot: Loot, kills: [Kill], saved: Counters, counter: Str) 
       haul.counters,
     )
     prove counted_kills(loot, kills[..done + 1], counter) <= counted_kills(loot, kills, counter)
-    if haul.rolls[0].any(draw => draw.guarantee == counter) { return true }
+    if haul.rolls[0].any(draw => draw.guarantee == counter) {
+      // The guarantee was due, so this kill counted toward it.
+      spec standing = standing_at(loot, kill.table, kill.player(counters))
+      prove any promise: Promise {
+        standing.is_due(promise) and promise.guarantee.counter == counter
+      }
+
+      prove is_counted(loot, kill, counter)
+      return true
+    }
+
     counters = haul.counters
   }
 

@@ -3,9 +3,12 @@
 
 import ./routes { is_for_level }
 import ./tables { Entry, Loot, Target }
+import ./visits { DrawKind }
 
 // All that decides a draw's chances.
-pub spec data Situation { loot: Loot, level: Int, owned: Set<Text> }
+pub spec data Situation { loot: Loot, level: Int, owned: Set<Text>, kind: DrawKind = :ordinary }
+
+pub spec fn Situation.for_draw(self, kind: DrawKind) -> Situation { Situation { ..self, kind } }
 
 // A table's position in `Loot.tables`. Any other target comes after all of the tables.
 pub spec fn position_of(loot: Loot, target: Target) -> Int {
@@ -48,9 +51,14 @@ pub spec fn Situation.has_item(self, target: Target) -> Bool {
   }
 }
 
-// An entry's weight for this player.
+// Whether an entry with this target takes part in the draw.
+pub spec fn Situation.may_choose(self, target: Target) -> Bool {
+  if @kind is :guaranteed { @has_item(target) } else { @has_left(target) }
+}
+
+// An entry's weight for this player, in this kind of draw.
 pub spec fn Situation.weight(self, entry: Entry) -> Int {
-  if is_for_level(entry, @level) and @has_left(entry.target) { entry.weight } else { 0 }
+  if is_for_level(entry, @level) and @may_choose(entry.target) { entry.weight } else { 0 }
 }
 
 // Gaining items never restocks a table.
@@ -68,4 +76,13 @@ pub proof fn stays_empty(before: Situation, after: Situation, target: Target) {
   } by {
     stays_empty(before, after, entry.target)
   }
+}
+
+// Which items are left doesn't depend on the kind of draw.
+pub proof fn has_same_items(situation: Situation, kind: DrawKind, target: Target) {
+  spec other = situation.for_draw(kind)
+  claim other.has_item(target) == situation.has_item(target)
+
+  stays_empty(situation, other, target)
+  stays_empty(other, situation, target)
 }

@@ -110,11 +110,17 @@ pub spec fn Standing.start(self, counter: Text?) -> Target {
   if loot.tables.get(@root) is some(table) { :table(table.name) } else { :nothing }
 }
 
+// What decides that draw's chances from there on.
+pub spec fn Standing.situation_for(self, counter: Text?) -> Situation {
+  @situation.for_draw(if counter is none { :ordinary } else { :guaranteed })
+}
+
 // Whether this is the draw that a roll begins with, when the generator is `rng`.
 pub spec fn Standing.draws_first(self, rng: random.Rng, draw: Draw) -> Bool {
   opaque
 
-  @is_first_due(draw.guarantee) and draw.item == drawn(@situation, @start(draw.guarantee), rng)
+  @is_first_due(draw.guarantee)
+    and draw.item == drawn(@situation_for(draw.guarantee), @start(draw.guarantee), rng)
 }
 
 // The player gains the unique items that drop, and nothing else about them changes.

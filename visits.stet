@@ -5,7 +5,7 @@ import random
 
 import ./lottery { drawn, holds_ticket, pick, prize, total_weight }
 import ./routes { Place, Routes, can_reach, entry_of, is_for_level, is_path, reaches_on }
-import ./situations { Situation, entries_of }
+import ./situations { Situation, entries_of, has_same_items }
 import ./tables { Entry, Loot, Step, Target }
 
 // One trip down through the tables.
@@ -18,6 +18,9 @@ pub data Draw {
   // The counter of the guarantee that forced this draw, if one did.
   guarantee: Text? = none,
 }
+
+// A guaranteed draw has to end in an item, so it leaves out each entry that has none to give.
+pub type DrawKind = ordinary | guaranteed
 
 // What a draw came to, given the item that it gave.
 pub spec fn ending(item: Text?) -> Target {
@@ -54,8 +57,8 @@ pub spec fn copies(owned: Set<Text>, item: Str) -> Int {
   if owned.has(item) { 1 } else { 0 }
 }
 
-// What chance could still give a player from a target. A draw leaves out one that's empty, and a
-// guarantee waits unless it has items.
+// What chance could still give a player from a target. An ordinary draw leaves out one that's
+// empty. Unless it has items, a guaranteed draw leaves it out, and a guarantee on it waits.
 type Stock = empty | only_blanks | items
 
 spec fn true_stock(situation: Situation, target: Target) -> Stock {
@@ -145,9 +148,10 @@ fn stock_of(target: Target, loot: Loot, owned: Set<Text>, stock: [Stock]) -> Sto
   }
 }
 
-// Returns whether the entry is for this player, and still leads to an item or to a blank.
-fn Visit.offers(self, entry: Entry) -> Bool {
-  entry.is_open(@routes.level) and @can_give(entry.target)
+// Returns whether the entry is for this player, and still leads to something that the draw may
+// give.
+fn Visit.offers(self, entry: Entry, kind: DrawKind) -> Bool {
+  entry.is_open(@routes.level) and @may_choose(entry.target, kind)
 }
 
 // Whether a draw could come to this target, as far as levels go. Stock is only kept for those.
@@ -158,10 +162,14 @@ pub spec fn Visit.reaches(self, target: Target) -> Bool {
   }
 }
 
-fn Visit.can_give(self, target: Target) -> Bool {
-  claim if @reaches(target) { result == @situation().has_left(target) }
+fn Visit.may_choose(self, target: Target, kind: DrawKind) -> Bool {
+  claim if @reaches(target) { result == @situation().for_draw(kind).may_choose(target) }
 
-  stock_of(target, @loot, @owned, @stock) is not :empty
+  proof has_same_items(@situation(), kind, target)
+  match kind {
+    :ordinary => stock_of(target, @loot, @owned, @stock) is not :empty
+    :guaranteed => @has_item(target)
+  }
 }
 
 // Returns whether a draw that has come to this target may end in an item.
@@ -172,17 +180,21 @@ pub fn Visit.has_item(self, target: Target) -> Bool {
 }
 
 // Returns the entry's weight for this player, which is 0 if it isn't offered.
-pub fn Visit.weight(self, entry: Entry) -> u32 {
-  if @offers(entry) { entry.weight } else { 0 }
+pub fn Visit.weight(self, entry: Entry, kind: DrawKind) -> u32 {
+  claim if @reaches(entry.target) or not is_for_level(entry, @routes.level) {
+    result == @situation().for_draw(kind).weight(entry)
+  }
+
+  if @offers(entry, kind) { entry.weight } else { 0 }
 }
 
-pub fn Visit.weights(self, at: Size) -> List<Int> {
+pub fn Visit.weights(self, at: Size, kind: DrawKind) -> List<Int> {
   claim if can_reach(@loot, @routes.root, @routes.level, at) {
-    result == @loot.tables[at].entries.map(entry => @situation().weight(entry))
+    result == @loot.tables[at].entries.map(entry => @situation().for_draw(kind).weight(entry))
   }
 
   proof reaches_on(@loot, @routes.root, @routes.level, at)
-  @loot.tables[at].entries.map(entry => Int(@weight(entry)))
+  @loot.tables[at].entries.map(entry => Int(@weight(entry, kind)))
 }
 
 // A draw adds its item to what's owned if that's unique, and so it can't have been owned before.
@@ -203,7 +215,7 @@ pub fn Visit.draw(edit self, edit rng: random.Rng) -> Draw {
   claim result.item == drawn((old self).situation(), @root(), old rng)
 
   var path = List<Step>()
-  item = @descend(:table(@loot.tables[@routes.root].name), edit path, edit rng)
+  item = @descend(:table(@loot.tables[@routes.root].name), :ordinary, edit path, edit rng)
   if item is some(name) { @collect(name) }
   Draw { item, path }
 }
@@ -220,12 +232,13 @@ pub spec fn Visit.can_take(self, place: Place) -> Bool {
     and @situation().has_item(entry.target)
 }
 
-// Goes straight to the entry at `place`, and leaves what's below it to chance.
+// Goes straight to the entry at `place`, and leaves it to chance which item below that drops.
 pub fn Visit.draw_through(edit self, place: Place, edit rng: random.Rng) -> Draw {
   proved require @can_take(place)
   claim result.is_true(@loot, @routes.level, @root())
   spec goal = (old @loot).tables[place.table].entries[place.entry]
-  claim result.item == drawn((old self).situation(), goal.target, old rng)
+  claim result.item == drawn((old self).situation().for_draw(:guaranteed), goal.target, old rng)
+  claim result.item is not none
   claim result.guarantee == goal.guarantee?.counter
   claim result.brings(goal.target)
   claim is_collected(result, old self, self)
@@ -233,19 +246,28 @@ pub fn Visit.draw_through(edit self, place: Place, edit rng: random.Rng) -> Draw
   proof reaches_on(@loot, @routes.root, @routes.level, place.table)
   entry = @entry_at(place)
   var path = @routes.path_to(@loot, place)
-  item = @descend(entry.target, edit path, edit rng)
+  proof has_same_items(@situation(), :guaranteed, entry.target)
+  item = @descend(entry.target, :guaranteed, edit path, edit rng)
   draw = Draw { item, path, guarantee: entry.guarantee?.counter }
   if draw.item is some(name) { @collect(name) }
   draw
 }
 
 // Follows chance down from `start` to an item or to nothing, and adds each step to `path`.
-fn Visit.descend(self, start: Target, edit path: List<Step>, edit rng: random.Rng) -> Text? {
+fn Visit.descend(
+  self,
+  start: Target,
+  kind: DrawKind,
+  edit path: List<Step>,
+  edit rng: random.Rng,
+) -> Text? {
   proved require @reaches(start) and is_path(@loot, @routes.level, @root(), path, start)
-  claim if result is some(name) { start == :item(name) or @situation().has_left(:item(name)) }
-  claim result == drawn(@situation(), start, old rng)
+  spec situation = @situation().for_draw(kind)
+  claim if result is some(name) { start == :item(name) or situation.has_left(:item(name)) }
+  claim if kind is :guaranteed and situation.has_item(start) { result is not none }
+  claim result == drawn(situation, start, old rng)
   claim (old path).is_prefix_of(path)
-  claim if start is :table(_) and not @situation().has_left(start) {
+  claim if start is :table(_) and not situation.may_choose(start) {
     result is none and path == old path
   } else {
     is_path(@loot, @routes.level, @root(), path, ending(result))
@@ -254,8 +276,8 @@ fn Visit.descend(self, start: Target, edit path: List<Step>, edit rng: random.Rn
   var target = copy start
   loop {
     invariant (target == start and path == old path)
-      or (start is :table(_) and @situation().has_left(start) and @situation().has_left(target))
-    invariant drawn(@situation(), target, rng) == drawn(@situation(), start, old rng)
+      or (start is :table(_) and situation.may_choose(start) and situation.may_choose(target))
+    invariant drawn(situation, target, rng) == drawn(situation, start, old rng)
     invariant @reaches(target) and (old path).is_prefix_of(path)
     invariant is_path(@loot, @routes.level, @root(), path, target)
 
@@ -265,19 +287,19 @@ fn Visit.descend(self, start: Target, edit path: List<Step>, edit rng: random.Rn
       :table(name) => {
         at = @loot.table_positions[name]
         proof reaches_on(@loot, @routes.root, @routes.level, at)
-        weights = @weights(at)
+        weights = @weights(at, kind)
         total = weights.sum()
-        prove (total > 0) == @situation().has_left(target)
+        prove (total > 0) == situation.may_choose(target)
         if total == 0 { return none }
 
         spec entries = entries_of(@loot, target)
-        prove total == total_weight(@situation(), entries)
+        prove total == total_weight(situation, entries)
         spec picked = pick(rng, total)
         ticket = rng.below(total)
         prove ticket == picked.ticket and identical(rng, picked.rng)
         entry = holder_of(ticket, weights)
-        prove weights[..entry].sum() == total_weight(@situation(), entries[..entry])
-        proof holds_ticket(@situation(), entries, entry, ticket)
+        prove weights[..entry].sum() == total_weight(situation, entries[..entry])
+        proof holds_ticket(situation, entries, entry, ticket)
         path.push(Step { table: name, entry })
         target = @loot.tables[at].entries[entry].target
       }

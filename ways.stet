@@ -48,8 +48,8 @@ pub spec fn ways_to(situation: Situation, item: Text?, target: Target, from: Int
 // The same for each entry's target, times the entry's weight.
 pub spec fn weighted_ways(situation: Situation, item: Text?, entries: [Entry], from: Int) -> Int {
   claim result >= 0
-  claim every entry in entries {
-    if situation.weight(entry) > 0 { result >= ways_to(situation, item, entry.target, from) }
+  claim result == 0 or any entry in entries {
+    situation.weight(entry) > 0 and ways_to(situation, item, entry.target, from) > 0
   }
 
   last = entries.last() else return 0
@@ -118,29 +118,26 @@ pub proof fn was_possible(
   }
 }
 
-// A target that has an item left has some way to give one.
-pub proof fn may_give_item(situation: Situation, target: Target) {
-  claim if situation.has_item(target) {
-    any item: Text? { item is not none and ways_to(situation, item, target, 0) > 0 }
+// In a guaranteed draw, no way leads from a target that has an item to getting nothing.
+pub proof fn never_gives_nothing(situation: Situation, target: Target) {
+  claim if situation.kind is :guaranteed and situation.has_item(target) {
+    ways_to(situation, none, target, 0) == 0
   }
 
   decreases situation.loot.tables.size - position_of(situation.loot, target)
 
-  if target is :item(name) {
-    is_settled(situation, name, target, 0)
-  } else if situation.has_item(target) {
+  if target is :item(_) {
+    is_settled(situation, none, target, 0)
+  } else if situation.kind is :guaranteed and situation.has_item(target) {
     entries = entries_of(situation.loot, target)
-    at = entries.find_where(
-      entry => situation.weight(entry) > 0 and situation.has_item(entry.target)
-    ) else 0
-    may_give_item(situation, entries[at].target)
-    prove every item: Text? {
-      if ways_to(situation, item, entries[at].target, 0) > 0 {
-        ways_to(situation, item, target, 0) > 0
-      }
+    prove every entry in entries {
+      situation.weight(entry) == 0 or ways_to(situation, none, entry.target, 0) == 0
     } by {
-      is_mean(situation, item, target, 0)
+      never_gives_nothing(situation, entry.target)
     }
+
+    prove total_weight(situation, entries) > 0
+    is_mean(situation, none, target, 0)
   }
 }
 
