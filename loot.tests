@@ -341,3 +341,36 @@ test "two tables that fall due together each give an item" (seed: u64) {
   haul = roll(loot, "boss", after_misses([("rare", 9), ("gems", 9)]), seed)
   expect drops(haul) == ["ruby", "opal"] and haul.counters.values() == [0, 0]
 }
+
+test "an ordinary draw that enters a guaranteed table and gives nothing is a miss" (seed: u64) {
+  loot = treasure([("boss", boss()), ("rare", ruby_or_blank())])
+  player = after_misses([("rare", 5)])
+  expect odds_text(loot, "boss", player) == "gold 9/10, ruby 1/40, - 3/40"
+  expect drops(roll(loot, "boss", player, 10)) == ["-"]
+
+  haul = roll(loot, "boss", player, each(10, seed))
+  expect haul.counters["rare"] == if drops(haul) == ["ruby"] { 0 } else { 6 }
+}
+
+test "every ten rolls in a row hold a ruby, in one call or in single calls" (seed: u64) {
+  loot = treasure([("boss", boss()), ("rare", ruby_or_blank())])
+  var singles = List<Text>(), player = newcomer()
+  for kill in 0..100 {
+    haul = roll(loot, "boss", player, seed +% u64(kill))
+    singles.append(drops(haul))
+    player.counters = haul.counters
+  }
+
+  got = each(singles, drops(roll(loot, "boss", newcomer(), seed, 100)))
+  expect got.size == 100
+  for first in 0..=90 { expect got[first..first + 10].has("ruby") }
+}
+
+test "a table's item doesn't keep its guarantee if it comes by another path" (seed: u64) {
+  loot = treasure([
+    ("boss", [gives("ruby"), promised("rare", 10, leads_to("rare", 0))]),
+    ("rare", ruby_or_blank()),
+  ])
+  haul = roll(loot, "boss", after_misses([("rare", 5)]), seed)
+  expect drops(haul) == ["ruby"] and haul.counters["rare"] == 6
+}
