@@ -8,8 +8,8 @@ import ./fractions { Fraction }
 import ./guarantees { Counters, Promise, standing_of }
 import ./odds { Outcome, are_exact, outcomes_from, total_chance }
 import ./rules {
-  History, are_fair, forces_only_items, goes_on, has_collected, has_no_second_copy, has_true_paths,
-  keeps_guarantees, loses_no_misses, standing_at,
+  History, are_fair, blanks_lose_no_misses, forces_only_items, goes_on, has_collected,
+  has_no_second_copy, has_true_paths, keeps_guarantees, loses_no_misses, standing_at,
 }
 import ./tables { BadTables, Loot }
 import ./visits { Draw, DrawKind, Visit }
@@ -70,6 +70,11 @@ export fn roll(loot: Loot, table: Str, player: Player, seed: u64, count: Size = 
     loses_no_misses(loot, player.counters, result.rolls, result.counters)
   }
 
+  // Getting nothing never sets a counter back.
+  claim if succeeds {
+    blanks_lose_no_misses(player.counters, result.rolls, result.counters)
+  }
+
   // Each guarantee, on an item or on a table, is kept when it's due and never sooner.
   spec first = standing_at(loot, table, player)
   claim if succeeds { are_fair(first, result.rolls, result.counters) }
@@ -97,6 +102,7 @@ export fn roll(loot: Loot, table: Str, player: Player, seed: u64, count: Size = 
     invariant forces_only_items(rolls)
     invariant keeps_guarantees(loot, table, player, rolls, counters)
     invariant loses_no_misses(loot, player.counters, rolls, counters)
+    invariant blanks_lose_no_misses(player.counters, rolls, counters)
     invariant has_collected(first, rolls, standing_of(visit, counters))
 
     draws = guarantees.roll_once(edit visit, edit counters, edit rng)

@@ -138,7 +138,8 @@ fn Model.pick(self, table: Str, is_guaranteed: Bool, edit rng: random.Rng) -> In
   hat[rng.below(hat.size)]
 }
 
-// Checks that the player had to come down this path, and returns all that they came to.
+// Checks that the player had to come down this path, and returns the targets whose guarantees that
+// keeps. Those are all that they came to, if they got an item.
 fn Model.check_draw(edit self, table: Str, draw: Draw, edit rng: random.Rng) -> List<Target> {
   is_guaranteed = draw.guarantee is not none
   var at: Target = :table(table), arrivals = List<Target>(), is_forced = is_guaranteed
@@ -163,6 +164,7 @@ fn Model.check_draw(edit self, table: Str, draw: Draw, edit rng: random.Rng) -> 
   } else {
     expect not is_guaranteed
     expect at == :nothing or (draw.path.is_empty() and not @has_left(at))
+    arrivals.clear()
   }
 
   arrivals

@@ -107,8 +107,8 @@ spec fn Kill.counts(self, loot: Loot, owned: Set<Text>, promise: Promise) -> Boo
   is_owed(promise, Situation { loot, level: @level, owned }, position_of(loot, :table(@table)))
 }
 
-// Plays a game in the same way, and returns whether any draw chooses from `table`.
-pub fn ever_draws_from(loot: Loot, kills: [Kill], saved: Counters, table: Str) -> Bool
+// Plays a game in the same way, and returns whether an item ever drops from `table`.
+pub fn ever_drops_from(loot: Loot, kills: [Kill], saved: Counters, table: Str) -> Bool
     fails UnknownTable {
   // One does by the promised kill, if the table has an item that the player can't use up.
   claim if succeeds {
@@ -134,7 +134,12 @@ pub fn ever_draws_from(loot: Loot, kills: [Kill], saved: Counters, table: Str) -
       haul.rolls,
       haul.counters,
     )
-    if haul.rolls[0].any(draw => draw.path.any(step => step.table == table)) { return true }
+    if haul.rolls[0].any(
+      draw => draw.item is not none and draw.path.any(step => step.table == table)
+    ) {
+      return true
+    }
+
     prove not has_arrived(haul.rolls[0], :table(table))
     counters = haul.counters
   }

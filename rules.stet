@@ -93,6 +93,17 @@ pub spec fn loses_no_misses(
   }
 }
 
+// If none of these rolls gave an item, no counter has gone back.
+pub spec fn blanks_lose_no_misses(before: Counters, rolls: [List<Draw>], after: Counters) -> Bool {
+  are_blank = every draws in rolls {
+    every draw in draws { draw.item is none }
+  }
+
+  if are_blank {
+    every counter: Text { misses(after, counter) >= misses(before, counter) }
+  }
+}
+
 // Where a player stood before a call's first roll, and after each one.
 pub spec data History { standings: List<Standing> }
 
