@@ -9,8 +9,9 @@ There are none.
 3. The odds of my next draw, including getting nothing, add up to exactly one.
 4. The odds that I'm shown are the odds that I get, on a guaranteed draw too.
 5. I never get something that's meant for another level, and the path says truly where my drop came from.
-6. A guarantee never forces a draw before its promised roll. One on a table is kept on that roll too, if the table still has an item for me. A guaranteed draw never gives me nothing.
+6. A guarantee never forces a draw before its promised roll. While I'm eligible, I get an item from a guaranteed table by that roll, unless another draw of the roll takes its last item.
 7. The same seed, tables and player always give the same drops, in whatever order the tables are listed. A table that the rolled one doesn't lead to makes no difference.
+8. A guaranteed draw never gives me nothing, and getting nothing never sets a counter back.
 
 ## Other rules
 - Guarantees that fall due on one roll each get a draw. The odds are for the first draw, and list every guarantee that's due.
@@ -23,7 +24,7 @@ There are none.
 - The tables' order is by the longest chain of tables below each, at any level or weight, longest first, and then by name.
 - A guaranteed draw replaces the roll's ordinary draw. It takes one fixed path to its entry, and leaves it to chance which item below that drops. That path enters each table by the first entry that it can, in the tables' order.
 - When several guarantees are due, they go in the reverse of the tables' order, so an inner table's are first. One table's go in the order listed. One that an earlier draw of the roll has kept gets no draw of its own.
-- A guarantee on a table is kept by any draw that chooses from that table, even if it chooses nothing. It waits while chance can't lead from there to an item for the player. If an earlier draw of the roll takes the last one, the roll counts as a miss.
+- A guarantee on a table is kept only by a draw that chooses from that table and ends in an item. The same item by a path that avoids the table doesn't keep it. It waits while chance can't lead from there to an item for the player. If an earlier draw of the roll takes the last one, the roll counts as a miss.
 - A table that has only `nothing` left for the player keeps its share of an ordinary draw.
 - An entry of weight 0 is switched off, along with the guarantees below it, unless it has a guarantee of its own. Then only guarantees send a draw through it.
 - Rolling a table that has no entry for the player gives nothing, with an empty path.

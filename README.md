@@ -41,7 +41,7 @@ int main() {
 ```
 - **A draw** goes down through the tables by weight, and ends in one item or in nothing. It leaves out entries for other levels, unique items that the player has, and tables with no entry left. A weight of 0 switches an entry off, unless it has a guarantee.
 - **A roll** is one draw. If guarantees are due, it's a draw for each of them instead. A fourth argument makes several rolls in one call.
-- **A guarantee** names its counter and its promised roll. A roll counts if the player is *eligible*: entries for their level lead from the rolled table to this one, and it isn't for a unique item that they have. On an entry that leads to a table, it promises a draw from that table, and counts only while such a draw could give the player an item.
+- **A guarantee** names its counter and its promised roll. A roll counts if the player is *eligible*: entries for their level lead from the rolled table to this one, and it isn't for a unique item that they have. On an entry that leads to a table, it promises an item from that table, and counts only while chance could lead from there to an item for the player. A draw that enters the table and ends in nothing is a miss.
 - **A guaranteed draw** always gives an item. In the guaranteed table, and in each table that it comes to below that, it leaves out `nothing` entries and tables that have no item for the player. The other entries of that table share the chance in proportion to their weights.
 - **An item among blanks in an inner table becomes likelier on a guaranteed draw** than its neighbors outside. Take a rare table of a ruby (3), a legend table (1) and nothing (4), where the legend table is a crown (1) and nothing (9). An ordinary draw gives one crown for every 30 rubies, and a guaranteed draw one for every 3.
 - **A shorter guarantee inside a table can crowd out the table's other items.** A draw that's forced through a table keeps that table's guarantee too, since the promise is "this or better". Take a vault of weight 0 that's guaranteed within 10 rolls, with a ruby of weight 99 and a gem of weight 1 that's guaranteed within 5. In 1,000 rolls it gives 200 gems and no ruby.
@@ -53,8 +53,9 @@ Threads may share a `Loot`. Leave 1 MB of stack for a call of `next_odds`. A cal
 ## What's proved
 For any tables that load, any player and any seed:
 - **A guaranteed item is never late.** For an eligible player it drops no later than its promised roll, however deep it is and whatever else is due. That holds within a call, and across a game of single rolls that passes the counters on, whatever is rolled in between.
-- **A guarantee on a table is kept.** Its promised roll draws from that table, unless another draw of the same roll takes the last item in it. Across a game, that's proved for a table with an item that the player can't use up.
+- **A guarantee on a table is kept.** An eligible player gets an item from that table no later than the promised roll, unless another draw of that roll takes the last item in it. Across a game, that's proved for a table with an item that the player can't use up.
 - **A guaranteed draw never gives nothing,** wherever it comes in its roll. When a guarantee is due, the odds don't list nothing.
+- **Getting nothing never sets a counter back.** A table's counter only goes back to 0 when a draw chooses from that table and ends in an item.
 - **No guarantee comes early.** A draw is only forced by a guarantee that's due, and that its roll hasn't yet kept. With none due, a roll is one ordinary draw. An eligible roll resets a counter or adds one miss to it, up to 2^32 - 1, and no other counter changes.
 - **A unique item never drops for a player who has it,** nor twice in one call.
 - **A path is true, and keeps to the player's level.** It leads from the rolled table to the drop, by entries that are in use at that level, and through the guarantee that the draw names. It's only empty if the rolled table has nothing for the player.

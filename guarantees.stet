@@ -204,23 +204,26 @@ pub fn roll_once(edit visit: Visit, edit counters: Counters, edit rng: random.Rn
   draws
 }
 
-// An item arrives when it drops, and a table when a draw chooses from it.
+// An item arrives when it drops, and a table when a draw chooses from it and ends in an item.
 fn record(take draw: Draw, edit draws: List<Draw>, edit arrived: Set<Target>) {
   claim draws == old draws + [old draw]
   claim every target: Target {
     arrived.has(target) == ((old arrived).has(target) or (old draw).brings(target))
   }
 
-  for done, step in draw.path {
-    invariant every target: Target {
-      is_passed = any earlier in draw.path[..done] { target == :table(earlier.table) }
-      arrived.has(target) == ((old arrived).has(target) or is_passed)
+  if draw.item is some(name) {
+    for done, step in draw.path {
+      invariant every target: Target {
+        is_passed = any earlier in draw.path[..done] { target == :table(earlier.table) }
+        arrived.has(target) == ((old arrived).has(target) or is_passed)
+      }
+
+      arrived.add(:table(step.table))
     }
 
-    arrived.add(:table(step.table))
+    arrived.add(:item(name))
   }
 
-  if draw.item is some(name) { arrived.add(:item(name)) }
   draws.push(draw)
 }
 

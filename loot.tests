@@ -134,7 +134,7 @@ fn hoard() -> Loot {
   ])
 }
 
-test "a guarantee on a table gives a draw from it, while it has anything left" (seed: u64) {
+test "a guarantee on a table gives an item from it, while it has any left" (seed: u64) {
   got = drops(roll(hoard(), "boss", newcomer(), seed, 6))
   expect got.join(" ") is "- sword - crown - -" | "- crown - sword - -"
 }

@@ -6,7 +6,7 @@ import ./guarantees { Counters, Promise, misses }
 import ./loot { Player, UnknownTable, next_odds, roll }
 import ./lottery { drawn }
 import ./odds { are_exact }
-import ./rules { is_eligible, one_fair_roll, standing_at }
+import ./rules { is_eligible, one_fair_roll, standing_at, total_given }
 import ./situations { Situation, position_of }
 import ./tables { Entry, Loot }
 import ./turns { has_arrived, is_owed }
@@ -93,6 +93,13 @@ pub fn ever_drops(loot: Loot, kills: [Kill], saved: Counters, item: Str) -> Bool
 
     haul = roll(loot, kill.table, kill.player(counters), kill.seed)
     if haul.rolls[0].any(draw => draw.item == item) { return true }
+
+    // The item didn't drop, so none of its counters went back. These two keep the proof quick.
+    prove total_given(haul.rolls, item) == 0
+    prove every counter, target in loot.counter_targets {
+      if target == :item(item) { misses(haul.counters, counter) >= misses(counters, counter) }
+    }
+
     counters = haul.counters
   }
 

@@ -153,7 +153,7 @@ pub spec fn has_collected(first: Standing, rolls: [List<Draw>], now: Standing) -
     }
 }
 
-// One more fair roll keeps the rules about guaranteed items.
+// One more fair roll keeps the rules about guaranteed items and lost misses.
 pub proof fn goes_on(
   loot: Loot,
   table: Str,
@@ -167,10 +167,13 @@ pub proof fn goes_on(
   require is_fair_roll(before, draws, after)
   require keeps_guarantees(loot, table, player, rolls, before.counters)
   require loses_no_misses(loot, player.counters, rolls, before.counters)
+  require blanks_lose_no_misses(player.counters, rolls, before.counters)
   claim keeps_guarantees(loot, table, player, rolls + [draws], after.counters)
   claim loses_no_misses(loot, player.counters, rolls + [draws], after.counters)
+  claim blanks_lose_no_misses(player.counters, rolls + [draws], after.counters)
 
   keeps_item_promises(before, draws, after)
+  prove counts_misses(before, draws, after)
   prove every done in 0..=rolls.size { (rolls + [draws])[..done] == rolls[..done] }
   prove every item: Text {
     total_given(rolls + [draws], item) == total_given(rolls, item) + times_given(draws, item)

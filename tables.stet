@@ -8,8 +8,8 @@ pub data Item { name: Text, is_unique: Bool = false }
 // What an entry gives. Items and tables have separate names, so both may be called "gold".
 pub type Target = nothing | item(Text) | table(Text)
 
-// A promise that an entry's target arrives within some number of rolls. Every roll that could reach
-// the entry counts, from whichever table it begins.
+// A promise that an entry's target arrives within some number of rolls. For a table, that means an
+// item from it. Every roll that could reach the entry counts, from whichever table it begins.
 pub data Guarantee {
   // The name under which a player's misses are kept. Entries with the same target may share one.
   counter: Text,

@@ -129,6 +129,7 @@ pub spec fn collects(before: Standing, draws: [Draw], after: Standing) -> Bool {
   after.root == before.root
     and identical(now.loot, was.loot)
     and now.level == was.level
+    and now.kind == was.kind
     and every item: Text {
       is_gained = was.loot.is_unique(item) and times_given(draws, item) > 0
       now.owned.has(item) == (was.owned.has(item) or is_gained)

@@ -41,12 +41,12 @@ pub spec fn Draw.is_true(self, loot: Loot, level: Int, table: Target) -> Bool {
     }
 }
 
-// An item arrives when it drops, and a table when a draw chooses from it.
+// An item arrives when it drops, and a table when a draw chooses from it and ends in an item.
 pub spec fn Draw.brings(self, target: Target) -> Bool {
   match target {
     :nothing => false
     :item(name) => @item == name
-    :table(name) => any step in @path { step.table == name }
+    :table(name) => @item is not none and any step in @path { step.table == name }
   }
 }
 
