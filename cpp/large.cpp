@@ -70,6 +70,20 @@ void a_deep_chain() {
   CHECK(haul.rolls[0][0].item == "gem" && haul.rolls[0][0].path.size() == depth);
 }
 
+void a_guaranteed_chain_of_blanks() {
+  const size_t depth = 100'000;
+  std::vector<Table> tables = {{"0", {nothing(1), table("1", 1).guaranteed("deep", 9)}}};
+  for (size_t t = 1; t < depth; t++) tables.push_back({to_string(t), {nothing(UINT32_MAX), table(to_string(t + 1), 1)}});
+  tables.push_back({to_string(depth), {nothing(UINT32_MAX), item("gem", 1)}});
+
+  Loot loot = timed("load a guaranteed chain of 100,000 tables with blanks", [&] { return Loot({{"gem"}}, tables); });
+  Player due{1, {}, {{"deep", 8}}};
+  Odds odds = timed("  its odds when it's due", [&] { return loot.next_odds("0", due); });
+  CHECK(odds.outcomes.size() == 1 && odds.outcomes[0].item == "gem");
+  Haul haul = timed("  that roll", [&] { return loot.roll("0", due, 1); });
+  CHECK(haul.rolls[0][0].item == "gem" && haul.rolls[0][0].path.size() == depth + 1);
+}
+
 void many_calls() {
   Loot loot = world(10);
   Player player{1};
@@ -91,5 +105,6 @@ void many_calls() {
 int main() {
   a_wide_world();
   a_deep_chain();
+  a_guaranteed_chain_of_blanks();
   many_calls();
 }

@@ -81,6 +81,18 @@ void every_player_gets_one_sword_in_time(const Loot &loot) {
   }
 }
 
+void a_guaranteed_table_gives_an_item() {
+  Loot loot({{"gold"}, {"ruby"}}, {{"boss", {item("gold", 9), table("rare", 1).guaranteed("rare", 10)}},
+                                   {"rare", {item("ruby", 1), nothing(3)}}});
+  Player due{1, {}, {{"rare", 9}}};
+  CHECK(text(loot.next_odds("boss", due)) == "ruby 1/1; ");
+  Haul forced = loot.roll("boss", due, 0);
+  CHECK(text(forced) == "boss1 rare0 ruby!rare,;" && forced.counters == Counters{{"rare", 0}});
+
+  Haul missed = loot.roll("boss", {1, {}, {{"rare", 5}}}, 10);
+  CHECK(text(missed) == "boss1 rare1 -,;" && missed.counters == Counters{{"rare", 6}});
+}
+
 void mistakes_throw_and_lose_nothing(const Loot &loot) {
   using std::invalid_argument;
   CHECK(message_of<invalid_argument>([] { Loot({}, {{"rat", {item("con", 1)}}}); }) ==
@@ -132,6 +144,7 @@ int main() {
   odds_follow_the_player(loot);
   a_haul_has_drops_paths_and_counters(loot);
   every_player_gets_one_sword_in_time(loot);
+  a_guaranteed_table_gives_an_item();
   mistakes_throw_and_lose_nothing(loot);
   a_negative_or_fractional_weight_is_refused();
   a_loot_still_works_after_a_move();
