@@ -142,13 +142,11 @@ pub fn roll_once(edit visit: Visit, edit counters: Counters, edit rng: random.Rn
   var draws = List<Draw>(), arrived = Set<Target>()
   for done, promise in promises {
     invariant are_collected(draws, old visit, visit)
-    invariant every draw in draws { draw.is_true(visit.loot, visit.routes.level, visit.root()) }
     invariant every target: Target { arrived.has(target) == has_arrived(draws, target) }
 
     // Each draw so far was owed, which is why no guarantee comes early.
     invariant every at, draw in draws { before.is_forced(draws[..at], draw) }
     invariant every draw in draws { draw.item is not none }
-    invariant draws.is_empty() or any kept: Promise { before.is_due(kept) }
     invariant if draws.first() is some(draw) {
       before.draws_first(old rng, draw)
     } else {

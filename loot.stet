@@ -98,6 +98,8 @@ export fn roll(loot: Loot, table: Str, player: Player, seed: u64, count: Size = 
     invariant history.is_of(first, rolls, counters)
     invariant identical(history.standings[done], standing_of(visit, counters))
     invariant rolls.size == done and identical(visit.loot, loot) and identical(visit.routes, routes)
+
+    // The rules hold of the rolls so far, and `goes_on` shows that one more keeps them.
     invariant has_true_paths(loot, table, player.level, rolls)
     invariant forces_only_items(rolls)
     invariant keeps_guarantees(loot, table, player, rolls, counters)

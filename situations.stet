@@ -83,6 +83,7 @@ pub proof fn has_same_items(situation: Situation, kind: DrawKind, target: Target
   spec other = situation.for_draw(kind)
   claim other.has_item(target) == situation.has_item(target)
 
+  // Neither has an item that the other lacks.
   stays_empty(situation, other, target)
   stays_empty(other, situation, target)
 }

@@ -148,8 +148,7 @@ fn stock_of(target: Target, loot: Loot, owned: Set<Text>, stock: [Stock]) -> Sto
   }
 }
 
-// Returns whether the entry is for this player, and still leads to something that the draw may
-// give.
+// Returns whether the entry is for this player, and still leads to what the draw may give.
 fn Visit.offers(self, entry: Entry, kind: DrawKind) -> Bool {
   entry.is_open(@routes.level) and @may_choose(entry.target, kind)
 }
@@ -193,7 +192,6 @@ pub fn Visit.weights(self, at: Size, kind: DrawKind) -> List<Int> {
     result == @loot.tables[at].entries.map(entry => @situation().for_draw(kind).weight(entry))
   }
 
-  proof reaches_on(@loot, @routes.root, @routes.level, at)
   @loot.tables[at].entries.map(entry => Int(@weight(entry, kind)))
 }
 

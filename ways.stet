@@ -136,7 +136,6 @@ pub proof fn never_gives_nothing(situation: Situation, target: Target) {
       never_gives_nothing(situation, entry.target)
     }
 
-    prove total_weight(situation, entries) > 0
     is_mean(situation, none, target, 0)
   }
 }
