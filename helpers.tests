@@ -1,6 +1,6 @@
 // Short ways to write tables in tests.
 
-import ./tables { Entry, Guarantee, Item, Loot, Table }
+import ./tables { Entry, Guarantee, Hoard, Item, Loot, Pool, Table }
 
 pub fn gives(name: Str, weight: u32 = 1) -> Entry { Entry { target: :item(name), weight } }
 pub fn leads_to(name: Str, weight: u32 = 1) -> Entry { Entry { target: :table(name), weight } }
@@ -14,6 +14,10 @@ pub fn promised(counter: Str, within: u32, entry: Entry) -> Entry {
   Entry { ..entry, guarantee: Guarantee { counter, within } }
 }
 
+pub fn draws_of(table: Str, draws: Int = 1, from_level: Int? = none) -> Pool {
+  Pool { table, draws, min_level: from_level }
+}
+
 pub fn catalog() -> List<Item> {
   [
     Item { name: "coin" },
@@ -23,6 +27,14 @@ pub fn catalog() -> List<Item> {
   ]
 }
 
-pub fn load(tables: [(Str, List<Entry>)]) -> Loot {
-  Loot.new(catalog(), tables.map(((name, entries)) => Table { name, entries }))
+pub fn load(
+  tables: [(Str, List<Entry>)],
+  hoards: [(Str, List<Pool>)] = [],
+  items: [Item] = catalog(),
+) -> Loot {
+  Loot.new(
+    items,
+    tables.map(((name, entries)) => Table { name, entries }),
+    hoards.map(((name, pools)) => Hoard { name, pools }),
+  )
 }

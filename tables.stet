@@ -1,4 +1,5 @@
-// The loot tables as designers write them, and the checks that they pass when they're loaded.
+// The loot tables and hoards as designers write them, and the checks that they pass when they're
+// loaded.
 
 import graph
 
@@ -30,15 +31,32 @@ pub data Entry {
 
 // Returns whether a player of this level may ever be sent through the entry.
 pub fn Entry.is_open(self, level: Int) -> Bool {
-  if @min_level is some(low) and level < low { return false }
-  if @max_level is some(high) and level > high { return false }
-  @weight > 0 or @guarantee is not none
+  is_between(level, @min_level, @max_level) and (@weight > 0 or @guarantee is not none)
+}
+
+fn is_between(level: Int, min_level: Int?, max_level: Int?) -> Bool {
+  if min_level is some(low) and level < low { return false }
+  if max_level is some(high) and level > high { return false }
+  true
 }
 
 pub data Table { name: Text, entries: List<Entry> }
 
+const max_draws = 1000
+
+// Some draws from one table, for players in a range of levels.
+pub data Pool { table: Text, draws: Int, min_level: Int? = none, max_level: Int? = none }
+
+pub fn Pool.is_open(self, level: Int) -> Bool { is_between(level, @min_level, @max_level) }
+
+// What one kill gives. It's rolled by name, as a table is, but nothing may lead to it.
+pub data Hoard { name: Text, pools: List<Pool> }
+
 // Identifies an entry by its table's name and its position there, counting from 0.
 pub data Step { table: Text, entry: Size }
+
+// Identifies a pool in the same way.
+pub data PoolPlace { hoard: Text, pool: Size }
 
 pub type BadTables =
   | duplicate_item(Text)
@@ -46,15 +64,21 @@ pub type BadTables =
   | bad_entry(Step, BadEntry)
   // Each of these tables leads to the next, and the last leads to the first.
   | cycle(List<Text>)
+  // A table or another hoard has this hoard's name.
+  | hoard_name_taken(Text)
+  | bad_pool(PoolPlace, BadPool)
 
 pub type BadEntry =
   | unknown_item(Text)
   | unknown_table(Text)
+  | leads_to_hoard(Text)
   | no_levels
   | guarantees_nothing
   | within_no_rolls
   // An entry with another target uses this counter, and would end this one's dry spell.
   | counter_taken(Text)
+
+pub type BadPool = unknown_table(Text) | leads_to_hoard(Text) | no_levels | draws_out_of_range(Int)
 
 BadTables is Shown {
   fn text(self) -> Text {
@@ -63,6 +87,8 @@ BadTables is Shown {
       :duplicate_table(name) => "there are two tables called '{name}'"
       :bad_entry(step, reason) => "entry {step.entry} of table '{step.table}': {reason}"
       :cycle(names) => "these tables lead back to themselves: {names.join(", ")}"
+      :hoard_name_taken(name) => "hoard '{name}' has the name of a table or of another hoard"
+      :bad_pool(place, reason) => "pool {place.pool} of hoard '{place.hoard}': {reason}"
     }
   }
 }
@@ -72,6 +98,7 @@ BadEntry is Shown {
     match self {
       :unknown_item(name) => "there's no item called '{name}'"
       :unknown_table(name) => "there's no table called '{name}'"
+      :leads_to_hoard(name) => "it leads to '{name}', which is a hoard and not a table"
       :no_levels => "its lowest level is above its highest"
       :guarantees_nothing => "it has a guarantee, but gives nothing"
       :within_no_rolls => "it's guaranteed within 0 rolls"
@@ -80,7 +107,18 @@ BadEntry is Shown {
   }
 }
 
-// A game's items and tables, once they've been checked. It never changes.
+BadPool is Shown {
+  fn text(self) -> Text {
+    match self {
+      :unknown_table(name) => "{BadEntry.unknown_table(name)}"
+      :leads_to_hoard(name) => "{BadEntry.leads_to_hoard(name)}"
+      :no_levels => "{BadEntry.no_levels}"
+      :draws_out_of_range(draws) => "it has {draws} draws, and may have from 1 to {max_draws}"
+    }
+  }
+}
+
+// A game's items, tables and hoards, once they've been checked. It never changes.
 pub type Loot {
   pub readonly items: List<Item>,
   // Each table comes before all of those that it leads to, so one pass can follow every path.
@@ -90,6 +128,8 @@ pub type Loot {
   unique_items: Set<Text>,
   // What each counter counts the misses of.
   pub readonly counter_targets: Map<Text, Target>,
+  // The pools of each hoard.
+  pub readonly hoards: Map<Text, List<Pool>>,
 }
   where every at, each in tables {
     every entry in each.entries {
@@ -105,6 +145,9 @@ pub type Loot {
       entry.is_counted_in(@counter_targets) and entry.is_sound(@item_positions)
     }
   }
+  claim every _, pools in @hoards {
+    every pool in pools { pool.draws >= 1 }
+  }
 
 pub spec fn Entry.is_counted_in(self, counter_targets: Map<Text, Target>) -> Bool {
   if @guarantee is some(guarantee) { counter_targets.get(guarantee.counter) == @target }
@@ -116,8 +159,8 @@ pub spec fn Entry.is_sound(self, item_positions: Map<Text, Size>) -> Bool {
   is_known and (@guarantee is none or @target is not :nothing)
 }
 
-// Checks a game's items and tables, which may be in any order.
-export fn Loot.new(items: [Item], tables: [Table]) -> Loot fails BadTables {
+// Checks a game's items, tables and hoards, which may be in any order.
+export fn Loot.new(items: [Item], tables: [Table], hoards: [Hoard] = []) -> Loot fails BadTables {
   claim if succeeds { result.items == items }
   claim if succeeds {
     every each in tables { result.tables.has(each) }
@@ -131,6 +174,16 @@ export fn Loot.new(items: [Item], tables: [Table]) -> Loot fails BadTables {
     every item in items { result.is_unique(item.name) == item.is_unique }
   }
 
+  claim if succeeds {
+    every hoard in hoards { result.hoards.get(hoard.name) == hoard.pools }
+  }
+
+  claim if succeeds {
+    every name, _ in result.hoards {
+      any hoard in hoards { hoard.name == name }
+    }
+  }
+
   item_positions = positions_of(items.map(item => item.name)) catch twice {
     fail :duplicate_item(twice.name)
   }
@@ -139,6 +192,7 @@ export fn Loot.new(items: [Item], tables: [Table]) -> Loot fails BadTables {
     fail :duplicate_table(twice.name)
   }
 
+  hoard_pools = pools_by_hoard(hoards, given_positions)
   for done, each in tables {
     invariant every earlier in tables[..done] {
       every other in earlier.entries { other.is_sound(item_positions) }
@@ -147,7 +201,7 @@ export fn Loot.new(items: [Item], tables: [Table]) -> Loot fails BadTables {
     for at, entry in each.entries {
       invariant every other in each.entries[..at] { other.is_sound(item_positions) }
 
-      if entry.fault(item_positions, given_positions) is some(reason) {
+      if entry.fault(item_positions, given_positions, hoard_pools) is some(reason) {
         fail :bad_entry(Step { table: each.name, entry: at }, reason)
       }
     }
@@ -160,7 +214,15 @@ export fn Loot.new(items: [Item], tables: [Table]) -> Loot fails BadTables {
   }
 
   unique_items = Set.of(items.filter(item => item.is_unique).map(item => item.name))
-  Loot { items, tables: ordered, item_positions, table_positions, unique_items, counter_targets }
+  Loot {
+    items,
+    tables: ordered,
+    item_positions,
+    table_positions,
+    unique_items,
+    counter_targets,
+    hoards: hoard_pools,
+  }
 }
 
 // Returns false for a name that isn't an item's, since a player may own things that never drop.
@@ -186,13 +248,61 @@ fn positions_of(names: [Text]) -> Map<Text, Size> {
   positions
 }
 
-fn Entry.fault(self, items: Map<Text, Size>, tables: Map<Text, Size>) -> BadEntry? {
+fn Entry.fault(
+  self,
+  items: Map<Text, Size>,
+  tables: Map<Text, Size>,
+  hoards: Map<Text, List<Pool>>,
+) -> BadEntry? {
   if @target is :item(name) and not items.has(name) { return :unknown_item(name) }
+  if @target is :table(name) and hoards.has(name) { return :leads_to_hoard(name) }
   if @target is :table(name) and not tables.has(name) { return :unknown_table(name) }
   if @min_level is some(low) and @max_level is some(high) and low > high { return :no_levels }
   guarantee = try @guarantee
   if @target is :nothing { return :guarantees_nothing }
   if guarantee.within == 0 { :within_no_rolls } else { none }
+}
+
+fn Pool.fault(self, tables: Map<Text, Size>, hoards: Map<Text, List<Pool>>) -> BadPool? {
+  if hoards.has(@table) { return :leads_to_hoard(@table) }
+  if not tables.has(@table) { return :unknown_table(@table) }
+  if @min_level is some(low) and @max_level is some(high) and low > high { return :no_levels }
+  if 1 <= @draws <= max_draws { none } else { :draws_out_of_range(@draws) }
+}
+
+fn pools_by_hoard(hoards: [Hoard], tables: Map<Text, Size>) -> Map<Text, List<Pool>>
+    fails BadTables {
+  claim if succeeds {
+    every hoard in hoards { result.get(hoard.name) == hoard.pools }
+  }
+
+  claim if succeeds {
+    every name, pools in result {
+      any hoard in hoards { hoard.name == name and hoard.pools == pools }
+    }
+  }
+
+  claim if succeeds {
+    every hoard in hoards {
+      every pool in hoard.pools { pool.draws >= 1 }
+    }
+  }
+
+  var by_name = Map<Text, List<Pool>>()
+  for hoard in hoards {
+    if tables.has(hoard.name) or by_name.has(hoard.name) { fail :hoard_name_taken(hoard.name) }
+    by_name[hoard.name] = hoard.pools
+  }
+
+  for hoard in hoards {
+    for at, pool in hoard.pools {
+      if pool.fault(tables, by_name) is some(reason) {
+        fail :bad_pool(PoolPlace { hoard: hoard.name, pool: at }, reason)
+      }
+    }
+  }
+
+  by_name
 }
 
 fn targets_of_counters(tables: [Table]) -> Map<Text, Target> fails BadTables {

@@ -1,6 +1,6 @@
 import random
 
-import ./helpers { blank, catalog, for_levels, gives, leads_to, load, promised }
+import ./helpers { blank, catalog, draws_of, for_levels, gives, leads_to, load, promised }
 
 test "each table is put before those that it leads to" {
   loot = load([
@@ -67,6 +67,46 @@ test "tables that lead back to themselves are refused" {
 test "a refusal says what's wrong, and where" {
   problem = BadTables.bad_entry(Step { table: "rat", entry: 1 }, :unknown_item("con"))
   expect "{problem}" == "entry 1 of table 'rat': there's no item called 'con'"
+}
+
+fn with_purse(hoards: [(Str, List<Pool>)]) -> Loot { load([("purse", [gives("coin")])], hoards) }
+
+test "a hoard may have no pools, several of one table, or an item's name" {
+  pools = [draws_of("purse"), draws_of("purse", 1000)]
+  loot = with_purse([("coin", pools), ("ghost", [])])
+  expect loot.hoards["coin"] == pools and loot.hoards["ghost"].is_empty()
+}
+
+test "a hoard may not have the name of a table or of another hoard" {
+  expect with_purse([("purse", [draws_of("purse")])]) fails :hoard_name_taken("purse")
+  expect with_purse([("dragon", []), ("dragon", [])]) fails :hoard_name_taken("dragon")
+}
+
+test "a pool needs a known table, some levels, and from 1 to 1,000 draws" {
+  draws = each(Int.min_value(), -1, 0, 1001, Int.max_value())
+  expect with_purse([("dragon", [draws_of("purse"), draws_of("purse", draws)])]) fails :bad_pool(
+    PoolPlace { hoard: "dragon", pool: 1 },
+    :draws_out_of_range(_),
+  )
+  expect with_purse([("dragon", [draws_of("coin")])]) fails :bad_pool(_, :unknown_table("coin"))
+
+  from_five = draws_of("purse", from_level: 5)
+  expect with_purse([("dragon", [Pool { ..from_five, max_level: 5 }])]).hoards.size == 1
+  expect with_purse([("dragon", [Pool { ..from_five, max_level: 4 }])]) fails :bad_pool(
+    _, :no_levels,
+  )
+}
+
+test "neither an entry nor a pool may lead to a hoard" {
+  expect load([("cave", [leads_to("dragon", each(0, 1))])], [("dragon", [])]) fails :bad_entry(
+    Step { table: "cave", entry: 0 },
+    :leads_to_hoard("dragon"),
+  )
+  expect with_purse([("lich", [draws_of("dragon")]), ("dragon", [])]) fails :bad_pool(
+    PoolPlace { hoard: "lich", pool: 0 },
+    :leads_to_hoard("dragon"),
+  )
+  expect with_purse([("lich", [draws_of("lich")])]) fails :bad_pool(_, :leads_to_hoard("lich"))
 }
 
 // Returns an entry for the table with this number, which now and then has a mistake.

@@ -108,6 +108,9 @@ void exact_or_refused(Number number, bool fits_u32, bool fits_i64) {
   expect(fits_u32, [&] { return item("gem", 1).guaranteed("gem", number).guarantee->within; });
   expect(fits_i64, [&] { return *nothing(1).from_level(number).min_level; });
   expect(fits_i64, [&] { return *nothing(1).up_to_level(number).max_level; });
+  expect(fits_i64, [&] { return pool("rat", number).draws; });
+  expect(fits_i64, [&] { return *pool("rat", 1).from_level(number).min_level; });
+  expect(fits_i64, [&] { return *pool("rat", 1).up_to_level(number).max_level; });
 
   // A large count that fits would take too much memory.
   if (!fits_u32 || number < 100) {

@@ -59,6 +59,8 @@ loot_Entry lend(const Entry &entry) {
   return lent;
 }
 
+loot_Pool lend(const Pool &pool) { return {lend(pool.table), pool.draws, lend(pool.min_level), lend(pool.max_level)}; }
+
 loot_Player build_player(Heap &heap, const Player &player) {
   std::vector<loot_Text> owned;
   for (const std::string &name : player.owned) owned.push_back(lend(name));
@@ -131,13 +133,25 @@ Entry Entry::guaranteed(std::string counter, Whole<uint32_t> within) const {
   return changed;
 }
 
+Pool Pool::from_level(Whole<int64_t> level) const {
+  Pool changed = *this;
+  changed.min_level = level;
+  return changed;
+}
+
+Pool Pool::up_to_level(Whole<int64_t> level) const {
+  Pool changed = *this;
+  changed.max_level = level;
+  return changed;
+}
+
 // The C types are hidden from other shared objects, and so a type that holds one has to be.
 struct __attribute__((visibility("hidden"))) Loot::State {
   Heap heap;
   loot_Loot loot;
 };
 
-Loot::Loot(const std::vector<Item> &items, const std::vector<Table> &tables) {
+Loot::Loot(const std::vector<Item> &items, const std::vector<Table> &tables, const std::vector<Hoard> &hoards) {
   std::vector<loot_Item> lent_items;
   for (const Item &item : items) lent_items.push_back({lend(item.name), item.is_unique});
 
@@ -148,10 +162,18 @@ Loot::Loot(const std::vector<Item> &items, const std::vector<Table> &tables) {
     lent_tables.push_back({lend(tables[i].name), {entries[i].data(), entries[i].size(), 0}});
   }
 
+  std::vector<std::vector<loot_Pool>> pools(hoards.size());
+  std::vector<loot_Hoard> lent_hoards;
+  for (size_t i = 0; i < hoards.size(); i++) {
+    for (const Pool &pool : hoards[i].pools) pools[i].push_back(lend(pool));
+    lent_hoards.push_back({lend(hoards[i].name), {pools[i].data(), pools[i].size(), 0}});
+  }
+
   auto state = std::make_shared<State>();
   auto loaded = state->heap.call<loot_LootOrBadTables>(loot_try_Loot_new,
                                                        loot_ItemSlice{lent_items.data(), lent_items.size()},
-                                                       loot_TableSlice{lent_tables.data(), lent_tables.size()});
+                                                       loot_TableSlice{lent_tables.data(), lent_tables.size()},
+                                                       loot_HoardSlice{lent_hoards.data(), lent_hoards.size()});
   if (loaded.kind == loot_LootOrBadTables_failed) throw refusal(state->heap, loaded.failed);
   state->loot = loaded.ok;
   state_ = std::move(state);

@@ -91,6 +91,25 @@ struct Table {
   std::vector<Entry> entries;
 };
 
+// Some draws from one table. Make one with pool().
+struct Pool {
+  std::string table;
+  int64_t draws;  // From 1 to 1,000.
+  std::optional<int64_t> min_level = {}, max_level = {};
+
+  // These work as an Entry's do.
+  [[nodiscard]] Pool from_level(Whole<int64_t> level) const;
+  [[nodiscard]] Pool up_to_level(Whole<int64_t> level) const;
+};
+
+inline Pool pool(std::string table, Whole<int64_t> draws) { return {std::move(table), draws}; }
+
+// What one kill gives. It's rolled by name, as a table is, but nothing may lead to it.
+struct Hoard {
+  std::string name;
+  std::vector<Pool> pools;
+};
+
 // The number of misses in a row, by the name of a guarantee's counter. One that's absent is 0.
 using Counters = std::map<std::string, uint32_t>;
 
@@ -134,14 +153,14 @@ struct Odds {
   std::vector<std::string> due;   // The guarantees that are due. The first one decides the draw.
 };
 
-// A game's items and tables. It never changes, so copies are cheap and threads may share it.
+// A game's items, tables and hoards. It never changes, so copies are cheap and threads may share it.
 //
 // Bad tables and unknown names throw std::invalid_argument. A call that the library has to stop, as
 // it does for text that isn't UTF-8, throws std::runtime_error, and a lack of memory std::bad_alloc.
 // The Loot can still be used afterward.
 class Loot {
  public:
-  Loot(const std::vector<Item> &items, const std::vector<Table> &tables);
+  Loot(const std::vector<Item> &items, const std::vector<Table> &tables, const std::vector<Hoard> &hoards = {});
 
   // Declaring these makes a move a copy too, so that no Loot is ever left without its tables.
   Loot(const Loot &) = default;

@@ -108,6 +108,26 @@ void mistakes_throw_and_lose_nothing(const Loot &loot) {
   CHECK(text(loot.roll("rat", {1}, 0)) == "rat0 -,;");
 }
 
+void a_bad_hoard_is_refused_by_name() {
+  auto refusal = [](const Hoard &hoard, const Entry &entry = nothing(1)) {
+    return message_of<std::invalid_argument>([&] { Loot({}, {{"purse", {entry}}}, {hoard}); });
+  };
+  CHECK(refusal({"dragon", {pool("purse", 1), pool("purse", 1000).from_level(5).up_to_level(5)}}) == "");
+  CHECK(refusal({"purse", {}}) == "hoard 'purse' has the name of a table or of another hoard");
+  CHECK(refusal({"dragon", {pool("purse", 1), pool("pouch", 1)}}) ==
+        "pool 1 of hoard 'dragon': there's no table called 'pouch'");
+  CHECK(refusal({"dragon", {pool("purse", 1).from_level(5).up_to_level(4)}}) ==
+        "pool 0 of hoard 'dragon': its lowest level is above its highest");
+  CHECK(refusal({"dragon", {pool("dragon", 1)}}) ==
+        "pool 0 of hoard 'dragon': it leads to 'dragon', which is a hoard and not a table");
+  CHECK(refusal({"dragon", {}}, table("dragon", 1)) ==
+        "entry 0 of table 'purse': it leads to 'dragon', which is a hoard and not a table");
+  for (int64_t draws : {int64_t(-1), int64_t(0), int64_t(1001), (int64_t(1) << 32) + 1}) {
+    CHECK(refusal({"dragon", {pool("purse", draws)}}) ==
+          "pool 0 of hoard 'dragon': it has " + std::to_string(draws) + " draws, and may have from 1 to 1000");
+  }
+}
+
 void a_negative_or_fractional_weight_is_refused() {
   using std::invalid_argument;
   CHECK(message_of<invalid_argument>([] { item("gem", -1); }) == "-1 isn't a whole number from 0 to 4294967295");
@@ -146,6 +166,7 @@ int main() {
   every_player_gets_one_sword_in_time(loot);
   a_guaranteed_table_gives_an_item();
   mistakes_throw_and_lose_nothing(loot);
+  a_bad_hoard_is_refused_by_name();
   a_negative_or_fractional_weight_is_refused();
   a_loot_still_works_after_a_move();
   threads_share_the_tables(loot);
