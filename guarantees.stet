@@ -2,7 +2,8 @@
 
 import random
 
-import ./routes { Place, is_for_level, reaches_on }
+import ./pools { draws_on }
+import ./routes { Place, is_for_level }
 import ./situations { stays_empty }
 import ./tables { Entry, Guarantee, Loot, Target }
 import ./turns {
@@ -14,8 +15,8 @@ import ./visits { Draw, Visit, copies, times_given }
 // The number of misses in a row, by the name of a guarantee's counter. One that's absent is 0.
 pub type Counters = Map<Text, u32>
 
-// A guarantee that applies to a roll, with the entry that has it.
-pub data Promise { place: Place, target: Target, guarantee: Guarantee }
+// A guarantee that applies to a roll, with the entry that has it and the pool that leads there.
+pub data Promise { pool: Size, place: Place, target: Target, guarantee: Guarantee }
 
 // Whether the entry guarantees an item that the player can have at their level.
 pub spec fn promises_item(entry: Entry, loot: Loot, level: Int, owned: Set<Text>) -> Bool {
@@ -26,30 +27,54 @@ pub spec fn promises_item(entry: Entry, loot: Loot, level: Int, owned: Set<Text>
 }
 
 spec fn owes(visit: Visit, promise: Promise) -> Bool {
-  is_owed(promise, visit.situation(), visit.routes.root)
+  is_owed(promise, visit.situation(), visit.plan.source)
 }
 
 pub spec fn standing_of(visit: Visit, counters: Counters) -> Standing {
-  Standing { root: visit.routes.root, situation: visit.situation(), counters }
+  Standing { source: visit.plan.source, situation: visit.situation(), counters }
 }
 
 pub spec fn are_in_order(promises: [Promise]) -> Bool {
   every later, promise in promises {
-    every earlier in 0..later { goes_before(promises[earlier].place, promise.place) }
+    every earlier in 0..later { goes_before(promises[earlier], promise) }
   }
 }
 
 // Returns the guarantees that the player is eligible for, in the order in which they're kept.
-// Inner tables go first, since the way to one may keep the promise of an entry that leads there.
 pub fn eligible(visit: Visit) -> List<Promise> {
   claim every promise: Promise { result.has(promise) == owes(visit, promise) }
   claim are_in_order(result)
 
   var promises = List<Promise>()
-  for left, at in reverse visit.routes.reached {
+  for pool, routes in visit.plan.routes {
+    invariant are_in_order(promises)
+    invariant every promise: Promise {
+      promises.has(promise) == (owes(visit, promise) and promise.pool < pool)
+    }
+
+    if routes is not none { promises.append(eligible_in(visit, pool)) }
+  }
+
+  promises
+}
+
+// Inner tables go first, since the way to one may keep the promise of an entry that leads there.
+fn eligible_in(visit: Visit, pool: Size) -> List<Promise> {
+  proved require visit.is_open(pool)
+  claim every promise: Promise {
+    result.has(promise) == (owes(visit, promise) and promise.pool == pool)
+  }
+
+  claim are_in_order(result)
+
+  reached = visit.routes_of(pool).reached
+  var promises = List<Promise>()
+  for left, at in reverse reached {
     invariant every promise: Promise {
       promises.has(promise)
-        == (owes(visit, promise) and visit.routes.reached[left..].has(promise.place.table))
+        == (owes(visit, promise)
+          and promise.pool == pool
+          and reached[left..].has(promise.place.table))
     }
 
     spec before = promises
@@ -57,15 +82,16 @@ pub fn eligible(visit: Visit) -> List<Promise> {
       invariant are_in_order(promises)
 
       invariant every promise: Promise {
-        is_done = promise.place.table == at and promise.place.entry < position
+        is_done =
+          promise.pool == pool and promise.place.table == at and promise.place.entry < position
         promises.has(promise) == (before.has(promise) or (owes(visit, promise) and is_done))
       }
 
       if entry.guarantee is some(guarantee)
-          and entry.is_open(visit.routes.level)
+          and entry.is_open(visit.plan.level)
           and visit.has_item(entry.target) {
         place = Place { table: at, entry: position }
-        promises.push(Promise { place, target: entry.target, guarantee })
+        promises.push(Promise { pool, place, target: entry.target, guarantee })
       }
     }
   }
@@ -91,7 +117,7 @@ pub fn due(visit: Visit, counters: Counters) -> List<Promise> {
       and visit.reaches(kept[0].target)
   } by {
     first_in_order(standing, promises, at)
-    reaches_on(visit.loot, visit.routes.root, visit.routes.level, promises[at].place.table)
+    draws_on(visit.loot, visit.plan.source, visit.plan.level, promises[at].place.table)
   }
 
   kept
@@ -120,18 +146,17 @@ pub fn Promise.is_due(self, counters: Counters) -> Bool {
 }
 
 pub spec fn are_collected(draws: [Draw], before: Visit, after: Visit) -> Bool {
-  identical(after.loot, before.loot)
-    and identical(after.routes, before.routes)
-    and every item: Text {
-      gained = if before.loot.is_unique(item) { times_given(draws, item) } else { 0 }
-      copies(after.owned, item) == copies(before.owned, item) + gained
-    }
+  identical(after.loot, before.loot) and identical(after.plan, before.plan) and every item: Text {
+    gained = if before.loot.is_unique(item) { times_given(draws, item) } else { 0 }
+    copies(after.owned, item) == copies(before.owned, item) + gained
+  }
 }
 
 // Makes one roll. That's a draw for each promise that's due, or else one ordinary draw.
 pub fn roll_once(edit visit: Visit, edit counters: Counters, edit rng: random.Rng) -> List<Draw> {
+  proved require visit.plan.source.pools.size == 1 and visit.is_open(0)
   claim are_collected(result, old visit, visit)
-  claim every draw in result { draw.is_true(visit.loot, visit.routes.level, visit.root()) }
+  claim every draw in result { draw.is_true(visit.loot, visit.plan.level, visit.root(0)) }
   claim every draw in result { draw.guarantee is none or draw.item is not none }
   spec before = standing_of(old visit, old counters)
   claim is_fair_roll(before, result, standing_of(visit, counters))
@@ -164,7 +189,7 @@ pub fn roll_once(edit visit: Visit, edit counters: Counters, edit rng: random.Rn
       }
     }
 
-    proof reaches_on(visit.loot, visit.routes.root, visit.routes.level, promise.place.table)
+    proof draws_on(visit.loot, visit.plan.source, visit.plan.level, promise.place.table)
     prove before.counts(promise)
 
     // An earlier draw may have kept this promise, or taken the last item from its table.
@@ -173,7 +198,7 @@ pub fn roll_once(edit visit: Visit, edit counters: Counters, edit rng: random.Rn
         and visit.has_item(promise.target) {
       spec was = visit.situation()
       spec earlier = draws
-      draw = visit.draw_through(promise.place, edit rng)
+      draw = visit.draw_through(promise.pool, promise.place, edit rng)
       prove before.is_forced(earlier, draw)
       prove if earlier.is_empty() { before.draws_first(old rng, draw) } by {
         first_in_order(before, promises, done)
@@ -189,7 +214,7 @@ pub fn roll_once(edit visit: Visit, edit counters: Counters, edit rng: random.Rn
     }
   }
 
-  if draws.is_empty() { record(visit.draw(edit rng), edit draws, edit arrived) }
+  if draws.is_empty() { record(visit.draw(0, edit rng), edit draws, edit arrived) }
   prove before.draws_first(old rng, draws[0])
   counters = counted(counters, promises, arrived)
 

@@ -7,11 +7,12 @@ import random
 import ./fractions { Fraction }
 import ./guarantees { Counters, Promise, standing_of }
 import ./odds { Outcome, are_exact, outcomes_from, total_chance }
+import ./pools { Source }
 import ./rules {
   History, are_fair, blanks_lose_no_misses, forces_only_items, goes_on, has_collected,
   has_no_second_copy, has_true_paths, keeps_guarantees, loses_no_misses, standing_at,
 }
-import ./tables { BadTables, Loot }
+import ./tables { BadTables, Loot, Pool }
 import ./visits { Draw, DrawKind, Visit }
 
 pub data Player {
@@ -86,7 +87,7 @@ export fn roll(loot: Loot, table: Str, player: Player, seed: u64, count: Size = 
 
   var visit = begin_visit(loot, table, player), rng = random.new(seed)
   var rolls = List<List<Draw>>(), counters = copy player.counters
-  spec routes = visit.routes
+  spec plan = visit.plan
   spec var history = History { standings: [first] }
   for done in 0..count {
     invariant if rolls.first() is some(earliest) {
@@ -97,7 +98,7 @@ export fn roll(loot: Loot, table: Str, player: Player, seed: u64, count: Size = 
 
     invariant history.is_of(first, rolls, counters)
     invariant identical(history.standings[done], standing_of(visit, counters))
-    invariant rolls.size == done and identical(visit.loot, loot) and identical(visit.routes, routes)
+    invariant rolls.size == done and identical(visit.loot, loot) and identical(visit.plan, plan)
 
     // The rules hold of the rolls so far, and `goes_on` shows that one more keeps them.
     invariant has_true_paths(loot, table, player.level, rolls)
@@ -170,8 +171,9 @@ export fn next_odds(loot: Loot, table: Str, player: Player) -> Odds fails Unknow
 }
 
 fn begin_visit(loot: Loot, table: Str, player: Player) -> Visit fails UnknownTable {
-  root = loot.table_positions.get(table) else fail UnknownTable { name: table }
-  Visit.new(loot, root, player.level, player.owned)
+  if not loot.table_positions.has(table) { fail UnknownTable { name: table } }
+  source = Source { pools: [Pool { table, draws: 1 }], is_hoard: false }
+  Visit.new(loot, source, player.level, player.owned)
 }
 
 // C can't print a Stet value, so these give it the words and the digits.

@@ -4,7 +4,7 @@
 import ./chances { Chances, Share, Tickets, Worth, worth_of_one }
 import ./fractions { Fraction, Ratio, add_over, equal_through }
 import ./lottery { total_weight }
-import ./routes { can_reach, reaches_on }
+import ./pools { draws_on }
 import ./situations { Situation, has_same_items }
 import ./tables { Loot, Target }
 import ./visits { DrawKind, Visit, ending }
@@ -102,8 +102,7 @@ fn settle(visit: Visit, start: Target, kind: DrawKind) -> Chances {
       and chances.tickets.first_holder == slot_for(loot, start)
     invariant every done in 0..at { chances.tickets.held[done] == 0 }
     invariant every slot in 0..loot.tables.size {
-      chances.tickets.held[slot] == 0
-        or can_reach(loot, visit.routes.root, visit.routes.level, slot)
+      chances.tickets.held[slot] == 0 or visit.reaches_table(slot)
     }
 
     invariant every item: Text? { chances.tickets.keep(worth_for(situation, item)) }
@@ -129,14 +128,14 @@ fn slot_of(loot: Loot, target: Target) -> Size {
 // A table that has no entry for the player gives nothing.
 fn shares_of(visit: Visit, at: Size, kind: DrawKind) -> List<Share> {
   require at < visit.loot.tables.size
-  proved require can_reach(visit.loot, visit.routes.root, visit.routes.level, at)
+  proved require visit.reaches_table(at)
   spec situation = visit.situation().for_draw(kind)
   claim result.size > 0 and every share in result { share.slot > at and share.weight > 0 }
   claim every share in result { visit.reaches(target_in(visit.loot, share.slot)) }
   claim every item: Text? { worth_for(situation, item).is_even(at, result) }
 
   spec entries = visit.loot.tables[at].entries
-  proof reaches_on(visit.loot, visit.routes.root, visit.routes.level, at)
+  proof draws_on(visit.loot, visit.plan.source, visit.plan.level, at)
   var shares = List<Share>()
   for done, entry in visit.loot.tables[at].entries {
     invariant every share in shares {

@@ -6,8 +6,9 @@ import ./guarantees { Counters, Promise, misses }
 import ./loot { Player, UnknownTable, next_odds, roll }
 import ./lottery { drawn }
 import ./odds { are_exact }
+import ./pools { source_called }
 import ./rules { is_eligible, one_fair_roll, standing_at, total_given }
-import ./situations { Situation, position_of }
+import ./situations { Situation }
 import ./tables { Entry, Loot }
 import ./turns { has_arrived, is_owed }
 import ./ways { was_possible }
@@ -111,7 +112,7 @@ spec fn eligible_kills(loot: Loot, kills: [Kill], at: Int, entry: Entry) -> Int 
 }
 
 spec fn Kill.counts(self, loot: Loot, owned: Set<Text>, promise: Promise) -> Bool {
-  is_owed(promise, Situation { loot, level: @level, owned }, position_of(loot, :table(@table)))
+  is_owed(promise, Situation { loot, level: @level, owned }, source_called(loot, @table))
 }
 
 // Plays a game in the same way, and returns whether an item ever drops from `table`.

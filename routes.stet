@@ -1,4 +1,4 @@
-// Works out which tables a roll can lead to at one level, and a way to each.
+// Works out which tables a draw can lead to at one level, and a way to each.
 
 import ./tables { Entry, Loot, Step, Target }
 
@@ -46,7 +46,7 @@ pub spec fn is_path(loot: Loot, level: Int, start: Target, path: [Step], end: Ta
 }
 
 pub type Routes {
-  // The table that's rolled.
+  // The table in which draws begin.
   pub readonly root: Size,
   pub readonly level: Int,
   // The tables that it can lead to, outermost first, and so beginning with itself.
@@ -55,7 +55,7 @@ pub type Routes {
   ways_in: List<Place?>,
 }
 
-spec fn is_rising(tables: [Size]) -> Bool {
+pub spec fn is_rising(tables: [Size]) -> Bool {
   every later, at in tables {
     every earlier in 0..later { tables[earlier] < at }
   }

@@ -2,8 +2,8 @@
 
 import ./guarantees { Counters, misses, promises_item }
 import ./loot { Player }
-import ./routes { can_reach }
-import ./situations { Situation, position_of }
+import ./pools { source_called }
+import ./situations { Situation }
 import ./tables { Entry, Loot }
 import ./turns {
   Standing, collects, counts_misses, is_fair_roll, is_never_early, is_on_time, keeps_item_promises,
@@ -23,9 +23,7 @@ pub spec fn is_eligible(
   at: Int,
   entry: Entry,
 ) -> Bool {
-  loot.table_positions.get(table) is some(root)
-    and can_reach(loot, root, level, at)
-    and promises_item(entry, loot, level, owned)
+  source_called(loot, table).reaches(loot, level, at) and promises_item(entry, loot, level, owned)
 }
 
 // How many rolls in a row have missed the item, if `before` had when these began. A unique item's
@@ -116,7 +114,7 @@ pub spec fn History.is_of(self, first: Standing, rolls: [List<Draw>], last: Coun
 
 pub spec fn standing_at(loot: Loot, table: Str, player: Player) -> Standing {
   Standing {
-    root: position_of(loot, :table(table)),
+    source: source_called(loot, table),
     situation: Situation { loot, level: player.level, owned: player.owned },
     counters: player.counters,
   }
@@ -143,7 +141,7 @@ pub proof fn one_fair_roll(first: Standing, rolls: [List<Draw>], counters: Count
 // Whether `now` is the player who began as `first`, with the unique items of these rolls.
 pub spec fn has_collected(first: Standing, rolls: [List<Draw>], now: Standing) -> Bool {
   (was, situation) = (first.situation, now.situation)
-  now.root == first.root
+  now.source == first.source
     and identical(situation.loot, was.loot)
     and situation.level == was.level
     and every item: Text {

@@ -4,21 +4,23 @@ import random
 
 import ./guarantees { Counters, Promise, misses, promises_item }
 import ./lottery { drawn }
-import ./routes { Place, can_reach, is_for_level }
+import ./pools { Source }
+import ./routes { Place, is_for_level }
 import ./situations { Situation }
 import ./tables { Target }
 import ./visits { Draw, times_given }
 
-// A player who's about to roll the table at the position `root`.
-pub spec data Standing { root: Int, situation: Situation, counters: Counters }
+// A player who's about to roll `source`.
+pub spec data Standing { source: Source, situation: Situation, counters: Counters }
 
-// Whether this is the guarantee of an entry that the player can reach, with an item left for them.
-pub spec fn is_owed(promise: Promise, situation: Situation, root: Int) -> Bool {
+// Whether this is the guarantee of an entry that an open pool leads to, with an item left for the
+// player.
+pub spec fn is_owed(promise: Promise, situation: Situation, source: Source) -> Bool {
   claim if result {
     situation.loot.counter_targets.get(promise.guarantee.counter) == promise.target
   }
 
-  can_reach(situation.loot, root, situation.level, promise.place.table)
+  source.leads_to(situation.loot, situation.level, promise.pool, promise.place.table)
     and situation.loot.tables[promise.place.table].entries.get(promise.place.entry) is some(entry)
     and entry.guarantee == promise.guarantee
     and entry.target == promise.target
@@ -27,7 +29,9 @@ pub spec fn is_owed(promise: Promise, situation: Situation, root: Int) -> Bool {
 }
 
 // Whether the roll counts toward the promise.
-pub spec fn Standing.counts(self, promise: Promise) -> Bool { is_owed(promise, @situation, @root) }
+pub spec fn Standing.counts(self, promise: Promise) -> Bool {
+  is_owed(promise, @situation, @source)
+}
 
 // Whether the roll is the promised one, or later.
 pub spec fn Standing.is_due(self, promise: Promise) -> Bool {
@@ -85,9 +89,12 @@ pub spec fn is_never_early(before: Standing, draws: [Draw]) -> Bool {
   }
 }
 
-// Inner tables' promises are kept first, and one table's in the order in which they're listed.
-pub spec fn goes_before(a: Place, b: Place) -> Bool {
-  a.table > b.table or (a.table == b.table and a.entry < b.entry)
+// Each pool's promises are kept in turn. Inner tables' go first, and one table's in the order in
+// which they're listed.
+pub spec fn goes_before(a: Promise, b: Promise) -> Bool {
+  if a.pool != b.pool { return a.pool < b.pool }
+  if a.place.table != b.place.table { return a.place.table > b.place.table }
+  a.place.entry < b.place.entry
 }
 
 // Whether this is the counter of the guarantee that decides the first draw, or none if none is due.
@@ -98,7 +105,7 @@ pub spec fn Standing.is_first_due(self, counter: Text?) -> Bool {
 
   any first: Promise {
     @is_due(first) and first.guarantee.counter == counter and every other: Promise {
-      if @is_due(other) { not goes_before(other.place, first.place) }
+      if @is_due(other) { not goes_before(other, first) }
     }
   }
 }
@@ -107,7 +114,7 @@ pub spec fn Standing.is_first_due(self, counter: Text?) -> Bool {
 pub spec fn Standing.start(self, counter: Text?) -> Target {
   loot = @situation.loot
   if counter is some(name) { return loot.counter_targets.get(name) else :nothing }
-  if loot.tables.get(@root) is some(table) { :table(table.name) } else { :nothing }
+  @source.table_of(0)
 }
 
 // What decides that draw's chances from there on.
@@ -126,7 +133,7 @@ pub spec fn Standing.draws_first(self, rng: random.Rng, draw: Draw) -> Bool {
 // The player gains the unique items that drop, and nothing else about them changes.
 pub spec fn collects(before: Standing, draws: [Draw], after: Standing) -> Bool {
   (was, now) = (before.situation, after.situation)
-  after.root == before.root
+  after.source == before.source
     and identical(now.loot, was.loot)
     and now.level == was.level
     and now.kind == was.kind
@@ -164,7 +171,7 @@ pub proof fn keeps_item_promises(before: Standing, draws: [Draw], after: Standin
   // A guaranteed item either drops, or is missed one more time and still isn't late.
   claim every at, each in loot.tables {
     every entry in each.entries {
-      if can_reach(loot, before.root, level, at)
+      if before.source.reaches(loot, level, at)
           and promises_item(entry, loot, level, owned)
           and entry.guarantee is some(guarantee)
           and entry.target is :item(item) {
@@ -201,14 +208,17 @@ pub proof fn keeps_item_promises(before: Standing, draws: [Draw], after: Standin
 
   prove every at, each in loot.tables {
     every position, entry in each.entries {
-      if can_reach(loot, before.root, level, at)
-          and promises_item(entry, loot, level, owned)
-          and entry.guarantee is some(guarantee) {
-        before.counts(Promise {
-          place: Place { table: at, entry: position },
-          target: entry.target,
-          guarantee,
-        })
+      every pool in 0..before.source.pools.size {
+        if before.source.leads_to(loot, level, pool, at)
+            and promises_item(entry, loot, level, owned)
+            and entry.guarantee is some(guarantee) {
+          before.counts(Promise {
+            pool,
+            place: Place { table: at, entry: position },
+            target: entry.target,
+            guarantee,
+          })
+        }
       }
     }
   }

@@ -1,10 +1,11 @@
-// What one table offers one player, and how a draw chooses from that. Draws and their odds both
-// take their weights from here.
+// What a roll's tables offer one player, and how a draw chooses from that. Draws and their odds
+// both take their weights from here.
 
 import random
 
 import ./lottery { drawn, holds_ticket, pick, prize, total_weight }
-import ./routes { Place, Routes, can_reach, entry_of, is_for_level, is_path, reaches_on }
+import ./pools { Plan, Source, draws_on }
+import ./routes { Place, Routes, entry_of, is_for_level, is_path }
 import ./situations { Situation, entries_of, has_same_items }
 import ./tables { Entry, Loot, Step, Target }
 
@@ -66,61 +67,76 @@ spec fn true_stock(situation: Situation, target: Target) -> Stock {
   if situation.has_left(target) { :only_blanks } else { :empty }
 }
 
-// One player's visit to one table, which may last for several rolls.
+// One player's visit to what they roll, which may last for several rolls.
 pub type Visit {
   pub readonly loot: read Loot,
-  pub readonly routes: Routes,
+  pub readonly plan: Plan,
   // What the player came with, and the unique items that have dropped since.
   pub readonly owned: Set<Text>,
   // What's left in each table that's reached.
   stock: List<Stock>,
 }
-  claim @routes.are_right(@loot)
-  claim is_stock_right(@loot, @routes, @owned, @stock, @routes.reached)
+  claim @plan.is_right(@loot)
+  claim is_stock_right(@loot, @plan, @owned, @stock, @plan.reached)
 
-spec fn situation_of(loot: Loot, routes: Routes, owned: Set<Text>) -> Situation {
-  Situation { loot, level: routes.level, owned }
+spec fn situation_of(loot: Loot, plan: Plan, owned: Set<Text>) -> Situation {
+  Situation { loot, level: plan.level, owned }
 }
 
-pub spec fn Visit.situation(self) -> Situation { situation_of(@loot, @routes, @owned) }
+pub spec fn Visit.situation(self) -> Situation { situation_of(@loot, @plan, @owned) }
 
-// The table that's rolled.
-pub spec fn Visit.root(self) -> Target { :table(@loot.tables[@routes.root].name) }
+pub spec fn Visit.is_open(self, pool: Int) -> Bool { @plan.source.is_open(@plan.level, pool) }
+
+// The table in which a pool's draws begin.
+pub spec fn Visit.root(self, pool: Int) -> Target { @plan.source.table_of(pool) }
+
+// Whether any open pool leads to the table `at`.
+pub spec fn Visit.reaches_table(self, at: Int) -> Bool {
+  @plan.source.reaches(@loot, @plan.level, at)
+}
+
+pub fn Visit.routes_of(self, pool: Size) -> read Routes {
+  proved require @is_open(pool)
+  claim result.are_right(@loot) and result.level == @plan.level
+  claim @root(pool) == :table(@loot.tables[result.root].name)
+
+  @plan.routes[pool] else panic("an open pool has routes")
+}
 
 spec fn is_stock_right(
   loot: Loot,
-  routes: Routes,
+  plan: Plan,
   owned: Set<Text>,
   stock: [Stock],
   tables: [Size],
 ) -> Bool {
   stock.size == loot.tables.size and every at in tables {
     at < loot.tables.size
-      and stock[at] == true_stock(situation_of(loot, routes, owned), :table(loot.tables[at].name))
+      and stock[at] == true_stock(situation_of(loot, plan, owned), :table(loot.tables[at].name))
   }
 }
 
-pub fn Visit.new(loot: Loot, root: Size, level: Int, owned: Set<Text>) -> Visit {
+pub fn Visit.new(loot: Loot, take source: Source, level: Int, owned: Set<Text>) -> Visit {
   claim identical(result.loot, loot) and identical(result.owned, owned)
-  claim result.routes.root == root and result.routes.level == level
+  claim result.plan.source == old source and result.plan.level == level
 
-  routes = Routes.new(loot, root, level)
+  plan = Plan.new(loot, source, level)
   var stock = List.filled(loot.tables.size, Stock.empty)
-  take_stock(loot, routes, owned, edit stock)
-  Visit { loot, routes, owned, stock }
+  take_stock(loot, plan, owned, edit stock)
+  Visit { loot, plan, owned, stock }
 }
 
 // Inner tables go first, since an entry's weight depends on the table that it leads to.
-fn take_stock(loot: Loot, routes: Routes, owned: Set<Text>, edit stock: List<Stock>) {
-  proved require routes.are_right(loot) and stock.size == loot.tables.size
-  claim is_stock_right(loot, routes, owned, stock, routes.reached)
+fn take_stock(loot: Loot, plan: Plan, owned: Set<Text>, edit stock: List<Stock>) {
+  proved require plan.is_right(loot) and stock.size == loot.tables.size
+  claim is_stock_right(loot, plan, owned, stock, plan.reached)
 
-  for left, at in reverse routes.reached {
-    invariant is_stock_right(loot, routes, owned, stock, routes.reached[left..])
+  for left, at in reverse plan.reached {
+    invariant is_stock_right(loot, plan, owned, stock, plan.reached[left..])
 
-    proof reaches_on(loot, routes.root, routes.level, at)
+    proof draws_on(loot, plan.source, plan.level, at)
     var best = Stock.empty
-    spec situation = situation_of(loot, routes, owned)
+    spec situation = situation_of(loot, plan, owned)
     for done, entry in loot.tables[at].entries {
       invariant every earlier in loot.tables[at].entries[..done] {
         situation.weight(earlier) == 0 or not situation.has_item(earlier.target)
@@ -130,7 +146,7 @@ fn take_stock(loot: Loot, routes: Routes, owned: Set<Text>, edit stock: List<Sto
       invariant (best is :only_blanks)
         == any earlier in loot.tables[at].entries[..done] { situation.weight(earlier) > 0 }
 
-      if entry.weight == 0 or not entry.is_open(routes.level) { continue }
+      if entry.weight == 0 or not entry.is_open(plan.level) { continue }
       found = stock_of(entry.target, loot, owned, stock)
       if found is not :empty { best = found }
       if best is :items { break }
@@ -150,14 +166,13 @@ fn stock_of(target: Target, loot: Loot, owned: Set<Text>, stock: [Stock]) -> Sto
 
 // Returns whether the entry is for this player, and still leads to what the draw may give.
 fn Visit.offers(self, entry: Entry, kind: DrawKind) -> Bool {
-  entry.is_open(@routes.level) and @may_choose(entry.target, kind)
+  entry.is_open(@plan.level) and @may_choose(entry.target, kind)
 }
 
 // Whether a draw could come to this target, as far as levels go. Stock is only kept for those.
 pub spec fn Visit.reaches(self, target: Target) -> Bool {
   if target is :table(name) {
-    @loot.table_positions.get(name) is some(at)
-      and can_reach(@loot, @routes.root, @routes.level, at)
+    @loot.table_positions.get(name) is some(at) and @reaches_table(at)
   }
 }
 
@@ -180,7 +195,7 @@ pub fn Visit.has_item(self, target: Target) -> Bool {
 
 // Returns the entry's weight for this player, which is 0 if it isn't offered.
 pub fn Visit.weight(self, entry: Entry, kind: DrawKind) -> u32 {
-  claim if @reaches(entry.target) or not is_for_level(entry, @routes.level) {
+  claim if @reaches(entry.target) or not is_for_level(entry, @plan.level) {
     result == @situation().for_draw(kind).weight(entry)
   }
 
@@ -188,7 +203,7 @@ pub fn Visit.weight(self, entry: Entry, kind: DrawKind) -> u32 {
 }
 
 pub fn Visit.weights(self, at: Size, kind: DrawKind) -> List<Int> {
-  claim if can_reach(@loot, @routes.root, @routes.level, at) {
+  claim if @reaches_table(at) {
     result == @loot.tables[at].entries.map(entry => @situation().for_draw(kind).weight(entry))
   }
 
@@ -197,23 +212,22 @@ pub fn Visit.weights(self, at: Size, kind: DrawKind) -> List<Int> {
 
 // A draw adds its item to what's owned if that's unique, and so it can't have been owned before.
 pub spec fn is_collected(draw: Draw, before: Visit, after: Visit) -> Bool {
-  identical(after.loot, before.loot)
-    and identical(after.routes, before.routes)
-    and every item: Text {
-      gained = if before.loot.is_unique(item) and draw.item == item { 1 } else { 0 }
-      copies(after.owned, item) == copies(before.owned, item) + gained
-    }
+  identical(after.loot, before.loot) and identical(after.plan, before.plan) and every item: Text {
+    gained = if before.loot.is_unique(item) and draw.item == item { 1 } else { 0 }
+    copies(after.owned, item) == copies(before.owned, item) + gained
+  }
 }
 
-// Draws from the table that's rolled.
-pub fn Visit.draw(edit self, edit rng: random.Rng) -> Draw {
+// Draws from a pool's table.
+pub fn Visit.draw(edit self, pool: Size, edit rng: random.Rng) -> Draw {
+  proved require @is_open(pool)
   claim is_collected(result, old self, self)
-  claim result.is_true(@loot, @routes.level, @root()) and result.guarantee is none
-  claim result.path.is_empty() == not (old self).situation().has_left(@root())
-  claim result.item == drawn((old self).situation(), @root(), old rng)
+  claim result.is_true(@loot, @plan.level, @root(pool)) and result.guarantee is none
+  claim result.path.is_empty() == not (old self).situation().has_left(@root(pool))
+  claim result.item == drawn((old self).situation(), @root(pool), old rng)
 
   var path = List<Step>()
-  item = @descend(:table(@loot.tables[@routes.root].name), :ordinary, edit path, edit rng)
+  item = @descend(:table(@plan.source.pools[pool].table), :ordinary, edit path, edit rng)
   if item is some(name) { @collect(name) }
   Draw { item, path }
 }
@@ -222,18 +236,18 @@ fn Visit.entry_at(self, place: Place) -> read Entry {
   @loot.tables[place.table].entries[place.entry]
 }
 
-// Whether there's an entry at `place` that the player can reach, with an item left for them.
-pub spec fn Visit.can_take(self, place: Place) -> Bool {
-  can_reach(@loot, @routes.root, @routes.level, place.table)
+// Whether there's an entry at `place` that the pool leads to, with an item left for the player.
+pub spec fn Visit.can_take(self, pool: Int, place: Place) -> Bool {
+  @plan.source.leads_to(@loot, @plan.level, pool, place.table)
     and @loot.tables[place.table].entries.get(place.entry) is some(entry)
-    and is_for_level(entry, @routes.level)
+    and is_for_level(entry, @plan.level)
     and @situation().has_item(entry.target)
 }
 
 // Goes straight to the entry at `place`, and leaves it to chance which item below that drops.
-pub fn Visit.draw_through(edit self, place: Place, edit rng: random.Rng) -> Draw {
-  proved require @can_take(place)
-  claim result.is_true(@loot, @routes.level, @root())
+pub fn Visit.draw_through(edit self, pool: Size, place: Place, edit rng: random.Rng) -> Draw {
+  proved require @can_take(pool, place)
+  claim result.is_true(@loot, @plan.level, @root(pool))
   spec goal = (old @loot).tables[place.table].entries[place.entry]
   claim result.item == drawn((old self).situation().for_draw(:guaranteed), goal.target, old rng)
   claim result.item is not none
@@ -241,9 +255,9 @@ pub fn Visit.draw_through(edit self, place: Place, edit rng: random.Rng) -> Draw
   claim result.brings(goal.target)
   claim is_collected(result, old self, self)
 
-  proof reaches_on(@loot, @routes.root, @routes.level, place.table)
+  proof draws_on(@loot, @plan.source, @plan.level, place.table)
   entry = @entry_at(place)
-  var path = @routes.path_to(@loot, place)
+  var path = @routes_of(pool).path_to(@loot, place)
   proof has_same_items(@situation(), :guaranteed, entry.target)
   item = @descend(entry.target, :guaranteed, edit path, edit rng)
   draw = Draw { item, path, guarantee: entry.guarantee?.counter }
@@ -259,7 +273,9 @@ fn Visit.descend(
   edit path: List<Step>,
   edit rng: random.Rng,
 ) -> Text? {
-  proved require @reaches(start) and is_path(@loot, @routes.level, @root(), path, start)
+  // The table in which the path begins.
+  spec root = if (old path).first() is some(step) { Target.table(step.table) } else { start }
+  proved require @reaches(start) and is_path(@loot, @plan.level, root, path, start)
   spec situation = @situation().for_draw(kind)
   claim if result is some(name) { start == :item(name) or situation.has_left(:item(name)) }
   claim if kind is :guaranteed and situation.has_item(start) { result is not none }
@@ -268,7 +284,7 @@ fn Visit.descend(
   claim if start is :table(_) and not situation.may_choose(start) {
     result is none and path == old path
   } else {
-    is_path(@loot, @routes.level, @root(), path, ending(result))
+    is_path(@loot, @plan.level, root, path, ending(result))
   }
 
   var target = copy start
@@ -277,14 +293,14 @@ fn Visit.descend(
       or (start is :table(_) and situation.may_choose(start) and situation.may_choose(target))
     invariant drawn(situation, target, rng) == drawn(situation, start, old rng)
     invariant @reaches(target) and (old path).is_prefix_of(path)
-    invariant is_path(@loot, @routes.level, @root(), path, target)
+    invariant is_path(@loot, @plan.level, root, path, target)
 
     match target {
       :nothing => return none
       :item(name) => return name
       :table(name) => {
         at = @loot.table_positions[name]
-        proof reaches_on(@loot, @routes.root, @routes.level, at)
+        proof draws_on(@loot, @plan.source, @plan.level, at)
         weights = @weights(at, kind)
         total = weights.sum()
         prove (total > 0) == situation.may_choose(target)
@@ -324,5 +340,5 @@ fn holder_of(ticket: Int, weights: [Int]) -> Size {
 fn Visit.collect(edit self, item: Str) {
   if not @loot.is_unique(item) { return }
   @owned.add(item)
-  take_stock(@loot, @routes, @owned, edit @stock)
+  take_stock(@loot, @plan, @owned, edit @stock)
 }
