@@ -1,16 +1,9 @@
 // Keeps the promises that end a dry spell, and the counters that measure one.
 
-import random
-
-import ./pools { draws_on }
 import ./routes { Place, is_for_level }
-import ./situations { stays_empty }
 import ./tables { Entry, Guarantee, Loot, Target }
-import ./turns {
-  Standing, collects, counts_misses, goes_before, has_arrived, hides_no_path, is_fair_roll,
-  is_never_early, is_on_time, is_owed,
-}
-import ./visits { Draw, Visit, copies, times_given }
+import ./turns { Standing, goes_before, is_owed }
+import ./visits { Visit }
 
 // The number of misses in a row, by the name of a guarantee's counter. One that's absent is 0.
 pub type Counters = Map<Text, u32>
@@ -19,7 +12,7 @@ pub type Counters = Map<Text, u32>
 pub data Promise { pool: Size, place: Place, target: Target, guarantee: Guarantee }
 
 // Whether the entry guarantees an item that the player can have at their level.
-pub spec fn promises_item(entry: Entry, loot: Loot, level: Int, owned: Set<Text>) -> Bool {
+pub spec fn promises_item(entry: Entry, loot: Loot, level: Int, owned: [Text]) -> Bool {
   entry.guarantee is not none
     and is_for_level(entry, level)
     and entry.target is :item(item)
@@ -99,40 +92,6 @@ fn eligible_in(visit: Visit, pool: Size) -> List<Promise> {
   promises
 }
 
-// Returns the guarantees that the next roll has to keep, in order.
-pub fn due(visit: Visit, counters: Counters) -> List<Promise> {
-  spec standing = standing_of(visit, counters)
-  claim every promise: Promise { result.has(promise) == standing.is_due(promise) }
-  claim standing.is_first_due(result.first()?.guarantee.counter)
-  claim if result.first() is some(first) {
-    standing.start(first.guarantee.counter) == first.target and visit.reaches(first.target)
-  }
-
-  promises = eligible(visit)
-  kept = promises.filter(promise => promise.is_due(counters))
-  spec at = promises.find_where(promise => promise.is_due(counters)) else 0
-  prove if not kept.is_empty() {
-    kept[0] == promises[at]
-      and standing.is_first_due(kept[0].guarantee.counter)
-      and visit.reaches(kept[0].target)
-  } by {
-    first_in_order(standing, promises, at)
-    draws_on(visit.loot, visit.plan.source, visit.plan.level, promises[at].place.table)
-  }
-
-  kept
-}
-
-// The first of those that's due decides the first draw.
-proof fn first_in_order(standing: Standing, promises: [Promise], at: Int) {
-  require are_in_order(promises),
-    every promise: Promise { promises.has(promise) == standing.counts(promise) }
-  require 0 <= at < promises.size, standing.is_due(promises[at])
-  require every earlier in promises[..at] { not standing.is_due(earlier) }
-  claim standing.is_first_due(promises[at].guarantee.counter)
-  claim standing.start(promises[at].guarantee.counter) == promises[at].target
-}
-
 pub fn misses(counters: Counters, counter: Str) -> u32 {
   claim result == if counters.has(counter) { counters[counter] } else { 0 }
 
@@ -143,111 +102,6 @@ pub fn misses(counters: Counters, counter: Str) -> u32 {
 // shortened since the game was saved.
 pub fn Promise.is_due(self, counters: Counters) -> Bool {
   Int(misses(counters, @guarantee.counter)) + 1 >= @guarantee.within
-}
-
-pub spec fn are_collected(draws: [Draw], before: Visit, after: Visit) -> Bool {
-  identical(after.loot, before.loot) and identical(after.plan, before.plan) and every item: Text {
-    gained = if before.loot.is_unique(item) { times_given(draws, item) } else { 0 }
-    copies(after.owned, item) == copies(before.owned, item) + gained
-  }
-}
-
-// Makes one roll. That's a draw for each promise that's due, or else one ordinary draw.
-pub fn roll_once(edit visit: Visit, edit counters: Counters, edit rng: random.Rng) -> List<Draw> {
-  proved require visit.plan.source.pools.size == 1 and visit.is_open(0)
-  claim are_collected(result, old visit, visit)
-  claim every draw in result { draw.is_true(visit.loot, visit.plan.level, visit.root(0)) }
-  claim every draw in result { draw.guarantee is none or draw.item is not none }
-  spec before = standing_of(old visit, old counters)
-  claim is_fair_roll(before, result, standing_of(visit, counters))
-  claim result.first() is some(draw) and before.draws_first(old rng, draw)
-
-  promises = eligible(visit)
-  prove every promise in promises { before.counts(promise) }
-  var draws = List<Draw>(), arrived = Set<Target>()
-  for done, promise in promises {
-    invariant are_collected(draws, old visit, visit)
-    invariant every target: Target { arrived.has(target) == has_arrived(draws, target) }
-
-    // Each draw so far was owed, which is why no guarantee comes early.
-    invariant every at, draw in draws { before.is_forced(draws[..at], draw) }
-    invariant every draw in draws { draw.item is not none }
-    invariant if draws.first() is some(draw) {
-      before.draws_first(old rng, draw)
-    } else {
-      identical(rng, old rng)
-    }
-
-    invariant if draws.is_empty() {
-      identical(visit, old visit)
-        and every earlier in promises[..done] { not before.is_due(earlier) }
-    }
-
-    invariant every earlier in promises[..done] {
-      if before.is_due(earlier) {
-        arrived.has(earlier.target) or not visit.situation().has_item(earlier.target)
-      }
-    }
-
-    proof draws_on(visit.loot, visit.plan.source, visit.plan.level, promise.place.table)
-    prove before.counts(promise)
-
-    // An earlier draw may have kept this promise, or taken the last item from its table.
-    if promise.is_due(counters)
-        and not arrived.has(promise.target)
-        and visit.has_item(promise.target) {
-      spec was = visit.situation()
-      spec earlier = draws
-      draw = visit.draw_through(promise.pool, promise.place, edit rng)
-      prove before.is_forced(earlier, draw)
-      prove if earlier.is_empty() { before.draws_first(old rng, draw) } by {
-        first_in_order(before, promises, done)
-      }
-
-      prove every target: Target {
-        if visit.situation().has_item(target) { was.has_item(target) }
-      } by {
-        stays_empty(was, visit.situation(), target)
-      }
-
-      record(draw, edit draws, edit arrived)
-    }
-  }
-
-  if draws.is_empty() { record(visit.draw(0, edit rng), edit draws, edit arrived) }
-  prove before.draws_first(old rng, draws[0])
-  counters = counted(counters, promises, arrived)
-
-  // These are the five parts of a fair roll.
-  prove counts_misses(before, draws, standing_of(visit, counters))
-  prove is_on_time(before, draws, standing_of(visit, counters))
-  prove is_never_early(before, draws)
-  prove hides_no_path(before, draws)
-  prove collects(before, draws, standing_of(visit, counters))
-  draws
-}
-
-// An item arrives when it drops, and a table when a draw chooses from it and ends in an item.
-fn record(take draw: Draw, edit draws: List<Draw>, edit arrived: Set<Target>) {
-  claim draws == old draws + [old draw]
-  claim every target: Target {
-    arrived.has(target) == ((old arrived).has(target) or (old draw).brings(target))
-  }
-
-  if draw.item is some(name) {
-    for done, step in draw.path {
-      invariant every target: Target {
-        is_passed = any earlier in draw.path[..done] { target == :table(earlier.table) }
-        arrived.has(target) == ((old arrived).has(target) or is_passed)
-      }
-
-      arrived.add(:table(step.table))
-    }
-
-    arrived.add(:item(name))
-  }
-
-  draws.push(draw)
 }
 
 spec fn are_counted(
@@ -271,8 +125,8 @@ spec fn are_counted(
 }
 
 // Returns the counters after a roll. Each is worked out from `before`, so that one which several
-// entries share still counts a single miss.
-fn counted(before: Counters, promises: [Promise], arrived: Set<Target>) -> Counters {
+// entries or pools share still counts a single miss.
+pub fn counted(before: Counters, promises: [Promise], arrived: Set<Target>) -> Counters {
   proved require every a in promises {
     every b in promises {
       if a.guarantee.counter == b.guarantee.counter { a.target == b.target }

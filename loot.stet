@@ -1,19 +1,20 @@
-// Rolls nested loot tables. The library keeps no state about players: each call is given all that
-// it needs.
+// Rolls nested loot tables, and hoards of them. The library keeps no state about players: each call
+// is given all that it needs.
 
 import big
 import random
 
 import ./fractions { Fraction }
-import ./guarantees { Counters, Promise, standing_of }
+import ./guarantees { Counters, Promise, eligible, standing_of }
 import ./odds { Outcome, are_exact, outcomes_from, total_chance }
 import ./pools { Source }
+import ./rolls { Roll, roll_once }
 import ./rules {
   History, are_fair, blanks_lose_no_misses, forces_only_items, goes_on, has_collected,
   has_no_second_copy, has_true_paths, keeps_guarantees, loses_no_misses, standing_at,
 }
 import ./tables { BadTables, Loot, Pool }
-import ./visits { Draw, DrawKind, Visit }
+import ./visits { Draw, Visit }
 
 pub data Player {
   level: Int,
@@ -24,7 +25,8 @@ pub data Player {
 
 // What a call of `roll` gave.
 pub data Haul {
-  // The draws of each roll, in order. A roll has one, unless several guarantees fall due on it.
+  // The draws of each roll, in order. A table's roll has one, unless several guarantees fall due on
+  // it, and a hoard's has those of each open pool.
   rolls: List<List<Draw>>,
   // All of the player's counters, to save in place of the old ones.
   counters: Counters,
@@ -35,8 +37,11 @@ pub data Odds {
   // Each item that it may give, in the order in which they were loaded, and then getting nothing if
   // that's possible.
   outcomes: List<Outcome>,
-  // The counters of the guarantees that the next roll has to keep. The first one decides the draw.
+  // The counters of the guarantees that the roll has to keep, in this pool or a later one.
   due: List<Text>,
+  // These are what the draw itself will have.
+  guarantee: Text?,
+  pool: Size?,
 }
 
 pub data UnknownTable { name: Text }
@@ -45,12 +50,12 @@ UnknownTable is Shown {
   fn text(self) -> Text { "there's no table called '{@name}'" }
 }
 
-// Rolls a table `count` times. The same arguments always give the same haul, so pass a new seed to
-// each call. A unique item that drops counts as owned for the rest of the call.
+// Rolls a table or a hoard `count` times. The same arguments always give the same haul, so pass a
+// new seed to each call. A unique item that drops counts as owned for the rest of the call.
 export fn roll(loot: Loot, table: Str, player: Player, seed: u64, count: Size = 1) -> Haul
     fails UnknownTable {
   claim if succeeds { result.rolls.size == count }
-  claim fails == not loot.table_positions.has(table)
+  claim fails == not (loot.table_positions.has(table) or loot.hoards.has(table))
 
   // A unique item drops once at most, and never for a player who has it.
   claim if succeeds { has_no_second_copy(loot, player.owned, result.rolls) }
@@ -108,7 +113,7 @@ export fn roll(loot: Loot, table: Str, player: Player, seed: u64, count: Size = 
     invariant blanks_lose_no_misses(player.counters, rolls, counters)
     invariant has_collected(first, rolls, standing_of(visit, counters))
 
-    draws = guarantees.roll_once(edit visit, edit counters, edit rng)
+    draws = roll_once(edit visit, edit counters, edit rng)
     proof goes_on(
       loot,
       table,
@@ -127,12 +132,12 @@ export fn roll(loot: Loot, table: Str, player: Player, seed: u64, count: Size = 
 
 // Returns the exact odds of the first draw that `roll` would make for this player.
 export fn next_odds(loot: Loot, table: Str, player: Player) -> Odds fails UnknownTable {
-  claim fails == not loot.table_positions.has(table)
+  claim fails == not (loot.table_positions.has(table) or loot.hoards.has(table))
 
   // The chances, with that of getting nothing, add up to exactly one.
   claim if succeeds { total_chance(result.outcomes).equals(1, 1) }
 
-  // It lists just the guarantees that are due, beginning with the one that decides the draw.
+  // It lists just the guarantees that are due.
   spec standing = standing_at(loot, table, player)
   claim if succeeds {
     every counter: Text {
@@ -142,37 +147,59 @@ export fn next_odds(loot: Loot, table: Str, player: Player) -> Odds fails Unknow
     }
   }
 
-  claim if succeeds { standing.is_first_due(result.due.first()) }
+  // It names the pool and the guarantee of the draw that the roll begins with.
+  claim if succeeds { standing.comes_next([], result.pool, result.guarantee) }
 
   // A guarantee never trades the player's draw for one that may give nothing.
-  claim if succeeds and not result.due.is_empty() {
+  claim if succeeds and result.guarantee is not none {
     every outcome in result.outcomes { outcome.item is not none }
   }
 
   // Each chance is the share of the tickets that lead to its outcome, from where that draw starts.
   claim if succeeds {
-    first = result.due.first()
-    are_exact(result.outcomes, standing.situation_for(first), standing.start(first))
+    are_exact(
+      result.outcomes,
+      standing.situation_for(result.guarantee),
+      standing.start(result.pool, result.guarantee),
+    )
   }
 
   visit = begin_visit(loot, table, player)
-  due = guarantees.due(visit, player.counters)
-  prove identical(standing, standing_of(visit, player.counters))
-  start = due.first()?.target else :table(table)
-  kind: DrawKind = if due.is_empty() { :ordinary } else { :guaranteed }
-  counters = Set.of(due.map(promise => promise.guarantee.counter)).keys()
-  prove every promise in due { standing.is_due(promise) }
-  prove every counter: Text {
-    counters.has(counter) == any promise in due { promise.guarantee.counter == counter }
+  var so_far = Roll.new(visit, player.counters, eligible(visit))
+  turn = so_far.next_turn(visit) else panic("a roll has at least one draw")
+  due = Set.of(so_far.pending(visit).map(promise => promise.guarantee.counter)).keys()
+  source = visit.plan.source
+  match turn {
+    :ordinary(pool) => Odds {
+      outcomes: outcomes_from(visit, :table(source.pools[pool].table), :ordinary),
+      due,
+      guarantee: none,
+      pool: source.label(pool),
+    }
+    :guaranteed(promise) => Odds {
+      outcomes: outcomes_from(visit, promise.target, :guaranteed),
+      due,
+      guarantee: promise.guarantee.counter,
+      pool: source.label(promise.pool),
+    }
+    :no_pool => Odds {
+      outcomes: outcomes_from(visit, :nothing, :ordinary),
+      due,
+      guarantee: none,
+      pool: none,
+    }
   }
-
-  prove counters.first() == due.first()?.guarantee.counter
-  Odds { outcomes: outcomes_from(visit, start, kind), due: counters }
 }
 
-fn begin_visit(loot: Loot, table: Str, player: Player) -> Visit fails UnknownTable {
-  if not loot.table_positions.has(table) { fail UnknownTable { name: table } }
-  source = Source { pools: [Pool { table, draws: 1 }], is_hoard: false }
+fn begin_visit(loot: Loot, name: Str, player: Player) -> Visit fails UnknownTable {
+  source = if loot.hoards.get(name) is some(pools) {
+    Source { pools, is_hoard: true }
+  } else if loot.table_positions.has(name) {
+    Source { pools: [Pool { table: name, draws: 1 }], is_hoard: false }
+  } else {
+    fail UnknownTable { name }
+  }
+
   Visit.new(loot, source, player.level, player.owned)
 }
 

@@ -3,18 +3,44 @@
 import ./routes { Routes, can_reach, is_for_level, is_rising, reaches_on }
 import ./situations { position_of }
 import ./tables { Loot, Pool, Target }
+import ./visits { Draw }
 
 // What's rolled. A table is rolled as one pool of one draw.
 pub data Source { pools: List<Pool>, is_hoard: Bool }
 
-pub spec fn source_called(_loot: Loot, name: Text) -> Source {
+pub spec fn source_called(loot: Loot, name: Text) -> Source {
+  if loot.hoards.get(name) is some(pools) { return Source { pools, is_hoard: true } }
   Source { pools: [Pool { table: name, draws: 1 }], is_hoard: false }
 }
+
+// Returns what a draw from this pool gives as its pool. A table's draws have none.
+pub fn Source.label(self, pool: Size) -> Size? {
+  if @is_hoard { pool } else { none }
+}
+
+// The pool that a draw with this label comes from, or -1 if that's no pool.
+pub spec fn Source.pool_of(self, label: Size?) -> Int {
+  if @is_hoard { return label else -1 }
+  if label is none { 0 } else { -1 }
+}
+
+// Where the path of a draw with this label begins.
+pub spec fn Source.start(self, label: Size?) -> Target { @table_of(@pool_of(label)) }
 
 // Whether there's a pool at this position, whose range of levels includes the player's.
 pub spec fn Source.is_open(self, level: Int, pool: Int) -> Bool {
   @pools.get(pool) is some(each)
     and (each.min_level else level) <= level <= (each.max_level else level)
+}
+
+// The number of draws that a pool has for a player of this level.
+pub spec fn Source.draws_of(self, level: Int, pool: Int) -> Int {
+  if @is_open(level, pool) { @pools[pool].draws } else { 0 }
+}
+
+// How many of these draws come from the pool.
+pub spec fn Source.made_by(self, pool: Int, draws: [Draw]) -> Int {
+  draws.count(draw => @pool_of(draw.pool) == pool)
 }
 
 // The table in which a pool's draws begin.

@@ -29,10 +29,11 @@ pub proof fn odds_are_of_the_next_draw(
   // all the tickets that it might have had.
   claim if next_odds(loot, table, player) returns odds
       and roll(loot, table, player, seed, count) returns haul {
-    start = standing.start(odds.due.first())
-    situation = standing.situation_for(odds.due.first())
+    start = standing.start(odds.pool, odds.guarantee)
+    situation = standing.situation_for(odds.guarantee)
     draw = haul.rolls[0][0]
-    draw.guarantee == odds.due.first()
+    draw.pool == odds.pool
+      and draw.guarantee == odds.guarantee
       and draw.item == drawn(situation, start, random.new(seed))
       and are_exact(odds.outcomes, situation, start)
   }
@@ -51,7 +52,7 @@ pub proof fn odds_are_of_the_next_draw(
       was_possible(
         standing.situation_for(draw.guarantee),
         draw.item,
-        standing.start(draw.guarantee),
+        standing.start(draw.pool, draw.guarantee),
         random.new(seed),
         0,
       )
@@ -111,8 +112,12 @@ spec fn eligible_kills(loot: Loot, kills: [Kill], at: Int, entry: Entry) -> Int 
   kills.count(kill => is_eligible(loot, kill.table, kill.level, kill.owned, at, entry))
 }
 
+// Whether the kill counts toward the promise's entry, by any of its pools.
 spec fn Kill.counts(self, loot: Loot, owned: Set<Text>, promise: Promise) -> Bool {
-  is_owed(promise, Situation { loot, level: @level, owned }, source_called(loot, @table))
+  situation = Situation { loot, level: @level, owned: owned.keys() }
+  any pool: Size {
+    is_owed(Promise { ..promise, pool }, situation, source_called(loot, @table))
+  }
 }
 
 // Plays a game in the same way, and returns whether an item ever drops from `table`.

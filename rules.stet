@@ -23,7 +23,8 @@ pub spec fn is_eligible(
   at: Int,
   entry: Entry,
 ) -> Bool {
-  source_called(loot, table).reaches(loot, level, at) and promises_item(entry, loot, level, owned)
+  source_called(loot, table).reaches(loot, level, at)
+    and promises_item(entry, loot, level, owned.keys())
 }
 
 // How many rolls in a row have missed the item, if `before` had when these began. A unique item's
@@ -37,14 +38,17 @@ spec fn dry_spell(loot: Loot, item: Str, before: Int, rolls: [List<Draw>]) -> In
 
 pub spec fn has_no_second_copy(loot: Loot, owned: Set<Text>, rolls: [List<Draw>]) -> Bool {
   every item: Text {
-    if loot.is_unique(item) { copies(owned, item) + total_given(rolls, item) <= 1 }
+    if loot.is_unique(item) { copies(owned.keys(), item) + total_given(rolls, item) <= 1 }
   }
 }
 
-// Each path leads from the table that was rolled to the drop, by entries for the player's level.
+// Each path leads to the drop from the table that was rolled, or from its pool's table, by entries
+// for the player's level.
 pub spec fn has_true_paths(loot: Loot, table: Text, level: Int, rolls: [List<Draw>]) -> Bool {
   every draws in rolls {
-    every draw in draws { draw.is_true(loot, level, :table(table)) }
+    every draw in draws {
+      draw.is_true(loot, level, source_called(loot, table).start(draw.pool))
+    }
   }
 }
 
@@ -115,7 +119,7 @@ pub spec fn History.is_of(self, first: Standing, rolls: [List<Draw>], last: Coun
 pub spec fn standing_at(loot: Loot, table: Str, player: Player) -> Standing {
   Standing {
     source: source_called(loot, table),
-    situation: Situation { loot, level: player.level, owned: player.owned },
+    situation: Situation { loot, level: player.level, owned: player.owned.keys() },
     counters: player.counters,
   }
 }

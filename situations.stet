@@ -3,12 +3,29 @@
 
 import ./routes { is_for_level }
 import ./tables { Entry, Loot, Target }
-import ./visits { DrawKind }
+import ./visits { Draw, DrawKind, times_given }
 
 // All that decides a draw's chances.
-pub spec data Situation { loot: Loot, level: Int, owned: Set<Text>, kind: DrawKind = :ordinary }
+pub spec data Situation { loot: Loot, level: Int, owned: List<Text>, kind: DrawKind = :ordinary }
 
 pub spec fn Situation.for_draw(self, kind: DrawKind) -> Situation { Situation { ..self, kind } }
+
+// The player owns a unique item from the draw after the one that gives it.
+pub spec fn Situation.with_drop(self, item: Text?) -> Situation {
+  name = item else return self
+  if @loot.is_unique(name) { Situation { ..self, owned: @owned + [name] } } else { self }
+}
+
+pub spec fn Situation.after(self, draws: [Draw]) -> Situation {
+  claim identical(result.loot, @loot) and result.level == @level and result.kind == @kind
+  claim every item: Text {
+    is_gained = @loot.is_unique(item) and times_given(draws, item) > 0
+    result.owned.has(item) == (@owned.has(item) or is_gained)
+  }
+
+  last = draws.last() else return self
+  @after(draws[..draws.size - 1]).with_drop(last.item)
+}
 
 // A table's position in `Loot.tables`. Any other target comes after all of the tables.
 pub spec fn position_of(loot: Loot, target: Target) -> Int {

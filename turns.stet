@@ -5,6 +5,7 @@ import random
 import ./guarantees { Counters, Promise, misses, promises_item }
 import ./lottery { drawn }
 import ./pools { Source }
+import ./rolls { Turn }
 import ./routes { Place, is_for_level }
 import ./situations { Situation }
 import ./tables { Target }
@@ -80,12 +81,10 @@ pub spec fn Standing.is_forced(self, earlier: [Draw], draw: Draw) -> Bool {
   }
 }
 
-// A roll is one ordinary draw if nothing's due. Otherwise it has no draw that it doesn't owe.
+// A roll has no guaranteed draw that it doesn't owe.
 pub spec fn is_never_early(before: Standing, draws: [Draw]) -> Bool {
-  if any promise: Promise { before.is_due(promise) } {
-    every at, draw in draws { before.is_forced(draws[..at], draw) }
-  } else {
-    draws.size == 1 and draws[0].guarantee is none
+  every at, draw in draws {
+    draw.guarantee is none or before.is_forced(draws[..at], draw)
   }
 }
 
@@ -97,24 +96,53 @@ pub spec fn goes_before(a: Promise, b: Promise) -> Bool {
   a.place.entry < b.place.entry
 }
 
-// Whether this is the counter of the guarantee that decides the first draw, or none if none is due.
-pub spec fn Standing.is_first_due(self, counter: Text?) -> Bool {
-  if counter is none {
-    return every promise: Promise { not @is_due(promise) }
-  }
+// Whether the promise is due, and the earlier draws have neither kept it nor left it with no item.
+pub spec fn Standing.is_pending(self, earlier: [Draw], promise: Promise) -> Bool {
+  @is_due(promise)
+    and not has_arrived(earlier, promise.target)
+    and @situation.after(earlier).has_item(promise.target)
+}
 
-  any first: Promise {
-    @is_due(first) and first.guarantee.counter == counter and every other: Promise {
-      if @is_due(other) { not goes_before(other, first) }
-    }
+// Whether the pool is open, and hasn't yet made its number of draws.
+pub spec fn Standing.has_draws_left(self, earlier: [Draw], pool: Int) -> Bool {
+  @source.made_by(pool, earlier) < @source.draws_of(@situation.level, pool)
+}
+
+// Whether this turn follows the earlier draws. It's in the first pool that has a draw left or a
+// promise to keep, and the promises go first.
+pub spec fn Standing.is_next(self, earlier: [Draw], turn: Turn) -> Bool {
+  match turn {
+    :ordinary(pool) => @has_draws_left(earlier, pool)
+      and (every other in 0..pool { not @has_draws_left(earlier, other) })
+      and every promise: Promise { promise.pool > pool or not @is_pending(earlier, promise) }
+    :guaranteed(first) => @is_pending(earlier, first)
+      and (every other in 0..first.pool { not @has_draws_left(earlier, other) })
+      and every other: Promise {
+        not (goes_before(other, first) and @is_pending(earlier, other))
+      }
+    :no_pool => earlier.is_empty()
+      and every pool in 0..@source.pools.size { not @source.is_open(@situation.level, pool) }
   }
 }
 
+// Whether these are the pool and the guarantee that the turn's draw gives.
+pub spec fn Standing.names(self, turn: Turn, pool: Size?, counter: Text?) -> Bool {
+  match turn {
+    :ordinary(at) => @source.pool_of(pool) == at and counter is none
+    :guaranteed(promise) =>
+      @source.pool_of(pool) == promise.pool and counter == promise.guarantee.counter
+    :no_pool => pool is none and counter is none
+  }
+}
+
+pub spec fn Standing.comes_next(self, earlier: [Draw], pool: Size?, counter: Text?) -> Bool {
+  any turn: Turn { @is_next(earlier, turn) and @names(turn, pool, counter) }
+}
+
 // Where chance takes over, in a draw that's forced by the guarantee with this counter, or by none.
-pub spec fn Standing.start(self, counter: Text?) -> Target {
-  loot = @situation.loot
-  if counter is some(name) { return loot.counter_targets.get(name) else :nothing }
-  @source.table_of(0)
+pub spec fn Standing.start(self, pool: Size?, counter: Text?) -> Target {
+  name = counter else return @source.start(pool)
+  @situation.loot.counter_targets.get(name) else :nothing
 }
 
 // What decides that draw's chances from there on.
@@ -126,8 +154,8 @@ pub spec fn Standing.situation_for(self, counter: Text?) -> Situation {
 pub spec fn Standing.draws_first(self, rng: random.Rng, draw: Draw) -> Bool {
   opaque
 
-  @is_first_due(draw.guarantee)
-    and draw.item == drawn(@situation_for(draw.guarantee), @start(draw.guarantee), rng)
+  @comes_next([], draw.pool, draw.guarantee)
+    and draw.item == drawn(@situation_for(draw.guarantee), @start(draw.pool, draw.guarantee), rng)
 }
 
 // The player gains the unique items that drop, and nothing else about them changes.
@@ -143,10 +171,13 @@ pub spec fn collects(before: Standing, draws: [Draw], after: Standing) -> Bool {
     }
 }
 
-// A draw has no path only if the table that's rolled has nothing for the player.
+// A draw has no path only if its table has nothing left for the player, or it has no table.
 pub spec fn hides_no_path(before: Standing, draws: [Draw]) -> Bool {
-  every draw in draws {
-    not draw.path.is_empty() or not before.situation.has_left(before.start(none))
+  every at, draw in draws {
+    table = before.source.start(draw.pool)
+    not draw.path.is_empty()
+      or table is :nothing
+      or not before.situation.after(draws[..at]).has_left(table)
   }
 }
 
@@ -158,6 +189,8 @@ pub spec fn is_fair_roll(before: Standing, draws: [Draw], after: Standing) -> Bo
     and is_on_time(before, draws, after)
     and is_never_early(before, draws)
     and hides_no_path(before, draws)
+    and (every at, draw in draws { before.comes_next(draws[..at], draw.pool, draw.guarantee) })
+    and every turn: Turn { not before.is_next(draws, turn) }
 }
 
 // What a fair roll means for guarantees on items.

@@ -13,11 +13,13 @@ import ./tables { Entry, Loot, Step, Target }
 pub data Draw {
   // None if the player got nothing.
   item: Text?,
-  // The entries that were taken, beginning in the table that was rolled. It's empty if that table
-  // had nothing left for the player.
+  // The entries that were taken, beginning in the table that was rolled, or in the pool's table.
+  // It's empty if that table had nothing left for the player, or if no pool was open.
   path: List<Step>,
   // The counter of the guarantee that forced this draw, if one did.
   guarantee: Text? = none,
+  // The position of the hoard's pool that made this draw, counting from 0. A table has no pools.
+  pool: Size? = none,
 }
 
 // A guaranteed draw has to end in an item, so it leaves out each entry that has none to give.
@@ -54,7 +56,7 @@ pub spec fn Draw.brings(self, target: Target) -> Bool {
 pub spec fn times_given(draws: [Draw], item: Str) -> Int { draws.count(draw => draw.item == item) }
 
 // A player has either one of a unique item or none.
-pub spec fn copies(owned: Set<Text>, item: Str) -> Int {
+pub spec fn copies(owned: [Text], item: Str) -> Int {
   if owned.has(item) { 1 } else { 0 }
 }
 
@@ -80,7 +82,7 @@ pub type Visit {
   claim is_stock_right(@loot, @plan, @owned, @stock, @plan.reached)
 
 spec fn situation_of(loot: Loot, plan: Plan, owned: Set<Text>) -> Situation {
-  Situation { loot, level: plan.level, owned }
+  Situation { loot, level: plan.level, owned: owned.keys() }
 }
 
 pub spec fn Visit.situation(self) -> Situation { situation_of(@loot, @plan, @owned) }
@@ -214,7 +216,7 @@ pub fn Visit.weights(self, at: Size, kind: DrawKind) -> List<Int> {
 pub spec fn is_collected(draw: Draw, before: Visit, after: Visit) -> Bool {
   identical(after.loot, before.loot) and identical(after.plan, before.plan) and every item: Text {
     gained = if before.loot.is_unique(item) and draw.item == item { 1 } else { 0 }
-    copies(after.owned, item) == copies(before.owned, item) + gained
+    copies(after.owned.keys(), item) == copies(before.owned.keys(), item) + gained
   }
 }
 
@@ -229,7 +231,7 @@ pub fn Visit.draw(edit self, pool: Size, edit rng: random.Rng) -> Draw {
   var path = List<Step>()
   item = @descend(:table(@plan.source.pools[pool].table), :ordinary, edit path, edit rng)
   if item is some(name) { @collect(name) }
-  Draw { item, path }
+  Draw { item, path, pool: @plan.source.label(pool) }
 }
 
 fn Visit.entry_at(self, place: Place) -> read Entry {
@@ -260,7 +262,7 @@ pub fn Visit.draw_through(edit self, pool: Size, place: Place, edit rng: random.
   var path = @routes_of(pool).path_to(@loot, place)
   proof has_same_items(@situation(), :guaranteed, entry.target)
   item = @descend(entry.target, :guaranteed, edit path, edit rng)
-  draw = Draw { item, path, guarantee: entry.guarantee?.counter }
+  draw = Draw { item, path, guarantee: entry.guarantee?.counter, pool: @plan.source.label(pool) }
   if draw.item is some(name) { @collect(name) }
   draw
 }

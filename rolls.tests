@@ -1,0 +1,161 @@
+import ./helpers { blank, draws_of, gives, leads_to, load, promised }
+import ./loot { Haul, Odds, Player, next_odds, roll }
+import ./tables { Entry, Item, Loot, Pool, Step }
+
+fn realm() -> Loot {
+  crown = promised("crown", 5, gives("Crown"))
+  sunblade = promised("sun", 5, gives("Sunblade"))
+  tables: List<(Str, List<Entry>)> = [
+    ("purse", [gives("gold")]),
+    ("treasure", [gives("potion", 6), gives("ruby", 2), crown, blank()]),
+    ("relics", [gives("Crown"), sunblade, blank(2)]),
+    ("altar", [gives("gold", 8), crown, sunblade]),
+    ("cave", [gives("gold"), promised("vault", 3, leads_to("vault", 0))]),
+    ("vault", [gives("ruby"), blank(3)]),
+    ("throne", [gives("Crown")]),
+    ("tomb", [gives("gold"), promised("throne", 3, leads_to("throne", 0))]),
+    ("crypt", [gives("gold"), promised("crown", 9, gives("Crown", 0))]),
+  ]
+  hoards: List<(Str, List<Pool>)> = [
+    ("dragon", [draws_of("purse"), draws_of("treasure", 3), draws_of("relics", from_level: 10)]),
+    ("lich", [draws_of("relics"), draws_of("treasure")]),
+    ("priest", [draws_of("altar"), draws_of("purse")]),
+    ("bishop", [draws_of("altar", 3)]),
+    ("troll", [draws_of("cave", 2), draws_of("cave", 2)]),
+    ("king", [draws_of("throne", 3, from_level: 10)]),
+    ("mummy", [draws_of("throne"), draws_of("tomb")]),
+    ("ghoul", [draws_of("crypt"), draws_of("treasure")]),
+    ("miser", [draws_of("purse", from_level: 11), draws_of("treasure")]),
+    ("ghost", []),
+  ]
+  items = ["gold", "potion", "ruby", "Crown", "Sunblade"].map(name => Item {
+    name,
+    is_unique: name is "Crown" | "Sunblade",
+  })
+
+  load(tables, hoards, items)
+}
+
+fn hero(counters: [(Text, u32)] = []) -> Player {
+  Player { level: 10, counters: Map.of_pairs(counters) }
+}
+
+// Writes each draw as its pool and its item, with "-" for none, and then any guarantee that forced
+// it.
+fn told(draws: [Draw]) -> Text {
+  draws.map(draw => "{label(draw.pool, draw.guarantee)} {draw.item else "-"}").join(", ")
+}
+
+fn label(pool: Size?, guarantee: Text?) -> Text {
+  position: Text = if pool is some(at) { "{at}" } else { "-" }
+  if guarantee is some(counter) { "{position}!{counter}" } else { position }
+}
+
+fn shown(odds: Odds) -> Text {
+  chances = odds.outcomes.map(outcome => "{outcome.item else "-"} {outcome.chance}")
+  "{label(odds.pool, odds.guarantee)} {chances.join(", ")}; due [{odds.due.join(" ")}]"
+}
+
+fn pools_of(haul: Haul) -> List<Int> { haul.rolls[0].map(draw => draw.pool else -1) }
+fn given(haul: Haul, item: Str) -> Int { haul.rolls[0].count(draw => draw.item == item) }
+
+test "a kill makes the draws of each open pool, and counts as one roll" (seed: u64) {
+  young = roll(realm(), "dragon", Player { level: 9 }, seed)
+  expect pools_of(young) == [0, 1, 1, 1] and young.rolls[0][0].item == "gold"
+  expect young.counters.keys() == ["crown"] and young.counters["crown"] == 1 - given(young, "Crown")
+
+  haul = roll(realm(), "dragon", hero(), seed)
+  expect pools_of(haul) == [0, 1, 1, 1, 2] and given(haul, "Crown") <= 1
+  expect haul.rolls[0].map(draw => draw.path[0].table).join(" ")
+    == "purse treasure treasure treasure relics"
+  expect haul.counters["crown"] == 1 - given(haul, "Crown")
+  expect haul.counters["sun"] == 1 - given(haul, "Sunblade")
+}
+
+test "a guarantee that's due takes the first draw of its own pool" (seed: u64) {
+  player = hero([("crown", 4)])
+  expect shown(next_odds(realm(), "dragon", player)) == "0 gold 1/1; due [crown]"
+
+  haul = roll(realm(), "dragon", player, seed)
+  expect pools_of(haul) == [0, 1, 1, 1, 2] and haul.counters["crown"] == 0
+  expect told(haul.rolls[0][..2]) == "0 gold, 1!crown Crown"
+}
+
+test "a lucky draw in an earlier pool keeps a later pool's guarantee" (seed: u64) {
+  player = hero([("crown", 4)])
+  expect shown(next_odds(realm(), "lich", player))
+    == "0 Crown 1/4, Sunblade 1/4, - 1/2; due [crown]"
+
+  haul = roll(realm(), "lich", player, seed)
+  [first, second] = haul.rolls[0] else panic("a lich gives two draws")
+  expect first.guarantee is none and given(haul, "Crown") == 1 and haul.counters["crown"] == 0
+  expect second.guarantee == if first.item == "Crown" { none } else { some("crown") }
+}
+
+test "guarantees use up their pool's draws, and other pools lose none" (seed: u64) {
+  player = hero([("crown", 4), ("sun", 4)])
+  expect told(roll(realm(), "priest", player, seed).rolls[0])
+    == "0!crown Crown, 0!sun Sunblade, 1 gold"
+  expect told(roll(realm(), "bishop", player, seed).rolls[0])
+    == "0!crown Crown, 0!sun Sunblade, 0 gold"
+  expect told(roll(realm(), "altar", player, seed).rolls[0]) == "-!crown Crown, -!sun Sunblade"
+}
+
+test "two pools of one table count one miss a kill, in one call or in single calls" (seed: u64) {
+  var singles = List<List<Draw>>(), player = hero()
+  for kill in 0..9 {
+    haul = roll(realm(), "troll", player, seed +% u64(kill))
+    singles.append(haul.rolls)
+    player.counters = haul.counters
+  }
+
+  plain = "0 gold, 0 gold, 1 gold, 1 gold"
+  rich = "0!vault ruby, 0 gold, 1 gold, 1 gold"
+  rolls = each(singles, roll(realm(), "troll", hero(), seed, 9).rolls)
+  expect rolls.map(draws => told(draws))
+    == [plain, plain, rich, plain, plain, rich, plain, plain, rich]
+}
+
+test "a pool still makes its draws once its table is empty" (seed: u64) {
+  crown = Draw { item: "Crown", path: [Step { table: "throne", entry: 0 }], pool: 0 }
+  nothing = Draw { item: none, path: [], pool: 0 }
+  expect roll(realm(), "king", hero(), seed).rolls == [[crown, nothing, nothing]]
+}
+
+test "with no pool open, a roll is one draw of nothing" (seed: u64) {
+  (name, player) = (each("king", "ghost"), Player { ..hero([("crown", 4)]), level: 9 })
+  haul = roll(realm(), name, player, seed)
+  expect haul == Haul { rolls: [[Draw { item: none, path: [] }]], counters: player.counters }
+  expect shown(next_odds(realm(), name, player)) == "- - 1/1; due []"
+}
+
+test "a table that an earlier pool empties gets no draw, and is kept only if it was drawn from" (
+  seed: u64,
+) {
+  haul = roll(realm(), "mummy", hero([("throne", 2)]), seed)
+
+  expect told(haul.rolls[0]) == "0 Crown, 1 gold" and haul.counters["throne"] == 0
+
+  loot = load(
+    [
+      ("boss", [gives("coin"), promised("rare", 3, leads_to("rare", 0))]),
+      ("rare", [gives("sword")]),
+      ("rack", [gives("sword")]),
+    ],
+    [("knight", [draws_of("rack"), draws_of("boss")])],
+  )
+  missed = roll(loot, "knight", hero([("rare", 2)]), seed)
+  expect told(missed.rolls[0]) == "0 sword, 1 coin" and missed.counters["rare"] == 3
+}
+
+test "pools that share a counter each go by their own table's promise" (seed: u64) {
+  expect told(roll(realm(), "ghoul", hero([("crown", 4)]), seed).rolls[0])
+    == "0 gold, 1!crown Crown"
+  expect told(roll(realm(), "ghoul", hero([("crown", 8)]), seed).rolls[0][..1]) == "0!crown Crown"
+}
+
+test "a hoard of one open pool of one draw gives the same drops as its table" (seed: u64) {
+  of_table = roll(realm(), "treasure", hero(), seed, 12)
+  in_pool = of_table.rolls.map(draws => draws.map(draw => Draw { ..draw, pool: 1 }))
+  expect roll(realm(), "miser", hero(), seed, 12) == Haul { ..of_table, rolls: in_pool }
+}
