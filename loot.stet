@@ -5,10 +5,10 @@ import big
 import random
 
 import ./fractions { Fraction }
-import ./guarantees { Counters, Promise, eligible, standing_of }
+import ./guarantees { Counters, Promise, standing_of }
 import ./odds { Outcome, are_exact, outcomes_from, total_chance }
 import ./pools { Source }
-import ./rolls { Roll, roll_once }
+import ./rolls { BadDraws, replay, roll_once }
 import ./rules {
   History, are_fair, blanks_lose_no_misses, forces_only_items, goes_on, has_collected,
   has_no_second_copy, has_true_paths, keeps_guarantees, loses_no_misses, standing_at,
@@ -37,7 +37,7 @@ pub data Odds {
   // Each item that it may give, in the order in which they were loaded, and then getting nothing if
   // that's possible.
   outcomes: List<Outcome>,
-  // The counters of the guarantees that the roll has to keep, in this pool or a later one.
+  // The counters of the guarantees that are due, and that the roll hasn't yet kept but still can.
   due: List<Text>,
   // These are what the draw itself will have.
   guarantee: Text?,
@@ -130,25 +130,29 @@ export fn roll(loot: Loot, table: Str, player: Player, seed: u64, count: Size = 
   Haul { rolls, counters }
 }
 
-// Returns the exact odds of the first draw that `roll` would make for this player.
-export fn next_odds(loot: Loot, table: Str, player: Player) -> Odds fails UnknownTable {
-  claim fails == not (loot.table_positions.has(table) or loot.hoards.has(table))
+// Returns the exact odds of the draw that a roll would make after the `earlier` ones. Pass the
+// player as they were before the roll.
+export fn next_odds(loot: Loot, table: Str, player: Player, earlier: [Draw] = []) -> Odds
+    fails UnknownTable | BadDraws {
+  claim if earlier.is_empty() {
+    fails == not (loot.table_positions.has(table) or loot.hoards.has(table))
+  }
 
   // The chances, with that of getting nothing, add up to exactly one.
   claim if succeeds { total_chance(result.outcomes).equals(1, 1) }
 
-  // It lists just the guarantees that are due.
+  // It lists just the guarantees that are due, and that the roll hasn't yet kept but still can.
   spec standing = standing_at(loot, table, player)
   claim if succeeds {
     every counter: Text {
       result.due.has(counter) == any promise: Promise {
-        standing.is_due(promise) and promise.guarantee.counter == counter
+        standing.is_pending(earlier, promise) and promise.guarantee.counter == counter
       }
     }
   }
 
-  // It names the pool and the guarantee of the draw that the roll begins with.
-  claim if succeeds { standing.comes_next([], result.pool, result.guarantee) }
+  // It names the pool and the guarantee of the draw that comes next.
+  claim if succeeds { standing.comes_next(earlier, result.pool, result.guarantee) }
 
   // A guarantee never trades the player's draw for one that may give nothing.
   claim if succeeds and result.guarantee is not none {
@@ -159,14 +163,14 @@ export fn next_odds(loot: Loot, table: Str, player: Player) -> Odds fails Unknow
   claim if succeeds {
     are_exact(
       result.outcomes,
-      standing.situation_for(result.guarantee),
+      standing.situation_for(earlier, result.guarantee),
       standing.start(result.pool, result.guarantee),
     )
   }
 
-  visit = begin_visit(loot, table, player)
-  var so_far = Roll.new(visit, player.counters, eligible(visit))
-  turn = so_far.next_turn(visit) else panic("a roll has at least one draw")
+  var visit = begin_visit(loot, table, player)
+  var so_far = replay(edit visit, player.counters, earlier)
+  turn = so_far.next_turn(visit) else fail BadDraws.roll_is_over
   due = Set.of(so_far.pending(visit).map(promise => promise.guarantee.counter)).keys()
   source = visit.plan.source
   match turn {
@@ -207,6 +211,7 @@ fn begin_visit(loot: Loot, name: Str, player: Player) -> Visit fails UnknownTabl
 
 export fn describe_bad_tables(problem: BadTables) -> Text { "{problem}" }
 export fn describe_unknown_table(problem: UnknownTable) -> Text { "{problem}" }
+export fn describe_bad_draws(problem: BadDraws) -> Text { "{problem}" }
 export fn digits(number: big.Nat) -> Text { number.decimal() }
 
 // Returns the float that's nearest to a chance, for showing it as a percentage.

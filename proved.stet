@@ -30,7 +30,7 @@ pub proof fn odds_are_of_the_next_draw(
   claim if next_odds(loot, table, player) returns odds
       and roll(loot, table, player, seed, count) returns haul {
     start = standing.start(odds.pool, odds.guarantee)
-    situation = standing.situation_for(odds.guarantee)
+    situation = standing.situation_for([], odds.guarantee)
     draw = haul.rolls[0][0]
     draw.pool == odds.pool
       and draw.guarantee == odds.guarantee
@@ -50,7 +50,7 @@ pub proof fn odds_are_of_the_next_draw(
     draw = haul.rolls[0][0]
     if draw.item is not none {
       was_possible(
-        standing.situation_for(draw.guarantee),
+        standing.situation_for([], draw.guarantee),
         draw.item,
         standing.start(draw.pool, draw.guarantee),
         random.new(seed),

@@ -18,6 +18,21 @@ pub type Turn =
   // No pool is open, so the roll is one draw of nothing.
   | no_pool
 
+// Why the draws that a game says it has seen have no next one.
+pub type BadDraws =
+  // The roll couldn't have made the draw at this position, after those before it.
+  | impossible(Size)
+  | roll_is_over
+
+BadDraws is Shown {
+  fn text(self) -> Text {
+    match self {
+      :impossible(at) => "draw {at} isn't one that this player's roll could have made"
+      :roll_is_over => "the roll makes no draw after these"
+    }
+  }
+}
+
 // A roll that's under way.
 pub type Roll {
   pub readonly draws: List<Draw> = [],
@@ -34,7 +49,7 @@ pub type Roll {
 }
 
 // `promises` are those that the player is eligible for.
-pub fn Roll.new(visit: Visit, counters: Counters, promises: [Promise]) -> Roll {
+fn Roll.new(visit: Visit, counters: Counters, promises: [Promise]) -> Roll {
   due = promises.filter(promise => promise.is_due(counters))
   Roll { due, before: proof_only(standing_of(visit, counters)) }
 }
@@ -76,6 +91,35 @@ fn Roll.record(edit self, take draw: Draw) {
 
   @made += 1
   @draws.push(draw)
+}
+
+fn Turn.could_give(self, visit: Visit, draw: Draw) -> Bool {
+  source = visit.plan.source
+  match self {
+    :ordinary(pool) => draw.pool == source.label(pool)
+      and draw.guarantee is none
+      and visit.could_give(pool, [], :ordinary, draw)
+    :guaranteed(promise) => {
+      way = visit.routes_of(promise.pool).path_to(visit.loot, promise.place)
+      draw.pool == source.label(promise.pool)
+        and draw.guarantee == promise.guarantee.counter
+        and visit.could_give(promise.pool, way, :guaranteed, draw)
+    }
+    :no_pool => draw == Draw { item: none, path: [] }
+  }
+}
+
+// Takes a roll through the draws that it has made so far, and gives the player their unique items.
+pub fn replay(edit visit: Visit, counters: Counters, draws: [Draw]) -> Roll fails BadDraws {
+  var roll = Roll.new(visit, counters, eligible(visit))
+  for at, draw in draws {
+    turn = roll.next_turn(visit) else fail :impossible(at)
+    if not turn.could_give(visit, draw) { fail :impossible(at) }
+    if draw.item is some(name) { visit.collect(name) }
+    roll.record(draw)
+  }
+
+  roll
 }
 
 pub spec fn are_collected(draws: [Draw], before: Visit, after: Visit) -> Bool {

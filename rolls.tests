@@ -159,3 +159,80 @@ test "a hoard of one open pool of one draw gives the same drops as its table" (s
   in_pool = of_table.rolls.map(draws => draws.map(draw => Draw { ..draw, pool: 1 }))
   expect roll(realm(), "miser", hero(), seed, 12) == Haul { ..of_table, rolls: in_pool }
 }
+
+// An ordinary draw that takes one entry of a pool's table.
+fn took(pool: Size?, table: Str, entry: Size, item: Text?) -> Draw {
+  Draw { item, path: [Step { table, entry }], pool }
+}
+
+fn gold() -> Draw { took(0, "purse", 0, "gold") }
+fn potion() -> Draw { took(1, "treasure", 0, "potion") }
+fn crown() -> Draw { took(1, "treasure", 2, "Crown") }
+fn forced(counter: Str, draw: Draw) -> Draw { Draw { ..draw, guarantee: counter } }
+
+fn odds_after(name: Str, player: Player, earlier: [Draw]) -> Text {
+  shown(next_odds(realm(), name, player, earlier))
+}
+
+test "the odds follow a kill through its pools" {
+  expect odds_after("dragon", hero(), []) == "0 gold 1/1; due []"
+  expect odds_after("dragon", hero(), [gold()])
+    == "1 potion 3/5, ruby 1/5, Crown 1/10, - 1/10; due []"
+  expect odds_after("dragon", hero(), [gold(), potion(), potion(), potion()])
+    == "2 Crown 1/4, Sunblade 1/4, - 1/2; due []"
+  expect odds_after("dragon", hero(), [gold(), crown(), potion(), potion()])
+    == "2 Sunblade 1/3, - 2/3; due []"
+}
+
+test "the odds show a guarantee as due until a draw keeps it" {
+  player = hero([("crown", 4)])
+  crownless = "1 potion 2/3, ruby 2/9, - 1/9; due []"
+  expect odds_after("dragon", player, [gold()]) == "1!crown Crown 1/1; due [crown]"
+  expect odds_after("dragon", player, [gold(), forced("crown", crown())]) == crownless
+
+  expect odds_after("lich", player, [took(0, "relics", 0, "Crown")]) == crownless
+  unlucky = each(took(0, "relics", 1, "Sunblade"), took(0, "relics", 2, none))
+  expect odds_after("lich", player, [unlucky]) == "1!crown Crown 1/1; due [crown]"
+}
+
+test "a table has odds for each of its guaranteed draws" {
+  player = hero([("crown", 4), ("sun", 4)])
+  expect odds_after("altar", player, []) == "-!crown Crown 1/1; due [crown sun]"
+
+  first = forced("crown", took(none, "altar", 1, "Crown"))
+  expect odds_after("altar", player, [first]) == "-!sun Sunblade 1/1; due [sun]"
+}
+
+test "the odds are of nothing once a pool's table is empty" {
+  (first, nothing) = (took(0, "throne", 0, "Crown"), Draw { item: none, path: [], pool: 0 })
+  expect odds_after("king", hero(), [first]) == "0 - 1/1; due []"
+  expect odds_after("king", hero(), [first, nothing]) == "0 - 1/1; due []"
+  expect odds_after("king", hero(), [nothing]) fails :impossible(0)
+}
+
+test "the odds are refused after draws that no roll begins with" {
+  expect odds_after("dragon", hero(), [potion()]) fails :impossible(0)
+  expect odds_after("dragon", hero(), [gold(), crown(), crown()]) fails :impossible(2)
+  expect odds_after("dragon", hero([("crown", 4)]), [
+    gold(),
+    each(potion(), crown()),
+  ]) fails :impossible(1)
+
+  wrong = each(
+    forced("crown", crown()),
+    Draw { ..potion(), pool: none },
+    Draw { ..potion(), item: "ruby" },
+    Draw { ..potion(), path: [] },
+    Draw { ..potion(), path: potion().path + potion().path },
+    took(1, "treasure", 4, none),
+    took(1, "no such table", 0, "potion"),
+  )
+  expect odds_after("dragon", hero(), [gold(), wrong]) fails :impossible(1)
+}
+
+test "the odds are refused after all of a roll's draws" (seed: u64) {
+  name = each("dragon", "treasure", "ghost")
+  draws = roll(realm(), name, hero(), seed).rolls[0]
+  expect odds_after(name, hero(), draws) fails :roll_is_over
+  expect odds_after(name, hero(), draws + draws) fails :impossible(_)
+}

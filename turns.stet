@@ -146,8 +146,8 @@ pub spec fn Standing.start(self, pool: Size?, counter: Text?) -> Target {
 }
 
 // What decides that draw's chances from there on.
-pub spec fn Standing.situation_for(self, counter: Text?) -> Situation {
-  @situation.for_draw(if counter is none { :ordinary } else { :guaranteed })
+pub spec fn Standing.situation_for(self, earlier: [Draw], counter: Text?) -> Situation {
+  @situation.after(earlier).for_draw(if counter is none { :ordinary } else { :guaranteed })
 }
 
 // Whether this is the draw that a roll begins with, when the generator is `rng`.
@@ -155,7 +155,8 @@ pub spec fn Standing.draws_first(self, rng: random.Rng, draw: Draw) -> Bool {
   opaque
 
   @comes_next([], draw.pool, draw.guarantee)
-    and draw.item == drawn(@situation_for(draw.guarantee), @start(draw.pool, draw.guarantee), rng)
+    and draw.item
+      == drawn(@situation_for([], draw.guarantee), @start(draw.pool, draw.guarantee), rng)
 }
 
 // The player gains the unique items that drop, and nothing else about them changes.

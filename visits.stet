@@ -338,8 +338,29 @@ fn holder_of(ticket: Int, weights: [Int]) -> Size {
   at
 }
 
+// Returns whether a draw from this pool could give the item by this path, if it had to begin with
+// the steps of `way`.
+pub fn Visit.could_give(self, pool: Size, way: [Step], kind: DrawKind, draw: Draw) -> Bool {
+  if draw.path.size < way.size { return false }
+  var target = Target.table(@plan.source.pools[pool].table)
+  for at, step in draw.path {
+    if target != :table(step.table) { return false }
+    entry =
+      @loot.tables[@loot.table_positions[step.table]].entries.get(step.entry) else return false
+    is_allowed = if at < way.size { step == way[at] } else { @weight(entry, kind) > 0 }
+    if not is_allowed { return false }
+    target = entry.target
+  }
+
+  match target {
+    :nothing => draw.item is none
+    :item(name) => draw.item == name
+    :table(_) => draw.item is none and draw.path.is_empty() and not @may_choose(target, kind)
+  }
+}
+
 // A unique item is gone as soon as it drops, and that may leave some tables with nothing to give.
-fn Visit.collect(edit self, item: Str) {
+pub fn Visit.collect(edit self, item: Str) {
   if not @loot.is_unique(item) { return }
   @owned.add(item)
   take_stock(@loot, @plan, @owned, edit @stock)

@@ -41,10 +41,12 @@ void weights() {
 void levels() {
   for (int64_t limit : edges<int64_t>()) {
     Loot loot({{"gem"}}, {{"from", {item("gem", 1).from_level(limit)}}, {"up to", {item("gem", 1).up_to_level(limit)}}});
+    Loot pools({}, {{"rat", {}}}, {{"from", {pool("rat", 1).from_level(limit)}}, {"up to", {pool("rat", 1).up_to_level(limit)}}});
     for (int64_t level : edges<int64_t>()) {
       for (const auto &[name, is_open] : {std::pair{"from", level >= limit}, {"up to", level <= limit}}) {
         CHECK(loot.roll(name, {level}, 0).rolls[0][0].item.has_value() == is_open);
         CHECK(loot.next_odds(name, {level}).outcomes[0].item.has_value() == is_open);
+        CHECK(pools.roll(name, {level}, 0).rolls[0][0].pool.has_value() == is_open);
       }
     }
   }
@@ -98,6 +100,27 @@ bool is_refused(Call call) {
   return false;
 }
 
+// A draw that's passed back has to have just the positions that it came with.
+void positions_in_earlier_draws() {
+  const size_t many = 70'000;
+  std::vector<Entry> entries(many, nothing(0));
+  entries.push_back(nothing(1));
+  std::vector<Pool> pools(many, pool("rat", 1).from_level(2));
+  pools.push_back(pool("rat", 2));
+  Loot loot({}, {{"rat", entries}}, {{"nest", pools}});
+
+  Draw first = loot.roll("nest", {1}, 0).rolls[0][0];
+  CHECK(first.pool == many && loot.next_odds("nest", {1}, {first}).pool == many);
+  for (size_t offset : edges<size_t>()) {
+    Draw other_pool = first, other_entry = first;
+    *other_pool.pool += offset;
+    other_entry.path[0].entry += offset;
+    for (const Draw &draw : {other_pool, other_entry}) {
+      CHECK(is_refused([&] { return loot.next_odds("nest", {1}, {draw}); }) == (offset != 0));
+    }
+  }
+}
+
 // Each parameter takes the number exactly if its type can hold that, and otherwise refuses it.
 template <class Number>
 void exact_or_refused(Number number, bool fits_u32, bool fits_i64) {
@@ -147,6 +170,10 @@ void names() {
     Odds odds = loot.next_odds(name, due);
     CHECK(odds.outcomes[0].item == name && odds.due == std::vector<string>{name});
     CHECK(!loot.roll(name, {1, {name}}, 0).rolls[0][0].item);
+
+    Loot hoard({{name}}, {{name, {item(name, 1).guaranteed(name, 9)}}}, {{name + "s", {pool(name, 2)}}});
+    CHECK(hoard.next_odds(name + "s", due).guarantee == name);
+    CHECK(!hoard.next_odds(name + "s", due, {hoard.roll(name + "s", due, 0).rolls[0][0]}).guarantee);
   }
 }
 
@@ -179,6 +206,7 @@ int main() {
   promises_and_counters();
   seeds();
   counts_and_positions();
+  positions_in_earlier_draws();
   numbers_of_other_types();
   names();
   collections();

@@ -61,6 +61,23 @@ loot_Entry lend(const Entry &entry) {
 
 loot_Pool lend(const Pool &pool) { return {lend(pool.table), pool.draws, lend(pool.min_level), lend(pool.max_level)}; }
 
+loot_TextOrNone lend_optional(const std::optional<std::string> &text) {
+  return text ? loot_TextOrNone{true, lend(*text)} : loot_TextOrNone{};
+}
+
+// The library would stop at a position that no list can have, but it's only another wrong draw.
+int64_t lend_position(size_t position) {
+  if (position > uint64_t(1) << 56) throw std::invalid_argument("no draw has the position " + std::to_string(position));
+  return static_cast<int64_t>(position);
+}
+
+// The draw's steps are kept in `path`, which has to outlive it.
+loot_Draw lend(const Draw &draw, std::vector<loot_Step> &path) {
+  for (const Step &step : draw.path) path.push_back({lend(step.table), lend_position(step.entry)});
+  loot_IntOrNone pool{draw.pool.has_value(), lend_position(draw.pool.value_or(0))};
+  return {lend_optional(draw.item), {path.data(), path.size(), 0}, lend_optional(draw.guarantee), pool};
+}
+
 loot_Player build_player(Heap &heap, const Player &player) {
   std::vector<loot_Text> owned;
   for (const std::string &name : player.owned) owned.push_back(lend(name));
@@ -83,6 +100,11 @@ std::optional<std::string> copy_optional(const loot_TextOrNone &text) {
   return copy_text(text.value);
 }
 
+std::optional<size_t> copy_pool(const loot_IntOrNone &pool) {
+  if (!pool.is_some) return std::nullopt;
+  return static_cast<size_t>(pool.value);
+}
+
 template <class List, class Copy>
 auto copy_list(const List &list, Copy copy) {
   std::vector<decltype(copy(*list.data))> copied;
@@ -94,7 +116,7 @@ auto copy_list(const List &list, Copy copy) {
 Step copy_step(const loot_Step &step) { return {copy_text(step.table), static_cast<size_t>(step.entry)}; }
 
 Draw copy_draw(const loot_Draw &draw) {
-  return {copy_optional(draw.item), copy_list(draw.path, copy_step), copy_optional(draw.guarantee)};
+  return {copy_optional(draw.item), copy_list(draw.path, copy_step), copy_optional(draw.guarantee), copy_pool(draw.pool)};
 }
 
 Chance copy_chance(Heap &heap, const loot_Fraction &chance) {
@@ -111,6 +133,11 @@ std::invalid_argument refusal(Heap &heap, const loot_BadTables &problem) {
 
 std::invalid_argument refusal(Heap &heap, const loot_UnknownTable &problem) {
   return std::invalid_argument(copy_text(heap.call<loot_Text>(loot_try_describe_unknown_table, &problem)));
+}
+
+std::invalid_argument refusal(Heap &heap, const loot_BadDrawsOrUnknownTable &problem) {
+  if (problem.kind == loot_BadDrawsOrUnknownTable_UnknownTable) return refusal(heap, problem.UnknownTable);
+  return std::invalid_argument(copy_text(heap.call<loot_Text>(loot_try_describe_bad_draws, &problem.BadDraws)));
 }
 
 }  // namespace
@@ -194,16 +221,22 @@ Haul Loot::roll(const std::string &table, const Player &player, uint64_t seed, W
   return haul;
 }
 
-Odds Loot::next_odds(const std::string &table, const Player &player) const {
+Odds Loot::next_odds(const std::string &table, const Player &player, const std::vector<Draw> &earlier) const {
+  std::vector<std::vector<loot_Step>> paths(earlier.size());
+  std::vector<loot_Draw> draws;
+  for (size_t i = 0; i < earlier.size(); i++) draws.push_back(lend(earlier[i], paths[i]));
+
   Heap heap;
   loot_Player built = build_player(heap, player);
-  auto result = heap.call<loot_OddsOrUnknownTable>(loot_try_next_odds, &state_->loot, lend_str(table), &built);
-  if (result.kind == loot_OddsOrUnknownTable_failed) throw refusal(heap, result.failed);
+  auto result = heap.call<loot_OddsOrBadDrawsOrUnknownTable>(loot_try_next_odds, &state_->loot, lend_str(table),
+                                                             &built, loot_DrawSlice{draws.data(), draws.size()});
+  if (result.kind == loot_OddsOrBadDrawsOrUnknownTable_failed) throw refusal(heap, result.failed);
 
   auto copy_outcome = [&](const loot_Outcome &outcome) {
     return Outcome{copy_optional(outcome.item), copy_chance(heap, outcome.chance)};
   };
-  return {copy_list(result.ok.outcomes, copy_outcome), copy_list(result.ok.due, copy_text)};
+  return {copy_list(result.ok.outcomes, copy_outcome), copy_list(result.ok.due, copy_text),
+          copy_optional(result.ok.guarantee), copy_pool(result.ok.pool)};
 }
 
 }  // namespace loot

@@ -11,6 +11,7 @@
 #include <sstream>
 #include <stdexcept>
 #include <string>
+#include <tuple>
 #include <type_traits>
 #include <utility>
 #include <vector>
@@ -127,12 +128,14 @@ struct Step {
 
 struct Draw {
   std::optional<std::string> item;       // Empty if the player got nothing.
-  std::vector<Step> path;                // It begins in the table that was rolled.
+  std::vector<Step> path;                // It begins in the table that was rolled, or in the pool's table.
   std::optional<std::string> guarantee;  // The counter of the guarantee that forced this draw.
+  std::optional<size_t> pool = {};       // Its position in the hoard, from 0. A table has no pools.
 };
 
 struct Haul {
-  // The draws of each roll. A roll has one, unless several guarantees fall due on it.
+  // The draws of each roll. A table's roll has one, unless several guarantees fall due on it, and a
+  // hoard's has those of each open pool.
   std::vector<std::vector<Draw>> rolls;
   Counters counters;  // All of the player's counters, to save in place of the old ones.
 };
@@ -150,8 +153,25 @@ struct Outcome {
 
 struct Odds {
   std::vector<Outcome> outcomes;  // Those that are possible, in the items' order, with nothing last.
-  std::vector<std::string> due;   // The guarantees that are due. The first one decides the draw.
+  std::vector<std::string> due;   // The due guarantees that the roll hasn't yet kept, and still can.
+
+  // These are what the draw itself will have.
+  std::optional<std::string> guarantee = {};
+  std::optional<size_t> pool = {};
 };
+
+// A game may write `auto [item, path, guarantee] = draw` or `auto [outcomes, due] = odds`. These two,
+// and the specializations at the end of this file, keep that compiling beside the other members.
+
+template <size_t at, class Value, std::enable_if_t<std::is_same_v<std::decay_t<Value>, Draw>, int> = 0>
+auto &&get(Value &&draw) {
+  return std::forward<Value>(draw).*std::get<at>(std::tuple(&Draw::item, &Draw::path, &Draw::guarantee));
+}
+
+template <size_t at, class Value, std::enable_if_t<std::is_same_v<std::decay_t<Value>, Odds>, int> = 0>
+auto &&get(Value &&odds) {
+  return std::forward<Value>(odds).*std::get<at>(std::tuple(&Odds::outcomes, &Odds::due));
+}
 
 // A game's items, tables and hoards. It never changes, so copies are cheap and threads may share it.
 //
@@ -166,12 +186,16 @@ class Loot {
   Loot(const Loot &) = default;
   Loot &operator=(const Loot &) = default;
 
-  // The same arguments always give the same haul, so pass a new seed to each call.
+  // Rolls a table or a hoard. The same arguments always give the same haul, so pass a new seed to
+  // each call.
   [[nodiscard]] Haul roll(const std::string &table, const Player &player, uint64_t seed,
                           Whole<uint32_t> count = 1) const;
 
-  // Returns the exact odds of the first draw that roll() would make.
-  [[nodiscard]] Odds next_odds(const std::string &table, const Player &player) const;
+  // Returns the exact odds of the draw that a roll would make after the `earlier` ones. Pass those as
+  // roll() gave them, and the player as they were before the roll. It throws std::invalid_argument
+  // if no roll by this player could begin with them and then make another.
+  [[nodiscard]] Odds next_odds(const std::string &table, const Player &player,
+                               const std::vector<Draw> &earlier = {}) const;
 
  private:
   struct State;
@@ -179,3 +203,13 @@ class Loot {
 };
 
 }  // namespace loot
+
+template <>
+struct std::tuple_size<loot::Draw> : std::integral_constant<size_t, 3> {};
+template <size_t at>
+struct std::tuple_element<at, loot::Draw> : std::remove_reference<decltype(loot::get<at>(loot::Draw()))> {};
+
+template <>
+struct std::tuple_size<loot::Odds> : std::integral_constant<size_t, 2> {};
+template <size_t at>
+struct std::tuple_element<at, loot::Odds> : std::remove_reference<decltype(loot::get<at>(loot::Odds()))> {};

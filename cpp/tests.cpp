@@ -15,7 +15,8 @@ Loot dungeon() {
                   {"rare", {item("gem", 2), item("épée", 1).guaranteed("sword", 20)}},
                   {"boss", {item("coin", 6).up_to_level(30), table("rare", 1).from_level(10), nothing(3)}},
                   {"rat", {nothing(1), item("coin", 0).guaranteed("a", 2), item("gem", 0).guaranteed("b", 2)}},
-              });
+              },
+              {{"dragon", {pool("rat", 1).up_to_level(5), pool("boss", 2).from_level(3), pool("rare", 1).from_level(3)}}});
 }
 
 std::string text(const Odds &odds) {
@@ -93,6 +94,54 @@ void a_guaranteed_table_gives_an_item() {
   CHECK(text(missed) == "boss1 rare1 -,;" && missed.counters == Counters{{"rare", 6}});
 }
 
+void a_chest_shows_the_odds_before_each_draw(const Loot &loot) {
+  Player due{5, {}, {{"sword", 19}}};
+  for (uint64_t seed = 0; seed < 100; seed++) {
+    Haul haul = loot.roll("dragon", due, seed);
+    bool has_coin = haul.rolls[0][1].item || haul.rolls[0][2].item;  // That keeps the rat's guarantee too.
+    CHECK(haul.counters == Counters{{"a", has_coin ? 0 : 1}, {"b", 1}, {"sword", 0}});
+
+    std::vector<Draw> shown;
+    std::string all;
+    for (const Draw &draw : haul.rolls[0]) {
+      Odds odds = loot.next_odds("dragon", due, shown);
+      CHECK(odds.pool == draw.pool && odds.guarantee == draw.guarantee);
+      CHECK(odds.due == std::vector<std::string>{"sword"});
+      all += std::to_string(*odds.pool) + (odds.guarantee ? "!" + *odds.guarantee : "") + " " + text(odds);
+      shown.push_back(draw);
+    }
+    CHECK(all == "0 - 1/1; 1 coin 2/3; - 1/3; 1 coin 2/3; - 1/3; 2!sword épée 1/1; ");
+  }
+
+  // Neither a table nor a hoard with no pool open gives a pool.
+  Loot closed({}, {{"rat", {}}}, {{"ghost", {pool("rat", 1).from_level(2)}}});
+  for (const char *name : {"rat", "ghost"}) {
+    CHECK(!closed.roll(name, {1}, 0).rolls[0][0].pool && !closed.next_odds(name, {1}).pool);
+  }
+}
+
+void odds_after_impossible_draws_are_refused(const Loot &loot) {
+  auto refusal = [&](const std::vector<Draw> &earlier) {
+    return message_of<std::invalid_argument>([&] { (void)loot.next_odds("dragon", {5}, earlier); });
+  };
+  Draw blank{std::nullopt, {{"rat", 0}}, std::nullopt, 0};
+  CHECK(refusal({blank}) == "");
+  CHECK(refusal({blank, blank}) == "draw 1 isn't one that this player's roll could have made");
+  CHECK(refusal(loot.roll("dragon", {5}, 0).rolls[0]) == "the roll makes no draw after these");
+}
+
+// These are ways in which a game could use a draw and its odds before there were hoards.
+void draws_and_odds_are_built_and_unpacked_without_pools(const Loot &loot) {
+  Draw draw{"gem", {{"rat", 2}}, "b"};
+  auto &[item, path, guarantee] = draw;
+  CHECK(&item == &draw.item && &path == &draw.path && &guarantee == &draw.guarantee);
+
+  auto [outcomes, due] = loot.next_odds("rat", {1, {}, {{"b", 1}}});
+  const Odds odds{outcomes, due};
+  const auto &[same_outcomes, same_due] = odds;
+  CHECK(same_outcomes[0].item == "gem" && same_due == std::vector<std::string>{"b"});
+}
+
 void mistakes_throw_and_lose_nothing(const Loot &loot) {
   using std::invalid_argument;
   CHECK(message_of<invalid_argument>([] { Loot({}, {{"rat", {item("con", 1)}}}); }) ==
@@ -148,6 +197,8 @@ void threads_share_the_tables(const Loot &loot) {
     std::string all;
     for (uint64_t seed = 0; seed < 500; seed++) {
       all += text(loot.roll("boss", {10}, seed, 25)) + text(loot.next_odds("boss", {int64_t(seed % 40)}));
+      Haul kill = loot.roll("dragon", {10}, seed);
+      all += text(kill) + text(loot.next_odds("dragon", {10}, {kill.rolls[0][0]}));
     }
     return all;
   };
@@ -165,6 +216,9 @@ int main() {
   a_haul_has_drops_paths_and_counters(loot);
   every_player_gets_one_sword_in_time(loot);
   a_guaranteed_table_gives_an_item();
+  a_chest_shows_the_odds_before_each_draw(loot);
+  odds_after_impossible_draws_are_refused(loot);
+  draws_and_odds_are_built_and_unpacked_without_pools(loot);
   mistakes_throw_and_lose_nothing(loot);
   a_bad_hoard_is_refused_by_name();
   a_negative_or_fractional_weight_is_refused();
