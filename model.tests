@@ -4,11 +4,12 @@
 import random
 
 import ./helpers { catalog }
-import ./loot { Player, approximate, next_odds, roll }
-import ./tables { Entry, Guarantee, Loot, Step, Table, Target }
+import ./loot { Odds, Player, approximate, next_odds, roll }
+import ./rolls { BadDraws }
+import ./tables { Entry, Guarantee, Hoard, Loot, Pool, Step, Table, Target }
 import ./visits { Draw }
 
-type Model { tables: List<Table>, player: Player }
+type Model { tables: List<Table>, hoards: List<Hoard>, player: Player }
 
 fn Model.entries(self, table: Str) -> List<Entry> {
   @tables.filter(each => each.name == table)[0].entries
@@ -102,14 +103,9 @@ fn Model.deal(self, tickets: Int, target: Target, is_guaranteed: Bool, edit held
   }
 }
 
-fn Model.check_odds(self, loot: Loot, table: Str) {
-  odds = next_odds(loot, table, @player)
-  due = Map.of(@due(table), ((guarantee, target)) => (guarantee.counter, target))
-  expect odds.due == due.keys()
-
+fn Model.check_outcomes(self, odds: Odds, start: Target) {
   var held = Map<Text, Int>()
-  start: Target = if odds.due.first() is some(first) { due[first] } else { :table(table) }
-  @deal(all_tickets, start, not due.is_empty(), edit held)
+  @deal(all_tickets, start, odds.guarantee is not none, edit held)
   expect odds.outcomes.size == held.size and held.values().sum() == all_tickets
   in_order = catalog().map(item => item.name) + ["-"]
   shown: List<Text> = odds.outcomes.map(outcome => outcome.item else "-")
@@ -139,10 +135,10 @@ fn Model.pick(self, table: Str, is_guaranteed: Bool, edit rng: random.Rng) -> In
 }
 
 // Checks that the player had to come down this path, and returns the targets whose guarantees that
-// keeps. Those are all that they came to, if they got an item.
+// keeps. Those are all that they came to, from the first table on, if they got an item.
 fn Model.check_draw(edit self, table: Str, draw: Draw, edit rng: random.Rng) -> List<Target> {
   is_guaranteed = draw.guarantee is not none
-  var at: Target = :table(table), arrivals = List<Target>(), is_forced = is_guaranteed
+  var at: Target = :table(table), arrivals: List<Target> = [at], is_forced = is_guaranteed
   for step in draw.path {
     expect at == :table(step.table)
     entry = @entries(step.table)[step.entry]
@@ -170,28 +166,89 @@ fn Model.check_draw(edit self, table: Str, draw: Draw, edit rng: random.Rng) -> 
   arrivals
 }
 
-fn Model.check_roll(edit self, table: Str, draws: [Draw], edit rng: random.Rng) {
-  (counting, due) = (@guarantees(table), @due(table))
-
-  // Each promise that's due gets a draw, in order, unless it's been kept or has no item left.
-  var arrivals = List<Target>(), made = 0
-  for (guarantee, target) in due {
-    if arrivals.has(target) or not @may_give_item(target) { continue }
-    expect draws.get(made)?.guarantee == guarantee.counter
-    arrivals.append(@check_draw(table, draws[made], edit rng))
-    expect arrivals.has(target)
-    made += 1
+// Returns each open pool with its position. A table is one pool of one draw, with no position.
+fn Model.open_pools(self, name: Str) -> List<(Size?, Pool)> {
+  hoard = @hoards.first_where(each => each.name == name)
+    else return [(none, Pool { table: name, draws: 1 })]
+  level = @player.level
+  var open = List<(Size?, Pool)>()
+  for at, pool in hoard.pools {
+    if (pool.min_level else level) <= level <= (pool.max_level else level) { open.push((at, pool)) }
   }
 
-  expect draws.size == max(made, 1)
-  if due.is_empty() {
-    expect draws[0].guarantee is none
-    arrivals = @check_draw(table, draws[0], edit rng)
+  open
+}
+
+// A roll that's being checked, of which `made` draws have been.
+type Kill {
+  name: Text,
+  // The player, and what was due in any pool, when it began.
+  player: Player,
+  due: List<(Guarantee, Target)>,
+  draws: List<Draw>,
+  made: Int = 0,
+  arrivals: List<Target> = [],
+}
+
+fn Model.still_owes(self, kill: Kill, target: Target) -> Bool {
+  not kill.arrivals.has(target) and @may_give_item(target)
+}
+
+// Checks the kill's next draw, and the odds that were shown for it. Chance takes over at `start`.
+fn Model.check_next(
+  edit self,
+  loot: Loot,
+  edit kill: Kill,
+  pool: Size?,
+  table: Str,
+  guarantee: Text?,
+  start: Target,
+  edit rng: random.Rng,
+) {
+  odds = next_odds(loot, kill.name, kill.player, kill.draws[..kill.made])
+  owed = kill.due.filter(((_, target)) => @still_owes(kill, target))
+  expect odds.due == Set.of(owed.map(((each, _)) => each.counter)).keys()
+  expect odds.pool == pool and odds.guarantee == guarantee
+  @check_outcomes(odds, start)
+
+  draw = kill.draws[kill.made]
+  expect draw.pool == pool and draw.guarantee == guarantee
+  kill.arrivals.append(@check_draw(table, draw, edit rng))
+  kill.made += 1
+}
+
+fn Model.check_roll(edit self, loot: Loot, rolled: Str, draws: [Draw], edit rng: random.Rng) {
+  (began, pools) = (copy self, @open_pools(rolled))
+  counting = pools.flat_map(((_, pool)) => began.guarantees(pool.table))
+  due = pools.flat_map(((_, pool)) => began.due(pool.table))
+  var kill = Kill { name: rolled, player: began.player, due, draws }
+  for (position, pool) in pools {
+    // Each promise that was due gets a draw, in order, unless it's been kept or has no item left.
+    first = kill.made
+    for (guarantee, target) in began.due(pool.table) {
+      if not @still_owes(kill, target) { continue }
+      @check_next(loot, edit kill, position, pool.table, guarantee.counter, target, edit rng)
+      expect kill.arrivals.has(target)
+    }
+
+    while kill.made - first < pool.draws {
+      @check_next(loot, edit kill, position, pool.table, none, :table(pool.table), edit rng)
+    }
   }
 
+  if pools.is_empty() {
+    odds = next_odds(loot, rolled, began.player)
+    expect odds.due.is_empty() and odds.pool is none and odds.guarantee is none
+    @check_outcomes(odds, :nothing)
+    expect draws == [Draw { item: none, path: [] }]
+  } else {
+    expect draws.size == kill.made
+  }
+
+  expect next_odds(loot, rolled, began.player, draws) fails :roll_is_over
   for name, target in Map.of(counting, ((guarantee, target)) => (guarantee.counter, target)) {
     edit misses = @player.counters.get_or_insert(name, 0)
-    misses = if arrivals.has(target) { 0 } else { misses + 1 }
+    misses = if kill.arrivals.has(target) { 0 } else { misses + 1 }
   }
 }
 
@@ -227,22 +284,33 @@ fn random_entry(table: Int, edit rng: random.Rng) -> Entry {
   entry
 }
 
+fn random_hoard(edit rng: random.Rng) -> Hoard {
+  var pools = List<Pool>()
+  for _ in 0..rng.between(0, 4) {
+    var pool = Pool { table: "{rng.below(4)}", draws: rng.between(1, 3) }
+    if rng.below(4) == 0 { pool.min_level = rng.between(1, 2) }
+    if rng.below(4) == 0 { pool.max_level = rng.between(2, 3) }
+    pools.push(pool)
+  }
+
+  Hoard { name: "hoard", pools }
+}
+
 test "rolls and odds agree with the model, as a player levels, gains and loses items" (seed: u64) {
   var rng = random.new(seed)
   for _ in 0..5 {
-    var model = Model { tables: random_tables(edit rng), player: Player { level: 0 } }
-    loot = Loot.new(catalog(), model.tables)
+    tables = random_tables(edit rng)
+    var model = Model { tables, hoards: [random_hoard(edit rng)], player: Player { level: 0 } }
+    loot = Loot.new(catalog(), model.tables, model.hoards)
     for _ in 0..12 {
       model.player.level = rng.below(5)
       if rng.below(4) == 0 { model.player.owned = Set() }
-      table = if rng.below(4) == 0 { "1" } else { "0" }
-      model.check_odds(loot, table)
-
+      name = if rng.below(3) == 0 { "hoard" } else if rng.below(4) == 0 { "1" } else { "0" }
       count = rng.below(5)
       next_seed = rng.next()
-      haul = roll(loot, table, model.player, next_seed, count)
+      haul = roll(loot, name, model.player, next_seed, count)
       var tickets = random.new(next_seed)
-      for draws in haul.rolls { model.check_roll(table, draws, edit tickets) }
+      for draws in haul.rolls { model.check_roll(loot, name, draws, edit tickets) }
       expect haul.rolls.size == count and haul.counters == model.player.counters
     }
   }
@@ -309,5 +377,83 @@ test "they also do when a table's weights add up to more than 32 bits" {
     }
 
     check_draws_against_odds(Loot.new(catalog(), tables), Player { level: 2 })
+  }
+}
+
+// Returns a draw that goes down by any entries from any table, whether or not the player could.
+fn Model.wander(self, edit rng: random.Rng) -> Draw {
+  var draw = Draw { item: none, path: [] }, at = Target.table("{rng.below(4)}")
+  while at is :table(table) and not @entries(table).is_empty() and rng.below(10) > 0 {
+    entry = rng.below(@entries(table).size)
+    draw.path.push(Step { table, entry })
+    at = @entries(table)[entry].target
+  }
+
+  if at is :item(name) { draw.item = name }
+  draw
+}
+
+// Returns every path that chance could take from the target, with what it gives.
+fn Model.ends(self, target: Target, is_guaranteed: Bool) -> List<Draw> {
+  if target is :item(name) { return [Draw { item: name, path: [] }] }
+  :table(table) = target else return [Draw { item: none, path: [] }]
+  var found = List<Draw>()
+  for entry, each in @entries(table) {
+    if not @choices(table, is_guaranteed).has(each) { continue }
+    for below in @ends(each.target, is_guaranteed) {
+      found.push(Draw { ..below, path: [Step { table, entry }] + below.path })
+    }
+  }
+
+  if found.is_empty() { [Draw { item: none, path: [] }] } else { found }
+}
+
+// Returns each draw that could have come in place of this one, which a roll really made.
+fn Model.rivals(self, draw: Draw) -> List<Draw> {
+  if draw.path.is_empty() { return [draw] }
+  var start = Target.table(draw.path[0].table), way = List<Step>()
+  if draw.guarantee is not none {
+    // The way is fixed as far as the first entry with this counter.
+    entries = draw.path.map(step => @entries(step.table)[step.entry])
+    last = entries.find_where(entry => entry.guarantee?.counter == draw.guarantee)
+      else panic("it's on the path")
+    start = entries[last].target
+    way.extend(draw.path[..last + 1])
+  }
+
+  @ends(start, draw.guarantee is not none)
+    .map(end => Draw { ..draw, item: end.item, path: way + end.path })
+}
+
+fn is_impossible(loot: Loot, player: Player, draws: [Draw]) -> Bool {
+  _ = next_odds(loot, "hoard", player, draws) catch BadDraws(problem) {
+    return problem is :impossible(_)
+  }
+
+  false
+}
+
+test "the odds take any draw that a kill could have made, and no other" (seed: u64) {
+  var rng = random.new(seed)
+  for _ in 0..5 {
+    var player = Player { level: rng.below(5) }
+    (tables, hoards) = (random_tables(edit rng), [random_hoard(edit rng)])
+    loot = Loot.new(catalog(), tables, hoards)
+    player.counters = roll(loot, "hoard", player, rng.next(), rng.below(6)).counters
+    var model = Model { tables, hoards, player }
+    draws = roll(loot, "hoard", player, rng.next()).rolls[0]
+    for at, draw in draws {
+      possible = model.rivals(draw)
+      var tried = possible + draws
+      for _ in 0..10 {
+        tried.push(Draw { ..model.wander(edit rng), pool: draw.pool, guarantee: draw.guarantee })
+      }
+
+      for other in tried {
+        expect is_impossible(loot, player, draws[..at] + [other]) == not possible.has(other)
+      }
+
+      if draw.item is some(name) { model.player.owned.add(name) }
+    }
   }
 }
