@@ -1,5 +1,6 @@
-// A hero kills a dragon twelve times. The game keeps the inventory and the counters, as it would in
-// a saved game, and the library decides the drops. Pass any word to play another game.
+// A hero kills a dragon twelve times, and then opens its hoard. The game keeps the inventory and the
+// counters, as it would in a saved game, and the library decides the drops. Pass any word to play
+// another game.
 #include <cstdio>
 #include <random>
 
@@ -8,7 +9,7 @@
 namespace {
 
 loot::Loot dungeon() {
-  using loot::item, loot::nothing, loot::table;
+  using loot::item, loot::nothing, loot::pool, loot::table;
   return loot::Loot(
       {{"gold"}, {"potion"}, {"ruby"}, {"dragon scale"}, {"Ember Crown", true}, {"Sunblade", true}},
       {
@@ -16,7 +17,8 @@ loot::Loot dungeon() {
           {"common", {item("gold", 3), item("potion", 1)}},
           {"rare", {item("ruby", 6), item("dragon scale", 3).from_level(15), table("legendary", 1)}},
           {"legendary", {item("Ember Crown", 2), item("Sunblade", 1).guaranteed("sunblade", 10)}},
-      });
+      },
+      {{"dragon hoard", {pool("common", 1), pool("dragon", 2), pool("rare", 1).from_level(15)}}});
 }
 
 void print_odds(const char *title, const loot::Odds &odds) {
@@ -27,10 +29,34 @@ void print_odds(const char *title, const loot::Odds &odds) {
   }
 }
 
-void print_draw(int kill, const loot::Draw &draw) {
-  std::printf("  %2d  ", kill);
+void print_draw(const loot::Draw &draw) {
   for (const loot::Step &step : draw.path) std::printf("%s > ", step.table.c_str());
   std::printf("%s%s\n", draw.item.value_or("nothing").c_str(), draw.guarantee ? "  (guaranteed)" : "");
+}
+
+void print_counters(const loot::Counters &counters) {
+  std::printf("Counters to save\n");
+  for (const auto &[name, misses] : counters) std::printf("  %-13s %7u\n", name.c_str(), misses);
+}
+
+// The whole kill is rolled at once. The chest then shows each draw's odds before it reveals that
+// draw, and the hero only changes when it has shown them all.
+void open_hoard(const loot::Loot &loot, loot::Player &hero, uint64_t seed) {
+  loot::Haul haul = loot.roll("dragon hoard", hero, seed);
+  std::vector<loot::Draw> revealed;
+  for (const loot::Draw &draw : haul.rolls[0]) {
+    loot::Odds odds = loot.next_odds("dragon hoard", hero, revealed);
+    std::printf("The hoard's draw %zu, from pool %zu. ", revealed.size() + 1, *odds.pool);
+    print_odds("Its odds", odds);
+    std::printf("  It gives ");
+    print_draw(draw);
+    revealed.push_back(draw);
+  }
+
+  hero.counters = haul.counters;
+  for (const loot::Draw &draw : revealed) {
+    if (draw.item) hero.owned.insert(*draw.item);
+  }
 }
 
 }  // namespace
@@ -50,13 +76,16 @@ int main(int count, char **arguments) {
     hero.counters = haul.counters;
     for (const loot::Draw &draw : haul.rolls[0]) {
       if (draw.item) hero.owned.insert(*draw.item);
-      print_draw(kill, draw);
+      std::printf("  %2d  ", kill);
+      print_draw(draw);
     }
   }
 
-  std::printf("Counters to save\n");
-  for (const auto &[name, misses] : hero.counters) std::printf("  %-13s %7u\n", name.c_str(), misses);
+  print_counters(hero.counters);
 
   hero.level = 15;
   print_odds("Odds now, at level 15", loot.next_odds("dragon", hero));
+
+  open_hoard(loot, hero, seeds());
+  print_counters(hero.counters);
 }

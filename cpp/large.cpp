@@ -22,7 +22,7 @@ auto timed(const char *name, Job job) {
 
 // Each table has ten items of its own, and shares gold and nothing with all the others. Its weights
 // are random, so the chance of gold has a denominator of thousands of digits.
-Loot world(int table_count) {
+Loot world(int table_count, const std::vector<Hoard> &hoards = {}) {
   std::mt19937 random(1);
   auto weight = [&] { return uint32_t(1 + random() % 1'000'000); };
   std::vector<Item> items = {{"gold"}};
@@ -37,7 +37,7 @@ Loot world(int table_count) {
     }
     tables.push_back({to_string(t), entries});
   }
-  return Loot(items, tables);
+  return Loot(items, tables, hoards);
 }
 
 void a_wide_world() {
@@ -55,6 +55,21 @@ void a_wide_world() {
     for (const Draw &draw : draws) got.insert(draw.item.value_or("-"));
   }
   for (int t = 0; t < 2000; t++) CHECK(got.count("item " + to_string(t * 10)) == 1);
+}
+
+void a_huge_hoard() {
+  const size_t pools = 100, draws = 1000;
+  Loot loot = world(2000, {{"hoard", std::vector<Pool>(pools, pool("0", draws))}});
+  Player due{1};
+  for (int t = 0; t < 2000; t++) due.counters["item " + to_string(t * 10)] = 499;
+
+  Haul haul = timed("a kill of 100 pools of 1,000 draws, with 2,000 guarantees due", [&] { return loot.roll("hoard", due, 1); });
+  std::vector<Draw> &made = haul.rolls[0];
+  CHECK(made.size() == 2000 + (pools - 1) * draws && made[1999].guarantee && made[2000].pool == 1u);
+
+  made.pop_back();
+  Odds odds = timed("  the odds of its last draw", [&] { return loot.next_odds("hoard", due, made); });
+  CHECK(odds.pool == pools - 1 && odds.outcomes.size() == 18'002 && odds.due.empty());
 }
 
 void a_deep_chain() {
@@ -104,6 +119,7 @@ void many_calls() {
 
 int main() {
   a_wide_world();
+  a_huge_hoard();
   a_deep_chain();
   a_guaranteed_chain_of_blanks();
   many_calls();
