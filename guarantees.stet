@@ -45,29 +45,28 @@ pub fn eligible(visit: Visit) -> List<Promise> {
       promises.has(promise) == (owes(visit, promise) and promise.pool < pool)
     }
 
-    if routes is not none { promises.append(eligible_in(visit, pool)) }
+    if routes is not none { add_eligible(visit, pool, edit promises) }
   }
 
   promises
 }
 
 // Inner tables go first, since the way to one may keep the promise of an entry that leads there.
-fn eligible_in(visit: Visit, pool: Size) -> List<Promise> {
+fn add_eligible(visit: Visit, pool: Size, edit promises: List<Promise>) {
   proved require visit.is_open(pool)
+  proved require are_in_order(promises) and every promise in promises { promise.pool < pool }
   claim every promise: Promise {
-    result.has(promise) == (owes(visit, promise) and promise.pool == pool)
+    promises.has(promise)
+      == ((old promises).has(promise) or (owes(visit, promise) and promise.pool == pool))
   }
 
-  claim are_in_order(result)
+  claim are_in_order(promises)
 
   reached = visit.routes_of(pool).reached
-  var promises = List<Promise>()
   for left, at in reverse reached {
     invariant every promise: Promise {
-      promises.has(promise)
-        == (owes(visit, promise)
-          and promise.pool == pool
-          and reached[left..].has(promise.place.table))
+      is_done = promise.pool == pool and reached[left..].has(promise.place.table)
+      promises.has(promise) == ((old promises).has(promise) or (owes(visit, promise) and is_done))
     }
 
     spec before = promises
@@ -88,8 +87,6 @@ fn eligible_in(visit: Visit, pool: Size) -> List<Promise> {
       }
     }
   }
-
-  promises
 }
 
 pub fn misses(counters: Counters, counter: Str) -> u32 {
@@ -124,30 +121,26 @@ spec fn are_counted(
   are_updated and are_others_kept
 }
 
-// Returns the counters after a roll. Each is worked out from `before`, so that one which several
+// Counts a roll. Each counter is worked out from what it was before, so that one which several
 // entries or pools share still counts a single miss.
-pub fn counted(before: Counters, promises: [Promise], arrived: Set<Target>) -> Counters {
+pub fn count_roll(edit counters: Counters, promises: [Promise], arrived: Set<Target>) {
   proved require every a in promises {
     every b in promises {
       if a.guarantee.counter == b.guarantee.counter { a.target == b.target }
     }
   }
 
-  claim are_counted(before, promises, arrived, result)
+  claim are_counted(old counters, promises, arrived, counters)
 
-  var after = copy before
+  before = promises.map(promise => misses(counters, promise.guarantee.counter))
   for done, promise in promises {
-    invariant are_counted(before, promises[..done], arrived, after)
-
-    name = promise.guarantee.counter
+    invariant are_counted(old counters, promises[..done], arrived, counters)
 
     // Stopping at the largest u32 loses nothing, since every promise is due by then.
-    after[name] = if arrived.has(promise.target) {
+    counters[promise.guarantee.counter] = if arrived.has(promise.target) {
       0
     } else {
-      misses(before, name).saturating_add(1)
+      before[done].saturating_add(1)
     }
   }
-
-  after
 }

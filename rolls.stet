@@ -2,12 +2,12 @@
 
 import random
 
-import ./guarantees { Counters, Promise, are_in_order, counted, eligible, standing_of }
+import ./guarantees { Counters, Promise, are_in_order, count_roll, eligible, standing_of }
 import ./turns {
   Standing, collects, counts_misses, has_arrived, hides_no_path, is_fair_roll, is_never_early,
   is_on_time,
 }
-import ./tables { Target }
+import ./tables { Loot, Target }
 import ./visits { Draw, Visit, copies, times_given }
 
 // What a roll does next.
@@ -36,7 +36,7 @@ BadDraws is Shown {
 // A roll that's under way.
 pub type Roll {
   pub readonly draws: List<Draw> = [],
-  // The targets that those draws have brought.
+  // The targets that those draws have brought, of those that have a guarantee.
   arrived: Set<Target> = Set(),
   // The promises that were due when the roll began, in order. The first `settled` need no draw now.
   due: List<Promise>,
@@ -83,10 +83,13 @@ pub fn Roll.next_turn(edit self, visit: Visit) -> Turn? {
 }
 
 // An item arrives when it drops, and a table when a draw chooses from it and ends in an item.
-fn Roll.record(edit self, take draw: Draw) {
+fn Roll.record(edit self, loot: Loot, take draw: Draw) {
   if draw.item is some(name) {
-    for step in draw.path { @arrived.add(:table(step.table)) }
-    @arrived.add(:item(name))
+    for step in draw.path {
+      if loot.guaranteed.has(:table(step.table)) { @arrived.put(:table(step.table)) }
+    }
+
+    if loot.guaranteed.has(:item(name)) { @arrived.put(:item(name)) }
   }
 
   @made += 1
@@ -116,7 +119,7 @@ pub fn replay(edit visit: Visit, counters: Counters, draws: [Draw]) -> Roll fail
     turn = roll.next_turn(visit) else fail :impossible(at)
     if not turn.could_give(visit, draw) { fail :impossible(at) }
     if draw.item is some(name) { visit.collect(name) }
-    roll.record(draw)
+    roll.record(visit.loot, draw)
   }
 
   roll
@@ -144,13 +147,15 @@ pub fn roll_once(edit visit: Visit, edit counters: Counters, edit rng: random.Rn
   promises = eligible(visit)
   var roll = Roll.new(visit, counters, promises)
   while roll.next_turn(visit) is some(turn) {
-    roll.record(match turn {
+    draw = match turn {
       :ordinary(pool) => visit.draw(pool, edit rng)
       :guaranteed(promise) => visit.draw_through(promise.pool, promise.place, edit rng)
       :no_pool => Draw { item: none, path: [] }
-    })
+    }
+
+    roll.record(visit.loot, draw)
   }
 
-  counters = counted(counters, promises, roll.arrived)
+  count_roll(edit counters, promises, roll.arrived)
   roll.draws
 }

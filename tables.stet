@@ -126,8 +126,9 @@ pub type Loot {
   pub readonly item_positions: Map<Text, Size>,
   pub readonly table_positions: Map<Text, Size>,
   unique_items: Set<Text>,
-  // What each counter counts the misses of.
+  // What each counter counts the misses of, and all of those targets.
   pub readonly counter_targets: Map<Text, Target>,
+  pub readonly guaranteed: Set<Target>,
   // The pools of each hoard.
   pub readonly hoards: Map<Text, List<Pool>>,
 }
@@ -145,6 +146,7 @@ pub type Loot {
       entry.is_counted_in(@counter_targets) and entry.is_sound(@item_positions)
     }
   }
+  claim every _, target in @counter_targets { @guaranteed.has(target) }
   claim every _, pools in @hoards {
     every pool in pools { pool.draws >= 1 }
   }
@@ -208,6 +210,7 @@ export fn Loot.new(items: [Item], tables: [Table], hoards: [Hoard] = []) -> Loot
   }
 
   counter_targets = targets_of_counters(tables)
+  guaranteed = Set.of(counter_targets.values())
   ordered = outermost_first(tables, given_positions)
   table_positions = positions_of(ordered.map(each => each.name)) catch _ {
     panic("sorting repeats no table")
@@ -221,6 +224,7 @@ export fn Loot.new(items: [Item], tables: [Table], hoards: [Hoard] = []) -> Loot
     table_positions,
     unique_items,
     counter_targets,
+    guaranteed,
     hoards: hoard_pools,
   }
 }

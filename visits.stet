@@ -289,7 +289,7 @@ fn Visit.descend(
     is_path(@loot, @plan.level, root, path, ending(result))
   }
 
-  var target = copy start
+  var target: read Target = start
   loop {
     invariant (target == start and path == old path)
       or (start is :table(_) and situation.may_choose(start) and situation.may_choose(target))

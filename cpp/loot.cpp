@@ -80,8 +80,10 @@ loot_Draw lend(const Draw &draw, std::vector<loot_Step> &path) {
 
 loot_Player build_player(Heap &heap, const Player &player) {
   std::vector<loot_Text> owned;
+  owned.reserve(player.owned.size());
   for (const std::string &name : player.owned) owned.push_back(lend(name));
   std::vector<loot_TextU32Tuple> counters;
+  counters.reserve(player.counters.size());
   for (const auto &[name, misses] : player.counters) counters.push_back({lend(name), misses});
 
   return {
