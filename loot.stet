@@ -10,8 +10,9 @@ import ./odds { Outcome, are_exact, outcomes_from, total_chance }
 import ./pools { Source }
 import ./rolls { BadDraws, replay, roll_once }
 import ./rules {
-  History, are_fair, blanks_lose_no_misses, forces_only_items, goes_on, has_collected,
-  has_no_second_copy, has_true_paths, keeps_guarantees, loses_no_misses, standing_at,
+  History, are_fair, blanks_lose_no_misses, forces_only_items, gains_a_miss_at_most, goes_on,
+  has_full_pools, has_collected, has_no_second_copy, has_true_paths, keeps_guarantees,
+  loses_no_misses, standing_at,
 }
 import ./tables { BadTables, Loot, Pool }
 import ./visits { Draw, Visit }
@@ -81,14 +82,20 @@ export fn roll(loot: Loot, table: Str, player: Player, seed: u64, count: Size = 
     blanks_lose_no_misses(player.counters, result.rolls, result.counters)
   }
 
+  // A kill adds at most one miss to a counter.
+  claim if succeeds {
+    gains_a_miss_at_most(player.counters, count, result.counters)
+  }
+
+  // Each open pool gives its number of draws, unless it has more guarantees to keep than that.
+  claim if succeeds { has_full_pools(loot, table, player.level, result.rolls) }
+
   // Each guarantee, on an item or on a table, is kept when it's due and never sooner.
   spec first = standing_at(loot, table, player)
   claim if succeeds { are_fair(first, result.rolls, result.counters) }
 
-  // The first draw is the one that the seed's tickets lead to.
-  claim if succeeds and count > 0 {
-    result.rolls[0].first() is some(draw) and first.draws_first(random.new(seed), draw)
-  }
+  // Each draw of the first roll is the one that the seed's next tickets lead to.
+  claim if succeeds and count > 0 { first.follows_tickets(random.new(seed), result.rolls[0]) }
 
   var visit = begin_visit(loot, table, player), rng = random.new(seed)
   var rolls = List<List<Draw>>(), counters = copy player.counters
@@ -96,7 +103,7 @@ export fn roll(loot: Loot, table: Str, player: Player, seed: u64, count: Size = 
   spec var history = History { standings: [first] }
   for done in 0..count {
     invariant if rolls.first() is some(earliest) {
-      earliest.first() is some(draw) and first.draws_first(random.new(seed), draw)
+      first.follows_tickets(random.new(seed), earliest)
     } else {
       identical(rng, random.new(seed))
     }
@@ -111,6 +118,8 @@ export fn roll(loot: Loot, table: Str, player: Player, seed: u64, count: Size = 
     invariant keeps_guarantees(loot, table, player, rolls, counters)
     invariant loses_no_misses(loot, player.counters, rolls, counters)
     invariant blanks_lose_no_misses(player.counters, rolls, counters)
+    invariant gains_a_miss_at_most(player.counters, done, counters)
+    invariant has_full_pools(loot, table, player.level, rolls)
     invariant has_collected(first, rolls, standing_of(visit, counters))
 
     draws = roll_once(edit visit, edit counters, edit rng)
@@ -134,15 +143,15 @@ export fn roll(loot: Loot, table: Str, player: Player, seed: u64, count: Size = 
 // player as they were before the roll.
 export fn next_odds(loot: Loot, table: Str, player: Player, earlier: [Draw] = []) -> Odds
     fails UnknownTable | BadDraws {
-  claim if earlier.is_empty() {
-    fails == not (loot.table_positions.has(table) or loot.hoards.has(table))
-  }
+  // It refuses just the draws that no roll begins with, and those that are a whole roll.
+  spec standing = standing_at(loot, table, player)
+  spec is_known = loot.table_positions.has(table) or loot.hoards.has(table)
+  claim succeeds == (is_known and standing.could_begin(earlier) and not standing.is_over(earlier))
 
   // The chances, with that of getting nothing, add up to exactly one.
   claim if succeeds { total_chance(result.outcomes).equals(1, 1) }
 
   // It lists just the guarantees that are due, and that the roll hasn't yet kept but still can.
-  spec standing = standing_at(loot, table, player)
   claim if succeeds {
     every counter: Text {
       result.due.has(counter) == any promise: Promise {
@@ -171,7 +180,7 @@ export fn next_odds(loot: Loot, table: Str, player: Player, earlier: [Draw] = []
   var visit = begin_visit(loot, table, player)
   var so_far = replay(edit visit, player.counters, earlier)
   turn = so_far.next_turn(visit) else fail BadDraws.roll_is_over
-  due = Set.of(so_far.pending(visit).map(promise => promise.guarantee.counter)).keys()
+  due = so_far.pending(visit)
   source = visit.plan.source
   match turn {
     :ordinary(pool) => Odds {
@@ -196,6 +205,11 @@ export fn next_odds(loot: Loot, table: Str, player: Player, earlier: [Draw] = []
 }
 
 fn begin_visit(loot: Loot, name: Str, player: Player) -> Visit fails UnknownTable {
+  claim fails == not (loot.table_positions.has(name) or loot.hoards.has(name))
+  claim if succeeds {
+    identical(standing_of(result, player.counters), standing_at(loot, name, player))
+  }
+
   source = if loot.hoards.get(name) is some(pools) {
     Source { pools, is_hoard: true }
   } else if loot.table_positions.has(name) {

@@ -50,6 +50,17 @@ pub spec fn drawn(situation: Situation, target: Target, rng: random.Rng) -> Text
   drawn(situation, prize(situation, entries, picked.ticket), picked.rng)
 }
 
+// The generator that such a draw leaves for the next one.
+pub spec fn left_after(situation: Situation, target: Target, rng: random.Rng) -> random.Rng {
+  decreases situation.loot.tables.size - position_of(situation.loot, target)
+
+  entries = entries_of(situation.loot, target)
+  tickets = total_weight(situation, entries)
+  if not 1 <= tickets <= Int.max_value() { return rng }
+  picked = pick(rng, tickets)
+  left_after(situation, prize(situation, entries, picked.ticket), picked.rng)
+}
+
 pub proof fn holds_ticket(situation: Situation, entries: [Entry], at: Int, ticket: Int) {
   require 0 <= at < entries.size
   require 0 <= ticket - total_weight(situation, entries[..at]) < situation.weight(entries[at])

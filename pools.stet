@@ -7,6 +7,8 @@ import ./visits { Draw }
 
 // What's rolled. A table is rolled as one pool of one draw.
 pub data Source { pools: List<Pool>, is_hoard: Bool }
+  where every pool in pools { pool.draws >= 1 },
+    is_hoard or (pools.size == 1 and pools[0].min_level is none and pools[0].max_level is none)
 
 pub spec fn source_called(loot: Loot, name: Text) -> Source {
   if loot.hoards.get(name) is some(pools) { return Source { pools, is_hoard: true } }
@@ -41,6 +43,10 @@ pub spec fn Source.draws_of(self, level: Int, pool: Int) -> Int {
 // How many of these draws come from the pool.
 pub spec fn Source.made_by(self, pool: Int, draws: [Draw]) -> Int {
   draws.count(draw => @pool_of(draw.pool) == pool)
+}
+
+pub spec fn Source.forced_in(self, pool: Int, draws: [Draw]) -> Int {
+  draws.count(draw => @pool_of(draw.pool) == pool and draw.guarantee is not none)
 }
 
 // The table in which a pool's draws begin.

@@ -3,23 +3,26 @@
 import random
 
 import ./guarantees { Counters, Promise, misses }
-import ./loot { Player, UnknownTable, next_odds, roll }
+import ./loot { Haul, Player, UnknownTable, next_odds, roll }
 import ./lottery { drawn }
 import ./odds { are_exact }
 import ./pools { source_called }
-import ./rules { is_eligible, one_fair_roll, standing_at, total_given }
+import ./rolls { Turn }
+import ./rules { are_fair, is_eligible, one_fair_roll, standing_at, total_given }
 import ./situations { Situation }
-import ./tables { Entry, Loot }
-import ./turns { has_arrived, is_owed }
+import ./tables { Entry, Loot, Target }
+import ./turns { Standing, has_arrived, has_one_turn, is_owed }
+import ./visits { Draw }
 import ./ways { was_possible }
 
-// The odds that I'm shown are the odds that I get.
+// The odds that I'm shown are the odds that I get, for every draw of a kill.
 pub proof fn odds_are_of_the_next_draw(
   loot: Loot,
   table: Str,
   player: Player,
   seed: u64,
   count: Size,
+  at: Size,
 ) {
   require count > 0
 
@@ -27,36 +30,78 @@ pub proof fn odds_are_of_the_next_draw(
 
   // Both calls start from one place. The draw follows its tickets from there, and the odds count
   // all the tickets that it might have had.
-  claim if next_odds(loot, table, player) returns odds
-      and roll(loot, table, player, seed, count) returns haul {
+  claim if roll(loot, table, player, seed, count) returns haul
+      and haul.rolls[0].get(at) is some(draw)
+      and next_odds(loot, table, player, haul.rolls[0][..at]) returns odds {
+    earlier = haul.rolls[0][..at]
     start = standing.start(odds.pool, odds.guarantee)
-    situation = standing.situation_for([], odds.guarantee)
-    draw = haul.rolls[0][0]
+    situation = standing.situation_for(earlier, odds.guarantee)
     draw.pool == odds.pool
       and draw.guarantee == odds.guarantee
-      and draw.item == drawn(situation, start, random.new(seed))
+      and draw.item == drawn(situation, start, standing.rng_after(random.new(seed), earlier))
       and are_exact(odds.outcomes, situation, start)
   }
 
   // No item drops that the odds didn't show.
-  claim if next_odds(loot, table, player) returns odds
-      and roll(loot, table, player, seed, count) returns haul {
-    if haul.rolls[0][0].item is some(item) {
-      any outcome in odds.outcomes { outcome.item == item }
-    }
+  claim if roll(loot, table, player, seed, count) returns haul
+      and haul.rolls[0].get(at)?.item is some(item)
+      and next_odds(loot, table, player, haul.rolls[0][..at]) returns odds {
+    any outcome in odds.outcomes { outcome.item == item }
   }
 
-  if roll(loot, table, player, seed, count) returns haul {
-    draw = haul.rolls[0][0]
+  if roll(loot, table, player, seed, count) returns haul and haul.rolls[0].get(at) is some(draw) {
+    earlier = haul.rolls[0][..at]
+    prove standing.could_begin(haul.rolls[0])
+    goes_on_after(standing, haul.rolls[0], at)
+    prove standing.is_drawn(random.new(seed), earlier, draw)
     if draw.item is not none {
       was_possible(
-        standing.situation_for([], draw.guarantee),
+        standing.situation_for(earlier, draw.guarantee),
         draw.item,
         standing.start(draw.pool, draw.guarantee),
-        random.new(seed),
+        standing.rng_after(random.new(seed), earlier),
         0,
       )
     }
+  }
+}
+
+// Makes a kill, and returns whether a chest is refused the odds of any of its draws.
+pub fn are_odds_ever_refused(loot: Loot, table: Str, player: Player, seed: u64) -> Bool
+    fails UnknownTable {
+  claim if succeeds { not result }
+
+  draws = roll(loot, table, player, seed).rolls[0]
+  spec standing = standing_at(loot, table, player)
+  prove standing.could_begin(draws)
+  for at in 0..draws.size {
+    proof goes_on_after(standing, draws, at)
+    _ = next_odds(loot, table, player, draws[..at]) catch _ { return true }
+  }
+
+  false
+}
+
+// Only one pool and guarantee can follow the first few draws of a roll, and they're its next one's.
+proof fn goes_on_after(before: Standing, draws: [Draw], at: Int) {
+  require before.could_begin(draws), 0 <= at < draws.size
+  claim before.could_begin(draws[..at]) and not before.is_over(draws[..at])
+  claim every pool: Size? {
+    every counter: Text? {
+      if before.comes_next(draws[..at], pool, counter) {
+        pool == draws[at].pool and counter == draws[at].guarantee
+      }
+    }
+  }
+
+  prove every done in 0..at { draws[..at][..done] == draws[..done] }
+  prove before.comes_next(draws[..at], draws[at].pool, draws[at].guarantee)
+  prove every a: Turn {
+    every b: Turn {
+      if before.is_next(draws[..at], a) and before.is_next(draws[..at], b) { a == b }
+    }
+  } by {
+    has_one_turn(before, draws[..at], a, b)
   }
 }
 
@@ -113,8 +158,8 @@ spec fn eligible_kills(loot: Loot, kills: [Kill], at: Int, entry: Entry) -> Int 
 }
 
 // Whether the kill counts toward the promise's entry, by any of its pools.
-spec fn Kill.counts(self, loot: Loot, owned: Set<Text>, promise: Promise) -> Bool {
-  situation = Situation { loot, level: @level, owned: owned.keys() }
+spec fn Kill.counts(self, loot: Loot, promise: Promise) -> Bool {
+  situation = Situation { loot, level: @level, owned: @owned.keys() }
   any pool: Size {
     is_owed(Promise { ..promise, pool }, situation, source_called(loot, @table))
   }
@@ -138,15 +183,11 @@ pub fn ever_drops_from(loot: Loot, kills: [Kill], saved: Counters, table: Str) -
         missed = sure_kills(loot, kills[..done], promise)
         missed <= misses(counters, promise.guarantee.counter)
           and missed < max(promise.guarantee.within, 1)
+          and (missed == 0 or loot.counter_targets.get(promise.guarantee.counter) == promise.target)
       }
     }
 
     haul = roll(loot, kill.table, kill.player(counters), kill.seed)
-    proof one_fair_roll(
-      standing_at(loot, kill.table, kill.player(counters)),
-      haul.rolls,
-      haul.counters,
-    )
     if haul.rolls[0].any(
       draw => draw.item is not none and draw.path.any(step => step.table == table)
     ) {
@@ -154,10 +195,37 @@ pub fn ever_drops_from(loot: Loot, kills: [Kill], saved: Counters, table: Str) -
     }
 
     prove not has_arrived(haul.rolls[0], :table(table))
+    proof is_a_miss(loot, kill, counters, haul, :table(table))
     counters = haul.counters
   }
 
   false
+}
+
+// A kill that doesn't bring a target sets none of its counters back. If the player can't use the
+// target up, it gains a miss, and so its promise wasn't due.
+proof fn is_a_miss(loot: Loot, kill: Kill, counters: Counters, haul: Haul, target: Target) {
+  spec standing = standing_at(loot, kill.table, kill.player(counters))
+
+  require are_fair(standing, haul.rolls, haul.counters), haul.rolls.size == 1
+  require not has_arrived(haul.rolls[0], target)
+
+  claim every counter: Text {
+    if loot.counter_targets.get(counter) == target {
+      misses(haul.counters, counter) >= misses(counters, counter)
+    }
+  }
+
+  claim every promise: Promise {
+    if promise.target == target and is_sure(loot, kill, promise) {
+      now = misses(haul.counters, promise.guarantee.counter)
+      loot.counter_targets.get(promise.guarantee.counter) == target
+        and now == misses(counters, promise.guarantee.counter) + 1
+        and now < promise.guarantee.within
+    }
+  }
+
+  one_fair_roll(standing, haul.rolls, haul.counters)
 }
 
 // The kills that would count toward the promise whatever the player owned.
@@ -166,7 +234,9 @@ spec fn sure_kills(loot: Loot, kills: [Kill], promise: Promise) -> Int {
 }
 
 spec fn is_sure(loot: Loot, kill: Kill, promise: Promise) -> Bool {
-  every owned: Set<Text> { kill.counts(loot, owned, promise) }
+  kill.counts(loot, promise) and every other: Situation {
+    if identical(other.loot, loot) and other.level == kill.level { other.has_item(promise.target) }
+  }
 }
 
 // Plays a game in the same way, and returns whether a guarantee with this counter forces a draw.
@@ -219,6 +289,6 @@ spec fn counted_kills(loot: Loot, kills: [Kill], counter: Str) -> Int {
 
 spec fn is_counted(loot: Loot, kill: Kill, counter: Str) -> Bool {
   any promise: Promise {
-    promise.guarantee.counter == counter and kill.counts(loot, kill.owned, promise)
+    promise.guarantee.counter == counter and kill.counts(loot, promise)
   }
 }

@@ -3,12 +3,14 @@
 import random
 
 import ./guarantees { Counters, Promise, are_in_order, count_roll, eligible, standing_of }
-import ./turns {
-  Standing, collects, counts_misses, has_arrived, hides_no_path, is_fair_roll, is_never_early,
-  is_on_time,
-}
+import ./lottery { drawn, left_after }
+import ./pools { draws_on }
 import ./tables { Loot, Target }
-import ./visits { Draw, Visit, copies, times_given }
+import ./turns {
+  Standing, allows, begins_with, collects, counts_misses, draws_one_more, goes_before, has_arrived,
+  is_fair_roll, is_never_early, is_on_time, is_only_turn, is_owed, keeps_to_pools, stays_settled,
+}
+import ./visits { Draw, Visit, copies, is_collected, times_given }
 
 // What a roll does next.
 pub type Turn =
@@ -47,30 +49,140 @@ pub type Roll {
   // Where the player stood when the roll began.
   pub readonly before: ProofOnly<Standing>,
 }
+  claim has_noted(@before.situation.loot, @draws, @arrived)
+  claim are_in_order(@due)
+    and every promise: Promise { @due.has(promise) == @before.is_due(promise) }
+  claim are_settled(@before, @draws, @due, @settled)
+  claim has_come_to(@before, @draws, @pool, @made)
+
+spec fn has_noted(loot: Loot, draws: [Draw], arrived: Set<Target>) -> Bool {
+  every target: Target {
+    if loot.guaranteed.has(target) { arrived.has(target) == has_arrived(draws, target) }
+  }
+}
+
+spec fn are_settled(before: Standing, draws: [Draw], due: [Promise], settled: Int) -> Bool {
+  0 <= settled <= due.size and every at in 0..settled { not before.is_pending(draws, due[at]) }
+}
+
+// Whether the pools before this one are finished, and those after it haven't begun.
+spec fn has_come_to(before: Standing, draws: [Draw], pool: Int, made: Int) -> Bool {
+  (every earlier in 0..pool { not before.has_draws_left(draws, earlier) })
+    and (every promise: Promise {
+      promise.pool >= pool or not before.is_pending(draws, promise)
+    })
+    and every later in pool..before.source.pools.size {
+      before.source.made_by(later, draws) == if later == pool { made } else { 0 }
+    }
+}
+
+// Whether this is the player's visit, as the roll's draws have left it.
+pub spec fn Roll.is_on(self, visit: Visit) -> Bool {
+  identical(visit.plan.source, @before.source)
+    and identical(visit.situation(), @before.situation.after(@draws))
+}
 
 // `promises` are those that the player is eligible for.
 fn Roll.new(visit: Visit, counters: Counters, promises: [Promise]) -> Roll {
-  due = promises.filter(promise => promise.is_due(counters))
-  Roll { due, before: proof_only(standing_of(visit, counters)) }
+  spec before = standing_of(visit, counters)
+  proved require are_in_order(promises)
+  proved require every promise: Promise { promises.has(promise) == before.counts(promise) }
+  claim identical(result.before, before) and result.draws.is_empty() and result.is_on(visit)
+
+  var due = List<Promise>()
+  for done, promise in promises {
+    invariant are_in_order(due)
+    invariant every each: Promise {
+      due.has(each) == (promises[..done].has(each) and before.is_due(each))
+    }
+
+    if promise.is_due(counters) { due.push(promise) }
+  }
+
+  Roll { due, before: proof_only(before) }
 }
 
 // An earlier draw may have kept a promise that was due, or taken the last item from its table.
 fn Roll.is_pending(self, visit: Visit, promise: Promise) -> Bool {
+  claim if @is_on(visit) and @before.is_due(promise) {
+    result == @before.is_pending(@draws, promise)
+  }
+
+  prove if @is_on(visit) and @before.is_due(promise) { visit.reaches(promise.target) } by {
+    draws_on(visit.loot, visit.plan.source, visit.plan.level, promise.place.table)
+  }
+
   not @arrived.has(promise.target) and visit.has_item(promise.target)
 }
 
-// Returns the promises that are due, and that the roll hasn't kept but still can, in order.
-pub fn Roll.pending(self, visit: Visit) -> List<Promise> {
-  @due.filter(promise => @is_pending(visit, promise))
+// Returns the counters of the promises that are due, and that the roll hasn't kept but still can.
+pub fn Roll.pending(self, visit: Visit) -> List<Text> {
+  proved require @is_on(visit)
+  claim every counter: Text {
+    result.has(counter) == any promise: Promise {
+      @before.is_pending(@draws, promise) and promise.guarantee.counter == counter
+    }
+  }
+
+  promises = @due.filter(promise => @is_pending(visit, promise))
+  prove every promise: Promise { promises.has(promise) == @before.is_pending(@draws, promise) }
+  counters = Set.of(promises.map(promise => promise.guarantee.counter)).keys()
+  prove every counter: Text {
+    counters.has(counter) == any promise in promises { promise.guarantee.counter == counter }
+  }
+
+  counters
+}
+
+// Whether the visit can make the turn's draw.
+pub spec fn Turn.suits(self, visit: Visit) -> Bool {
+  match self {
+    :ordinary(pool) => visit.is_open(pool)
+    :guaranteed(promise) =>
+      is_owed(promise, visit.situation(), visit.plan.source) and visit.reaches(promise.target)
+    :no_pool => visit.plan.source.start(none) is :nothing
+  }
+}
+
+spec fn Roll.is_ready_for(self, turn: Turn) -> Bool {
+  match turn {
+    :ordinary(pool) => @pool == pool
+    :guaranteed(promise) => @pool == promise.pool
+    :no_pool => @pool >= @before.source.pools.size
+  }
 }
 
 // Returns none when the roll is over.
 pub fn Roll.next_turn(edit self, visit: Visit) -> Turn? {
-  while @settled < @due.size and not @is_pending(visit, @due[@settled]) { @settled += 1 }
+  proved require @is_on(visit)
+  claim identical(@before, old @before) and identical(@draws, old @draws)
+  claim if result is some(turn) {
+    @before.is_next(@draws, turn) and turn.suits(visit) and @is_ready_for(turn)
+  } else {
+    @before.is_over(@draws)
+  }
+
+  while @settled < @due.size and not @is_pending(visit, @due[@settled]) {
+    invariant are_settled(@before, @draws, @due, @settled)
+
+    @settled += 1
+  }
+
+  prove every other: Promise {
+    if @before.is_pending(@draws, other) {
+      @due.get(@settled) is some(first) and (other == first or goes_before(first, other))
+    }
+  }
 
   pools = visit.plan.source.pools
   while @pool < pools.size {
-    if @due.get(@settled) is some(promise) and promise.pool == @pool { return :guaranteed(promise) }
+    invariant has_come_to(@before, @draws, @pool, @made)
+
+    if @due.get(@settled) is some(promise) and promise.pool == @pool {
+      proof draws_on(visit.loot, visit.plan.source, visit.plan.level, promise.place.table)
+      return :guaranteed(promise)
+    }
+
     if pools[@pool].is_open(visit.plan.level) and @made < pools[@pool].draws {
       return :ordinary(@pool)
     }
@@ -82,21 +194,42 @@ pub fn Roll.next_turn(edit self, visit: Visit) -> Turn? {
   if @draws.is_empty() { :no_pool } else { none }
 }
 
-// An item arrives when it drops, and a table when a draw chooses from it and ends in an item.
 fn Roll.record(edit self, loot: Loot, take draw: Draw) {
-  if draw.item is some(name) {
-    for step in draw.path {
-      if loot.guaranteed.has(:table(step.table)) { @arrived.put(:table(step.table)) }
-    }
+  proved require identical(loot, @before.situation.loot)
+  proved require @pool >= @before.source.pools.size or @before.source.pool_of(draw.pool) == @pool
+  claim identical(@before, old @before) and @draws == old @draws + [old draw]
 
-    if loot.guaranteed.has(:item(name)) { @arrived.put(:item(name)) }
-  }
-
+  proof stays_settled(@before, @draws, draw)
+  note_arrivals(loot, draw, edit @arrived)
   @made += 1
   @draws.push(draw)
 }
 
+// An item arrives when it drops, and a table when a draw chooses from it and ends in an item.
+fn note_arrivals(loot: Loot, draw: Draw, edit arrived: Set<Target>) {
+  claim every target: Target {
+    is_new = loot.guaranteed.has(target) and draw.brings(target)
+    arrived.has(target) == ((old arrived).has(target) or is_new)
+  }
+
+  name = draw.item else return
+  for done, step in draw.path {
+    invariant every target: Target {
+      is_passed = any earlier in draw.path[..done] { target == :table(earlier.table) }
+      arrived.has(target)
+        == ((old arrived).has(target) or (loot.guaranteed.has(target) and is_passed))
+    }
+
+    if loot.guaranteed.has(:table(step.table)) { arrived.put(:table(step.table)) }
+  }
+
+  if loot.guaranteed.has(:item(name)) { arrived.put(:item(name)) }
+}
+
 fn Turn.could_give(self, visit: Visit, draw: Draw) -> Bool {
+  proved require @suits(visit)
+  claim result == allows(visit.plan.source, visit.situation(), self, draw)
+
   source = visit.plan.source
   match self {
     :ordinary(pool) => draw.pool == source.label(pool)
@@ -114,15 +247,50 @@ fn Turn.could_give(self, visit: Visit, draw: Draw) -> Bool {
 
 // Takes a roll through the draws that it has made so far, and gives the player their unique items.
 pub fn replay(edit visit: Visit, counters: Counters, draws: [Draw]) -> Roll fails BadDraws {
+  spec before = standing_of(old visit, counters)
+  claim fails == not before.could_begin(draws)
+  claim if succeeds {
+    identical(result.before, before) and result.draws == draws and result.is_on(visit)
+  }
+
   var roll = Roll.new(visit, counters, eligible(visit))
   for at, draw in draws {
+    invariant identical(roll.before, before) and roll.draws == draws[..at] and roll.is_on(visit)
+    invariant before.could_begin(draws[..at])
+
     turn = roll.next_turn(visit) else fail :impossible(at)
+    proof is_only_turn(before, draws[..at], turn, draw)
     if not turn.could_give(visit, draw) { fail :impossible(at) }
+    proof begins_with(before, draws[..at], draw)
     if draw.item is some(name) { visit.collect(name) }
     roll.record(visit.loot, draw)
   }
 
   roll
+}
+
+// Whether the draw's path is true, and it gives an item if a guarantee forced it.
+pub spec fn is_sound(draw: Draw, standing: Standing) -> Bool {
+  draw.is_true(standing.situation.loot, standing.situation.level, standing.source.start(draw.pool))
+    and (draw.guarantee is none or draw.item is not none)
+}
+
+fn Turn.draw(self, edit visit: Visit, edit rng: random.Rng) -> Draw {
+  proved require @suits(visit)
+  spec now = standing_of(old visit, Map())
+  claim is_collected(result, old visit, visit) and is_sound(result, now)
+  claim allows(now.source, now.situation, self, result)
+  claim if self is :guaranteed(promise) { result.brings(promise.target) }
+  spec situation = now.situation_for([], result.guarantee)
+  spec start = now.start(result.pool, result.guarantee)
+  claim result.item == drawn(situation, start, old rng)
+  claim identical(rng, left_after(situation, start, old rng))
+
+  match self {
+    :ordinary(pool) => visit.draw(pool, edit rng)
+    :guaranteed(promise) => visit.draw_through(promise.pool, promise.place, edit rng)
+    :no_pool => Draw { item: none, path: [] }
+  }
 }
 
 pub spec fn are_collected(draws: [Draw], before: Visit, after: Visit) -> Bool {
@@ -135,27 +303,38 @@ pub spec fn are_collected(draws: [Draw], before: Visit, after: Visit) -> Bool {
 // Makes one roll, and counts it once toward each guarantee that the player was eligible for.
 pub fn roll_once(edit visit: Visit, edit counters: Counters, edit rng: random.Rng) -> List<Draw> {
   claim are_collected(result, old visit, visit)
-  claim every draw in result {
-    draw.is_true(visit.loot, visit.plan.level, visit.plan.source.start(draw.pool))
-  }
-
-  claim every draw in result { draw.guarantee is none or draw.item is not none }
   spec before = standing_of(old visit, old counters)
   claim is_fair_roll(before, result, standing_of(visit, counters))
-  claim result.first() is some(draw) and before.draws_first(old rng, draw)
+  claim every draw in result { is_sound(draw, before) }
+  claim before.follows_tickets(old rng, result)
 
   promises = eligible(visit)
   var roll = Roll.new(visit, counters, promises)
-  while roll.next_turn(visit) is some(turn) {
-    draw = match turn {
-      :ordinary(pool) => visit.draw(pool, edit rng)
-      :guaranteed(promise) => visit.draw_through(promise.pool, promise.place, edit rng)
-      :no_pool => Draw { item: none, path: [] }
-    }
+  loop {
+    invariant identical(roll.before, before) and roll.is_on(visit)
+    invariant are_collected(roll.draws, old visit, visit)
+    invariant before.could_begin(roll.draws) and is_never_early(before, roll.draws)
+    invariant every draw in roll.draws { is_sound(draw, before) }
+    invariant before.follows_tickets(old rng, roll.draws)
+    invariant identical(rng, before.rng_after(old rng, roll.draws))
 
+    turn = roll.next_turn(visit) else break
+    spec earlier = roll.draws
+    draw = turn.draw(edit visit, edit rng)
+    proof is_only_turn(before, earlier, turn, draw)
+    proof begins_with(before, earlier, draw)
+    prove draw.guarantee is none or before.is_forced(earlier, draw)
+    proof draws_one_more(before, old rng, earlier, draw)
     roll.record(visit.loot, draw)
   }
 
+  prove every promise in promises { before.counts(promise) }
   count_roll(edit counters, promises, roll.arrived)
+
+  // These are the other parts of a fair roll.
+  prove counts_misses(before, roll.draws, standing_of(visit, counters))
+  prove collects(before, roll.draws, standing_of(visit, counters))
+  prove is_on_time(before, roll.draws, standing_of(visit, counters))
+  proof keeps_to_pools(before, roll.draws)
   roll.draws
 }

@@ -22,6 +22,7 @@ pub spec fn can_reach(loot: Loot, root: Int, level: Int, at: Int) -> Bool {
 }
 
 pub spec fn has_link(loot: Loot, level: Int, outer: Int, inner: Int) -> Bool {
+  if not (0 <= outer < loot.tables.size and 0 <= inner < loot.tables.size) { return false }
   any entry in loot.tables[outer].entries {
     is_for_level(entry, level) and entry.target is :table(name) and name == loot.tables[inner].name
   }
@@ -43,6 +44,34 @@ pub spec fn is_path(loot: Loot, level: Int, start: Target, path: [Step], end: Ta
       and is_for_level(entry, level)
       and entry.target == stop_after(path, at + 1, end)
   }
+}
+
+spec fn is_link(loot: Loot, level: Int, entry: Entry, inner: Int) -> Bool {
+  is_for_level(entry, level)
+    and entry.target is :table(name)
+    and loot.tables.get(inner)?.name == name
+}
+
+// The first entry, in the tables' order, that can be reached and leads to the table `inner`.
+spec fn way_in(loot: Loot, root: Int, level: Int, inner: Int) -> Place? {
+  claim if result is some(place) { place.table < inner }
+
+  if not 0 <= inner < loot.tables.size { return none }
+  table = try range_list(0, inner).find_where(
+    outer => can_reach(loot, root, level, outer) and has_link(loot, level, outer, inner)
+  )
+  entry = try loot.tables[table].entries.find_where(each => is_link(loot, level, each, inner))
+  Place { table, entry }
+}
+
+// The one path that a guaranteed draw takes from the table `root`, as far as the entry at `place`.
+pub spec fn way_through(loot: Loot, root: Int, level: Int, place: Place) -> [Step] {
+  decreases place.table
+
+  table = loot.tables.get(place.table) else return []
+  step = Step { table: table.name, entry: place.entry }
+  outer = way_in(loot, root, level, place.table) else return [step]
+  way_through(loot, root, level, outer) + [step]
 }
 
 pub type Routes {
@@ -82,8 +111,32 @@ spec fn are_ways_in(loot: Loot, root: Int, level: Int, ways_in: [Place?]) -> Boo
         and loot.tables[place.table].entries.get(place.entry) is some(entry)
         and is_for_level(entry, level)
         and entry.target == :table(loot.tables[inner].name)
+        and way_in(loot, root, level, inner) == place
     }
   }
+}
+
+proof fn is_first_way_in(loot: Loot, root: Int, level: Int, place: Place, inner: Int) {
+  require place.table < inner < loot.tables.size, can_reach(loot, root, level, place.table)
+  require loot.tables[place.table].entries.get(place.entry) is some(entry)
+    and is_link(loot, level, entry, inner)
+  require every outer in 0..place.table {
+    not (can_reach(loot, root, level, outer) and has_link(loot, level, outer, inner))
+  }
+
+  require every entry in loot.tables[place.table].entries[..place.entry] {
+    not is_link(loot, level, entry, inner)
+  }
+
+  claim way_in(loot, root, level, inner) == place
+
+  prove has_link(loot, level, place.table, inner)
+}
+
+proof fn root_has_no_way_in(loot: Loot, root: Int, level: Int) {
+  claim way_in(loot, root, level, root) is none
+
+  prove every at in 0..root { not can_reach(loot, root, level, at) }
 }
 
 // What can be reached leads only to what can be reached.
@@ -137,7 +190,11 @@ pub fn Routes.new(loot: Loot, root: Size, level: Int) -> Routes {
 
       if entry.target is :table(name) and entry.is_open(level) {
         inner = loot.table_positions[name]
-        if ways_in[inner] is none { ways_in[inner] = Place { table: at, entry: position } }
+        if ways_in[inner] is none {
+          place = Place { table: at, entry: position }
+          proof is_first_way_in(loot, root, level, place, inner)
+          ways_in[inner] = place
+        }
       }
     }
   }
@@ -154,7 +211,9 @@ pub fn Routes.path_to(self, loot: Loot, goal: Place) -> List<Step> {
   spec end = loot.tables[goal.table].entries[goal.entry].target
   claim is_path(loot, @level, start, result, end)
   claim result.last() == Step { table: loot.tables[goal.table].name, entry: goal.entry }
+  claim result == way_through(loot, @root, @level, goal)
 
+  proof root_has_no_way_in(loot, @root, @level)
   var path = List<Step>(), next: Place? = goal
   spec var top = end
   while next is some(place) {
@@ -164,6 +223,13 @@ pub fn Routes.path_to(self, loot: Loot, goal: Place) -> List<Step> {
     } else {
       path[0] == Step { table: loot.tables[goal.table].name, entry: goal.entry }
     }
+
+    invariant way_through(loot, @root, @level, goal)
+      == if next is some(way) {
+        way_through(loot, @root, @level, way) + path.reversed()
+      } else {
+        path.reversed()
+      }
 
     invariant if next is some(way) {
       can_reach(loot, @root, @level, way.table)

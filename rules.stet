@@ -6,7 +6,8 @@ import ./pools { source_called }
 import ./situations { Situation }
 import ./tables { Entry, Loot }
 import ./turns {
-  Standing, collects, counts_misses, is_fair_roll, is_never_early, is_on_time, keeps_item_promises,
+  Standing, collects, counts_misses, fills_pools, is_fair_roll, is_never_early, is_on_time,
+  keeps_item_promises,
 }
 import ./visits { Draw, copies, times_given }
 
@@ -14,7 +15,8 @@ pub spec fn total_given(rolls: [List<Draw>], item: Str) -> Int {
   rolls.sum(draws => times_given(draws, item))
 }
 
-// Whether a roll of `table` counts toward an item that `entry`, in the table `at`, guarantees.
+// Whether a roll of `table`, which may be a hoard, counts toward an item that `entry`, in the table
+// `at`, guarantees.
 pub spec fn is_eligible(
   loot: Loot,
   table: Str,
@@ -106,6 +108,15 @@ pub spec fn blanks_lose_no_misses(before: Counters, rolls: [List<Draw>], after: 
   }
 }
 
+// However many draws these rolls have, each adds one miss to a counter at most.
+pub spec fn gains_a_miss_at_most(before: Counters, rolls: Int, after: Counters) -> Bool {
+  every counter: Text { misses(after, counter) <= misses(before, counter) + rolls }
+}
+
+pub spec fn has_full_pools(loot: Loot, table: Text, level: Int, rolls: [List<Draw>]) -> Bool {
+  every draws in rolls { fills_pools(source_called(loot, table), level, draws) }
+}
+
 // Where a player stood before a call's first roll, and after each one.
 pub spec data History { standings: List<Standing> }
 
@@ -170,6 +181,10 @@ pub proof fn goes_on(
   require keeps_guarantees(loot, table, player, rolls, before.counters)
   require loses_no_misses(loot, player.counters, rolls, before.counters)
   require blanks_lose_no_misses(player.counters, rolls, before.counters)
+  require gains_a_miss_at_most(player.counters, rolls.size, before.counters)
+  require has_full_pools(loot, table, player.level, rolls)
+  claim gains_a_miss_at_most(player.counters, rolls.size + 1, after.counters)
+  claim has_full_pools(loot, table, player.level, rolls + [draws])
   claim keeps_guarantees(loot, table, player, rolls + [draws], after.counters)
   claim loses_no_misses(loot, player.counters, rolls + [draws], after.counters)
   claim blanks_lose_no_misses(player.counters, rolls + [draws], after.counters)

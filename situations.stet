@@ -13,7 +13,11 @@ pub spec fn Situation.for_draw(self, kind: DrawKind) -> Situation { Situation { 
 // The player owns a unique item from the draw after the one that gives it.
 pub spec fn Situation.with_drop(self, item: Text?) -> Situation {
   name = item else return self
-  if @loot.is_unique(name) { Situation { ..self, owned: @owned + [name] } } else { self }
+  if @loot.is_unique(name) and not @owned.has(name) {
+    Situation { ..self, owned: @owned + [name] }
+  } else {
+    self
+  }
 }
 
 pub spec fn Situation.after(self, draws: [Draw]) -> Situation {

@@ -3,11 +3,11 @@
 import random
 
 import ./guarantees { Counters, Promise, misses, promises_item }
-import ./lottery { drawn }
+import ./lottery { drawn, left_after }
 import ./pools { Source }
 import ./rolls { Turn }
-import ./routes { Place, is_for_level }
-import ./situations { Situation }
+import ./routes { Place, is_for_level, way_through }
+import ./situations { Situation, position_of, stays_empty }
 import ./tables { Target }
 import ./visits { Draw, times_given }
 
@@ -126,17 +126,90 @@ pub spec fn Standing.is_next(self, earlier: [Draw], turn: Turn) -> Bool {
 }
 
 // Whether these are the pool and the guarantee that the turn's draw gives.
-pub spec fn Standing.names(self, turn: Turn, pool: Size?, counter: Text?) -> Bool {
+pub spec fn names(source: Source, turn: Turn, pool: Size?, counter: Text?) -> Bool {
   match turn {
-    :ordinary(at) => @source.pool_of(pool) == at and counter is none
+    :ordinary(at) => source.pool_of(pool) == at and counter is none
     :guaranteed(promise) =>
-      @source.pool_of(pool) == promise.pool and counter == promise.guarantee.counter
+      source.pool_of(pool) == promise.pool and counter == promise.guarantee.counter
     :no_pool => pool is none and counter is none
   }
 }
 
 pub spec fn Standing.comes_next(self, earlier: [Draw], pool: Size?, counter: Text?) -> Bool {
-  any turn: Turn { @is_next(earlier, turn) and @names(turn, pool, counter) }
+  any turn: Turn {
+    @is_next(earlier, turn) and names(@source, turn, pool, counter)
+  }
+}
+
+// Whether the turn could give this draw to the player as they are `now`.
+pub spec fn allows(source: Source, now: Situation, turn: Turn, draw: Draw) -> Bool {
+  names(source, turn, draw.pool, draw.guarantee) and match turn {
+    :ordinary(pool) => draw.is_possible(now, source.table_of(pool), [])
+    :guaranteed(promise) => {
+      table = source.table_of(promise.pool)
+      way = way_through(now.loot, position_of(now.loot, table), now.level, promise.place)
+      draw.is_possible(now.for_draw(:guaranteed), table, way)
+    }
+    :no_pool => draw.item is none and draw.path.is_empty()
+  }
+}
+
+pub spec fn Standing.could_make(self, earlier: [Draw], draw: Draw) -> Bool {
+  opaque
+
+  any turn: Turn {
+    @is_next(earlier, turn) and allows(@source, @situation.after(earlier), turn, draw)
+  }
+}
+
+// Whether a roll by this player could begin with these draws.
+pub spec fn Standing.could_begin(self, draws: [Draw]) -> Bool {
+  every at, draw in draws { @could_make(draws[..at], draw) }
+}
+
+// Whether a roll that has made these draws has no more to make.
+pub spec fn Standing.is_over(self, draws: [Draw]) -> Bool {
+  not draws.is_empty()
+    and (every pool in 0..@source.pools.size { not @has_draws_left(draws, pool) })
+    and every promise: Promise { not @is_pending(draws, promise) }
+}
+
+// The rules leave no choice of turn.
+pub proof fn has_one_turn(before: Standing, earlier: [Draw], a: Turn, b: Turn) {
+  require before.is_next(earlier, a), before.is_next(earlier, b)
+  claim a == b
+}
+
+pub proof fn is_only_turn(before: Standing, earlier: [Draw], turn: Turn, draw: Draw) {
+  require before.is_next(earlier, turn)
+  claim before.could_make(earlier, draw)
+    == allows(before.source, before.situation.after(earlier), turn, draw)
+
+  prove every other: Turn {
+    if before.is_next(earlier, other) { other == turn }
+  } by {
+    has_one_turn(before, earlier, turn, other)
+  }
+}
+
+pub proof fn begins_with(before: Standing, earlier: [Draw], draw: Draw) {
+  claim before.could_begin(earlier + [draw])
+    == (before.could_begin(earlier) and before.could_make(earlier, draw))
+
+  prove every at in 0..=earlier.size { (earlier + [draw])[..at] == earlier[..at] }
+}
+
+// A promise that needs no draw never comes to need one.
+pub proof fn stays_settled(before: Standing, earlier: [Draw], draw: Draw) {
+  claim every promise: Promise {
+    if before.is_pending(earlier + [draw], promise) { before.is_pending(earlier, promise) }
+  } by {
+    stays_empty(
+      before.situation.after(earlier),
+      before.situation.after(earlier + [draw]),
+      promise.target,
+    )
+  }
 }
 
 // Where chance takes over, in a draw that's forced by the guarantee with this counter, or by none.
@@ -150,13 +223,31 @@ pub spec fn Standing.situation_for(self, earlier: [Draw], counter: Text?) -> Sit
   @situation.after(earlier).for_draw(if counter is none { :ordinary } else { :guaranteed })
 }
 
-// Whether this is the draw that a roll begins with, when the generator is `rng`.
-pub spec fn Standing.draws_first(self, rng: random.Rng, draw: Draw) -> Bool {
+// The generator that's left after these draws, if the roll began with `rng`.
+pub spec fn Standing.rng_after(self, rng: random.Rng, draws: [Draw]) -> random.Rng {
+  last = draws.last() else return rng
+  earlier = draws[..draws.size - 1]
+  start = @start(last.pool, last.guarantee)
+  left_after(@situation_for(earlier, last.guarantee), start, @rng_after(rng, earlier))
+}
+
+// Whether the draw gives what its tickets lead to, and those are the next that the generator picks.
+pub spec fn Standing.is_drawn(self, rng: random.Rng, earlier: [Draw], draw: Draw) -> Bool {
+  start = @start(draw.pool, draw.guarantee)
+  draw.item == drawn(@situation_for(earlier, draw.guarantee), start, @rng_after(rng, earlier))
+}
+
+pub spec fn Standing.follows_tickets(self, rng: random.Rng, draws: [Draw]) -> Bool {
   opaque
 
-  @comes_next([], draw.pool, draw.guarantee)
-    and draw.item
-      == drawn(@situation_for([], draw.guarantee), @start(draw.pool, draw.guarantee), rng)
+  every at, draw in draws { @is_drawn(rng, draws[..at], draw) }
+}
+
+pub proof fn draws_one_more(before: Standing, rng: random.Rng, earlier: [Draw], draw: Draw) {
+  require before.follows_tickets(rng, earlier), before.is_drawn(rng, earlier, draw)
+  claim before.follows_tickets(rng, earlier + [draw])
+
+  prove every at in 0..=earlier.size { (earlier + [draw])[..at] == earlier[..at] }
 }
 
 // The player gains the unique items that drop, and nothing else about them changes.
@@ -182,6 +273,57 @@ pub spec fn hides_no_path(before: Standing, draws: [Draw]) -> Bool {
   }
 }
 
+// Each open pool makes its number of draws, or one for each guarantee that it keeps if that's more.
+// There are no other draws, but for one of nothing if no pool is open.
+pub spec fn fills_pools(source: Source, level: Int, draws: [Draw]) -> Bool {
+  if every pool in 0..source.pools.size { not source.is_open(level, pool) } {
+    return draws.size == 1 and draws[0].item is none and draws[0].pool is none
+  }
+
+  (every draw in draws { source.is_open(level, source.pool_of(draw.pool)) })
+    and every at, pool in source.pools {
+      if source.is_open(level, at) {
+        source.made_by(at, draws) == max(pool.draws, source.forced_in(at, draws))
+      }
+    }
+}
+
+// A pool only goes past its number of draws by guaranteed ones, since those come first.
+proof fn has_no_extra_draw(before: Standing, draws: [Draw], pool: Int) {
+  require before.could_begin(draws), before.source.is_open(before.situation.level, pool)
+
+  spec made = before.source.made_by(pool, draws)
+  spec forced = before.source.forced_in(pool, draws)
+  claim forced <= made <= max(before.source.pools[pool].draws, forced)
+  claim every promise: Promise {
+    if promise.pool == pool and before.is_pending(draws, promise) { made == forced }
+  }
+
+  if draws.last() is some(last) {
+    earlier = draws[..draws.size - 1]
+    prove draws == earlier + [last]
+    begins_with(before, earlier, last)
+    has_no_extra_draw(before, earlier, pool)
+    stays_settled(before, earlier, last)
+    prove before.comes_next(earlier, last.pool, last.guarantee)
+  }
+}
+
+pub proof fn keeps_to_pools(before: Standing, draws: [Draw]) {
+  require before.could_begin(draws), before.is_over(draws)
+  claim fills_pools(before.source, before.situation.level, draws)
+  claim if before.situation.kind is :ordinary { hides_no_path(before, draws) }
+
+  prove every at, draw in draws { before.comes_next(draws[..at], draw.pool, draw.guarantee) }
+  prove every at, pool in before.source.pools {
+    if before.source.is_open(before.situation.level, at) {
+      before.source.made_by(at, draws) == max(pool.draws, before.source.forced_in(at, draws))
+    }
+  } by {
+    has_no_extra_draw(before, draws, at)
+  }
+}
+
 pub spec fn is_fair_roll(before: Standing, draws: [Draw], after: Standing) -> Bool {
   opaque
 
@@ -190,8 +332,9 @@ pub spec fn is_fair_roll(before: Standing, draws: [Draw], after: Standing) -> Bo
     and is_on_time(before, draws, after)
     and is_never_early(before, draws)
     and hides_no_path(before, draws)
-    and (every at, draw in draws { before.comes_next(draws[..at], draw.pool, draw.guarantee) })
-    and every turn: Turn { not before.is_next(draws, turn) }
+    and fills_pools(before.source, before.situation.level, draws)
+    and before.could_begin(draws)
+    and before.is_over(draws)
 }
 
 // What a fair roll means for guarantees on items.

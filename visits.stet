@@ -3,10 +3,10 @@
 
 import random
 
-import ./lottery { drawn, holds_ticket, pick, prize, total_weight }
+import ./lottery { drawn, holds_ticket, left_after, pick, prize, total_weight }
 import ./pools { Plan, Source, draws_on }
-import ./routes { Place, Routes, entry_of, is_for_level, is_path }
-import ./situations { Situation, entries_of, has_same_items }
+import ./routes { Place, Routes, entry_of, is_for_level, is_path, way_through }
+import ./situations { Situation, entries_of, has_same_items, position_of }
 import ./tables { Entry, Loot, Step, Target }
 
 // One trip down through the tables.
@@ -41,6 +41,24 @@ pub spec fn Draw.is_true(self, loot: Loot, level: Int, table: Target) -> Bool {
       @item is none
     } else {
       is_path(loot, level, table, @path, ending(@item))
+    }
+}
+
+// Whether chance could choose each step of the path, after the first few.
+spec fn is_left_to_chance(situation: Situation, path: [Step], after: Int) -> Bool {
+  every at, step in path {
+    at < after or (entry_of(situation.loot, step) is some(entry) and situation.weight(entry) > 0)
+  }
+}
+
+// Whether a draw from `table` could give this item by this path, if it had to begin with `way`.
+pub spec fn Draw.is_possible(self, situation: Situation, table: Target, way: [Step]) -> Bool {
+  way.is_prefix_of(@path)
+    and if @path.is_empty() {
+      @item is none and not situation.may_choose(table)
+    } else {
+      is_path(situation.loot, situation.level, table, @path, ending(@item))
+        and is_left_to_chance(situation, @path, way.size)
     }
 }
 
@@ -209,15 +227,26 @@ pub fn Visit.weights(self, at: Size, kind: DrawKind) -> List<Int> {
     result == @loot.tables[at].entries.map(entry => @situation().for_draw(kind).weight(entry))
   }
 
+  prove if @reaches_table(at) {
+    every entry in @loot.tables[at].entries {
+      @reaches(entry.target) or not is_for_level(entry, @plan.level)
+    }
+  } by {
+    draws_on(@loot, @plan.source, @plan.level, at)
+  }
+
   @loot.tables[at].entries.map(entry => Int(@weight(entry, kind)))
 }
 
 // A draw adds its item to what's owned if that's unique, and so it can't have been owned before.
 pub spec fn is_collected(draw: Draw, before: Visit, after: Visit) -> Bool {
-  identical(after.loot, before.loot) and identical(after.plan, before.plan) and every item: Text {
-    gained = if before.loot.is_unique(item) and draw.item == item { 1 } else { 0 }
-    copies(after.owned.keys(), item) == copies(before.owned.keys(), item) + gained
-  }
+  identical(after.loot, before.loot)
+    and identical(after.plan, before.plan)
+    and identical(after.situation(), before.situation().with_drop(draw.item))
+    and every item: Text {
+      gained = if before.loot.is_unique(item) and draw.item == item { 1 } else { 0 }
+      copies(after.owned.keys(), item) == copies(before.owned.keys(), item) + gained
+    }
 }
 
 // Draws from a pool's table.
@@ -227,6 +256,9 @@ pub fn Visit.draw(edit self, pool: Size, edit rng: random.Rng) -> Draw {
   claim result.is_true(@loot, @plan.level, @root(pool)) and result.guarantee is none
   claim result.path.is_empty() == not (old self).situation().has_left(@root(pool))
   claim result.item == drawn((old self).situation(), @root(pool), old rng)
+  claim identical(rng, left_after((old self).situation(), @root(pool), old rng))
+  claim result.is_possible((old self).situation(), @root(pool), [])
+  claim @plan.source.pool_of(result.pool) == pool
 
   var path = List<Step>()
   item = @descend(:table(@plan.source.pools[pool].table), :ordinary, edit path, edit rng)
@@ -246,15 +278,29 @@ pub spec fn Visit.can_take(self, pool: Int, place: Place) -> Bool {
     and @situation().has_item(entry.target)
 }
 
+pub spec fn Visit.way_through(self, pool: Int, place: Place) -> [Step] {
+  way_through(@loot, position_of(@loot, @root(pool)), @plan.level, place)
+}
+
 // Goes straight to the entry at `place`, and leaves it to chance which item below that drops.
 pub fn Visit.draw_through(edit self, pool: Size, place: Place, edit rng: random.Rng) -> Draw {
   proved require @can_take(pool, place)
   claim result.is_true(@loot, @plan.level, @root(pool))
   spec goal = (old @loot).tables[place.table].entries[place.entry]
   claim result.item == drawn((old self).situation().for_draw(:guaranteed), goal.target, old rng)
+  claim identical(
+    rng,
+    left_after((old self).situation().for_draw(:guaranteed), goal.target, old rng),
+  )
   claim result.item is not none
   claim result.guarantee == goal.guarantee?.counter
   claim result.brings(goal.target)
+  claim result.is_possible(
+    (old self).situation().for_draw(:guaranteed),
+    @root(pool),
+    @way_through(pool, place),
+  )
+  claim @plan.source.pool_of(result.pool) == pool
   claim is_collected(result, old self, self)
 
   proof draws_on(@loot, @plan.source, @plan.level, place.table)
@@ -282,7 +328,8 @@ fn Visit.descend(
   claim if result is some(name) { start == :item(name) or situation.has_left(:item(name)) }
   claim if kind is :guaranteed and situation.has_item(start) { result is not none }
   claim result == drawn(situation, start, old rng)
-  claim (old path).is_prefix_of(path)
+  claim identical(rng, left_after(situation, start, old rng))
+  claim (old path).is_prefix_of(path) and is_left_to_chance(situation, path, old path.size)
   claim if start is :table(_) and not situation.may_choose(start) {
     result is none and path == old path
   } else {
@@ -294,6 +341,8 @@ fn Visit.descend(
     invariant (target == start and path == old path)
       or (start is :table(_) and situation.may_choose(start) and situation.may_choose(target))
     invariant drawn(situation, target, rng) == drawn(situation, start, old rng)
+    invariant identical(left_after(situation, target, rng), left_after(situation, start, old rng))
+    invariant is_left_to_chance(situation, path, old path.size)
     invariant @reaches(target) and (old path).is_prefix_of(path)
     invariant is_path(@loot, @plan.level, root, path, target)
 
@@ -341,12 +390,25 @@ fn holder_of(ticket: Int, weights: [Int]) -> Size {
 // Returns whether a draw from this pool could give the item by this path, if it had to begin with
 // the steps of `way`.
 pub fn Visit.could_give(self, pool: Size, way: [Step], kind: DrawKind, draw: Draw) -> Bool {
+  proved require @is_open(pool)
+  spec situation = @situation().for_draw(kind)
+  proved require every step in way {
+    entry_of(@loot, step) is some(entry) and is_for_level(entry, @plan.level)
+  }
+
+  claim result == draw.is_possible(situation, @root(pool), way)
+
   if draw.path.size < way.size { return false }
   var target = Target.table(@plan.source.pools[pool].table)
   for at, step in draw.path {
+    invariant @reaches(target) and is_path(@loot, @plan.level, @root(pool), draw.path[..at], target)
+    invariant every done in 0..min(at, way.size) { draw.path[done] == way[done] }
+    invariant is_left_to_chance(situation, draw.path[..at], way.size)
+
     if target != :table(step.table) { return false }
     entry =
       @loot.tables[@loot.table_positions[step.table]].entries.get(step.entry) else return false
+    proof draws_on(@loot, @plan.source, @plan.level, @loot.table_positions[step.table])
     is_allowed = if at < way.size { step == way[at] } else { @weight(entry, kind) > 0 }
     if not is_allowed { return false }
     target = entry.target
@@ -361,6 +423,9 @@ pub fn Visit.could_give(self, pool: Size, way: [Step], kind: DrawKind, draw: Dra
 
 // A unique item is gone as soon as it drops, and that may leave some tables with nothing to give.
 pub fn Visit.collect(edit self, item: Str) {
+  claim identical(@loot, old @loot) and identical(@plan, old @plan)
+  claim identical(@situation(), (old self).situation().with_drop(item))
+
   if not @loot.is_unique(item) { return }
   @owned.add(item)
   take_stock(@loot, @plan, @owned, edit @stock)
