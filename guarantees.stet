@@ -40,7 +40,6 @@ pub fn eligible(visit: Visit) -> List<Promise> {
 
   var promises = List<Promise>()
   for pool, routes in visit.plan.routes {
-    invariant are_in_order(promises)
     invariant every promise: Promise {
       promises.has(promise) == (owes(visit, promise) and promise.pool < pool)
     }

@@ -11,7 +11,7 @@ import ./pools { Source }
 import ./rolls { BadDraws, replay, roll_once }
 import ./rules {
   History, are_fair, blanks_lose_no_misses, forces_only_items, gains_a_miss_at_most, goes_on,
-  has_full_pools, has_collected, has_no_second_copy, has_true_paths, keeps_guarantees,
+  has_collected, has_full_pools, has_no_second_copy, has_true_paths, keeps_guarantees,
   loses_no_misses, standing_at,
 }
 import ./tables { BadTables, Loot, Pool }

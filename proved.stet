@@ -7,11 +7,10 @@ import ./loot { Haul, Player, UnknownTable, next_odds, roll }
 import ./lottery { drawn }
 import ./odds { are_exact }
 import ./pools { source_called }
-import ./rolls { Turn }
 import ./rules { are_fair, is_eligible, one_fair_roll, standing_at, total_given }
 import ./situations { Situation }
 import ./tables { Entry, Loot, Target }
-import ./turns { Standing, has_arrived, has_one_turn, is_owed }
+import ./turns { Standing, has_arrived, is_owed }
 import ./visits { Draw }
 import ./ways { was_possible }
 
@@ -51,7 +50,6 @@ pub proof fn odds_are_of_the_next_draw(
 
   if roll(loot, table, player, seed, count) returns haul and haul.rolls[0].get(at) is some(draw) {
     earlier = haul.rolls[0][..at]
-    prove standing.could_begin(haul.rolls[0])
     goes_on_after(standing, haul.rolls[0], at)
     prove standing.is_drawn(random.new(seed), earlier, draw)
     if draw.item is not none {
@@ -73,7 +71,6 @@ pub fn are_odds_ever_refused(loot: Loot, table: Str, player: Player, seed: u64) 
 
   draws = roll(loot, table, player, seed).rolls[0]
   spec standing = standing_at(loot, table, player)
-  prove standing.could_begin(draws)
   for at in 0..draws.size {
     proof goes_on_after(standing, draws, at)
     _ = next_odds(loot, table, player, draws[..at]) catch _ { return true }
@@ -94,15 +91,7 @@ proof fn goes_on_after(before: Standing, draws: [Draw], at: Int) {
     }
   }
 
-  prove every done in 0..at { draws[..at][..done] == draws[..done] }
   prove before.comes_next(draws[..at], draws[at].pool, draws[at].guarantee)
-  prove every a: Turn {
-    every b: Turn {
-      if before.is_next(draws[..at], a) and before.is_next(draws[..at], b) { a == b }
-    }
-  } by {
-    has_one_turn(before, draws[..at], a, b)
-  }
 }
 
 // One roll in a game. Anything may happen to the player's level and inventory between two of them.
@@ -194,7 +183,6 @@ pub fn ever_drops_from(loot: Loot, kills: [Kill], saved: Counters, table: Str) -
       return true
     }
 
-    prove not has_arrived(haul.rolls[0], :table(table))
     proof is_a_miss(loot, kill, counters, haul, :table(table))
     counters = haul.counters
   }

@@ -261,7 +261,6 @@ pub fn replay(edit visit: Visit, counters: Counters, draws: [Draw]) -> Roll fail
     turn = roll.next_turn(visit) else fail :impossible(at)
     proof is_only_turn(before, draws[..at], turn, draw)
     if not turn.could_give(visit, draw) { fail :impossible(at) }
-    proof begins_with(before, draws[..at], draw)
     if draw.item is some(name) { visit.collect(name) }
     roll.record(visit.loot, draw)
   }

@@ -129,8 +129,6 @@ proof fn is_first_way_in(loot: Loot, root: Int, level: Int, place: Place, inner:
   }
 
   claim way_in(loot, root, level, inner) == place
-
-  prove has_link(loot, level, place.table, inner)
 }
 
 proof fn root_has_no_way_in(loot: Loot, root: Int, level: Int) {

@@ -175,28 +175,15 @@ pub spec fn Standing.is_over(self, draws: [Draw]) -> Bool {
 }
 
 // The rules leave no choice of turn.
-pub proof fn has_one_turn(before: Standing, earlier: [Draw], a: Turn, b: Turn) {
-  require before.is_next(earlier, a), before.is_next(earlier, b)
-  claim a == b
-}
-
 pub proof fn is_only_turn(before: Standing, earlier: [Draw], turn: Turn, draw: Draw) {
   require before.is_next(earlier, turn)
   claim before.could_make(earlier, draw)
     == allows(before.source, before.situation.after(earlier), turn, draw)
-
-  prove every other: Turn {
-    if before.is_next(earlier, other) { other == turn }
-  } by {
-    has_one_turn(before, earlier, turn, other)
-  }
 }
 
 pub proof fn begins_with(before: Standing, earlier: [Draw], draw: Draw) {
   claim before.could_begin(earlier + [draw])
     == (before.could_begin(earlier) and before.could_make(earlier, draw))
-
-  prove every at in 0..=earlier.size { (earlier + [draw])[..at] == earlier[..at] }
 }
 
 // A promise that needs no draw never comes to need one.
@@ -246,8 +233,6 @@ pub spec fn Standing.follows_tickets(self, rng: random.Rng, draws: [Draw]) -> Bo
 pub proof fn draws_one_more(before: Standing, rng: random.Rng, earlier: [Draw], draw: Draw) {
   require before.follows_tickets(rng, earlier), before.is_drawn(rng, earlier, draw)
   claim before.follows_tickets(rng, earlier + [draw])
-
-  prove every at in 0..=earlier.size { (earlier + [draw])[..at] == earlier[..at] }
 }
 
 // The player gains the unique items that drop, and nothing else about them changes.
@@ -301,11 +286,9 @@ proof fn has_no_extra_draw(before: Standing, draws: [Draw], pool: Int) {
 
   if draws.last() is some(last) {
     earlier = draws[..draws.size - 1]
-    prove draws == earlier + [last]
     begins_with(before, earlier, last)
     has_no_extra_draw(before, earlier, pool)
     stays_settled(before, earlier, last)
-    prove before.comes_next(earlier, last.pool, last.guarantee)
   }
 }
 

@@ -231,8 +231,6 @@ pub fn Visit.weights(self, at: Size, kind: DrawKind) -> List<Int> {
     every entry in @loot.tables[at].entries {
       @reaches(entry.target) or not is_for_level(entry, @plan.level)
     }
-  } by {
-    draws_on(@loot, @plan.source, @plan.level, at)
   }
 
   @loot.tables[at].entries.map(entry => Int(@weight(entry, kind)))
