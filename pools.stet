@@ -115,6 +115,7 @@ pub fn Plan.new(loot: Loot, take source: Source, level: Int) -> Plan {
   claim result.is_right(loot)
 
   var routes = List<Routes?>(), reached = List<Size>()
+  routes.reserve(source.pools.size)
   for done, pool in source.pools {
     invariant routes.size == done and are_routes_of(loot, source, level, routes)
     invariant every at: Size {
