@@ -20,7 +20,7 @@ There are none.
 - A draw's pool is its position among all of the hoard's pools, open or not. A table's draws have no pool, but it's otherwise rolled as a hoard of one pool of one draw.
 - A roll counts toward a guarantee if, as it begins, a roll of any open pool's table would. Any draw of the roll can keep it, even one from a pool whose own table doesn't count toward it.
 - Each pool begins with a draw for each guarantee that was due on its own table when the roll began. Those use up the pool's draws, and each gets one even if the pool has too few.
-- The odds are for the draw after those that the game passes. They list each due guarantee that the roll hasn't kept, once, pool by pool, so the first needn't be the one that forces that draw. The roll "still can" keep one as long as its target has an item left, even if a draw before its turn is sure to take that.
+- The odds are for the draw after those that the game passes. They list each due guarantee that the roll hasn't kept, once, pool by pool. One that forces the draw comes first, but an ordinary draw may have some waiting in later pools. The roll "still can" keep one as long as its target has an item left, even if a draw before its turn is sure to take that.
 - The odds are refused unless the draws passed are just as a roll would give them, with their pools, paths and guarantees, and that roll has a draw left.
 - Every roll that could have reached a guarantee in a nested table counts toward it, and not only those that happened to enter its table.
 - The chance of an entry that the player can't have goes to the other entries of its table, in proportion to their weights. The same goes for an entry that leads to a table with no entry left for the player.

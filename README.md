@@ -104,7 +104,7 @@ The claims are on `roll` and `next_odds` in loot.stet, and turns.stet has the ru
 - **The generator.** Statistical tests compare draws with their odds, at tiny weights and at those that add up to more than 32 bits. Examples check a seed's drops against a separate implementation.
 - **That a call's later rolls get new tickets.** The model below follows every one.
 - **That the order in which tables are listed makes no difference,** and nor does a table that the rolled one doesn't lead to.
-- **Some finer rules:** that fractions are in lowest terms, the order of the outcomes and of `due`, the order of the tables, which decides between two tables' guarantees and between two ways to one, that a hoard of one draw gives its table's drops, and that a path names the right one of two entries that give the same thing.
+- **Some finer rules:** that fractions are in lowest terms, the order of the outcomes, and of `due` after the guarantee that forces the draw, the order of the tables, which decides between two tables' guarantees and between two ways to one, that a hoard of one draw gives its table's drops, and that a path names the right one of two entries that give the same thing.
 - **What loading accepts and refuses,** and its messages.
 - **The C++ code.** Weights, levels, promises, counters and seeds are tried at both ends of their types and around each power of two, and counts of rolls and positions of entries past 16 bits. Other tests use numbers that don't fit, odd names, several threads and very large tables.
 

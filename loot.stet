@@ -163,6 +163,11 @@ export fn next_odds(loot: Loot, table: Str, player: Player, earlier: [Draw] = []
   // It names the pool and the guarantee of the draw that comes next.
   claim if succeeds { standing.comes_next(earlier, result.pool, result.guarantee) }
 
+  // A guarantee that forces the draw is listed first. A table has no later pool for one to wait in.
+  claim if succeeds and (result.guarantee is not none or not loot.hoards.has(table)) {
+    result.due.first() == result.guarantee
+  }
+
   // A guarantee never trades the player's draw for one that may give nothing.
   claim if succeeds and result.guarantee is not none {
     every outcome in result.outcomes { outcome.item is not none }
@@ -182,6 +187,13 @@ export fn next_odds(loot: Loot, table: Str, player: Player, earlier: [Draw] = []
   turn = so_far.next_turn(visit) else fail BadDraws.roll_is_over
   due = so_far.pending(visit)
   source = visit.plan.source
+
+  // With one pool, nothing is left due once the draws are ordinary.
+  prove if not source.is_hoard and turn is not :guaranteed(_) { due.is_empty() } by {
+    prove every promise: Promise { not standing.is_pending(earlier, promise) }
+    prove if due.first() is some(counter) { due.has(counter) }
+  }
+
   match turn {
     :ordinary(pool) => Odds {
       outcomes: outcomes_from(visit, :table(source.pools[pool].table), :ordinary),

@@ -124,13 +124,24 @@ pub fn Roll.pending(self, visit: Visit) -> List<Text> {
     }
   }
 
+  claim every first: Promise {
+    if @before.is_next(@draws, :guaranteed(first)) { result.first() == first.guarantee.counter }
+  }
+
   promises = @due.filter(promise => @is_pending(visit, promise))
   prove every promise: Promise { promises.has(promise) == @before.is_pending(@draws, promise) }
+  spec at = @due.find_where(promise => @is_pending(visit, promise)) else 0
+  prove if not promises.is_empty() { promises[0] == @due[at] }
+  prove every first: Promise {
+    if @before.is_next(@draws, :guaranteed(first)) { promises.first() == first }
+  }
+
   counters = Set.of(promises.map(promise => promise.guarantee.counter)).keys()
   prove every counter: Text {
     counters.has(counter) == any promise in promises { promise.guarantee.counter == counter }
   }
 
+  prove counters.first() == promises.first()?.guarantee.counter
   counters
 }
 
