@@ -190,7 +190,6 @@ export fn next_odds(loot: Loot, table: Str, player: Player, earlier: [Draw] = []
 
   // With one pool, nothing is left due once the draws are ordinary.
   prove if not source.is_hoard and turn is not :guaranteed(_) { due.is_empty() } by {
-    prove every promise: Promise { not standing.is_pending(earlier, promise) }
     prove if due.first() is some(counter) { due.has(counter) }
   }
 
