@@ -82,7 +82,7 @@ Threads may share a `Loot`. Leave 1 MB of stack for a call of `next_odds`. A cal
 For any tables and hoards that load, any player and any seed:
 - **A guaranteed item is never late.** For an eligible player it drops no later than its promised roll, however deep it is and whatever else is due. That holds within a call, and across a game of single rolls that passes the counters on, whatever is rolled in between.
 - **A guarantee on a table is kept.** An eligible player gets an item from that table no later than the promised roll, unless another draw of that roll takes the last item in it. Across a game, that's proved for a table with an item that the player can't use up.
-- **A guaranteed draw never gives nothing,** wherever it comes in its roll. When a guarantee is due, the odds don't list nothing.
+- **A guaranteed draw never gives nothing,** wherever it comes in its roll. Its odds don't list nothing either.
 - **Getting nothing never sets a counter back.** A table's counter only goes back to 0 when a draw chooses from that table and ends in an item.
 - **No guarantee comes early.** A draw is only forced by a guarantee that's due on its own pool's table, and that its roll hasn't yet kept. With none due, every draw is ordinary.
 - **A kill adds at most one miss to a counter,** however many draws it has. An eligible roll resets the counter if any draw brings its target, and otherwise adds one miss, up to 2^32 - 1. No other counter changes.
