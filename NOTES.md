@@ -1,7 +1,7 @@
 # Notes
 
 ## Open questions
-There are none.
+- What should an entry give when its substitute is unique too, and the player has both items? The ticket doesn't say. For now it keeps its weight and gives nothing, since a second copy would break rule 2, and passing its weight on would break rule 11.
 
 ## Rules that must always hold
 1. A guaranteed item comes no later than the roll that I was promised, as long as I'm eligible, however deep its table is and whatever else is due.
@@ -14,6 +14,8 @@ There are none.
 8. A guaranteed draw never gives me nothing, and getting nothing never sets a counter back.
 9. A kill adds at most one miss to a counter, however many draws it has.
 10. Each open pool gives me exactly its number of draws, unless it has more guarantees to keep than that.
+11. If every entry for an item has a substitute, then owning it makes no item but those substitutes likelier on an ordinary draw.
+12. An entry never gives me its substitute while I lack its own item.
 
 ## Other rules
 - A roll of a hoard makes the draws of each pool that's open at the player's level, in the order listed. With none open, it's one draw of nothing, with no pool and an empty path. A hoard may have no pools at all.
@@ -23,7 +25,7 @@ There are none.
 - The odds are for the draw after those that the game passes. They list each due guarantee that the roll hasn't kept, once, pool by pool. One that forces the draw comes first, but an ordinary draw may have some waiting in later pools. The roll "still can" keep one as long as its target has an item left, even if a draw before its turn is sure to take that.
 - The odds are refused unless the draws passed are just as a roll would give them, with their pools, paths and guarantees, and that roll has a draw left.
 - Every roll that could have reached a guarantee in a nested table counts toward it, and not only those that happened to enter its table.
-- The chance of an entry that the player can't have goes to the other entries of its table, in proportion to their weights. The same goes for an entry that leads to a table with no entry left for the player.
+- The chance of an entry that the player can't have goes to the other entries of its table, in proportion to their weights. The same goes for an entry that leads to a table with no entry left for the player. An entry with a substitute keeps its chance whatever the player owns.
 - A draw that's forced through a table, on its way to another guarantee, keeps that table's guarantee. The promise is "this or better".
 - A counter goes back to 0 when its target arrives on an eligible roll, by any entry. A roll that isn't eligible leaves it alone, even if it gives the same item.
 - A counter that's at or past its promise, as after a patch that shortens one, is due on the next eligible roll. Counters that the tables don't name are passed back unchanged.
@@ -33,8 +35,12 @@ There are none.
 - When several guarantees are due in one pool, they go in the reverse of the tables' order, so an inner table's are first. One table's go in the order listed. One that an earlier draw of the roll has kept, or left with no item, gets no draw of its own.
 - A guarantee on a table is kept only by a draw that chooses from that table and ends in an item. The same item by a path that avoids the table doesn't keep it. It waits while chance can't lead from there to an item for the player. If an earlier draw of the roll takes the last one, the roll counts as a miss.
 - A table that has only `nothing` left for the player keeps its share of an ordinary draw.
-- An entry of weight 0 is switched off, along with the guarantees below it, unless it has a guarantee of its own. Then only guarantees send a draw through it.
+- An entry of weight 0 is switched off, along with the guarantees below it, unless it has a guarantee of its own. Then only guarantees send a draw through it, so it never gives its substitute.
 - A draw from a table that has no entry left for the player gives nothing, with an empty path.
 - Tables that lead back to themselves are refused even if weights or levels would keep a player from going round.
+- A substitute may be unique. For a player who has both items, the entry works as a `nothing` entry: an ordinary draw's path may end there, and a guaranteed draw leaves it out.
+- A substitute belongs to its entry, so substitutes don't chain. Another entry for the same item may have a different one, or none.
+- An entry whose substitute is its own item is refused, since a substitute is another item.
+- An entry that gives a substitute doesn't make a roll count toward the substitute's guarantee. Only the entry with that guarantee does.
 - A hoard may share its name with an item, but not with a table or another hoard.
 - Owned items that aren't unique, or aren't known, are ignored.
