@@ -14,6 +14,8 @@ pub fn promised(counter: Str, within: u32, entry: Entry) -> Entry {
   Entry { ..entry, guarantee: Guarantee { counter, within } }
 }
 
+pub fn with_substitute(substitute: Str, entry: Entry) -> Entry { Entry { ..entry, substitute } }
+
 pub fn draws_of(table: Str, draws: Int = 1, from_level: Int? = none) -> Pool {
   Pool { table, draws, min_level: from_level }
 }

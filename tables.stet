@@ -27,6 +27,8 @@ pub data Entry {
   min_level: Int? = none,
   max_level: Int? = none,
   guarantee: Guarantee? = none,
+  // Another item, which an entry for a unique item gives instead while the player owns that.
+  substitute: Text? = none,
 }
 
 // Returns whether a player of this level may ever be sent through the entry.
@@ -77,6 +79,10 @@ pub type BadEntry =
   | within_no_rolls
   // An entry with another target uses this counter, and would end this one's dry spell.
   | counter_taken(Text)
+  | unknown_substitute(Text)
+  // It has a substitute, but isn't for a unique item.
+  | needs_no_substitute
+  | own_substitute
 
 pub type BadPool = unknown_table(Text) | leads_to_hoard(Text) | no_levels | draws_out_of_range(Int)
 
@@ -103,6 +109,9 @@ BadEntry is Shown {
       :guarantees_nothing => "it has a guarantee, but gives nothing"
       :within_no_rolls => "it's guaranteed within 0 rolls"
       :counter_taken(name) => "the counter '{name}' already counts misses of something else"
+      :unknown_substitute(name) => "there's no item called '{name}' to be its substitute"
+      :needs_no_substitute => "it has a substitute, but isn't for a unique item"
+      :own_substitute => "its substitute is its own item"
     }
   }
 }
@@ -194,6 +203,7 @@ export fn Loot.new(items: [Item], tables: [Table], hoards: [Hoard] = []) -> Loot
     fail :duplicate_table(twice.name)
   }
 
+  unique_items = Set.of(items.filter(item => item.is_unique).map(item => item.name))
   hoard_pools = pools_by_hoard(hoards, given_positions)
   for done, each in tables {
     invariant every earlier in tables[..done] {
@@ -203,7 +213,7 @@ export fn Loot.new(items: [Item], tables: [Table], hoards: [Hoard] = []) -> Loot
     for at, entry in each.entries {
       invariant every other in each.entries[..at] { other.is_sound(item_positions) }
 
-      if entry.fault(item_positions, given_positions, hoard_pools) is some(reason) {
+      if entry.fault(item_positions, unique_items, given_positions, hoard_pools) is some(reason) {
         fail :bad_entry(Step { table: each.name, entry: at }, reason)
       }
     }
@@ -216,7 +226,6 @@ export fn Loot.new(items: [Item], tables: [Table], hoards: [Hoard] = []) -> Loot
     panic("sorting repeats no table")
   }
 
-  unique_items = Set.of(items.filter(item => item.is_unique).map(item => item.name))
   Loot {
     items,
     tables: ordered,
@@ -255,6 +264,7 @@ fn positions_of(names: [Text]) -> Map<Text, Size> {
 fn Entry.fault(
   self,
   items: Map<Text, Size>,
+  unique_items: Set<Text>,
   tables: Map<Text, Size>,
   hoards: Map<Text, List<Pool>>,
 ) -> BadEntry? {
@@ -262,6 +272,12 @@ fn Entry.fault(
   if @target is :table(name) and hoards.has(name) { return :leads_to_hoard(name) }
   if @target is :table(name) and not tables.has(name) { return :unknown_table(name) }
   if @min_level is some(low) and @max_level is some(high) and low > high { return :no_levels }
+  if @substitute is some(substitute) {
+    if not items.has(substitute) { return :unknown_substitute(substitute) }
+    if not (@target is :item(name) and unique_items.has(name)) { return :needs_no_substitute }
+    if @target == :item(substitute) { return :own_substitute }
+  }
+
   guarantee = try @guarantee
   if @target is :nothing { return :guarantees_nothing }
   if guarantee.within == 0 { :within_no_rolls } else { none }

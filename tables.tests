@@ -1,6 +1,8 @@
 import random
 
-import ./helpers { blank, catalog, draws_of, for_levels, gives, leads_to, load, promised }
+import ./helpers {
+  blank, catalog, draws_of, for_levels, gives, leads_to, load, promised, with_substitute,
+}
 
 test "each table is put before those that it leads to" {
   loot = load([
@@ -53,6 +55,26 @@ test "a guarantee on nothing, within 0 rolls or on another target's counter is r
     ("rat", [promised("a", 3, gives("gem"))]),
     ("bat", [promised("a", 3, gives("coin"))]),
   ]) fails :bad_entry(Step { table: "bat", entry: 0 }, :counter_taken("a"))
+}
+
+test "a substitute has to be another of the game's items, which may be unique" {
+  expect load([("rat", [with_substitute(each("gem", "sword"), gives("crown"))])]).tables.size == 1
+  expect load([("rat", [blank(), with_substitute("shrad", gives("crown"))])]) fails :bad_entry(
+    Step { table: "rat", entry: 1 },
+    :unknown_substitute("shrad"),
+  )
+  expect load([("rat", [with_substitute("crown", gives("crown"))])]) fails :bad_entry(
+    Step { table: "rat", entry: 0 },
+    :own_substitute,
+  )
+}
+
+test "only an entry for a unique item may have a substitute" {
+  entry = with_substitute("gem", each(gives("coin"), leads_to("crown"), blank()))
+  expect load([("rat", [blank(), entry]), ("crown", [gives("crown")])]) fails :bad_entry(
+    Step { table: "rat", entry: 1 },
+    :needs_no_substitute,
+  )
 }
 
 test "tables that lead back to themselves are refused" {
@@ -123,6 +145,10 @@ fn careless_entry(table: Int, edit rng: random.Rng) -> Entry {
   if rng.below(3) == 0 { entry.min_level = rng.between(-1, 1) }
   if rng.below(3) == 0 { entry.max_level = rng.between(-1, 1) }
   if rng.below(4) == 0 { entry = promised("{rng.below(4)}", u32(rng.below(8)), entry) }
+  if rng.below(if entry.target is :item("sword" | "crown") { 3 } else { 30 }) == 0 {
+    entry.substitute = catalog().get(rng.below(5))?.name else "0"
+  }
+
   entry
 }
 
@@ -143,6 +169,11 @@ fn has_mistake(items: [Item], tables: [Table]) -> Bool {
     if entry.target is not :nothing and not known.has(entry.target) { return true }
     if has_chain(tables, entry.target, tables.size + 1) { return true }
     if (entry.min_level else -1) > (entry.max_level else 1) { return true }
+    if entry.substitute is some(name) {
+      others = items.filter(item => item.is_unique and item.name != name)
+      if not known.has(:item(name)) { return true }
+      if not others.any(item => entry.target == :item(item.name)) { return true }
+    }
 
     guarantee = entry.guarantee else continue
     if entry.target is :nothing or guarantee.within == 0 { return true }
