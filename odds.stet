@@ -151,7 +151,8 @@ fn shares_of(visit: Visit, at: Size, kind: DrawKind) -> List<Share> {
     weight = visit.weight(entry, kind)
     prove weight == situation.weight(entry)
     if weight > 0 {
-      shares.push(Share { slot: slot_of(visit.loot, entry.target), weight })
+      slot = slot_of(visit.loot, visit.replacement(entry) else entry.target)
+      shares.push(Share { slot, weight })
     }
   }
 

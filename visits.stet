@@ -82,6 +82,13 @@ pub spec fn copies(owned: [Text], item: Str) -> Int {
 // empty. Unless it has items, a guaranteed draw leaves it out, and a guarantee on it waits.
 type Stock = empty | only_blanks | items
 
+fn Stock.suits(self, kind: DrawKind) -> Bool {
+  match kind {
+    :ordinary => self is not :empty
+    :guaranteed => self is :items
+  }
+}
+
 spec fn true_stock(situation: Situation, target: Target) -> Stock {
   if situation.has_item(target) { return :items }
   if situation.has_left(target) { :only_blanks } else { :empty }
@@ -167,7 +174,7 @@ fn take_stock(loot: Loot, plan: Plan, owned: Set<Text>, edit stock: List<Stock>)
         == any earlier in loot.tables[at].entries[..done] { situation.weight(earlier) > 0 }
 
       if entry.weight == 0 or not entry.is_open(plan.level) { continue }
-      found = stock_of(entry.target, loot, owned, stock)
+      found = stock_of_entry(entry, loot, owned, stock)
       if found is not :empty { best = found }
       if best is :items { break }
     }
@@ -179,14 +186,34 @@ fn take_stock(loot: Loot, plan: Plan, owned: Set<Text>, edit stock: List<Stock>)
 fn stock_of(target: Target, loot: Loot, owned: Set<Text>, stock: [Stock]) -> Stock {
   match target {
     :nothing => :only_blanks
-    :item(name) => if owned.has(name) and loot.is_unique(name) { :empty } else { :items }
+    :item(name) => if is_used_up(name, loot, owned) { :empty } else { :items }
     :table(name) => stock[loot.table_positions[name]]
   }
 }
 
+// An entry with a substitute is never empty, so its weight never passes to the other entries.
+fn stock_of_entry(entry: Entry, loot: Loot, owned: Set<Text>, stock: [Stock]) -> Stock {
+  own = stock_of(entry.target, loot, owned, stock)
+  if own is not :empty { return own }
+  substitute = entry.substitute else return :empty
+  if is_used_up(substitute, loot, owned) { :only_blanks } else { :items }
+}
+
+fn is_used_up(item: Str, loot: Loot, owned: Set<Text>) -> Bool {
+  owned.has(item) and loot.is_unique(item)
+}
+
+// Returns what the entry gives in place of its target, or none if it gives that. A substitute
+// that's unique can be used up too, and then the entry gives nothing.
+pub fn Visit.replacement(self, entry: Entry) -> Target? {
+  substitute = try entry.substitute
+  if not (entry.target is :item(own) and is_used_up(own, @loot, @owned)) { return none }
+  if is_used_up(substitute, @loot, @owned) { :nothing } else { :item(substitute) }
+}
+
 // Returns whether the entry is for this player, and still leads to what the draw may give.
 fn Visit.offers(self, entry: Entry, kind: DrawKind) -> Bool {
-  entry.is_open(@plan.level) and @may_choose(entry.target, kind)
+  entry.is_open(@plan.level) and stock_of_entry(entry, @loot, @owned, @stock).suits(kind)
 }
 
 // Whether a draw could come to this target, as far as levels go. Stock is only kept for those.
@@ -200,10 +227,7 @@ fn Visit.may_choose(self, target: Target, kind: DrawKind) -> Bool {
   claim if @reaches(target) { result == @situation().for_draw(kind).may_choose(target) }
 
   proof has_same_items(@situation(), kind, target)
-  match kind {
-    :ordinary => stock_of(target, @loot, @owned, @stock) is not :empty
-    :guaranteed => @has_item(target)
-  }
+  stock_of(target, @loot, @owned, @stock).suits(kind)
 }
 
 // Returns whether a draw that has come to this target may end in an item.
@@ -364,7 +388,12 @@ fn Visit.descend(
         prove weights[..entry].sum() == total_weight(situation, entries[..entry])
         proof holds_ticket(situation, entries, entry, ticket)
         path.push(Step { table: name, entry })
-        target = @loot.tables[at].entries[entry].target
+        chosen = @loot.tables[at].entries[entry]
+        if @replacement(chosen) is some(other) {
+          return if other is :item(substitute) { substitute } else { none }
+        }
+
+        target = chosen.target
       }
     }
   }
@@ -409,7 +438,7 @@ pub fn Visit.could_give(self, pool: Size, way: [Step], kind: DrawKind, draw: Dra
     proof draws_on(@loot, @plan.source, @plan.level, @loot.table_positions[step.table])
     is_allowed = if at < way.size { step == way[at] } else { @weight(entry, kind) > 0 }
     if not is_allowed { return false }
-    target = entry.target
+    target = @replacement(entry) else entry.target
   }
 
   match target {

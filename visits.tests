@@ -1,4 +1,180 @@
+import ./helpers { blank, draws_of, for_levels, gives, leads_to, load, promised, with_substitute }
+import ./loot { Haul, Player, next_odds, roll }
+import ./tables { Item, Pool }
+
 test "each entry holds as many tickets as its weight" {
   weights = [0, 2, 0, 0, 1, 3, 0]
   expect List.filled_by(6, ticket => holder_of(ticket, weights)) == [1, 1, 4, 5, 5, 5]
+}
+
+fn realm() -> Loot {
+  crown_or_shard = with_substitute("shard", gives("Crown"))
+  crown_or_ruby = with_substitute("ruby", gives("Crown"))
+  crown_or_sunblade = with_substitute("Sunblade", gives("Crown"))
+  tables: List<(Str, List<Entry>)> = [
+    ("dragon", [gives("gold", 99), leads_to("legend")]),
+    (
+      "legend",
+      [
+        promised("crown", 50, with_substitute("shard", gives("Crown", 10))),
+        with_substitute("shard", gives("Sunblade", 10)),
+        gives("Mount"),
+      ],
+    ),
+    ("throne", [crown_or_shard]),
+    ("cave", [gives("gold"), promised("vault", 3, leads_to("vault"))]),
+    ("vault", [crown_or_ruby, blank(3)]),
+    (
+      "mine",
+      [gives("gold", 2), promised("ruby", 5, gives("ruby")), for_levels(10, none, crown_or_ruby)],
+    ),
+    ("crowns", [crown_or_shard, crown_or_ruby, gives("Crown")]),
+    ("shrine", [gives("gold"), promised("crown", 1, with_substitute("shard", gives("Crown", 0)))]),
+    ("armory", [crown_or_sunblade, with_substitute("Crown", gives("Sunblade")), gives("Mount")]),
+    (
+      "castle",
+      [
+        gives("gold"),
+        promised("rack", 3, leads_to("rack")),
+        promised("armory", 3, leads_to("armory", 0)),
+      ],
+    ),
+    ("rack", [crown_or_sunblade]),
+  ]
+  hoards: List<(Str, List<Pool>)> = [
+    ("king", [draws_of("throne", 3)]),
+    ("knight", [draws_of("rack", 4)]),
+    ("priest", [draws_of("throne"), draws_of("shrine")]),
+  ]
+  items = ["gold", "ruby", "shard", "Crown", "Sunblade", "Mount"].map(name => Item {
+    name,
+    is_unique: name is "Crown" | "Sunblade" | "Mount",
+  })
+
+  load(tables, hoards, items)
+}
+
+fn owner(owned: [Text], counters: [(Text, u32)] = []) -> Player {
+  Player { level: 10, owned: Set.of(owned), counters: Map.of_pairs(counters) }
+}
+
+fn odds_of(name: Str, player: Player, earlier: [Draw] = []) -> Text {
+  odds = next_odds(realm(), name, player, earlier)
+  odds.outcomes.map(outcome => "{outcome.item else "-"} {outcome.chance}").join(", ")
+}
+
+fn steps(path: [(Text, Size)]) -> List<Step> { path.map(((table, entry)) => Step { table, entry }) }
+
+// An ordinary draw of a hoard's first pool, which takes its table's first entry.
+fn first_entry_gave(table: Text, item: Text?) -> Draw {
+  Draw { item, path: steps([(table, 0)]), pool: 0 }
+}
+
+test "a substitute takes its entry's chance, and leaves the Mount's as it was" {
+  expect odds_of("dragon", owner([])) == "gold 99/100, Crown 1/210, Sunblade 1/210, Mount 1/2100"
+  expect odds_of("dragon", owner(["Crown"]))
+    == "gold 99/100, shard 1/210, Sunblade 1/210, Mount 1/2100"
+}
+
+test "a substitute's path ends at its entry" {
+  loot = realm()
+  firsts =
+    List.filled_by(2000, seed => roll(loot, "dragon", owner(["Crown"]), u64(seed)).rolls[0][0])
+  shards = Set.of(firsts.filter(draw => draw.item == "shard"))
+  expect shards.keys() == [Draw { item: "shard", path: steps([("dragon", 1), ("legend", 0)]) }]
+}
+
+test "the odds list a substitute once, however many entries give it" {
+  expect odds_of("dragon", owner(["Crown", "Sunblade"])) == "gold 99/100, shard 1/105, Mount 1/2100"
+  expect odds_of("dragon", owner(["Crown", "Sunblade", "Mount"])) == "gold 99/100, shard 1/100"
+}
+
+test "an entry's guarantee forces its own item, and never its substitute" (seed: u64) {
+  path = steps([("dragon", 1), ("legend", 0)])
+  expect roll(realm(), "dragon", owner([], [("crown", 49)]), seed).rolls
+    == [[Draw { item: "Crown", path, guarantee: "crown" }]]
+
+  player = owner(["Crown"], [("crown", 49)])
+  expect next_odds(realm(), "dragon", player).due.is_empty()
+  expect odds_of("dragon", player) == "gold 99/100, shard 1/210, Sunblade 1/210, Mount 1/2100"
+  haul = roll(realm(), each("dragon", "legend"), player, seed)
+  expect haul.rolls[0][0].guarantee is none and haul.counters == player.counters
+}
+
+test "nor does one that was due, once an earlier pool has given its item" (seed: u64) {
+  haul = roll(realm(), "priest", owner([], [("crown", 7)]), seed, 2)
+  expect haul.rolls.flat_map(draws => draws.map(draw => draw.item else "-"))
+    == ["Crown", "gold", "shard", "gold"]
+  expect haul.counters["crown"] == 0
+}
+
+test "a substitute begins with the draw after its entry's item drops" (seed: u64) {
+  (crown, shard) = (first_entry_gave("throne", "Crown"), first_entry_gave("throne", "shard"))
+  expect roll(realm(), "king", owner([]), seed).rolls == [[crown, shard, shard]]
+  expect odds_of("king", owner([])) == "Crown 1/1"
+  expect odds_of("king", owner([]), [crown]) == "shard 1/1"
+  expect odds_of("king", owner([]), [crown, shard]) == "shard 1/1"
+  expect odds_of("king", owner([]), [shard]) fails :impossible(0)
+  expect odds_of("king", owner([]), [
+    crown,
+    each(crown, first_entry_gave("throne", none)),
+  ]) fails :impossible(1)
+}
+
+test "a table that can give a substitute has an item left, which keeps its guarantee" (seed: u64) {
+  expect odds_of("cave", owner(["Crown"])) == "gold 1/2, ruby 1/8, - 3/8"
+
+  player = owner(["Crown"], [("vault", 2)])
+  expect odds_of("cave", player) == "ruby 1/1"
+    and next_odds(realm(), "cave", player).guarantee == "vault"
+  haul = roll(realm(), "cave", player, seed)
+  path = steps([("cave", 1), ("vault", 0)])
+  expect haul.rolls == [[Draw { item: "ruby", path, guarantee: "vault" }]]
+  expect haul.counters["vault"] == 0
+}
+
+test "a substitute keeps another entry's guarantee on it, and has its entry's levels" {
+  player = owner(["Crown"], [("ruby", 2)])
+  expect odds_of("mine", player) == "gold 1/2, ruby 1/2"
+  expect odds_of("mine", Player { ..player, level: 9 }) == "gold 2/3, ruby 1/3"
+
+  var seen = Set<Text>()
+  for seed in 0..100 {
+    haul = roll(realm(), "mine", player, u64(seed))
+    draw = haul.rolls[0][0]
+    seen.add("entry {draw.path[0].entry}: {draw.item else "-"} {haul.counters["ruby"]}")
+  }
+
+  expect seen.keys().sorted() == ["entry 0: gold 3", "entry 1: ruby 0", "entry 2: ruby 0"]
+}
+
+test "each entry for an item has its own substitute, or none" {
+  expect odds_of("crowns", owner([])) == "Crown 1/1"
+  expect odds_of("crowns", owner(["Crown", "shard"])) == "ruby 1/2, shard 1/2"
+}
+
+test "a unique substitute drops once, and then its entry gives nothing" (seed: u64) {
+  items: List<Text?> = ["Crown", "Sunblade", none, none]
+  draws = items.map(item => first_entry_gave("rack", item))
+  expect roll(realm(), "knight", owner([]), seed).rolls == [draws]
+  expect odds_of("knight", owner([]), draws[..3]) == "- 1/1"
+  expect odds_of("knight", owner([]), [draws[0], draws[2]]) fails :impossible(1)
+  expect odds_of("knight", owner([]), [draws[0], draws[1], draws[1]]) fails :impossible(2)
+}
+
+test "that entry keeps its weight, and doesn't go on to its substitute's substitute" {
+  expect odds_of("armory", owner([])) == "Crown 1/3, Sunblade 1/3, Mount 1/3"
+  expect odds_of("armory", owner(["Sunblade"])) == "Crown 2/3, Mount 1/3"
+  expect odds_of("armory", owner(["Sunblade", "Crown"])) == "Mount 1/3, - 2/3"
+  expect odds_of("castle", owner(["Sunblade", "Crown"])) == "gold 1/2, - 1/2"
+}
+
+test "a guaranteed draw leaves that entry out, and waits if there's no other" (seed: u64) {
+  player = owner(["Crown", "Sunblade"], [("rack", 2), ("armory", 2)])
+  expect odds_of("castle", player) == "Mount 1/1"
+
+  haul = roll(realm(), "castle", player, seed)
+  path = steps([("castle", 2), ("armory", 2)])
+  expect haul.rolls == [[Draw { item: "Mount", path, guarantee: "armory" }]]
+  expect haul.counters["rack"] == 2 and haul.counters["armory"] == 0
 }
