@@ -5,6 +5,7 @@ import random
 
 import ./helpers { catalog }
 import ./loot { Odds, Player, approximate, next_odds, roll }
+import ./odds { Outcome }
 import ./rolls { BadDraws }
 import ./tables { Entry, Guarantee, Hoard, Loot, Pool, Step, Table, Target }
 import ./visits { Draw }
@@ -25,6 +26,15 @@ fn Model.has_left(self, target: Target) -> Bool {
   }
 }
 
+// What a draw comes to by this entry.
+fn Model.past(self, entry: Entry) -> Target {
+  if entry.target is :item(own) and @player.owned.has(own) and entry.substitute is some(name) {
+    return if @has_left(:item(name)) { :item(name) } else { :nothing }
+  }
+
+  entry.target
+}
+
 fn Model.is_for_player(self, entry: Entry) -> Bool {
   level = @player.level
   is_in_use = entry.weight != 0 or entry.guarantee is not none
@@ -34,8 +44,8 @@ fn Model.is_for_player(self, entry: Entry) -> Bool {
 // A guaranteed draw leaves out blanks, and the tables that have no item for the player.
 fn Model.choices(self, table: Str, is_guaranteed: Bool = false) -> List<Entry> {
   @entries(table)
-    .filter(entry => entry.weight != 0 and @is_for_player(entry) and @has_left(entry.target))
-    .filter(entry => not is_guaranteed or @may_give_item(entry.target))
+    .filter(entry => entry.weight != 0 and @is_for_player(entry) and @has_left(@past(entry)))
+    .filter(entry => not is_guaranteed or @may_give_item(@past(entry)))
 }
 
 fn Model.height(self, target: Target) -> Int {
@@ -96,7 +106,7 @@ fn Model.deal(self, tickets: Int, target: Target, is_guaranteed: Bool, edit held
       choices = @choices(name, is_guaranteed)
       total = choices.sum(entry => Int(entry.weight))
       for entry in choices {
-        @deal(tickets / total * entry.weight, entry.target, is_guaranteed, edit held)
+        @deal(tickets / total * entry.weight, @past(entry), is_guaranteed, edit held)
       }
     }
     else => held.get_or_insert("-", 0) += tickets
@@ -149,7 +159,7 @@ fn Model.check_draw(edit self, table: Str, draw: Draw, edit rng: random.Rng) -> 
 
     if entry.guarantee?.counter == draw.guarantee { is_forced = false }
     if is_forced { expect @way_in(table, entry.target) == step }
-    at = entry.target
+    at = @past(entry)
     arrivals.push(at)
   }
 
@@ -281,7 +291,12 @@ fn random_entry(table: Int, edit rng: random.Rng) -> Entry {
     entry.guarantee = Guarantee { counter: "{name}.{rng.below(2)}", within: u32(rng.between(1, 6)) }
   }
 
+  if is_unique(name) and rng.below(2) == 0 { entry.substitute = any_item_but(name, edit rng) }
   entry
+}
+
+fn any_item_but(own: Str, edit rng: random.Rng) -> Text {
+  catalog().filter(item => item.name != own)[rng.below(3)].name
 }
 
 fn random_hoard(edit rng: random.Rng) -> Hoard {
@@ -339,6 +354,38 @@ test "rolls and odds depend only on the tables below the rolled one, in any orde
   }
 }
 
+test "owning an item whose entries all have substitutes changes no other item's chance" (
+  seed: u64,
+) {
+  var rng = random.new(seed)
+  for _ in 0..20 {
+    var tables = random_tables(edit rng), affected: List<Text> = ["crown"]
+    for edit table in tables {
+      for edit entry in table.entries {
+        if entry.target != :item("crown") { continue }
+        substitute = any_item_but("crown", edit rng)
+        entry.substitute = substitute
+        affected.push(substitute)
+      }
+    }
+
+    // The player has no counters, so only a guarantee within 1 roll can force a draw.
+    var player = Player { level: rng.below(5) }
+    if rng.below(2) == 0 { player.owned.add("sword") }
+    loot = Loot.new(catalog(), tables)
+    before = next_odds(loot, "0", player)
+    player.owned.add("crown")
+    after = next_odds(loot, "0", player)
+    if before.guarantee is none and after.guarantee is none {
+      expect items_but(affected, after) == items_but(affected, before)
+    }
+  }
+}
+
+fn items_but(left_out: [Text], odds: Odds) -> List<Outcome> {
+  odds.outcomes.filter(outcome => outcome.item is some(name) and not left_out.has(name))
+}
+
 // Expects the first draws of 2,000 consecutive seeds to be within four standard deviations of the
 // odds.
 fn check_draws_against_odds(loot: Loot, player: Player) {
@@ -386,7 +433,11 @@ fn Model.wander(self, edit rng: random.Rng) -> Draw {
   while at is :table(table) and not @entries(table).is_empty() and rng.below(10) > 0 {
     entry = rng.below(@entries(table).size)
     draw.path.push(Step { table, entry })
-    at = @entries(table)[entry].target
+    taken = @entries(table)[entry]
+    at = taken.target
+    if taken.substitute is some(name) and rng.below(3) > 0 {
+      at = if rng.below(2) == 0 { :item(name) } else { :nothing }
+    }
   }
 
   if at is :item(name) { draw.item = name }
@@ -400,7 +451,7 @@ fn Model.ends(self, target: Target, is_guaranteed: Bool) -> List<Draw> {
   var found = List<Draw>()
   for entry, each in @entries(table) {
     if not @choices(table, is_guaranteed).has(each) { continue }
-    for below in @ends(each.target, is_guaranteed) {
+    for below in @ends(@past(each), is_guaranteed) {
       found.push(Draw { ..below, path: [Step { table, entry }] + below.path })
     }
   }
