@@ -174,6 +174,9 @@ void names() {
     Loot hoard({{name}}, {{name, {item(name, 1).guaranteed(name, 9)}}}, {{name + "s", {pool(name, 2)}}});
     CHECK(hoard.next_odds(name + "s", due).guarantee == name);
     CHECK(!hoard.next_odds(name + "s", due, {hoard.roll(name + "s", due, 0).rolls[0][0]}).guarantee);
+
+    Loot spare({{"Crown", true}, {name}}, {{"boss", {item("Crown", 1).with_substitute(name)}}});
+    CHECK(spare.roll("boss", {1, {"Crown"}}, 0).rolls[0][0].item == name);
   }
 }
 

@@ -99,6 +99,28 @@ void a_guaranteed_chain_of_blanks() {
   CHECK(haul.rolls[0][0].item == "gem" && haul.rolls[0][0].path.size() == depth + 1);
 }
 
+void a_collector() {
+  const size_t relics = 20'000, draws = 1000;
+  std::vector<Item> items = {{"shard"}, {"gold"}};
+  std::vector<Entry> entries = {item("gold", 1)};
+  Player collector{1};
+  for (size_t i = 0; i < relics; i++) {
+    items.push_back({to_string(i), true});
+    entries.push_back(item(to_string(i), 1).with_substitute("shard"));
+    collector.owned.insert(to_string(i));
+  }
+
+  Loot loot(items, {{"relics", entries}}, {{"hoard", {pool("relics", draws)}}});
+  Haul haul = timed("a kill of 1,000 draws from 20,000 substitutes", [&] { return loot.roll("hoard", collector, 1); });
+  std::vector<Draw> &made = haul.rolls[0];
+  CHECK(made.size() == draws);
+  for (const Draw &draw : made) CHECK(draw.item == (draw.path[0].entry == 0 ? "gold" : "shard"));
+
+  made.pop_back();
+  Odds odds = timed("  the odds of its last draw", [&] { return loot.next_odds("hoard", collector, made); });
+  CHECK(odds.outcomes.size() == 2 && odds.outcomes[0].chance.numerator == to_string(relics));
+}
+
 void many_calls() {
   Loot loot = world(10);
   Player player{1};
@@ -122,5 +144,6 @@ int main() {
   a_huge_hoard();
   a_deep_chain();
   a_guaranteed_chain_of_blanks();
+  a_collector();
   many_calls();
 }

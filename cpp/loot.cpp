@@ -37,6 +37,10 @@ loot_Str lend_str(const std::string &text) { return {text.data(), text.size()}; 
 loot_Text lend(const std::string &text) { return {text.data(), text.size(), 0}; }
 loot_IntOrNone lend(std::optional<int64_t> level) { return {level.has_value(), level.value_or(0)}; }
 
+loot_TextOrNone lend_optional(const std::optional<std::string> &text) {
+  return text ? loot_TextOrNone{true, lend(*text)} : loot_TextOrNone{};
+}
+
 loot_Entry lend(const Entry &entry) {
   loot_Entry lent{};
   switch (entry.kind) {
@@ -56,14 +60,11 @@ loot_Entry lend(const Entry &entry) {
   lent.min_level = lend(entry.min_level);
   lent.max_level = lend(entry.max_level);
   if (entry.guarantee) lent.guarantee = {true, {lend(entry.guarantee->counter), entry.guarantee->within}};
+  lent.substitute = lend_optional(entry.substitute);
   return lent;
 }
 
 loot_Pool lend(const Pool &pool) { return {lend(pool.table), pool.draws, lend(pool.min_level), lend(pool.max_level)}; }
-
-loot_TextOrNone lend_optional(const std::optional<std::string> &text) {
-  return text ? loot_TextOrNone{true, lend(*text)} : loot_TextOrNone{};
-}
 
 // The library would stop at a position that no list can have, but it's only another wrong draw.
 int64_t lend_position(size_t position) {
@@ -159,6 +160,12 @@ Entry Entry::up_to_level(Whole<int64_t> level) const {
 Entry Entry::guaranteed(std::string counter, Whole<uint32_t> within) const {
   Entry changed = *this;
   changed.guarantee = Guarantee{std::move(counter), within};
+  return changed;
+}
+
+Entry Entry::with_substitute(std::string other) const {
+  Entry changed = *this;
+  changed.substitute = std::move(other);
   return changed;
 }
 

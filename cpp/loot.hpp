@@ -76,11 +76,14 @@ struct Entry {
   uint32_t weight;
   std::optional<int64_t> min_level = {}, max_level = {};
   std::optional<Guarantee> guarantee = {};
+  // Another item, which an entry for a unique item gives instead while the player owns that.
+  std::optional<std::string> substitute = {};
 
   // Each of these returns a changed copy. Both ends of a range of levels are included.
   [[nodiscard]] Entry from_level(Whole<int64_t> level) const;
   [[nodiscard]] Entry up_to_level(Whole<int64_t> level) const;
   [[nodiscard]] Entry guaranteed(std::string counter, Whole<uint32_t> within) const;
+  [[nodiscard]] Entry with_substitute(std::string other) const;
 };
 
 inline Entry item(std::string name, Whole<uint32_t> weight) { return {Entry::Kind::item, std::move(name), weight}; }
@@ -160,8 +163,15 @@ struct Odds {
   std::optional<size_t> pool = {};
 };
 
-// A game may write `auto [item, path, guarantee] = draw` or `auto [outcomes, due] = odds`. These two,
-// and the specializations at the end of this file, keep that compiling beside the other members.
+// A game may write `auto [item, path, guarantee] = draw` or `auto [outcomes, due] = odds`, or unpack an
+// entry as far as its guarantee. These three, and the specializations at the end of this file, keep
+// that compiling beside the other members.
+
+template <size_t at, class Value, std::enable_if_t<std::is_same_v<std::decay_t<Value>, Entry>, int> = 0>
+auto &&get(Value &&entry) {
+  return std::forward<Value>(entry).*std::get<at>(std::tuple(&Entry::kind, &Entry::name, &Entry::weight,
+                                                             &Entry::min_level, &Entry::max_level, &Entry::guarantee));
+}
 
 template <size_t at, class Value, std::enable_if_t<std::is_same_v<std::decay_t<Value>, Draw>, int> = 0>
 auto &&get(Value &&draw) {
@@ -203,6 +213,11 @@ class Loot {
 };
 
 }  // namespace loot
+
+template <>
+struct std::tuple_size<loot::Entry> : std::integral_constant<size_t, 6> {};
+template <size_t at>
+struct std::tuple_element<at, loot::Entry> : std::remove_reference<decltype(loot::get<at>(loot::Entry()))> {};
 
 template <>
 struct std::tuple_size<loot::Draw> : std::integral_constant<size_t, 3> {};

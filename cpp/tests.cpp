@@ -142,6 +142,45 @@ void draws_and_odds_are_built_and_unpacked_without_pools(const Loot &loot) {
   CHECK(same_outcomes[0].item == "gem" && same_due == std::vector<std::string>{"b"});
 }
 
+void an_owned_item_gives_way_to_its_substitute() {
+  Entry crown = item("Crown", 1).with_substitute("shard").from_level(10).guaranteed("crown", 50);
+  Loot loot({{"shard"}, {"Crown", true}}, {{"throne", {crown}}}, {{"king", {pool("throne", 3)}}});
+  Haul haul = loot.roll("king", {10}, 0);
+  CHECK(text(haul) == "throne0 Crown,throne0 shard,throne0 shard,;");
+  CHECK(text(loot.next_odds("king", {10})) == "Crown 1/1; ");
+  CHECK(text(loot.next_odds("king", {10}, {haul.rolls[0][0]})) == "shard 1/1; ");
+  CHECK(message_of<std::invalid_argument>([&] { (void)loot.next_odds("king", {10}, {haul.rolls[0][1]}); }) ==
+        "draw 0 isn't one that this player's roll could have made");
+
+  Haul owned = loot.roll("throne", {10, {"Crown"}, {{"crown", 49}}}, 0);
+  CHECK(text(owned) == "throne0 shard,;" && owned.counters == Counters{{"crown", 49}});
+}
+
+void a_bad_substitute_is_refused_with_its_entry() {
+  auto refusal = [](const Entry &entry) {
+    return message_of<std::invalid_argument>(
+        [&] { Loot({{"gold"}, {"shard"}, {"Crown", true}}, {{"dragon", {nothing(1), entry}}, {"legend", {}}}); });
+  };
+  const std::string where = "entry 1 of table 'dragon': ";
+  for (std::string name : {"shrad", "", "legend"}) {
+    CHECK(refusal(item("Crown", 1).with_substitute(name)) ==
+          where + "there's no item called '" + name + "' to be its substitute");
+  }
+  for (const Entry &entry : {item("gold", 1), table("legend", 1), nothing(1)}) {
+    CHECK(refusal(entry.with_substitute("shard")) == where + "it has a substitute, but isn't for a unique item");
+  }
+  CHECK(refusal(item("Crown", 1).with_substitute("Crown")) == where + "its substitute is its own item");
+}
+
+// A game could do this before there were substitutes.
+void entries_are_built_and_unpacked_without_substitutes() {
+  Entry entry{Entry::Kind::item, "gem", 3, 1, 9, Guarantee{"b", 2}};
+  auto &[kind, name, weight, min_level, max_level, guarantee] = entry;
+  CHECK(&kind == &entry.kind && &name == &entry.name && &weight == &entry.weight);
+  CHECK(&min_level == &entry.min_level && &max_level == &entry.max_level && &guarantee == &entry.guarantee);
+  CHECK(!entry.substitute);
+}
+
 void mistakes_throw_and_lose_nothing(const Loot &loot) {
   using std::invalid_argument;
   CHECK(message_of<invalid_argument>([] { Loot({}, {{"rat", {item("con", 1)}}}); }) ==
@@ -219,6 +258,9 @@ int main() {
   a_chest_shows_the_odds_before_each_draw(loot);
   odds_after_impossible_draws_are_refused(loot);
   draws_and_odds_are_built_and_unpacked_without_pools(loot);
+  an_owned_item_gives_way_to_its_substitute();
+  a_bad_substitute_is_refused_with_its_entry();
+  entries_are_built_and_unpacked_without_substitutes();
   mistakes_throw_and_lose_nothing(loot);
   a_bad_hoard_is_refused_by_name();
   a_negative_or_fractional_weight_is_refused();
