@@ -192,7 +192,8 @@ fn stock_of(target: Target, loot: Loot, owned: Set<Text>, stock: [Stock]) -> Sto
 }
 
 // An entry with a substitute is never empty, so its weight never passes to the other entries.
-fn stock_of_entry(entry: Entry, loot: Loot, owned: Set<Text>, stock: [Stock]) -> Stock {
+// It's inline because a draw asks this of every entry in each table that it comes to.
+inline fn stock_of_entry(entry: Entry, loot: Loot, owned: Set<Text>, stock: [Stock]) -> Stock {
   own = stock_of(entry.target, loot, owned, stock)
   if own is not :empty { return own }
   substitute = entry.substitute else return :empty
