@@ -12,15 +12,15 @@ pub spec fn total_weight(situation: Situation, entries: [Entry]) -> Int {
   entries.sum(entry => situation.weight(entry))
 }
 
-// The target of the entry that holds a ticket. They're numbered in order from 0, and one that no
-// entry holds gives nothing.
+// What the entry that holds a ticket gives. They're numbered in order from 0, and one that no entry
+// holds gives nothing.
 pub spec fn prize(situation: Situation, entries: [Entry], ticket: Int) -> Target {
-  claim result is :nothing or any entry in entries { entry.target == result }
+  claim result is :nothing or any entry in entries { situation.target_of(entry) == result }
 
   last = entries.last() else return :nothing
   earlier = entries[..entries.size - 1]
   is_held = 0 <= ticket - total_weight(situation, earlier) < situation.weight(last)
-  if is_held { last.target } else { prize(situation, earlier, ticket) }
+  if is_held { situation.target_of(last) } else { prize(situation, earlier, ticket) }
 }
 
 // A ticket, and the generator that's left for the next table.
@@ -64,7 +64,7 @@ pub spec fn left_after(situation: Situation, target: Target, rng: random.Rng) ->
 pub proof fn holds_ticket(situation: Situation, entries: [Entry], at: Int, ticket: Int) {
   require 0 <= at < entries.size
   require 0 <= ticket - total_weight(situation, entries[..at]) < situation.weight(entries[at])
-  claim prize(situation, entries, ticket) == entries[at].target
+  claim prize(situation, entries, ticket) == situation.target_of(entries[at])
   claim ticket < total_weight(situation, entries)
 
   if at < entries.size - 1 {

@@ -44,15 +44,31 @@ pub spec fn entries_of(loot: Loot, target: Target) -> [Entry] {
   if loot.tables.get(position_of(loot, target)) is some(table) { table.entries } else { [] }
 }
 
+pub spec fn Situation.can_have(self, item: Text) -> Bool {
+  not (@loot.is_unique(item) and @owned.has(item))
+}
+
+// What an entry gives this player. Its substitute stands in for a unique item that they own, and if
+// they can't have that either, it gives nothing.
+pub spec fn Situation.target_of(self, entry: Entry) -> Target {
+  claim position_of(@loot, result) == position_of(@loot, entry.target)
+
+  if entry.substitute is some(substitute) and entry.target is :item(own) and not @can_have(own) {
+    return if @can_have(substitute) { :item(substitute) } else { :nothing }
+  }
+
+  entry.target
+}
+
 // Whether the player can still have an item, or chance can still choose something from a table.
 pub spec fn Situation.has_left(self, target: Target) -> Bool {
   decreases @loot.tables.size - position_of(@loot, target)
 
   match target {
     :nothing => true
-    :item(name) => not (@loot.is_unique(name) and @owned.has(name))
+    :item(name) => @can_have(name)
     :table(_) => any entry in entries_of(@loot, target) {
-      entry.weight > 0 and is_for_level(entry, @level) and @has_left(entry.target)
+      entry.weight > 0 and is_for_level(entry, @level) and @has_left(@target_of(entry))
     }
   }
 }
@@ -67,19 +83,19 @@ pub spec fn Situation.has_item(self, target: Target) -> Bool {
     :nothing => false
     :item(_) => @has_left(target)
     :table(_) => any entry in entries_of(@loot, target) {
-      entry.weight > 0 and is_for_level(entry, @level) and @has_item(entry.target)
+      entry.weight > 0 and is_for_level(entry, @level) and @has_item(@target_of(entry))
     }
   }
 }
 
-// Whether an entry with this target takes part in the draw.
+// Whether an entry that gives this target takes part in the draw.
 pub spec fn Situation.may_choose(self, target: Target) -> Bool {
   if @kind is :guaranteed { @has_item(target) } else { @has_left(target) }
 }
 
 // An entry's weight for this player, in this kind of draw.
 pub spec fn Situation.weight(self, entry: Entry) -> Int {
-  if is_for_level(entry, @level) and @may_choose(entry.target) { entry.weight } else { 0 }
+  if is_for_level(entry, @level) and @may_choose(@target_of(entry)) { entry.weight } else { 0 }
 }
 
 // Gaining items never restocks a table.
@@ -93,7 +109,7 @@ pub proof fn stays_empty(before: Situation, after: Situation, target: Target) {
   decreases before.loot.tables.size - position_of(before.loot, target)
 
   prove every entry in entries_of(before.loot, target) {
-    if after.has_item(entry.target) { before.has_item(entry.target) }
+    if after.has_item(after.target_of(entry)) { before.has_item(before.target_of(entry)) }
   } by {
     stays_empty(before, after, entry.target)
   }

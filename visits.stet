@@ -30,6 +30,25 @@ pub spec fn ending(item: Text?) -> Target {
   if item is some(name) { :item(name) } else { :nothing }
 }
 
+// The entry at which a path ends.
+pub spec fn last_entry(loot: Loot, path: [Step]) -> Entry? { entry_of(loot, try path.last()) }
+
+// Whether the entry gives this to some player. It's only when a substitute is unique that they can
+// be left with nothing.
+spec fn may_give(loot: Loot, entry: Entry, item: Text?) -> Bool {
+  if entry.target == ending(item) { return true }
+  entry.substitute is some(substitute)
+    and (item == substitute or (item is none and loot.is_unique(substitute)))
+}
+
+// Whether the path takes this player from `start` to `end`.
+spec fn is_path_for(situation: Situation, start: Target, path: [Step], end: Target) -> Bool {
+  if path.is_empty() { return start == end }
+  last_entry(situation.loot, path) is some(entry)
+    and is_path(situation.loot, situation.level, start, path, entry.target)
+    and situation.target_of(entry) == end
+}
+
 // Whether the path leads from `table` to what the draw gave, by entries for this level, and passes
 // the guarantee that the draw names. A draw that has no path gives nothing.
 pub spec fn Draw.is_true(self, loot: Loot, level: Int, table: Target) -> Bool {
@@ -40,7 +59,9 @@ pub spec fn Draw.is_true(self, loot: Loot, level: Int, table: Target) -> Bool {
     and if @path.is_empty() {
       @item is none
     } else {
-      is_path(loot, level, table, @path, ending(@item))
+      last_entry(loot, @path) is some(entry)
+        and is_path(loot, level, table, @path, entry.target)
+        and may_give(loot, entry, @item)
     }
 }
 
@@ -57,7 +78,7 @@ pub spec fn Draw.is_possible(self, situation: Situation, table: Target, way: [St
     and if @path.is_empty() {
       @item is none and not situation.may_choose(table)
     } else {
-      is_path(situation.loot, situation.level, table, @path, ending(@item))
+      is_path_for(situation, table, @path, ending(@item))
         and is_left_to_chance(situation, @path, way.size)
     }
 }
@@ -166,7 +187,7 @@ fn take_stock(loot: Loot, plan: Plan, owned: Set<Text>, edit stock: List<Stock>)
     spec situation = situation_of(loot, plan, owned)
     for done, entry in loot.tables[at].entries {
       invariant every earlier in loot.tables[at].entries[..done] {
-        situation.weight(earlier) == 0 or not situation.has_item(earlier.target)
+        situation.weight(earlier) == 0 or not situation.has_item(situation.target_of(earlier))
       }
 
       invariant best is not :items
@@ -175,6 +196,7 @@ fn take_stock(loot: Loot, plan: Plan, owned: Set<Text>, edit stock: List<Stock>)
 
       if entry.weight == 0 or not entry.is_open(plan.level) { continue }
       found = stock_of_entry(entry, loot, owned, stock)
+      prove found == true_stock(situation, situation.target_of(entry))
       if found is not :empty { best = found }
       if best is :items { break }
     }
@@ -195,7 +217,7 @@ fn stock_of(target: Target, loot: Loot, owned: Set<Text>, stock: [Stock]) -> Sto
 // It's inline because a draw asks this of every entry in each table that it comes to.
 inline fn stock_of_entry(entry: Entry, loot: Loot, owned: Set<Text>, stock: [Stock]) -> Stock {
   own = stock_of(entry.target, loot, owned, stock)
-  if own is not :empty { return own }
+  if own is not :empty or entry.target is not :item(_) { return own }
   substitute = entry.substitute else return :empty
   if is_used_up(substitute, loot, owned) { :only_blanks } else { :items }
 }
@@ -207,6 +229,9 @@ fn is_used_up(item: Str, loot: Loot, owned: Set<Text>) -> Bool {
 // Returns what the entry gives in place of its target, or none if it gives that. A substitute
 // that's unique can be used up too, and then the entry gives nothing.
 pub fn Visit.replacement(self, entry: Entry) -> Target? {
+  claim (result else entry.target) == @situation().target_of(entry)
+  claim result is not some(:table(_))
+
   substitute = try entry.substitute
   if not (entry.target is :item(own) and is_used_up(own, @loot, @owned)) { return none }
   if is_used_up(substitute, @loot, @owned) { :nothing } else { :item(substitute) }
@@ -244,6 +269,7 @@ pub fn Visit.weight(self, entry: Entry, kind: DrawKind) -> u32 {
     result == @situation().for_draw(kind).weight(entry)
   }
 
+  proof has_same_items(@situation(), kind, @situation().target_of(entry))
   if @offers(entry, kind) { entry.weight } else { 0 }
 }
 
@@ -346,8 +372,8 @@ fn Visit.descend(
 ) -> Text? {
   // The table in which the path begins.
   spec root = if (old path).first() is some(step) { Target.table(step.table) } else { start }
-  proved require @reaches(start) and is_path(@loot, @plan.level, root, path, start)
   spec situation = @situation().for_draw(kind)
+  proved require @reaches(start) and is_path_for(situation, root, path, start)
   claim if result is some(name) { start == :item(name) or situation.has_left(:item(name)) }
   claim if kind is :guaranteed and situation.has_item(start) { result is not none }
   claim result == drawn(situation, start, old rng)
@@ -356,7 +382,7 @@ fn Visit.descend(
   claim if start is :table(_) and not situation.may_choose(start) {
     result is none and path == old path
   } else {
-    is_path(@loot, @plan.level, root, path, ending(result))
+    is_path_for(situation, root, path, ending(result))
   }
 
   var target: read Target = start
@@ -367,7 +393,7 @@ fn Visit.descend(
     invariant identical(left_after(situation, target, rng), left_after(situation, start, old rng))
     invariant is_left_to_chance(situation, path, old path.size)
     invariant @reaches(target) and (old path).is_prefix_of(path)
-    invariant is_path(@loot, @plan.level, root, path, target)
+    invariant is_path_for(situation, root, path, target)
 
     match target {
       :nothing => return none
@@ -390,7 +416,12 @@ fn Visit.descend(
         proof holds_ticket(situation, entries, entry, ticket)
         path.push(Step { table: name, entry })
         chosen = @loot.tables[at].entries[entry]
+        spec next = situation.target_of(chosen)
+        prove is_path_for(situation, root, path, next)
+        prove drawn(situation, next, rng) == drawn(situation, start, old rng)
+        prove identical(left_after(situation, next, rng), left_after(situation, start, old rng))
         if @replacement(chosen) is some(other) {
+          prove other == next and identical(left_after(situation, next, rng), rng)
           return if other is :item(substitute) { substitute } else { none }
         }
 
@@ -429,7 +460,7 @@ pub fn Visit.could_give(self, pool: Size, way: [Step], kind: DrawKind, draw: Dra
   if draw.path.size < way.size { return false }
   var target = Target.table(@plan.source.pools[pool].table)
   for at, step in draw.path {
-    invariant @reaches(target) and is_path(@loot, @plan.level, @root(pool), draw.path[..at], target)
+    invariant @reaches(target) and is_path_for(situation, @root(pool), draw.path[..at], target)
     invariant every done in 0..min(at, way.size) { draw.path[done] == way[done] }
     invariant is_left_to_chance(situation, draw.path[..at], way.size)
 

@@ -45,16 +45,16 @@ pub spec fn ways_to(situation: Situation, item: Text?, target: Target, from: Int
     .sum(ticket => ways_to(situation, item, prize(situation, entries, ticket), from + 1))
 }
 
-// The same for each entry's target, times the entry's weight.
+// The same for what each entry gives, times the entry's weight.
 pub spec fn weighted_ways(situation: Situation, item: Text?, entries: [Entry], from: Int) -> Int {
   claim result >= 0
   claim result == 0 or any entry in entries {
-    situation.weight(entry) > 0 and ways_to(situation, item, entry.target, from) > 0
+    situation.weight(entry) > 0 and ways_to(situation, item, situation.target_of(entry), from) > 0
   }
 
   last = entries.last() else return 0
   weighted_ways(situation, item, entries[..entries.size - 1], from)
-    + situation.weight(last) * ways_to(situation, item, last.target, from)
+    + situation.weight(last) * ways_to(situation, item, situation.target_of(last), from)
 }
 
 // A draw that has come to an item or to nothing is certain to give that.
@@ -131,9 +131,9 @@ pub proof fn never_gives_nothing(situation: Situation, target: Target) {
   } else if situation.kind is :guaranteed and situation.has_item(target) {
     entries = entries_of(situation.loot, target)
     prove every entry in entries {
-      situation.weight(entry) == 0 or ways_to(situation, none, entry.target, 0) == 0
+      situation.weight(entry) == 0 or ways_to(situation, none, situation.target_of(entry), 0) == 0
     } by {
-      never_gives_nothing(situation, entry.target)
+      never_gives_nothing(situation, situation.target_of(entry))
     }
 
     is_mean(situation, none, target, 0)
@@ -162,7 +162,7 @@ proof fn counts_tickets(situation: Situation, item: Text?, entries: [Entry], fro
   if entries.last() is some(last) {
     earlier = entries[..entries.size - 1]
     held = total_weight(situation, earlier)
-    each = ways_to(situation, item, last.target, from)
+    each = ways_to(situation, item, situation.target_of(last), from)
     counts_tickets(situation, item, earlier, from)
     sum_same(
       range_list(0, held),
