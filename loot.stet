@@ -11,8 +11,8 @@ import ./pools { Source }
 import ./rolls { BadDraws, replay, roll_once }
 import ./rules {
   History, are_fair, blanks_lose_no_misses, forces_only_items, gains_a_miss_at_most, goes_on,
-  has_collected, has_full_pools, has_no_second_copy, has_true_paths, keeps_guarantees,
-  loses_no_misses, standing_at,
+  has_collected, has_full_pools, has_no_second_copy, has_right_substitutes, has_true_paths,
+  keeps_guarantees, loses_no_misses, standing_at, substitutes_on,
 }
 import ./tables { BadTables, Loot, Pool }
 import ./visits { Draw, Visit }
@@ -64,6 +64,9 @@ export fn roll(loot: Loot, table: Str, player: Player, seed: u64, count: Size = 
   // Each path is true, and keeps to the player's level.
   claim if succeeds { has_true_paths(loot, table, player.level, result.rolls) }
 
+  // An entry gives its substitute once the player has its own item, and never before.
+  claim if succeeds { has_right_substitutes(loot, player.owned, result.rolls) }
+
   // A guaranteed item is never late, and its counter is the length of the dry spell.
   claim if succeeds {
     keeps_guarantees(loot, table, player, result.rolls, result.counters)
@@ -112,8 +115,9 @@ export fn roll(loot: Loot, table: Str, player: Player, seed: u64, count: Size = 
     invariant identical(history.standings[done], standing_of(visit, counters))
     invariant rolls.size == done and identical(visit.loot, loot) and identical(visit.plan, plan)
 
-    // The rules hold of the rolls so far, and `goes_on` shows that one more keeps them.
+    // The rules hold of the rolls so far, and the lemmas below show that one more keeps them.
     invariant has_true_paths(loot, table, player.level, rolls)
+    invariant has_right_substitutes(loot, player.owned, rolls)
     invariant forces_only_items(rolls)
     invariant keeps_guarantees(loot, table, player, rolls, counters)
     invariant loses_no_misses(loot, player.counters, rolls, counters)
@@ -132,6 +136,7 @@ export fn roll(loot: Loot, table: Str, player: Player, seed: u64, count: Size = 
       draws,
       standing_of(visit, counters),
     )
+    proof substitutes_on(loot, table, player, rolls, history.standings[done], draws)
     spec history = History { standings: history.standings + [standing_of(visit, counters)] }
     rolls.push(draws)
   }

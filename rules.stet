@@ -6,10 +6,10 @@ import ./pools { source_called }
 import ./situations { Situation }
 import ./tables { Entry, Loot }
 import ./turns {
-  Standing, collects, counts_misses, fills_pools, is_fair_roll, is_never_early, is_on_time,
-  keeps_item_promises,
+  Standing, collects, counts_misses, ends_as_its_entry_does, fills_pools, is_fair_roll,
+  is_never_early, is_on_time, keeps_item_promises,
 }
-import ./visits { Draw, copies, times_given }
+import ./visits { Draw, copies, ending, last_entry, times_given }
 
 pub spec fn total_given(rolls: [List<Draw>], item: Str) -> Int {
   rolls.sum(draws => times_given(draws, item))
@@ -117,6 +117,47 @@ pub spec fn has_full_pools(loot: Loot, table: Text, level: Int, rolls: [List<Dra
   every draws in rolls { fills_pools(source_called(loot, table), level, draws) }
 }
 
+// Whether this is a unique item that the player came with, or has had from these rolls and draws.
+spec fn has_got(
+  loot: Loot,
+  owned: Set<Text>,
+  rolls: [List<Draw>],
+  draws: [Draw],
+  item: Str,
+) -> Bool {
+  loot.is_unique(item)
+    and copies(owned.keys(), item) + total_given(rolls, item) + times_given(draws, item) > 0
+}
+
+// In the roll that follows `rolls`, an entry with a substitute gives its own item until the player
+// has that. Then it gives the substitute, or nothing if that's unique and they have it too.
+spec fn substitutes_in_turn(
+  loot: Loot,
+  owned: Set<Text>,
+  rolls: [List<Draw>],
+  draws: [Draw],
+) -> Bool {
+  every at, draw in draws {
+    if last_entry(loot, draw.path) is some(entry)
+        and entry.target is :item(own)
+        and entry.substitute is some(substitute) {
+      if not has_got(loot, owned, rolls, draws[..at], own) {
+        draw.item == own
+      } else if not has_got(loot, owned, rolls, draws[..at], substitute) {
+        draw.item == substitute
+      } else {
+        draw.item is none
+      }
+    }
+  }
+}
+
+pub spec fn has_right_substitutes(loot: Loot, owned: Set<Text>, rolls: [List<Draw>]) -> Bool {
+  opaque
+
+  every done, draws in rolls { substitutes_in_turn(loot, owned, rolls[..done], draws) }
+}
+
 // Where a player stood before a call's first roll, and after each one.
 pub spec data History { standings: List<Standing> }
 
@@ -195,4 +236,36 @@ pub proof fn goes_on(
   prove every item: Text {
     total_given(rolls + [draws], item) == total_given(rolls, item) + times_given(draws, item)
   }
+}
+
+// It keeps the rule about substitutes too.
+pub proof fn substitutes_on(
+  loot: Loot,
+  table: Str,
+  player: Player,
+  rolls: [List<Draw>],
+  before: Standing,
+  draws: List<Draw>,
+) {
+  require has_collected(standing_at(loot, table, player), rolls, before)
+  require before.could_begin(draws), has_right_substitutes(loot, player.owned, rolls)
+  claim has_right_substitutes(loot, player.owned, rolls + [draws])
+
+  prove every at, draw in draws {
+    if last_entry(loot, draw.path) is some(entry) {
+      before.situation.after(draws[..at]).target_of(entry) == ending(draw.item)
+    }
+  } by {
+    ends_as_its_entry_does(before, draws[..at], draw)
+  }
+
+  prove every at in 0..draws.size {
+    every item: Text {
+      before.situation.after(draws[..at]).can_have(item)
+        == not has_got(loot, player.owned, rolls, draws[..at], item)
+    }
+  }
+
+  prove substitutes_in_turn(loot, player.owned, rolls, draws)
+  prove every done in 0..=rolls.size { (rolls + [draws])[..done] == rolls[..done] }
 }

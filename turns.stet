@@ -9,7 +9,7 @@ import ./rolls { Turn }
 import ./routes { Place, is_for_level, way_through }
 import ./situations { Situation, position_of, stays_empty }
 import ./tables { Target }
-import ./visits { Draw, times_given }
+import ./visits { Draw, ending, last_entry, times_given }
 
 // A player who's about to roll `source`.
 pub spec data Standing { source: Source, situation: Situation, counters: Counters }
@@ -184,6 +184,13 @@ pub proof fn is_only_turn(before: Standing, earlier: [Draw], turn: Turn, draw: D
 pub proof fn begins_with(before: Standing, earlier: [Draw], draw: Draw) {
   claim before.could_begin(earlier + [draw])
     == (before.could_begin(earlier) and before.could_make(earlier, draw))
+}
+
+pub proof fn ends_as_its_entry_does(before: Standing, earlier: [Draw], draw: Draw) {
+  require before.could_make(earlier, draw)
+  claim if last_entry(before.situation.loot, draw.path) is some(entry) {
+    before.situation.after(earlier).target_of(entry) == ending(draw.item)
+  }
 }
 
 // A promise that needs no draw never comes to need one.
