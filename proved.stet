@@ -2,17 +2,19 @@
 
 import random
 
+import ./fractions { Ratio, equal_through }
 import ./guarantees { Counters, Promise, misses }
 import ./loot { Haul, Player, UnknownTable, next_odds, roll }
 import ./lottery { drawn }
-import ./odds { are_exact }
+import ./odds { Outcome, are_exact }
 import ./pools { source_called }
 import ./rules { are_fair, is_eligible, one_fair_roll, standing_at, total_given }
 import ./situations { Situation }
+import ./substitutes { always_has_substitute, gains, is_bystander, keeps_ways }
 import ./tables { Entry, Loot, Target }
 import ./turns { Standing, has_arrived, is_owed }
 import ./visits { Draw }
-import ./ways { was_possible }
+import ./ways { all_ways, was_possible, ways_to }
 
 // The odds that I'm shown are the odds that I get, for every draw of a kill.
 pub proof fn odds_are_of_the_next_draw(
@@ -61,6 +63,84 @@ pub proof fn odds_are_of_the_next_draw(
         0,
       )
     }
+  }
+}
+
+// If every entry for an item has a substitute, then owning it changes the chance of no other item
+// but those substitutes, on an ordinary draw. The player may have come with it, or had it from an
+// earlier draw of the kill.
+pub proof fn owning_leaves_other_odds_alone(
+  loot: Loot,
+  table: Str,
+  item: Text,
+  other: Text,
+  seeker: Player,
+  seekers_draws: [Draw],
+  owner: Player,
+  owners_draws: [Draw],
+) {
+  spec standing = standing_at(loot, table, seeker)
+  spec before = standing.situation.after(seekers_draws)
+  spec after = standing_at(loot, table, owner).situation.after(owners_draws)
+
+  require gains(before, item, after),
+    always_has_substitute(loot, item),
+    is_bystander(loot, item, other)
+
+  claim if next_odds(loot, table, seeker, seekers_draws) returns was
+      and next_odds(loot, table, owner, owners_draws) returns now
+      and was.guarantee is none
+      and now.guarantee is none
+      and was.pool == now.pool {
+    has_same_chance(other, was.outcomes, now.outcomes)
+  }
+
+  if next_odds(loot, table, seeker, seekers_draws) returns was
+      and next_odds(loot, table, owner, owners_draws) returns now
+      and was.guarantee is none
+      and now.guarantee is none
+      and was.pool == now.pool {
+    start = standing.start(was.pool, none)
+    keeps_ways(before, item, after, other, start, start, 0)
+    shows_same_chance(before, after, start, other, was.outcomes, now.outcomes)
+  }
+}
+
+// Whether both list the item, with equal chances, or neither does.
+spec fn has_same_chance(item: Text, was: [Outcome], now: [Outcome]) -> Bool {
+  is_listed_alike =
+    was.any(outcome => outcome.item == item) == now.any(outcome => outcome.item == item)
+  is_listed_alike and every a in was {
+    every b in now {
+      if a.item == item and b.item == item {
+        a.chance.ratio().equals(b.chance.ratio().top, b.chance.ratio().bottom)
+      }
+    }
+  }
+}
+
+proof fn shows_same_chance(
+  before: Situation,
+  after: Situation,
+  start: Target,
+  item: Text,
+  was: [Outcome],
+  now: [Outcome],
+) {
+  require are_exact(was, before, start), are_exact(now, after, start)
+  require all_ways(after, 0) == all_ways(before, 0)
+  require ways_to(after, item, start, 0) == ways_to(before, item, start, 0)
+  claim has_same_chance(item, was, now)
+
+  exact = Ratio { top: ways_to(before, item, start, 0), bottom: all_ways(before, 0) }
+  prove every a in was {
+    every b in now {
+      if a.item == item and b.item == item {
+        a.chance.ratio().equals(b.chance.ratio().top, b.chance.ratio().bottom)
+      }
+    }
+  } by {
+    equal_through(a.chance.ratio(), exact, b.chance.ratio().top, b.chance.ratio().bottom)
   }
 }
 
