@@ -216,6 +216,18 @@ pub fn ever_drops(loot: Loot, kills: [Kill], saved: Counters, item: Str) -> Bool
       if target == :item(item) { misses(haul.counters, counter) >= misses(counters, counter) }
     }
 
+    // Each one that the kill counted toward has gained a miss.
+    prove every at, each in loot.tables {
+      every entry in each.entries {
+        if is_eligible(loot, kill.table, kill.level, kill.owned, at, entry)
+            and entry.target == :item(item)
+            and entry.guarantee is some(guarantee) {
+          now = misses(haul.counters, guarantee.counter)
+          now == misses(counters, guarantee.counter) + 1 and now < max(guarantee.within, 1)
+        }
+      }
+    }
+
     counters = haul.counters
   }
 

@@ -299,10 +299,28 @@ proof fn has_no_extra_draw(before: Standing, draws: [Draw], pool: Int) {
   }
 }
 
+proof fn shows_its_path(before: Standing, earlier: [Draw], draw: Draw) {
+  require before.could_make(earlier, draw), before.situation.kind is :ordinary
+
+  spec table = before.source.start(draw.pool)
+  claim not draw.path.is_empty()
+    or table is :nothing
+    or not before.situation.after(earlier).has_left(table)
+}
+
 pub proof fn keeps_to_pools(before: Standing, draws: [Draw]) {
   require before.could_begin(draws), before.is_over(draws)
   claim fills_pools(before.source, before.situation.level, draws)
   claim if before.situation.kind is :ordinary { hides_no_path(before, draws) }
+
+  prove every at, draw in draws {
+    table = before.source.start(draw.pool)
+    if before.situation.kind is :ordinary and draw.path.is_empty() {
+      table is :nothing or not before.situation.after(draws[..at]).has_left(table)
+    }
+  } by {
+    shows_its_path(before, draws[..at], draw)
+  }
 
   prove every at, draw in draws { before.comes_next(draws[..at], draw.pool, draw.guarantee) }
   prove every at, pool in before.source.pools {
