@@ -131,17 +131,6 @@ proof fn shows_same_chance(
   require all_ways(after, 0) == all_ways(before, 0)
   require ways_to(after, item, start, 0) == ways_to(before, item, start, 0)
   claim has_same_chance(item, was, now)
-
-  exact = Ratio { top: ways_to(before, item, start, 0), bottom: all_ways(before, 0) }
-  prove every a in was {
-    every b in now {
-      if a.item == item and b.item == item {
-        a.chance.ratio().equals(b.chance.ratio().top, b.chance.ratio().bottom)
-      }
-    }
-  } by {
-    equal_through(a.chance.ratio(), exact, b.chance.ratio().top, b.chance.ratio().bottom)
-  }
 }
 
 // Makes a kill, and returns whether a chest is refused the odds of any of its draws.

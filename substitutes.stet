@@ -73,7 +73,6 @@ proof fn keeps_prize(
   claim are_alike(other, prize(before, entries, ticket), prize(after, entries, ticket))
 
   if entries.size > 0 {
-    keeps_total(before, after, entries[..entries.size - 1])
     keeps_prize(before, after, other, entries[..entries.size - 1], ticket)
   }
 }
@@ -101,7 +100,6 @@ pub proof fn keeps_ways(
     prove tickets_at(after, from) == tickets_at(before, from)
     keeps_ways(before, item, after, other, was, now, from + 1)
     if position_of(before.loot, was) == from {
-      prove now == was and entries_of(before.loot, was) == entries
       prove every ticket in range_list(0, tickets_at(before, from)) {
         ways_to(after, other, prize(after, entries, ticket), from + 1)
           == ways_to(before, other, prize(before, entries, ticket), from + 1)
@@ -117,12 +115,6 @@ pub proof fn keeps_ways(
           from + 1,
         )
       }
-
-      sum_same(
-        range_list(0, tickets_at(before, from)),
-        ticket => ways_to(after, other, prize(after, entries, ticket), from + 1),
-        ticket => ways_to(before, other, prize(before, entries, ticket), from + 1),
-      )
     }
   }
 }
