@@ -1,5 +1,5 @@
 # Loot with bad luck protection
-A library that rolls nested loot tables, and hoards of several draws from them, for a game in C++, with unique items and guaranteed drops, and works out the exact odds of a player's next draw. It keeps nothing about players. You pass a seed, a level, an inventory and the counters, and get back the drops, the path to each, and the counters to save.
+A library that rolls nested loot tables, and hoards of several draws from them, for a game in C++, with unique items, substitutes for them and guaranteed drops, and works out the exact odds of a player's next draw. It keeps nothing about players. You pass a seed, a level, an inventory and the counters, and get back the drops, the path to each, and the counters to save.
 
 ## Build it
 The rules are written in Stet, and cpp/loot.hpp is the C++17 interface. This builds the library and plays the demo:
@@ -39,7 +39,7 @@ int main() {
   }
 }
 ```
-- **A draw** goes down through the tables by weight, and ends in one item or in nothing. It leaves out entries for other levels, unique items that the player has, and tables with no entry left. A weight of 0 switches an entry off, unless it has a guarantee.
+- **A draw** goes down through the tables by weight, and ends in one item or in nothing. It leaves out entries for other levels, unique items that the player has (unless the entry has a substitute), and tables with no entry left. A weight of 0 switches an entry off, unless it has a guarantee.
 - **A roll** of a table is one draw. If guarantees are due, it's a draw for each of them instead. A fourth argument makes several rolls in one call.
 - **A guarantee** names its counter and its promised roll. A roll counts if the player is *eligible*: entries for their level lead from the rolled table to this one, and it isn't for a unique item that they have. On an entry that leads to a table, it promises an item from that table, and counts only while chance could lead from there to an item for the player. A draw that enters the table and ends in nothing is a miss.
 - **A guaranteed draw** always gives an item. In the guaranteed table, and in each table that it comes to below that, it leaves out `nothing` entries and tables that have no item for the player. The other entries of that table share the chance in proportion to their weights.
@@ -47,6 +47,22 @@ int main() {
 - **A shorter guarantee inside a table can crowd out the table's other items.** A draw that's forced through a table keeps that table's guarantee too, since the promise is "this or better". Take a vault of weight 0 that's guaranteed within 10 rolls, with a ruby of weight 99 and a gem of weight 1 that's guaranteed within 5. In 1,000 rolls it gives 200 gems and no ruby.
 - **Odds** are for one draw, which is the first of the next roll unless you pass earlier ones. They're fractions in lowest terms, given as digits because they outgrow 64 bits, with the nearest `double` beside each.
 - **Mistakes** throw `std::invalid_argument`, with a message for the designer: an unknown or repeated name, tables that lead back to themselves, an empty range of levels, a weight, promise, level limit or count of rolls that isn't a whole number in its type's range, a guarantee on `nothing` or within 0 rolls, one counter for two different targets, a substitute that's the entry's own item or is on an entry that isn't for a unique item, a pool with fewer than 1 or more than 1,000 draws, or an entry or pool that leads to a hoard. No other guarantee is refused. One on a table that has no item to give loads and waits, even if the table has only `nothing`, or no entries at all. Names are UTF-8, and other text throws `std::runtime_error`.
+
+### Substitutes
+An entry for a unique item may name another item, which it gives instead while the player owns its own. It keeps its weight and its levels, so the rest of its table gets no likelier.
+```cpp
+using loot::item;
+loot::Loot realm(
+    {{"shard"}, {"Crown", true}, {"Mount", true}},
+    {{"legend", {item("Crown", 20).with_substitute("shard").guaranteed("crown", 50), item("Mount", 1)}}});
+
+loot::Odds before = realm.next_odds("legend", {10});            // Crown 20/21, Mount 1/21
+loot::Odds after = realm.next_odds("legend", {10, {"Crown"}});  // shard 20/21, Mount 1/21
+```
+- **It begins with the draw after the item drops,** even in the same kill. The draw's item is the substitute, and its path ends at that entry. The odds list it once, adding up all the ways to get it.
+- **It's a drop like any other.** It keeps a guarantee on a table that the draw chose from, and one on the substitute itself. A table that can give it still has an item left.
+- **The entry's own guarantee is only for its own item.** It never forces the substitute, and its counter stands still once the item is owned.
+- **A substitute may be unique too.** For a player who has both items, the entry keeps its weight and works as a `nothing` entry.
 
 ### Hoards
 A hoard gives several draws for one kill, which still counts as one roll. Hoards load after the tables, and are rolled by name in the same way.
@@ -73,7 +89,7 @@ for (const loot::Draw &draw : haul.rolls[0]) {
 - **Each pool begins with the guarantees that are due on its table,** but for those that an earlier draw has kept or left with no item. They use up its draws, and each gets one even if the pool has too few.
 - **The odds of a later draw** take the draws so far, just as `roll` gave them, and the player as they were before the roll. That works for a table's guaranteed draws too. They give the draw's `pool` and `guarantee`, and `due` lists the due guarantees that the roll hasn't yet kept and still can. If no roll could begin with those draws and then make another, the call throws `std::invalid_argument`.
 
-A structured binding of a `Draw` takes `[item, path, guarantee]`, and one of `Odds` takes `[outcomes, due]`. Read their other members by name.
+A structured binding of a `Draw` takes `[item, path, guarantee]`, one of `Odds` takes `[outcomes, due]`, and one of an `Entry` takes all but `substitute`. Read their other members by name.
 
 ### Costs
 Threads may share a `Loot`. Leave 1 MB of stack for a call of `next_odds`. A call of one roll on 10 tables takes about 5 µs, and the odds of 20,000 items in 2,000 tables take about 70 ms. Each draw may take a pass over all that the rolled table leads to. So one roll on which 2,000 unique items fall due takes about 60 ms, and one with 20,000 takes seconds. Each open pool takes about the time and memory of a roll of its table, and the odds go over the earlier draws again on every call. A kill of 100,000 draws on those 2,000 tables takes about half a second, and so do the odds of its last draw. NOTES.md has the finer rules.
@@ -88,12 +104,14 @@ For any tables and hoards that load, any player and any seed:
 - **A kill adds at most one miss to a counter,** however many draws it has. An eligible roll resets the counter if any draw brings its target, and otherwise adds one miss, up to 2^32 - 1. No other counter changes.
 - **Each open pool gives exactly its number of draws,** or one for each guarantee that it keeps if that's more. The pools go in order, and each one's guaranteed draws come first. There are no other draws, but for one of nothing if no pool is open. A table is one pool of one draw.
 - **A unique item never drops for a player who has it,** nor twice in one call.
+- **An entry never gives its substitute while the player lacks its own item.** Once they have that, even from the draw before, a draw that ends at the entry gives the substitute, or nothing if that's unique and they have it too.
+- **Substitutes leave other items' chances alone.** If every entry for an item has a substitute, then on an ordinary draw from the same table or pool, each item but that one and those substitutes has exactly the same chance whether or not the player owns it.
 - **A path is true, and keeps to the player's level.** It leads from the rolled table, or the pool's, to the drop, by entries that are in use at that level, and through the guarantee that the draw names. It's only empty if that table has nothing left for the player, or no pool is open.
 - **The odds that you're shown are the odds of the next draw, for every draw of a kill.** In each table, an entry holds as many tickets as its weight for this player, or none if the draw leaves it out, and the generator picks one from all of them. Each draw of a call's first roll gives what the generator's next tickets lead to. Each chance is exactly the share of the possible picks that lead to its outcome, and the odds list just the outcomes that have a share. The draw and the odds agree on its pool and its guarantee, and the odds list just the due guarantees that aren't yet kept and have an item left.
 - **The odds are never refused partway through a real kill.** They're refused for just the draws that break the rules of a roll, and those that are a whole roll.
 - **The odds add up to exactly one,** counting the chance of nothing.
 
-The claims are on `roll` and `next_odds` in loot.stet, and turns.stet has the rules of a roll that they refer to. Those about several calls are in proved.stet.
+The claims are on `roll` and `next_odds` in loot.stet, and turns.stet has the rules of a roll that they refer to. Those about several calls, or two players' odds, are in proved.stet.
 
 ### Where the proofs stop
 - They cover the calls that return. Indexes and sums are checked at run time, and so are two answers from Stet's own libraries that the proofs rely on: the order of the tables, on loading, and that a common divisor leaves no remainder, on every call for odds. If such a check failed, the call would throw.
@@ -108,4 +126,4 @@ The claims are on `roll` and `next_odds` in loot.stet, and turns.stet has the ru
 - **What loading accepts and refuses,** and its messages.
 - **The C++ code.** Weights, levels, promises, counters and seeds are tried at both ends of their types and around each power of two, and counts of rolls and positions of entries past 16 bits. Other tests use numbers that don't fit, odd names, several threads and very large tables.
 
-A plain model that follows every path is also compared with the library on random games and hoards, with the odds before every draw. It shares no code with the claims, so it would notice a rule that they state wrongly.
+A plain model that follows every path is also compared with the library on random games with hoards and substitutes, and so are the odds before every draw. It shares no code with the claims, so it would notice a rule that they state wrongly.
