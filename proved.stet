@@ -2,7 +2,6 @@
 
 import random
 
-import ./fractions { Ratio, equal_through }
 import ./guarantees { Counters, Promise, misses }
 import ./loot { Haul, Player, UnknownTable, next_odds, roll }
 import ./lottery { drawn }
