@@ -49,7 +49,7 @@ int main() {
 - **Mistakes** throw `std::invalid_argument`, with a message for the designer: an unknown or repeated name, tables that lead back to themselves, an empty range of levels, a weight, promise, level limit or count of rolls that isn't a whole number in its type's range, a guarantee on `nothing` or within 0 rolls, one counter for two different targets, a substitute that's the entry's own item or is on an entry that isn't for a unique item, a pool with fewer than 1 or more than 1,000 draws, or an entry or pool that leads to a hoard. No other guarantee is refused. One on a table that has no item to give loads and waits, even if the table has only `nothing`, or no entries at all. Names are UTF-8, and other text throws `std::runtime_error`.
 
 ### Substitutes
-An entry for a unique item may name another item, which it gives instead while the player owns its own. It keeps its weight and its levels, so the rest of its table gets no likelier.
+An entry for a unique item may name another item, which it gives instead while the player owns its own. It keeps its weight and its levels, so the rest of its table gets no likelier on an ordinary draw.
 ```cpp
 using loot::item;
 loot::Loot realm(
@@ -60,9 +60,9 @@ loot::Odds before = realm.next_odds("legend", {10});            // Crown 20/21, 
 loot::Odds after = realm.next_odds("legend", {10, {"Crown"}});  // shard 20/21, Mount 1/21
 ```
 - **It begins with the draw after the item drops,** even in the same kill. The draw's item is the substitute, and its path ends at that entry. The odds list it once, adding up all the ways to get it.
-- **It's a drop like any other.** It keeps a guarantee on a table that the draw chose from, and one on the substitute itself. A table that can give it still has an item left.
+- **It's a drop like any other.** It keeps a guarantee on a table that the draw chose from, and one on the substitute itself, if the roll counts toward those. A table that can give it still has an item left.
 - **The entry's own guarantee is only for its own item.** It never forces the substitute, and its counter stands still once the item is owned.
-- **A substitute may be unique too.** For a player who has both items, the entry keeps its weight and works as a `nothing` entry.
+- **A substitute may be unique too.** For a player who has both items, the entry keeps its weight and works as a `nothing` entry. So a guaranteed draw leaves it out, and the rest of its table does get likelier there, or even certain.
 
 ### Hoards
 A hoard gives several draws for one kill, which still counts as one roll. Hoards load after the tables, and are rolled by name in the same way.
@@ -95,35 +95,41 @@ A structured binding of a `Draw` takes `[item, path, guarantee]`, one of `Odds` 
 Threads may share a `Loot`. Leave 1 MB of stack for a call of `next_odds`. A call of one roll on 10 tables takes about 5 µs, and the odds of 20,000 items in 2,000 tables take about 70 ms. Each draw may take a pass over all that the rolled table leads to. So one roll on which 2,000 unique items fall due takes about 60 ms, and one with 20,000 takes seconds. Each open pool takes about the time and memory of a roll of its table, and the odds go over the earlier draws again on every call. A kill of 100,000 draws on those 2,000 tables takes about half a second, and so do the odds of its last draw. NOTES.md has the finer rules.
 
 ## What's proved
-For any tables and hoards that load, any player and any seed:
+These hold for any tables and hoards that load, any player and any seed. *Eligible* is as defined under "Use it", and an *ordinary* draw is one that no guarantee forces.
 - **A guaranteed item is never late.** For an eligible player it drops no later than its promised roll, however deep it is and whatever else is due. That holds within a call, and across a game of single rolls that passes the counters on, whatever is rolled in between.
 - **A guarantee on a table is kept.** An eligible player gets an item from that table no later than the promised roll, unless another draw of that roll takes the last item in it. Across a game, that's proved for a table with an item that the player can't use up.
 - **A guaranteed draw never gives nothing,** wherever it comes in its roll. Its odds don't list nothing either.
 - **Getting nothing never sets a counter back.** A table's counter only goes back to 0 when a draw chooses from that table and ends in an item.
 - **No guarantee comes early.** A draw is only forced by a guarantee that's due on its own pool's table, and that its roll hasn't yet kept. With none due, every draw is ordinary.
 - **A kill adds at most one miss to a counter,** however many draws it has. An eligible roll resets the counter if any draw brings its target, and otherwise adds one miss, up to 2^32 - 1. No other counter changes.
-- **Each open pool gives exactly its number of draws,** or one for each guarantee that it keeps if that's more. The pools go in order, and each one's guaranteed draws come first. There are no other draws, but for one of nothing if no pool is open. A table is one pool of one draw.
+- **Each open pool gives exactly its number of draws,** unless it needs more guaranteed draws than that, and then it gives just those. The pools go in order, and each one's guaranteed draws come first. There are no other draws, except one draw of nothing if no pool is open. A table is one pool of one draw.
 - **A unique item never drops for a player who has it,** nor twice in one call.
 - **An entry never gives its substitute while the player lacks its own item.** Once they have that, even from the draw before, a draw that ends at the entry gives the substitute, or nothing if that's unique and they have it too.
-- **Substitutes leave other items' chances alone.** If every entry for an item has a substitute, then on an ordinary draw from the same table or pool, each item but that one and those substitutes has exactly the same chance whether or not the player owns it.
+- **On an ordinary draw, substitutes leave other items' chances alone.** If every entry for the Crown has a substitute, then owning the Crown changes only its own chance and its substitutes'. Every other item's chance from that table or pool stays exactly the same. This doesn't cover guaranteed draws, where a unique substitute can make other items likelier.
 - **A path is true, and keeps to the player's level.** It leads from the rolled table, or the pool's, to the drop, by entries that are in use at that level, and through the guarantee that the draw names. It's only empty if that table has nothing left for the player, or no pool is open.
-- **The odds that you're shown are the odds of the next draw, for every draw of a kill.** In each table, an entry holds as many tickets as its weight for this player, or none if the draw leaves it out, and the generator picks one from all of them. Each draw of a call's first roll gives what the generator's next tickets lead to. Each chance is exactly the share of the possible picks that lead to its outcome, and the odds list just the outcomes that have a share. The draw and the odds agree on its pool and its guarantee, and the odds list just the due guarantees that aren't yet kept and have an item left.
-- **The odds are never refused partway through a real kill.** They're refused for just the draws that break the rules of a roll, and those that are a whole roll.
+- **The odds that you're shown are the odds of the next draw, for every draw of a kill.** They list just the outcomes that can happen, each with the exact chance that the weights give it for this player. The draw goes by the same weights, and has the pool and the guarantee that the odds named. `due` lists just the due guarantees that aren't yet kept and have an item left.
+- **The odds are never refused partway through a real kill.** For a table or hoard that exists, they're refused only if the draws that you pass break the rules of a roll, or already make a whole roll. Those are always refused.
 - **The odds add up to exactly one,** counting the chance of nothing.
 
 The claims are on `roll` and `next_odds` in loot.stet, and turns.stet has the rules of a roll that they refer to. Those about several calls, or two players' odds, are in proved.stet.
 
 ### Where the proofs stop
 - They cover the calls that return. Indexes and sums are checked at run time, and so are two answers from Stet's own libraries that the proofs rely on: the order of the tables, on loading, and that a common divisor leaves no remainder, on every call for odds. If such a check failed, the call would throw.
-- The odds suppose that the generator picks tickets evenly and independently, from a seed that's new. That isn't proved.
+- The odds suppose that the random numbers are even and independent, and that each call has a new seed. That isn't proved.
+- That the draws follow their odds is proved for a call's first roll. For its later rolls that's only tested, though the other rules are proved for them too.
 - They end at the Stet functions. None of the C++ is proved, nor the digits and the `double` that it gets for a fraction.
 
 ## What's only tested
 - **The generator.** Statistical tests compare draws with their odds, at tiny weights and at those that add up to more than 32 bits. Examples check a seed's drops against a separate implementation.
-- **That a call's later rolls get new tickets.** The model below follows every one.
+- **That a call's later rolls get new random numbers,** and so follow their odds. The model below checks each of their draws.
 - **That the order in which tables are listed makes no difference,** and nor does a table that the rolled one doesn't lead to.
-- **Some finer rules:** that fractions are in lowest terms, the order of the outcomes, and of `due` after the guarantee that forces the draw, the order of the tables, which decides between two tables' guarantees and between two ways to one, that a hoard of one draw gives its table's drops, and that a path names the right one of two entries that give the same thing.
+- **Some finer rules:**
+  - Fractions are in lowest terms.
+  - The order of the outcomes, and of `due` after the guarantee that forces the draw.
+  - The order of the tables, which decides between two tables' guarantees, and between two paths to one guarantee.
+  - A hoard of one draw gives its table's drops.
+  - A path names the right one of two entries that give the same thing.
 - **What loading accepts and refuses,** and its messages.
 - **The C++ code.** Weights, levels, promises, counters and seeds are tried at both ends of their types and around each power of two, and counts of rolls and positions of entries past 16 bits. Other tests use numbers that don't fit, odd names, several threads and very large tables.
 
-A plain model that follows every path is also compared with the library on random games with hoards and substitutes, and so are the odds before every draw. It shares no code with the claims, so it would notice a rule that they state wrongly.
+A plain model that follows every path is also compared with the library on random games with hoards and substitutes, and so are the odds before every draw. It shares no code with the claims, so it can catch a slip in how they state a rule.
