@@ -1,0 +1,135 @@
+// Tests tables that one module of a game loads and another uses. Its argument is the plugin's path.
+#include <dlfcn.h>
+
+#include "check.hpp"
+#include "module.hpp"
+
+using namespace loot;
+using std::string, std::to_string;
+
+namespace {
+
+class Plugin {
+ public:
+  explicit Plugin(const char *path) : path_(path), handle_(dlopen(path, RTLD_NOW)) { CHECK(handle_); }
+  Plugin(const Plugin &) = delete;
+
+  // The system may keep a closed plugin in memory, and then a test of unloading would show nothing.
+  ~Plugin() { CHECK(dlclose(handle_) == 0 && !dlopen(path_, RTLD_NOW | RTLD_NOLOAD)); }
+
+  const Module &module() const { return **static_cast<const Module *const *>(dlsym(handle_, "plugin_module")); }
+
+ private:
+  const char *path_;
+  void *handle_;
+};
+
+string text(const Haul &haul) {
+  string text;
+  for (const auto &draws : haul.rolls) {
+    for (const Draw &draw : draws) {
+      if (draw.pool) text += to_string(*draw.pool) + ":";
+      for (const Step &step : draw.path) text += step.table + to_string(step.entry) + " ";
+      text += draw.item.value_or("-") + (draw.guarantee ? "!" + *draw.guarantee : "") + ",";
+    }
+    text += ";";
+  }
+  for (const auto &[name, misses] : haul.counters) text += " " + name + "=" + to_string(misses);
+  return text;
+}
+
+string text(const Odds &odds) {
+  string text = odds.pool ? to_string(*odds.pool) + ":" : "";
+  for (const auto &[item, chance] : odds.outcomes) {
+    text += item.value_or("-") + " " + chance.numerator + "/" + chance.denominator + ";";
+  }
+  for (const string &counter : odds.due) text += " " + counter;
+  return text + (odds.guarantee ? "!" + *odds.guarantee : "");
+}
+
+template <class Call>
+string answer_of(Call call) {
+  try {
+    return text(call());
+  } catch (const std::invalid_argument &error) {
+    return string("refused: ") + error.what();
+  } catch (const std::runtime_error &error) {
+    return string("stopped: ") + error.what();
+  }
+}
+
+void an_owned_crown_never_drops(const Module &loader, const Module &caller, int relics) {
+  std::vector<Item> items = {{"gold"}, {"Crown", true}};
+  for (int i = 0; i < relics; i++) items.push_back({"relic " + to_string(i), true});
+  Loot loot = loader.load(items, {{"boss", {item("gold", 1), item("Crown", 1)}}}, {});
+
+  Player king{10, {"Crown"}}, newcomer{10};
+  for (uint64_t seed = 0; seed < 1000; seed++) {
+    CHECK(text(caller.roll(loot, "boss", king, seed, 1)) == "boss0 gold,;");
+    CHECK(text(caller.roll(loot, "boss", newcomer, seed, 1)) == text(loader.roll(loot, "boss", newcomer, seed, 1)));
+  }
+  CHECK(text(caller.next_odds(loot, "boss", king, {})) == "gold 1/1;");
+  CHECK(text(caller.next_odds(loot, "boss", newcomer, {})) == "gold 1/2;Crown 1/2;");
+}
+
+void nine_guarantees_are_counted_and_kept(const Module &loader, const Module &caller) {
+  std::vector<Item> gems;
+  std::vector<Entry> entries;
+  Player unlucky{10};
+  for (int i = 0; i < 9; i++) {
+    string name = "gem " + to_string(i);
+    gems.push_back({name});
+    entries.push_back(item(name, 1).guaranteed(name, 5));
+    unlucky.counters[name] = 4;
+  }
+  Loot loot = loader.load(gems, {{"mine", entries}}, {});
+
+  Haul first = caller.roll(loot, "mine", {10}, 0, 1);
+  CHECK(first.rolls[0].size() == 1);
+  for (const Item &gem : gems) CHECK(first.counters.at(gem.name) == (first.rolls[0][0].item == gem.name ? 0 : 1));
+
+  Haul due = caller.roll(loot, "mine", unlucky, 0, 1);
+  CHECK(due.rolls[0].size() == 9);
+  for (size_t i = 0; i < 9; i++) {
+    const string &name = gems[i].name;
+    CHECK(due.rolls[0][i].item == name && due.rolls[0][i].guarantee == name && due.counters.at(name) == 0);
+  }
+}
+
+Loot caves(const Module &loader) {
+  std::vector<Table> tables = {{"boss", {item("gold", 1)}}};
+  for (int i = 0; i < 8; i++) tables.push_back({"cave " + to_string(i), {item("gold", 1)}});
+  return loader.load({{"gold"}}, tables, {{"chest", {pool("boss", 3)}}});
+}
+
+void nine_tables_are_found(const Loot &caves, const Module &caller) {
+  CHECK(answer_of([&] { return caller.roll(caves, "boss", {10}, 0, 1); }) == "boss0 gold,;");
+  Haul chest = caller.roll(caves, "chest", {10}, 0, 1);
+  CHECK(text(chest) == "0:boss0 gold,0:boss0 gold,0:boss0 gold,;");
+  CHECK(text(caller.next_odds(caves, "chest", {10}, {chest.rolls[0][0], chest.rolls[0][1]})) == "0:gold 1/1;");
+  CHECK(answer_of([&] { return caller.roll(caves, "bosss", {10}, 0, 1); }) == "refused: there's no table called 'bosss'");
+}
+
+void one_loads_and_the_other_calls(const Module &loader, const Module &caller) {
+  for (int relics : {8, 1000}) an_owned_crown_never_drops(loader, caller, relics);
+  nine_guarantees_are_counted_and_kept(loader, caller);
+  nine_tables_are_found(caves(loader), caller);
+}
+
+void the_games_tables_outlast_a_plugin(const char *path) {
+  Loot loot = caves(this_module);
+  for (int load = 0; load < 3; load++) {
+    nine_tables_are_found(loot, Plugin(path).module());
+    nine_tables_are_found(loot, this_module);
+  }
+}
+
+}  // namespace
+
+int main(int count, char **arguments) {
+  CHECK(count == 2);
+  const char *path = arguments[1];
+  one_loads_and_the_other_calls(this_module, Plugin(path).module());
+  one_loads_and_the_other_calls(Plugin(path).module(), this_module);
+  the_games_tables_outlast_a_plugin(path);
+}
