@@ -16,6 +16,7 @@
 10. Each open pool gives me exactly its number of draws, unless it has more guarantees to keep than that.
 11. If every entry for an item has a substitute, then owning it makes no item but those substitutes likelier on an ordinary draw.
 12. An entry never gives me its substitute while I lack its own item.
+13. My drops, counters and odds are the same whichever module of the game asks for them.
 
 ## Other rules
 - A roll of a hoard makes the draws of each pool that's open at the player's level, in the order listed. With none open, it's one draw of nothing, with no pool and an empty path. A hoard may have no pools at all.

@@ -5,11 +5,16 @@ A library that rolls nested loot tables, and hoards of several draws from them, 
 The rules are written in Stet, and cpp/loot.hpp is the C++17 interface. This builds the library and plays the demo:
 ```sh
 stet release loot.stet --lib c -o out
-(cd out && cc -O2 -c loot_rt.c loot_try.c)
+(cd out && cc -O2 -fPIC -c loot_rt.c loot_try.c)
 c++ -std=c++17 -O2 -Icpp -Iout cpp/demo.cpp cpp/loot.cpp out/loot_rt.o out/loot_try.o out/libloot.a -pthread -o out/demo
 out/demo
 ```
-Put your own files in place of cpp/demo.cpp. `sh test/hosts.sh` runs the C++ tests.
+Put your own files in place of cpp/demo.cpp. `sh test/hosts.sh` and `sh test/modules.sh` run the C++ tests.
+
+### Plugins
+A game and its plugins may each link their own copy of the library, built from the same sources. For a plugin, add `-fPIC -shared` to the `c++` line. They may pass a `Loot` either way, and a call gives the same answer or the same refusal whichever of them makes it.
+
+**A `Loot` lasts only while the module that made it is loaded,** since it runs that module's code. So the game's tables stay good when a plugin is unloaded, but a plugin's don't. Before you unload a plugin, destroy or replace every copy of a `Loot` that it made. Afterward, even destroying one can crash the game.
 
 ## Use it
 ```cpp
@@ -129,6 +134,7 @@ The claims are on `roll` and `next_odds` in loot.stet, and turns.stet has the ru
   - The order of the tables, which decides between two tables' guarantees, and between two paths to one guarantee.
   - A hoard of one draw gives its table's drops.
   - A path names the right one of two entries that give the same thing.
+- **That a game and its plugin get the same answers** from each other's tables, on random games. That's tried with GCC on Linux, with the plugin's symbols hidden and not, and after the plugin has been unloaded.
 - **What loading accepts and refuses,** and its messages.
 - **The C++ code.** Weights, levels, promises, counters and seeds are tried at both ends of their types and around each power of two, and counts of rolls and positions of entries past 16 bits. Other tests use numbers that don't fit, odd names, several threads and very large tables.
 

@@ -1,6 +1,7 @@
 // Copies values between C++ and the library's generated C interface.
 #include "loot.hpp"
 
+#include <functional>
 #include <new>
 
 #include "loot.h"
@@ -181,13 +182,21 @@ Pool Pool::up_to_level(Whole<int64_t> level) const {
   return changed;
 }
 
-// The C types are hidden from other shared objects, and so a type that holds one has to be.
-struct __attribute__((visibility("hidden"))) Loot::State {
-  Heap heap;
-  loot_Loot loot;
+namespace {
+
+// Tables that this copy of the library has loaded.
+class Loaded {
+ public:
+  Loaded(const std::vector<Item> &items, const std::vector<Table> &tables, const std::vector<Hoard> &hoards);
+  Haul roll(const std::string &table, const Player &player, uint64_t seed, uint32_t count) const;
+  Odds next_odds(const std::string &table, const Player &player, const std::vector<Draw> &earlier) const;
+
+ private:
+  Heap heap_;
+  loot_Loot loot_;
 };
 
-Loot::Loot(const std::vector<Item> &items, const std::vector<Table> &tables, const std::vector<Hoard> &hoards) {
+Loaded::Loaded(const std::vector<Item> &items, const std::vector<Table> &tables, const std::vector<Hoard> &hoards) {
   std::vector<loot_Item> lent_items;
   for (const Item &item : items) lent_items.push_back({lend(item.name), item.is_unique});
 
@@ -205,20 +214,18 @@ Loot::Loot(const std::vector<Item> &items, const std::vector<Table> &tables, con
     lent_hoards.push_back({lend(hoards[i].name), {pools[i].data(), pools[i].size(), 0}});
   }
 
-  auto state = std::make_shared<State>();
-  auto loaded = state->heap.call<loot_LootOrBadTables>(loot_try_Loot_new,
-                                                       loot_ItemSlice{lent_items.data(), lent_items.size()},
-                                                       loot_TableSlice{lent_tables.data(), lent_tables.size()},
-                                                       loot_HoardSlice{lent_hoards.data(), lent_hoards.size()});
-  if (loaded.kind == loot_LootOrBadTables_failed) throw refusal(state->heap, loaded.failed);
-  state->loot = loaded.ok;
-  state_ = std::move(state);
+  auto result = heap_.call<loot_LootOrBadTables>(loot_try_Loot_new,
+                                                 loot_ItemSlice{lent_items.data(), lent_items.size()},
+                                                 loot_TableSlice{lent_tables.data(), lent_tables.size()},
+                                                 loot_HoardSlice{lent_hoards.data(), lent_hoards.size()});
+  if (result.kind == loot_LootOrBadTables_failed) throw refusal(heap_, result.failed);
+  loot_ = result.ok;
 }
 
-Haul Loot::roll(const std::string &table, const Player &player, uint64_t seed, Whole<uint32_t> count) const {
+Haul Loaded::roll(const std::string &table, const Player &player, uint64_t seed, uint32_t count) const {
   Heap heap;
   loot_Player built = build_player(heap, player);
-  auto result = heap.call<loot_HaulOrUnknownTable>(loot_try_roll, &state_->loot, lend_str(table), &built, seed, count);
+  auto result = heap.call<loot_HaulOrUnknownTable>(loot_try_roll, &loot_, lend_str(table), &built, seed, count);
   if (result.kind == loot_HaulOrUnknownTable_failed) throw refusal(heap, result.failed);
 
   Haul haul;
@@ -230,14 +237,14 @@ Haul Loot::roll(const std::string &table, const Player &player, uint64_t seed, W
   return haul;
 }
 
-Odds Loot::next_odds(const std::string &table, const Player &player, const std::vector<Draw> &earlier) const {
+Odds Loaded::next_odds(const std::string &table, const Player &player, const std::vector<Draw> &earlier) const {
   std::vector<std::vector<loot_Step>> paths(earlier.size());
   std::vector<loot_Draw> draws;
   for (size_t i = 0; i < earlier.size(); i++) draws.push_back(lend(earlier[i], paths[i]));
 
   Heap heap;
   loot_Player built = build_player(heap, player);
-  auto result = heap.call<loot_OddsOrBadDrawsOrUnknownTable>(loot_try_next_odds, &state_->loot, lend_str(table),
+  auto result = heap.call<loot_OddsOrBadDrawsOrUnknownTable>(loot_try_next_odds, &loot_, lend_str(table),
                                                              &built, loot_DrawSlice{draws.data(), draws.size()});
   if (result.kind == loot_OddsOrBadDrawsOrUnknownTable_failed) throw refusal(heap, result.failed);
 
@@ -246,6 +253,33 @@ Odds Loot::next_odds(const std::string &table, const Player &player, const std::
   };
   return {copy_list(result.ok.outcomes, copy_outcome), copy_list(result.ok.due, copy_text),
           copy_optional(result.ok.guarantee), copy_pool(result.ok.pool)};
+}
+
+}  // namespace
+
+// Each module of a game may link its own copy of the library, and each copy hashes names with its own
+// random seed. So only the copy that loaded some tables can read them, and a Loot reaches its tables
+// only by these closures, which run that copy's code. Virtual methods wouldn't do, since a compiler
+// that sees just one class with them may call its own module's directly.
+struct Loot::State {
+  std::function<Haul(const std::string &, const Player &, uint64_t, uint32_t)> roll;
+  std::function<Odds(const std::string &, const Player &, const std::vector<Draw> &)> next_odds;
+};
+
+Loot::Loot(const std::vector<Item> &items, const std::vector<Table> &tables, const std::vector<Hoard> &hoards) {
+  auto loaded = std::make_shared<const Loaded>(items, tables, hoards);
+  state_ = std::make_shared<const State>(State{
+      [loaded](const auto &...arguments) { return loaded->roll(arguments...); },
+      [loaded](const auto &...arguments) { return loaded->next_odds(arguments...); },
+  });
+}
+
+Haul Loot::roll(const std::string &table, const Player &player, uint64_t seed, Whole<uint32_t> count) const {
+  return state_->roll(table, player, seed, count);
+}
+
+Odds Loot::next_odds(const std::string &table, const Player &player, const std::vector<Draw> &earlier) const {
+  return state_->next_odds(table, player, earlier);
 }
 
 }  // namespace loot

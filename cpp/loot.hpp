@@ -185,6 +185,9 @@ auto &&get(Value &&odds) {
 
 // A game's items, tables and hoards. It never changes, so copies are cheap and threads may share it.
 //
+// Any module of the game may use it, such as a plugin with its own copy of the library. It runs the
+// code of the module that made it, so destroy every copy of it before that module is unloaded.
+//
 // Bad tables and unknown names throw std::invalid_argument. A call that the library has to stop, as
 // it does for text that isn't UTF-8, throws std::runtime_error, and a lack of memory std::bad_alloc.
 // The Loot can still be used afterward.
