@@ -172,6 +172,32 @@ void a_bad_substitute_is_refused_with_its_entry() {
   CHECK(refusal(item("Crown", 1).with_substitute("Crown")) == where + "its substitute is its own item");
 }
 
+Loot boss_with(std::vector<Entry> entries) {
+  entries.insert(entries.begin(), item("gold", 1'000'000'000));
+  return Loot({{"gold"}, {"Crown", true}}, {{"boss", entries}, {"vault", {item("Crown", 1)}}});
+}
+
+void a_second_guarantee_under_another_counter_is_refused() {
+  auto refusal = [](const Entry &entry) {
+    return message_of<std::invalid_argument>([&] { boss_with({entry.guaranteed("a", 5).guaranteed("b", 50)}); });
+  };
+  const std::string reason =
+      ": it's guaranteed under 'a', and can't also be under 'b'. For both, use a second entry of weight 0";
+  CHECK(refusal(item("Crown", 1)) == "the entry for item 'Crown'" + reason);
+  CHECK(refusal(table("vault", 1)) == "the entry for table 'vault'" + reason);
+  CHECK(refusal(nothing(1)) == "the entry for nothing" + reason);
+}
+
+void a_promise_may_be_replaced_or_have_a_second_entry() {
+  Loot shortened = boss_with({item("Crown", 1).guaranteed("a", 50).guaranteed("a", 5)});
+  Odds odds = shortened.next_odds("boss", {10, {}, {{"a", 4}}});
+  CHECK(text(odds) == "Crown 1/1; " && odds.guarantee == "a");
+
+  Loot both = boss_with({item("Crown", 1).guaranteed("a", 5), item("Crown", 0).guaranteed("b", 50)});
+  Haul haul = both.roll("boss", {10, {}, {{"a", 4}, {"b", 20}}}, 0);
+  CHECK(text(haul) == "boss1 Crown!a,;" && haul.counters == Counters{{"a", 0}, {"b", 0}});
+}
+
 // A game could do this before there were substitutes.
 void entries_are_built_and_unpacked_without_substitutes() {
   Entry entry{Entry::Kind::item, "gem", 3, 1, 9, Guarantee{"b", 2}};
@@ -260,6 +286,8 @@ int main() {
   draws_and_odds_are_built_and_unpacked_without_pools(loot);
   an_owned_item_gives_way_to_its_substitute();
   a_bad_substitute_is_refused_with_its_entry();
+  a_second_guarantee_under_another_counter_is_refused();
+  a_promise_may_be_replaced_or_have_a_second_entry();
   entries_are_built_and_unpacked_without_substitutes();
   mistakes_throw_and_lose_nothing(loot);
   a_bad_hoard_is_refused_by_name();
