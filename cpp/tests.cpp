@@ -1,5 +1,6 @@
 // Tests the built library as a game would call it.
 #include <future>
+#include <random>
 
 #include "check.hpp"
 #include "loot.hpp"
@@ -198,6 +199,38 @@ void a_promise_may_be_replaced_or_have_a_second_entry() {
   CHECK(text(haul) == "boss1 Crown!a,;" && haul.counters == Counters{{"a", 0}, {"b", 0}});
 }
 
+// However an entry is built, it's refused for having two counters, or else the last promise that it
+// was given under each counter falls due on just that roll.
+void no_way_of_building_an_entry_loses_a_promise() {
+  const std::string counters[] = {"a", "b", "A", "", std::string("a\0b", 3)};
+  std::mt19937 random(1);
+  for (int trial = 0; trial < 5000; trial++) {
+    bool is_item = random() % 2 == 0;
+    Entry entry = is_item ? item("Crown", random() % 2) : table("vault", random() % 2);
+    Counters promised;
+    auto build = [&] {
+      for (size_t steps = random() % 7; steps > 0; steps--) {
+        size_t step = random() % 5;
+        if (step == 0) entry = entry.from_level(random() % 11);
+        if (step == 1) entry = entry.up_to_level(10 + random() % 11);
+        if (step == 2 && is_item) entry = entry.with_substitute("gold");
+        if (step < 3) continue;
+        const std::string &counter = counters[random() % std::size(counters)];
+        promised[counter] = uint32_t(2 + random() % 50);
+        entry = entry.guaranteed(counter, promised[counter]);
+      }
+
+      Loot loot = boss_with({entry});
+      for (const auto &[counter, within] : promised) {
+        CHECK(loot.next_odds("boss", {10, {}, {{counter, within - 2}}}).due.empty());
+        CHECK(loot.roll("boss", {10, {}, {{counter, within - 1}}}, 0).rolls[0][0].guarantee == counter);
+      }
+    };
+    bool is_refused = message_of<std::invalid_argument>(build) != "";
+    CHECK(is_refused == (promised.size() > 1));
+  }
+}
+
 // A game could do this before there were substitutes.
 void entries_are_built_and_unpacked_without_substitutes() {
   Entry entry{Entry::Kind::item, "gem", 3, 1, 9, Guarantee{"b", 2}};
@@ -286,6 +319,7 @@ int main() {
   draws_and_odds_are_built_and_unpacked_without_pools(loot);
   an_owned_item_gives_way_to_its_substitute();
   a_bad_substitute_is_refused_with_its_entry();
+  no_way_of_building_an_entry_loses_a_promise();
   a_second_guarantee_under_another_counter_is_refused();
   a_promise_may_be_replaced_or_have_a_second_entry();
   entries_are_built_and_unpacked_without_substitutes();
