@@ -17,6 +17,7 @@
 11. If every entry for an item has a substitute, then owning it makes no item but those substitutes likelier on an ordinary draw.
 12. An entry never gives me its substitute while I lack its own item.
 13. My drops, counters and odds are the same whichever module of the game asks for them.
+14. Giving an entry a guarantee never silently drops its promise under another counter.
 
 ## Other rules
 - A roll of a hoard makes the draws of each pool that's open at the player's level, in the order listed. With none open, it's one draw of nothing, with no pool and an empty path. A hoard may have no pools at all.
@@ -31,6 +32,7 @@
 - A counter goes back to 0 when its target arrives on an eligible roll, by any entry. A roll that isn't eligible leaves it alone, even if it gives the same item.
 - A counter that's at or past its promise, as after a patch that shortens one, is due on the next eligible roll. Counters that the tables don't name are passed back unchanged.
 - Entries with the same target may share a counter, even across tables. A roll then counts one miss, and the shortest promise that it's eligible for applies.
+- Only `guaranteed` refuses a second counter. Assigning to an entry's `guarantee` member replaces or clears it, as it does for any member.
 - The tables' order is by the longest chain of tables below each, at any level or weight, longest first, and then by name.
 - A guaranteed draw takes one fixed path from its pool's table to its entry, and leaves it to chance which item below that drops. That path enters each table by the first entry that it can, in the tables' order.
 - When several guarantees are due in one pool, they go in the reverse of the tables' order, so an inner table's are first. One table's go in the order listed. One that an earlier draw of the roll has kept, or left with no item, gets no draw of its own.

@@ -47,11 +47,12 @@ int main() {
 - **A draw** goes down through the tables by weight, and ends in one item or in nothing. It leaves out entries for other levels, unique items that the player has (unless the entry has a substitute), and tables with no entry left. A weight of 0 switches an entry off, unless it has a guarantee.
 - **A roll** of a table is one draw. If guarantees are due, it's a draw for each of them instead. A fourth argument makes several rolls in one call.
 - **A guarantee** names its counter and its promised roll. A roll counts if the player is *eligible*: entries for their level lead from the rolled table to this one, and it isn't for a unique item that they have. On an entry that leads to a table, it promises an item from that table, and counts only while chance could lead from there to an item for the player. A draw that enters the table and ends in nothing is a miss.
+- **An entry has one guarantee.** Calling `guaranteed` again with the same counter replaces the promise, as when you shorten one for an event. With another counter, that call throws. For both promises, use a second entry of weight 0, as in `item("Crown", 1).guaranteed("a", 5), item("Crown", 0).guaranteed("b", 50)`.
 - **A guaranteed draw** always gives an item. In the guaranteed table, and in each table that it comes to below that, it leaves out `nothing` entries and tables that have no item for the player. The other entries of that table share the chance in proportion to their weights.
 - **An item among blanks in an inner table becomes likelier on a guaranteed draw** than its neighbors outside. Take a rare table of a ruby (3), a legend table (1) and nothing (4), where the legend table is a crown (1) and nothing (9). An ordinary draw gives one crown for every 30 rubies, and a guaranteed draw one for every 3.
 - **A shorter guarantee inside a table can crowd out the table's other items.** A draw that's forced through a table keeps that table's guarantee too, since the promise is "this or better". Take a vault of weight 0 that's guaranteed within 10 rolls, with a ruby of weight 99 and a gem of weight 1 that's guaranteed within 5. In 1,000 rolls it gives 200 gems and no ruby.
 - **Odds** are for one draw, which is the first of the next roll unless you pass earlier ones. They're fractions in lowest terms, given as digits because they outgrow 64 bits, with the nearest `double` beside each.
-- **Mistakes** throw `std::invalid_argument`, with a message for the designer: an unknown or repeated name, tables that lead back to themselves, an empty range of levels, a weight, promise, level limit or count of rolls that isn't a whole number in its type's range, a guarantee on `nothing` or within 0 rolls, one counter for two different targets, a substitute that's the entry's own item or is on an entry that isn't for a unique item, a pool with fewer than 1 or more than 1,000 draws, or an entry or pool that leads to a hoard. No other guarantee is refused. One on a table that has no item to give loads and waits, even if the table has only `nothing`, or no entries at all. Names are UTF-8, and other text throws `std::runtime_error`.
+- **Mistakes** throw `std::invalid_argument`, with a message for the designer: an unknown or repeated name, tables that lead back to themselves, an empty range of levels, a weight, promise, level limit or count of rolls that isn't a whole number in its type's range, a guarantee on `nothing` or within 0 rolls, one counter for two different targets, two counters on one entry, a substitute that's the entry's own item or is on an entry that isn't for a unique item, a pool with fewer than 1 or more than 1,000 draws, or an entry or pool that leads to a hoard. No other guarantee is refused. One on a table that has no item to give loads and waits, even if the table has only `nothing`, or no entries at all. Names are UTF-8, and other text throws `std::runtime_error`.
 
 ### Substitutes
 An entry for a unique item may name another item, which it gives instead while the player owns its own. It keeps its weight and its levels, so the rest of its table gets no likelier on an ordinary draw.
@@ -136,6 +137,7 @@ The claims are on `roll` and `next_odds` in loot.stet, and turns.stet has the ru
   - A path names the right one of two entries that give the same thing.
 - **That a game and its plugin get the same answers** from each other's tables, on random games. That's tried with GCC on Linux, with the plugin's symbols hidden and not, and after the plugin has been unloaded.
 - **What loading accepts and refuses,** and its messages.
+- **That a second guarantee on an entry never drops a promise under another counter,** on entries that are built in random ways.
 - **The C++ code.** Weights, levels, promises, counters and seeds are tried at both ends of their types and around each power of two, and counts of rolls and positions of entries past 16 bits. Other tests use numbers that don't fit, odd names, several threads and very large tables.
 
 A plain model that follows every path is also compared with the library on random games with hoards and substitutes, and so are the odds before every draw. It shares no code with the claims, so it can catch a slip in how they state a rule.

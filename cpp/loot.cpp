@@ -144,6 +144,12 @@ std::invalid_argument refusal(Heap &heap, const loot_BadDrawsOrUnknownTable &pro
   return std::invalid_argument(copy_text(heap.call<loot_Text>(loot_try_describe_bad_draws, &problem.BadDraws)));
 }
 
+// An entry has no position until it's in a table, so this names it by what it gives.
+std::string describe(const Entry &entry) {
+  if (entry.kind == Entry::Kind::nothing) return "the entry for nothing";
+  return (entry.kind == Entry::Kind::item ? "the entry for item '" : "the entry for table '") + entry.name + "'";
+}
+
 }  // namespace
 
 Entry Entry::from_level(Whole<int64_t> level) const {
@@ -159,6 +165,11 @@ Entry Entry::up_to_level(Whole<int64_t> level) const {
 }
 
 Entry Entry::guaranteed(std::string counter, Whole<uint32_t> within) const {
+  if (guarantee && guarantee->counter != counter) {
+    throw std::invalid_argument(describe(*this) + ": it's guaranteed under '" + guarantee->counter +
+                                "', and can't also be under '" + counter + "'. For both, use a second entry of weight 0");
+  }
+
   Entry changed = *this;
   changed.guarantee = Guarantee{std::move(counter), within};
   return changed;

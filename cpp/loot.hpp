@@ -82,8 +82,11 @@ struct Entry {
   // Each of these returns a changed copy. Both ends of a range of levels are included.
   [[nodiscard]] Entry from_level(Whole<int64_t> level) const;
   [[nodiscard]] Entry up_to_level(Whole<int64_t> level) const;
-  [[nodiscard]] Entry guaranteed(std::string counter, Whole<uint32_t> within) const;
   [[nodiscard]] Entry with_substitute(std::string other) const;
+
+  // An entry has one guarantee. A second under the same counter replaces it, and one under another
+  // counter throws std::invalid_argument. For both promises, use a second entry of weight 0.
+  [[nodiscard]] Entry guaranteed(std::string counter, Whole<uint32_t> within) const;
 };
 
 inline Entry item(std::string name, Whole<uint32_t> weight) { return {Entry::Kind::item, std::move(name), weight}; }
