@@ -19,6 +19,9 @@ $out/tests
 build crossing
 $out/crossing
 
+build names
+$out/names
+
 build demo
 $out/demo | diff cpp/demo.txt -
 
