@@ -46,4 +46,6 @@
 - An entry whose substitute is its own item is refused, since a substitute is another item.
 - An entry that gives a substitute doesn't make a roll count toward the substitute's guarantee. Only the entry with that guarantee does.
 - A hoard may share its name with an item, but not with a table or another hoard.
-- Owned items that aren't unique, or aren't known, are ignored.
+- Owned items that aren't unique, or aren't known, are ignored, so long as they're UTF-8.
+- A name that isn't UTF-8 is refused ahead of a second guarantee on its entry. That entry isn't in a table yet, so the message names it by its item or table.
+- The messages for a name that isn't UTF-8, and for a second guarantee, write a zero byte as `\x00`, since it would end the message.

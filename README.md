@@ -52,7 +52,8 @@ int main() {
 - **An item among blanks in an inner table becomes likelier on a guaranteed draw** than its neighbors outside. Take a rare table of a ruby (3), a legend table (1) and nothing (4), where the legend table is a crown (1) and nothing (9). An ordinary draw gives one crown for every 30 rubies, and a guaranteed draw one for every 3.
 - **A shorter guarantee inside a table can crowd out the table's other items.** A draw that's forced through a table keeps that table's guarantee too, since the promise is "this or better". Take a vault of weight 0 that's guaranteed within 10 rolls, with a ruby of weight 99 and a gem of weight 1 that's guaranteed within 5. In 1,000 rolls it gives 200 gems and no ruby.
 - **Odds** are for one draw, which is the first of the next roll unless you pass earlier ones. They're fractions in lowest terms, given as digits because they outgrow 64 bits, with the nearest `double` beside each.
-- **Mistakes** throw `std::invalid_argument`, with a message for the designer: an unknown or repeated name, tables that lead back to themselves, an empty range of levels, a weight, promise, level limit or count of rolls that isn't a whole number in its type's range, a guarantee on `nothing` or within 0 rolls, one counter for two different targets, two counters on one entry, a substitute that's the entry's own item or is on an entry that isn't for a unique item, a pool with fewer than 1 or more than 1,000 draws, or an entry or pool that leads to a hoard. No other guarantee is refused. One on a table that has no item to give loads and waits, even if the table has only `nothing`, or no entries at all. Names are UTF-8, and other text throws `std::runtime_error`.
+- **Mistakes** throw `std::invalid_argument`, with a message for the designer: an unknown or repeated name, tables that lead back to themselves, an empty range of levels, a weight, promise, level limit or count of rolls that isn't a whole number in its type's range, a guarantee on `nothing` or within 0 rolls, one counter for two different targets, two counters on one entry, a substitute that's the entry's own item or is on an entry that isn't for a unique item, a pool with fewer than 1 or more than 1,000 draws, or an entry or pool that leads to a hoard. No other guarantee is refused. One on a table that has no item to give loads and waits, even if the table has only `nothing`, or no entries at all.
+- **Names are UTF-8,** and any other throws `std::runtime_error`, even among a player's owned items or counters. The message says what the name was given as and shows its bad bytes, as in `an owned item isn't UTF-8: '\xE9p\xE9e'`. For an entry, a pool or an earlier draw, it also says which.
 
 ### Substitutes
 An entry for a unique item may name another item, which it gives instead while the player owns its own. It keeps its weight and its levels, so the rest of its table gets no likelier on an ordinary draw.
@@ -137,6 +138,7 @@ The claims are on `roll` and `next_odds` in loot.stet, and turns.stet has the ru
   - A path names the right one of two entries that give the same thing.
 - **That a game and its plugin get the same answers** from each other's tables, on random games. That's tried with GCC on Linux, with the plugin's symbols hidden and not, and after the plugin has been unloaded.
 - **What loading accepts and refuses,** and its messages.
+- **The message for a name that isn't UTF-8,** in each place where a name is given.
 - **That a second guarantee on an entry never drops a promise under another counter,** on entries that are built in random ways.
 - **The C++ code.** Weights, levels, promises, counters and seeds are tried at both ends of their types and around each power of two, and counts of rolls and positions of entries past 16 bits. Other tests use numbers that don't fit, odd names, several threads and very large tables.
 

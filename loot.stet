@@ -244,6 +244,26 @@ export fn describe_unknown_table(problem: UnknownTable) -> Text { "{problem}" }
 export fn describe_bad_draws(problem: BadDraws) -> Text { "{problem}" }
 export fn digits(number: big.Nat) -> Text { number.decimal() }
 
+// A call stops at text that isn't UTF-8, and can't say which it was. So these two take bytes.
+
+export fn is_name(bytes: [u8]) -> Bool { bytes.utf8() is not none }
+
+// Writes each byte that isn't UTF-8 like `\xE9`, and a zero byte too, which would end a C string.
+export fn show_name(bytes: [u8]) -> Text {
+  var shown = "", at = 0
+  while at < bytes.size {
+    if bytes[at] != 0 and bytes.decode_char(at) is some((char, size)) {
+      shown.push_char(char)
+      at += size
+    } else {
+      shown.add("\\x{Int(bytes[at]).hex(2).upper_ascii()}")
+      at += 1
+    }
+  }
+
+  shown
+}
+
 // Returns the float that's nearest to a chance, for showing it as a percentage.
 export fn approximate(chance: Fraction) -> F64 {
   require chance.numerator.compare(chance.denominator) <= 0, "a chance is at most one"

@@ -374,3 +374,12 @@ test "a table's item doesn't keep its guarantee if it comes by another path" (se
   haul = roll(loot, "boss", after_misses([("rare", 5)]), seed)
   expect drops(haul) == ["ruby"] and haul.counters["rare"] == 6
 }
+
+test "a name is shown as it is, but for its bad bytes and zero bytes" (
+  bytes: List<u8>,
+  text: Text,
+) {
+  expect show_name([0xE9, 'p', 0xE9, 'e']) == `\xE9p\xE9e`
+  expect is_name(text) and show_name(text) == text.replace("\0", `\x00`)
+  expect (show_name(bytes).bytes == bytes) == (is_name(bytes) and not bytes.has(0))
+}

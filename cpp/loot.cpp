@@ -144,10 +144,62 @@ std::invalid_argument refusal(Heap &heap, const loot_BadDrawsOrUnknownTable &pro
   return std::invalid_argument(copy_text(heap.call<loot_Text>(loot_try_describe_bad_draws, &problem.BadDraws)));
 }
 
+// The library tests that each name is UTF-8, but stops the call without saying which one isn't. These
+// look for it afterward, so that they cost a good call nothing.
+
+loot_Bytes lend_bytes(const std::string &name) { return {reinterpret_cast<const uint8_t *>(name.data()), name.size()}; }
+
+std::string quote(const std::string &name) {
+  Heap heap;
+  return "'" + copy_text(heap.call<loot_Text>(loot_try_show_name, lend_bytes(name))) + "'";
+}
+
+void check_name(const std::string &name, const std::string &given_as) {
+  if (!Heap().call<bool>(loot_try_is_name, lend_bytes(name))) {
+    throw std::runtime_error(given_as + " isn't UTF-8: " + quote(name));
+  }
+}
+
+void check_names(const Entry &entry, const std::string &place) {
+  if (entry.kind == Entry::Kind::item) check_name(entry.name, place + ": its item");
+  if (entry.kind == Entry::Kind::table) check_name(entry.name, place + ": its table");
+  if (entry.guarantee) check_name(entry.guarantee->counter, place + ": its counter");
+  if (entry.substitute) check_name(*entry.substitute, place + ": its substitute");
+}
+
+void check_names(const std::vector<Item> &items, const std::vector<Table> &tables, const std::vector<Hoard> &hoards) {
+  for (const Item &item : items) check_name(item.name, "an item's name");
+  for (const auto &[name, entries] : tables) {
+    check_name(name, "a table's name");
+    std::string of_table = " of table " + quote(name);
+    for (size_t i = 0; i < entries.size(); i++) check_names(entries[i], "entry " + std::to_string(i) + of_table);
+  }
+  for (const auto &[name, pools] : hoards) {
+    check_name(name, "a hoard's name");
+    std::string of_hoard = " of hoard " + quote(name);
+    for (size_t i = 0; i < pools.size(); i++) {
+      check_name(pools[i].table, "pool " + std::to_string(i) + of_hoard + ": its table");
+    }
+  }
+}
+
+void check_names(const std::string &table, const Player &player, const std::vector<Draw> &earlier) {
+  check_name(table, "the table or hoard to roll");
+  for (const std::string &name : player.owned) check_name(name, "an owned item");
+  for (const auto &[name, misses] : player.counters) check_name(name, "a player's counter");
+  for (size_t i = 0; i < earlier.size(); i++) {
+    const Draw &draw = earlier[i];
+    std::string place = "earlier draw " + std::to_string(i);
+    if (draw.item) check_name(*draw.item, place + ": its item");
+    if (draw.guarantee) check_name(*draw.guarantee, place + ": its guarantee's counter");
+    for (const Step &step : draw.path) check_name(step.table, place + ": a table in its path");
+  }
+}
+
 // An entry has no position until it's in a table, so this names it by what it gives.
 std::string describe(const Entry &entry) {
   if (entry.kind == Entry::Kind::nothing) return "the entry for nothing";
-  return (entry.kind == Entry::Kind::item ? "the entry for item '" : "the entry for table '") + entry.name + "'";
+  return (entry.kind == Entry::Kind::item ? "the entry for item " : "the entry for table ") + quote(entry.name);
 }
 
 }  // namespace
@@ -166,8 +218,11 @@ Entry Entry::up_to_level(Whole<int64_t> level) const {
 
 Entry Entry::guaranteed(std::string counter, Whole<uint32_t> within) const {
   if (guarantee && guarantee->counter != counter) {
-    throw std::invalid_argument(describe(*this) + ": it's guaranteed under '" + guarantee->counter +
-                                "', and can't also be under '" + counter + "'. For both, use a second entry of weight 0");
+    std::string place = describe(*this);
+    check_names(*this, place);
+    check_name(counter, place + ": its counter");
+    throw std::invalid_argument(place + ": it's guaranteed under " + quote(guarantee->counter) + ", and can't also be under " +
+                                quote(counter) + ". For both, use a second entry of weight 0");
   }
 
   Entry changed = *this;
@@ -277,20 +332,29 @@ struct Loot::State {
   std::function<Odds(const std::string &, const Player &, const std::vector<Draw> &)> next_odds;
 };
 
-Loot::Loot(const std::vector<Item> &items, const std::vector<Table> &tables, const std::vector<Hoard> &hoards) {
+Loot::Loot(const std::vector<Item> &items, const std::vector<Table> &tables, const std::vector<Hoard> &hoards) try {
   auto loaded = std::make_shared<const Loaded>(items, tables, hoards);
   state_ = std::make_shared<const State>(State{
       [loaded](const auto &...arguments) { return loaded->roll(arguments...); },
       [loaded](const auto &...arguments) { return loaded->next_odds(arguments...); },
   });
+} catch (const std::runtime_error &) {
+  check_names(items, tables, hoards);
+  throw;
 }
 
-Haul Loot::roll(const std::string &table, const Player &player, uint64_t seed, Whole<uint32_t> count) const {
+Haul Loot::roll(const std::string &table, const Player &player, uint64_t seed, Whole<uint32_t> count) const try {
   return state_->roll(table, player, seed, count);
+} catch (const std::runtime_error &) {
+  check_names(table, player, {});
+  throw;
 }
 
-Odds Loot::next_odds(const std::string &table, const Player &player, const std::vector<Draw> &earlier) const {
+Odds Loot::next_odds(const std::string &table, const Player &player, const std::vector<Draw> &earlier) const try {
   return state_->next_odds(table, player, earlier);
+} catch (const std::runtime_error &) {
+  check_names(table, player, earlier);
+  throw;
 }
 
 }  // namespace loot

@@ -191,9 +191,9 @@ auto &&get(Value &&odds) {
 // Any module of the game may use it, such as a plugin with its own copy of the library. It runs the
 // code of the module that made it, so destroy every copy of it before that module is unloaded.
 //
-// Bad tables and unknown names throw std::invalid_argument. A call that the library has to stop, as
-// it does for text that isn't UTF-8, throws std::runtime_error, and a lack of memory std::bad_alloc.
-// The Loot can still be used afterward.
+// Bad tables and unknown names throw std::invalid_argument. A name that isn't UTF-8 throws
+// std::runtime_error, with a message that shows it. So does any other call that the library has to
+// stop, but a lack of memory throws std::bad_alloc. The Loot can still be used afterward.
 class Loot {
  public:
   Loot(const std::vector<Item> &items, const std::vector<Table> &tables, const std::vector<Hoard> &hoards = {});
