@@ -99,7 +99,13 @@ for (const loot::Draw &draw : haul.rolls[0]) {
 A structured binding of a `Draw` takes `[item, path, guarantee]`, one of `Odds` takes `[outcomes, due]`, and one of an `Entry` takes all but `substitute`. Read their other members by name.
 
 ### Costs
-Threads may share a `Loot`. Leave 1 MB of stack for a call of `next_odds`. A call of one roll on 10 tables takes about 5 µs, and the odds of 20,000 items in 2,000 tables take about 70 ms. Each draw may take a pass over all that the rolled table leads to. So one roll on which 2,000 unique items fall due takes about 60 ms, and one with 20,000 takes seconds. Each open pool takes about the time and memory of a roll of its table, and the odds go over the earlier draws again on every call. A kill of 100,000 draws on those 2,000 tables takes about half a second, and so do the odds of its last draw. NOTES.md has the finer rules.
+Threads may share a `Loot`. Leave 1 MB of stack for a call of `next_odds`. A call of one roll on 10 tables takes about 5 µs, and the odds of 20,000 items in 2,000 tables take about 70 ms. Each draw may take a pass over all that the rolled table leads to. So one roll on which 2,000 unique items fall due takes about 60 ms, and one with 20,000 takes seconds. Each open pool takes about the time and memory of a roll of its table, and the odds go over the earlier draws again on every call. A kill of 100,000 draws on those 2,000 tables takes about half a second, and so do the odds of its last draw.
+
+**The odds can take seconds** in these two cases, which were timed on a release build:
+- **Many tables with large weights lead to the same items.** The fractions are exact, so each table with a different total weight can add digits to the chance of every item below it. For a table of 5,000 monsters that share four tables, with 5,000 items in all and weights up to a million, one call took 5 s, and gave fractions of 15,000 digits. With weights up to 100 it took 50 ms, and for one of the monsters 8 ms.
+- **You show each draw's odds for a long kill.** Each call works out all of the odds anew. It also goes over the earlier draws again, with a pass over the tables for each unique item among them, so the total grows with the square of the number of draws. Those passes get longer as the player owns more. For a kill of 1,000 draws among 5,000 unique items in 250 tables, the calls took 9 s in all for a player who owned none, and 73 s for one who owned 3,000. The rolls themselves took under 0.2 s.
+
+NOTES.md has the finer rules.
 
 ## What's proved
 These hold for any tables and hoards that load, any player and any seed. *Eligible* is as defined under "Use it", and an *ordinary* draw is one that no guarantee forces.
