@@ -51,6 +51,8 @@ int main() {
 - **A guaranteed draw** always gives an item. In the guaranteed table, and in each table that it comes to below that, it leaves out `nothing` entries and tables that have no item for the player. The other entries of that table share the chance in proportion to their weights.
 - **An item among blanks in an inner table becomes likelier on a guaranteed draw** than its neighbors outside. Take a rare table of a ruby (3), a legend table (1) and nothing (4), where the legend table is a crown (1) and nothing (9). An ordinary draw gives one crown for every 30 rubies, and a guaranteed draw one for every 3.
 - **A shorter guarantee inside a table can crowd out the table's other items.** A draw that's forced through a table keeps that table's guarantee too, since the promise is "this or better". Take a vault of weight 0 that's guaranteed within 10 rolls, with a ruby of weight 99 and a gem of weight 1 that's guaranteed within 5. In 1,000 rolls it gives 200 gems and no ruby.
+- **Renaming a table can change the drops,** since its name can decide a guaranteed draw's path. Where tables with equally long chains below them lead to one guarantee, the draw goes through the one whose name sorts first, and keeps any guarantee on that table too. Take a boss of gold (10^9), a table `a` (1) and a table `m` (1, within 5). Both lead to a table of a gem (1, within 5), and `m` also has a ruby (10^9). 100 rolls give 20 gems and 20 rubies. Rename `a` to `z`, and they give 20 gems and no ruby.
+- **Owned names must match exactly,** byte for byte, and one that matches no item is ignored. A player who owns "crown" gets the "Crown" again. So if you rename a unique item, rename it in saved games too.
 - **Odds** are for one draw, which is the first of the next roll unless you pass earlier ones. They're fractions in lowest terms, given as digits because they outgrow 64 bits, with the nearest `double` beside each.
 - **Mistakes** throw `std::invalid_argument`, with a message for the designer: an unknown or repeated name, tables that lead back to themselves, an empty range of levels, a weight, promise, level limit or count of rolls that isn't a whole number in its type's range, a guarantee on `nothing` or within 0 rolls, one counter for two different targets, two counters on one entry, a substitute that's the entry's own item or is on an entry that isn't for a unique item, a pool with fewer than 1 or more than 1,000 draws, or an entry or pool that leads to a hoard. No other guarantee is refused. One on a table that has no item to give loads and waits, even if the table has only `nothing`, or no entries at all.
 - **Names are UTF-8,** and any other throws `std::runtime_error`, even among a player's owned items or counters. The message says what the name was given as and shows its bad bytes, as in `an owned item isn't UTF-8: '\xE9p\xE9e'`. For an entry, a pool or an earlier draw, it also says which.

@@ -277,6 +277,23 @@ test "a shorter guarantee inside a table can crowd out its other items" (seed: u
   expect got.count(item => item == "gold") == 800 and got.count(item => item == "gem") == 200
 }
 
+test "a table's name can decide a guaranteed draw's path" {
+  (name, rubies) = each(("a", 20), ("z", 0))
+  loot = treasure([
+    ("boss", [gives("gold", 1_000_000_000), leads_to(name), promised("m", 5, leads_to("m"))]),
+    (name, [leads_to("gems")]),
+    ("m", [leads_to("gems"), gives("ruby", 1_000_000_000)]),
+    ("gems", [promised("gem", 5, gives("gem"))]),
+  ])
+  got = drops(roll(loot, "boss", newcomer(), 1, 100))
+  expect got.count(item => item == "gem") == 20 and got.count(item => item == "ruby") == rubies
+}
+
+test "an owned name has to match exactly" (seed: u64) {
+  player = Player { level: 1, owned: Set.of(["crown", "Crown "]) }
+  expect drops(roll(treasure([("boss", [gives("Crown")])]), "boss", player, seed)) == ["Crown"]
+}
+
 test "a seed keeps its drops where no blank is in or below a guaranteed table" {
   loot = treasure([
     ("boss", [gives("gold", 4), blank(4), promised("rare", 3, leads_to("rare"))]),
