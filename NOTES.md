@@ -1,7 +1,7 @@
 # Notes
 
 ## Open questions
-- What should an entry give when its substitute is unique too, and the player has both items? The ticket doesn't say. For now it keeps its weight and gives nothing, since a second copy would break rule 2, and passing its weight on would break rule 11.
+None.
 
 ## Rules that must always hold
 1. A guaranteed item comes no later than the roll that I was promised, as long as I'm eligible, however deep its table is and whatever else is due.

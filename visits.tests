@@ -1,6 +1,6 @@
 import ./helpers { blank, draws_of, for_levels, gives, leads_to, load, promised, with_substitute }
 import ./loot { Haul, Player, next_odds, roll }
-import ./tables { Item, Pool }
+import ./tables { Item, Loot, Pool }
 
 test "each entry holds as many tickets as its weight" {
   weights = [0, 2, 0, 0, 1, 3, 0]
@@ -58,8 +58,8 @@ fn owner(owned: [Text], counters: [(Text, u32)] = []) -> Player {
   Player { level: 10, owned: Set.of(owned), counters: Map.of_pairs(counters) }
 }
 
-fn odds_of(name: Str, player: Player, earlier: [Draw] = []) -> Text {
-  odds = next_odds(realm(), name, player, earlier)
+fn odds_of(name: Str, player: Player, earlier: [Draw] = [], loot: Loot = realm()) -> Text {
+  odds = next_odds(loot, name, player, earlier)
   odds.outcomes.map(outcome => "{outcome.item else "-"} {outcome.chance}").join(", ")
 }
 
@@ -177,4 +177,22 @@ test "a guaranteed draw leaves that entry out, and waits if there's no other" (s
   path = steps([("castle", 2), ("armory", 2)])
   expect haul.rolls == [[Draw { item: "Mount", path, guarantee: "armory" }]]
   expect haul.counters["rack"] == 2 and haul.counters["armory"] == 0
+}
+
+test "entries that share an owned unique substitute give nothing, until a guarantee is due" {
+  legends = ["Crown", "Sunblade"].map(name => with_substitute("Title", gives(name, 10)))
+  loot = load(
+    [
+      ("dragon", [gives("gold", 99), promised("legend", 20, leads_to("legend"))]),
+      ("legend", legends + [gives("Mount")]),
+    ],
+    items: ["gold", "Crown", "Sunblade", "Mount", "Title"].map(name => Item {
+      name,
+      is_unique: name != "gold",
+    }),
+  )
+
+  owned: List<Text> = ["Crown", "Sunblade", "Title"]
+  expect odds_of("dragon", owner(owned), loot: loot) == "gold 99/100, Mount 1/2100, - 1/105"
+  expect odds_of("dragon", owner(owned, [("legend", 19)]), loot: loot) == "Mount 1/1"
 }
