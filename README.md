@@ -47,7 +47,7 @@ int main() {
 - **A draw** goes down through the tables by weight, and ends in one item or in nothing. It leaves out entries for other levels, unique items that the player has (unless the entry has a substitute), and tables with no entry left. A weight of 0 switches an entry off, unless it has a guarantee.
 - **A roll** of a table is one draw. If guarantees are due, it's a draw for each of them instead. A fourth argument makes several rolls in one call.
 - **A guarantee** names its counter and its promised roll. A roll counts if the player is *eligible*: entries for their level lead from the rolled table to this one, and it isn't for a unique item that they have. On an entry that leads to a table, it promises an item from that table, and counts only while chance could lead from there to an item for the player. A draw that enters the table and ends in nothing is a miss.
-- **An entry has one guarantee.** Calling `guaranteed` again with the same counter replaces the promise, as when you shorten one for an event. With another counter, that call throws. For both promises, use a second entry of weight 0, as in `item("Crown", 1).guaranteed("a", 5), item("Crown", 0).guaranteed("b", 50)`.
+- **An entry has one guarantee.** Calling `guaranteed` again with the same counter replaces the promise, as when you shorten one for an event. With another counter, that call throws. For both promises, use a second entry of weight 0, as in `item("Crown", 1).guaranteed("a", 5), item("Crown", 0).guaranteed("b", 50)`. Assigning to an entry's `guarantee` member replaces or clears it, and never throws.
 - **A guaranteed draw** always gives an item. In the guaranteed table, and in each table that it comes to below that, it leaves out `nothing` entries and tables that have no item for the player. The other entries of that table share the chance in proportion to their weights.
 - **An item among blanks in an inner table becomes likelier on a guaranteed draw** than its neighbors outside. Take a rare table of a ruby (3), a legend table (1) and nothing (4), where the legend table is a crown (1) and nothing (9). An ordinary draw gives one crown for every 30 rubies, and a guaranteed draw one for every 3.
 - **A shorter guarantee inside a table can crowd out the table's other items.** A draw that's forced through a table keeps that table's guarantee too, since the promise is "this or better". Take a vault of weight 0 that's guaranteed within 10 rolls, with a ruby of weight 99 and a gem of weight 1 that's guaranteed within 5. In 1,000 rolls it gives 200 gems and no ruby.
