@@ -1,47 +1,42 @@
-import ./helpers { blank, catalog, for_levels, gives, leads_to, load, promised }
-import ./tables { Entry, Item, Step, Table }
-
-fn newcomer() -> Player { Player { level: 1 } }
-
-// Returns what each draw gave, with "-" for nothing.
-fn drops(haul: Haul) -> List<Text> {
-  haul.rolls.flat_map(draws => draws.map(draw => draw.item else "-"))
+import ./helpers {
+  blank, catalog, drops, for_levels, gives, hero, leads_to, load, promised, shown, steps,
 }
+import ./tables { Entry, Item, Step, Table }
 
 test "a roll gives the item and the path to it" (seed: u64) {
   loot = load([("boss", [blank(0), leads_to("chest")]), ("chest", [gives("gem")])])
-  path = [Step { table: "boss", entry: 1 }, Step { table: "chest", entry: 0 }]
-  expect roll(loot, "boss", newcomer(), seed).rolls == [[Draw { item: "gem", path }]]
+  path = steps([("boss", 1), ("chest", 0)])
+  expect roll(loot, "boss", hero(), seed).rolls == [[Draw { item: "gem", path }]]
 }
 
 test "getting nothing has a path too, unless the table had no entry to take" {
   loot = load([("rat", [blank()]), ("empty", [])])
-  path = [Step { table: "rat", entry: 0 }]
-  expect roll(loot, "rat", newcomer(), 1).rolls == [[Draw { item: none, path }]]
-  expect roll(loot, "empty", newcomer(), 1).rolls == [[Draw { item: none, path: [] }]]
+  path = steps([("rat", 0)])
+  expect roll(loot, "rat", hero(), 1).rolls == [[Draw { item: none, path }]]
+  expect roll(loot, "empty", hero(), 1).rolls == [[Draw { item: none, path: [] }]]
 }
 
 test "an unknown table is refused" {
-  expect roll(load([]), "bat", newcomer(), 1) fails UnknownTable { name: "bat" }
-  expect next_odds(load([]), "bat", newcomer()) fails UnknownTable { name: "bat" }
+  expect roll(load([]), "bat", hero(), 1) fails UnknownTable { name: "bat" }
+  expect next_odds(load([]), "bat", hero()) fails UnknownTable { name: "bat" }
 }
 
 test "both ends of a range of levels are included" (seed: u64) {
   loot = load([("rat", [for_levels(5, 7, gives("gem"))])])
-  expect drops(roll(loot, "rat", Player { level: each(5, 7) }, seed)) == ["gem"]
-  expect drops(roll(loot, "rat", Player { level: each(4, 8) }, seed)) == ["-"]
+  expect drops(roll(loot, "rat", hero(level: each(5, 7)), seed)) == ["gem"]
+  expect drops(roll(loot, "rat", hero(level: each(4, 8)), seed)) == ["-"]
 }
 
 test "owning an item only matters if it's unique" (seed: u64) {
   loot = load([("boss", [gives("sword", 1000), gives("gem")])])
-  player = Player { level: 1, owned: Set.of(["sword", "gem", "a house"]) }
+  player = hero(owned: ["sword", "gem", "a house"])
   expect drops(roll(loot, "boss", player, seed, 2)) == ["gem", "gem"]
 }
 
 test "a unique item drops once in a call, however many entries offer it" (seed: u64) {
   loot =
     load([("boss", [gives("sword"), leads_to("rare")]), ("rare", [gives("sword"), gives("crown")])])
-  got = drops(roll(loot, "boss", newcomer(), seed, 4))
+  got = drops(roll(loot, "boss", hero(), seed, 4))
   expect got[..2].sorted() == ["crown", "sword"] and got[2..] == ["-", "-"]
 }
 
@@ -51,32 +46,28 @@ test "a table with nothing left gives up its share" (seed: u64) {
     ("chest", [leads_to("rare")]),
     ("rare", [gives("sword"), for_levels(50, none, gives("gem"))]),
   ])
-  expect drops(roll(loot, "boss", Player { level: 1, owned: Set.of(["sword"]) }, seed)) == ["coin"]
+  expect drops(roll(loot, "boss", hero(owned: ["sword"]), seed)) == ["coin"]
 }
 
 test "a seed always gives the same drops" {
   loot = load([("rat", [gives("coin", 3), gives("gem"), blank(2)])])
 
   // A separate implementation of xoshiro256** gives the tickets 4, 1, 5, 5, 5, 5, 0 and 0.
-  expect drops(roll(loot, "rat", newcomer(), 7, 8)).join(" ") == "- coin - - - - coin coin"
-  expect roll(loot, "rat", newcomer(), 7, 50) != roll(loot, "rat", newcomer(), 8, 50)
+  expect drops(roll(loot, "rat", hero(), 7, 8)).join(" ") == "- coin - - - - coin coin"
+  expect roll(loot, "rat", hero(), 7, 50) != roll(loot, "rat", hero(), 8, 50)
 }
 
 test "a path names the entry that was taken, even if another gives the same" {
   loot = load([("rat", [gives("coin", 3), gives("coin", 2), gives("coin")])])
 
   // The tickets are the same as above.
-  taken = roll(loot, "rat", newcomer(), 7, 8).rolls.map(draws => "{draws[0].path[0].entry}")
+  taken = roll(loot, "rat", hero(), 7, 8).rolls.map(draws => "{draws[0].path[0].entry}")
   expect taken.join(" ") == "1 0 2 2 2 2 0 0"
-}
-
-fn after_misses(counters: [(Text, u32)]) -> Player {
-  Player { level: 1, counters: Map.of_pairs(counters) }
 }
 
 test "a guarantee is kept on its promised roll, and then starts again" (seed: u64) {
   loot = load([("rat", [blank(), promised("gem", 3, gives("gem", 0))])])
-  haul = roll(loot, "rat", newcomer(), seed, 7)
+  haul = roll(loot, "rat", hero(), seed, 7)
   expect drops(haul).join(" ") == "- - gem - - gem -"
   expect haul.counters == Map.of_pairs([("gem", u32(1))])
 }
@@ -87,24 +78,24 @@ test "a guarantee in a rare table counts every roll, and forces the way there" (
     ("chest", [leads_to("rare"), blank(u32.max_value())]),
     ("rare", [gives("coin"), promised("sword", 50, gives("sword", 0))]),
   ])
-  expect roll(loot, "boss", after_misses([("sword", 48)]), seed).counters["sword"] == 49
+  expect roll(loot, "boss", hero([("sword", 48)]), seed).counters["sword"] == 49
 
-  haul = roll(loot, "boss", after_misses([("sword", each(49, 50, u32.max_value()))]), seed, 60)
-  path = [("boss", 1), ("chest", 0), ("rare", 1)].map(((table, entry)) => Step { table, entry })
+  haul = roll(loot, "boss", hero([("sword", each(49, 50, u32.max_value()))]), seed, 60)
+  path = steps([("boss", 1), ("chest", 0), ("rare", 1)])
   expect haul.rolls[0] == [Draw { item: "sword", path, guarantee: "sword" }]
   expect drops(haul).count(item => item == "sword") == 1 and haul.counters["sword"] == 0
 }
 
 test "guarantees that fall due together all come on that roll" (seed: u64) {
   entries = [blank(), promised("a", 2, gives("gem", 0)), promised("b", 4, gives("crown", 0))]
-  haul = roll(load([("rat", entries)]), "rat", newcomer(), seed, 4)
+  haul = roll(load([("rat", entries)]), "rat", hero(), seed, 4)
   expect haul.rolls.map(draws => draws.size) == [1, 1, 1, 2]
   expect drops(haul).join(" ") == "- gem - gem crown"
 }
 
 test "a lucky drop ends the dry spell, even from another entry" (seed: u64) {
   loot = load([("rat", [gives("gem"), promised("gem", 9, gives("gem", 0))])])
-  expect roll(loot, "rat", after_misses([("gem", 5)]), seed).counters["gem"] == 0
+  expect roll(loot, "rat", hero([("gem", 5)]), seed).counters["gem"] == 0
 }
 
 test "a counter waits while the player isn't eligible" (seed: u64) {
@@ -114,20 +105,19 @@ test "a counter waits while the player isn't eligible" (seed: u64) {
     ("boss", [blank(), promised("sword", 3, gives("sword"))]),
     ("bat", [blank(), for_levels(none, 0, promised("coin", 3, gives("coin")))]),
   ])
-  counters = after_misses([("gem", 2), ("sword", 2), ("coin", 2), ("retired", 7)]).counters
-  player = Player { level: 1, owned: Set.of(["sword"]), counters }
+  player = hero([("gem", 2), ("sword", 2), ("coin", 2), ("retired", 7)], owned: ["sword"], level: 1)
   haul = roll(loot, each("rat", "boss", "bat"), player, seed)
-  expect haul.counters == counters and haul.rolls[0][0].guarantee is none
+  expect haul.counters == player.counters and haul.rolls[0][0].guarantee is none
 }
 
 test "entries that share a counter count one miss, and give one drop" (seed: u64) {
   entries = [blank(), promised("gem", 9, gives("gem", 0)), promised("gem", 3, gives("gem", 0))]
   loot = load([("rat", entries)])
-  expect drops(roll(loot, "rat", newcomer(), seed, 3)) == ["-", "-", "gem"]
-  expect drops(roll(loot, "rat", after_misses([("gem", 8)]), seed)) == ["gem"]
+  expect drops(roll(loot, "rat", hero(), seed, 3)) == ["-", "-", "gem"]
+  expect drops(roll(loot, "rat", hero([("gem", 8)]), seed)) == ["gem"]
 }
 
-fn hoard() -> Loot {
+fn lair() -> Loot {
   load([
     ("boss", [blank(), promised("rare", 2, leads_to("rare", 0))]),
     ("rare", [gives("crown"), promised("sword", 100, gives("sword"))]),
@@ -135,7 +125,7 @@ fn hoard() -> Loot {
 }
 
 test "a guarantee on a table gives an item from it, while it has any left" (seed: u64) {
-  got = drops(roll(hoard(), "boss", newcomer(), seed, 6))
+  got = drops(roll(lair(), "boss", hero(), seed, 6))
   expect got.join(" ") is "- sword - crown - -" | "- crown - sword - -"
 }
 
@@ -145,7 +135,7 @@ test "a guarantee on a table that could never give anything loads, and waits" (s
     ("empty", []),
     ("switched off", [gives("gem", 0)]),
   ])
-  player = after_misses([("rare", 5)])
+  player = hero([("rare", 5)])
   haul = roll(loot, "boss", player, seed, 2)
   expect drops(haul) == ["coin", "coin"] and haul.counters == player.counters
   expect next_odds(loot, "boss", player).due.is_empty()
@@ -157,17 +147,17 @@ test "a guarantee on a table waits while the table has only blanks for the playe
     ("chest", [leads_to("rare")]),
     ("rare", [for_levels(10, none, gives("sword", 9)), blank()]),
   ])
-  var player = each(Player { level: 9 }, Player { level: 10, owned: Set.of(["sword"]) })
-  player.counters["rare"] = 1
-  expect odds_text(loot, "boss", player) == "coin 1/1"
+  player = each(hero([("rare", 1)], level: 9), hero([("rare", 1)], owned: ["sword"]))
+  expect shown(next_odds(loot, "boss", player)) == "coin 1/1"
 
   haul = roll(loot, "boss", player, seed, 3)
   expect drops(haul) == ["coin", "coin", "coin"] and haul.counters == player.counters
-  expect odds_text(loot, "boss", Player { level: 10, counters: haul.counters }) == "sword 1/1"
+  expect shown(next_odds(loot, "boss", Player { level: 10, counters: haul.counters }))
+    == "sword 1/1!rare; due rare"
 }
 
 test "one draw keeps the promises of an item and of the table that it's in" (seed: u64) {
-  haul = roll(hoard(), "boss", after_misses([("rare", 1), ("sword", 99)]), seed)
+  haul = roll(lair(), "boss", hero([("rare", 1), ("sword", 99)]), seed)
   expect drops(haul) == ["sword"] and haul.counters.values() == [0, 0]
 }
 
@@ -176,13 +166,8 @@ test "a table that an earlier draw of the roll emptied isn't drawn from" (seed: 
     ("boss", [promised("sword", 1, gives("sword")), promised("rare", 1, leads_to("rare"))]),
     ("rare", [gives("sword"), blank(each(0, 1))]),
   ])
-  haul = roll(loot, "boss", after_misses([("rare", u32.max_value())]), seed)
+  haul = roll(loot, "boss", hero([("rare", u32.max_value())]), seed)
   expect drops(haul) == ["sword"] and haul.counters["rare"] == u32.max_value()
-}
-
-fn odds_text(loot: Loot, table: Str, player: Player) -> Text {
-  outcomes = next_odds(loot, table, player).outcomes
-  outcomes.map(outcome => "{outcome.item else "-"} {outcome.chance}").join(", ")
 }
 
 fn dungeon() -> Loot {
@@ -195,27 +180,27 @@ fn dungeon() -> Loot {
 }
 
 test "the odds add up every path to an item" {
-  expect odds_text(dungeon(), "boss", newcomer()) == "coin 7/10, gem 1/10, - 1/5"
-  expect odds_text(dungeon(), "boss", Player { level: 10 })
+  expect shown(next_odds(dungeon(), "boss", hero(level: 1))) == "coin 7/10, gem 1/10, - 1/5"
+  expect shown(next_odds(dungeon(), "boss", hero()))
     == "coin 13/20, gem 3/40, sword 1/40, crown 1/20, - 1/5"
 }
 
 test "the odds leave out what the player can't get" {
-  knight = Player { level: 10, owned: Set.of(["sword"]) }
-  expect odds_text(dungeon(), "boss", knight) == "coin 13/20, gem 3/40, crown 3/40, - 1/5"
+  knight = hero(owned: ["sword"])
+  expect shown(next_odds(dungeon(), "boss", knight)) == "coin 13/20, gem 3/40, crown 3/40, - 1/5"
 
-  king = Player { level: 10, owned: Set.of(["sword", "crown"]) }
-  expect odds_text(dungeon(), "boss", king) == "coin 7/10, gem 1/10, - 1/5"
-  expect odds_text(dungeon(), each("rare", "empty"), king) == "- 1/1"
+  king = hero(owned: ["sword", "crown"])
+  expect shown(next_odds(dungeon(), "boss", king)) == "coin 7/10, gem 1/10, - 1/5"
+  expect shown(next_odds(dungeon(), each("rare", "empty"), king)) == "- 1/1"
 }
 
 test "a guarantee that's due decides the odds" {
-  expect odds_text(hoard(), "boss", after_misses([("sword", 98)])) == "- 1/1"
-  expect odds_text(hoard(), "boss", after_misses([("rare", 1)])) == "sword 1/2, crown 1/2"
+  expect shown(next_odds(lair(), "boss", hero([("sword", 98)]))) == "- 1/1"
+  expect shown(next_odds(lair(), "boss", hero([("rare", 1)])))
+    == "sword 1/2, crown 1/2!rare; due rare"
 
-  both = after_misses([("rare", 1), ("sword", 99)])
-  expect odds_text(hoard(), "boss", both) == "sword 1/1"
-  expect next_odds(hoard(), "boss", both).due == ["sword", "rare"]
+  both = hero([("rare", 1), ("sword", 99)])
+  expect shown(next_odds(lair(), "boss", both)) == "sword 1/1!sword; due sword rare"
 }
 
 test "the odds stay exact through 200 tables that have 2^200 paths" {
@@ -227,16 +212,16 @@ test "the odds stay exact through 200 tables that have 2^200 paths" {
   floors.push(Table { name: "200", entries: [gives("gem")] })
   loot = Loot.new(catalog(), floors)
   power = "1" + "0".repeat(200)
-  expect odds_text(loot, "0", newcomer()) == "gem 1/{power}, - {"9".repeat(200)}/{power}"
+  expect shown(next_odds(loot, "0", hero())) == "gem 1/{power}, - {"9".repeat(200)}/{power}"
 }
 
 test "three entries of the largest weight each have a third of the chance" {
   most = u32.max_value()
   loot = load([("rat", [gives("coin", most), gives("gem", most), blank(most)])])
-  expect odds_text(loot, "rat", newcomer()) == "coin 1/3, gem 1/3, - 1/3"
+  expect shown(next_odds(loot, "rat", hero())) == "coin 1/3, gem 1/3, - 1/3"
 
   // These are the entries that the tickets of a separate implementation of xoshiro256** fall in.
-  haul = roll(loot, "rat", newcomer(), u64.max_value(), 24)
+  haul = roll(loot, "rat", hero(), u64.max_value(), 24)
   expect haul.rolls.map(draws => "{draws[0].path[0].entry}").join("") == "121212121100110202110121"
 }
 
@@ -253,49 +238,41 @@ fn crossroads() -> List<(Str, List<Entry>)> {
 test "a tie isn't decided by the order of the tables, or by one that the roll can't reach" {
   loot = load(crossroads())
   other = load(each(crossroads().reversed(), [("rat", [leads_to("vault")])] + crossroads()))
-  expect drops(roll(other, "boss", newcomer(), 1, 20))
-    == drops(roll(loot, "boss", newcomer(), 1, 20))
+  expect drops(roll(other, "boss", hero(), 1, 20)) == drops(roll(loot, "boss", hero(), 1, 20))
 
-  tied = after_misses([("sword", 49), ("crown", 49)])
-  expect odds_text(other, "boss", tied) == odds_text(loot, "boss", tied)
-}
-
-// Loads tables of treasure, of which only the Crown is unique.
-fn treasure(tables: [(Str, List<Entry>)]) -> Loot {
-  items =
-    ["gold", "ruby", "opal", "gem", "Crown"].map(name => Item { name, is_unique: name == "Crown" })
-  Loot.new(items, tables.map(((name, entries)) => Table { name, entries }))
+  tied = hero([("sword", 49), ("crown", 49)])
+  expect shown(next_odds(other, "boss", tied)) == shown(next_odds(loot, "boss", tied))
 }
 
 test "a shorter guarantee inside a table can crowd out its other items" (seed: u64) {
-  loot = treasure([
+  loot = load([
     ("boss", [gives("gold"), promised("vault", 10, leads_to("vault", 0))]),
     ("vault", [gives("ruby", 99), promised("gem", 5, gives("gem"))]),
   ])
-  got = drops(roll(loot, "boss", newcomer(), seed, 1000))
+  got = drops(roll(loot, "boss", hero(), seed, 1000))
   expect got.size == 1000
   expect got.count(item => item == "gold") == 800 and got.count(item => item == "gem") == 200
 }
 
 test "a table's name can decide a guaranteed draw's path" {
   (name, rubies) = each(("a", 20), ("z", 0))
-  loot = treasure([
+  loot = load([
     ("boss", [gives("gold", 1_000_000_000), leads_to(name), promised("m", 5, leads_to("m"))]),
     (name, [leads_to("gems")]),
     ("m", [leads_to("gems"), gives("ruby", 1_000_000_000)]),
     ("gems", [promised("gem", 5, gives("gem"))]),
   ])
-  got = drops(roll(loot, "boss", newcomer(), 1, 100))
+  got = drops(roll(loot, "boss", hero(), 1, 100))
   expect got.count(item => item == "gem") == 20 and got.count(item => item == "ruby") == rubies
 }
 
 test "an owned name has to match exactly" (seed: u64) {
-  player = Player { level: 1, owned: Set.of(["crown", "Crown "]) }
-  expect drops(roll(treasure([("boss", [gives("Crown")])]), "boss", player, seed)) == ["Crown"]
+  player = hero(owned: ["crown", "Crown "])
+  expect drops(roll(load([("boss", [gives("Crown")])]), "boss", player, seed)) == ["Crown"]
 }
 
 test "a seed keeps its drops where no blank is in or below a guaranteed table" {
-  loot = treasure([
+  loot = load([
     ("boss", [gives("gold", 4), blank(4), promised("rare", 3, leads_to("rare"))]),
     ("rare", [gives("ruby", 2), leads_to("legend"), promised("gems", 7, leads_to("gems"))]),
     ("legend", [gives("Crown")]),
@@ -303,7 +280,7 @@ test "a seed keeps its drops where no blank is in or below a guaranteed table" {
   ])
 
   // Games rely on these, which an earlier version of the library gave.
-  expect drops(roll(loot, "boss", newcomer(), 7, 20)).join(" ")
+  expect drops(roll(loot, "boss", hero(), 7, 20)).join(" ")
     == "- gold gem opal gold gold ruby - - gem - - ruby - gold ruby opal - - ruby"
 }
 
@@ -312,57 +289,54 @@ fn boss() -> List<Entry> { [gives("gold", 9), promised("rare", 10, leads_to("rar
 
 fn ruby_or_blank() -> List<Entry> { [gives("ruby"), blank(3)] }
 
-fn with_crown(player: Player) -> Player { Player { ..player, owned: Set.of(["Crown"]) } }
-
 test "a guaranteed draw leaves out its table's blanks" (seed: u64) {
-  loot = treasure([("boss", boss()), ("rare", ruby_or_blank())])
-  player = after_misses([("rare", 9)])
+  loot = load([("boss", boss()), ("rare", ruby_or_blank())])
+  player = hero([("rare", 9)])
   haul = roll(loot, "boss", player, each(0, seed))
-  path = [Step { table: "boss", entry: 1 }, Step { table: "rare", entry: 0 }]
+  path = steps([("boss", 1), ("rare", 0)])
   expect haul.rolls == [[Draw { item: "ruby", path, guarantee: "rare" }]]
   expect haul.counters["rare"] == 0
-  expect odds_text(loot, "boss", player) == "ruby 1/1"
-  expect next_odds(loot, "boss", player).due == ["rare"]
+  expect shown(next_odds(loot, "boss", player)) == "ruby 1/1!rare; due rare"
 }
 
 test "it also leaves out inner tables' blanks, and the tables that have no item left" {
-  loot = treasure([
+  loot = load([
     ("boss", boss()),
     ("rare", [gives("ruby", 3), leads_to("legend"), blank(4)]),
     ("legend", [gives("Crown"), blank(9)]),
   ])
-  due = after_misses([("rare", 9)])
-  expect odds_text(loot, "boss", due) == "ruby 3/4, Crown 1/4"
-  expect odds_text(loot, "boss", with_crown(due)) == "ruby 1/1"
-  expect odds_text(loot, "boss", with_crown(after_misses([("rare", 0)])))
+  due = hero([("rare", 9)])
+  expect shown(next_odds(loot, "boss", due)) == "ruby 3/4, Crown 1/4!rare; due rare"
+  expect shown(next_odds(loot, "boss", hero([("rare", 9)], owned: ["Crown"])))
+    == "ruby 1/1!rare; due rare"
+  expect shown(next_odds(loot, "boss", hero([("rare", 0)], owned: ["Crown"])))
     == "gold 9/10, ruby 3/80, - 1/16"
 }
 
 test "a table's last item is certain when it's due, and then the guarantee waits" (seed: u64) {
-  loot = treasure([("boss", boss()), ("rare", [gives("Crown"), blank(3)])])
-  due = after_misses([("rare", 9)])
-  expect odds_text(loot, "boss", due) == "Crown 1/1"
+  loot = load([("boss", boss()), ("rare", [gives("Crown"), blank(3)])])
+  due = hero([("rare", 9)])
+  expect shown(next_odds(loot, "boss", due)) == "Crown 1/1!rare; due rare"
 
-  king = with_crown(due)
-  expect next_odds(loot, "boss", king).due.is_empty()
-  expect odds_text(loot, "boss", king) == "gold 9/10, - 1/10"
+  king = hero([("rare", 9)], owned: ["Crown"])
+  expect shown(next_odds(loot, "boss", king)) == "gold 9/10, - 1/10"
   expect roll(loot, "boss", king, seed, 50).counters["rare"] == 9
 }
 
 test "two tables that fall due together each give an item" (seed: u64) {
-  loot = treasure([
+  loot = load([
     ("boss", boss() + [promised("gems", 10, leads_to("gems"))]),
     ("rare", ruby_or_blank()),
     ("gems", [gives("opal"), blank()]),
   ])
-  haul = roll(loot, "boss", after_misses([("rare", 9), ("gems", 9)]), seed)
+  haul = roll(loot, "boss", hero([("rare", 9), ("gems", 9)]), seed)
   expect drops(haul) == ["ruby", "opal"] and haul.counters.values() == [0, 0]
 }
 
 test "an ordinary draw that enters a guaranteed table and gives nothing is a miss" (seed: u64) {
-  loot = treasure([("boss", boss()), ("rare", ruby_or_blank())])
-  player = after_misses([("rare", 5)])
-  expect odds_text(loot, "boss", player) == "gold 9/10, ruby 1/40, - 3/40"
+  loot = load([("boss", boss()), ("rare", ruby_or_blank())])
+  player = hero([("rare", 5)])
+  expect shown(next_odds(loot, "boss", player)) == "gold 9/10, ruby 1/40, - 3/40"
   expect drops(roll(loot, "boss", player, 10)) == ["-"]
 
   haul = roll(loot, "boss", player, each(10, seed))
@@ -370,25 +344,25 @@ test "an ordinary draw that enters a guaranteed table and gives nothing is a mis
 }
 
 test "every ten rolls in a row hold a ruby, in one call or in single calls" (seed: u64) {
-  loot = treasure([("boss", boss()), ("rare", ruby_or_blank())])
-  var singles = List<Text>(), player = newcomer()
+  loot = load([("boss", boss()), ("rare", ruby_or_blank())])
+  var singles = List<Text>(), player = hero()
   for kill in 0..100 {
     haul = roll(loot, "boss", player, seed +% u64(kill))
     singles.append(drops(haul))
     player.counters = haul.counters
   }
 
-  got = each(singles, drops(roll(loot, "boss", newcomer(), seed, 100)))
+  got = each(singles, drops(roll(loot, "boss", hero(), seed, 100)))
   expect got.size == 100
   for first in 0..=90 { expect got[first..first + 10].has("ruby") }
 }
 
 test "a table's item doesn't keep its guarantee if it comes by another path" (seed: u64) {
-  loot = treasure([
+  loot = load([
     ("boss", [gives("ruby"), promised("rare", 10, leads_to("rare", 0))]),
     ("rare", ruby_or_blank()),
   ])
-  haul = roll(loot, "boss", after_misses([("rare", 5)]), seed)
+  haul = roll(loot, "boss", hero([("rare", 5)]), seed)
   expect drops(haul) == ["ruby"] and haul.counters["rare"] == 6
 }
 

@@ -1,4 +1,7 @@
-import ./helpers { blank, draws_of, for_levels, gives, leads_to, load, promised, with_substitute }
+import ./helpers {
+  blank, draws_of, for_levels, gives, leads_to, load, hero, promised, shown, steps, took,
+  with_substitute,
+}
 import ./loot { Haul, Player, next_odds, roll }
 import ./tables { Item, Loot, Pool }
 
@@ -46,87 +49,70 @@ fn realm() -> Loot {
     ("knight", [draws_of("rack", 4)]),
     ("priest", [draws_of("throne"), draws_of("shrine")]),
   ]
-  items = ["gold", "ruby", "shard", "Crown", "Sunblade", "Mount"].map(name => Item {
-    name,
-    is_unique: name is "Crown" | "Sunblade" | "Mount",
-  })
-
-  load(tables, hoards, items)
-}
-
-fn owner(owned: [Text], counters: [(Text, u32)] = []) -> Player {
-  Player { level: 10, owned: Set.of(owned), counters: Map.of_pairs(counters) }
-}
-
-fn odds_of(name: Str, player: Player, earlier: [Draw] = [], loot: Loot = realm()) -> Text {
-  odds = next_odds(loot, name, player, earlier)
-  odds.outcomes.map(outcome => "{outcome.item else "-"} {outcome.chance}").join(", ")
-}
-
-fn steps(path: [(Text, Size)]) -> List<Step> { path.map(((table, entry)) => Step { table, entry }) }
-
-// An ordinary draw of a hoard's first pool, which takes its table's first entry.
-fn first_entry_gave(table: Text, item: Text?) -> Draw {
-  Draw { item, path: steps([(table, 0)]), pool: 0 }
+  load(tables, hoards)
 }
 
 test "a substitute takes its entry's chance, and leaves the Mount's as it was" {
-  expect odds_of("dragon", owner([])) == "gold 99/100, Crown 1/210, Sunblade 1/210, Mount 1/2100"
-  expect odds_of("dragon", owner(["Crown"]))
+  expect shown(next_odds(realm(), "dragon", hero()))
+    == "gold 99/100, Crown 1/210, Sunblade 1/210, Mount 1/2100"
+  expect shown(next_odds(realm(), "dragon", hero(owned: ["Crown"])))
     == "gold 99/100, shard 1/210, Sunblade 1/210, Mount 1/2100"
 }
 
 test "a substitute's path ends at its entry" {
   loot = realm()
-  firsts =
-    List.filled_by(2000, seed => roll(loot, "dragon", owner(["Crown"]), u64(seed)).rolls[0][0])
+  firsts = List.filled_by(
+    2000,
+    seed => roll(loot, "dragon", hero(owned: ["Crown"]), u64(seed)).rolls[0][0],
+  )
   shards = Set.of(firsts.filter(draw => draw.item == "shard"))
   expect shards.keys() == [Draw { item: "shard", path: steps([("dragon", 1), ("legend", 0)]) }]
 }
 
 test "the odds list a substitute once, however many entries give it" {
-  expect odds_of("dragon", owner(["Crown", "Sunblade"])) == "gold 99/100, shard 1/105, Mount 1/2100"
-  expect odds_of("dragon", owner(["Crown", "Sunblade", "Mount"])) == "gold 99/100, shard 1/100"
+  expect shown(next_odds(realm(), "dragon", hero(owned: ["Crown", "Sunblade"])))
+    == "gold 99/100, shard 1/105, Mount 1/2100"
+  expect shown(next_odds(realm(), "dragon", hero(owned: ["Crown", "Sunblade", "Mount"])))
+    == "gold 99/100, shard 1/100"
 }
 
 test "an entry's guarantee forces its own item, and never its substitute" (seed: u64) {
   path = steps([("dragon", 1), ("legend", 0)])
-  expect roll(realm(), "dragon", owner([], [("crown", 49)]), seed).rolls
+  expect roll(realm(), "dragon", hero([("crown", 49)]), seed).rolls
     == [[Draw { item: "Crown", path, guarantee: "crown" }]]
 
-  player = owner(["Crown"], [("crown", 49)])
-  expect next_odds(realm(), "dragon", player).due.is_empty()
-  expect odds_of("dragon", player) == "gold 99/100, shard 1/210, Sunblade 1/210, Mount 1/2100"
+  player = hero([("crown", 49)], owned: ["Crown"])
+  expect shown(next_odds(realm(), "dragon", player))
+    == "gold 99/100, shard 1/210, Sunblade 1/210, Mount 1/2100"
   haul = roll(realm(), each("dragon", "legend"), player, seed)
   expect haul.rolls[0][0].guarantee is none and haul.counters == player.counters
 }
 
 test "nor does one that was due, once an earlier pool has given its item" (seed: u64) {
-  haul = roll(realm(), "priest", owner([], [("crown", 7)]), seed, 2)
+  haul = roll(realm(), "priest", hero([("crown", 7)]), seed, 2)
   expect haul.rolls.flat_map(draws => draws.map(draw => draw.item else "-"))
     == ["Crown", "gold", "shard", "gold"]
   expect haul.counters["crown"] == 0
 }
 
 test "a substitute begins with the draw after its entry's item drops" (seed: u64) {
-  (crown, shard) = (first_entry_gave("throne", "Crown"), first_entry_gave("throne", "shard"))
-  expect roll(realm(), "king", owner([]), seed).rolls == [[crown, shard, shard]]
-  expect odds_of("king", owner([])) == "Crown 1/1"
-  expect odds_of("king", owner([]), [crown]) == "shard 1/1"
-  expect odds_of("king", owner([]), [crown, shard]) == "shard 1/1"
-  expect odds_of("king", owner([]), [shard]) fails :impossible(0)
-  expect odds_of("king", owner([]), [
+  (crown, shard) = (took(0, "throne", 0, "Crown"), took(0, "throne", 0, "shard"))
+  expect roll(realm(), "king", hero(), seed).rolls == [[crown, shard, shard]]
+  expect shown(next_odds(realm(), "king", hero())) == "0: Crown 1/1"
+  expect shown(next_odds(realm(), "king", hero(), [crown])) == "0: shard 1/1"
+  expect shown(next_odds(realm(), "king", hero(), [crown, shard])) == "0: shard 1/1"
+  expect next_odds(realm(), "king", hero(), [shard]) fails :impossible(0)
+  expect next_odds(realm(), "king", hero(), [
     crown,
-    each(crown, first_entry_gave("throne", none)),
+    each(crown, took(0, "throne", 0, none)),
   ]) fails :impossible(1)
 }
 
 test "a table that can give a substitute has an item left, which keeps its guarantee" (seed: u64) {
-  expect odds_of("cave", owner(["Crown"])) == "gold 1/2, ruby 1/8, - 3/8"
+  expect shown(next_odds(realm(), "cave", hero(owned: ["Crown"]))) == "gold 1/2, ruby 1/8, - 3/8"
 
-  player = owner(["Crown"], [("vault", 2)])
-  expect odds_of("cave", player) == "ruby 1/1"
-    and next_odds(realm(), "cave", player).guarantee == "vault"
+  player = hero([("vault", 2)], owned: ["Crown"])
+  expect shown(next_odds(realm(), "cave", player)) == "ruby 1/1!vault; due vault"
   haul = roll(realm(), "cave", player, seed)
   path = steps([("cave", 1), ("vault", 0)])
   expect haul.rolls == [[Draw { item: "ruby", path, guarantee: "vault" }]]
@@ -134,9 +120,9 @@ test "a table that can give a substitute has an item left, which keeps its guara
 }
 
 test "a substitute keeps another entry's guarantee on it, and has its entry's levels" {
-  player = owner(["Crown"], [("ruby", 2)])
-  expect odds_of("mine", player) == "gold 1/2, ruby 1/2"
-  expect odds_of("mine", Player { ..player, level: 9 }) == "gold 2/3, ruby 1/3"
+  player = hero([("ruby", 2)], owned: ["Crown"])
+  expect shown(next_odds(realm(), "mine", player)) == "gold 1/2, ruby 1/2"
+  expect shown(next_odds(realm(), "mine", Player { ..player, level: 9 })) == "gold 2/3, ruby 1/3"
 
   var seen = Set<Text>()
   for seed in 0..100 {
@@ -149,29 +135,32 @@ test "a substitute keeps another entry's guarantee on it, and has its entry's le
 }
 
 test "each entry for an item has its own substitute, or none" {
-  expect odds_of("crowns", owner([])) == "Crown 1/1"
-  expect odds_of("crowns", owner(["Crown", "shard"])) == "ruby 1/2, shard 1/2"
+  expect shown(next_odds(realm(), "crowns", hero())) == "Crown 1/1"
+  expect shown(next_odds(realm(), "crowns", hero(owned: ["Crown", "shard"])))
+    == "ruby 1/2, shard 1/2"
 }
 
 test "a unique substitute drops once, and then its entry gives nothing" (seed: u64) {
   items: List<Text?> = ["Crown", "Sunblade", none, none]
-  draws = items.map(item => first_entry_gave("rack", item))
-  expect roll(realm(), "knight", owner([]), seed).rolls == [draws]
-  expect odds_of("knight", owner([]), draws[..3]) == "- 1/1"
-  expect odds_of("knight", owner([]), [draws[0], draws[2]]) fails :impossible(1)
-  expect odds_of("knight", owner([]), [draws[0], draws[1], draws[1]]) fails :impossible(2)
+  draws = items.map(item => took(0, "rack", 0, item))
+  expect roll(realm(), "knight", hero(), seed).rolls == [draws]
+  expect shown(next_odds(realm(), "knight", hero(), draws[..3])) == "0: - 1/1"
+  expect next_odds(realm(), "knight", hero(), [draws[0], draws[2]]) fails :impossible(1)
+  expect next_odds(realm(), "knight", hero(), [draws[0], draws[1], draws[1]]) fails :impossible(2)
 }
 
 test "that entry keeps its weight, and doesn't go on to its substitute's substitute" {
-  expect odds_of("armory", owner([])) == "Crown 1/3, Sunblade 1/3, Mount 1/3"
-  expect odds_of("armory", owner(["Sunblade"])) == "Crown 2/3, Mount 1/3"
-  expect odds_of("armory", owner(["Sunblade", "Crown"])) == "Mount 1/3, - 2/3"
-  expect odds_of("castle", owner(["Sunblade", "Crown"])) == "gold 1/2, - 1/2"
+  expect shown(next_odds(realm(), "armory", hero())) == "Crown 1/3, Sunblade 1/3, Mount 1/3"
+  expect shown(next_odds(realm(), "armory", hero(owned: ["Sunblade"]))) == "Crown 2/3, Mount 1/3"
+  expect shown(next_odds(realm(), "armory", hero(owned: ["Sunblade", "Crown"])))
+    == "Mount 1/3, - 2/3"
+  expect shown(next_odds(realm(), "castle", hero(owned: ["Sunblade", "Crown"])))
+    == "gold 1/2, - 1/2"
 }
 
 test "a guaranteed draw leaves that entry out, and waits if there's no other" (seed: u64) {
-  player = owner(["Crown", "Sunblade"], [("rack", 2), ("armory", 2)])
-  expect odds_of("castle", player) == "Mount 1/1"
+  player = hero([("rack", 2), ("armory", 2)], owned: ["Crown", "Sunblade"])
+  expect shown(next_odds(realm(), "castle", player)) == "Mount 1/1!armory; due armory"
 
   haul = roll(realm(), "castle", player, seed)
   path = steps([("castle", 2), ("armory", 2)])
@@ -181,18 +170,12 @@ test "a guaranteed draw leaves that entry out, and waits if there's no other" (s
 
 test "entries that share an owned unique substitute give nothing, until a guarantee is due" {
   legends = ["Crown", "Sunblade"].map(name => with_substitute("Title", gives(name, 10)))
-  loot = load(
-    [
-      ("dragon", [gives("gold", 99), promised("legend", 20, leads_to("legend"))]),
-      ("legend", legends + [gives("Mount")]),
-    ],
-    items: ["gold", "Crown", "Sunblade", "Mount", "Title"].map(name => Item {
-      name,
-      is_unique: name != "gold",
-    }),
-  )
-
+  loot = load([
+    ("dragon", [gives("gold", 99), promised("legend", 20, leads_to("legend"))]),
+    ("legend", legends + [gives("Mount")]),
+  ])
   owned: List<Text> = ["Crown", "Sunblade", "Title"]
-  expect odds_of("dragon", owner(owned), loot: loot) == "gold 99/100, Mount 1/2100, - 1/105"
-  expect odds_of("dragon", owner(owned, [("legend", 19)]), loot: loot) == "Mount 1/1"
+  expect shown(next_odds(loot, "dragon", hero([], owned))) == "gold 99/100, Mount 1/2100, - 1/105"
+  expect shown(next_odds(loot, "dragon", hero([("legend", 19)], owned)))
+    == "Mount 1/1!legend; due legend"
 }
