@@ -1,6 +1,9 @@
+// Tests hoards, and the odds of each draw in a roll that has several.
+
 import ./helpers { blank, draws_of, gives, hero, leads_to, load, promised, shown, told, took }
-import ./loot { Haul, Odds, Player, next_odds, roll }
-import ./tables { Entry, Item, Loot, Pool, Step }
+import ./loot { Haul, next_odds, roll }
+import ./tables { Entry, Loot, Pool }
+import ./visits { Draw }
 
 fn realm() -> Loot {
   crown = promised("crown", 5, gives("Crown"))
@@ -30,6 +33,8 @@ fn realm() -> Loot {
   ]
   load(tables, hoards)
 }
+
+// Rolling a hoard
 
 fn pools_of(haul: Haul) -> List<Int> { haul.rolls[0].map(draw => draw.pool else -1) }
 fn given(haul: Haul, item: Str) -> Int { haul.rolls[0].count(draw => draw.item == item) }
@@ -133,6 +138,8 @@ test "a hoard of one open pool of one draw gives the same drops as its table" (s
   in_pool = of_table.rolls.map(draws => draws.map(draw => Draw { ..draw, pool: 1 }))
   expect roll(realm(), "miser", hero(), seed, 12) == Haul { ..of_table, rolls: in_pool }
 }
+
+// The odds partway through a roll
 
 fn gold() -> Draw { took(0, "purse", 0, "gold") }
 fn potion() -> Draw { took(1, "treasure", 0, "potion") }
