@@ -1,7 +1,9 @@
 // Tests guarantees and their counters, on rolls of a table. hoards.tests has them in hoards.
 
-import ./helpers { blank, drops, for_levels, gives, hero, leads_to, load, promised, shown, steps }
-import ./loot { Player, next_odds, roll }
+import ./helpers {
+  blank, drops, for_levels, gives, hero, leads_to, load, promised, shown, steps, told,
+}
+import ./loot { Player, UnknownTable, next_odds, roll }
 import ./visits { Draw }
 
 // Guarantees on items
@@ -56,6 +58,34 @@ test "entries that share a counter count one miss, and give one drop" (seed: u64
   loot = load([("rat", entries)])
   expect drops(roll(loot, "rat", hero(), seed, 3)) == ["-", "-", "gem"]
   expect drops(roll(loot, "rat", hero([("gem", 8)]), seed)) == ["gem"]
+}
+
+// The Crown is promised within 1,000 rats or 10 bosses, under one counter.
+fn rat_and_boss() -> Loot {
+  load([
+    ("rat", [gives("gold"), promised("crown", 1000, gives("Crown", 0))]),
+    ("boss", [gives("gold"), promised("crown", 10, gives("Crown", 0))]),
+  ])
+}
+
+test "misses on one table earn the shorter promise of another with the same counter" (seed: u64) {
+  loot = rat_and_boss()
+  rats = roll(loot, "rat", hero(), seed, 9)
+  expect drops(rats) == List.filled(9, "gold") and rats.counters == hero([("crown", 9)]).counters
+
+  player = Player { ..hero(), counters: rats.counters }
+  expect shown(next_odds(loot, "rat", player)) == "gold 1/1"
+  expect shown(next_odds(loot, "boss", player)) == "Crown 1/1!crown; due crown"
+
+  haul = roll(loot, "boss", player, seed)
+  expect drops(haul) == ["Crown"] and haul.counters["crown"] == 0
+}
+
+test "a call for no rolls leaves a due counter alone, and still checks the name" (seed: u64) {
+  player = hero([("crown", 9)])
+  haul = roll(rat_and_boss(), "boss", player, seed, 0)
+  expect haul.rolls.is_empty() and haul.counters == player.counters
+  expect roll(rat_and_boss(), "bosss", player, seed, 0) fails UnknownTable { name: "bosss" }
 }
 
 // Guarantees on tables
@@ -214,6 +244,16 @@ test "a shorter guarantee inside a table can crowd out its other items" (seed: u
   got = drops(roll(loot, "boss", hero(), seed, 1000))
   expect got.size == 1000
   expect got.count(item => item == "gold") == 800 and got.count(item => item == "gem") == 200
+}
+
+test "a table whose only item is guaranteed, and of weight 0, has no counter" (seed: u64) {
+  loot = load([
+    ("boss", [gives("gold"), promised("vault", 3, leads_to("vault", 0))]),
+    ("vault", [promised("gem", 50, gives("gem", 0))]),
+  ])
+  haul = roll(loot, "boss", hero(), seed, 50)
+  expect haul.rolls.map(draws => told(draws)) == List<Text>.filled(49, "gold") + ["gem!gem"]
+  expect haul.counters == hero([("gem", 0)]).counters
 }
 
 // Ties between guarantees, and between paths

@@ -1,7 +1,7 @@
 // Tests entries that give a substitute for a unique item that the player owns.
 
 import ./helpers {
-  blank, draws_of, for_levels, gives, hero, leads_to, load, promised, shown, steps, took,
+  blank, draws_of, for_levels, gives, hero, leads_to, load, promised, shown, steps, told, took,
   with_substitute,
 }
 import ./loot { Player, next_odds, roll }
@@ -130,6 +130,26 @@ test "a substitute keeps another entry's guarantee on it, and has its entry's le
   }
 
   expect seen.keys().sorted() == ["entry 0: gold 3", "entry 1: ruby 0", "entry 2: ruby 0"]
+}
+
+test "it keeps that guarantee only on a roll that counts toward it" (seed: u64) {
+  loot = load(
+    [
+      ("tomb", [with_substitute("ruby", gives("Crown"))]),
+      ("mine", [gives("gold"), promised("ruby", 5, gives("ruby", 0))]),
+    ],
+    [
+      ("tomb first", [draws_of("tomb"), draws_of("mine")]),
+      ("mine first", [draws_of("mine"), draws_of("tomb")]),
+    ],
+  )
+  (name, draws, misses) = each(
+    ("tomb", "ruby", 4),
+    ("tomb first", "0: ruby, 1: gold", 0),
+    ("mine first", "0: ruby!ruby, 1: ruby", 0),
+  )
+  haul = roll(loot, name, hero([("ruby", 4)], owned: ["Crown"]), seed)
+  expect told(haul.rolls[0]) == draws and haul.counters["ruby"] == misses
 }
 
 test "each entry for an item has its own substitute, or none" {
