@@ -3,8 +3,7 @@
 #include <cmath>
 #include <limits>
 
-#include "check.hpp"
-#include "loot.hpp"
+#include "helpers.hpp"
 
 using namespace loot;
 using std::string, std::to_string;
@@ -74,7 +73,7 @@ void seeds() {
     for (const auto &draws : loot.roll("rat", {1}, seed, 24).rolls) taken += to_string(draws[0].path[0].entry);
     return taken;
   };
-  CHECK(entries_taken(UINT64_MAX) == "121212121100110202110121");  // The same as in loot.tests.
+  CHECK(entries_taken(UINT64_MAX) == "121212121100110202110121");  // The same as in odds.tests.
 
   std::set<string> different;
   for (uint64_t seed : edges<uint64_t>()) CHECK(different.insert(entries_taken(seed)).second);
@@ -88,16 +87,6 @@ void counts_and_positions() {
   std::vector<Entry> entries(many, nothing(0));
   entries.push_back(item("gem", 1));
   CHECK(one_table(entries).roll("rat", {1}, 0).rolls[0][0].path[0].entry == many);
-}
-
-template <class Call>
-bool is_refused(Call call) {
-  try {
-    (void)call();
-  } catch (const std::invalid_argument &) {
-    return true;
-  }
-  return false;
 }
 
 // A draw that's passed back has to have just the positions that it came with.
@@ -116,7 +105,8 @@ void positions_in_earlier_draws() {
     *other_pool.pool += offset;
     other_entry.path[0].entry += offset;
     for (const Draw &draw : {other_pool, other_entry}) {
-      CHECK(is_refused([&] { return loot.next_odds("nest", {1}, {draw}); }) == (offset != 0));
+      string error = error_of([&] { return loot.next_odds("nest", {1}, {draw}); });
+      CHECK(offset == 0 ? error.empty() : is_refusal(error));
     }
   }
 }
@@ -124,7 +114,7 @@ void positions_in_earlier_draws() {
 // Each parameter takes the number exactly if its type can hold that, and otherwise refuses it.
 template <class Number>
 void exact_or_refused(Number number, bool fits_u32, bool fits_i64) {
-  auto expect = [&](bool fits, auto call) { CHECK(fits ? Number(call()) == number : is_refused(call)); };
+  auto expect = [&](bool fits, auto call) { CHECK(fits ? Number(call()) == number : is_refusal(error_of(call))); };
   expect(fits_u32, [&] { return item("gem", number).weight; });
   expect(fits_u32, [&] { return table("rat", number).weight; });
   expect(fits_u32, [&] { return nothing(number).weight; });

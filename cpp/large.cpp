@@ -3,8 +3,7 @@
 #include <cmath>
 #include <random>
 
-#include "check.hpp"
-#include "loot.hpp"
+#include "helpers.hpp"
 
 using namespace loot;
 using std::to_string;

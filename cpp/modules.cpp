@@ -4,7 +4,7 @@
 #include <future>
 #include <random>
 
-#include "check.hpp"
+#include "helpers.hpp"
 #include "module.hpp"
 
 using namespace loot;
@@ -27,40 +27,6 @@ class Plugin {
   void *handle_;
 };
 
-string text(const Haul &haul) {
-  string text;
-  for (const auto &draws : haul.rolls) {
-    for (const Draw &draw : draws) {
-      if (draw.pool) text += to_string(*draw.pool) + ":";
-      for (const Step &step : draw.path) text += step.table + to_string(step.entry) + " ";
-      text += draw.item.value_or("-") + (draw.guarantee ? "!" + *draw.guarantee : "") + ",";
-    }
-    text += ";";
-  }
-  for (const auto &[name, misses] : haul.counters) text += " " + name + "=" + to_string(misses);
-  return text;
-}
-
-string text(const Odds &odds) {
-  string text = odds.pool ? to_string(*odds.pool) + ":" : "";
-  for (const auto &[item, chance] : odds.outcomes) {
-    text += item.value_or("-") + " " + chance.numerator + "/" + chance.denominator + ";";
-  }
-  for (const string &counter : odds.due) text += " " + counter;
-  return text + (odds.guarantee ? "!" + *odds.guarantee : "");
-}
-
-template <class Call>
-string answer_of(Call call) {
-  try {
-    return text(call());
-  } catch (const std::invalid_argument &error) {
-    return string("refused: ") + error.what();
-  } catch (const std::runtime_error &error) {
-    return string("stopped: ") + error.what();
-  }
-}
-
 void an_owned_crown_never_drops(const Module &loader, const Module &caller, int relics) {
   std::vector<Item> items = {{"gold"}, {"Crown", true}};
   for (int i = 0; i < relics; i++) items.push_back({"relic " + to_string(i), true});
@@ -71,8 +37,8 @@ void an_owned_crown_never_drops(const Module &loader, const Module &caller, int 
     CHECK(text(caller.roll(loot, "boss", king, seed, 1)) == "boss0 gold,;");
     CHECK(text(caller.roll(loot, "boss", newcomer, seed, 1)) == text(loader.roll(loot, "boss", newcomer, seed, 1)));
   }
-  CHECK(text(caller.next_odds(loot, "boss", king, {})) == "gold 1/1;");
-  CHECK(text(caller.next_odds(loot, "boss", newcomer, {})) == "gold 1/2;Crown 1/2;");
+  CHECK(text(caller.next_odds(loot, "boss", king, {})) == "gold 1/1");
+  CHECK(text(caller.next_odds(loot, "boss", newcomer, {})) == "gold 1/2, Crown 1/2");
 }
 
 void nine_guarantees_are_counted_and_kept(const Module &loader, const Module &caller) {
@@ -106,11 +72,11 @@ Loot caves(const Module &loader) {
 }
 
 void nine_tables_are_found(const Loot &caves, const Module &caller) {
-  CHECK(answer_of([&] { return caller.roll(caves, "boss", {10}, 0, 1); }) == "boss0 gold,;");
+  CHECK(text(caller.roll(caves, "boss", {10}, 0, 1)) == "boss0 gold,;");
   Haul chest = caller.roll(caves, "chest", {10}, 0, 1);
   CHECK(text(chest) == "0:boss0 gold,0:boss0 gold,0:boss0 gold,;");
-  CHECK(text(caller.next_odds(caves, "chest", {10}, {chest.rolls[0][0], chest.rolls[0][1]})) == "0:gold 1/1;");
-  CHECK(answer_of([&] { return caller.roll(caves, "bosss", {10}, 0, 1); }) == "refused: there's no table called 'bosss'");
+  CHECK(text(caller.next_odds(caves, "chest", {10}, {chest.rolls[0][0], chest.rolls[0][1]})) == "0: gold 1/1");
+  CHECK(error_of([&] { return caller.roll(caves, "bosss", {10}, 0, 1); }) == "refused: there's no table called 'bosss'");
 }
 
 // A game with every feature, and with from a few to a few hundred of each kind of name.
@@ -173,16 +139,18 @@ class RandomGame {
       if (below(10) == 0) name += below(2) == 0 ? "?" : "\xE9";
       Player hero = player();
       std::vector<Draw> earlier;
-      all += answer_of([&] {
+      string drops, odds;
+      all += error_of([&] {
         Haul haul = caller.roll(loot, name, hero, call, 1 + below(3));
         earlier = haul.rolls[0];
-        return haul;
+        drops = text(haul);
       });
 
       // The odds are refused after all of the roll's draws, and now and then after an altered one.
       earlier.resize(below(earlier.size() + 1));
       if (!earlier.empty() && below(5) == 0) earlier.back().item = one_of(items_).name;
-      all += answer_of([&] { return caller.next_odds(loot, name, hero, earlier); });
+      all += error_of([&] { odds = text(caller.next_odds(loot, name, hero, earlier)); });
+      all += drops + odds;
     }
     return all;
   }

@@ -2,25 +2,17 @@
 #include <algorithm>
 #include <random>
 
-#include "check.hpp"
-#include "loot.hpp"
+#include "helpers.hpp"
 
 using namespace loot;
 using std::string, std::to_string;
 
 namespace {
 
-template <class Call>
-string error_of(Call call) {
-  try {
-    (void)call();
-  } catch (const std::runtime_error &error) {
-    return error.what();
-  }
-  return "";
-}
+const string latin_1 = "\xE9p\xE9" "e";
 
-const string latin_1 = "\xE9p\xE9" "e", complaint = R"( isn't UTF-8: '\xE9p\xE9e')";
+// The error for that name, when it's given as `what`.
+string complaint(const string &what) { return "stopped: " + what + R"( isn't UTF-8: '\xE9p\xE9e')"; }
 
 void a_call_says_which_name_is_bad() {
   std::vector<Item> items = {{"gold"}, {"Crown", true}};
@@ -28,35 +20,35 @@ void a_call_says_which_name_is_bad() {
   Loot loot(items, {{"boss", {item("gold", 1), item("Crown", 1)}}});
 
   auto both_say = [&](const string &table, const Player &player, const string &what) {
-    CHECK(error_of([&] { return loot.roll(table, player, 0); }) == what + complaint);
-    CHECK(error_of([&] { return loot.next_odds(table, player); }) == what + complaint);
+    CHECK(error_of([&] { return loot.roll(table, player, 0); }) == complaint(what));
+    CHECK(error_of([&] { return loot.next_odds(table, player); }) == complaint(what));
   };
   both_say("boss", {10, {latin_1}}, "an owned item");
   both_say("boss", {10, {}, {{latin_1, 1}}}, "a player's counter");
   both_say(latin_1, {10}, "the table or hoard to roll");
   CHECK(error_of([&] { return loot.next_odds("boss", {10}, {{latin_1, {{"boss", 0}}, {}}}); }) ==
-        "earlier draw 0: its item" + complaint);
+        complaint("earlier draw 0: its item"));
 
-  auto [outcomes, due] = loot.next_odds("boss", {10, {"épée"}});
-  CHECK(outcomes.size() == 2 && outcomes[0].item == "gold" && outcomes[1].item == "Crown");
-  for (const auto &[item, chance] : outcomes) CHECK(chance.numerator == "1" && chance.denominator == "2");
+  // The calls that stopped have lost nothing.
+  CHECK(text(loot.next_odds("boss", {10, {"épée"}})) == "gold 1/2, Crown 1/2");
+  CHECK(text(loot.roll("boss", {10, {"Crown"}}, 0)) == "boss0 gold,;");
 }
 
 void loading_says_which_name_is_bad() {
-  CHECK(error_of([] { return Loot({{latin_1}}, {}); }) == "an item's name" + complaint);
-  CHECK(error_of([] { return Loot({}, {{latin_1, {}}}); }) == "a table's name" + complaint);
-  CHECK(error_of([] { return Loot({}, {}, {{latin_1, {}}}); }) == "a hoard's name" + complaint);
+  CHECK(error_of([] { return Loot({{latin_1}}, {}); }) == complaint("an item's name"));
+  CHECK(error_of([] { return Loot({}, {{latin_1, {}}}); }) == complaint("a table's name"));
+  CHECK(error_of([] { return Loot({}, {}, {{latin_1, {}}}); }) == complaint("a hoard's name"));
   CHECK(error_of([] { return Loot({}, {}, {{"chest", {pool(latin_1, 3)}}}); }) ==
-        "pool 0 of hoard 'chest': its table" + complaint);
+        complaint("pool 0 of hoard 'chest': its table"));
 
   auto refusal = [](const Entry &entry) {
     return error_of([&] { return Loot({{"gold"}, {"Crown", true}}, {{"boss", {item("gold", 1), entry}}}); });
   };
   const string where = "entry 1 of table 'boss': ";
-  CHECK(refusal(item(latin_1, 1)) == where + "its item" + complaint);
-  CHECK(refusal(table(latin_1, 1)) == where + "its table" + complaint);
-  CHECK(refusal(item("Crown", 1).guaranteed(latin_1, 5)) == where + "its counter" + complaint);
-  CHECK(refusal(item("Crown", 1).with_substitute(latin_1)) == where + "its substitute" + complaint);
+  CHECK(refusal(item(latin_1, 1)) == complaint(where + "its item"));
+  CHECK(refusal(table(latin_1, 1)) == complaint(where + "its table"));
+  CHECK(refusal(item("Crown", 1).guaranteed(latin_1, 5)) == complaint(where + "its counter"));
+  CHECK(refusal(item("Crown", 1).with_substitute(latin_1)) == complaint(where + "its substitute"));
 }
 
 struct Name {
@@ -158,7 +150,7 @@ void any_bad_name_is_found_and_shown() {
     for (const auto &[place, what] : names) {
       Name name = random_bad_name(random);
       *place = name.bytes;
-      string message = what + " isn't UTF-8: '" + name.shown + "'";
+      string message = "stopped: " + what + " isn't UTF-8: '" + name.shown + "'";
       for_odds.insert(message);
       if (what.find("earlier draw") == string::npos) for_roll.insert(message);
     }
@@ -173,9 +165,9 @@ void a_second_guarantee_says_which_name_is_bad() {
   auto refusal = [](const string &name, const string &first, const string &second) {
     return error_of([&] { return item(name, 1).guaranteed(first, 5).guaranteed(second, 50); });
   };
-  CHECK(refusal(latin_1, "a", "b") == R"(the entry for item '\xE9p\xE9e': its item)" + complaint);
-  CHECK(refusal("Crown", latin_1, "b") == "the entry for item 'Crown': its counter" + complaint);
-  CHECK(refusal("Crown", "a", latin_1) == "the entry for item 'Crown': its counter" + complaint);
+  CHECK(refusal(latin_1, "a", "b") == complaint(R"(the entry for item '\xE9p\xE9e': its item)"));
+  CHECK(refusal("Crown", latin_1, "b") == complaint("the entry for item 'Crown': its counter"));
+  CHECK(refusal("Crown", "a", latin_1) == complaint("the entry for item 'Crown': its counter"));
 }
 
 }  // namespace

@@ -2,8 +2,7 @@
 #include <future>
 #include <random>
 
-#include "check.hpp"
-#include "loot.hpp"
+#include "helpers.hpp"
 
 using namespace loot;
 
@@ -20,54 +19,19 @@ Loot dungeon() {
               {{"dragon", {pool("rat", 1).up_to_level(5), pool("boss", 2).from_level(3), pool("rare", 1).from_level(3)}}});
 }
 
-std::string text(const Odds &odds) {
-  std::string text;
-  for (const auto &[item, chance] : odds.outcomes) {
-    text += item.value_or("-") + " " + chance.numerator + "/" + chance.denominator + "; ";
-  }
-  return text;
-}
-
-std::string text(const Haul &haul) {
-  std::string text;
-  for (const auto &draws : haul.rolls) {
-    for (const Draw &draw : draws) {
-      for (const Step &step : draw.path) text += step.table + std::to_string(step.entry) + " ";
-      text += draw.item.value_or("-") + (draw.guarantee ? "!" + *draw.guarantee : "") + ",";
-    }
-    text += ";";
-  }
-  return text;
-}
-
-template <class Error, class Call>
-std::string message_of(Call call) {
-  try {
-    call();
-  } catch (const Error &error) {
-    return error.what();
-  }
-  return "";
-}
-
 void odds_follow_the_player(const Loot &loot) {
-  CHECK(text(loot.next_odds("boss", {9})) == "coin 2/3; - 1/3; ");
-  CHECK(text(loot.next_odds("boss", {10})) == "coin 3/5; gem 1/15; épée 1/30; - 3/10; ");
-  CHECK(text(loot.next_odds("boss", {31, {"épée"}})) == "gem 1/4; - 3/4; ");
+  CHECK(text(loot.next_odds("boss", {9})) == "coin 2/3, - 1/3");
+  CHECK(text(loot.next_odds("boss", {10})) == "coin 3/5, gem 1/15, épée 1/30, - 3/10");
+  CHECK(text(loot.next_odds("boss", {31, {"épée"}})) == "gem 1/4, - 3/4");
   CHECK(loot.next_odds("boss", {9}).outcomes[0].chance.approximate == 2.0 / 3.0);
 
-  Odds due = loot.next_odds("boss", {10, {}, {{"sword", 19}}});
-  CHECK(text(due) == "épée 1/1; " && due.due == std::vector<std::string>{"sword"});
+  CHECK(text(loot.next_odds("boss", {10, {}, {{"sword", 19}}})) == "épée 1/1!sword; due sword");
 }
 
 void a_haul_has_drops_paths_and_counters(const Loot &loot) {
   Haul forced = loot.roll("boss", {10, {}, {{"sword", 19}, {"retired", UINT32_MAX}}}, UINT64_MAX);
-  CHECK(text(forced) == "boss1 rare1 épée!sword,;");
-  CHECK(forced.counters == Counters{{"sword", 0}, {"retired", UINT32_MAX}});
-
-  Haul three = loot.roll("rat", {1}, 0, 3);
-  CHECK(text(three) == "rat0 -,;rat1 coin!a,rat2 gem!b,;rat0 -,;");
-  CHECK(three.counters == Counters{{"a", 1}, {"b", 1}});
+  CHECK(text(forced) == "boss1 rare1 épée!sword,; retired=4294967295 sword=0");
+  CHECK(text(loot.roll("rat", {1}, 0, 3)) == "rat0 -,;rat1 coin!a,rat2 gem!b,;rat0 -,; a=1 b=1");
   CHECK(loot.roll("rat", {1}, 0, 0).rolls.empty());
 }
 
@@ -87,12 +51,9 @@ void a_guaranteed_table_gives_an_item() {
   Loot loot({{"gold"}, {"ruby"}}, {{"boss", {item("gold", 9), table("rare", 1).guaranteed("rare", 10)}},
                                    {"rare", {item("ruby", 1), nothing(3)}}});
   Player due{1, {}, {{"rare", 9}}};
-  CHECK(text(loot.next_odds("boss", due)) == "ruby 1/1; ");
-  Haul forced = loot.roll("boss", due, 0);
-  CHECK(text(forced) == "boss1 rare0 ruby!rare,;" && forced.counters == Counters{{"rare", 0}});
-
-  Haul missed = loot.roll("boss", {1, {}, {{"rare", 5}}}, 10);
-  CHECK(text(missed) == "boss1 rare1 -,;" && missed.counters == Counters{{"rare", 6}});
+  CHECK(text(loot.next_odds("boss", due)) == "ruby 1/1!rare; due rare");
+  CHECK(text(loot.roll("boss", due, 0)) == "boss1 rare0 ruby!rare,; rare=0");
+  CHECK(text(loot.roll("boss", {1, {}, {{"rare", 5}}}, 10)) == "boss1 rare1 -,; rare=6");
 }
 
 void a_chest_shows_the_odds_before_each_draw(const Loot &loot) {
@@ -103,15 +64,15 @@ void a_chest_shows_the_odds_before_each_draw(const Loot &loot) {
     CHECK(haul.counters == Counters{{"a", has_coin ? 0 : 1}, {"b", 1}, {"sword", 0}});
 
     std::vector<Draw> shown;
-    std::string all;
+    std::vector<std::string> all;
     for (const Draw &draw : haul.rolls[0]) {
       Odds odds = loot.next_odds("dragon", due, shown);
       CHECK(odds.pool == draw.pool && odds.guarantee == draw.guarantee);
-      CHECK(odds.due == std::vector<std::string>{"sword"});
-      all += std::to_string(*odds.pool) + (odds.guarantee ? "!" + *odds.guarantee : "") + " " + text(odds);
+      all.push_back(text(odds));
       shown.push_back(draw);
     }
-    CHECK(all == "0 - 1/1; 1 coin 2/3; - 1/3; 1 coin 2/3; - 1/3; 2!sword épée 1/1; ");
+    CHECK(all == std::vector<std::string>{"0: - 1/1; due sword", "1: coin 2/3, - 1/3; due sword",
+                                          "1: coin 2/3, - 1/3; due sword", "2: épée 1/1!sword; due sword"});
   }
 
   // Neither a table nor a hoard with no pool open gives a pool.
@@ -123,12 +84,12 @@ void a_chest_shows_the_odds_before_each_draw(const Loot &loot) {
 
 void odds_after_impossible_draws_are_refused(const Loot &loot) {
   auto refusal = [&](const std::vector<Draw> &earlier) {
-    return message_of<std::invalid_argument>([&] { (void)loot.next_odds("dragon", {5}, earlier); });
+    return error_of([&] { return loot.next_odds("dragon", {5}, earlier); });
   };
   Draw blank{std::nullopt, {{"rat", 0}}, std::nullopt, 0};
   CHECK(refusal({blank}) == "");
-  CHECK(refusal({blank, blank}) == "draw 1 isn't one that this player's roll could have made");
-  CHECK(refusal(loot.roll("dragon", {5}, 0).rolls[0]) == "the roll makes no draw after these");
+  CHECK(refusal({blank, blank}) == "refused: draw 1 isn't one that this player's roll could have made");
+  CHECK(refusal(loot.roll("dragon", {5}, 0).rolls[0]) == "refused: the roll makes no draw after these");
 }
 
 // These are ways in which a game could use a draw and its odds before there were hoards.
@@ -147,22 +108,21 @@ void an_owned_item_gives_way_to_its_substitute() {
   Entry crown = item("Crown", 1).with_substitute("shard").from_level(10).guaranteed("crown", 50);
   Loot loot({{"shard"}, {"Crown", true}}, {{"throne", {crown}}}, {{"king", {pool("throne", 3)}}});
   Haul haul = loot.roll("king", {10}, 0);
-  CHECK(text(haul) == "throne0 Crown,throne0 shard,throne0 shard,;");
-  CHECK(text(loot.next_odds("king", {10})) == "Crown 1/1; ");
-  CHECK(text(loot.next_odds("king", {10}, {haul.rolls[0][0]})) == "shard 1/1; ");
-  CHECK(message_of<std::invalid_argument>([&] { (void)loot.next_odds("king", {10}, {haul.rolls[0][1]}); }) ==
-        "draw 0 isn't one that this player's roll could have made");
+  CHECK(text(haul) == "0:throne0 Crown,0:throne0 shard,0:throne0 shard,; crown=0");
+  CHECK(text(loot.next_odds("king", {10})) == "0: Crown 1/1");
+  CHECK(text(loot.next_odds("king", {10}, {haul.rolls[0][0]})) == "0: shard 1/1");
+  CHECK(error_of([&] { return loot.next_odds("king", {10}, {haul.rolls[0][1]}); }) ==
+        "refused: draw 0 isn't one that this player's roll could have made");
 
-  Haul owned = loot.roll("throne", {10, {"Crown"}, {{"crown", 49}}}, 0);
-  CHECK(text(owned) == "throne0 shard,;" && owned.counters == Counters{{"crown", 49}});
+  CHECK(text(loot.roll("throne", {10, {"Crown"}, {{"crown", 49}}}, 0)) == "throne0 shard,; crown=49");
 }
 
 void a_bad_substitute_is_refused_with_its_entry() {
   auto refusal = [](const Entry &entry) {
-    return message_of<std::invalid_argument>(
+    return error_of(
         [&] { Loot({{"gold"}, {"shard"}, {"Crown", true}}, {{"dragon", {nothing(1), entry}}, {"legend", {}}}); });
   };
-  const std::string where = "entry 1 of table 'dragon': ";
+  const std::string where = "refused: entry 1 of table 'dragon': ";
   for (std::string name : {"shrad", "", "legend"}) {
     CHECK(refusal(item("Crown", 1).with_substitute(name)) ==
           where + "there's no item called '" + name + "' to be its substitute");
@@ -180,23 +140,21 @@ Loot boss_with(std::vector<Entry> entries) {
 
 void a_second_guarantee_under_another_counter_is_refused() {
   auto refusal = [](const Entry &entry) {
-    return message_of<std::invalid_argument>([&] { boss_with({entry.guaranteed("a", 5).guaranteed("b", 50)}); });
+    return error_of([&] { boss_with({entry.guaranteed("a", 5).guaranteed("b", 50)}); });
   };
   const std::string reason =
       ": it's guaranteed under 'a', and can't also be under 'b'. For both, use a second entry of weight 0";
-  CHECK(refusal(item("Crown", 1)) == "the entry for item 'Crown'" + reason);
-  CHECK(refusal(table("vault", 1)) == "the entry for table 'vault'" + reason);
-  CHECK(refusal(nothing(1)) == "the entry for nothing" + reason);
+  CHECK(refusal(item("Crown", 1)) == "refused: the entry for item 'Crown'" + reason);
+  CHECK(refusal(table("vault", 1)) == "refused: the entry for table 'vault'" + reason);
+  CHECK(refusal(nothing(1)) == "refused: the entry for nothing" + reason);
 }
 
 void a_promise_may_be_replaced_or_have_a_second_entry() {
   Loot shortened = boss_with({item("Crown", 1).guaranteed("a", 50).guaranteed("a", 5)});
-  Odds odds = shortened.next_odds("boss", {10, {}, {{"a", 4}}});
-  CHECK(text(odds) == "Crown 1/1; " && odds.guarantee == "a");
+  CHECK(text(shortened.next_odds("boss", {10, {}, {{"a", 4}}})) == "Crown 1/1!a; due a");
 
   Loot both = boss_with({item("Crown", 1).guaranteed("a", 5), item("Crown", 0).guaranteed("b", 50)});
-  Haul haul = both.roll("boss", {10, {}, {{"a", 4}, {"b", 20}}}, 0);
-  CHECK(text(haul) == "boss1 Crown!a,;" && haul.counters == Counters{{"a", 0}, {"b", 0}});
+  CHECK(text(both.roll("boss", {10, {}, {{"a", 4}, {"b", 20}}}, 0)) == "boss1 Crown!a,; a=0 b=0");
 }
 
 // However an entry is built, it's refused for having two counters, or else the last promise that it
@@ -226,8 +184,8 @@ void no_way_of_building_an_entry_loses_a_promise() {
         CHECK(loot.roll("boss", {10, {}, {{counter, within - 1}}}, 0).rolls[0][0].guarantee == counter);
       }
     };
-    bool is_refused = message_of<std::invalid_argument>(build) != "";
-    CHECK(is_refused == (promised.size() > 1));
+    std::string error = error_of(build);
+    CHECK(promised.size() > 1 ? is_refusal(error) : error.empty());
   }
 }
 
@@ -241,52 +199,46 @@ void entries_are_built_and_unpacked_without_substitutes() {
 }
 
 void mistakes_throw_and_lose_nothing(const Loot &loot) {
-  using std::invalid_argument;
-  CHECK(message_of<invalid_argument>([] { Loot({}, {{"rat", {item("con", 1)}}}); }) ==
-        "entry 0 of table 'rat': there's no item called 'con'");
-  CHECK(message_of<invalid_argument>([] { Loot({}, {{"a", {table("b", 1)}}, {"b", {table("a", 1)}}}); }) ==
-        "these tables lead back to themselves: a, b");
-  CHECK(message_of<invalid_argument>([&] { (void)loot.roll("bat", {1}, 0); }) == "there's no table called 'bat'");
-  CHECK(message_of<invalid_argument>([] { (void)Loot({}, {}).next_odds("", {1}); }) == "there's no table called ''");
-
-  CHECK(message_of<std::runtime_error>([] { Loot({{"\xff"}}, {}); }) != "");
-  CHECK(message_of<std::runtime_error>([&] { (void)loot.roll("\xff", {1}, 0); }) != "");
-  CHECK(message_of<std::runtime_error>([&] { (void)loot.roll("rat", {1, {"\xff"}}, 0); }) != "");
-  CHECK(text(loot.roll("rat", {1}, 0)) == "rat0 -,;");
+  CHECK(error_of([] { Loot({}, {{"rat", {item("con", 1)}}}); }) ==
+        "refused: entry 0 of table 'rat': there's no item called 'con'");
+  CHECK(error_of([] { Loot({}, {{"a", {table("b", 1)}}, {"b", {table("a", 1)}}}); }) ==
+        "refused: these tables lead back to themselves: a, b");
+  CHECK(error_of([&] { return loot.roll("bat", {1}, 0); }) == "refused: there's no table called 'bat'");
+  CHECK(error_of([] { return Loot({}, {}).next_odds("", {1}); }) == "refused: there's no table called ''");
+  CHECK(text(loot.roll("rat", {1}, 0)) == "rat0 -,; a=1 b=1");
 }
 
 void a_bad_hoard_is_refused_by_name() {
   auto refusal = [](const Hoard &hoard, const Entry &entry = nothing(1)) {
-    return message_of<std::invalid_argument>([&] { Loot({}, {{"purse", {entry}}}, {hoard}); });
+    return error_of([&] { Loot({}, {{"purse", {entry}}}, {hoard}); });
   };
   CHECK(refusal({"dragon", {pool("purse", 1), pool("purse", 1000).from_level(5).up_to_level(5)}}) == "");
-  CHECK(refusal({"purse", {}}) == "hoard 'purse' has the name of a table or of another hoard");
+  CHECK(refusal({"purse", {}}) == "refused: hoard 'purse' has the name of a table or of another hoard");
   CHECK(refusal({"dragon", {pool("purse", 1), pool("pouch", 1)}}) ==
-        "pool 1 of hoard 'dragon': there's no table called 'pouch'");
+        "refused: pool 1 of hoard 'dragon': there's no table called 'pouch'");
   CHECK(refusal({"dragon", {pool("purse", 1).from_level(5).up_to_level(4)}}) ==
-        "pool 0 of hoard 'dragon': its lowest level is above its highest");
+        "refused: pool 0 of hoard 'dragon': its lowest level is above its highest");
   CHECK(refusal({"dragon", {pool("dragon", 1)}}) ==
-        "pool 0 of hoard 'dragon': it leads to 'dragon', which is a hoard and not a table");
+        "refused: pool 0 of hoard 'dragon': it leads to 'dragon', which is a hoard and not a table");
   CHECK(refusal({"dragon", {}}, table("dragon", 1)) ==
-        "entry 0 of table 'purse': it leads to 'dragon', which is a hoard and not a table");
+        "refused: entry 0 of table 'purse': it leads to 'dragon', which is a hoard and not a table");
   for (int64_t draws : {int64_t(-1), int64_t(0), int64_t(1001), (int64_t(1) << 32) + 1}) {
     CHECK(refusal({"dragon", {pool("purse", draws)}}) ==
-          "pool 0 of hoard 'dragon': it has " + std::to_string(draws) + " draws, and may have from 1 to 1000");
+          "refused: pool 0 of hoard 'dragon': it has " + std::to_string(draws) + " draws, and may have from 1 to 1000");
   }
 }
 
 void a_negative_or_fractional_weight_is_refused() {
-  using std::invalid_argument;
-  CHECK(message_of<invalid_argument>([] { item("gem", -1); }) == "-1 isn't a whole number from 0 to 4294967295");
-  CHECK(message_of<invalid_argument>([] { item("gem", 0.5); }) == "0.5 isn't a whole number from 0 to 4294967295");
+  CHECK(error_of([] { item("gem", -1); }) == "refused: -1 isn't a whole number from 0 to 4294967295");
+  CHECK(error_of([] { item("gem", 0.5); }) == "refused: 0.5 isn't a whole number from 0 to 4294967295");
 }
 
 void a_loot_still_works_after_a_move() {
   Loot first = dungeon(), second = std::move(first), third({}, {});
   third = std::move(second);
   for (const Loot *loot : {&first, &second, &third}) {
-    CHECK(text(loot->roll("rat", {1}, 0)) == "rat0 -,;");
-    CHECK(text(loot->next_odds("rat", {1})) == "- 1/1; ");
+    CHECK(text(loot->roll("rat", {1}, 0)) == "rat0 -,; a=1 b=1");
+    CHECK(text(loot->next_odds("rat", {1})) == "- 1/1");
   }
 }
 
