@@ -11,19 +11,24 @@ cxx="c++ -std=c++17 -O1 -Wall -Wextra -Werror -pthread"
 # The layer between C++ and the library mustn't narrow a number without saying so.
 $cxx -Wconversion -Wsign-conversion -isystem $out -c cpp/loot.cpp -o $out/loot.o
 
-build() { $cxx "cpp/$1.cpp" $out/loot.o $out/loot_rt.o $out/loot_try.o $out/libloot.a -o "$out/$1"; }
+run() {
+  program=$out/$(basename "$1" .cpp)
+  $cxx -Icpp "$1" $out/loot.o $out/loot_rt.o $out/loot_try.o $out/libloot.a -o "$program"
+  "$program"
+}
 
-build tests
-$out/tests
+# These take longer to build than to run, so they go side by side.
+started=
+for subject in rolls guarantees hoards substitutes types crossing names; do
+  run cpp/tests/$subject.cpp &
+  started="$started $!"
+done
 
-build crossing
-$out/crossing
+status=0
+for job in $started; do wait "$job" || status=1; done
+[ $status = 0 ]
 
-build names
-$out/names
+run cpp/demo.cpp > $out/demo.txt
+diff cpp/demo.txt $out/demo.txt
 
-build demo
-$out/demo | diff cpp/demo.txt -
-
-build large
-$out/large
+run cpp/tests/large.cpp

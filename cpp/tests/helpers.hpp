@@ -59,3 +59,16 @@ std::string error_of(Call call) {
 }
 
 inline bool is_refusal(const std::string &error) { return error.rfind("refused: ", 0) == 0; }
+
+// A small game. Its definitions are gone when this returns, so the library has to have kept its
+// own copy.
+inline loot::Loot dungeon() {
+  using namespace loot;
+  return Loot({{"coin"}, {"gem"}, {"épée", true}},
+              {
+                  {"rare", {item("gem", 2), item("épée", 1).guaranteed("sword", 20)}},
+                  {"boss", {item("coin", 6).up_to_level(30), table("rare", 1).from_level(10), nothing(3)}},
+                  {"rat", {nothing(1), item("coin", 0).guaranteed("a", 2), item("gem", 0).guaranteed("b", 2)}},
+              },
+              {{"dragon", {pool("rat", 1).up_to_level(5), pool("boss", 2).from_level(3), pool("rare", 1).from_level(3)}}});
+}
