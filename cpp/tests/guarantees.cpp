@@ -30,7 +30,16 @@ void a_guaranteed_table_gives_an_item() {
 
 Loot boss_with(std::vector<Entry> entries) {
   entries.insert(entries.begin(), item("gold", 1'000'000'000));
-  return Loot({{"gold"}, {"Crown", true}}, {{"boss", entries}, {"vault", {item("Crown", 1)}}});
+  return Loot({{"gold"}, {"ruby"}, {"gem"}, {"Crown", true}}, {{"boss", entries}, {"vault", {item("Crown", 1)}}});
+}
+
+void a_bad_guarantee_is_refused_with_its_entry() {
+  auto refusal = [](const std::vector<Entry> &entries) { return error_of([&] { boss_with(entries); }); };
+  CHECK(refusal({nothing(1).guaranteed("a", 5)}) ==
+        "refused: entry 1 of table 'boss': it has a guarantee, but gives nothing");
+  CHECK(refusal({item("ruby", 1).guaranteed("a", 0)}) == "refused: entry 1 of table 'boss': it's guaranteed within 0 rolls");
+  CHECK(refusal({item("ruby", 1).guaranteed("a", 5), item("gem", 1).guaranteed("a", 5)}) ==
+        "refused: entry 2 of table 'boss': the counter 'a' already counts misses of something else");
 }
 
 void a_second_guarantee_under_another_counter_is_refused() {
@@ -50,6 +59,17 @@ void a_promise_may_be_replaced_or_have_a_second_entry() {
 
   Loot both = boss_with({item("Crown", 1).guaranteed("a", 5), item("Crown", 0).guaranteed("b", 50)});
   CHECK(text(both.roll("boss", {10, {}, {{"a", 4}, {"b", 20}}}, 0)) == "boss1 Crown!a,; a=0 b=0");
+}
+
+void assigning_to_the_member_replaces_or_clears_a_guarantee() {
+  Entry crown = item("Crown", 0).guaranteed("a", 5);
+  crown.guarantee = Guarantee{"b", 50};
+  Loot loot = boss_with({crown});
+  CHECK(text(loot.next_odds("boss", {10, {}, {{"a", 4}}})) == "gold 1/1");
+  CHECK(text(loot.next_odds("boss", {10, {}, {{"b", 49}}})) == "Crown 1/1!b; due b");
+
+  crown.guarantee.reset();
+  CHECK(text(boss_with({crown.guaranteed("c", 7)}).next_odds("boss", {10, {}, {{"c", 6}}})) == "Crown 1/1!c; due c");
 }
 
 // However an entry is built, it's refused for having two counters, or else the last promise that it
@@ -90,7 +110,9 @@ int main() {
   Loot loot = dungeon();
   every_player_gets_one_sword_in_time(loot);
   a_guaranteed_table_gives_an_item();
+  a_bad_guarantee_is_refused_with_its_entry();
   a_second_guarantee_under_another_counter_is_refused();
   a_promise_may_be_replaced_or_have_a_second_entry();
+  assigning_to_the_member_replaces_or_clears_a_guarantee();
   no_way_of_building_an_entry_loses_a_promise();
 }

@@ -41,6 +41,15 @@ void odds_after_impossible_draws_are_refused(const Loot &loot) {
   CHECK(refusal(loot.roll("dragon", {5}, 0).rolls[0]) == "refused: the roll makes no draw after these");
 }
 
+void a_position_that_no_list_can_have_is_refused_too() {
+  Loot loot({{"gold"}}, {{"boss", {item("gold", 1)}}}, {{"chest", {pool("boss", 2)}}});
+  auto odds_after = [&](size_t entry) { return loot.next_odds("chest", {10}, {{"gold", {{"boss", entry}}, {}, 0}}); };
+  const size_t largest = size_t(1) << 56;
+  CHECK(text(odds_after(0)) == "0: gold 1/1");
+  CHECK(error_of([&] { return odds_after(largest); }) == "refused: draw 0 isn't one that this player's roll could have made");
+  CHECK(error_of([&] { return odds_after(largest + 1); }) == "refused: no draw has the position 72057594037927937");
+}
+
 void a_bad_hoard_is_refused_by_name() {
   auto refusal = [](const Hoard &hoard, const Entry &entry = nothing(1)) {
     return error_of([&] { Loot({}, {{"purse", {entry}}}, {hoard}); });
@@ -67,5 +76,6 @@ int main() {
   Loot loot = dungeon();
   a_chest_shows_the_odds_before_each_draw(loot);
   odds_after_impossible_draws_are_refused(loot);
+  a_position_that_no_list_can_have_is_refused_too();
   a_bad_hoard_is_refused_by_name();
 }

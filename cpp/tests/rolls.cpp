@@ -21,6 +21,13 @@ void a_haul_has_drops_paths_and_counters(const Loot &loot) {
   CHECK(loot.roll("rat", {1}, 0, 0).rolls.empty());
 }
 
+void a_call_for_no_rolls_keeps_the_counters_and_checks_the_name() {
+  Loot loot({{"gold"}, {"Crown", true}}, {{"boss", {item("gold", 1), item("Crown", 0).guaranteed("crown", 10)}}});
+  Player due{10, {}, {{"crown", 9}}};
+  CHECK(text(loot.roll("boss", due, 0, 0)) == " crown=9");
+  CHECK(error_of([&] { return loot.roll("bosss", due, 0, 0); }) == "refused: there's no table called 'bosss'");
+}
+
 void mistakes_throw_and_lose_nothing(const Loot &loot) {
   CHECK(error_of([] { Loot({}, {{"rat", {item("con", 1)}}}); }) ==
         "refused: entry 0 of table 'rat': there's no item called 'con'");
@@ -29,6 +36,11 @@ void mistakes_throw_and_lose_nothing(const Loot &loot) {
   CHECK(error_of([&] { return loot.roll("bat", {1}, 0); }) == "refused: there's no table called 'bat'");
   CHECK(error_of([] { return Loot({}, {}).next_odds("", {1}); }) == "refused: there's no table called ''");
   CHECK(text(loot.roll("rat", {1}, 0)) == "rat0 -,; a=1 b=1");
+}
+
+void a_repeated_name_is_refused() {
+  CHECK(error_of([] { Loot({{"gold"}, {"gold"}}, {}); }) == "refused: there are two items called 'gold'");
+  CHECK(error_of([] { Loot({}, {{"boss", {}}, {"boss", {}}}); }) == "refused: there are two tables called 'boss'");
 }
 
 void a_negative_or_fractional_weight_is_refused() {
@@ -42,6 +54,8 @@ int main() {
   Loot loot = dungeon();
   odds_follow_the_player(loot);
   a_haul_has_drops_paths_and_counters(loot);
+  a_call_for_no_rolls_keeps_the_counters_and_checks_the_name();
   mistakes_throw_and_lose_nothing(loot);
+  a_repeated_name_is_refused();
   a_negative_or_fractional_weight_is_refused();
 }

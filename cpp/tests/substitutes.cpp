@@ -18,6 +18,12 @@ void an_owned_item_gives_way_to_its_substitute() {
   CHECK(text(loot.roll("throne", {10, {"Crown"}, {{"crown", 49}}}, 0)) == "throne0 shard,; crown=49");
 }
 
+void a_second_substitute_replaces_the_first() {
+  Entry crown = item("Crown", 1).with_substitute("gem").with_substitute("ruby");
+  Loot loot({{"gold"}, {"ruby"}, {"gem"}, {"Crown", true}}, {{"boss", {item("gold", 1), crown}}});
+  CHECK(text(loot.next_odds("boss", {10, {"Crown"}})) == "gold 1/2, ruby 1/2");
+}
+
 void a_bad_substitute_is_refused_with_its_entry() {
   auto refusal = [](const Entry &entry) {
     return error_of(
@@ -38,5 +44,6 @@ void a_bad_substitute_is_refused_with_its_entry() {
 
 int main() {
   an_owned_item_gives_way_to_its_substitute();
+  a_second_substitute_replaces_the_first();
   a_bad_substitute_is_refused_with_its_entry();
 }
