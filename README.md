@@ -126,7 +126,7 @@ These hold for any tables and hoards that load, any player and any seed. *Eligib
 - **The odds are never refused partway through a real kill.** For a table or hoard that exists, they're refused only if the draws that you pass break the rules of a roll, or already make a whole roll. Those are always refused.
 - **The odds add up to exactly one,** counting the chance of nothing.
 
-The claims are on `roll` and `next_odds` in loot.stet, and turns.stet has the rules of a roll that they refer to. Those about several calls, or two players' odds, are in proved.stet.
+The claims are on `roll` and `next_odds` in loot.stet, and spec/standings.stet has the rules of a roll that they refer to. Those about several calls, or two players' odds, are in proved.stet.
 
 ### Where the proofs stop
 - They cover the calls that return. Indexes and sums are checked at run time, and so are two answers from Stet's own libraries that the proofs rely on: the order of the tables, on loading, and that a common divisor leaves no remainder, on every call for odds. If such a check failed, the call would throw.

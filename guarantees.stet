@@ -2,8 +2,8 @@
 
 import ./routes { Place, is_for_level }
 import ./tables { Entry, Guarantee, Loot, Target }
-import ./turns { Standing, goes_before, is_owed }
 import ./visits { Visit }
+import ./spec/standings { Standing, goes_before, is_owed }
 
 // The number of misses in a row, by the name of a guarantee's counter. One that's absent is 0.
 pub type Counters = Map<Text, u32>

@@ -3,12 +3,12 @@
 
 import ./chances { Chances, Share, Tickets, Worth, worth_of_one }
 import ./fractions { Fraction, Ratio, add_over, equal_through }
-import ./lottery { total_weight }
 import ./pools { draws_on }
-import ./situations { Situation, has_same_items }
 import ./tables { Loot, Target }
 import ./visits { DrawKind, Visit, ending }
-import ./ways { all_ways, is_mean, is_settled, never_gives_nothing, ways_to, weighted_ways }
+import ./spec/lottery { total_weight }
+import ./spec/situations { Situation, has_same_items }
+import ./spec/ways { all_ways, is_mean, is_settled, never_gives_nothing, ways_to, weighted_ways }
 
 // One way for a draw to end. No item means that the player gets nothing.
 pub data Outcome { item: Text?, chance: Fraction }

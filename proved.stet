@@ -4,16 +4,16 @@ import random
 
 import ./guarantees { Counters, Promise, misses }
 import ./loot { Haul, Player, UnknownTable, next_odds, roll }
-import ./lottery { drawn }
 import ./odds { Outcome, are_exact }
 import ./pools { source_called }
-import ./rules { are_fair, is_eligible, one_fair_roll, standing_at, total_given }
-import ./situations { Situation }
-import ./substitutes { always_has_substitute, gains, is_bystander, keeps_ways }
 import ./tables { Entry, Loot, Target }
-import ./turns { Standing, has_arrived, is_owed }
 import ./visits { Draw }
-import ./ways { all_ways, was_possible, ways_to }
+import ./spec/lottery { drawn }
+import ./spec/rules { are_fair, is_eligible, one_fair_roll, standing_at, total_given }
+import ./spec/situations { Situation }
+import ./spec/standings { Standing, has_arrived, is_owed }
+import ./spec/substitutes { always_has_substitute, gains, is_bystander, keeps_ways }
+import ./spec/ways { all_ways, was_possible, ways_to }
 
 // The odds that I'm shown are the odds that I get, for every draw of a kill.
 pub proof fn odds_are_of_the_next_draw(

@@ -3,14 +3,14 @@
 import random
 
 import ./guarantees { Counters, Promise, are_in_order, count_roll, eligible, standing_of }
-import ./lottery { drawn, left_after }
 import ./pools { draws_on }
 import ./tables { Loot, Target }
-import ./turns {
+import ./visits { Draw, Visit, copies, is_collected, times_given }
+import ./spec/lottery { drawn, left_after }
+import ./spec/standings {
   Standing, allows, begins_with, collects, counts_misses, draws_one_more, goes_before, has_arrived,
   is_fair_roll, is_never_early, is_on_time, is_only_turn, is_owed, keeps_to_pools, stays_settled,
 }
-import ./visits { Draw, Visit, copies, is_collected, times_given }
 
 // What a roll does next.
 pub type Turn =

@@ -3,11 +3,11 @@
 
 import random
 
-import ./lottery { drawn, holds_ticket, left_after, pick, prize, total_weight }
 import ./pools { Plan, Source, draws_on }
 import ./routes { Place, Routes, entry_of, is_for_level, is_path, way_through }
-import ./situations { Situation, entries_of, has_same_items, position_of }
 import ./tables { Entry, Loot, Step, Target }
+import ./spec/lottery { drawn, holds_ticket, left_after, pick, total_weight }
+import ./spec/situations { Situation, entries_of, has_same_items, position_of }
 
 // One trip down through the tables.
 pub data Draw {

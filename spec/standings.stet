@@ -2,14 +2,14 @@
 
 import random
 
-import ./guarantees { Counters, Promise, misses, promises_item }
+import ../guarantees { Counters, Promise, misses, promises_item }
+import ../pools { Source }
+import ../rolls { Turn }
+import ../routes { Place, is_for_level, way_through }
+import ../tables { Target }
+import ../visits { Draw, ending, last_entry, times_given }
 import ./lottery { drawn, left_after }
-import ./pools { Source }
-import ./rolls { Turn }
-import ./routes { Place, is_for_level, way_through }
 import ./situations { Situation, position_of, stays_empty }
-import ./tables { Target }
-import ./visits { Draw, ending, last_entry, times_given }
 
 // A player who's about to roll `source`.
 pub spec data Standing { source: Source, situation: Situation, counters: Counters }

@@ -1,15 +1,15 @@
 // The rules that `roll` is proved to keep. None of this is built into the library.
 
-import ./guarantees { Counters, misses, promises_item }
-import ./loot { Player }
-import ./pools { source_called }
+import ../guarantees { Counters, misses, promises_item }
+import ../loot { Player }
+import ../pools { source_called }
+import ../tables { Entry, Loot }
+import ../visits { Draw, copies, ending, last_entry, times_given }
 import ./situations { Situation }
-import ./tables { Entry, Loot }
-import ./turns {
+import ./standings {
   Standing, collects, counts_misses, ends_as_its_entry_does, fills_pools, is_fair_roll,
   is_never_early, is_on_time, keeps_item_promises,
 }
-import ./visits { Draw, copies, ending, last_entry, times_given }
 
 pub spec fn total_given(rolls: [List<Draw>], item: Str) -> Int {
   rolls.sum(draws => times_given(draws, item))

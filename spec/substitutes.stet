@@ -1,9 +1,9 @@
 // Shows, for claims, that substitutes leave the other items' chances alone. No weight changes when
 // the player gains the item, so the same tickets still lead to each of those.
 
+import ../tables { Entry, Loot, Target }
 import ./lottery { prize, total_weight }
 import ./situations { Situation, entries_of, position_of }
-import ./tables { Entry, Loot, Target }
 import ./ways { all_ways, tickets_at, ways_to }
 
 pub spec fn always_has_substitute(loot: Loot, item: Text) -> Bool {

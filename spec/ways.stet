@@ -4,10 +4,10 @@
 
 import random
 
+import ../tables { Entry, Target }
+import ../visits { ending }
 import ./lottery { drawn, pick, prize, total_weight }
 import ./situations { Situation, entries_of, position_of }
-import ./tables { Entry, Target }
-import ./visits { ending }
 
 // A table that has nothing for the player is given one ticket, which no entry holds.
 pub spec fn tickets_at(situation: Situation, at: Int) -> Int {

@@ -3,8 +3,8 @@
 
 import random
 
+import ../tables { Entry, Target }
 import ./situations { Situation, entries_of, position_of }
-import ./tables { Entry, Target }
 
 pub spec fn total_weight(situation: Situation, entries: [Entry]) -> Int {
   claim result >= 0
