@@ -1,10 +1,10 @@
 // Tests guarantees and their counters, on rolls of a table. hoards.tests has them in hoards.
 
+import ./draws { Draw }
 import ./helpers {
   blank, drops, for_levels, gives, hero, leads_to, load, promised, shown, steps, told,
 }
 import ./loot { Player, UnknownTable, next_odds, roll }
-import ./visits { Draw }
 
 // Guarantees on items
 

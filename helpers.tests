@@ -1,8 +1,8 @@
 // Short ways to write tables, players and answers in tests.
 
+import ./draws { Draw }
 import ./loot { Haul, Odds, Player }
 import ./tables { Entry, Guarantee, Hoard, Item, Loot, Pool, Step, Table }
-import ./visits { Draw }
 
 pub fn gives(name: Str, weight: u32 = 1) -> Entry { Entry { target: :item(name), weight } }
 pub fn leads_to(name: Str, weight: u32 = 1) -> Entry { Entry { target: :table(name), weight } }

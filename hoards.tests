@@ -1,9 +1,9 @@
 // Tests hoards, and the odds of each draw in a roll that has several.
 
+import ./draws { Draw }
 import ./helpers { blank, draws_of, gives, hero, leads_to, load, promised, shown, told, took }
 import ./loot { Haul, next_odds, roll }
 import ./tables { Entry, Loot, Pool }
-import ./visits { Draw }
 
 fn realm() -> Loot {
   crown = promised("crown", 5, gives("Crown"))

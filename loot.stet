@@ -4,13 +4,14 @@
 import big
 import random
 
+import ./draws { Draw }
 import ./fractions { Fraction }
 import ./guarantees { Counters, Promise, standing_of }
 import ./odds { Outcome, are_exact, outcomes_from, total_chance }
 import ./pools { Source }
 import ./rolls { BadDraws, replay, roll_once }
 import ./tables { BadTables, Loot, Pool }
-import ./visits { Draw, Visit }
+import ./visits { Visit }
 import ./spec/rules {
   History, are_fair, blanks_lose_no_misses, forces_only_items, gains_a_miss_at_most, goes_on,
   has_collected, has_full_pools, has_no_second_copy, has_right_substitutes, has_true_paths,

@@ -3,12 +3,12 @@
 
 import random
 
+import ./draws { Draw }
 import ./helpers { catalog }
 import ./loot { Odds, Player, approximate, next_odds, roll }
 import ./odds { Outcome }
 import ./rolls { BadDraws }
 import ./tables { Entry, Guarantee, Hoard, Loot, Pool, Step, Table, Target }
-import ./visits { Draw }
 
 type Model { tables: List<Table>, hoards: List<Hoard>, player: Player }
 

@@ -2,10 +2,12 @@
 // chance on to its entries, so the work grows with the number of entries and not of paths.
 
 import ./chances { Chances, Share, Tickets, Worth, worth_of_one }
+import ./draws { DrawKind }
 import ./fractions { Fraction, Ratio, add_over, equal_through }
 import ./pools { draws_on }
 import ./tables { Loot, Target }
-import ./visits { DrawKind, Visit, ending }
+import ./visits { Visit }
+import ./spec/drops { ending }
 import ./spec/lottery { total_weight }
 import ./spec/situations { Situation, has_same_items }
 import ./spec/ways { all_ways, is_mean, is_settled, never_gives_nothing, ways_to, weighted_ways }

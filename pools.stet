@@ -1,8 +1,8 @@
 // Works out which of a roll's pools are open at one level, and which tables they lead to.
 
+import ./draws { Draw }
 import ./routes { Routes, can_reach, is_for_level, is_rising, reaches_on }
 import ./tables { Loot, Pool, Target }
-import ./visits { Draw }
 import ./spec/situations { position_of }
 
 // What's rolled. A table is rolled as one pool of one draw.

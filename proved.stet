@@ -2,16 +2,17 @@
 
 import random
 
+import ./draws { Draw }
 import ./guarantees { Counters, Promise, misses }
 import ./loot { Haul, Player, UnknownTable, next_odds, roll }
 import ./odds { Outcome, are_exact }
 import ./pools { source_called }
 import ./tables { Entry, Loot, Target }
-import ./visits { Draw }
+import ./spec/drops { has_arrived, total_given }
 import ./spec/lottery { drawn }
-import ./spec/rules { are_fair, is_eligible, one_fair_roll, standing_at, total_given }
+import ./spec/rules { are_fair, is_eligible, one_fair_roll, standing_at }
 import ./spec/situations { Situation }
-import ./spec/standings { Standing, has_arrived, is_owed }
+import ./spec/standings { Standing, is_owed }
 import ./spec/substitutes { always_has_substitute, gains, is_bystander, keeps_ways }
 import ./spec/ways { all_ways, was_possible, ways_to }
 

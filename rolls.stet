@@ -2,14 +2,17 @@
 
 import random
 
+import ./draws { Draw }
 import ./guarantees { Counters, Promise, are_in_order, count_roll, eligible, standing_of }
 import ./pools { draws_on }
 import ./tables { Loot, Target }
-import ./visits { Draw, Visit, copies, is_collected, times_given }
+import ./visits { Visit, is_collected }
+import ./spec/drops { brings, copies, has_arrived, times_given }
 import ./spec/lottery { drawn, left_after }
+import ./spec/paths { is_true }
 import ./spec/standings {
-  Standing, allows, begins_with, collects, counts_misses, draws_one_more, goes_before, has_arrived,
-  is_fair_roll, is_never_early, is_on_time, is_only_turn, is_owed, keeps_to_pools, stays_settled,
+  Standing, allows, begins_with, collects, counts_misses, draws_one_more, goes_before, is_fair_roll,
+  is_never_early, is_on_time, is_only_turn, is_owed, keeps_to_pools, stays_settled,
 }
 
 // What a roll does next.
@@ -219,7 +222,7 @@ fn Roll.record(edit self, loot: Loot, take draw: Draw) {
 // An item arrives when it drops, and a table when a draw chooses from it and ends in an item.
 fn note_arrivals(loot: Loot, draw: Draw, edit arrived: Set<Target>) {
   claim every target: Target {
-    is_new = loot.guaranteed.has(target) and draw.brings(target)
+    is_new = loot.guaranteed.has(target) and brings(draw, target)
     arrived.has(target) == ((old arrived).has(target) or is_new)
   }
 
@@ -281,7 +284,7 @@ pub fn replay(edit visit: Visit, counters: Counters, draws: [Draw]) -> Roll fail
 
 // Whether the draw's path is true, and it gives an item if a guarantee forced it.
 pub spec fn is_sound(draw: Draw, standing: Standing) -> Bool {
-  draw.is_true(standing.situation.loot, standing.situation.level, standing.source.start(draw.pool))
+  is_true(draw, standing.situation.loot, standing.situation.level, standing.source.start(draw.pool))
     and (draw.guarantee is none or draw.item is not none)
 }
 
@@ -290,7 +293,7 @@ fn Turn.draw(self, edit visit: Visit, edit rng: random.Rng) -> Draw {
   spec now = standing_of(old visit, Map())
   claim is_collected(result, old visit, visit) and is_sound(result, now)
   claim allows(now.source, now.situation, self, result)
-  claim if self is :guaranteed(promise) { result.brings(promise.target) }
+  claim if self is :guaranteed(promise) { brings(result, promise.target) }
   spec situation = now.situation_for([], result.guarantee)
   spec start = now.start(result.pool, result.guarantee)
   claim result.item == drawn(situation, start, old rng)

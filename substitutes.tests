@@ -1,12 +1,12 @@
 // Tests entries that give a substitute for a unique item that the player owns.
 
+import ./draws { Draw }
 import ./helpers {
   blank, draws_of, for_levels, gives, hero, leads_to, load, promised, shown, steps, told, took,
   with_substitute,
 }
 import ./loot { Player, next_odds, roll }
 import ./tables { Entry, Loot, Pool }
-import ./visits { Draw }
 
 fn realm() -> Loot {
   crown_or_shard = with_substitute("shard", gives("Crown"))

@@ -3,101 +3,14 @@
 
 import random
 
+import ./draws { Draw, DrawKind }
 import ./pools { Plan, Source, draws_on }
-import ./routes { Place, Routes, entry_of, is_for_level, is_path, way_through }
+import ./routes { Place, Routes, entry_of, is_for_level, way_through }
 import ./tables { Entry, Loot, Step, Target }
+import ./spec/drops { brings, copies, ending }
 import ./spec/lottery { drawn, holds_ticket, left_after, pick, total_weight }
+import ./spec/paths { is_left_to_chance, is_path_for, is_possible, is_true }
 import ./spec/situations { Situation, entries_of, has_same_items, position_of }
-
-// One trip down through the tables.
-pub data Draw {
-  // None if the player got nothing.
-  item: Text?,
-  // The entries that were taken, beginning in the table that was rolled, or in the pool's table.
-  // It's empty if that table had nothing left for the player, or if no pool was open.
-  path: List<Step>,
-  // The counter of the guarantee that forced this draw, if one did.
-  guarantee: Text? = none,
-  // The position of the hoard's pool that made this draw, counting from 0. A table has no pools.
-  pool: Size? = none,
-}
-
-// A guaranteed draw has to end in an item, so it leaves out each entry that has none to give.
-pub type DrawKind = ordinary | guaranteed
-
-// What a draw came to, given the item that it gave.
-pub spec fn ending(item: Text?) -> Target {
-  if item is some(name) { :item(name) } else { :nothing }
-}
-
-// The entry at which a path ends.
-pub spec fn last_entry(loot: Loot, path: [Step]) -> Entry? { entry_of(loot, try path.last()) }
-
-// Whether the entry gives this to some player. It's only when a substitute is unique that they can
-// be left with nothing.
-spec fn may_give(loot: Loot, entry: Entry, item: Text?) -> Bool {
-  if entry.target == ending(item) { return true }
-  entry.substitute is some(substitute)
-    and (item == substitute or (item is none and loot.is_unique(substitute)))
-}
-
-// Whether the path takes this player from `start` to `end`.
-spec fn is_path_for(situation: Situation, start: Target, path: [Step], end: Target) -> Bool {
-  if path.is_empty() { return start == end }
-  last_entry(situation.loot, path) is some(entry)
-    and is_path(situation.loot, situation.level, start, path, entry.target)
-    and situation.target_of(entry) == end
-}
-
-// Whether the path leads from `table` to what the draw gave, by entries for this level, and passes
-// the guarantee that the draw names. A draw that has no path gives nothing.
-pub spec fn Draw.is_true(self, loot: Loot, level: Int, table: Target) -> Bool {
-  passes_guarantee = @guarantee is none
-    or any step in @path { entry_of(loot, step)?.guarantee?.counter == @guarantee }
-
-  passes_guarantee
-    and if @path.is_empty() {
-      @item is none
-    } else {
-      last_entry(loot, @path) is some(entry)
-        and is_path(loot, level, table, @path, entry.target)
-        and may_give(loot, entry, @item)
-    }
-}
-
-// Whether chance could choose each step of the path, after the first few.
-spec fn is_left_to_chance(situation: Situation, path: [Step], after: Int) -> Bool {
-  every at, step in path {
-    at < after or (entry_of(situation.loot, step) is some(entry) and situation.weight(entry) > 0)
-  }
-}
-
-// Whether a draw from `table` could give this item by this path, if it had to begin with `way`.
-pub spec fn Draw.is_possible(self, situation: Situation, table: Target, way: [Step]) -> Bool {
-  way.is_prefix_of(@path)
-    and if @path.is_empty() {
-      @item is none and not situation.may_choose(table)
-    } else {
-      is_path_for(situation, table, @path, ending(@item))
-        and is_left_to_chance(situation, @path, way.size)
-    }
-}
-
-// An item arrives when it drops, and a table when a draw chooses from it and ends in an item.
-pub spec fn Draw.brings(self, target: Target) -> Bool {
-  match target {
-    :nothing => false
-    :item(name) => @item == name
-    :table(name) => @item is not none and any step in @path { step.table == name }
-  }
-}
-
-pub spec fn times_given(draws: [Draw], item: Str) -> Int { draws.count(draw => draw.item == item) }
-
-// A player has either one of a unique item or none.
-pub spec fn copies(owned: [Text], item: Str) -> Int {
-  if owned.has(item) { 1 } else { 0 }
-}
 
 // What chance could still give a player from a target. An ordinary draw leaves out one that's
 // empty. Unless it has items, a guaranteed draw leaves it out, and a guarantee on it waits.
@@ -302,11 +215,11 @@ pub spec fn is_collected(draw: Draw, before: Visit, after: Visit) -> Bool {
 pub fn Visit.draw(edit self, pool: Size, edit rng: random.Rng) -> Draw {
   proved require @is_open(pool)
   claim is_collected(result, old self, self)
-  claim result.is_true(@loot, @plan.level, @root(pool)) and result.guarantee is none
+  claim is_true(result, @loot, @plan.level, @root(pool)) and result.guarantee is none
   claim result.path.is_empty() == not (old self).situation().has_left(@root(pool))
   claim result.item == drawn((old self).situation(), @root(pool), old rng)
   claim identical(rng, left_after((old self).situation(), @root(pool), old rng))
-  claim result.is_possible((old self).situation(), @root(pool), [])
+  claim is_possible(result, (old self).situation(), @root(pool), [])
   claim @plan.source.pool_of(result.pool) == pool
 
   var path = List<Step>()
@@ -334,7 +247,7 @@ pub spec fn Visit.way_through(self, pool: Int, place: Place) -> [Step] {
 // Goes straight to the entry at `place`, and leaves it to chance which item below that drops.
 pub fn Visit.draw_through(edit self, pool: Size, place: Place, edit rng: random.Rng) -> Draw {
   proved require @can_take(pool, place)
-  claim result.is_true(@loot, @plan.level, @root(pool))
+  claim is_true(result, @loot, @plan.level, @root(pool))
   spec goal = (old @loot).tables[place.table].entries[place.entry]
   claim result.item == drawn((old self).situation().for_draw(:guaranteed), goal.target, old rng)
   claim identical(
@@ -343,8 +256,9 @@ pub fn Visit.draw_through(edit self, pool: Size, place: Place, edit rng: random.
   )
   claim result.item is not none
   claim result.guarantee == goal.guarantee?.counter
-  claim result.brings(goal.target)
-  claim result.is_possible(
+  claim brings(result, goal.target)
+  claim is_possible(
+    result,
     (old self).situation().for_draw(:guaranteed),
     @root(pool),
     @way_through(pool, place),
@@ -455,7 +369,7 @@ pub fn Visit.could_give(self, pool: Size, way: [Step], kind: DrawKind, draw: Dra
     entry_of(@loot, step) is some(entry) and is_for_level(entry, @plan.level)
   }
 
-  claim result == draw.is_possible(situation, @root(pool), way)
+  claim result == is_possible(draw, situation, @root(pool), way)
 
   if draw.path.size < way.size { return false }
   var target = Target.table(@plan.source.pools[pool].table)

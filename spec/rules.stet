@@ -1,18 +1,16 @@
 // The rules that `roll` is proved to keep. None of this is built into the library.
 
+import ../draws { Draw }
 import ../guarantees { Counters, misses, promises_item }
 import ../loot { Player }
 import ../pools { source_called }
 import ../tables { Entry, Loot }
-import ../visits { Draw, copies, ending, last_entry, times_given }
+import ./drops { copies, ending, times_given, total_given }
+import ./paths { is_true, last_entry }
 import ./situations { Situation }
 import ./standings {
   Standing, collects, counts_misses, ends_as_its_entry_does, fills_pools, is_fair_roll,
   is_never_early, is_on_time, keeps_item_promises,
-}
-
-pub spec fn total_given(rolls: [List<Draw>], item: Str) -> Int {
-  rolls.sum(draws => times_given(draws, item))
 }
 
 // Whether a roll of `table`, which may be a hoard, counts toward an item that `entry`, in the table
@@ -49,7 +47,7 @@ pub spec fn has_no_second_copy(loot: Loot, owned: Set<Text>, rolls: [List<Draw>]
 pub spec fn has_true_paths(loot: Loot, table: Text, level: Int, rolls: [List<Draw>]) -> Bool {
   every draws in rolls {
     every draw in draws {
-      draw.is_true(loot, level, source_called(loot, table).start(draw.pool))
+      is_true(draw, loot, level, source_called(loot, table).start(draw.pool))
     }
   }
 }

@@ -1,9 +1,10 @@
 // Says, for claims, what the tables have for one player. It keeps no cache, and shares no code with
 // the library that it judges.
 
+import ../draws { Draw, DrawKind }
 import ../routes { is_for_level }
 import ../tables { Entry, Loot, Target }
-import ../visits { Draw, DrawKind, times_given }
+import ./drops { times_given }
 
 // All that decides a draw's chances.
 pub spec data Situation { loot: Loot, level: Int, owned: List<Text>, kind: DrawKind = :ordinary }

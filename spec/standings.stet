@@ -2,13 +2,15 @@
 
 import random
 
+import ../draws { Draw }
 import ../guarantees { Counters, Promise, misses, promises_item }
 import ../pools { Source }
 import ../rolls { Turn }
 import ../routes { Place, is_for_level, way_through }
 import ../tables { Target }
-import ../visits { Draw, ending, last_entry, times_given }
+import ./drops { brings, ending, has_arrived, times_given }
 import ./lottery { drawn, left_after }
+import ./paths { is_possible, last_entry }
 import ./situations { Situation, position_of, stays_empty }
 
 // A player who's about to roll `source`.
@@ -37,10 +39,6 @@ pub spec fn Standing.counts(self, promise: Promise) -> Bool {
 // Whether the roll is the promised one, or later.
 pub spec fn Standing.is_due(self, promise: Promise) -> Bool {
   @counts(promise) and promise.guarantee.within <= misses(@counters, promise.guarantee.counter) + 1
-}
-
-pub spec fn has_arrived(draws: [Draw], target: Target) -> Bool {
-  any draw in draws { draw.brings(target) }
 }
 
 // A roll that counts either ends a dry spell or adds one miss to it. No other counter changes.
@@ -76,7 +74,7 @@ pub spec fn Standing.is_forced(self, earlier: [Draw], draw: Draw) -> Bool {
   any promise: Promise {
     @is_due(promise)
       and draw.guarantee == promise.guarantee.counter
-      and draw.brings(promise.target)
+      and brings(draw, promise.target)
       and not has_arrived(earlier, promise.target)
   }
 }
@@ -144,11 +142,11 @@ pub spec fn Standing.comes_next(self, earlier: [Draw], pool: Size?, counter: Tex
 // Whether the turn could give this draw to the player as they are `now`.
 pub spec fn allows(source: Source, now: Situation, turn: Turn, draw: Draw) -> Bool {
   names(source, turn, draw.pool, draw.guarantee) and match turn {
-    :ordinary(pool) => draw.is_possible(now, source.table_of(pool), [])
+    :ordinary(pool) => is_possible(draw, now, source.table_of(pool), [])
     :guaranteed(promise) => {
       table = source.table_of(promise.pool)
       way = way_through(now.loot, position_of(now.loot, table), now.level, promise.place)
-      draw.is_possible(now.for_draw(:guaranteed), table, way)
+      is_possible(draw, now.for_draw(:guaranteed), table, way)
     }
     :no_pool => draw.item is none and draw.path.is_empty()
   }

@@ -5,7 +5,7 @@
 import random
 
 import ../tables { Entry, Target }
-import ../visits { ending }
+import ./drops { ending }
 import ./lottery { drawn, pick, prize, total_weight }
 import ./situations { Situation, entries_of, position_of }
 
