@@ -6,27 +6,14 @@ import random
 import ./draws { Draw, DrawKind }
 import ./pools { Plan, Source, draws_on }
 import ./routes { Place, Routes, entry_of, is_for_level, way_through }
+import ./stock {
+  Stock, is_stock_right, is_used_up, situation_of, stock_of, stock_of_entry, take_stock,
+}
 import ./tables { Entry, Loot, Step, Target }
 import ./spec/drops { brings, copies, ending }
 import ./spec/lottery { drawn, holds_ticket, left_after, pick, total_weight }
 import ./spec/paths { is_left_to_chance, is_path_for, is_possible, is_true }
 import ./spec/situations { Situation, entries_of, has_same_items, position_of }
-
-// What chance could still give a player from a target. An ordinary draw leaves out one that's
-// empty. Unless it has items, a guaranteed draw leaves it out, and a guarantee on it waits.
-type Stock = empty | only_blanks | items
-
-fn Stock.suits(self, kind: DrawKind) -> Bool {
-  match kind {
-    :ordinary => self is not :empty
-    :guaranteed => self is :items
-  }
-}
-
-spec fn true_stock(situation: Situation, target: Target) -> Stock {
-  if situation.has_item(target) { return :items }
-  if situation.has_left(target) { :only_blanks } else { :empty }
-}
 
 // One player's visit to what they roll, which may last for several rolls.
 pub type Visit {
@@ -39,10 +26,6 @@ pub type Visit {
 }
   claim @plan.is_right(@loot)
   claim is_stock_right(@loot, @plan, @owned, @stock, @plan.reached)
-
-spec fn situation_of(loot: Loot, plan: Plan, owned: Set<Text>) -> Situation {
-  Situation { loot, level: plan.level, owned: owned.keys() }
-}
 
 pub spec fn Visit.situation(self) -> Situation { situation_of(@loot, @plan, @owned) }
 
@@ -64,19 +47,6 @@ pub fn Visit.routes_of(self, pool: Size) -> read Routes {
   @plan.routes[pool] else panic("an open pool has routes")
 }
 
-spec fn is_stock_right(
-  loot: Loot,
-  plan: Plan,
-  owned: Set<Text>,
-  stock: [Stock],
-  tables: [Size],
-) -> Bool {
-  stock.size == loot.tables.size and every at in tables {
-    at < loot.tables.size
-      and stock[at] == true_stock(situation_of(loot, plan, owned), :table(loot.tables[at].name))
-  }
-}
-
 pub fn Visit.new(loot: Loot, take source: Source, level: Int, owned: Set<Text>) -> Visit {
   claim identical(result.loot, loot) and identical(result.owned, owned)
   claim result.plan.source == old source and result.plan.level == level
@@ -85,58 +55,6 @@ pub fn Visit.new(loot: Loot, take source: Source, level: Int, owned: Set<Text>) 
   var stock = List.filled(loot.tables.size, Stock.empty)
   take_stock(loot, plan, owned, edit stock)
   Visit { loot, plan, owned, stock }
-}
-
-// Inner tables go first, since an entry's weight depends on the table that it leads to.
-fn take_stock(loot: Loot, plan: Plan, owned: Set<Text>, edit stock: List<Stock>) {
-  proved require plan.is_right(loot) and stock.size == loot.tables.size
-  claim is_stock_right(loot, plan, owned, stock, plan.reached)
-
-  for left, at in reverse plan.reached {
-    invariant is_stock_right(loot, plan, owned, stock, plan.reached[left..])
-
-    proof draws_on(loot, plan.source, plan.level, at)
-    var best = Stock.empty
-    spec situation = situation_of(loot, plan, owned)
-    for done, entry in loot.tables[at].entries {
-      invariant every earlier in loot.tables[at].entries[..done] {
-        situation.weight(earlier) == 0 or not situation.has_item(situation.target_of(earlier))
-      }
-
-      invariant best is not :items
-      invariant (best is :only_blanks)
-        == any earlier in loot.tables[at].entries[..done] { situation.weight(earlier) > 0 }
-
-      if entry.weight == 0 or not entry.is_open(plan.level) { continue }
-      found = stock_of_entry(entry, loot, owned, stock)
-      prove found == true_stock(situation, situation.target_of(entry))
-      if found is not :empty { best = found }
-      if best is :items { break }
-    }
-
-    stock[at] = best
-  }
-}
-
-fn stock_of(target: Target, loot: Loot, owned: Set<Text>, stock: [Stock]) -> Stock {
-  match target {
-    :nothing => :only_blanks
-    :item(name) => if is_used_up(name, loot, owned) { :empty } else { :items }
-    :table(name) => stock[loot.table_positions[name]]
-  }
-}
-
-// An entry with a substitute is never empty, so its weight never passes to the other entries.
-// It's inline because a draw asks this of every entry in each table that it comes to.
-inline fn stock_of_entry(entry: Entry, loot: Loot, owned: Set<Text>, stock: [Stock]) -> Stock {
-  own = stock_of(entry.target, loot, owned, stock)
-  if own is not :empty or entry.target is not :item(_) { return own }
-  substitute = entry.substitute else return :empty
-  if is_used_up(substitute, loot, owned) { :only_blanks } else { :items }
-}
-
-fn is_used_up(item: Str, loot: Loot, owned: Set<Text>) -> Bool {
-  owned.has(item) and loot.is_unique(item)
 }
 
 // Returns what the entry gives in place of its target, or none if it gives that. A substitute
