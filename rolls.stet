@@ -2,11 +2,12 @@
 
 import random
 
+import ./drawing { draw_by_chance, draw_through, is_collected }
 import ./draws { Draw }
 import ./guarantees { Counters, Promise, are_in_order, count_roll, eligible, standing_of }
 import ./pools { draws_on }
 import ./tables { Loot, Target }
-import ./visits { Visit, is_collected }
+import ./visits { Visit }
 import ./spec/drops { brings, copies, has_arrived, times_given }
 import ./spec/lottery { drawn, left_after }
 import ./spec/paths { is_true }
@@ -300,8 +301,8 @@ fn Turn.draw(self, edit visit: Visit, edit rng: random.Rng) -> Draw {
   claim identical(rng, left_after(situation, start, old rng))
 
   match self {
-    :ordinary(pool) => visit.draw(pool, edit rng)
-    :guaranteed(promise) => visit.draw_through(promise.pool, promise.place, edit rng)
+    :ordinary(pool) => draw_by_chance(edit visit, pool, edit rng)
+    :guaranteed(promise) => draw_through(edit visit, promise.pool, promise.place, edit rng)
     :no_pool => Draw { item: none, path: [] }
   }
 }

@@ -1,19 +1,15 @@
 // What a roll's tables offer one player, and how a draw chooses from that. Draws and their odds
 // both take their weights from here.
 
-import random
-
 import ./draws { Draw, DrawKind }
 import ./pools { Plan, Source, draws_on }
-import ./routes { Place, Routes, entry_of, is_for_level, way_through }
+import ./routes { Routes, entry_of, is_for_level }
 import ./stock {
   Stock, is_stock_right, is_used_up, situation_of, stock_of, stock_of_entry, take_stock,
 }
 import ./tables { Entry, Loot, Step, Target }
-import ./spec/drops { brings, copies, ending }
-import ./spec/lottery { drawn, holds_ticket, left_after, pick, total_weight }
-import ./spec/paths { is_left_to_chance, is_path_for, is_possible, is_true }
-import ./spec/situations { Situation, entries_of, has_same_items, position_of }
+import ./spec/paths { is_left_to_chance, is_path_for, is_possible }
+import ./spec/situations { Situation, has_same_items }
 
 // One player's visit to what they roll, which may last for several rolls.
 pub type Visit {
@@ -116,166 +112,6 @@ pub fn Visit.weights(self, at: Size, kind: DrawKind) -> List<Int> {
   }
 
   @loot.tables[at].entries.map(entry => Int(@weight(entry, kind)))
-}
-
-// A draw adds its item to what's owned if that's unique, and so it can't have been owned before.
-pub spec fn is_collected(draw: Draw, before: Visit, after: Visit) -> Bool {
-  identical(after.loot, before.loot)
-    and identical(after.plan, before.plan)
-    and identical(after.situation(), before.situation().with_drop(draw.item))
-    and every item: Text {
-      gained = if before.loot.is_unique(item) and draw.item == item { 1 } else { 0 }
-      copies(after.owned.keys(), item) == copies(before.owned.keys(), item) + gained
-    }
-}
-
-// Draws from a pool's table.
-pub fn Visit.draw(edit self, pool: Size, edit rng: random.Rng) -> Draw {
-  proved require @is_open(pool)
-  claim is_collected(result, old self, self)
-  claim is_true(result, @loot, @plan.level, @root(pool)) and result.guarantee is none
-  claim result.path.is_empty() == not (old self).situation().has_left(@root(pool))
-  claim result.item == drawn((old self).situation(), @root(pool), old rng)
-  claim identical(rng, left_after((old self).situation(), @root(pool), old rng))
-  claim is_possible(result, (old self).situation(), @root(pool), [])
-  claim @plan.source.pool_of(result.pool) == pool
-
-  var path = List<Step>()
-  item = @descend(:table(@plan.source.pools[pool].table), :ordinary, edit path, edit rng)
-  if item is some(name) { @collect(name) }
-  Draw { item, path, pool: @plan.source.label(pool) }
-}
-
-fn Visit.entry_at(self, place: Place) -> read Entry {
-  @loot.tables[place.table].entries[place.entry]
-}
-
-// Whether there's an entry at `place` that the pool leads to, with an item left for the player.
-pub spec fn Visit.can_take(self, pool: Int, place: Place) -> Bool {
-  @plan.source.leads_to(@loot, @plan.level, pool, place.table)
-    and @loot.tables[place.table].entries.get(place.entry) is some(entry)
-    and is_for_level(entry, @plan.level)
-    and @situation().has_item(entry.target)
-}
-
-pub spec fn Visit.way_through(self, pool: Int, place: Place) -> [Step] {
-  way_through(@loot, position_of(@loot, @root(pool)), @plan.level, place)
-}
-
-// Goes straight to the entry at `place`, and leaves it to chance which item below that drops.
-pub fn Visit.draw_through(edit self, pool: Size, place: Place, edit rng: random.Rng) -> Draw {
-  proved require @can_take(pool, place)
-  claim is_true(result, @loot, @plan.level, @root(pool))
-  spec goal = (old @loot).tables[place.table].entries[place.entry]
-  claim result.item == drawn((old self).situation().for_draw(:guaranteed), goal.target, old rng)
-  claim identical(
-    rng,
-    left_after((old self).situation().for_draw(:guaranteed), goal.target, old rng),
-  )
-  claim result.item is not none
-  claim result.guarantee == goal.guarantee?.counter
-  claim brings(result, goal.target)
-  claim is_possible(
-    result,
-    (old self).situation().for_draw(:guaranteed),
-    @root(pool),
-    @way_through(pool, place),
-  )
-  claim @plan.source.pool_of(result.pool) == pool
-  claim is_collected(result, old self, self)
-
-  proof draws_on(@loot, @plan.source, @plan.level, place.table)
-  entry = @entry_at(place)
-  var path = @routes_of(pool).path_to(@loot, place)
-  proof has_same_items(@situation(), :guaranteed, entry.target)
-  item = @descend(entry.target, :guaranteed, edit path, edit rng)
-  draw = Draw { item, path, guarantee: entry.guarantee?.counter, pool: @plan.source.label(pool) }
-  if draw.item is some(name) { @collect(name) }
-  draw
-}
-
-// Follows chance down from `start` to an item or to nothing, and adds each step to `path`.
-fn Visit.descend(
-  self,
-  start: Target,
-  kind: DrawKind,
-  edit path: List<Step>,
-  edit rng: random.Rng,
-) -> Text? {
-  // The table in which the path begins.
-  spec root = if (old path).first() is some(step) { Target.table(step.table) } else { start }
-  spec situation = @situation().for_draw(kind)
-  proved require @reaches(start) and is_path_for(situation, root, path, start)
-  claim if result is some(name) { start == :item(name) or situation.has_left(:item(name)) }
-  claim if kind is :guaranteed and situation.has_item(start) { result is not none }
-  claim result == drawn(situation, start, old rng)
-  claim identical(rng, left_after(situation, start, old rng))
-  claim (old path).is_prefix_of(path) and is_left_to_chance(situation, path, old path.size)
-  claim if start is :table(_) and not situation.may_choose(start) {
-    result is none and path == old path
-  } else {
-    is_path_for(situation, root, path, ending(result))
-  }
-
-  var target: read Target = start
-  loop {
-    invariant (target == start and path == old path)
-      or (start is :table(_) and situation.may_choose(start) and situation.may_choose(target))
-    invariant drawn(situation, target, rng) == drawn(situation, start, old rng)
-    invariant identical(left_after(situation, target, rng), left_after(situation, start, old rng))
-    invariant is_left_to_chance(situation, path, old path.size)
-    invariant @reaches(target) and (old path).is_prefix_of(path)
-    invariant is_path_for(situation, root, path, target)
-
-    match target {
-      :nothing => return none
-      :item(name) => return name
-      :table(name) => {
-        at = @loot.table_positions[name]
-        proof draws_on(@loot, @plan.source, @plan.level, at)
-        weights = @weights(at, kind)
-        total = weights.sum()
-        prove (total > 0) == situation.may_choose(target)
-        if total == 0 { return none }
-
-        spec entries = entries_of(@loot, target)
-        prove total == total_weight(situation, entries)
-        spec picked = pick(rng, total)
-        ticket = rng.below(total)
-        prove ticket == picked.ticket and identical(rng, picked.rng)
-        entry = holder_of(ticket, weights)
-        prove weights[..entry].sum() == total_weight(situation, entries[..entry])
-        proof holds_ticket(situation, entries, entry, ticket)
-        path.push(Step { table: name, entry })
-        chosen = @loot.tables[at].entries[entry]
-        spec next = situation.target_of(chosen)
-        prove is_path_for(situation, root, path, next)
-        prove drawn(situation, next, rng) == drawn(situation, start, old rng)
-        prove identical(left_after(situation, next, rng), left_after(situation, start, old rng))
-        if @replacement(chosen) is some(other) {
-          prove other == next and identical(left_after(situation, next, rng), rng)
-          return if other is :item(substitute) { substitute } else { none }
-        }
-
-        target = chosen.target
-      }
-    }
-  }
-}
-
-// Each entry holds as many tickets as its weight, numbered in order from 0. Returns the position of
-// the one that holds this ticket.
-fn holder_of(ticket: Int, weights: [Int]) -> Size {
-  require 0 <= ticket < weights.sum()
-  claim result < weights.size and 0 <= ticket - weights[..result].sum() < weights[result]
-
-  var at = 0, left = ticket
-  while left >= weights[at] {
-    left -= weights[at]
-    at += 1
-  }
-
-  at
 }
 
 // Returns whether a draw from this pool could give the item by this path, if it had to begin with
