@@ -9,7 +9,8 @@ import ./fractions { Fraction }
 import ./guarantees { Counters, Promise, standing_of }
 import ./odds { Outcome, are_exact, outcomes_from, total_chance }
 import ./pools { Source }
-import ./rolls { BadDraws, replay, roll_once }
+import ./replays { BadDraws, replay }
+import ./rolls { roll_once }
 import ./tables { BadTables, Loot, Pool }
 import ./visits { Visit }
 import ./spec/rules {

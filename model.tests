@@ -7,7 +7,7 @@ import ./draws { Draw }
 import ./helpers { catalog }
 import ./loot { Odds, Player, approximate, next_odds, roll }
 import ./odds { Outcome }
-import ./rolls { BadDraws }
+import ./replays { BadDraws }
 import ./tables { Entry, Guarantee, Hoard, Loot, Pool, Step, Table, Target }
 
 type Model { tables: List<Table>, hoards: List<Hoard>, player: Player }

@@ -2,41 +2,16 @@
 
 import random
 
-import ./drawing { draw_by_chance, draw_through, is_collected }
 import ./draws { Draw }
 import ./guarantees { Counters, Promise, are_in_order, count_roll, eligible, standing_of }
 import ./pools { draws_on }
 import ./tables { Loot, Target }
+import ./turns { Turn, is_sound }
 import ./visits { Visit }
 import ./spec/drops { brings, copies, has_arrived, times_given }
-import ./spec/lottery { drawn, left_after }
-import ./spec/paths { is_true }
 import ./spec/standings {
-  Standing, allows, begins_with, collects, counts_misses, draws_one_more, goes_before, is_fair_roll,
-  is_never_early, is_on_time, is_only_turn, is_owed, keeps_to_pools, stays_settled,
-}
-
-// What a roll does next.
-pub type Turn =
-  // A draw by chance, in the pool at this position.
-  | ordinary(Size)
-  | guaranteed(Promise)
-  // No pool is open, so the roll is one draw of nothing.
-  | no_pool
-
-// Why the draws that a game says it has seen have no next one.
-pub type BadDraws =
-  // The roll couldn't have made the draw at this position, after those before it.
-  | impossible(Size)
-  | roll_is_over
-
-BadDraws is Shown {
-  fn text(self) -> Text {
-    match self {
-      :impossible(at) => "draw {at} isn't one that this player's roll could have made"
-      :roll_is_over => "the roll makes no draw after these"
-    }
-  }
+  Standing, begins_with, collects, counts_misses, draws_one_more, goes_before, is_fair_roll,
+  is_never_early, is_on_time, is_only_turn, keeps_to_pools, stays_settled,
 }
 
 // A roll that's under way.
@@ -87,7 +62,7 @@ pub spec fn Roll.is_on(self, visit: Visit) -> Bool {
 }
 
 // `promises` are those that the player is eligible for.
-fn Roll.new(visit: Visit, counters: Counters, promises: [Promise]) -> Roll {
+pub fn Roll.new(visit: Visit, counters: Counters, promises: [Promise]) -> Roll {
   spec before = standing_of(visit, counters)
   proved require are_in_order(promises)
   proved require every promise: Promise { promises.has(promise) == before.counts(promise) }
@@ -149,16 +124,6 @@ pub fn Roll.pending(self, visit: Visit) -> List<Text> {
   counters
 }
 
-// Whether the visit can make the turn's draw.
-pub spec fn Turn.suits(self, visit: Visit) -> Bool {
-  match self {
-    :ordinary(pool) => visit.is_open(pool)
-    :guaranteed(promise) =>
-      is_owed(promise, visit.situation(), visit.plan.source) and visit.reaches(promise.target)
-    :no_pool => visit.plan.source.start(none) is :nothing
-  }
-}
-
 spec fn Roll.is_ready_for(self, turn: Turn) -> Bool {
   match turn {
     :ordinary(pool) => @pool == pool
@@ -209,7 +174,7 @@ pub fn Roll.next_turn(edit self, visit: Visit) -> Turn? {
   if @draws.is_empty() { :no_pool } else { none }
 }
 
-fn Roll.record(edit self, loot: Loot, take draw: Draw) {
+pub fn Roll.record(edit self, loot: Loot, take draw: Draw) {
   proved require identical(loot, @before.situation.loot)
   proved require @pool >= @before.source.pools.size or @before.source.pool_of(draw.pool) == @pool
   claim identical(@before, old @before) and @draws == old @draws + [old draw]
@@ -239,72 +204,6 @@ fn note_arrivals(loot: Loot, draw: Draw, edit arrived: Set<Target>) {
   }
 
   if loot.guaranteed.has(:item(name)) { arrived.put(:item(name)) }
-}
-
-fn Turn.could_give(self, visit: Visit, draw: Draw) -> Bool {
-  proved require @suits(visit)
-  claim result == allows(visit.plan.source, visit.situation(), self, draw)
-
-  source = visit.plan.source
-  match self {
-    :ordinary(pool) => draw.pool == source.label(pool)
-      and draw.guarantee is none
-      and visit.could_give(pool, [], :ordinary, draw)
-    :guaranteed(promise) => {
-      way = visit.routes_of(promise.pool).path_to(visit.loot, promise.place)
-      draw.pool == source.label(promise.pool)
-        and draw.guarantee == promise.guarantee.counter
-        and visit.could_give(promise.pool, way, :guaranteed, draw)
-    }
-    :no_pool => draw == Draw { item: none, path: [] }
-  }
-}
-
-// Takes a roll through the draws that it has made so far, and gives the player their unique items.
-pub fn replay(edit visit: Visit, counters: Counters, draws: [Draw]) -> Roll fails BadDraws {
-  spec before = standing_of(old visit, counters)
-  claim fails == not before.could_begin(draws)
-  claim if succeeds {
-    identical(result.before, before) and result.draws == draws and result.is_on(visit)
-  }
-
-  var roll = Roll.new(visit, counters, eligible(visit))
-  for at, draw in draws {
-    invariant identical(roll.before, before) and roll.draws == draws[..at] and roll.is_on(visit)
-    invariant before.could_begin(draws[..at])
-
-    turn = roll.next_turn(visit) else fail :impossible(at)
-    proof is_only_turn(before, draws[..at], turn, draw)
-    if not turn.could_give(visit, draw) { fail :impossible(at) }
-    if draw.item is some(name) { visit.collect(name) }
-    roll.record(visit.loot, draw)
-  }
-
-  roll
-}
-
-// Whether the draw's path is true, and it gives an item if a guarantee forced it.
-pub spec fn is_sound(draw: Draw, standing: Standing) -> Bool {
-  is_true(draw, standing.situation.loot, standing.situation.level, standing.source.start(draw.pool))
-    and (draw.guarantee is none or draw.item is not none)
-}
-
-fn Turn.draw(self, edit visit: Visit, edit rng: random.Rng) -> Draw {
-  proved require @suits(visit)
-  spec now = standing_of(old visit, Map())
-  claim is_collected(result, old visit, visit) and is_sound(result, now)
-  claim allows(now.source, now.situation, self, result)
-  claim if self is :guaranteed(promise) { brings(result, promise.target) }
-  spec situation = now.situation_for([], result.guarantee)
-  spec start = now.start(result.pool, result.guarantee)
-  claim result.item == drawn(situation, start, old rng)
-  claim identical(rng, left_after(situation, start, old rng))
-
-  match self {
-    :ordinary(pool) => draw_by_chance(edit visit, pool, edit rng)
-    :guaranteed(promise) => draw_through(edit visit, promise.pool, promise.place, edit rng)
-    :no_pool => Draw { item: none, path: [] }
-  }
 }
 
 pub spec fn are_collected(draws: [Draw], before: Visit, after: Visit) -> Bool {

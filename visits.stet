@@ -1,14 +1,12 @@
-// What a roll's tables offer one player, and how a draw chooses from that. Draws and their odds
-// both take their weights from here.
+// What a roll's tables offer one player. Draws and their odds both take their weights from here.
 
-import ./draws { Draw, DrawKind }
-import ./pools { Plan, Source, draws_on }
-import ./routes { Routes, entry_of, is_for_level }
+import ./draws { DrawKind }
+import ./pools { Plan, Source }
+import ./routes { Routes, is_for_level }
 import ./stock {
   Stock, is_stock_right, is_used_up, situation_of, stock_of, stock_of_entry, take_stock,
 }
-import ./tables { Entry, Loot, Step, Target }
-import ./spec/paths { is_left_to_chance, is_path_for, is_possible }
+import ./tables { Entry, Loot, Target }
 import ./spec/situations { Situation, has_same_items }
 
 // One player's visit to what they roll, which may last for several rolls.
@@ -22,18 +20,6 @@ pub type Visit {
 }
   claim @plan.is_right(@loot)
   claim is_stock_right(@loot, @plan, @owned, @stock, @plan.reached)
-
-pub spec fn Visit.situation(self) -> Situation { situation_of(@loot, @plan, @owned) }
-
-pub spec fn Visit.is_open(self, pool: Int) -> Bool { @plan.source.is_open(@plan.level, pool) }
-
-// The table in which a pool's draws begin.
-pub spec fn Visit.root(self, pool: Int) -> Target { @plan.source.table_of(pool) }
-
-// Whether any open pool leads to the table `at`.
-pub spec fn Visit.reaches_table(self, at: Int) -> Bool {
-  @plan.source.reaches(@loot, @plan.level, at)
-}
 
 pub fn Visit.routes_of(self, pool: Size) -> read Routes {
   proved require @is_open(pool)
@@ -69,14 +55,8 @@ fn Visit.offers(self, entry: Entry, kind: DrawKind) -> Bool {
   entry.is_open(@plan.level) and stock_of_entry(entry, @loot, @owned, @stock).suits(kind)
 }
 
-// Whether a draw could come to this target, as far as levels go. Stock is only kept for those.
-pub spec fn Visit.reaches(self, target: Target) -> Bool {
-  if target is :table(name) {
-    @loot.table_positions.get(name) is some(at) and @reaches_table(at)
-  }
-}
-
-fn Visit.may_choose(self, target: Target, kind: DrawKind) -> Bool {
+// Returns whether this kind of draw may come to the target.
+pub fn Visit.may_choose(self, target: Target, kind: DrawKind) -> Bool {
   claim if @reaches(target) { result == @situation().for_draw(kind).may_choose(target) }
 
   proof has_same_items(@situation(), kind, target)
@@ -114,40 +94,6 @@ pub fn Visit.weights(self, at: Size, kind: DrawKind) -> List<Int> {
   @loot.tables[at].entries.map(entry => Int(@weight(entry, kind)))
 }
 
-// Returns whether a draw from this pool could give the item by this path, if it had to begin with
-// the steps of `way`.
-pub fn Visit.could_give(self, pool: Size, way: [Step], kind: DrawKind, draw: Draw) -> Bool {
-  proved require @is_open(pool)
-  spec situation = @situation().for_draw(kind)
-  proved require every step in way {
-    entry_of(@loot, step) is some(entry) and is_for_level(entry, @plan.level)
-  }
-
-  claim result == is_possible(draw, situation, @root(pool), way)
-
-  if draw.path.size < way.size { return false }
-  var target = Target.table(@plan.source.pools[pool].table)
-  for at, step in draw.path {
-    invariant @reaches(target) and is_path_for(situation, @root(pool), draw.path[..at], target)
-    invariant every done in 0..min(at, way.size) { draw.path[done] == way[done] }
-    invariant is_left_to_chance(situation, draw.path[..at], way.size)
-
-    if target != :table(step.table) { return false }
-    entry =
-      @loot.tables[@loot.table_positions[step.table]].entries.get(step.entry) else return false
-    proof draws_on(@loot, @plan.source, @plan.level, @loot.table_positions[step.table])
-    is_allowed = if at < way.size { step == way[at] } else { @weight(entry, kind) > 0 }
-    if not is_allowed { return false }
-    target = @replacement(entry) else entry.target
-  }
-
-  match target {
-    :nothing => draw.item is none
-    :item(name) => draw.item == name
-    :table(_) => draw.item is none and draw.path.is_empty() and not @may_choose(target, kind)
-  }
-}
-
 // A unique item is gone as soon as it drops, and that may leave some tables with nothing to give.
 pub fn Visit.collect(edit self, item: Str) {
   claim identical(@loot, old @loot) and identical(@plan, old @plan)
@@ -156,4 +102,25 @@ pub fn Visit.collect(edit self, item: Str) {
   if not @loot.is_unique(item) { return }
   @owned.add(item)
   take_stock(@loot, @plan, @owned, edit @stock)
+}
+
+// The rest is for claims.
+
+pub spec fn Visit.situation(self) -> Situation { situation_of(@loot, @plan, @owned) }
+
+pub spec fn Visit.is_open(self, pool: Int) -> Bool { @plan.source.is_open(@plan.level, pool) }
+
+// The table in which a pool's draws begin.
+pub spec fn Visit.root(self, pool: Int) -> Target { @plan.source.table_of(pool) }
+
+// Whether any open pool leads to the table `at`.
+pub spec fn Visit.reaches_table(self, at: Int) -> Bool {
+  @plan.source.reaches(@loot, @plan.level, at)
+}
+
+// Whether a draw could come to this target, as far as levels go. Stock is only kept for those.
+pub spec fn Visit.reaches(self, target: Target) -> Bool {
+  if target is :table(name) {
+    @loot.table_positions.get(name) is some(at) and @reaches_table(at)
+  }
 }

@@ -5,9 +5,9 @@ import random
 import ../draws { Draw }
 import ../guarantees { Counters, Promise, misses, promises_item }
 import ../pools { Source }
-import ../rolls { Turn }
 import ../routes { Place, is_for_level, way_through }
 import ../tables { Target }
+import ../turns { Turn }
 import ./drops { brings, ending, has_arrived, times_given }
 import ./lottery { drawn, left_after }
 import ./paths { is_possible, last_entry }
