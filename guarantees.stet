@@ -3,7 +3,7 @@
 import ./routes { Place, is_for_level }
 import ./tables { Entry, Guarantee, Loot, Target }
 import ./visits { Visit }
-import ./spec/standings { Standing, goes_before, is_owed }
+import ./spec/standings { goes_before, is_owed }
 
 // The number of misses in a row, by the name of a guarantee's counter. One that's absent is 0.
 pub type Counters = Map<Text, u32>
@@ -21,10 +21,6 @@ pub spec fn promises_item(entry: Entry, loot: Loot, level: Int, owned: [Text]) -
 
 spec fn owes(visit: Visit, promise: Promise) -> Bool {
   is_owed(promise, visit.situation(), visit.plan.source)
-}
-
-pub spec fn standing_of(visit: Visit, counters: Counters) -> Standing {
-  Standing { source: visit.plan.source, situation: visit.situation(), counters }
 }
 
 pub spec fn are_in_order(promises: [Promise]) -> Bool {

@@ -6,18 +6,20 @@ import random
 
 import ./draws { Draw }
 import ./fractions { Fraction }
-import ./guarantees { Counters, Promise, standing_of }
+import ./guarantees { Counters, Promise }
 import ./odds { Outcome, are_exact, outcomes_from, total_chance }
 import ./pools { Source }
 import ./replays { BadDraws, replay }
 import ./rolls { roll_once }
 import ./tables { BadTables, Loot, Pool }
 import ./visits { Visit }
+import ./spec/fairness { History, are_fair }
 import ./spec/rules {
-  History, are_fair, blanks_lose_no_misses, forces_only_items, gains_a_miss_at_most, goes_on,
-  has_collected, has_full_pools, has_no_second_copy, has_right_substitutes, has_true_paths,
-  keeps_guarantees, loses_no_misses, standing_at, substitutes_on,
+  blanks_lose_no_misses, forces_only_items, gains_a_miss_at_most, goes_on, has_collected,
+  has_full_pools, has_no_second_copy, has_right_substitutes, has_true_paths, keeps_guarantees,
+  loses_no_misses, substitutes_on,
 }
+import ./spec/standings { standing_at, standing_of }
 
 pub data Player {
   level: Int,

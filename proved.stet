@@ -9,10 +9,11 @@ import ./odds { Outcome, are_exact }
 import ./pools { source_called }
 import ./tables { Entry, Loot, Target }
 import ./spec/drops { has_arrived, total_given }
+import ./spec/fairness { are_fair, one_fair_roll }
 import ./spec/lottery { drawn }
-import ./spec/rules { are_fair, is_eligible, one_fair_roll, standing_at }
+import ./spec/rules { is_eligible }
 import ./spec/situations { Situation }
-import ./spec/standings { Standing, is_owed }
+import ./spec/standings { Standing, is_owed, standing_at }
 import ./spec/substitutes { always_has_substitute, gains, is_bystander, keeps_ways }
 import ./spec/ways { all_ways, was_possible, ways_to }
 

@@ -1,7 +1,7 @@
 // Checks the draws that a game says a roll has made so far, so that the odds can go on from there.
 
 import ./draws { Draw, DrawKind }
-import ./guarantees { Counters, eligible, standing_of }
+import ./guarantees { Counters, eligible }
 import ./pools { draws_on }
 import ./rolls { Roll }
 import ./routes { entry_of, is_for_level }
@@ -9,7 +9,7 @@ import ./tables { Step, Target }
 import ./turns { Turn }
 import ./visits { Visit }
 import ./spec/paths { is_left_to_chance, is_path_for, is_possible }
-import ./spec/standings { allows, is_only_turn }
+import ./spec/standings { allows, is_only_turn, standing_of }
 
 // Why the draws that a game says it has seen have no next one.
 pub type BadDraws =

@@ -3,15 +3,17 @@
 import random
 
 import ./draws { Draw }
-import ./guarantees { Counters, Promise, are_in_order, count_roll, eligible, standing_of }
+import ./guarantees { Counters, Promise, are_in_order, count_roll, eligible }
 import ./pools { draws_on }
 import ./tables { Loot, Target }
 import ./turns { Turn, is_sound }
 import ./visits { Visit }
 import ./spec/drops { brings, copies, has_arrived, times_given }
+import ./spec/fairness {
+  collects, counts_misses, is_fair_roll, is_forced, is_never_early, is_on_time, keeps_to_pools,
+}
 import ./spec/standings {
-  Standing, begins_with, collects, counts_misses, draws_one_more, goes_before, is_fair_roll,
-  is_never_early, is_on_time, is_only_turn, keeps_to_pools, stays_settled,
+  Standing, begins_with, draws_one_more, goes_before, is_only_turn, standing_of, stays_settled,
 }
 
 // A roll that's under way.
@@ -236,7 +238,7 @@ pub fn roll_once(edit visit: Visit, edit counters: Counters, edit rng: random.Rn
     draw = turn.draw(edit visit, edit rng)
     proof is_only_turn(before, earlier, turn, draw)
     proof begins_with(before, earlier, draw)
-    prove draw.guarantee is none or before.is_forced(earlier, draw)
+    prove draw.guarantee is none or is_forced(before, earlier, draw)
     proof draws_one_more(before, old rng, earlier, draw)
     roll.record(visit.loot, draw)
   }

@@ -4,12 +4,12 @@ import random
 
 import ./drawing { draw_by_chance, draw_through, is_collected }
 import ./draws { Draw }
-import ./guarantees { Promise, standing_of }
+import ./guarantees { Promise }
 import ./visits { Visit }
 import ./spec/drops { brings }
 import ./spec/lottery { drawn, left_after }
 import ./spec/paths { is_true }
-import ./spec/standings { Standing, allows, is_owed }
+import ./spec/standings { Standing, allows, is_owed, standing_of }
 
 // What a roll does next.
 pub type Turn =

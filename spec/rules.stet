@@ -6,12 +6,9 @@ import ../loot { Player }
 import ../pools { source_called }
 import ../tables { Entry, Loot }
 import ./drops { copies, ending, times_given, total_given }
+import ./fairness { counts_misses, fills_pools, is_fair_roll, keeps_item_promises }
 import ./paths { is_true, last_entry }
-import ./situations { Situation }
-import ./standings {
-  Standing, collects, counts_misses, ends_as_its_entry_does, fills_pools, is_fair_roll,
-  is_never_early, is_on_time, keeps_item_promises,
-}
+import ./standings { Standing, ends_as_its_entry_does, standing_at }
 
 // Whether a roll of `table`, which may be a hoard, counts toward an item that `entry`, in the table
 // `at`, guarantees.
@@ -154,42 +151,6 @@ pub spec fn has_right_substitutes(loot: Loot, owned: Set<Text>, rolls: [List<Dra
   opaque
 
   every done, draws in rolls { substitutes_in_turn(loot, owned, rolls[..done], draws) }
-}
-
-// Where a player stood before a call's first roll, and after each one.
-pub spec data History { standings: List<Standing> }
-
-pub spec fn History.is_of(self, first: Standing, rolls: [List<Draw>], last: Counters) -> Bool {
-  @standings.size == rolls.size + 1
-    and identical(@standings[0], first)
-    and identical(@standings[rolls.size].counters, last)
-    and every at, draws in rolls { is_fair_roll(@standings[at], draws, @standings[at + 1]) }
-}
-
-pub spec fn standing_at(loot: Loot, table: Str, player: Player) -> Standing {
-  Standing {
-    source: source_called(loot, table),
-    situation: Situation { loot, level: player.level, owned: player.owned.keys() },
-    counters: player.counters,
-  }
-}
-
-// Whether each roll is fair to the player as the last one left them, and they end with `counters`.
-pub spec fn are_fair(first: Standing, rolls: [List<Draw>], counters: Counters) -> Bool {
-  any history: History { history.is_of(first, rolls, counters) }
-}
-
-// What that means for a call of one roll.
-pub proof fn one_fair_roll(first: Standing, rolls: [List<Draw>], counters: Counters) {
-  require are_fair(first, rolls, counters), rolls.size == 1
-  claim any after: Standing {
-    identical(after.counters, counters)
-      and collects(first, rolls[0], after)
-      and counts_misses(first, rolls[0], after)
-      and is_on_time(first, rolls[0], after)
-  }
-
-  claim is_never_early(first, rolls[0])
 }
 
 // Whether `now` is the player who began as `first`, with the unique items of these rolls.

@@ -1,20 +1,36 @@
-// Says, for claims, what one roll has to do about guarantees, whether on items or on tables.
+// Says, for claims, which draw a roll has to make next, given where the player stood when it began.
 
 import random
 
 import ../draws { Draw }
-import ../guarantees { Counters, Promise, misses, promises_item }
-import ../pools { Source }
-import ../routes { Place, is_for_level, way_through }
-import ../tables { Target }
+import ../guarantees { Counters, Promise, misses }
+import ../loot { Player }
+import ../pools { Source, source_called }
+import ../routes { is_for_level, way_through }
+import ../tables { Loot, Target }
 import ../turns { Turn }
-import ./drops { brings, ending, has_arrived, times_given }
+import ../visits { Visit }
+import ./drops { ending, has_arrived }
 import ./lottery { drawn, left_after }
 import ./paths { is_possible, last_entry }
 import ./situations { Situation, position_of, stays_empty }
 
 // A player who's about to roll `source`.
 pub spec data Standing { source: Source, situation: Situation, counters: Counters }
+
+// The same, from the arguments of a call.
+pub spec fn standing_at(loot: Loot, table: Str, player: Player) -> Standing {
+  Standing {
+    source: source_called(loot, table),
+    situation: Situation { loot, level: player.level, owned: player.owned.keys() },
+    counters: player.counters,
+  }
+}
+
+// And from the state of a call that's under way.
+pub spec fn standing_of(visit: Visit, counters: Counters) -> Standing {
+  Standing { source: visit.plan.source, situation: visit.situation(), counters }
+}
 
 // Whether this is the guarantee of an entry that an open pool leads to, with an item left for the
 // player.
@@ -39,51 +55,6 @@ pub spec fn Standing.counts(self, promise: Promise) -> Bool {
 // Whether the roll is the promised one, or later.
 pub spec fn Standing.is_due(self, promise: Promise) -> Bool {
   @counts(promise) and promise.guarantee.within <= misses(@counters, promise.guarantee.counter) + 1
-}
-
-// A roll that counts either ends a dry spell or adds one miss to it. No other counter changes.
-pub spec fn counts_misses(before: Standing, draws: [Draw], after: Standing) -> Bool {
-  are_updated = every promise: Promise {
-    if before.counts(promise) {
-      one_more = min(misses(before.counters, promise.guarantee.counter) + 1, u32.max_value())
-      misses(after.counters, promise.guarantee.counter)
-        == if has_arrived(draws, promise.target) { 0 } else { one_more }
-    }
-  }
-
-  are_others_kept = every counter: Text {
-    misses(after.counters, counter) == misses(before.counters, counter) or any promise: Promise {
-      before.counts(promise) and promise.guarantee.counter == counter
-    }
-  }
-
-  are_updated and are_others_kept
-}
-
-// What's due arrives, unless it's a table from which this very roll took the last item.
-pub spec fn is_on_time(before: Standing, draws: [Draw], after: Standing) -> Bool {
-  every promise: Promise {
-    if before.is_due(promise) {
-      has_arrived(draws, promise.target) or not after.situation.has_item(promise.target)
-    }
-  }
-}
-
-// Whether the draw keeps a promise that's due, and that the earlier draws of its roll didn't keep.
-pub spec fn Standing.is_forced(self, earlier: [Draw], draw: Draw) -> Bool {
-  any promise: Promise {
-    @is_due(promise)
-      and draw.guarantee == promise.guarantee.counter
-      and brings(draw, promise.target)
-      and not has_arrived(earlier, promise.target)
-  }
-}
-
-// A roll has no guaranteed draw that it doesn't owe.
-pub spec fn is_never_early(before: Standing, draws: [Draw]) -> Bool {
-  every at, draw in draws {
-    draw.guarantee is none or before.is_forced(draws[..at], draw)
-  }
 }
 
 // Each pool's promises are kept in turn. Inner tables' go first, and one table's in the order in
@@ -238,171 +209,4 @@ pub spec fn Standing.follows_tickets(self, rng: random.Rng, draws: [Draw]) -> Bo
 pub proof fn draws_one_more(before: Standing, rng: random.Rng, earlier: [Draw], draw: Draw) {
   require before.follows_tickets(rng, earlier), before.is_drawn(rng, earlier, draw)
   claim before.follows_tickets(rng, earlier + [draw])
-}
-
-// The player gains the unique items that drop, and nothing else about them changes.
-pub spec fn collects(before: Standing, draws: [Draw], after: Standing) -> Bool {
-  (was, now) = (before.situation, after.situation)
-  after.source == before.source
-    and identical(now.loot, was.loot)
-    and now.level == was.level
-    and now.kind == was.kind
-    and every item: Text {
-      is_gained = was.loot.is_unique(item) and times_given(draws, item) > 0
-      now.owned.has(item) == (was.owned.has(item) or is_gained)
-    }
-}
-
-// A draw has no path only if its table has nothing left for the player, or it has no table.
-pub spec fn hides_no_path(before: Standing, draws: [Draw]) -> Bool {
-  every at, draw in draws {
-    table = before.source.start(draw.pool)
-    not draw.path.is_empty()
-      or table is :nothing
-      or not before.situation.after(draws[..at]).has_left(table)
-  }
-}
-
-// Each open pool makes its number of draws, or one for each guarantee that it keeps if that's more.
-// There are no other draws, but for one of nothing if no pool is open.
-pub spec fn fills_pools(source: Source, level: Int, draws: [Draw]) -> Bool {
-  if every pool in 0..source.pools.size { not source.is_open(level, pool) } {
-    return draws.size == 1 and draws[0].item is none and draws[0].pool is none
-  }
-
-  (every draw in draws { source.is_open(level, source.pool_of(draw.pool)) })
-    and every at, pool in source.pools {
-      if source.is_open(level, at) {
-        source.made_by(at, draws) == max(pool.draws, source.forced_in(at, draws))
-      }
-    }
-}
-
-// A pool only goes past its number of draws by guaranteed ones, since those come first.
-proof fn has_no_extra_draw(before: Standing, draws: [Draw], pool: Int) {
-  require before.could_begin(draws), before.source.is_open(before.situation.level, pool)
-
-  spec made = before.source.made_by(pool, draws)
-  spec forced = before.source.forced_in(pool, draws)
-  claim forced <= made <= max(before.source.pools[pool].draws, forced)
-  claim every promise: Promise {
-    if promise.pool == pool and before.is_pending(draws, promise) { made == forced }
-  }
-
-  if draws.last() is some(last) {
-    earlier = draws[..draws.size - 1]
-    begins_with(before, earlier, last)
-    has_no_extra_draw(before, earlier, pool)
-    stays_settled(before, earlier, last)
-  }
-}
-
-proof fn shows_its_path(before: Standing, earlier: [Draw], draw: Draw) {
-  require before.could_make(earlier, draw), before.situation.kind is :ordinary
-
-  spec table = before.source.start(draw.pool)
-  claim not draw.path.is_empty()
-    or table is :nothing
-    or not before.situation.after(earlier).has_left(table)
-}
-
-pub proof fn keeps_to_pools(before: Standing, draws: [Draw]) {
-  require before.could_begin(draws), before.is_over(draws)
-  claim fills_pools(before.source, before.situation.level, draws)
-  claim if before.situation.kind is :ordinary { hides_no_path(before, draws) }
-
-  prove every at, draw in draws {
-    table = before.source.start(draw.pool)
-    if before.situation.kind is :ordinary and draw.path.is_empty() {
-      table is :nothing or not before.situation.after(draws[..at]).has_left(table)
-    }
-  } by {
-    shows_its_path(before, draws[..at], draw)
-  }
-
-  prove every at, draw in draws { before.comes_next(draws[..at], draw.pool, draw.guarantee) }
-  prove every at, pool in before.source.pools {
-    if before.source.is_open(before.situation.level, at) {
-      before.source.made_by(at, draws) == max(pool.draws, before.source.forced_in(at, draws))
-    }
-  } by {
-    has_no_extra_draw(before, draws, at)
-  }
-}
-
-pub spec fn is_fair_roll(before: Standing, draws: [Draw], after: Standing) -> Bool {
-  opaque
-
-  collects(before, draws, after)
-    and counts_misses(before, draws, after)
-    and is_on_time(before, draws, after)
-    and is_never_early(before, draws)
-    and hides_no_path(before, draws)
-    and fills_pools(before.source, before.situation.level, draws)
-    and before.could_begin(draws)
-    and before.is_over(draws)
-}
-
-// What a fair roll means for guarantees on items.
-pub proof fn keeps_item_promises(before: Standing, draws: [Draw], after: Standing) {
-  require is_fair_roll(before, draws, after)
-
-  spec loot = before.situation.loot
-  spec level = before.situation.level
-  spec owned = before.situation.owned
-
-  // A guaranteed item either drops, or is missed one more time and still isn't late.
-  claim every at, each in loot.tables {
-    every entry in each.entries {
-      if before.source.reaches(loot, level, at)
-          and promises_item(entry, loot, level, owned)
-          and entry.guarantee is some(guarantee)
-          and entry.target is :item(item) {
-        now = misses(after.counters, guarantee.counter)
-        if times_given(draws, item) > 0 {
-          now == 0
-        } else {
-          now == misses(before.counters, guarantee.counter) + 1 and now < guarantee.within
-        }
-      }
-    }
-  }
-
-  // Only the item itself takes a counter back.
-  claim every counter, target in loot.counter_targets {
-    if target is :item(item) and times_given(draws, item) == 0 {
-      misses(after.counters, counter) >= misses(before.counters, counter)
-    }
-  }
-
-  // A unique item's counter stands still for a player who has it.
-  claim every counter, target in loot.counter_targets {
-    if target is :item(item) and loot.is_unique(item) and owned.has(item) {
-      misses(after.counters, counter) == misses(before.counters, counter)
-    }
-  }
-
-  prove collects(before, draws, after)
-  prove counts_misses(before, draws, after)
-  prove is_on_time(before, draws, after)
-  prove every item: Text {
-    has_arrived(draws, :item(item)) == (times_given(draws, item) > 0)
-  }
-
-  prove every at, each in loot.tables {
-    every position, entry in each.entries {
-      every pool in 0..before.source.pools.size {
-        if before.source.leads_to(loot, level, pool, at)
-            and promises_item(entry, loot, level, owned)
-            and entry.guarantee is some(guarantee) {
-          before.counts(Promise {
-            pool,
-            place: Place { table: at, entry: position },
-            target: entry.target,
-            guarantee,
-          })
-        }
-      }
-    }
-  }
 }

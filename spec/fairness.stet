@@ -1,0 +1,248 @@
+// Says, for claims, what a whole roll has to do, and what it does to the player's counters.
+
+import ../draws { Draw }
+import ../guarantees { Counters, Promise, misses, promises_item }
+import ../pools { Source }
+import ../routes { Place }
+import ./drops { brings, has_arrived, times_given }
+import ./standings { Standing, begins_with, stays_settled }
+
+pub spec fn is_fair_roll(before: Standing, draws: [Draw], after: Standing) -> Bool {
+  opaque
+
+  collects(before, draws, after)
+    and counts_misses(before, draws, after)
+    and is_on_time(before, draws, after)
+    and is_never_early(before, draws)
+    and hides_no_path(before, draws)
+    and fills_pools(before.source, before.situation.level, draws)
+    and before.could_begin(draws)
+    and before.is_over(draws)
+}
+
+// The player gains the unique items that drop, and nothing else about them changes.
+pub spec fn collects(before: Standing, draws: [Draw], after: Standing) -> Bool {
+  (was, now) = (before.situation, after.situation)
+  after.source == before.source
+    and identical(now.loot, was.loot)
+    and now.level == was.level
+    and now.kind == was.kind
+    and every item: Text {
+      is_gained = was.loot.is_unique(item) and times_given(draws, item) > 0
+      now.owned.has(item) == (was.owned.has(item) or is_gained)
+    }
+}
+
+// A roll that counts either ends a dry spell or adds one miss to it. No other counter changes.
+pub spec fn counts_misses(before: Standing, draws: [Draw], after: Standing) -> Bool {
+  are_updated = every promise: Promise {
+    if before.counts(promise) {
+      one_more = min(misses(before.counters, promise.guarantee.counter) + 1, u32.max_value())
+      misses(after.counters, promise.guarantee.counter)
+        == if has_arrived(draws, promise.target) { 0 } else { one_more }
+    }
+  }
+
+  are_others_kept = every counter: Text {
+    misses(after.counters, counter) == misses(before.counters, counter) or any promise: Promise {
+      before.counts(promise) and promise.guarantee.counter == counter
+    }
+  }
+
+  are_updated and are_others_kept
+}
+
+// What's due arrives, unless it's a table from which this very roll took the last item.
+pub spec fn is_on_time(before: Standing, draws: [Draw], after: Standing) -> Bool {
+  every promise: Promise {
+    if before.is_due(promise) {
+      has_arrived(draws, promise.target) or not after.situation.has_item(promise.target)
+    }
+  }
+}
+
+// Whether the draw keeps a promise that's due, and that the earlier draws of its roll didn't keep.
+pub spec fn is_forced(before: Standing, earlier: [Draw], draw: Draw) -> Bool {
+  any promise: Promise {
+    before.is_due(promise)
+      and draw.guarantee == promise.guarantee.counter
+      and brings(draw, promise.target)
+      and not has_arrived(earlier, promise.target)
+  }
+}
+
+// A roll has no guaranteed draw that it doesn't owe.
+pub spec fn is_never_early(before: Standing, draws: [Draw]) -> Bool {
+  every at, draw in draws {
+    draw.guarantee is none or is_forced(before, draws[..at], draw)
+  }
+}
+
+// A draw has no path only if its table has nothing left for the player, or it has no table.
+pub spec fn hides_no_path(before: Standing, draws: [Draw]) -> Bool {
+  every at, draw in draws {
+    table = before.source.start(draw.pool)
+    not draw.path.is_empty()
+      or table is :nothing
+      or not before.situation.after(draws[..at]).has_left(table)
+  }
+}
+
+// Each open pool makes its number of draws, or one for each guarantee that it keeps if that's more.
+// There are no other draws, but for one of nothing if no pool is open.
+pub spec fn fills_pools(source: Source, level: Int, draws: [Draw]) -> Bool {
+  if every pool in 0..source.pools.size { not source.is_open(level, pool) } {
+    return draws.size == 1 and draws[0].item is none and draws[0].pool is none
+  }
+
+  (every draw in draws { source.is_open(level, source.pool_of(draw.pool)) })
+    and every at, pool in source.pools {
+      if source.is_open(level, at) {
+        source.made_by(at, draws) == max(pool.draws, source.forced_in(at, draws))
+      }
+    }
+}
+
+// Where a player stood before a call's first roll, and after each one.
+pub spec data History { standings: List<Standing> }
+
+pub spec fn History.is_of(self, first: Standing, rolls: [List<Draw>], last: Counters) -> Bool {
+  @standings.size == rolls.size + 1
+    and identical(@standings[0], first)
+    and identical(@standings[rolls.size].counters, last)
+    and every at, draws in rolls { is_fair_roll(@standings[at], draws, @standings[at + 1]) }
+}
+
+// Whether each roll is fair to the player as the last one left them, and they end with `counters`.
+pub spec fn are_fair(first: Standing, rolls: [List<Draw>], counters: Counters) -> Bool {
+  any history: History { history.is_of(first, rolls, counters) }
+}
+
+// What that means for a call of one roll.
+pub proof fn one_fair_roll(first: Standing, rolls: [List<Draw>], counters: Counters) {
+  require are_fair(first, rolls, counters), rolls.size == 1
+  claim any after: Standing {
+    identical(after.counters, counters)
+      and collects(first, rolls[0], after)
+      and counts_misses(first, rolls[0], after)
+      and is_on_time(first, rolls[0], after)
+  }
+
+  claim is_never_early(first, rolls[0])
+}
+
+// A pool only goes past its number of draws by guaranteed ones, since those come first.
+proof fn has_no_extra_draw(before: Standing, draws: [Draw], pool: Int) {
+  require before.could_begin(draws), before.source.is_open(before.situation.level, pool)
+
+  spec made = before.source.made_by(pool, draws)
+  spec forced = before.source.forced_in(pool, draws)
+  claim forced <= made <= max(before.source.pools[pool].draws, forced)
+  claim every promise: Promise {
+    if promise.pool == pool and before.is_pending(draws, promise) { made == forced }
+  }
+
+  if draws.last() is some(last) {
+    earlier = draws[..draws.size - 1]
+    begins_with(before, earlier, last)
+    has_no_extra_draw(before, earlier, pool)
+    stays_settled(before, earlier, last)
+  }
+}
+
+proof fn shows_its_path(before: Standing, earlier: [Draw], draw: Draw) {
+  require before.could_make(earlier, draw), before.situation.kind is :ordinary
+
+  spec table = before.source.start(draw.pool)
+  claim not draw.path.is_empty()
+    or table is :nothing
+    or not before.situation.after(earlier).has_left(table)
+}
+
+pub proof fn keeps_to_pools(before: Standing, draws: [Draw]) {
+  require before.could_begin(draws), before.is_over(draws)
+  claim fills_pools(before.source, before.situation.level, draws)
+  claim if before.situation.kind is :ordinary { hides_no_path(before, draws) }
+
+  prove every at, draw in draws {
+    table = before.source.start(draw.pool)
+    if before.situation.kind is :ordinary and draw.path.is_empty() {
+      table is :nothing or not before.situation.after(draws[..at]).has_left(table)
+    }
+  } by {
+    shows_its_path(before, draws[..at], draw)
+  }
+
+  prove every at, draw in draws { before.comes_next(draws[..at], draw.pool, draw.guarantee) }
+  prove every at, pool in before.source.pools {
+    if before.source.is_open(before.situation.level, at) {
+      before.source.made_by(at, draws) == max(pool.draws, before.source.forced_in(at, draws))
+    }
+  } by {
+    has_no_extra_draw(before, draws, at)
+  }
+}
+
+// What a fair roll means for guarantees on items.
+pub proof fn keeps_item_promises(before: Standing, draws: [Draw], after: Standing) {
+  require is_fair_roll(before, draws, after)
+
+  spec loot = before.situation.loot
+  spec level = before.situation.level
+  spec owned = before.situation.owned
+
+  // A guaranteed item either drops, or is missed one more time and still isn't late.
+  claim every at, each in loot.tables {
+    every entry in each.entries {
+      if before.source.reaches(loot, level, at)
+          and promises_item(entry, loot, level, owned)
+          and entry.guarantee is some(guarantee)
+          and entry.target is :item(item) {
+        now = misses(after.counters, guarantee.counter)
+        if times_given(draws, item) > 0 {
+          now == 0
+        } else {
+          now == misses(before.counters, guarantee.counter) + 1 and now < guarantee.within
+        }
+      }
+    }
+  }
+
+  // Only the item itself takes a counter back.
+  claim every counter, target in loot.counter_targets {
+    if target is :item(item) and times_given(draws, item) == 0 {
+      misses(after.counters, counter) >= misses(before.counters, counter)
+    }
+  }
+
+  // A unique item's counter stands still for a player who has it.
+  claim every counter, target in loot.counter_targets {
+    if target is :item(item) and loot.is_unique(item) and owned.has(item) {
+      misses(after.counters, counter) == misses(before.counters, counter)
+    }
+  }
+
+  prove collects(before, draws, after)
+  prove counts_misses(before, draws, after)
+  prove is_on_time(before, draws, after)
+  prove every item: Text {
+    has_arrived(draws, :item(item)) == (times_given(draws, item) > 0)
+  }
+
+  prove every at, each in loot.tables {
+    every position, entry in each.entries {
+      every pool in 0..before.source.pools.size {
+        if before.source.leads_to(loot, level, pool, at)
+            and promises_item(entry, loot, level, owned)
+            and entry.guarantee is some(guarantee) {
+          before.counts(Promise {
+            pool,
+            place: Place { table: at, entry: position },
+            target: entry.target,
+            guarantee,
+          })
+        }
+      }
+    }
+  }
+}
