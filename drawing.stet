@@ -3,6 +3,7 @@
 import random
 
 import ./draws { Draw, DrawKind }
+import ./offers { Offer }
 import ./pools { draws_on }
 import ./routes { Place, is_for_level, way_through }
 import ./tables { Step, Target }
@@ -10,7 +11,7 @@ import ./visits { Visit }
 import ./spec/drops { brings, copies, ending }
 import ./spec/lottery { drawn, holds_ticket, left_after, pick, total_weight }
 import ./spec/paths { is_left_to_chance, is_path_for, is_possible, is_true }
-import ./spec/situations { entries_of, has_same_items, position_of }
+import ./spec/situations { has_same_items, position_of }
 
 // Draws from a pool's table.
 pub fn draw_by_chance(edit visit: Visit, pool: Size, edit rng: random.Rng) -> Draw {
@@ -55,7 +56,7 @@ pub fn draw_through(edit visit: Visit, pool: Size, place: Place, edit rng: rando
   entry = visit.loot.tables[place.table].entries[place.entry]
   var path = visit.routes_of(pool).path_to(visit.loot, place)
   proof has_same_items(visit.situation(), :guaranteed, entry.target)
-  item = descend(visit, entry.target, :guaranteed, edit path, edit rng)
+  item = descend(visit, visit.offer_of(entry.target), :guaranteed, edit path, edit rng)
   draw = Draw {
     item,
     path,
@@ -70,76 +71,93 @@ pub fn draw_through(edit visit: Visit, pool: Size, place: Place, edit rng: rando
 // Follows chance down from `start` to an item or to nothing, and adds each step to `path`.
 fn descend(
   visit: Visit,
-  start: Target,
+  start: Offer,
   kind: DrawKind,
   edit path: List<Step>,
   edit rng: random.Rng,
 ) -> Text? {
+  spec from = start.target()
+
   // The table in which the path begins.
-  spec root = if (old path).first() is some(step) { Target.table(step.table) } else { start }
+  spec root = if (old path).first() is some(step) { Target.table(step.table) } else { from }
   spec situation = visit.situation().for_draw(kind)
-  proved require visit.reaches(start) and is_path_for(situation, root, path, start)
-  claim if result is some(name) { start == :item(name) or situation.has_left(:item(name)) }
-  claim if kind is :guaranteed and situation.has_item(start) { result is not none }
-  claim result == drawn(situation, start, old rng)
-  claim identical(rng, left_after(situation, start, old rng))
+  proved require visit.reaches(from) and is_path_for(situation, root, path, from)
+  claim if result is some(name) { from == :item(name) or situation.has_left(:item(name)) }
+  claim if kind is :guaranteed and situation.has_item(from) { result is not none }
+  claim result == drawn(situation, from, old rng)
+  claim identical(rng, left_after(situation, from, old rng))
   claim (old path).is_prefix_of(path) and is_left_to_chance(situation, path, old path.size)
-  claim if start is :table(_) and not situation.may_choose(start) {
+  claim if from is :table(_) and not situation.may_choose(from) {
     result is none and path == old path
   } else {
     is_path_for(situation, root, path, ending(result))
   }
 
-  var target: read Target = start
-  loop {
-    invariant (target == start and path == old path)
-      or (start is :table(_) and situation.may_choose(start) and situation.may_choose(target))
-    invariant drawn(situation, target, rng) == drawn(situation, start, old rng)
-    invariant identical(left_after(situation, target, rng), left_after(situation, start, old rng))
+  var offer = start
+  while offer is :table(name) {
+    invariant (offer.target() == from and path == old path)
+      or (from is :table(_) and situation.may_choose(from) and situation.may_choose(offer.target()))
+    invariant drawn(situation, offer.target(), rng) == drawn(situation, from, old rng)
+    invariant identical(
+      left_after(situation, offer.target(), rng),
+      left_after(situation, from, old rng),
+    )
     invariant is_left_to_chance(situation, path, old path.size)
-    invariant visit.reaches(target) and (old path).is_prefix_of(path)
-    invariant is_path_for(situation, root, path, target)
+    invariant visit.reaches(offer.target()) and (old path).is_prefix_of(path)
+    invariant is_path_for(situation, root, path, offer.target())
 
-    match target {
-      :nothing => return none
-      :item(name) => return name
-      :table(name) => {
-        at = visit.loot.table_positions[name]
-        proof draws_on(visit.loot, visit.plan.source, visit.plan.level, at)
-        weights = visit.weights(at, kind)
-        total = weights.sum()
-        prove (total > 0) == situation.may_choose(target)
-        if total == 0 { return none }
-
-        spec entries = entries_of(visit.loot, target)
-        prove total == total_weight(situation, entries)
-        spec picked = pick(rng, total)
-        ticket = rng.below(total)
-        prove ticket == picked.ticket and identical(rng, picked.rng)
-        entry = holder_of(ticket, weights)
-        prove weights[..entry].sum() == total_weight(situation, entries[..entry])
-        proof holds_ticket(situation, entries, entry, ticket)
-        path.push(Step { table: name, entry })
-        chosen = visit.loot.tables[at].entries[entry]
-        spec next = situation.target_of(chosen)
-        prove is_path_for(situation, root, path, next)
-        prove drawn(situation, next, rng) == drawn(situation, start, old rng)
-        prove identical(left_after(situation, next, rng), left_after(situation, start, old rng))
-        if visit.replacement(chosen) is some(other) {
-          prove other == next and identical(left_after(situation, next, rng), rng)
-          return if other is :item(substitute) { substitute } else { none }
-        }
-
-        target = chosen.target
-      }
-    }
+    at = visit.loot.table_positions[name]
+    proof draws_on(visit.loot, visit.plan.source, visit.plan.level, at)
+    entry = choose(visit, at, kind, edit rng) else break
+    path.push(Step { table: name, entry })
+    offer = visit.offer_of_entry(visit.loot.tables[at].entries[entry])
   }
+
+  offer.item_name()
+}
+
+// Picks a ticket in the table `at`, and returns the position of the entry that holds it. Returns
+// none if the table has no entry for this draw.
+fn choose(visit: Visit, at: Size, kind: DrawKind, edit rng: random.Rng) -> Size? {
+  require at < visit.loot.tables.size
+  proved require visit.reaches_table(at)
+  spec situation = visit.situation().for_draw(kind)
+  spec table = Target.table(visit.loot.tables[at].name)
+  spec entries = visit.loot.tables[at].entries
+  claim (result is not none) == situation.may_choose(table)
+  claim if result is some(chosen) {
+    entries.get(chosen) is some(entry)
+      and situation.weight(entry) > 0
+      and drawn(situation, situation.target_of(entry), rng) == drawn(situation, table, old rng)
+      and identical(
+        left_after(situation, situation.target_of(entry), rng),
+        left_after(situation, table, old rng),
+      )
+  } else {
+    drawn(situation, table, old rng) is none
+      and identical(rng, left_after(situation, table, old rng))
+  }
+
+  weights = visit.weights(at, kind)
+  total = weights.sum()
+  prove total == total_weight(situation, entries)
+  prove (total > 0) == any entry in entries { situation.weight(entry) > 0 }
+  prove (total > 0) == situation.may_choose(table)
+  if total == 0 { return none }
+
+  spec picked = pick(rng, total)
+  ticket = rng.below(total)
+  prove ticket == picked.ticket and identical(rng, picked.rng)
+  chosen = holder_of(ticket, weights)
+  prove weights[..chosen].sum() == total_weight(situation, entries[..chosen])
+  proof holds_ticket(situation, entries, chosen, ticket)
+  chosen
 }
 
 // Each entry holds as many tickets as its weight, numbered in order from 0. Returns the position of
 // the one that holds this ticket.
 fn holder_of(ticket: Int, weights: [Int]) -> Size {
-  require 0 <= ticket < weights.sum()
+  proved require 0 <= ticket < weights.sum()
   claim result < weights.size and 0 <= ticket - weights[..result].sum() < weights[result]
 
   var at = 0, left = ticket

@@ -4,6 +4,7 @@
 import ./chances { Chances, Share, Tickets, Worth, worth_of_one }
 import ./draws { DrawKind }
 import ./fractions { Fraction, Ratio, add_over, equal_through }
+import ./offers { Offer }
 import ./pools { draws_on }
 import ./tables { Loot, Target }
 import ./visits { Visit }
@@ -98,7 +99,7 @@ fn settle(visit: Visit, start: Target, kind: DrawKind) -> Chances {
 
   loot = visit.loot
   spec situation = visit.situation().for_draw(kind)
-  var chances = Chances.new(slot_of(loot, :nothing) + 1, slot_of(loot, start))
+  var chances = Chances.new(slot_of(loot, :nothing) + 1, slot_of(loot, visit.offer_of(start)))
   for at in 0..loot.tables.size {
     invariant chances.slots.size == slot_count(loot)
       and chances.tickets.first_holder == slot_for(loot, start)
@@ -116,13 +117,13 @@ fn settle(visit: Visit, start: Target, kind: DrawKind) -> Chances {
 }
 
 // The list of chances has a slot for each table, then one for each item, and then one for nothing.
-fn slot_of(loot: Loot, target: Target) -> Size {
-  claim result == slot_for(loot, target) and result < slot_count(loot)
-  claim target_in(loot, result) == target
+fn slot_of(loot: Loot, offer: Offer) -> Size {
+  claim result == slot_for(loot, offer.target()) and result < slot_count(loot)
+  claim target_in(loot, result) == offer.target()
 
-  match target {
+  match offer {
     :table(name) => loot.table_positions[name]
-    :item(name) => loot.tables.size + loot.item_positions[name]
+    :item(name) | :used_up(name) => loot.tables.size + loot.item_positions[name]
     :nothing => loot.tables.size + loot.items.size
   }
 }
@@ -150,11 +151,10 @@ fn shares_of(visit: Visit, at: Size, kind: DrawKind) -> List<Share> {
         == weighted_ways(situation, item, entries[..done], 0)
     }
 
-    weight = visit.weight(entry, kind)
-    prove weight == situation.weight(entry)
-    if weight > 0 {
-      slot = slot_of(visit.loot, visit.replacement(entry) else entry.target)
-      shares.push(Share { slot, weight })
+    choice = visit.choice(entry, kind)
+    prove situation.weight(entry) == if choice is none { 0 } else { entry.weight }
+    if choice is some(offer) {
+      shares.push(Share { slot: slot_of(visit.loot, offer), weight: entry.weight })
     }
   }
 

@@ -2,10 +2,11 @@
 
 import ./draws { Draw, DrawKind }
 import ./guarantees { Counters, eligible }
+import ./offers { Offer }
 import ./pools { draws_on }
 import ./rolls { Roll }
 import ./routes { entry_of, is_for_level }
-import ./tables { Step, Target }
+import ./tables { Step }
 import ./turns { Turn }
 import ./visits { Visit }
 import ./spec/paths { is_left_to_chance, is_path_for, is_possible }
@@ -81,30 +82,29 @@ fn could_give(visit: Visit, pool: Size, way: [Step], kind: DrawKind, draw: Draw)
   claim result == is_possible(draw, situation, visit.root(pool), way)
 
   if draw.path.size < way.size { return false }
-  var target = Target.table(visit.plan.source.pools[pool].table)
+  var offer = Offer.table(visit.plan.source.pools[pool].table)
   for at, step in draw.path {
-    invariant visit.reaches(target)
-      and is_path_for(situation, visit.root(pool), draw.path[..at], target)
+    invariant visit.reaches(offer.target())
+      and is_path_for(situation, visit.root(pool), draw.path[..at], offer.target())
     invariant every done in 0..min(at, way.size) { draw.path[done] == way[done] }
     invariant is_left_to_chance(situation, draw.path[..at], way.size)
 
-    if target != :table(step.table) { return false }
-    entry = visit.loot.tables[visit.loot.table_positions[step.table]].entries.get(step.entry)
-      else return false
-    proof draws_on(
-      visit.loot,
-      visit.plan.source,
-      visit.plan.level,
-      visit.loot.table_positions[step.table],
-    )
-    is_allowed = if at < way.size { step == way[at] } else { visit.weight(entry, kind) > 0 }
-    if not is_allowed { return false }
-    target = visit.replacement(entry) else entry.target
+    if offer != :table(step.table) { return false }
+    table = visit.loot.table_positions[step.table]
+    entry = visit.loot.tables[table].entries.get(step.entry) else return false
+    proof draws_on(visit.loot, visit.plan.source, visit.plan.level, table)
+    if at < way.size {
+      if step != way[at] { return false }
+      offer = visit.offer_of_entry(entry)
+    } else {
+      offer = visit.choice(entry, kind) else return false
+    }
   }
 
-  match target {
-    :nothing => draw.item is none
-    :item(name) => draw.item == name
-    :table(_) => draw.item is none and draw.path.is_empty() and not visit.may_choose(target, kind)
+  // A draw only ends at a table if it began there, and found no entry to take.
+  if offer is :table(name) and (not draw.path.is_empty() or visit.may_choose(:table(name), kind)) {
+    return false
   }
+
+  draw.item == offer.item_name()
 }

@@ -1,8 +1,9 @@
 // Works out what each table has left for one player.
 
 import ./draws { DrawKind }
+import ./offers { Offer }
 import ./pools { Plan, draws_on }
-import ./tables { Entry, Loot, Target }
+import ./tables { Loot, Target }
 import ./spec/situations { Situation }
 
 // What chance could still give a player from a target. An ordinary draw leaves out one that's
@@ -37,7 +38,7 @@ pub fn take_stock(loot: Loot, plan: Plan, owned: Set<Text>, edit stock: List<Sto
         == any earlier in loot.tables[at].entries[..done] { situation.weight(earlier) > 0 }
 
       if entry.weight == 0 or not entry.is_open(plan.level) { continue }
-      found = stock_of_entry(entry, loot, owned, stock)
+      found = stock_of(Offer.of_entry(entry, loot, owned), loot, stock)
       prove found == true_stock(situation, situation.target_of(entry))
       if found is not :empty { best = found }
       if best is :items { break }
@@ -47,25 +48,13 @@ pub fn take_stock(loot: Loot, plan: Plan, owned: Set<Text>, edit stock: List<Sto
   }
 }
 
-pub fn stock_of(target: Target, loot: Loot, owned: Set<Text>, stock: [Stock]) -> Stock {
-  match target {
+pub fn stock_of(offer: Offer, loot: Loot, stock: [Stock]) -> Stock {
+  match offer {
     :nothing => :only_blanks
-    :item(name) => if is_used_up(name, loot, owned) { :empty } else { :items }
+    :item(_) => :items
+    :used_up(_) => :empty
     :table(name) => stock[loot.table_positions[name]]
   }
-}
-
-// An entry with a substitute is never empty, so its weight never passes to the other entries.
-// It's inline because a draw asks this of every entry in each table that it comes to.
-pub inline fn stock_of_entry(entry: Entry, loot: Loot, owned: Set<Text>, stock: [Stock]) -> Stock {
-  own = stock_of(entry.target, loot, owned, stock)
-  if own is not :empty or entry.target is not :item(_) { return own }
-  substitute = entry.substitute else return :empty
-  if is_used_up(substitute, loot, owned) { :only_blanks } else { :items }
-}
-
-pub fn is_used_up(item: Str, loot: Loot, owned: Set<Text>) -> Bool {
-  owned.has(item) and loot.is_unique(item)
 }
 
 // The rest is for claims.

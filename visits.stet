@@ -1,11 +1,10 @@
 // What a roll's tables offer one player. Draws and their odds both take their weights from here.
 
 import ./draws { DrawKind }
+import ./offers { Offer }
 import ./pools { Plan, Source }
 import ./routes { Routes, is_for_level }
-import ./stock {
-  Stock, is_stock_right, is_used_up, situation_of, stock_of, stock_of_entry, take_stock,
-}
+import ./stock { Stock, is_stock_right, situation_of, stock_of, take_stock }
 import ./tables { Entry, Loot, Target }
 import ./spec/situations { Situation, has_same_items }
 
@@ -21,14 +20,6 @@ pub type Visit {
   claim @plan.is_right(@loot)
   claim is_stock_right(@loot, @plan, @owned, @stock, @plan.reached)
 
-pub fn Visit.routes_of(self, pool: Size) -> read Routes {
-  proved require @is_open(pool)
-  claim result.are_right(@loot) and result.level == @plan.level
-  claim @root(pool) == :table(@loot.tables[result.root].name)
-
-  @plan.routes[pool] else panic("an open pool has routes")
-}
-
 pub fn Visit.new(loot: Loot, take source: Source, level: Int, owned: Set<Text>) -> Visit {
   claim identical(result.loot, loot) and identical(result.owned, owned)
   claim result.plan.source == old source and result.plan.level == level
@@ -39,20 +30,25 @@ pub fn Visit.new(loot: Loot, take source: Source, level: Int, owned: Set<Text>) 
   Visit { loot, plan, owned, stock }
 }
 
-// Returns what the entry gives in place of its target, or none if it gives that. A substitute
-// that's unique can be used up too, and then the entry gives nothing.
-pub fn Visit.replacement(self, entry: Entry) -> Target? {
-  claim (result else entry.target) == @situation().target_of(entry)
-  claim result is not some(:table(_))
+pub fn Visit.routes_of(self, pool: Size) -> read Routes {
+  proved require @is_open(pool)
+  claim result.are_right(@loot) and result.level == @plan.level
+  claim @root(pool) == :table(@loot.tables[result.root].name)
 
-  substitute = try entry.substitute
-  if not (entry.target is :item(own) and is_used_up(own, @loot, @owned)) { return none }
-  if is_used_up(substitute, @loot, @owned) { :nothing } else { :item(substitute) }
+  @plan.routes[pool] else panic("an open pool has routes")
 }
 
-// Returns whether the entry is for this player, and still leads to what the draw may give.
-fn Visit.offers(self, entry: Entry, kind: DrawKind) -> Bool {
-  entry.is_open(@plan.level) and stock_of_entry(entry, @loot, @owned, @stock).suits(kind)
+pub fn Visit.offer_of(self, target: Target) -> Offer {
+  claim result.target() == target
+
+  Offer.of(target, @loot, @owned)
+}
+
+// Returns what the entry gives this player.
+pub inline fn Visit.offer_of_entry(self, entry: Entry) -> Offer {
+  claim result.target() == @situation().target_of(entry)
+
+  Offer.of_entry(entry, @loot, @owned)
 }
 
 // Returns whether this kind of draw may come to the target.
@@ -60,24 +56,31 @@ pub fn Visit.may_choose(self, target: Target, kind: DrawKind) -> Bool {
   claim if @reaches(target) { result == @situation().for_draw(kind).may_choose(target) }
 
   proof has_same_items(@situation(), kind, target)
-  stock_of(target, @loot, @owned, @stock).suits(kind)
+  stock_of(@offer_of(target), @loot, @stock).suits(kind)
 }
 
 // Returns whether a draw that has come to this target may end in an item.
 pub fn Visit.has_item(self, target: Target) -> Bool {
   claim if @reaches(target) { result == @situation().has_item(target) }
 
-  stock_of(target, @loot, @owned, @stock) is :items
+  stock_of(@offer_of(target), @loot, @stock) is :items
 }
 
-// Returns the entry's weight for this player, which is 0 if it isn't offered.
-pub fn Visit.weight(self, entry: Entry, kind: DrawKind) -> u32 {
+// Returns what the entry gives, or none if this kind of draw leaves the entry out. It's inline
+// because a draw asks this of every entry in each table that it comes to.
+pub inline fn Visit.choice(self, entry: Entry, kind: DrawKind) -> Offer? {
   claim if @reaches(entry.target) or not is_for_level(entry, @plan.level) {
-    result == @situation().for_draw(kind).weight(entry)
+    @situation().for_draw(kind).weight(entry) == if result is none { 0 } else { entry.weight }
+  }
+
+  claim if result is some(offer) {
+    entry.weight > 0 and offer.target() == @situation().target_of(entry)
   }
 
   proof has_same_items(@situation(), kind, @situation().target_of(entry))
-  if @offers(entry, kind) { entry.weight } else { 0 }
+  if entry.weight == 0 or not entry.is_open(@plan.level) { return none }
+  offer = @offer_of_entry(entry)
+  if stock_of(offer, @loot, @stock).suits(kind) { offer } else { none }
 }
 
 pub fn Visit.weights(self, at: Size, kind: DrawKind) -> List<Int> {
@@ -91,7 +94,8 @@ pub fn Visit.weights(self, at: Size, kind: DrawKind) -> List<Int> {
     }
   }
 
-  @loot.tables[at].entries.map(entry => Int(@weight(entry, kind)))
+  entries = @loot.tables[at].entries
+  entries.map(entry => if @choice(entry, kind) is none { 0 } else { Int(entry.weight) })
 }
 
 // A unique item is gone as soon as it drops, and that may leave some tables with nothing to give.
