@@ -8,7 +8,7 @@ import ./pools { draws_on }
 import ./routes { Place, is_for_level, way_through }
 import ./tables { Step, Target }
 import ./visits { Visit }
-import ./spec/drops { brings, copies, ending }
+import ./spec/drops { brings, ending }
 import ./spec/lottery { drawn, holds_ticket, left_after, pick, total_weight }
 import ./spec/paths { is_left_to_chance, is_path_for, is_possible, is_true }
 import ./spec/situations { has_same_items, position_of }
@@ -16,7 +16,8 @@ import ./spec/situations { has_same_items, position_of }
 // Draws from a pool's table.
 pub fn draw_by_chance(edit visit: Visit, pool: Size, edit rng: random.Rng) -> Draw {
   proved require visit.is_open(pool)
-  claim is_collected(result, old visit, visit)
+  claim visit.is_after(old visit, [result])
+  claim if result.item is some(name) { (old visit).situation().can_have(name) }
   claim is_true(result, visit.loot, visit.plan.level, visit.root(pool)) and result.guarantee is none
   claim result.path.is_empty() == not (old visit).situation().has_left(visit.root(pool))
   claim result.item == drawn((old visit).situation(), visit.root(pool), old rng)
@@ -50,7 +51,8 @@ pub fn draw_through(edit visit: Visit, pool: Size, place: Place, edit rng: rando
     way_through(visit.loot, position_of(visit.loot, visit.root(pool)), visit.plan.level, place),
   )
   claim visit.plan.source.pool_of(result.pool) == pool
-  claim is_collected(result, old visit, visit)
+  claim visit.is_after(old visit, [result])
+  claim if result.item is some(name) { (old visit).situation().can_have(name) }
 
   proof draws_on(visit.loot, visit.plan.source, visit.plan.level, place.table)
   entry = visit.loot.tables[place.table].entries[place.entry]
@@ -177,15 +179,4 @@ pub spec fn can_take(visit: Visit, pool: Int, place: Place) -> Bool {
     and visit.loot.tables[place.table].entries.get(place.entry) is some(entry)
     and is_for_level(entry, visit.plan.level)
     and visit.situation().has_item(entry.target)
-}
-
-// A draw adds its item to what's owned if that's unique, and so it can't have been owned before.
-pub spec fn is_collected(draw: Draw, before: Visit, after: Visit) -> Bool {
-  identical(after.loot, before.loot)
-    and identical(after.plan, before.plan)
-    and identical(after.situation(), before.situation().with_drop(draw.item))
-    and every item: Text {
-      gained = if before.loot.is_unique(item) and draw.item == item { 1 } else { 0 }
-      copies(after.owned.keys(), item) == copies(before.owned.keys(), item) + gained
-    }
 }

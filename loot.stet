@@ -13,11 +13,11 @@ import ./replays { BadDraws, replay }
 import ./rolls { roll_once }
 import ./tables { BadTables, Loot, Pool }
 import ./visits { Visit }
+import ./spec/drops { has_no_second_copy }
 import ./spec/fairness { History, are_fair }
 import ./spec/rules {
-  blanks_lose_no_misses, forces_only_items, gains_a_miss_at_most, goes_on, has_collected,
-  has_full_pools, has_no_second_copy, has_right_substitutes, has_true_paths, keeps_guarantees,
-  loses_no_misses, substitutes_on,
+  blanks_lose_no_misses, forces_only_items, gains_a_miss_at_most, goes_on, has_full_pools,
+  has_right_substitutes, has_true_paths, keeps_guarantees, loses_no_misses, substitutes_on,
 }
 import ./spec/standings { standing_at, standing_of }
 
@@ -59,17 +59,18 @@ UnknownTable is Shown {
 // new seed to each call. A unique item that drops counts as owned for the rest of the call.
 export fn roll(loot: Loot, table: Str, player: Player, seed: u64, count: Size = 1) -> Haul
     fails UnknownTable {
+  spec first = standing_at(loot, table, player)
   claim if succeeds { result.rolls.size == count }
   claim fails == not (loot.table_positions.has(table) or loot.hoards.has(table))
 
   // A unique item drops once at most, and never for a player who has it.
-  claim if succeeds { has_no_second_copy(loot, player.owned, result.rolls) }
+  claim if succeeds { has_no_second_copy(loot, player.owned.keys(), result.rolls) }
 
   // Each path is true, and keeps to the player's level.
   claim if succeeds { has_true_paths(loot, table, player.level, result.rolls) }
 
   // An entry gives its substitute once the player has its own item, and never before.
-  claim if succeeds { has_right_substitutes(loot, player.owned, result.rolls) }
+  claim if succeeds { has_right_substitutes(first.situation, result.rolls) }
 
   // A guaranteed item is never late, and its counter is the length of the dry spell.
   claim if succeeds {
@@ -98,7 +99,6 @@ export fn roll(loot: Loot, table: Str, player: Player, seed: u64, count: Size = 
   claim if succeeds { has_full_pools(loot, table, player.level, result.rolls) }
 
   // Each guarantee, on an item or on a table, is kept when it's due and never sooner.
-  spec first = standing_at(loot, table, player)
   claim if succeeds { are_fair(first, result.rolls, result.counters) }
 
   // Each draw of the first roll is the one that the seed's next tickets lead to.
@@ -107,7 +107,7 @@ export fn roll(loot: Loot, table: Str, player: Player, seed: u64, count: Size = 
   var visit = begin_visit(loot, table, player), rng = random.new(seed)
   var rolls = List<List<Draw>>(), counters = copy player.counters
   spec plan = visit.plan
-  spec var history = History { standings: [first] }
+  spec var history = History { counters: [player.counters] }
   for done in 0..count {
     invariant if rolls.first() is some(earliest) {
       first.follows_tickets(random.new(seed), earliest)
@@ -116,32 +116,25 @@ export fn roll(loot: Loot, table: Str, player: Player, seed: u64, count: Size = 
     }
 
     invariant history.is_of(first, rolls, counters)
-    invariant identical(history.standings[done], standing_of(visit, counters))
+    invariant identical(standing_of(visit, counters), first.after(rolls, counters))
     invariant rolls.size == done and identical(visit.loot, loot) and identical(visit.plan, plan)
 
     // The rules hold of the rolls so far, and the lemmas below show that one more keeps them.
     invariant has_true_paths(loot, table, player.level, rolls)
-    invariant has_right_substitutes(loot, player.owned, rolls)
+    invariant has_right_substitutes(first.situation, rolls)
     invariant forces_only_items(rolls)
     invariant keeps_guarantees(loot, table, player, rolls, counters)
     invariant loses_no_misses(loot, player.counters, rolls, counters)
     invariant blanks_lose_no_misses(player.counters, rolls, counters)
     invariant gains_a_miss_at_most(player.counters, done, counters)
     invariant has_full_pools(loot, table, player.level, rolls)
-    invariant has_collected(first, rolls, standing_of(visit, counters))
+    invariant has_no_second_copy(loot, player.owned.keys(), rolls)
 
+    spec before = counters
     draws = roll_once(edit visit, edit counters, edit rng)
-    proof goes_on(
-      loot,
-      table,
-      player,
-      rolls,
-      history.standings[done],
-      draws,
-      standing_of(visit, counters),
-    )
-    proof substitutes_on(loot, table, player, rolls, history.standings[done], draws)
-    spec history = History { standings: history.standings + [standing_of(visit, counters)] }
+    proof goes_on(loot, table, player, rolls, before, draws, counters)
+    proof substitutes_on(first, rolls, before, draws)
+    spec history = History { counters: history.counters + [counters] }
     rolls.push(draws)
   }
 

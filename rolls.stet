@@ -8,9 +8,9 @@ import ./pools { draws_on }
 import ./tables { Loot, Target }
 import ./turns { Turn, is_sound }
 import ./visits { Visit }
-import ./spec/drops { brings, copies, has_arrived, times_given }
+import ./spec/drops { brings, has_arrived, has_no_second_copy }
 import ./spec/fairness {
-  collects, counts_misses, is_fair_roll, is_forced, is_never_early, is_on_time, keeps_to_pools,
+  counts_misses, is_fair_roll, is_forced, is_never_early, is_on_time, keeps_to_pools,
 }
 import ./spec/standings {
   Standing, begins_with, draws_one_more, goes_before, is_only_turn, standing_of, stays_settled,
@@ -208,18 +208,12 @@ fn note_arrivals(loot: Loot, draw: Draw, edit arrived: Set<Target>) {
   if loot.guaranteed.has(:item(name)) { arrived.put(:item(name)) }
 }
 
-pub spec fn are_collected(draws: [Draw], before: Visit, after: Visit) -> Bool {
-  identical(after.loot, before.loot) and identical(after.plan, before.plan) and every item: Text {
-    gained = if before.loot.is_unique(item) { times_given(draws, item) } else { 0 }
-    copies(after.owned.keys(), item) == copies(before.owned.keys(), item) + gained
-  }
-}
-
 // Makes one roll, and counts it once toward each guarantee that the player was eligible for.
 pub fn roll_once(edit visit: Visit, edit counters: Counters, edit rng: random.Rng) -> List<Draw> {
-  claim are_collected(result, old visit, visit)
+  claim visit.is_after(old visit, result)
   spec before = standing_of(old visit, old counters)
-  claim is_fair_roll(before, result, standing_of(visit, counters))
+  claim is_fair_roll(before, result, counters)
+  claim has_no_second_copy(visit.loot, before.situation.owned, [result])
   claim every draw in result { is_sound(draw, before) }
   claim before.follows_tickets(old rng, result)
 
@@ -227,7 +221,8 @@ pub fn roll_once(edit visit: Visit, edit counters: Counters, edit rng: random.Rn
   var roll = Roll.new(visit, counters, promises)
   loop {
     invariant identical(roll.before, before) and roll.is_on(visit)
-    invariant are_collected(roll.draws, old visit, visit)
+    invariant visit.is_after(old visit, roll.draws)
+    invariant has_no_second_copy(visit.loot, before.situation.owned, [roll.draws])
     invariant before.could_begin(roll.draws) and is_never_early(before, roll.draws)
     invariant every draw in roll.draws { is_sound(draw, before) }
     invariant before.follows_tickets(old rng, roll.draws)
@@ -247,9 +242,8 @@ pub fn roll_once(edit visit: Visit, edit counters: Counters, edit rng: random.Rn
   count_roll(edit counters, promises, roll.arrived)
 
   // These are the other parts of a fair roll.
-  prove counts_misses(before, roll.draws, standing_of(visit, counters))
-  prove collects(before, roll.draws, standing_of(visit, counters))
-  prove is_on_time(before, roll.draws, standing_of(visit, counters))
+  prove counts_misses(before, roll.draws, counters)
+  prove is_on_time(before, roll.draws)
   proof keeps_to_pools(before, roll.draws)
   roll.draws
 }

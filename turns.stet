@@ -2,7 +2,7 @@
 
 import random
 
-import ./drawing { draw_by_chance, draw_through, is_collected }
+import ./drawing { draw_by_chance, draw_through }
 import ./draws { Draw }
 import ./guarantees { Promise }
 import ./visits { Visit }
@@ -22,7 +22,8 @@ pub type Turn =
 pub fn Turn.draw(self, edit visit: Visit, edit rng: random.Rng) -> Draw {
   proved require @suits(visit)
   spec now = standing_of(old visit, Map())
-  claim is_collected(result, old visit, visit) and is_sound(result, now)
+  claim visit.is_after(old visit, [result]) and is_sound(result, now)
+  claim if result.item is some(name) { (old visit).situation().can_have(name) }
   claim allows(now.source, now.situation, self, result)
   claim if self is :guaranteed(promise) { brings(result, promise.target) }
   spec situation = now.situation_for([], result.guarantee)

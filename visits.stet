@@ -1,6 +1,6 @@
 // What a roll's tables offer one player. Draws and their odds both take their weights from here.
 
-import ./draws { DrawKind }
+import ./draws { Draw, DrawKind }
 import ./offers { Offer }
 import ./pools { Plan, Source }
 import ./routes { Routes, is_for_level }
@@ -111,6 +111,13 @@ pub fn Visit.collect(edit self, item: Str) {
 // The rest is for claims.
 
 pub spec fn Visit.situation(self) -> Situation { situation_of(@loot, @plan, @owned) }
+
+// Whether this is the same visit as `before`, once these draws have been made.
+pub spec fn Visit.is_after(self, before: Visit, draws: [Draw]) -> Bool {
+  identical(@loot, before.loot)
+    and identical(@plan, before.plan)
+    and identical(@situation(), before.situation().after(draws))
+}
 
 pub spec fn Visit.is_open(self, pool: Int) -> Bool { @plan.source.is_open(@plan.level, pool) }
 

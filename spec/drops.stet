@@ -1,7 +1,7 @@
 // Says, for claims, what some draws gave.
 
 import ../draws { Draw }
-import ../tables { Target }
+import ../tables { Loot, Target }
 
 // What a draw came to, given the item that it gave.
 pub spec fn ending(item: Text?) -> Target {
@@ -28,6 +28,12 @@ pub spec fn total_given(rolls: [List<Draw>], item: Str) -> Int {
 }
 
 // A player has either one of a unique item or none.
-pub spec fn copies(owned: [Text], item: Str) -> Int {
+spec fn copies(owned: [Text], item: Str) -> Int {
   if owned.has(item) { 1 } else { 0 }
+}
+
+pub spec fn has_no_second_copy(loot: Loot, owned: [Text], rolls: [List<Draw>]) -> Bool {
+  every item: Text {
+    if loot.is_unique(item) { copies(owned, item) + total_given(rolls, item) <= 1 }
+  }
 }

@@ -7,12 +7,12 @@ import ../routes { Place }
 import ./drops { brings, has_arrived, times_given }
 import ./standings { Standing, begins_with, stays_settled }
 
-pub spec fn is_fair_roll(before: Standing, draws: [Draw], after: Standing) -> Bool {
+// Whether the roll keeps every rule below, and leaves the counters `after`.
+pub spec fn is_fair_roll(before: Standing, draws: [Draw], after: Counters) -> Bool {
   opaque
 
-  collects(before, draws, after)
-    and counts_misses(before, draws, after)
-    and is_on_time(before, draws, after)
+  counts_misses(before, draws, after)
+    and is_on_time(before, draws)
     and is_never_early(before, draws)
     and hides_no_path(before, draws)
     and fills_pools(before.source, before.situation.level, draws)
@@ -20,31 +20,18 @@ pub spec fn is_fair_roll(before: Standing, draws: [Draw], after: Standing) -> Bo
     and before.is_over(draws)
 }
 
-// The player gains the unique items that drop, and nothing else about them changes.
-pub spec fn collects(before: Standing, draws: [Draw], after: Standing) -> Bool {
-  (was, now) = (before.situation, after.situation)
-  after.source == before.source
-    and identical(now.loot, was.loot)
-    and now.level == was.level
-    and now.kind == was.kind
-    and every item: Text {
-      is_gained = was.loot.is_unique(item) and times_given(draws, item) > 0
-      now.owned.has(item) == (was.owned.has(item) or is_gained)
-    }
-}
-
 // A roll that counts either ends a dry spell or adds one miss to it. No other counter changes.
-pub spec fn counts_misses(before: Standing, draws: [Draw], after: Standing) -> Bool {
+pub spec fn counts_misses(before: Standing, draws: [Draw], after: Counters) -> Bool {
   are_updated = every promise: Promise {
     if before.counts(promise) {
       one_more = min(misses(before.counters, promise.guarantee.counter) + 1, u32.max_value())
-      misses(after.counters, promise.guarantee.counter)
+      misses(after, promise.guarantee.counter)
         == if has_arrived(draws, promise.target) { 0 } else { one_more }
     }
   }
 
   are_others_kept = every counter: Text {
-    misses(after.counters, counter) == misses(before.counters, counter) or any promise: Promise {
+    misses(after, counter) == misses(before.counters, counter) or any promise: Promise {
       before.counts(promise) and promise.guarantee.counter == counter
     }
   }
@@ -53,10 +40,11 @@ pub spec fn counts_misses(before: Standing, draws: [Draw], after: Standing) -> B
 }
 
 // What's due arrives, unless it's a table from which this very roll took the last item.
-pub spec fn is_on_time(before: Standing, draws: [Draw], after: Standing) -> Bool {
+pub spec fn is_on_time(before: Standing, draws: [Draw]) -> Bool {
   every promise: Promise {
     if before.is_due(promise) {
-      has_arrived(draws, promise.target) or not after.situation.has_item(promise.target)
+      has_arrived(draws, promise.target)
+        or not before.situation.after(draws).has_item(promise.target)
     }
   }
 }
@@ -103,14 +91,16 @@ pub spec fn fills_pools(source: Source, level: Int, draws: [Draw]) -> Bool {
     }
 }
 
-// Where a player stood before a call's first roll, and after each one.
-pub spec data History { standings: List<Standing> }
+// The player's counters before a call's first roll, and after each one.
+pub spec data History { counters: List<Counters> }
 
 pub spec fn History.is_of(self, first: Standing, rolls: [List<Draw>], last: Counters) -> Bool {
-  @standings.size == rolls.size + 1
-    and identical(@standings[0], first)
-    and identical(@standings[rolls.size].counters, last)
-    and every at, draws in rolls { is_fair_roll(@standings[at], draws, @standings[at + 1]) }
+  @counters.size == rolls.size + 1
+    and identical(@counters[0], first.counters)
+    and identical(@counters[rolls.size], last)
+    and every at, draws in rolls {
+      is_fair_roll(first.after(rolls[..at], @counters[at]), draws, @counters[at + 1])
+    }
 }
 
 // Whether each roll is fair to the player as the last one left them, and they end with `counters`.
@@ -121,14 +111,10 @@ pub spec fn are_fair(first: Standing, rolls: [List<Draw>], counters: Counters) -
 // What that means for a call of one roll.
 pub proof fn one_fair_roll(first: Standing, rolls: [List<Draw>], counters: Counters) {
   require are_fair(first, rolls, counters), rolls.size == 1
-  claim any after: Standing {
-    identical(after.counters, counters)
-      and collects(first, rolls[0], after)
-      and counts_misses(first, rolls[0], after)
-      and is_on_time(first, rolls[0], after)
-  }
-
+  claim counts_misses(first, rolls[0], counters) and is_on_time(first, rolls[0])
   claim is_never_early(first, rolls[0])
+
+  prove is_fair_roll(first, rolls[0], counters)
 }
 
 // A pool only goes past its number of draws by guaranteed ones, since those come first.
@@ -184,7 +170,7 @@ pub proof fn keeps_to_pools(before: Standing, draws: [Draw]) {
 }
 
 // What a fair roll means for guarantees on items.
-pub proof fn keeps_item_promises(before: Standing, draws: [Draw], after: Standing) {
+pub proof fn keeps_item_promises(before: Standing, draws: [Draw], after: Counters) {
   require is_fair_roll(before, draws, after)
 
   spec loot = before.situation.loot
@@ -198,7 +184,7 @@ pub proof fn keeps_item_promises(before: Standing, draws: [Draw], after: Standin
           and promises_item(entry, loot, level, owned)
           and entry.guarantee is some(guarantee)
           and entry.target is :item(item) {
-        now = misses(after.counters, guarantee.counter)
+        now = misses(after, guarantee.counter)
         if times_given(draws, item) > 0 {
           now == 0
         } else {
@@ -211,20 +197,19 @@ pub proof fn keeps_item_promises(before: Standing, draws: [Draw], after: Standin
   // Only the item itself takes a counter back.
   claim every counter, target in loot.counter_targets {
     if target is :item(item) and times_given(draws, item) == 0 {
-      misses(after.counters, counter) >= misses(before.counters, counter)
+      misses(after, counter) >= misses(before.counters, counter)
     }
   }
 
   // A unique item's counter stands still for a player who has it.
   claim every counter, target in loot.counter_targets {
     if target is :item(item) and loot.is_unique(item) and owned.has(item) {
-      misses(after.counters, counter) == misses(before.counters, counter)
+      misses(after, counter) == misses(before.counters, counter)
     }
   }
 
-  prove collects(before, draws, after)
   prove counts_misses(before, draws, after)
-  prove is_on_time(before, draws, after)
+  prove is_on_time(before, draws)
   prove every item: Text {
     has_arrived(draws, :item(item)) == (times_given(draws, item) > 0)
   }

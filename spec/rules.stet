@@ -5,9 +5,10 @@ import ../guarantees { Counters, misses, promises_item }
 import ../loot { Player }
 import ../pools { source_called }
 import ../tables { Entry, Loot }
-import ./drops { copies, ending, times_given, total_given }
+import ./drops { ending, times_given, total_given }
 import ./fairness { counts_misses, fills_pools, is_fair_roll, keeps_item_promises }
 import ./paths { is_true, last_entry }
+import ./situations { Situation }
 import ./standings { Standing, ends_as_its_entry_does, standing_at }
 
 // Whether a roll of `table`, which may be a hoard, counts toward an item that `entry`, in the table
@@ -31,12 +32,6 @@ spec fn dry_spell(loot: Loot, item: Str, before: Int, rolls: [List<Draw>]) -> In
   if times_given(last, item) > 0 { return 0 }
   if loot.is_unique(item) and total_given(rolls, item) > 0 { return 0 }
   dry_spell(loot, item, before, rolls[..rolls.size - 1]) + 1
-}
-
-pub spec fn has_no_second_copy(loot: Loot, owned: Set<Text>, rolls: [List<Draw>]) -> Bool {
-  every item: Text {
-    if loot.is_unique(item) { copies(owned.keys(), item) + total_given(rolls, item) <= 1 }
-  }
 }
 
 // Each path leads to the drop from the table that was rolled, or from its pool's table, by entries
@@ -112,33 +107,17 @@ pub spec fn has_full_pools(loot: Loot, table: Text, level: Int, rolls: [List<Dra
   every draws in rolls { fills_pools(source_called(loot, table), level, draws) }
 }
 
-// Whether this is a unique item that the player came with, or has had from these rolls and draws.
-spec fn has_got(
-  loot: Loot,
-  owned: Set<Text>,
-  rolls: [List<Draw>],
-  draws: [Draw],
-  item: Str,
-) -> Bool {
-  loot.is_unique(item)
-    and copies(owned.keys(), item) + total_given(rolls, item) + times_given(draws, item) > 0
-}
-
-// In the roll that follows `rolls`, an entry with a substitute gives its own item until the player
-// has that. Then it gives the substitute, or nothing if that's unique and they have it too.
-spec fn substitutes_in_turn(
-  loot: Loot,
-  owned: Set<Text>,
-  rolls: [List<Draw>],
-  draws: [Draw],
-) -> Bool {
+// An entry with a substitute gives its own item until the player has that. Then it gives the
+// substitute, or nothing if that's unique and they have it too.
+spec fn substitutes_in_turn(before: Situation, draws: [Draw]) -> Bool {
   every at, draw in draws {
-    if last_entry(loot, draw.path) is some(entry)
+    if last_entry(before.loot, draw.path) is some(entry)
         and entry.target is :item(own)
         and entry.substitute is some(substitute) {
-      if not has_got(loot, owned, rolls, draws[..at], own) {
+      now = before.after(draws[..at])
+      if now.can_have(own) {
         draw.item == own
-      } else if not has_got(loot, owned, rolls, draws[..at], substitute) {
+      } else if now.can_have(substitute) {
         draw.item == substitute
       } else {
         draw.item is none
@@ -147,23 +126,10 @@ spec fn substitutes_in_turn(
   }
 }
 
-pub spec fn has_right_substitutes(loot: Loot, owned: Set<Text>, rolls: [List<Draw>]) -> Bool {
+pub spec fn has_right_substitutes(first: Situation, rolls: [List<Draw>]) -> Bool {
   opaque
 
-  every done, draws in rolls { substitutes_in_turn(loot, owned, rolls[..done], draws) }
-}
-
-// Whether `now` is the player who began as `first`, with the unique items of these rolls.
-pub spec fn has_collected(first: Standing, rolls: [List<Draw>], now: Standing) -> Bool {
-  (was, situation) = (first.situation, now.situation)
-  now.source == first.source
-    and identical(situation.loot, was.loot)
-    and situation.level == was.level
-    and every item: Text {
-      if was.loot.is_unique(item) {
-        copies(situation.owned, item) == copies(was.owned, item) + total_given(rolls, item)
-      }
-    }
+  every done, draws in rolls { substitutes_in_turn(first.after_rolls(rolls[..done]), draws) }
 }
 
 // One more fair roll keeps the rules about guaranteed items and lost misses.
@@ -172,22 +138,24 @@ pub proof fn goes_on(
   table: Str,
   player: Player,
   rolls: [List<Draw>],
-  before: Standing,
+  counters: Counters,
   draws: List<Draw>,
-  after: Standing,
+  after: Counters,
 ) {
-  require has_collected(standing_at(loot, table, player), rolls, before)
+  spec before = standing_at(loot, table, player).after(rolls, counters)
+
   require is_fair_roll(before, draws, after)
   require keeps_guarantees(loot, table, player, rolls, before.counters)
   require loses_no_misses(loot, player.counters, rolls, before.counters)
   require blanks_lose_no_misses(player.counters, rolls, before.counters)
   require gains_a_miss_at_most(player.counters, rolls.size, before.counters)
   require has_full_pools(loot, table, player.level, rolls)
-  claim gains_a_miss_at_most(player.counters, rolls.size + 1, after.counters)
+
+  claim gains_a_miss_at_most(player.counters, rolls.size + 1, after)
   claim has_full_pools(loot, table, player.level, rolls + [draws])
-  claim keeps_guarantees(loot, table, player, rolls + [draws], after.counters)
-  claim loses_no_misses(loot, player.counters, rolls + [draws], after.counters)
-  claim blanks_lose_no_misses(player.counters, rolls + [draws], after.counters)
+  claim keeps_guarantees(loot, table, player, rolls + [draws], after)
+  claim loses_no_misses(loot, player.counters, rolls + [draws], after)
+  claim blanks_lose_no_misses(player.counters, rolls + [draws], after)
 
   keeps_item_promises(before, draws, after)
   prove counts_misses(before, draws, after)
@@ -199,32 +167,25 @@ pub proof fn goes_on(
 
 // It keeps the rule about substitutes too.
 pub proof fn substitutes_on(
-  loot: Loot,
-  table: Str,
-  player: Player,
+  first: Standing,
   rolls: [List<Draw>],
-  before: Standing,
+  counters: Counters,
   draws: List<Draw>,
 ) {
-  require has_collected(standing_at(loot, table, player), rolls, before)
-  require before.could_begin(draws), has_right_substitutes(loot, player.owned, rolls)
-  claim has_right_substitutes(loot, player.owned, rolls + [draws])
+  spec before = first.after(rolls, counters)
+
+  require before.could_begin(draws), has_right_substitutes(first.situation, rolls)
+
+  claim has_right_substitutes(first.situation, rolls + [draws])
 
   prove every at, draw in draws {
-    if last_entry(loot, draw.path) is some(entry) {
+    if last_entry(before.situation.loot, draw.path) is some(entry) {
       before.situation.after(draws[..at]).target_of(entry) == ending(draw.item)
     }
   } by {
     ends_as_its_entry_does(before, draws[..at], draw)
   }
 
-  prove every at in 0..draws.size {
-    every item: Text {
-      before.situation.after(draws[..at]).can_have(item)
-        == not has_got(loot, player.owned, rolls, draws[..at], item)
-    }
-  }
-
-  prove substitutes_in_turn(loot, player.owned, rolls, draws)
+  prove substitutes_in_turn(before.situation, draws)
   prove every done in 0..=rolls.size { (rolls + [draws])[..done] == rolls[..done] }
 }

@@ -4,7 +4,7 @@
 import ../draws { Draw, DrawKind }
 import ../routes { is_for_level }
 import ../tables { Entry, Loot, Target }
-import ./drops { times_given }
+import ./drops { times_given, total_given }
 
 // All that decides a draw's chances.
 pub spec data Situation { loot: Loot, level: Int, owned: List<Text>, kind: DrawKind = :ordinary }
@@ -21,6 +21,8 @@ pub spec fn Situation.with_drop(self, item: Text?) -> Situation {
   }
 }
 
+// The player gains the unique items that drop, and nothing else about them changes. Every claim
+// about what they own after some draws goes by this.
 pub spec fn Situation.after(self, draws: [Draw]) -> Situation {
   claim identical(result.loot, @loot) and result.level == @level and result.kind == @kind
   claim every item: Text {
@@ -30,6 +32,17 @@ pub spec fn Situation.after(self, draws: [Draw]) -> Situation {
 
   last = draws.last() else return self
   @after(draws[..draws.size - 1]).with_drop(last.item)
+}
+
+pub spec fn Situation.after_rolls(self, rolls: [List<Draw>]) -> Situation {
+  claim identical(result.loot, @loot) and result.level == @level and result.kind == @kind
+  claim every item: Text {
+    is_gained = @loot.is_unique(item) and total_given(rolls, item) > 0
+    result.owned.has(item) == (@owned.has(item) or is_gained)
+  }
+
+  last = rolls.last() else return self
+  @after_rolls(rolls[..rolls.size - 1]).after(last)
 }
 
 // A table's position in `Loot.tables`. Any other target comes after all of the tables.

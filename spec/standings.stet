@@ -32,6 +32,11 @@ pub spec fn standing_of(visit: Visit, counters: Counters) -> Standing {
   Standing { source: visit.plan.source, situation: visit.situation(), counters }
 }
 
+// Where the player stands after these rolls, if they leave these counters.
+pub spec fn Standing.after(self, rolls: [List<Draw>], counters: Counters) -> Standing {
+  Standing { ..self, situation: @situation.after_rolls(rolls), counters }
+}
+
 // Whether this is the guarantee of an entry that an open pool leads to, with an item left for the
 // player.
 pub spec fn is_owed(promise: Promise, situation: Situation, source: Source) -> Bool {
