@@ -1,27 +1,15 @@
 // Keeps the promises that end a dry spell, and the counters that measure one.
 
-import ./routes { Place, is_for_level }
-import ./tables { Entry, Guarantee, Loot, Target }
+import ./routes { Place }
+import ./tables { Guarantee, Target }
 import ./visits { Visit }
-import ./spec/standings { goes_before, is_owed }
+import ./spec/standings { goes_before, standing_of }
 
 // The number of misses in a row, by the name of a guarantee's counter. One that's absent is 0.
 pub type Counters = Map<Text, u32>
 
 // A guarantee that applies to a roll, with the entry that has it and the pool that leads there.
 pub data Promise { pool: Size, place: Place, target: Target, guarantee: Guarantee }
-
-// Whether the entry guarantees an item that the player can have at their level.
-pub spec fn promises_item(entry: Entry, loot: Loot, level: Int, owned: [Text]) -> Bool {
-  entry.guarantee is not none
-    and is_for_level(entry, level)
-    and entry.target is :item(item)
-    and not (loot.is_unique(item) and owned.has(item))
-}
-
-spec fn owes(visit: Visit, promise: Promise) -> Bool {
-  is_owed(promise, visit.situation(), visit.plan.source)
-}
 
 pub spec fn are_in_order(promises: [Promise]) -> Bool {
   every later, promise in promises {
@@ -31,13 +19,14 @@ pub spec fn are_in_order(promises: [Promise]) -> Bool {
 
 // Returns the guarantees that the player is eligible for, in the order in which they're kept.
 pub fn eligible(visit: Visit) -> List<Promise> {
-  claim every promise: Promise { result.has(promise) == owes(visit, promise) }
+  spec standing = standing_of(visit, Map())
+  claim every promise: Promise { result.has(promise) == standing.is_eligible(promise) }
   claim are_in_order(result)
 
   var promises = List<Promise>()
   for pool, routes in visit.plan.routes {
     invariant every promise: Promise {
-      promises.has(promise) == (owes(visit, promise) and promise.pool < pool)
+      promises.has(promise) == (standing.is_eligible(promise) and promise.pool < pool)
     }
 
     if routes is not none { add_eligible(visit, pool, edit promises) }
@@ -48,11 +37,12 @@ pub fn eligible(visit: Visit) -> List<Promise> {
 
 // Inner tables go first, since the way to one may keep the promise of an entry that leads there.
 fn add_eligible(visit: Visit, pool: Size, edit promises: List<Promise>) {
+  spec standing = standing_of(visit, Map())
   proved require visit.is_open(pool)
   proved require are_in_order(promises) and every promise in promises { promise.pool < pool }
   claim every promise: Promise {
     promises.has(promise)
-      == ((old promises).has(promise) or (owes(visit, promise) and promise.pool == pool))
+      == ((old promises).has(promise) or (standing.is_eligible(promise) and promise.pool == pool))
   }
 
   claim are_in_order(promises)
@@ -61,7 +51,8 @@ fn add_eligible(visit: Visit, pool: Size, edit promises: List<Promise>) {
   for left, at in reverse reached {
     invariant every promise: Promise {
       is_done = promise.pool == pool and reached[left..].has(promise.place.table)
-      promises.has(promise) == ((old promises).has(promise) or (owes(visit, promise) and is_done))
+      promises.has(promise)
+        == ((old promises).has(promise) or (standing.is_eligible(promise) and is_done))
     }
 
     spec before = promises
@@ -71,7 +62,8 @@ fn add_eligible(visit: Visit, pool: Size, edit promises: List<Promise>) {
       invariant every promise: Promise {
         is_done =
           promise.pool == pool and promise.place.table == at and promise.place.entry < position
-        promises.has(promise) == (before.has(promise) or (owes(visit, promise) and is_done))
+        promises.has(promise)
+          == (before.has(promise) or (standing.is_eligible(promise) and is_done))
       }
 
       if entry.guarantee is some(guarantee)

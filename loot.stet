@@ -16,8 +16,9 @@ import ./visits { Visit }
 import ./spec/drops { has_no_second_copy }
 import ./spec/fairness { History, are_fair }
 import ./spec/rules {
-  blanks_lose_no_misses, forces_only_items, gains_a_miss_at_most, goes_on, has_full_pools,
-  has_right_substitutes, has_true_paths, keeps_guarantees, loses_no_misses, substitutes_on,
+  blanks_lose_no_misses, fair_roll_keeps_rules, forces_only_items, gains_a_miss_at_most,
+  has_full_pools, has_right_substitutes, has_true_paths, keeps_guarantees, keeps_rules,
+  loses_no_misses,
 }
 import ./spec/standings { standing_at, standing_of }
 
@@ -67,15 +68,13 @@ export fn roll(loot: Loot, table: Str, player: Player, seed: u64, count: Size = 
   claim if succeeds { has_no_second_copy(loot, player.owned.keys(), result.rolls) }
 
   // Each path is true, and keeps to the player's level.
-  claim if succeeds { has_true_paths(loot, table, player.level, result.rolls) }
+  claim if succeeds { has_true_paths(first, result.rolls) }
 
   // An entry gives its substitute once the player has its own item, and never before.
   claim if succeeds { has_right_substitutes(first.situation, result.rolls) }
 
   // A guaranteed item is never late, and its counter is the length of the dry spell.
-  claim if succeeds {
-    keeps_guarantees(loot, table, player, result.rolls, result.counters)
-  }
+  claim if succeeds { keeps_guarantees(first, result.rolls, result.counters) }
 
   // A guaranteed draw never gives nothing.
   claim if succeeds { forces_only_items(result.rolls) }
@@ -96,7 +95,7 @@ export fn roll(loot: Loot, table: Str, player: Player, seed: u64, count: Size = 
   }
 
   // Each open pool gives its number of draws, unless it has more guarantees to keep than that.
-  claim if succeeds { has_full_pools(loot, table, player.level, result.rolls) }
+  claim if succeeds { has_full_pools(first, result.rolls) }
 
   // Each guarantee, on an item or on a table, is kept when it's due and never sooner.
   claim if succeeds { are_fair(first, result.rolls, result.counters) }
@@ -118,22 +117,11 @@ export fn roll(loot: Loot, table: Str, player: Player, seed: u64, count: Size = 
     invariant history.is_of(first, rolls, counters)
     invariant identical(standing_of(visit, counters), first.after(rolls, counters))
     invariant rolls.size == done and identical(visit.loot, loot) and identical(visit.plan, plan)
-
-    // The rules hold of the rolls so far, and the lemmas below show that one more keeps them.
-    invariant has_true_paths(loot, table, player.level, rolls)
-    invariant has_right_substitutes(first.situation, rolls)
-    invariant forces_only_items(rolls)
-    invariant keeps_guarantees(loot, table, player, rolls, counters)
-    invariant loses_no_misses(loot, player.counters, rolls, counters)
-    invariant blanks_lose_no_misses(player.counters, rolls, counters)
-    invariant gains_a_miss_at_most(player.counters, done, counters)
-    invariant has_full_pools(loot, table, player.level, rolls)
-    invariant has_no_second_copy(loot, player.owned.keys(), rolls)
+    invariant keeps_rules(first, rolls, counters)
 
     spec before = counters
     draws = roll_once(edit visit, edit counters, edit rng)
-    proof goes_on(loot, table, player, rolls, before, draws, counters)
-    proof substitutes_on(first, rolls, before, draws)
+    proof fair_roll_keeps_rules(first, rolls, before, draws, counters)
     spec history = History { counters: history.counters + [counters] }
     rolls.push(draws)
   }

@@ -6,14 +6,12 @@ import ./draws { Draw }
 import ./guarantees { Counters, Promise, misses }
 import ./loot { Haul, Player, UnknownTable, next_odds, roll }
 import ./odds { Outcome, are_exact }
-import ./pools { source_called }
-import ./tables { Entry, Loot, Target }
-import ./spec/drops { has_arrived, total_given }
+import ./tables { Loot, Target }
+import ./spec/drops { has_arrived }
 import ./spec/fairness { are_fair, one_fair_roll }
 import ./spec/lottery { drawn }
-import ./spec/rules { is_eligible }
 import ./spec/situations { Situation }
-import ./spec/standings { Standing, is_owed, standing_at }
+import ./spec/standings { Standing, standing_at }
 import ./spec/substitutes { always_has_substitute, gains, is_bystander, keeps_ways }
 import ./spec/ways { all_ways, was_possible, ways_to }
 
@@ -171,69 +169,52 @@ fn Kill.player(self, counters: Counters) -> Player {
   Player { level: @level, owned: @owned, counters }
 }
 
+spec fn Kill.standing(self, loot: Loot, counters: Counters) -> Standing {
+  standing_at(loot, @table, @player(counters))
+}
+
+// Kills of different hoards may come to one entry by different pools, so any pool will do here.
+spec fn Kill.is_eligible(self, loot: Loot, promise: Promise) -> Bool {
+  any pool: Size {
+    @standing(loot, Map()).is_eligible(Promise { ..promise, pool })
+  }
+}
+
 // Plays a game that saves its counters after each kill, and returns whether `item` ever drops.
 pub fn ever_drops(loot: Loot, kills: [Kill], saved: Counters, item: Str) -> Bool
     fails UnknownTable {
   // It does if the player is eligible on as many kills as any entry promises, whatever else they
   // kill in between. (Loading refuses a promise of 0 rolls, which `max` stands in for.)
   claim if succeeds {
-    every at, each in loot.tables {
-      every entry in each.entries {
-        if entry.target is :item(name) and name == item and entry.guarantee is some(guarantee) {
-          if eligible_kills(loot, kills, at, entry) >= max(guarantee.within, 1) { result }
-        }
-      }
+    every promise: Promise {
+      is_promised = eligible_kills(loot, kills, promise) >= max(promise.guarantee.within, 1)
+      if promise.target == :item(item) and is_promised { result }
     }
   }
 
   var counters = copy saved
   for done, kill in kills {
-    invariant every at, each in loot.tables {
-      every entry in each.entries {
-        if entry.target is :item(name) and name == item and entry.guarantee is some(guarantee) {
-          missed = eligible_kills(loot, kills[..done], at, entry)
-          missed <= misses(counters, guarantee.counter) and missed < max(guarantee.within, 1)
-        }
+    invariant every promise: Promise {
+      if promise.target == :item(item) {
+        missed = eligible_kills(loot, kills[..done], promise)
+        missed <= misses(counters, promise.guarantee.counter)
+          and missed < max(promise.guarantee.within, 1)
+          and (missed == 0 or loot.counter_targets.get(promise.guarantee.counter) == promise.target)
       }
     }
 
     haul = roll(loot, kill.table, kill.player(counters), kill.seed)
     if haul.rolls[0].any(draw => draw.item == item) { return true }
 
-    // The item didn't drop, so none of its counters went back. These two keep the proof quick.
-    prove total_given(haul.rolls, item) == 0
-    prove every counter, target in loot.counter_targets {
-      if target == :item(item) { misses(haul.counters, counter) >= misses(counters, counter) }
-    }
-
-    // Each one that the kill counted toward has gained a miss.
-    prove every at, each in loot.tables {
-      every entry in each.entries {
-        if is_eligible(loot, kill.table, kill.level, kill.owned, at, entry)
-            and entry.target == :item(item)
-            and entry.guarantee is some(guarantee) {
-          now = misses(haul.counters, guarantee.counter)
-          now == misses(counters, guarantee.counter) + 1 and now < max(guarantee.within, 1)
-        }
-      }
-    }
-
+    proof is_a_miss(loot, kill, counters, haul, :item(item))
     counters = haul.counters
   }
 
   false
 }
 
-spec fn eligible_kills(loot: Loot, kills: [Kill], at: Int, entry: Entry) -> Int {
-  kills.count(kill => is_eligible(loot, kill.table, kill.level, kill.owned, at, entry))
-}
-
-// Whether the kill counts toward the promise's entry, by any of its pools.
-spec fn Kill.counts(self, loot: Loot, promise: Promise) -> Bool {
-  situation = Situation { loot, level: @level, owned: @owned.keys() }
-  any pool: Size {
-    is_owed(Promise { ..promise, pool }, situation, source_called(loot, @table))
-  }
+spec fn eligible_kills(loot: Loot, kills: [Kill], promise: Promise) -> Int {
+  kills.count(kill => kill.is_eligible(loot, promise))
 }
 
 // Plays a game in the same way, and returns whether an item ever drops from `table`.
@@ -272,10 +253,10 @@ pub fn ever_drops_from(loot: Loot, kills: [Kill], saved: Counters, table: Str) -
   false
 }
 
-// A kill that doesn't bring a target sets none of its counters back. If the player can't use the
-// target up, it gains a miss, and so its promise wasn't due.
+// A kill that doesn't bring a target sets none of its counters back. If the target is an item, or
+// one that the player can't use up, it gains a miss, and so its promise wasn't due.
 proof fn is_a_miss(loot: Loot, kill: Kill, counters: Counters, haul: Haul, target: Target) {
-  spec standing = standing_at(loot, kill.table, kill.player(counters))
+  spec standing = kill.standing(loot, counters)
 
   require are_fair(standing, haul.rolls, haul.counters), haul.rolls.size == 1
   require not has_arrived(haul.rolls[0], target)
@@ -287,7 +268,8 @@ proof fn is_a_miss(loot: Loot, kill: Kill, counters: Counters, haul: Haul, targe
   }
 
   claim every promise: Promise {
-    if promise.target == target and is_sure(loot, kill, promise) {
+    is_lasting = target is :item(_) or is_sure(loot, kill, promise)
+    if promise.target == target and kill.is_eligible(loot, promise) and is_lasting {
       now = misses(haul.counters, promise.guarantee.counter)
       loot.counter_targets.get(promise.guarantee.counter) == target
         and now == misses(counters, promise.guarantee.counter) + 1
@@ -304,7 +286,7 @@ spec fn sure_kills(loot: Loot, kills: [Kill], promise: Promise) -> Int {
 }
 
 spec fn is_sure(loot: Loot, kill: Kill, promise: Promise) -> Bool {
-  kill.counts(loot, promise) and every other: Situation {
+  kill.is_eligible(loot, promise) and every other: Situation {
     if identical(other.loot, loot) and other.level == kill.level { other.has_item(promise.target) }
   }
 }
@@ -330,15 +312,11 @@ pub fn is_ever_forced(loot: Loot, kills: [Kill], saved: Counters, counter: Str) 
       <= misses(saved, counter) + counted_kills(loot, kills[..done], counter)
 
     haul = roll(loot, kill.table, kill.player(counters), kill.seed)
-    proof one_fair_roll(
-      standing_at(loot, kill.table, kill.player(counters)),
-      haul.rolls,
-      haul.counters,
-    )
+    proof one_fair_roll(kill.standing(loot, counters), haul.rolls, haul.counters)
     prove counted_kills(loot, kills[..done + 1], counter) <= counted_kills(loot, kills, counter)
     if haul.rolls[0].any(draw => draw.guarantee == counter) {
       // The guarantee was due, so this kill counted toward it.
-      spec standing = standing_at(loot, kill.table, kill.player(counters))
+      spec standing = kill.standing(loot, counters)
       prove any promise: Promise {
         standing.is_due(promise) and promise.guarantee.counter == counter
       }
@@ -359,6 +337,6 @@ spec fn counted_kills(loot: Loot, kills: [Kill], counter: Str) -> Int {
 
 spec fn is_counted(loot: Loot, kill: Kill, counter: Str) -> Bool {
   any promise: Promise {
-    promise.guarantee.counter == counter and kill.counts(loot, promise)
+    promise.guarantee.counter == counter and kill.is_eligible(loot, promise)
   }
 }

@@ -6,11 +6,11 @@ import ./draws { Draw }
 import ./guarantees { Counters, Promise, are_in_order, count_roll, eligible }
 import ./pools { draws_on }
 import ./tables { Loot, Target }
-import ./turns { Turn, is_sound }
+import ./turns { Turn }
 import ./visits { Visit }
 import ./spec/drops { brings, has_arrived, has_no_second_copy }
 import ./spec/fairness {
-  counts_misses, is_fair_roll, is_forced, is_never_early, is_on_time, keeps_to_pools,
+  counts_misses, is_fair_roll, is_forced, is_never_early, is_on_time, is_sound, keeps_to_pools,
 }
 import ./spec/standings {
   Standing, begins_with, draws_one_more, goes_before, is_only_turn, standing_of, stays_settled,
@@ -67,7 +67,7 @@ pub spec fn Roll.is_on(self, visit: Visit) -> Bool {
 pub fn Roll.new(visit: Visit, counters: Counters, promises: [Promise]) -> Roll {
   spec before = standing_of(visit, counters)
   proved require are_in_order(promises)
-  proved require every promise: Promise { promises.has(promise) == before.counts(promise) }
+  proved require every promise: Promise { promises.has(promise) == before.is_eligible(promise) }
   claim identical(result.before, before) and result.draws.is_empty() and result.is_on(visit)
 
   var due = List<Promise>()
@@ -213,8 +213,6 @@ pub fn roll_once(edit visit: Visit, edit counters: Counters, edit rng: random.Rn
   claim visit.is_after(old visit, result)
   spec before = standing_of(old visit, old counters)
   claim is_fair_roll(before, result, counters)
-  claim has_no_second_copy(visit.loot, before.situation.owned, [result])
-  claim every draw in result { is_sound(draw, before) }
   claim before.follows_tickets(old rng, result)
 
   promises = eligible(visit)
@@ -238,7 +236,7 @@ pub fn roll_once(edit visit: Visit, edit counters: Counters, edit rng: random.Rn
     roll.record(visit.loot, draw)
   }
 
-  prove every promise in promises { before.counts(promise) }
+  prove every promise in promises { before.is_eligible(promise) }
   count_roll(edit counters, promises, roll.arrived)
 
   // These are the other parts of a fair roll.

@@ -21,11 +21,16 @@ pub spec fn can_reach(loot: Loot, root: Int, level: Int, at: Int) -> Bool {
   }
 }
 
-pub spec fn has_link(loot: Loot, level: Int, outer: Int, inner: Int) -> Bool {
-  if not (0 <= outer < loot.tables.size and 0 <= inner < loot.tables.size) { return false }
-  any entry in loot.tables[outer].entries {
-    is_for_level(entry, level) and entry.target is :table(name) and name == loot.tables[inner].name
-  }
+// Whether the entry is for this level, and leads to the table `inner`.
+spec fn is_link(loot: Loot, level: Int, entry: Entry, inner: Int) -> Bool {
+  is_for_level(entry, level)
+    and entry.target is :table(name)
+    and loot.tables.get(inner)?.name == name
+}
+
+spec fn has_link(loot: Loot, level: Int, outer: Int, inner: Int) -> Bool {
+  loot.tables.get(outer) is some(table)
+    and any entry in table.entries { is_link(loot, level, entry, inner) }
 }
 
 pub spec fn entry_of(loot: Loot, step: Step) -> Entry? {
@@ -44,12 +49,6 @@ pub spec fn is_path(loot: Loot, level: Int, start: Target, path: [Step], end: Ta
       and is_for_level(entry, level)
       and entry.target == stop_after(path, at + 1, end)
   }
-}
-
-spec fn is_link(loot: Loot, level: Int, entry: Entry, inner: Int) -> Bool {
-  is_for_level(entry, level)
-    and entry.target is :table(name)
-    and loot.tables.get(inner)?.name == name
 }
 
 // The first entry, in the tables' order, that can be reached and leads to the table `inner`.
@@ -109,8 +108,7 @@ spec fn are_ways_in(loot: Loot, root: Int, level: Int, ways_in: [Place?]) -> Boo
       root <= place.table < inner
         and can_reach(loot, root, level, place.table)
         and loot.tables[place.table].entries.get(place.entry) is some(entry)
-        and is_for_level(entry, level)
-        and entry.target == :table(loot.tables[inner].name)
+        and is_link(loot, level, entry, inner)
         and way_in(loot, root, level, inner) == place
     }
   }

@@ -7,9 +7,9 @@ import ./draws { Draw }
 import ./guarantees { Promise }
 import ./visits { Visit }
 import ./spec/drops { brings }
+import ./spec/fairness { is_sound }
 import ./spec/lottery { drawn, left_after }
-import ./spec/paths { is_true }
-import ./spec/standings { Standing, allows, is_owed, standing_of }
+import ./spec/standings { allows, standing_of }
 
 // What a roll does next.
 pub type Turn =
@@ -45,13 +45,7 @@ pub spec fn Turn.suits(self, visit: Visit) -> Bool {
   match self {
     :ordinary(pool) => visit.is_open(pool)
     :guaranteed(promise) =>
-      is_owed(promise, visit.situation(), visit.plan.source) and visit.reaches(promise.target)
+      standing_of(visit, Map()).is_eligible(promise) and visit.reaches(promise.target)
     :no_pool => visit.plan.source.start(none) is :nothing
   }
-}
-
-// Whether the draw's path is true, and it gives an item if a guarantee forced it.
-pub spec fn is_sound(draw: Draw, standing: Standing) -> Bool {
-  is_true(draw, standing.situation.loot, standing.situation.level, standing.source.start(draw.pool))
-    and (draw.guarantee is none or draw.item is not none)
 }

@@ -1,17 +1,19 @@
 // Says, for claims, what a whole roll has to do, and what it does to the player's counters.
 
 import ../draws { Draw }
-import ../guarantees { Counters, Promise, misses, promises_item }
+import ../guarantees { Counters, Promise, misses }
 import ../pools { Source }
-import ../routes { Place }
-import ./drops { brings, has_arrived, times_given }
+import ./drops { brings, has_arrived, has_no_second_copy, times_given }
+import ./paths { is_true }
 import ./standings { Standing, begins_with, stays_settled }
 
-// Whether the roll keeps every rule below, and leaves the counters `after`.
+// Whether the roll does all that it has to, and leaves the counters `after`.
 pub spec fn is_fair_roll(before: Standing, draws: [Draw], after: Counters) -> Bool {
   opaque
 
-  counts_misses(before, draws, after)
+  has_no_second_copy(before.situation.loot, before.situation.owned, [draws])
+    and (every draw in draws { is_sound(draw, before) })
+    and counts_misses(before, draws, after)
     and is_on_time(before, draws)
     and is_never_early(before, draws)
     and hides_no_path(before, draws)
@@ -20,10 +22,16 @@ pub spec fn is_fair_roll(before: Standing, draws: [Draw], after: Counters) -> Bo
     and before.is_over(draws)
 }
 
+// Whether the draw's path is true, and it gives an item if a guarantee forced it.
+pub spec fn is_sound(draw: Draw, standing: Standing) -> Bool {
+  is_true(draw, standing.situation.loot, standing.situation.level, standing.source.start(draw.pool))
+    and (draw.guarantee is none or draw.item is not none)
+}
+
 // A roll that counts either ends a dry spell or adds one miss to it. No other counter changes.
 pub spec fn counts_misses(before: Standing, draws: [Draw], after: Counters) -> Bool {
   are_updated = every promise: Promise {
-    if before.counts(promise) {
+    if before.is_eligible(promise) {
       one_more = min(misses(before.counters, promise.guarantee.counter) + 1, u32.max_value())
       misses(after, promise.guarantee.counter)
         == if has_arrived(draws, promise.target) { 0 } else { one_more }
@@ -32,7 +40,7 @@ pub spec fn counts_misses(before: Standing, draws: [Draw], after: Counters) -> B
 
   are_others_kept = every counter: Text {
     misses(after, counter) == misses(before.counters, counter) or any promise: Promise {
-      before.counts(promise) and promise.guarantee.counter == counter
+      before.is_eligible(promise) and promise.guarantee.counter == counter
     }
   }
 
@@ -174,22 +182,17 @@ pub proof fn keeps_item_promises(before: Standing, draws: [Draw], after: Counter
   require is_fair_roll(before, draws, after)
 
   spec loot = before.situation.loot
-  spec level = before.situation.level
   spec owned = before.situation.owned
 
   // A guaranteed item either drops, or is missed one more time and still isn't late.
-  claim every at, each in loot.tables {
-    every entry in each.entries {
-      if before.source.reaches(loot, level, at)
-          and promises_item(entry, loot, level, owned)
-          and entry.guarantee is some(guarantee)
-          and entry.target is :item(item) {
-        now = misses(after, guarantee.counter)
-        if times_given(draws, item) > 0 {
-          now == 0
-        } else {
-          now == misses(before.counters, guarantee.counter) + 1 and now < guarantee.within
-        }
+  claim every promise: Promise {
+    if before.is_eligible(promise) and promise.target is :item(item) {
+      now = misses(after, promise.guarantee.counter)
+      if times_given(draws, item) > 0 {
+        now == 0
+      } else {
+        now == misses(before.counters, promise.guarantee.counter) + 1
+          and now < promise.guarantee.within
       }
     }
   }
@@ -212,22 +215,5 @@ pub proof fn keeps_item_promises(before: Standing, draws: [Draw], after: Counter
   prove is_on_time(before, draws)
   prove every item: Text {
     has_arrived(draws, :item(item)) == (times_given(draws, item) > 0)
-  }
-
-  prove every at, each in loot.tables {
-    every position, entry in each.entries {
-      every pool in 0..before.source.pools.size {
-        if before.source.leads_to(loot, level, pool, at)
-            and promises_item(entry, loot, level, owned)
-            and entry.guarantee is some(guarantee) {
-          before.counts(Promise {
-            pool,
-            place: Place { table: at, entry: position },
-            target: entry.target,
-            guarantee,
-          })
-        }
-      }
-    }
   }
 }

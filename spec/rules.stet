@@ -1,29 +1,13 @@
-// The rules that `roll` is proved to keep. None of this is built into the library.
+// Says, for claims, which rules a call of `roll` keeps over all of its rolls.
 
 import ../draws { Draw }
-import ../guarantees { Counters, misses, promises_item }
-import ../loot { Player }
-import ../pools { source_called }
-import ../tables { Entry, Loot }
-import ./drops { ending, times_given, total_given }
+import ../guarantees { Counters, Promise, misses }
+import ../tables { Loot }
+import ./drops { ending, has_no_second_copy, times_given, total_given }
 import ./fairness { counts_misses, fills_pools, is_fair_roll, keeps_item_promises }
 import ./paths { is_true, last_entry }
 import ./situations { Situation }
-import ./standings { Standing, ends_as_its_entry_does, standing_at }
-
-// Whether a roll of `table`, which may be a hoard, counts toward an item that `entry`, in the table
-// `at`, guarantees.
-pub spec fn is_eligible(
-  loot: Loot,
-  table: Str,
-  level: Int,
-  owned: Set<Text>,
-  at: Int,
-  entry: Entry,
-) -> Bool {
-  source_called(loot, table).reaches(loot, level, at)
-    and promises_item(entry, loot, level, owned.keys())
-}
+import ./standings { Standing, ends_as_its_entry_does }
 
 // How many rolls in a row have missed the item, if `before` had when these began. A unique item's
 // dry spell ends for good.
@@ -36,10 +20,10 @@ spec fn dry_spell(loot: Loot, item: Str, before: Int, rolls: [List<Draw>]) -> In
 
 // Each path leads to the drop from the table that was rolled, or from its pool's table, by entries
 // for the player's level.
-pub spec fn has_true_paths(loot: Loot, table: Text, level: Int, rolls: [List<Draw>]) -> Bool {
+pub spec fn has_true_paths(first: Standing, rolls: [List<Draw>]) -> Bool {
   every draws in rolls {
     every draw in draws {
-      is_true(draw, loot, level, source_called(loot, table).start(draw.pool))
+      is_true(draw, first.situation.loot, first.situation.level, first.source.start(draw.pool))
     }
   }
 }
@@ -52,24 +36,15 @@ pub spec fn forces_only_items(rolls: [List<Draw>]) -> Bool {
 
 // For each item that the player is eligible to be guaranteed, every roll leaves the dry spell
 // shorter than the promise, and `after` has its length.
-pub spec fn keeps_guarantees(
-  loot: Loot,
-  table: Str,
-  player: Player,
-  rolls: [List<Draw>],
-  after: Counters,
-) -> Bool {
-  every at, each in loot.tables {
-    every entry in each.entries {
-      if is_eligible(loot, table, player.level, player.owned, at, entry)
-          and entry.guarantee is some(guarantee)
-          and entry.target is :item(item) {
-        before = misses(player.counters, guarantee.counter)
-        misses(after, guarantee.counter) == dry_spell(loot, item, before, rolls)
-          and every done in 1..=rolls.size {
-            dry_spell(loot, item, before, rolls[..done]) < max(guarantee.within, 1)
-          }
-      }
+pub spec fn keeps_guarantees(first: Standing, rolls: [List<Draw>], after: Counters) -> Bool {
+  every promise: Promise {
+    if first.is_eligible(promise) and promise.target is :item(item) {
+      (loot, guarantee) = (first.situation.loot, promise.guarantee)
+      before = misses(first.counters, guarantee.counter)
+      misses(after, guarantee.counter) == dry_spell(loot, item, before, rolls)
+        and every done in 1..=rolls.size {
+          dry_spell(loot, item, before, rolls[..done]) < max(guarantee.within, 1)
+        }
     }
   }
 }
@@ -103,8 +78,8 @@ pub spec fn gains_a_miss_at_most(before: Counters, rolls: Int, after: Counters) 
   every counter: Text { misses(after, counter) <= misses(before, counter) + rolls }
 }
 
-pub spec fn has_full_pools(loot: Loot, table: Text, level: Int, rolls: [List<Draw>]) -> Bool {
-  every draws in rolls { fills_pools(source_called(loot, table), level, draws) }
+pub spec fn has_full_pools(first: Standing, rolls: [List<Draw>]) -> Bool {
+  every draws in rolls { fills_pools(first.source, first.situation.level, draws) }
 }
 
 // An entry with a substitute gives its own item until the player has that. Then it gives the
@@ -132,51 +107,39 @@ pub spec fn has_right_substitutes(first: Situation, rolls: [List<Draw>]) -> Bool
   every done, draws in rolls { substitutes_in_turn(first.after_rolls(rolls[..done]), draws) }
 }
 
-// One more fair roll keeps the rules about guaranteed items and lost misses.
-pub proof fn goes_on(
-  loot: Loot,
-  table: Str,
-  player: Player,
+// Whether a call's rolls so far, which have left these counters, keep all of the rules.
+pub spec fn keeps_rules(first: Standing, rolls: [List<Draw>], counters: Counters) -> Bool {
+  has_no_second_copy(first.situation.loot, first.situation.owned, rolls)
+    and has_true_paths(first, rolls)
+    and has_right_substitutes(first.situation, rolls)
+    and keeps_guarantees(first, rolls, counters)
+    and forces_only_items(rolls)
+    and loses_no_misses(first.situation.loot, first.counters, rolls, counters)
+    and blanks_lose_no_misses(first.counters, rolls, counters)
+    and gains_a_miss_at_most(first.counters, rolls.size, counters)
+    and has_full_pools(first, rolls)
+}
+
+// If a call has kept all of the rules so far, it still has after one more fair roll.
+pub proof fn fair_roll_keeps_rules(
+  first: Standing,
   rolls: [List<Draw>],
   counters: Counters,
   draws: List<Draw>,
   after: Counters,
 ) {
-  spec before = standing_at(loot, table, player).after(rolls, counters)
+  spec before = first.after(rolls, counters)
 
-  require is_fair_roll(before, draws, after)
-  require keeps_guarantees(loot, table, player, rolls, before.counters)
-  require loses_no_misses(loot, player.counters, rolls, before.counters)
-  require blanks_lose_no_misses(player.counters, rolls, before.counters)
-  require gains_a_miss_at_most(player.counters, rolls.size, before.counters)
-  require has_full_pools(loot, table, player.level, rolls)
+  require keeps_rules(first, rolls, counters), is_fair_roll(before, draws, after)
 
-  claim gains_a_miss_at_most(player.counters, rolls.size + 1, after)
-  claim has_full_pools(loot, table, player.level, rolls + [draws])
-  claim keeps_guarantees(loot, table, player, rolls + [draws], after)
-  claim loses_no_misses(loot, player.counters, rolls + [draws], after)
-  claim blanks_lose_no_misses(player.counters, rolls + [draws], after)
+  claim keeps_rules(first, rolls + [draws], after)
 
   keeps_item_promises(before, draws, after)
-  prove counts_misses(before, draws, after)
+  prove counts_misses(before, draws, after) and before.could_begin(draws)
   prove every done in 0..=rolls.size { (rolls + [draws])[..done] == rolls[..done] }
   prove every item: Text {
     total_given(rolls + [draws], item) == total_given(rolls, item) + times_given(draws, item)
   }
-}
-
-// It keeps the rule about substitutes too.
-pub proof fn substitutes_on(
-  first: Standing,
-  rolls: [List<Draw>],
-  counters: Counters,
-  draws: List<Draw>,
-) {
-  spec before = first.after(rolls, counters)
-
-  require before.could_begin(draws), has_right_substitutes(first.situation, rolls)
-
-  claim has_right_substitutes(first.situation, rolls + [draws])
 
   prove every at, draw in draws {
     if last_entry(before.situation.loot, draw.path) is some(entry) {
@@ -187,5 +150,6 @@ pub proof fn substitutes_on(
   }
 
   prove substitutes_in_turn(before.situation, draws)
-  prove every done in 0..=rolls.size { (rolls + [draws])[..done] == rolls[..done] }
+  prove has_right_substitutes(first.situation, rolls + [draws])
+  prove keeps_guarantees(first, rolls + [draws], after)
 }

@@ -37,29 +37,25 @@ pub spec fn Standing.after(self, rolls: [List<Draw>], counters: Counters) -> Sta
   Standing { ..self, situation: @situation.after_rolls(rolls), counters }
 }
 
-// Whether this is the guarantee of an entry that an open pool leads to, with an item left for the
-// player.
-pub spec fn is_owed(promise: Promise, situation: Situation, source: Source) -> Bool {
+// Whether the roll counts toward the promise, on an item or on a table. It has to be the guarantee
+// of an entry that an open pool leads to, with an item left for the player. Counters play no part.
+pub spec fn Standing.is_eligible(self, promise: Promise) -> Bool {
   claim if result {
-    situation.loot.counter_targets.get(promise.guarantee.counter) == promise.target
+    @situation.loot.counter_targets.get(promise.guarantee.counter) == promise.target
   }
 
-  source.leads_to(situation.loot, situation.level, promise.pool, promise.place.table)
-    and situation.loot.tables[promise.place.table].entries.get(promise.place.entry) is some(entry)
+  @source.leads_to(@situation.loot, @situation.level, promise.pool, promise.place.table)
+    and @situation.loot.tables[promise.place.table].entries.get(promise.place.entry) is some(entry)
     and entry.guarantee == promise.guarantee
     and entry.target == promise.target
-    and is_for_level(entry, situation.level)
-    and situation.has_item(entry.target)
-}
-
-// Whether the roll counts toward the promise.
-pub spec fn Standing.counts(self, promise: Promise) -> Bool {
-  is_owed(promise, @situation, @source)
+    and is_for_level(entry, @situation.level)
+    and @situation.has_item(entry.target)
 }
 
 // Whether the roll is the promised one, or later.
 pub spec fn Standing.is_due(self, promise: Promise) -> Bool {
-  @counts(promise) and promise.guarantee.within <= misses(@counters, promise.guarantee.counter) + 1
+  @is_eligible(promise)
+    and promise.guarantee.within <= misses(@counters, promise.guarantee.counter) + 1
 }
 
 // Each pool's promises are kept in turn. Inner tables' go first, and one table's in the order in
