@@ -1,6 +1,7 @@
 // Keeps the promises that end a dry spell, and the counters that measure one.
 
-import ./routes { Place }
+import ./pools { draws_on }
+import ./routes { Place, is_for_level }
 import ./tables { Guarantee, Target }
 import ./visits { Visit }
 import ./spec/standings { goes_before, standing_of }
@@ -55,6 +56,8 @@ fn add_eligible(visit: Visit, pool: Size, edit promises: List<Promise>) {
         == ((old promises).has(promise) or (standing.is_eligible(promise) and is_done))
     }
 
+    prove visit.plan.source.leads_to(visit.loot, visit.plan.level, pool, at)
+    proof draws_on(visit.loot, visit.plan.source, visit.plan.level, at)
     spec before = promises
     for position, entry in visit.loot.tables[at].entries {
       invariant are_in_order(promises)
@@ -64,6 +67,18 @@ fn add_eligible(visit: Visit, pool: Size, edit promises: List<Promise>) {
           promise.pool == pool and promise.place.table == at and promise.place.entry < position
         promises.has(promise)
           == (before.has(promise) or (standing.is_eligible(promise) and is_done))
+      }
+
+      // The only promise that this entry can add is its own. These two keep the proof quick.
+      prove if is_for_level(entry, visit.plan.level) { visit.reaches(entry.target) }
+      prove every promise: Promise {
+        if promise.pool == pool and promise.place.table == at and promise.place.entry == position {
+          standing.is_eligible(promise)
+            == (entry.guarantee == promise.guarantee
+              and entry.target == promise.target
+              and is_for_level(entry, visit.plan.level)
+              and visit.situation().has_item(entry.target))
+        }
       }
 
       if entry.guarantee is some(guarantee)

@@ -5,6 +5,7 @@ import ./helpers {
   blank, drops, for_levels, gives, hero, leads_to, load, promised, shown, steps, told,
 }
 import ./loot { Player, UnknownTable, next_odds, roll }
+import ./tables { Entry, Loot }
 
 // Guarantees on items
 
@@ -61,7 +62,7 @@ test "entries that share a counter count one miss, and give one drop" (seed: u64
 }
 
 // The Crown is promised within 1,000 rats or 10 bosses, under one counter.
-fn rat_and_boss() -> tables.Loot {
+fn rat_and_boss() -> Loot {
   load([
     ("rat", [gives("gold"), promised("crown", 1000, gives("Crown", 0))]),
     ("boss", [gives("gold"), promised("crown", 10, gives("Crown", 0))]),
@@ -91,9 +92,9 @@ test "a call for no rolls leaves a due counter alone, and still checks the name"
 // Guarantees on tables
 
 // A boss whose table "rare" is guaranteed within 10 rolls.
-fn boss() -> List<tables.Entry> { [gives("gold", 9), promised("rare", 10, leads_to("rare"))] }
+fn boss() -> List<Entry> { [gives("gold", 9), promised("rare", 10, leads_to("rare"))] }
 
-fn ruby_or_blank() -> List<tables.Entry> { [gives("ruby"), blank(3)] }
+fn ruby_or_blank() -> List<Entry> { [gives("ruby"), blank(3)] }
 
 test "a guaranteed draw leaves out its table's blanks" (seed: u64) {
   loot = load([("boss", boss()), ("rare", ruby_or_blank())])
@@ -210,7 +211,7 @@ test "a table that an earlier draw of the roll emptied isn't drawn from" (seed: 
 
 // Guarantees inside guaranteed tables
 
-fn lair() -> tables.Loot {
+fn lair() -> Loot {
   load([
     ("boss", [blank(), promised("rare", 2, leads_to("rare", 0))]),
     ("rare", [gives("crown"), promised("sword", 100, gives("sword"))]),
@@ -259,7 +260,7 @@ test "a table whose only item is guaranteed, and of weight 0, has no counter" (s
 // Ties between guarantees, and between paths
 
 // A gem can be reached through the chest or through the vault, and both have a guaranteed item too.
-fn crossroads() -> List<(Str, List<tables.Entry>)> {
+fn crossroads() -> List<(Str, List<Entry>)> {
   [
     ("boss", [blank(1000), leads_to("chest"), promised("vault", 10, leads_to("vault"))]),
     ("chest", [promised("sword", 50, gives("sword")), leads_to("gems")]),

@@ -313,6 +313,11 @@ pub fn is_ever_forced(loot: Loot, kills: [Kill], saved: Counters, counter: Str) 
 
     haul = roll(loot, kill.table, kill.player(counters), kill.seed)
     proof one_fair_roll(kill.standing(loot, counters), haul.rolls, haul.counters)
+    prove every promise: Promise {
+      kill.standing(loot, counters).is_eligible(promise)
+        == kill.standing(loot, Map()).is_eligible(promise)
+    }
+
     prove counted_kills(loot, kills[..done + 1], counter) <= counted_kills(loot, kills, counter)
     if haul.rolls[0].any(draw => draw.guarantee == counter) {
       // The guarantee was due, so this kill counted toward it.
@@ -337,6 +342,6 @@ spec fn counted_kills(loot: Loot, kills: [Kill], counter: Str) -> Int {
 
 spec fn is_counted(loot: Loot, kill: Kill, counter: Str) -> Bool {
   any promise: Promise {
-    promise.guarantee.counter == counter and kill.is_eligible(loot, promise)
+    promise.guarantee.counter == counter and kill.standing(loot, Map()).is_eligible(promise)
   }
 }

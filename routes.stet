@@ -236,8 +236,15 @@ pub fn Routes.path_to(self, loot: Loot, goal: Place) -> List<Step> {
       top == start
     }
 
-    path.push(Step { table: loot.tables[place.table].name, entry: place.entry })
+    step = Step { table: loot.tables[place.table].name, entry: place.entry }
     next = @ways_in[place.table]
+
+    // The path goes back by the entry that `way_through` does. These keep the proof quick.
+    prove next == way_in(loot, @root, @level, place.table)
+    prove way_through(loot, @root, @level, place)
+      == if next is some(way) { way_through(loot, @root, @level, way) + [step] } else { [step] }
+    prove (path + [step]).reversed() == [step] + path.reversed()
+    path.push(step)
     spec top = Target.table(loot.tables[place.table].name)
   }
 
