@@ -1,4 +1,6 @@
-// The loot library for C++17, in ordinary C++ values. The rules are all in the Stet code.
+// The loot library for C++17, in ordinary C++ values. The Stet code checks the tables, and decides the
+// drops and the odds. The C++ only refuses what can't be passed on to it, such as a number that doesn't
+// fit or a second counter on one entry.
 #pragma once
 
 #include <cmath>
