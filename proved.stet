@@ -158,8 +158,6 @@ proof fn goes_on_after(before: Standing, draws: [Draw], at: Int) {
       }
     }
   }
-
-  prove before.comes_next(draws[..at], draws[at].pool, draws[at].guarantee)
 }
 
 // One roll in a game. Anything may happen to the player's level and inventory between two of them.

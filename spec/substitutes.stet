@@ -2,7 +2,7 @@
 // the player gains the item, so the same tickets still lead to each of those.
 
 import ../tables { Entry, Loot, Target }
-import ./lottery { prize, total_weight }
+import ./lottery { prize }
 import ./situations { Situation, entries_of, position_of }
 import ./ways { all_ways, tickets_at, ways_to }
 
@@ -44,13 +44,6 @@ proof fn keeps_weights(before: Situation, item: Text, after: Situation, target: 
   } by {
     keeps_weights(before, item, after, entry.target)
   }
-}
-
-proof fn keeps_total(before: Situation, after: Situation, entries: [Entry]) {
-  require every entry in entries { after.weight(entry) == before.weight(entry) }
-  claim total_weight(after, entries) == total_weight(before, entries)
-
-  if entries.size > 0 { keeps_total(before, after, entries[..entries.size - 1]) }
 }
 
 // Whether two targets are the same, or else neither can lead to `other`.
@@ -96,7 +89,6 @@ pub proof fn keeps_ways(
   if before.loot.tables.get(from) is some(table) {
     entries = table.entries
     keeps_weights(before, item, after, :table(table.name))
-    keeps_total(before, after, entries)
     prove tickets_at(after, from) == tickets_at(before, from)
     keeps_ways(before, item, after, other, was, now, from + 1)
     if position_of(before.loot, was) == from {
