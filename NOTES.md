@@ -16,6 +16,8 @@ None.
 10. The same seed, tables and player always give the same drops, counters and odds, whichever module of the game asks for them, and in whatever order the tables are listed. A table that the rolled one doesn't lead to makes no difference.
 
 ## Other rules
+These add to README.md, and to GUIDE.md, which it links to.
+
 ### Tables and hoards
 - An entry of weight 0 that has no guarantee also switches off the guarantees below it. If it has one, only guarantees send a draw through it, so it never gives its substitute.
 - A table that has only `nothing` left for the player keeps its share of an ordinary draw.

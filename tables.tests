@@ -184,7 +184,7 @@ fn has_mistake(items: [Item], tables: [Table]) -> Bool {
   false
 }
 
-test "a game is refused for the mistakes that README.md lists, and for no others" (seed: u64) {
+test "a game is refused for the mistakes that GUIDE.md lists, and for no others" (seed: u64) {
   var rng = random.new(seed)
   for _ in 0..20 {
     var items = catalog(), tables = List<Table>()

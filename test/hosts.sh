@@ -31,4 +31,10 @@ for job in $started; do wait "$job" || status=1; done
 run cpp/demo.cpp > $out/demo.txt
 diff cpp/demo.txt $out/demo.txt
 
+# README.md's example prints just what it says.
+block() { sed -n "/^\`\`\`$1\$/,/^\`\`\`\$/p" README.md | sed '1d;$d'; }
+block cpp > $out/game.cpp
+run $out/game.cpp > $out/game.txt
+block text | diff - $out/game.txt
+
 run cpp/tests/large.cpp
